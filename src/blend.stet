@@ -1,0 +1,55 @@
+// Blends a caption into one plane of a frame. Brightness and color go through the same code, each
+// with masks of its own resolution.
+
+import ./mask { Length, Mask }
+
+// How much of each sample the letters cover, and how much the letters and their outline cover.
+pub data Stencil { letters: Mask, outlined: Mask }
+  where letters.width == outlined.width and letters.height == outlined.height
+
+// Returns the stencil for the color planes, which have one sample for each block of four pixels.
+pub fn Stencil.by_block(self) -> Stencil {
+  Stencil { letters: @letters.by_block(), outlined: @outlined.by_block() }
+}
+
+// The values that solid letters and a solid outline have in one plane.
+pub data Ink { letter: u8, outline: u8 }
+
+// Mixes the letter, the outline and the picture by the share of the sample that each one covers,
+// and rounds once. The shares add up to 255, so every step fits in 16 bits.
+inline fn mix(picture: u8, letters: u8, outlined: u8, ink: Ink) -> u8 {
+  claim if letters == 0 and outlined == 0 { result == picture }
+  claim if letters == 255 { result == ink.letter }
+  claim if letters == 0 and outlined == 255 { result == ink.outline }
+
+  covered = max(letters, outlined)
+  sum = u16(picture) * u16(255 - covered)
+    +% u16(ink.letter) * u16(letters)
+    +% u16(ink.outline) * u16(covered - letters)
+  u8.wrap((sum +% 127) / 255)
+}
+
+// Paints the stencil with its top left corner at sample (x, y). Each row of the plane starts
+// `stride` bytes after the one above.
+pub simd fn paint(
+  edit plane: [u8],
+  stride: Size,
+  x: Length,
+  y: Length,
+  stencil: Stencil,
+  ink: Ink,
+) {
+  for row in 0..stencil.letters.height {
+    start = (y + row) * stride + x
+    end = start + stencil.letters.width
+    paint_row(edit plane[start..end], stencil.letters.row(row), stencil.outlined.row(row), ink)
+  }
+}
+
+inline fn paint_row(edit samples: [u8], letters: [u8], outlined: [u8], ink: Ink) {
+  require letters.size == samples.size, outlined.size == samples.size
+
+  for at in 0..samples.size {
+    samples[at] = mix(samples[at], letters[at], outlined[at], ink)
+  }
+}
