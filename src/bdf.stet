@@ -1,0 +1,169 @@
+// Reads fonts in the Glyph Bitmap Distribution Format. That includes the gray ones that FontForge
+// writes, whose SIZE line ends with the number of bits in a pixel.
+
+import codec
+import ./font { Font, Glyph, Offset }
+import ./mask { Length, Mask }
+
+pub data BadFont { line_number: Int, expected: Text }
+
+BadFont is Shown {
+  fn text(self) -> Text { "line {@line_number} of the font: expected {@expected}" }
+}
+
+type Depth = Int where it is 1 | 2 | 4 | 8
+
+// What the top of the file says about all of its glyphs.
+data Header {
+  ascent: Offset = 0,
+  descent: Offset = 0,
+  depth: Depth = 1,
+  advance: Length? = none,
+  has_unicode: Bool = true,
+  has_latin_1: Bool = false,
+}
+
+// `line` is the one that was read last.
+type Reader { lines: List<Str>, line: Str = "", line_number: Size = 0 }
+
+pub fn read_bdf(bytes: [u8]) -> Font fails BadFont {
+  // Comments and notices aren't always UTF-8, and nothing else needs to be.
+  text = bytes.utf8_lossy()
+  var reader = Reader { lines: text.trim_prefix("\u{feff}").lines() }
+  if reader.next_keyword("STARTFONT") != "STARTFONT" { fail reader.expected("STARTFONT") }
+  header = reader.read_header()
+
+  var glyphs = Map<Char, Glyph>()
+  loop {
+    decreases reader.lines.size - reader.line_number
+
+    match reader.next_keyword("ENDFONT") {
+      "STARTCHAR" => {
+        (code, glyph) = reader.read_glyph(header)
+        if header.character(code) is some(character) { glyphs[character] = glyph }
+      }
+      "ENDFONT" => return Font { ascent: header.ascent, descent: header.descent, glyphs }
+      else => fail reader.expected("STARTCHAR or ENDFONT")
+    }
+  }
+}
+
+// Other character sets agree with Unicode only on ASCII. The rest of their glyphs are left out,
+// since they would be drawn for the wrong letters. A glyph with no character has the code -1.
+fn Header.character(self, code: Int) -> Char? {
+  if code >= 128 and not @has_unicode and not @has_latin_1 { return none }
+  Char.of(try u32.of(code))
+}
+
+fn Reader.read_header(edit self) -> Header {
+  var header = Header {}, is_iso_8859 = false, is_part_1 = false
+  loop {
+    decreases @lines.size - @line_number
+
+    match @next_keyword("CHARS") {
+      "SIZE" => if @word(4) is not none {
+        header.depth = Depth.of(@number(4)) else fail @expected("1, 2, 4 or 8 bits in a pixel")
+      }
+      "FONTBOUNDINGBOX" => {
+        // These stand in for FONT_ASCENT and FONT_DESCENT, which come later if the font has them.
+        header.ascent = Offset.of(@length(2) + @offset(4)) else fail @expected("a smaller box")
+        header.descent = -@offset(4)
+      }
+      "FONT_ASCENT" => header.ascent = @offset(1)
+      "FONT_DESCENT" => header.descent = @offset(1)
+      "DWIDTH" => header.advance = @length(1)
+      "CHARSET_REGISTRY" => {
+        header.has_unicode = @is_property("ISO10646") or @is_property("Unicode")
+        is_iso_8859 = @is_property("ISO8859")
+      }
+      "CHARSET_ENCODING" => is_part_1 = @is_property("1")
+      "CHARS" => return Header { ..header, has_latin_1: is_iso_8859 and is_part_1 }
+      else => {}
+    }
+  }
+}
+
+// Reads from after STARTCHAR to ENDCHAR, and returns the glyph with its code.
+fn Reader.read_glyph(edit self, header: Header) -> (Int, Glyph) {
+  var encoding: Int? = none, advance = header.advance, box: (Length, Length, Offset, Offset)? = none
+  loop {
+    decreases @lines.size - @line_number
+
+    match @next_keyword("BITMAP") {
+      "ENCODING" => encoding = @number(1)
+      "DWIDTH" => advance = @length(1)
+      "BBX" => box = (@length(1), @length(2), @offset(3), @offset(4))
+      "BITMAP" => break
+      "STARTCHAR" | "ENDCHAR" => fail @expected("BITMAP")
+      else => {}
+    }
+  }
+
+  code = encoding else fail @expected("ENCODING before BITMAP")
+  (width, height, left, bottom) = box else fail @expected("BBX before BITMAP")
+  glyph = Glyph {
+    advance: advance else fail @expected("DWIDTH before BITMAP"),
+    left,
+    bottom,
+    shape: @read_bitmap(width, height, header.depth),
+  }
+
+  if @next_keyword("ENDCHAR") != "ENDCHAR" { fail @expected("ENDCHAR") }
+  (code, glyph)
+}
+
+// The mask grows as its rows are read, so a short file can't ask for a lot of memory.
+fn Reader.read_bitmap(edit self, width: Length, height: Length, depth: Depth) -> Mask {
+  solid = (1 << depth) - 1
+  var coverage = List<u8>()
+  for _ in 0..height {
+    @next_line("a row of pixels")
+    bytes = codec.from_hex(@line.trim()) else fail @expected("a row of pixels in hexadecimal")
+    if bytes.size * 8 < width * depth { fail @expected("a row of {width} pixels") }
+    for x in 0..width {
+      bit = x * depth
+      level = (Int(bytes[bit / 8]) >> (8 - depth - bit % 8)) & solid
+      coverage.push(u8(level * 255 / solid))
+    }
+  }
+
+  Mask { width, height, coverage }
+}
+
+// `wanted` is for the message, if the file ends here.
+fn Reader.next_line(edit self, wanted: Str) {
+  @line = @lines.get(@line_number) else fail @expected("{wanted} before the end of the file")
+  @line_number += 1
+}
+
+// Moves to the next line that isn't blank or a comment, and returns its first word.
+fn Reader.next_keyword(edit self, wanted: Str) -> Str {
+  loop {
+    decreases @lines.size - @line_number
+
+    @next_line(wanted)
+    if @line.words().first() is some(keyword) and keyword != "COMMENT" { return keyword }
+  }
+}
+
+fn Reader.word(self, position: Int) -> Str? { @line.words().get(position) }
+
+fn Reader.is_property(self, value: Str) -> Bool {
+  @word(1) is some(word) and word.trim_chars("\"").equals_no_case_ascii(value)
+}
+
+fn Reader.number(self, position: Int) -> Int {
+  @word(position)?.to_int() else fail @expected("a whole number")
+}
+
+fn Reader.length(self, position: Int) -> Length {
+  Length.of(@number(position)) else fail @expected("a number from 0 to 65535")
+}
+
+fn Reader.offset(self, position: Int) -> Offset {
+  Offset.of(@number(position)) else fail @expected("a number from -65535 to 65535")
+}
+
+fn Reader.expected(self, expected: Str) -> BadFont {
+  BadFont { line_number: @line_number, expected }
+}

@@ -1,0 +1,84 @@
+import ./mask { drawn }
+
+const sample = """
+  STARTFONT 2.1
+  COMMENT A font with a space, an é, and a glyph that has no character.
+  FONT sample
+  SIZE 8 75 75
+  FONTBOUNDINGBOX 10 8 0 -2
+  STARTPROPERTIES 4
+  FONT_ASCENT 7
+  FONT_DESCENT 3
+  CHARSET_REGISTRY "ISO10646"
+  CHARSET_ENCODING "1"
+  ENDPROPERTIES
+  CHARS 3
+  STARTCHAR space
+  ENCODING 32
+  DWIDTH 4 0
+  BBX 0 0 0 0
+  BITMAP
+  ENDCHAR
+
+  STARTCHAR eacute
+  ENCODING 233
+  SWIDTH 500 0
+  DWIDTH 11 0
+  BBX 10 2 -1 1
+  BITMAP
+  C040
+  1b80
+  ENDCHAR
+  STARTCHAR ornament
+  ENCODING -1 5
+  DWIDTH 1 0
+  BBX 1 1 0 0
+  BITMAP
+  80
+  ENDCHAR
+  ENDFONT
+  """
+
+test "a font's glyphs and measurements are read" {
+  font = read_bdf(sample.replace("\n", each("\n", "\r\n")))
+  expect font.ascent == 7 and font.descent == 3 and font.glyphs.keys() == [' ', 'é']
+  expect font.glyphs.get('é')
+    == Glyph { advance: 11, left: -1, bottom: 1, shape: drawn(["##.......#", "...##.###."]) }
+}
+
+test "the bounding box stands in for a missing ascent and descent" {
+  font = read_bdf(sample.replace("FONT_", "COMMENT "))
+  expect font.ascent == 6 and font.descent == 2
+}
+
+test "a gray font's levels run from clear to solid" {
+  gray = sample.replace("SIZE 8 75 75", "SIZE 8 75 75 2").replace("BBX 10 2", "BBX 4 2")
+  expect (try read_bdf(gray).glyphs.get('é')).shape.row(1) == [0, 85, 170, 255]
+}
+
+test "no glyph from another character set is taken for a Unicode one" {
+  latin_1 = sample.replace("ISO10646", "iso8859")
+  expect read_bdf(latin_1).glyphs.keys() == [' ', 'é']
+  expect read_bdf(latin_1.replace(`"1"`, `"5"`)).glyphs.keys() == [' ']
+  expect read_bdf(sample.replace("ISO10646", "KOI8")).glyphs.keys() == [' ']
+}
+
+fn complaint(original: Str, replacement: Str) -> Text {
+  _ = read_bdf(sample.replace(original, replacement)) catch e { return "{e}" }
+  "none"
+}
+
+test complaint {
+  "STARTFONT", "hello"    => "line 1 of the font: expected STARTFONT"
+  "75 75", "75 75 3"      => "line 4 of the font: expected 1, 2, 4 or 8 bits in a pixel"
+  "DWIDTH 11", "DWIDTH x" => "line 23 of the font: expected a whole number"
+  "BBX 10", "BBX -10"     => "line 24 of the font: expected a number from 0 to 65535"
+  "DWIDTH 11", "COMMENT"  => "line 25 of the font: expected DWIDTH before BITMAP"
+  "C040", "C0"            => "line 26 of the font: expected a row of 10 pixels"
+  "BBX 10 2", "BBX 10 1"  => "line 27 of the font: expected ENDCHAR"
+  "BBX 10 2", "BBX 10 3"  => "line 28 of the font: expected a row of pixels in hexadecimal"
+}
+
+test "a font that's cut short anywhere is refused" {
+  expect read_bdf(sample.bytes[..each(0..sample.size)]) fails BadFont { .. }
+}
