@@ -1,0 +1,68 @@
+import ./font { small_font }
+import ./mask { Mask, drawn }
+
+fn picture(text: Str, max_width: Int) -> Mask {
+  font = small_font()
+  box = typeset(text, font, max_width)
+  var mask = Mask.clear(box.width, box.height)
+  for mark in box.marks {
+    mask.add(glyph_for(mark.character, font).shape, mark.x, mark.y)
+  }
+
+  mask
+}
+
+fn rows(text: Str, max_width: Int) -> Text {
+  var rows = Map<Int, Text>()
+  for mark in typeset(text, small_font(), max_width).marks {
+    rows.get_or_insert(mark.y / 4, "").push_char(mark.character)
+  }
+
+  rows.values().join("/")
+}
+
+test "rows are centered, and their glyphs share a baseline" {
+  expect picture("ab a\nb", 99) == drawn([
+    "...#.......",
+    "##.##...##.",
+    "##.##...##.",
+    "...........",
+    "....#......",
+    "....##.....",
+    "....##.....",
+    "...........",
+  ])
+}
+
+test "the box grows for glyphs that stick out" {
+  expect picture("f", 99) == drawn(["..##", ".#..", "#...", "...."])
+  expect picture("g", 99) == drawn(["...", "...", ".#.", ".#.", ".#."])
+}
+
+test rows {
+  "aa bb", 14             => "aabb"
+  "aa bb", 13             => "aa/bb"
+  "a a a a a b", 23       => "aaa/aab"
+  "aaaaab", 15            => "aaa/aab"
+  "\n a\t b \r\n\nb\n", 8 => "ab/b"
+  "\u{feff}e\u{301}", 99  => "é"
+  " \n", 99               => ""
+}
+
+test "a character that the font lacks is named" {
+  expect typeset("ab z", small_font(), 99) fails MissingGlyph { character: 'z' }
+}
+
+type Letter = Int where 0 <= it < 7
+
+test "every letter is kept, in order and inside the box" (letters: List<Letter>, max_width: u8) {
+  font = small_font()
+  text = letters.map(letter => "abfgs \n"[letter..letter + 1]).join("")
+  box = typeset(text, font, max_width)
+  expect box.width <= max(max_width, 4)
+  expect box.marks.map(mark => mark.character) == text.char_list().filter(c => not c.is_space())
+  for mark in box.marks {
+    shape = glyph_for(mark.character, font).shape
+    expect 0 <= mark.x <= box.width - shape.width and 0 <= mark.y <= box.height - shape.height
+  }
+}
