@@ -1,0 +1,130 @@
+// Finds each caption a place that's free for as long as it shows. Everything here is measured in
+// blocks of four pixels, so two captions can't even share a color sample.
+
+import ./mask { Length }
+import ./schedule { Frames }
+
+// The right and bottom edges are just outside the rectangle.
+pub data Rect { left: Int, top: Int, right: Int, bottom: Int }
+
+pub data Request { frames: Frames, width: Length, height: Length }
+
+pub spec fn Rect.has(self, x: Int, y: Int) -> Bool { @left <= x < @right and @top <= y < @bottom }
+
+fn Rect.is_inside(self, area: Rect) -> Bool {
+  area.left <= @left and @right <= area.right and area.top <= @top and @bottom <= area.bottom
+}
+
+fn Rect.is_clear_of(self, other: Rect, gap: Length) -> Bool {
+  claim if result {
+    every x: Int, y: Int { not (@has(x, y) and other.has(x, y)) }
+  }
+
+  @right + gap <= other.left or other.right + gap <= @left or @is_above_or_below(other, gap)
+}
+
+fn Rect.is_above_or_below(self, other: Rect, gap: Length) -> Bool {
+  @bottom + gap <= other.top or other.bottom + gap <= @top
+}
+
+fn Request.at(self, left: Int, bottom: Int) -> Rect {
+  Rect { left, top: bottom - @height, right: left + @width, bottom }
+}
+
+spec fn suits(spot: Rect, request: Request, area: Rect) -> Bool {
+  spot.right - spot.left == request.width
+    and spot.bottom - spot.top == request.height
+    and area.left <= spot.left
+    and spot.right <= area.right
+    and area.top <= spot.top
+    and spot.bottom <= area.bottom
+}
+
+// Returns a place for each request, or none where there's no room. The requests have to be in order
+// of their first frames. Then whatever is in a caption's way is already showing when it starts.
+pub fn arrange(requests: [Request], area: Rect, gap: Length) -> List<Rect?> {
+  require requests.is_sorted_by(request => request.frames.first)
+  claim result.size == requests.size
+  claim every i, place in result {
+    if place is some(spot) { suits(spot, requests[i], area) }
+  }
+
+  // No block is given to two captions on the same frame.
+  claim every i in 0..result.size, j in 0..i {
+    if result[i] is some(one) and result[j] is some(other) {
+      every frame: Int, x: Int, y: Int {
+        not (requests[i].frames.has(frame)
+          and one.has(x, y)
+          and requests[j].frames.has(frame)
+          and other.has(x, y))
+      }
+    }
+  }
+
+  var places = List<Rect?>(), showing = List<Occupant>()
+  for at, request in requests {
+    invariant every j, place in places {
+      if place is some(spot)
+          and at < requests.size
+          and requests[j].frames.end > requests[at].frames.first {
+        showing.has(Occupant { spot, end: requests[j].frames.end })
+      }
+    }
+
+    invariant every i in 0..places.size, j in 0..i {
+      if places[i] is some(one) and places[j] is some(other) {
+        requests[j].frames.end <= requests[i].frames.first or one.is_clear_of(other, gap)
+      }
+    }
+
+    showing.retain(occupant => occupant.end > request.frames.first)
+    place = find_spot(request, showing, area, gap)
+    if place is some(spot) { showing.push(Occupant { spot, end: request.frames.end }) }
+    places.push(place)
+  }
+
+  places
+}
+
+data Occupant { spot: Rect, end: Int }
+
+// Takes the lowest free place in the middle column. If that column is full, it takes the lowest
+// free place anywhere, as near to the middle as it can.
+//
+// Any free place can slide down and then inward until something stops it. So it's enough to try
+// the places that rest on the floor or on an occupant, and are centered or beside an occupant.
+fn find_spot(request: Request, occupants: [Occupant], area: Rect, gap: Length) -> Rect? {
+  claim if result is some(spot) {
+    suits(spot, request, area)
+      and every occupant in occupants { spot.is_clear_of(occupant.spot, gap) }
+  }
+
+  middle = (area.left + area.right - request.width) / 2
+  var floors = occupants.map(occupant => occupant.spot.top - gap)
+  floors.push(area.bottom)
+  floors.sort()
+  floors.dedup()
+
+  for floor in reverse floors {
+    spot = request.at(middle, floor)
+    if is_free(spot, occupants, area, gap) { return spot }
+  }
+
+  for floor in reverse floors {
+    centered = request.at(middle, floor)
+    neighbors = occupants.filter(occupant => not centered.is_above_or_below(occupant.spot, gap))
+    var lefts =
+      neighbors.flat_map(each => [each.spot.left - gap - request.width, each.spot.right + gap])
+    lefts.sort_by(left => ((left - middle).abs(), left))
+    for left in lefts {
+      spot = request.at(left, floor)
+      if is_free(spot, neighbors, area, gap) { return spot }
+    }
+  }
+
+  none
+}
+
+fn is_free(spot: Rect, occupants: [Occupant], area: Rect, gap: Length) -> Bool {
+  spot.is_inside(area) and occupants.all(occupant => spot.is_clear_of(occupant.spot, gap))
+}

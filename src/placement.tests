@@ -1,0 +1,59 @@
+import random
+
+const stage = Rect { left: 1, top: 1, right: 13, bottom: 9 }
+
+fn request(first: Int, end: Int, width: Length, height: Length) -> Request {
+  Request { frames: Frames { first, end }, width, height }
+}
+
+fn corners(requests: [Request]) -> List<(Int, Int)?> {
+  arrange(requests, stage, 1).map(place => place.map(spot => (spot.left, spot.top)))
+}
+
+test "later captions stack upward, and take over places that come free" {
+  requests = [request(0, 5, 8, 2), request(1, 9, 6, 2), request(4, 9, 4, 2), request(5, 9, 12, 2)]
+  expect corners(requests) == [(3, 7), (4, 4), (5, 1), (1, 7)]
+}
+
+test "when the middle is full, captions go beside it" {
+  requests = [request(0, 9, 4, 8), request(0, 9, 3, 8), request(0, 9, 2, 2), request(0, 9, 4, 1)]
+  expect corners(requests) == [(5, 1), (1, 1), (10, 7), none]
+}
+
+test "a caption that was refused holds no place" {
+  expect corners([request(0, 2, 12, 8), request(1, 9, 12, 8), request(2, 9, 12, 8)])
+    == [(1, 1), none, (1, 1)]
+}
+
+// Goes by distances between middles, so that it shares nothing with the code's tests of edges.
+fn is_too_close(a: Rect, b: Rect, gap: Int) -> Bool {
+  (a.left + a.right - b.left - b.right).abs() < a.right - a.left + b.right - b.left + 2 * gap
+    and (a.top + a.bottom - b.top - b.bottom).abs() < a.bottom - a.top + b.bottom - b.top + 2 * gap
+}
+
+test "a caption is refused only if trying every position finds no room" (seed: u32) {
+  var rng = random.new(seed), requests = List<Request>(), first = 0
+  gap = rng.below(3)
+  for _ in 0..30 {
+    first += rng.below(2)
+    requests.push(request(first, first + 1 + rng.below(9), 1 + rng.below(7), 1 + rng.below(5)))
+  }
+
+  places = arrange(requests, stage, gap)
+  for i, wanted in requests {
+    var free = List<Rect>()
+    for top in stage.top..=stage.bottom - wanted.height {
+      for left in stage.left..=stage.right - wanted.width {
+        free.push(Rect { left, top, right: left + wanted.width, bottom: top + wanted.height })
+      }
+    }
+
+    for j in 0..i {
+      if places[j] is some(taken) and requests[j].frames.end > wanted.frames.first {
+        free.retain(spot => not is_too_close(spot, taken, gap))
+      }
+    }
+
+    expect if places[i] is some(spot) { free.has(spot) } else { free.is_empty() }
+  }
+}
