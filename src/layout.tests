@@ -1,0 +1,55 @@
+import ./font { small_font }
+
+const video = Video { width: 24, height: 17, rate: FrameRate { frames: 10 } }
+const style = Style { outline: 1, margin: 1, gap: 1 }
+
+fn said(text: Str, start: Duration = 0s, end: Duration = 1s) -> Line { Line { start, end, text } }
+
+test "lines are placed in order of time, and listed in the order given" {
+  layout = lay_out([said("ab", 500ms, 2s), said("b")], small_font(), video, style)
+  expect layout.omissions.is_empty()
+  expect layout.captions.map(caption => (caption.line, caption.frames, caption.blocks)) == [
+    (0, Frames { first: 5, end: 20 }, Rect { left: 4, top: 1, right: 8, bottom: 4 }),
+    (1, Frames { first: 0, end: 10 }, Rect { left: 4, top: 5, right: 7, bottom: 8 }),
+  ]
+}
+
+test "each line that can't be shown is reported with its reason" {
+  wide = said("aaaaaa")
+  lines = [wide, wide, wide, said("a\na\na\na"), said("a", 1ms, 2ms), said("a", 2s, 1s), said("añ")]
+  layout = lay_out(lines, small_font(), video, style)
+  expect layout.captions.map(caption => caption.line) == [0, 1]
+  expect layout.omissions.map(omission => "{omission}") == [
+    "lines[2] can't be shown: other captions leave no room for it",
+    "lines[3] can't be shown: it's too large for the picture",
+    "lines[4] can't be shown: its time range has no frames",
+    "lines[5] can't be shown: its time range has no frames",
+    "lines[6] can't be shown: the font has no U+00F1",
+  ]
+}
+
+test "a blank line takes no room, and isn't a loss" {
+  expect lay_out([said(""), said(" \n")], small_font(), video, style)
+    == Layout { captions: [], omissions: [] }
+}
+
+test "a caption may fill the picture exactly" {
+  exact = Video { ..video, width: 16, height: 12 }
+  large = Style { scale: 2, outline: 2, margin: 0 }
+  expect lay_out([said("ab")], small_font(), exact, large).captions[0].blocks
+    == Rect { left: 0, top: 0, right: 8, bottom: 6 }
+
+  smaller = each(Video { ..exact, width: 15 }, Video { ..exact, height: 11 })
+  expect lay_out([said("ab")], small_font(), smaller, large).omissions
+    == [Omission { line: 0, reason: :too_large }]
+}
+
+test "any line, video and style give a caption or a report" (
+  start: Duration,
+  end: Duration,
+  any_video: Video,
+  any_style: Style,
+) {
+  layout = lay_out([said("fab gs", start, end)], small_font(), any_video, any_style)
+  expect layout.captions.size + layout.omissions.size == 1
+}
