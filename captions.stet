@@ -1,3 +1,137 @@
-// Paints outlined captions directly into raw 4:2:0 video frames.
+// Paints outlined captions directly into raw video frames that have one color for each block of
+// four pixels (8-bit 4:2:0).
+//
+// Call `plan` once with all of a recording's lines, and then have the Track paint each frame.
 
 pub module
+
+import ./src/bdf
+import ./src/blend { Ink }
+import ./src/color { Yuv, to_yuv }
+import ./src/font
+import ./src/layout
+import ./src/mask
+import ./src/schedule
+import ./src/sprites { Sprites }
+
+pub type Side = layout.Side
+
+pub type Length = mask.Length
+
+pub type Offset = font.Offset
+
+pub type BadFont = bdf.BadFont
+pub type Color = color.Color
+pub type ColorSpace = color.ColorSpace
+pub type Font = font.Font
+pub type FrameRate = schedule.FrameRate
+pub type Glyph = font.Glyph
+pub type Line = layout.Line
+pub type Mask = mask.Mask
+pub type Omission = layout.Omission
+pub type Reason = layout.Reason
+pub type Style = layout.Style
+pub type Video = layout.Video
+
+// Reads a font from the contents of a BDF file.
+pub fn read_bdf(bytes: [u8]) -> Font fails BadFont { bdf.read_bdf(bytes) }
+
+// A recording's captions, each with its frames and its position.
+pub type Track { pub readonly video: Video, outline: Yuv, sprites: Sprites }
+
+// Lists every line that can't be shown.
+pub data Omitted { omissions: List<Omission> }
+
+Omitted is Shown {
+  fn text(self) -> Text { @omissions.map(omission => "{omission}").join("; ") }
+}
+
+// Finds a place for every line, or fails with all the ones that can't be shown. The lines can be in
+// any order.
+pub fn plan(lines: [Line], typeface: Font, video: Video, style: Style = Style {}) -> Track
+    fails Omitted {
+  (track, omissions) = plan_lossy(lines, typeface, video, style)
+  if not omissions.is_empty() { fail Omitted { omissions } }
+  track
+}
+
+// Like `plan`, but carries on without the lines that can't be shown, and returns those too.
+pub fn plan_lossy(
+  lines: [Line],
+  typeface: Font,
+  video: Video,
+  style: Style = Style {},
+) -> (Track, List<Omission>) {
+  layout.Layout { captions, omissions } = layout.lay_out(lines, typeface, video, style)
+  track = Track {
+    video,
+    outline: to_yuv(style.outline_color, video.color_space),
+    sprites: Sprites(captions, typeface, style, video.color_space),
+  }
+
+  (track, omissions)
+}
+
+// A rectangle of the picture, in pixels.
+pub data Position { left: Int, top: Int, width: Int, height: Int }
+
+// Returns where the line with this index is painted, or none if it's blank or was omitted.
+pub fn Track.position(self, line: Int) -> Position? {
+  caption = try @sprites.captions.get(@sprites.captions.partition_point(each => each.line < line))
+  if caption.line != line { return none }
+  blocks = caption.blocks
+  Position {
+    left: 2 * blocks.left,
+    top: 2 * blocks.top,
+    width: 2 * (blocks.right - blocks.left),
+    height: 2 * (blocks.bottom - blocks.top),
+  }
+}
+
+// The bytes that were given don't match the size of the video. Nothing has been painted.
+pub type BadFrame = frame_size(expected: Int, actual: Int)
+
+BadFrame is Shown {
+  fn text(self) -> Text {
+    match self {
+      :frame_size(expected, actual) => "a frame has {actual} bytes, and should have {expected}"
+    }
+  }
+}
+
+// The number of bytes in a frame that has no padding.
+pub fn Track.frame_size(self) -> Size { @pixel_count() + 2 * @block_count() }
+
+// Paints frame `number`, counting from 0, in the I420 (yuv420p) format: every Y, then every U, and
+// then every V. Frames can be painted in any order, but it's fastest to go through them in turn.
+pub fn Track.paint_i420(edit self, number: Size, edit frame: [u8]) fails BadFrame {
+  if frame.size != @frame_size() { fail :frame_size(@frame_size(), frame.size) }
+  (u_start, v_start) = (@pixel_count(), @pixel_count() + @block_count())
+  @sprites.seek(number)
+  for _, sprite in @sprites.showing {
+    (left, top, ink) = (sprite.left, sprite.top, sprite.color)
+    blend.paint(edit frame[..u_start], @video.width, 2 * left, 2 * top, sprite.pixels, Ink {
+      letter: ink.y,
+      outline: @outline.y,
+    })
+
+    blend.paint(edit frame[u_start..v_start], @blocks_across(), left, top, sprite.blocks, Ink {
+      letter: ink.u,
+      outline: @outline.u,
+    })
+
+    blend.paint(edit frame[v_start..], @blocks_across(), left, top, sprite.blocks, Ink {
+      letter: ink.v,
+      outline: @outline.v,
+    })
+  }
+}
+
+// If the width or height is odd, the blocks along that edge are cut short.
+fn Track.blocks_across(self) -> Size { @video.width.ceil_div(2) }
+
+fn Track.blocks_down(self) -> Size { @video.height.ceil_div(2) }
+
+fn Track.block_count(self) -> Size { @blocks_across() * @blocks_down() }
+
+fn Track.pixel_count(self) -> Size { @video.width * @video.height }

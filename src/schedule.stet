@@ -20,7 +20,7 @@ spec fn is_shown_before(frame: Int, time: Duration, rate: FrameRate) -> Bool {
 }
 
 // Returns the frames that are shown at or after `start`, and before `end`.
-pub fn FrameRate.frames_between(self, start: Duration, end: Duration) -> Frames {
+internal fn FrameRate.frames_between(self, start: Duration, end: Duration) -> Frames {
   claim never panics
   claim every frame: Int {
     result.has(frame)
