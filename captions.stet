@@ -6,8 +6,8 @@
 pub module
 
 import ./src/bdf
-import ./src/blend { Ink }
-import ./src/color { Yuv, to_yuv }
+import ./src/blend
+import ./src/color
 import ./src/font
 import ./src/layout
 import ./src/mask
@@ -37,7 +37,7 @@ pub type Video = layout.Video
 pub fn read_bdf(bytes: [u8]) -> Font fails BadFont { bdf.read_bdf(bytes) }
 
 // A recording's captions, each with its frames and its position.
-pub type Track { pub readonly video: Video, outline: Yuv, sprites: Sprites }
+pub type Track { pub readonly video: Video, sprites: Sprites }
 
 // Lists every line that can't be shown.
 pub data Omitted { omissions: List<Omission> }
@@ -63,13 +63,7 @@ pub fn plan_lossy(
   style: Style = Style {},
 ) -> (Track, List<Omission>) {
   layout.Layout { captions, omissions } = layout.lay_out(lines, typeface, video, style)
-  track = Track {
-    video,
-    outline: to_yuv(style.outline_color, video.color_space),
-    sprites: Sprites(captions, typeface, style, video.color_space),
-  }
-
-  (track, omissions)
+  (Track { video, sprites: Sprites(captions, typeface, style, video.color_space) }, omissions)
 }
 
 // A rectangle of the picture, in pixels.
@@ -88,13 +82,20 @@ pub fn Track.position(self, line: Int) -> Position? {
   }
 }
 
+pub type Plane = y | u | v | uv
+
 // The bytes that were given don't match the size of the video. Nothing has been painted.
-pub type BadFrame = frame_size(expected: Int, actual: Int)
+pub type BadFrame =
+  | frame_size(expected: Int, actual: Int)
+  | short_stride(Plane)
+  | short_plane(Plane)
 
 BadFrame is Shown {
   fn text(self) -> Text {
     match self {
       :frame_size(expected, actual) => "a frame has {actual} bytes, and should have {expected}"
+      :short_stride(plane) => "the {plane} plane's stride is less than the size of a row"
+      :short_plane(plane) => "the {plane} plane is too short for its rows"
     }
   }
 }
@@ -105,32 +106,86 @@ pub fn Track.frame_size(self) -> Size { @pixel_count() + 2 * @block_count() }
 // Paints frame `number`, counting from 0, in the I420 (yuv420p) format: every Y, then every U, and
 // then every V. Frames can be painted in any order, but it's fastest to go through them in turn.
 pub fn Track.paint_i420(edit self, number: Size, edit frame: [u8]) fails BadFrame {
+  claim if fails { frame == old frame }
+
   if frame.size != @frame_size() { fail :frame_size(@frame_size(), frame.size) }
   (u_start, v_start) = (@pixel_count(), @pixel_count() + @block_count())
+  strides = Strides { brightness: @video.width, color: @blocks_across() }
+  @paint_planar(
+    number,
+    edit frame[..u_start],
+    edit frame[u_start..v_start],
+    edit frame[v_start..],
+    strides,
+  )
+}
+
+// Like `paint_i420`, for the NV12 format: every Y, and then a U and a V for each block.
+pub fn Track.paint_nv12(edit self, number: Size, edit frame: [u8]) fails BadFrame {
+  claim if fails { frame == old frame }
+
+  if frame.size != @frame_size() { fail :frame_size(@frame_size(), frame.size) }
+  uv_start = @pixel_count()
+  strides = Strides { brightness: @video.width, color: 2 * @blocks_across() }
+  @paint_semiplanar(number, edit frame[..uv_start], edit frame[uv_start..], strides)
+}
+
+// The number of bytes from the start of one row to the start of the next, in each kind of plane.
+pub data Strides { brightness: Size, color: Size }
+
+// Like `paint_i420`, for planes that are kept apart or have padded rows, as a decoder's do.
+pub fn Track.paint_planar(
+  edit self,
+  number: Size,
+  edit y: [u8],
+  edit u: [u8],
+  edit v: [u8],
+  strides: Strides,
+) fails BadFrame {
+  claim if fails { y == old y and u == old u and v == old v }
+
+  check_plane(:y, y.size, strides.brightness, @video.width, @video.height)
+  check_plane(:u, u.size, strides.color, @blocks_across(), @blocks_down())
+  check_plane(:v, v.size, strides.color, @blocks_across(), @blocks_down())
   @sprites.seek(number)
   for _, sprite in @sprites.showing {
-    (left, top, ink) = (sprite.left, sprite.top, sprite.color)
-    blend.paint(edit frame[..u_start], @video.width, 2 * left, 2 * top, sprite.pixels, Ink {
-      letter: ink.y,
-      outline: @outline.y,
-    })
-
-    blend.paint(edit frame[u_start..v_start], @blocks_across(), left, top, sprite.blocks, Ink {
-      letter: ink.u,
-      outline: @outline.u,
-    })
-
-    blend.paint(edit frame[v_start..], @blocks_across(), left, top, sprite.blocks, Ink {
-      letter: ink.v,
-      outline: @outline.v,
-    })
+    (left, top) = (sprite.left, sprite.top)
+    blend.paint(edit y, strides.brightness, 2 * left, 2 * top, sprite.pixels, sprite.y)
+    blend.paint(edit u, strides.color, left, top, sprite.blocks, sprite.u)
+    blend.paint(edit v, strides.color, left, top, sprite.blocks, sprite.v)
   }
 }
 
-// If the width or height is odd, the blocks along that edge are cut short.
-fn Track.blocks_across(self) -> Size { @video.width.ceil_div(2) }
+// Like `paint_nv12`, for planes that are kept apart or have padded rows, as a decoder's do.
+pub fn Track.paint_semiplanar(
+  edit self,
+  number: Size,
+  edit y: [u8],
+  edit uv: [u8],
+  strides: Strides,
+) fails BadFrame {
+  claim if fails { y == old y and uv == old uv }
 
-fn Track.blocks_down(self) -> Size { @video.height.ceil_div(2) }
+  check_plane(:y, y.size, strides.brightness, @video.width, @video.height)
+  check_plane(:uv, uv.size, strides.color, 2 * @blocks_across(), @blocks_down())
+  @sprites.seek(number)
+  for _, sprite in @sprites.showing {
+    (left, top) = (sprite.left, sprite.top)
+    blend.paint(edit y, strides.brightness, 2 * left, 2 * top, sprite.pixels, sprite.y)
+    blend.paint_pairs(edit uv, strides.color, left, top, sprite.blocks, sprite.u, sprite.v)
+  }
+}
+
+// The last row doesn't need its padding.
+fn check_plane(plane: Plane, size: Size, stride: Size, row_size: Size, rows: Side) fails BadFrame {
+  if stride < row_size { fail :short_stride(plane) }
+  if size < i128(stride) * (rows - 1) + row_size { fail :short_plane(plane) }
+}
+
+// If the width or height is odd, the blocks along that edge are cut short.
+fn Track.blocks_across(self) -> Side { @video.width.ceil_div(2) }
+
+fn Track.blocks_down(self) -> Side { @video.height.ceil_div(2) }
 
 fn Track.block_count(self) -> Size { @blocks_across() * @blocks_down() }
 

@@ -1,3 +1,4 @@
+import random
 import ./src/font { small_font }
 
 const video = Video { width: 12, height: 8, rate: FrameRate { frames: 10 } }
@@ -60,5 +61,75 @@ test "a frame of the wrong size is refused, and left alone" {
   size = each(0, 143, 145)
   var frame = List.filled(size, backdrop)
   expect track.paint_i420(0, edit frame) fails :frame_size(144, size)
+  expect track.paint_nv12(0, edit frame) fails :frame_size(144, size)
   expect frame == List.filled(size, backdrop)
+}
+
+test "a plane that can't hold its rows is refused" {
+  var track = plan([Line { start: 0s, end: 1s, text: "a" }], small_font(), video, style)
+  var y = [backdrop; 96], u = [backdrop; 24], v = [backdrop; 24], uv = [backdrop; 48]
+  tight = Strides { brightness: 12, color: 6 }
+  expect track.paint_planar(0, edit y[1..], edit u, edit v, tight) fails :short_plane(:y)
+  expect track.paint_planar(0, edit y, edit u[1..], edit v, tight) fails :short_plane(:u)
+  expect track.paint_planar(0, edit y, edit u, edit v[1..], tight) fails :short_plane(:v)
+  expect track.paint_semiplanar(0, edit y, edit uv, tight) fails :short_stride(:uv)
+
+  vast = Strides { brightness: 12, color: 1 << 56 }
+  expect track.paint_semiplanar(0, edit y, edit uv, vast) fails :short_plane(:uv)
+  expect "{BadFrame.short_plane(:uv)}" == "the uv plane is too short for its rows"
+}
+
+// Puts padding between a plane's rows.
+fn padded(plane: [u8], row_size: Size, padding: Size) -> List<u8> {
+  plane.chunks(row_size).map(row => row.list()).join(List.filled(padding, u8(7)))
+}
+
+fn interleaved(u: [u8], v: [u8]) -> List<u8> {
+  List.filled_by(2 * u.size, at => if at % 2 == 0 { u[at / 2] } else { v[at / 2] })
+}
+
+test "every format gets the same picture, and padding is left alone" (seed: u32) {
+  var rng = random.new(seed)
+  wide = Video { ..video, width: 20 + rng.below(150), height: 16 + rng.below(2) }
+  lines = [
+    Line { start: 0s, end: 1s, text: "sab".repeat(1 + rng.below(wide.width / 10)), color: yellow },
+    Line { start: 0s, end: 1s, text: "fg" },
+  ]
+  var track = plan(lines, small_font(), wide, Style {
+    ..style,
+    outline_color: Color { red: 0, green: 0, blue: 90 },
+  })
+
+  var before = List<u8>()
+  for _ in 0..track.frame_size() { before.push(u8(rng.below(256))) }
+  var after = copy before
+  track.paint_i420(0, edit after)
+
+  (u_start, across) = (wide.width * wide.height, (wide.width + 1) / 2)
+  v_start = (u_start + before.size) / 2
+  uv_before = interleaved(before[u_start..v_start], before[v_start..])
+  uv_after = interleaved(after[u_start..v_start], after[v_start..])
+  var nv12 = concat([before[..u_start], uv_before])
+  track.paint_nv12(0, edit nv12)
+  expect nv12 == concat([after[..u_start], uv_after])
+
+  var y = padded(before[..u_start], wide.width, 5)
+  var u = padded(before[u_start..v_start], across, 3), v = padded(before[v_start..], across, 3)
+  track.paint_planar(0, edit y, edit u, edit v, Strides {
+    brightness: wide.width + 5,
+    color: across + 3,
+  })
+
+  expect y == padded(after[..u_start], wide.width, 5)
+  expect u == padded(after[u_start..v_start], across, 3)
+  expect v == padded(after[v_start..], across, 3)
+
+  y = padded(before[..u_start], wide.width, 2)
+  var uv = padded(uv_before, 2 * across, 1)
+  track.paint_semiplanar(0, edit y, edit uv, Strides {
+    brightness: wide.width + 2,
+    color: 2 * across + 1,
+  })
+
+  expect y == padded(after[..u_start], wide.width, 2) and uv == padded(uv_after, 2 * across, 1)
 }

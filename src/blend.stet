@@ -53,3 +53,35 @@ inline fn paint_row(edit samples: [u8], letters: [u8], outlined: [u8], ink: Ink)
     samples[at] = mix(samples[at], letters[at], outlined[at], ink)
   }
 }
+
+// Like `paint`, for a plane that has a U and a V side by side at each position.
+pub simd fn paint_pairs(
+  edit plane: [u8],
+  stride: Size,
+  x: Length,
+  y: Length,
+  stencil: Stencil,
+  u: Ink,
+  v: Ink,
+) {
+  for row in 0..stencil.letters.height {
+    start = (y + row) * stride + 2 * x
+    end = start + 2 * stencil.letters.width
+    paint_row_of_pairs(
+      edit plane[start..end],
+      stencil.letters.row(row),
+      stencil.outlined.row(row),
+      u,
+      v,
+    )
+  }
+}
+
+inline fn paint_row_of_pairs(edit pairs: [u8], letters: [u8], outlined: [u8], u: Ink, v: Ink) {
+  require pairs.size == 2 * letters.size, outlined.size == letters.size
+
+  for at in 0..letters.size {
+    pairs[2 * at] = mix(pairs[2 * at], letters[at], outlined[at], u)
+    pairs[2 * at + 1] = mix(pairs[2 * at + 1], letters[at], outlined[at], v)
+  }
+}

@@ -3,15 +3,23 @@
 // Each glyph is outlined once, at the start. A caption's masks are put together from those when it
 // appears, and dropped when it has gone, since a whole play's would take hundreds of megabytes.
 
-import ./blend { Stencil }
-import ./color { ColorSpace, Yuv, to_yuv }
+import ./blend { Ink, Stencil }
+import ./color { Color, ColorSpace, to_yuv }
 import ./font { Font }
 import ./layout { Caption, Style }
 import ./mask { Length, Mask }
 import ./schedule { Frames }
 
 // A caption that's ready to paint. Its position is in blocks.
-pub data Sprite { left: Length, top: Length, pixels: Stencil, blocks: Stencil, color: Yuv }
+pub data Sprite {
+  left: Length,
+  top: Length,
+  pixels: Stencil,
+  blocks: Stencil,
+  y: Ink,
+  u: Ink,
+  v: Ink,
+}
 
 // `showing` has the sprites for every frame in `steady`, by their indexes in `captions`.
 pub type Sprites {
@@ -19,6 +27,7 @@ pub type Sprites {
   pub readonly showing: Map<Int, Sprite>,
   steady: Frames,
   glyphs: Map<Char, Stencil>,
+  outline_color: Color,
   color_space: ColorSpace,
 }
   claim every frame in @steady.first..@steady.end {
@@ -40,7 +49,14 @@ pub fn Sprites.new(
     }
   }
 
-  Sprites { captions, showing: Map(), steady: Frames { first: 0, end: 0 }, glyphs, color_space }
+  Sprites {
+    captions,
+    showing: Map(),
+    steady: Frames { first: 0, end: 0 },
+    glyphs,
+    outline_color: style.outline_color,
+    color_space,
+  }
 }
 
 fn outline_glyph(shape: Mask, style: Style) -> Stencil {
@@ -62,7 +78,8 @@ pub fn Sprites.seek(edit self, frame: Size) {
   var showing = Map<Int, Sprite>(), previous = replace(edit @showing, Map())
   for index, caption in @captions {
     if caption.frames.has(frame) {
-      showing[index] = previous.swap_remove(index) else assemble(caption, @glyphs, @color_space)
+      showing[index] =
+        previous.swap_remove(index) else assemble(caption, @glyphs, @outline_color, @color_space)
     }
   }
 
@@ -89,7 +106,12 @@ fn steady_around(frame: Size, captions: [Caption]) -> Frames {
 
 // All the letters go in one mask and all the outlines in another, so an outline never covers the
 // letter beside it.
-fn assemble(caption: Caption, glyphs: Map<Char, Stencil>, color_space: ColorSpace) -> Sprite {
+fn assemble(
+  caption: Caption,
+  glyphs: Map<Char, Stencil>,
+  outline_color: Color,
+  color_space: ColorSpace,
+) -> Sprite {
   place = caption.blocks
   (width, height) = (2 * (place.right - place.left), 2 * (place.bottom - place.top))
   var letters = Mask.clear(width, height), outlined = Mask.clear(width, height)
@@ -101,11 +123,14 @@ fn assemble(caption: Caption, glyphs: Map<Char, Stencil>, color_space: ColorSpac
 
   pixels = Stencil { letters, outlined }
   blocks = pixels.by_block()
+  (letter, outline) = (to_yuv(caption.color, color_space), to_yuv(outline_color, color_space))
   Sprite {
     left: place.left,
     top: place.top,
     pixels,
     blocks,
-    color: to_yuv(caption.color, color_space),
+    y: Ink { letter: letter.y, outline: outline.y },
+    u: Ink { letter: letter.u, outline: outline.u },
+    v: Ink { letter: letter.v, outline: outline.v },
   }
 }
