@@ -4,12 +4,40 @@
 import ./mask { Length, Mask }
 
 // How much of each sample the letters cover, and how much the letters and their outline cover.
-pub data Stencil { letters: Mask, outlined: Mask }
+pub data Shapes { letters: Mask, outlined: Mask }
   where letters.width == outlined.width and letters.height == outlined.height
 
-// Returns the stencil for the color planes, which have one sample for each block of four pixels.
-pub fn Stencil.by_block(self) -> Stencil {
-  Stencil { letters: @letters.by_block(), outlined: @outlined.by_block() }
+// Returns the shapes for the color planes, which have one sample for each block of four pixels.
+pub fn Shapes.by_block(self) -> Shapes {
+  Shapes { letters: @letters.by_block(), outlined: @outlined.by_block() }
+}
+
+// Part of a row that has something to paint.
+data Run { row: Length, start: Length, size: Length }
+
+// Shapes without their clear parts, which are about half of a caption's box. The coverage of each
+// run follows that of the one before.
+pub type Stencil { runs: List<Run>, letters: List<u8>, outlined: List<u8> }
+
+// The number of samples that one vector holds.
+const lanes = 32
+
+pub simd fn Stencil.new(shapes: Shapes) -> Stencil {
+  var stencil = Stencil { runs: [], letters: [], outlined: [] }
+  for row in 0..shapes.outlined.height {
+    outlined = shapes.outlined.row(row)
+    first = outlined.find_where(coverage => coverage != 0) else continue
+    last = outlined.find_last_where(coverage => coverage != 0) else first
+
+    // Taking in a few clear samples costs less than painting the last few one at a time.
+    size = min((last + 1 - first).round_up(lanes), outlined.size)
+    start = min(first, outlined.size - size)
+    stencil.runs.push(Run { row, start, size })
+    stencil.letters.extend(shapes.letters.row(row)[start..start + size])
+    stencil.outlined.extend(outlined[start..start + size])
+  }
+
+  stencil
 }
 
 // The values that solid letters and a solid outline have in one plane.
@@ -39,10 +67,12 @@ pub simd fn paint(
   stencil: Stencil,
   ink: Ink,
 ) {
-  for row in 0..stencil.letters.height {
-    start = (y + row) * stride + x
-    end = start + stencil.letters.width
-    paint_row(edit plane[start..end], stencil.letters.row(row), stencil.outlined.row(row), ink)
+  var at: Size = 0
+  for run in stencil.runs {
+    start = (y + run.row) * stride + x + run.start
+    (letters, outlined) = (stencil.letters[at..at + run.size], stencil.outlined[at..at + run.size])
+    paint_row(edit plane[start..start + run.size], letters, outlined, ink)
+    at += run.size
   }
 }
 
@@ -64,16 +94,12 @@ pub simd fn paint_pairs(
   u: Ink,
   v: Ink,
 ) {
-  for row in 0..stencil.letters.height {
-    start = (y + row) * stride + 2 * x
-    end = start + 2 * stencil.letters.width
-    paint_row_of_pairs(
-      edit plane[start..end],
-      stencil.letters.row(row),
-      stencil.outlined.row(row),
-      u,
-      v,
-    )
+  var at: Size = 0
+  for run in stencil.runs {
+    start = (y + run.row) * stride + 2 * (x + run.start)
+    (letters, outlined) = (stencil.letters[at..at + run.size], stencil.outlined[at..at + run.size])
+    paint_row_of_pairs(edit plane[start..start + 2 * run.size], letters, outlined, u, v)
+    at += run.size
   }
 }
 

@@ -8,12 +8,12 @@ test "a sample is the nearest value to the exact mix" (picture: u8, a: u8, b: u8
 }
 
 test "a stencil is painted at its place, and clear samples are left alone" {
-  stencil = Stencil {
+  shapes = Shapes {
     letters: Mask { width: 2, height: 2, coverage: [255, 0, 0, 0] },
     outlined: Mask { width: 2, height: 2, coverage: [255, 255, 51, 0] },
   }
 
   var plane = List.filled(12, u8(100))
-  paint(edit plane, 4, 1, 1, stencil, Ink { letter: 200, outline: 0 })
+  paint(edit plane, 4, 1, 1, Stencil(shapes), Ink { letter: 200, outline: 0 })
   expect plane == [100, 100, 100, 100, 100, 200, 0, 100, 100, 80, 100, 100]
 }

@@ -3,7 +3,7 @@
 // Each glyph is outlined once, at the start. A caption's masks are put together from those when it
 // appears, and dropped when it has gone, since a whole play's would take hundreds of megabytes.
 
-import ./blend { Ink, Stencil }
+import ./blend { Ink, Shapes, Stencil }
 import ./color { Color, ColorSpace, to_yuv }
 import ./font { Font }
 import ./layout { Caption, Style }
@@ -26,7 +26,7 @@ pub type Sprites {
   pub readonly captions: List<Caption>,
   pub readonly showing: Map<Int, Sprite>,
   steady: Frames,
-  glyphs: Map<Char, Stencil>,
+  glyphs: Map<Char, Shapes>,
   outline_color: Color,
   color_space: ColorSpace,
 }
@@ -41,7 +41,7 @@ pub fn Sprites.new(
   style: Style,
   color_space: ColorSpace,
 ) -> Sprites {
-  var glyphs = Map<Char, Stencil>()
+  var glyphs = Map<Char, Shapes>()
   for caption in captions {
     for mark in caption.marks {
       glyph = font.glyphs.get(mark.character) else panic("the text was typeset in this font")
@@ -59,12 +59,12 @@ pub fn Sprites.new(
   }
 }
 
-fn outline_glyph(shape: Mask, style: Style) -> Stencil {
+fn outline_glyph(shape: Mask, style: Style) -> Shapes {
   enlarged = shape.enlarged(style.scale)
   outlined = enlarged.outlined(style.outline)
   var letters = Mask.clear(outlined.width, outlined.height)
   letters.add(enlarged, style.outline, style.outline)
-  Stencil { letters, outlined }
+  Shapes { letters, outlined }
 }
 
 // Gets ready for any frame. This has no work to do unless a caption has come or gone.
@@ -108,7 +108,7 @@ fn steady_around(frame: Size, captions: [Caption]) -> Frames {
 // letter beside it.
 fn assemble(
   caption: Caption,
-  glyphs: Map<Char, Stencil>,
+  glyphs: Map<Char, Shapes>,
   outline_color: Color,
   color_space: ColorSpace,
 ) -> Sprite {
@@ -121,14 +121,13 @@ fn assemble(
     outlined.add(glyph.outlined, mark.x, mark.y)
   }
 
-  pixels = Stencil { letters, outlined }
-  blocks = pixels.by_block()
+  shapes = Shapes { letters, outlined }
   (letter, outline) = (to_yuv(caption.color, color_space), to_yuv(outline_color, color_space))
   Sprite {
     left: place.left,
     top: place.top,
-    pixels,
-    blocks,
+    pixels: Stencil(shapes),
+    blocks: Stencil(shapes.by_block()),
     y: Ink { letter: letter.y, outline: outline.y },
     u: Ink { letter: letter.u, outline: outline.u },
     v: Ink { letter: letter.v, outline: outline.v },
