@@ -150,9 +150,9 @@ pub fn Track.paint_planar(
   @sprites.seek(number)
   for _, sprite in @sprites.showing {
     (left, top) = (sprite.left, sprite.top)
-    blend.paint(edit y, strides.brightness, 2 * left, 2 * top, sprite.pixels, sprite.y)
-    blend.paint(edit u, strides.color, left, top, sprite.blocks, sprite.u)
-    blend.paint(edit v, strides.color, left, top, sprite.blocks, sprite.v)
+    sprite.y.paint(edit y, strides.brightness, 2 * left, 2 * top)
+    sprite.u.paint(edit u, strides.color, left, top)
+    sprite.v.paint(edit v, strides.color, left, top)
   }
 }
 
@@ -171,8 +171,8 @@ pub fn Track.paint_semiplanar(
   @sprites.seek(number)
   for _, sprite in @sprites.showing {
     (left, top) = (sprite.left, sprite.top)
-    blend.paint(edit y, strides.brightness, 2 * left, 2 * top, sprite.pixels, sprite.y)
-    blend.paint_pairs(edit uv, strides.color, left, top, sprite.blocks, sprite.u, sprite.v)
+    sprite.y.paint(edit y, strides.brightness, 2 * left, 2 * top)
+    blend.paint_pairs(sprite.u, sprite.v, edit uv, strides.color, left, top)
   }
 }
 

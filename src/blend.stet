@@ -12,102 +12,133 @@ pub fn Shapes.by_block(self) -> Shapes {
   Shapes { letters: @letters.by_block(), outlined: @outlined.by_block() }
 }
 
+// The values that solid letters and a solid outline have in one plane.
+pub data Ink { letter: u8, outline: u8 }
+
+// A painted sample is the letter, the outline and the picture, mixed by the share that each one
+// covers, and rounded once. Shares are counted in 255ths, so every step fits in 16 bits. All but
+// the last step is the same on every frame, and is done in advance.
+
+inline fn picture_share(letters: u8, outlined: u8) -> u8 { 255 - max(letters, outlined) }
+
+// The 127 makes the division in `mix` round to the nearest value.
+inline fn ink_part(letters: u8, outlined: u8, ink: Ink) -> u16 {
+  rim = max(letters, outlined) - letters
+  u16(ink.letter) * u16(letters) +% u16(ink.outline) * u16(rim) +% 127
+}
+
+inline fn mix(picture: u8, share: u8, ink: u16) -> u8 {
+  u8.wrap((u16(picture) * u16(share) +% ink) / 255)
+}
+
+// The wrapping operators above save guards in the inner loops. This shows that they never wrap.
+pub proof fn mixes_exactly(picture: u8, letters: u8, outlined: u8, ink: Ink) {
+  spec painted = mix(picture, picture_share(letters, outlined), ink_part(letters, outlined, ink))
+  spec covered = max(letters, outlined)
+  spec exact = picture * (255 - covered) + ink.letter * letters + ink.outline * (covered - letters)
+
+  claim -127 <= 255 * painted - exact <= 127
+  claim if letters == 0 and outlined == 0 { painted == picture }
+  claim if letters == 255 { painted == ink.letter }
+  claim if letters == 0 and outlined == 255 { painted == ink.outline }
+}
+
 // Part of a row that has something to paint.
 data Run { row: Length, start: Length, size: Length }
 
-// Shapes without their clear parts, which are about half of a caption's box. The coverage of each
-// run follows that of the one before.
-pub type Stencil { runs: List<Run>, letters: List<u8>, outlined: List<u8> }
+// What a caption does to one plane, without the clear parts of its box. `shares` and `inks` have
+// an item for each sample of each run in turn.
+pub type Layer { runs: List<Run>, shares: List<u8>, inks: List<u16> }
 
 // The number of samples that one vector holds.
 const lanes = 32
 
-pub simd fn Stencil.new(shapes: Shapes) -> Stencil {
-  var stencil = Stencil { runs: [], letters: [], outlined: [] }
-  for row in 0..shapes.outlined.height {
-    outlined = shapes.outlined.row(row)
-    first = outlined.find_where(coverage => coverage != 0) else continue
-    last = outlined.find_last_where(coverage => coverage != 0) else first
+pub simd fn Layer.new(shapes: Shapes, ink: Ink) -> Layer {
+  runs = find_runs(shapes.outlined)
+  size = runs.sum(run => run.size)
+  var shares = List.filled(size, u8(0)), inks = List.filled(size, u16(0)), at: Size = 0
+  for run in runs {
+    letters = shapes.letters.row(run.row)[run.start..run.start + run.size]
+    outlined = shapes.outlined.row(run.row)[run.start..run.start + run.size]
+    prepare_run(
+      edit shares[at..at + run.size],
+      edit inks[at..at + run.size],
+      letters,
+      outlined,
+      ink,
+    )
+    at += run.size
+  }
+
+  Layer { runs, shares, inks }
+}
+
+fn find_runs(mask: Mask) -> List<Run> {
+  var runs = List<Run>()
+  for row in 0..mask.height {
+    first = mask.row(row).find_where(coverage => coverage != 0) else continue
+    last = mask.row(row).find_last_where(coverage => coverage != 0) else first
 
     // Taking in a few clear samples costs less than painting the last few one at a time.
-    size = min((last + 1 - first).round_up(lanes), outlined.size)
-    start = min(first, outlined.size - size)
-    stencil.runs.push(Run { row, start, size })
-    stencil.letters.extend(shapes.letters.row(row)[start..start + size])
-    stencil.outlined.extend(outlined[start..start + size])
+    size = min((last + 1 - first).round_up(lanes), mask.width)
+    runs.push(Run { row, start: min(first, mask.width - size), size })
   }
 
-  stencil
+  runs
 }
 
-// The values that solid letters and a solid outline have in one plane.
-pub data Ink { letter: u8, outline: u8 }
-
-// Mixes the letter, the outline and the picture by the share of the sample that each one covers,
-// and rounds once. The shares add up to 255, so every step fits in 16 bits.
-inline fn mix(picture: u8, letters: u8, outlined: u8, ink: Ink) -> u8 {
-  claim if letters == 0 and outlined == 0 { result == picture }
-  claim if letters == 255 { result == ink.letter }
-  claim if letters == 0 and outlined == 255 { result == ink.outline }
-
-  covered = max(letters, outlined)
-  sum = u16(picture) * u16(255 - covered)
-    +% u16(ink.letter) * u16(letters)
-    +% u16(ink.outline) * u16(covered - letters)
-  u8.wrap((sum +% 127) / 255)
-}
-
-// Paints the stencil with its top left corner at sample (x, y). Each row of the plane starts
-// `stride` bytes after the one above.
-pub simd fn paint(
-  edit plane: [u8],
-  stride: Size,
-  x: Length,
-  y: Length,
-  stencil: Stencil,
+inline fn prepare_run(
+  edit shares: [u8],
+  edit inks: [u16],
+  letters: [u8],
+  outlined: [u8],
   ink: Ink,
 ) {
+  require inks.size == shares.size, letters.size == shares.size, outlined.size == shares.size
+
+  for at in 0..shares.size {
+    shares[at] = picture_share(letters[at], outlined[at])
+    inks[at] = ink_part(letters[at], outlined[at], ink)
+  }
+}
+
+// Paints the layer with its top left corner at sample (x, y). Each row of the plane starts `stride`
+// bytes after the one above.
+pub simd fn Layer.paint(self, edit plane: [u8], stride: Size, x: Length, y: Length) {
   var at: Size = 0
-  for run in stencil.runs {
-    start = (y + run.row) * stride + x + run.start
-    (letters, outlined) = (stencil.letters[at..at + run.size], stencil.outlined[at..at + run.size])
-    paint_row(edit plane[start..start + run.size], letters, outlined, ink)
-    at += run.size
+  for run in @runs {
+    (start, end) = ((y + run.row) * stride + x + run.start, at + run.size)
+    paint_run(edit plane[start..start + run.size], @shares[at..end], @inks[at..end])
+    at = end
   }
 }
 
-inline fn paint_row(edit samples: [u8], letters: [u8], outlined: [u8], ink: Ink) {
-  require letters.size == samples.size, outlined.size == samples.size
+inline fn paint_run(edit samples: [u8], shares: [u8], inks: [u16]) {
+  require shares.size == samples.size, inks.size == samples.size
 
-  for at in 0..samples.size {
-    samples[at] = mix(samples[at], letters[at], outlined[at], ink)
-  }
+  for at in 0..samples.size { samples[at] = mix(samples[at], shares[at], inks[at]) }
 }
 
-// Like `paint`, for a plane that has a U and a V side by side at each position.
-pub simd fn paint_pairs(
-  edit plane: [u8],
-  stride: Size,
-  x: Length,
-  y: Length,
-  stencil: Stencil,
-  u: Ink,
-  v: Ink,
-) {
+// Paints two layers of the same shapes into a plane that has a U and a V at each position.
+pub simd fn paint_pairs(u: Layer, v: Layer, edit plane: [u8], stride: Size, x: Length, y: Length) {
   var at: Size = 0
-  for run in stencil.runs {
-    start = (y + run.row) * stride + 2 * (x + run.start)
-    (letters, outlined) = (stencil.letters[at..at + run.size], stencil.outlined[at..at + run.size])
-    paint_row_of_pairs(edit plane[start..start + 2 * run.size], letters, outlined, u, v)
-    at += run.size
+  for run in u.runs {
+    (start, end) = ((y + run.row) * stride + 2 * (x + run.start), at + run.size)
+    paint_run_of_pairs(
+      edit plane[start..start + 2 * run.size],
+      u.shares[at..end],
+      u.inks[at..end],
+      v.inks[at..end],
+    )
+    at = end
   }
 }
 
-inline fn paint_row_of_pairs(edit pairs: [u8], letters: [u8], outlined: [u8], u: Ink, v: Ink) {
-  require pairs.size == 2 * letters.size, outlined.size == letters.size
+inline fn paint_run_of_pairs(edit pairs: [u8], shares: [u8], u: [u16], v: [u16]) {
+  require pairs.size == 2 * shares.size, u.size == shares.size, v.size == shares.size
 
-  for at in 0..letters.size {
-    pairs[2 * at] = mix(pairs[2 * at], letters[at], outlined[at], u)
-    pairs[2 * at + 1] = mix(pairs[2 * at + 1], letters[at], outlined[at], v)
+  for at in 0..shares.size {
+    pairs[2 * at] = mix(pairs[2 * at], shares[at], u[at])
+    pairs[2 * at + 1] = mix(pairs[2 * at + 1], shares[at], v[at])
   }
 }

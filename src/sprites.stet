@@ -3,7 +3,7 @@
 // Each glyph is outlined once, at the start. A caption's masks are put together from those when it
 // appears, and dropped when it has gone, since a whole play's would take hundreds of megabytes.
 
-import ./blend { Ink, Shapes, Stencil }
+import ./blend { Ink, Layer, Shapes }
 import ./color { Color, ColorSpace, to_yuv }
 import ./font { Font }
 import ./layout { Caption, Style }
@@ -11,15 +11,7 @@ import ./mask { Length, Mask }
 import ./schedule { Frames }
 
 // A caption that's ready to paint. Its position is in blocks.
-pub data Sprite {
-  left: Length,
-  top: Length,
-  pixels: Stencil,
-  blocks: Stencil,
-  y: Ink,
-  u: Ink,
-  v: Ink,
-}
+pub data Sprite { left: Length, top: Length, y: Layer, u: Layer, v: Layer }
 
 // `showing` has the sprites for every frame in `steady`, by their indexes in `captions`.
 pub type Sprites {
@@ -121,15 +113,14 @@ fn assemble(
     outlined.add(glyph.outlined, mark.x, mark.y)
   }
 
-  shapes = Shapes { letters, outlined }
+  pixels = Shapes { letters, outlined }
+  blocks = pixels.by_block()
   (letter, outline) = (to_yuv(caption.color, color_space), to_yuv(outline_color, color_space))
   Sprite {
     left: place.left,
     top: place.top,
-    pixels: Stencil(shapes),
-    blocks: Stencil(shapes.by_block()),
-    y: Ink { letter: letter.y, outline: outline.y },
-    u: Ink { letter: letter.u, outline: outline.u },
-    v: Ink { letter: letter.v, outline: outline.v },
+    y: Layer(pixels, Ink { letter: letter.y, outline: outline.y }),
+    u: Layer(blocks, Ink { letter: letter.u, outline: outline.u }),
+    v: Layer(blocks, Ink { letter: letter.v, outline: outline.v }),
   }
 }
