@@ -11,6 +11,7 @@ import ./src/color
 import ./src/font
 import ./src/layout
 import ./src/mask
+import ./src/placement { Rect }
 import ./src/schedule
 import ./src/sprites { Sprites }
 
@@ -37,7 +38,7 @@ pub type Video = layout.Video
 pub fn read_bdf(bytes: [u8]) -> Font fails BadFont { bdf.read_bdf(bytes) }
 
 // A recording's captions, each with its frames and its position.
-pub type Track { pub readonly video: Video, sprites: Sprites }
+pub type Track { pub readonly video: Video, positions: Map<Int, Position>, sprites: Sprites }
 
 // Lists every line that can't be shown.
 pub data Omitted { omissions: List<Omission> }
@@ -63,17 +64,20 @@ pub fn plan_lossy(
   style: Style = Style {},
 ) -> (Track, List<Omission>) {
   layout.Layout { captions, omissions } = layout.lay_out(lines, typeface, video, style)
-  (Track { video, sprites: Sprites(captions, typeface, style, video.color_space) }, omissions)
+  positions = Map.of(captions, caption => (Int(caption.line), in_pixels(caption.blocks)))
+  (
+    Track { video, positions, sprites: Sprites(captions, typeface, style, video.color_space) },
+    omissions,
+  )
 }
 
 // A rectangle of the picture, in pixels.
 pub data Position { left: Int, top: Int, width: Int, height: Int }
 
 // Returns where the line with this index is painted, or none if it's blank or was omitted.
-pub fn Track.position(self, line: Int) -> Position? {
-  caption = try @sprites.captions.get(@sprites.captions.partition_point(each => each.line < line))
-  if caption.line != line { return none }
-  blocks = caption.blocks
+pub fn Track.position(self, line: Int) -> Position? { @positions.get(line) }
+
+fn in_pixels(blocks: Rect) -> Position {
   Position {
     left: 2 * blocks.left,
     top: 2 * blocks.top,

@@ -3,7 +3,7 @@
 import ./color { Color, ColorSpace }
 import ./font { Font }
 import ./mask { Length }
-import ./placement { Rect, Request, arrange }
+import ./placement { Rect, Request, arrange, never_meet }
 import ./schedule { FrameRate, Frames }
 import ./typeset { Mark, typeset }
 
@@ -48,15 +48,25 @@ Omission is Shown {
 
 // A line that has been typeset. Each mark is the corner of a glyph's outline, in the video's pixels
 // from the caption's own corner.
-data Draft { line: Size, request: Request, marks: List<Mark> }
+data Draft { line: Size, request: Request, marks: List<Mark>, color: Color }
 
 // A line that has its place. `blocks` is measured in blocks of four pixels.
 pub data Caption { line: Size, frames: Frames, blocks: Rect, marks: List<Mark>, color: Color }
 
-// Both lists are in the order of the lines. A line with nothing to draw is in neither.
+// The captions are in order of time, and the omissions in the order of the lines. A line with
+// nothing to draw is in neither.
 pub data Layout { captions: List<Caption>, omissions: List<Omission> }
 
 pub fn lay_out(lines: [Line], font: Font, video: Video, style: Style) -> Layout {
+  claim result.captions.is_sorted_by(caption => caption.frames.first)
+  claim are_apart(result.captions)
+  claim every caption in result.captions {
+    style.margin <= 2 * caption.blocks.left
+      and 2 * caption.blocks.right <= video.width - style.margin
+      and style.margin <= 2 * caption.blocks.top
+      and 2 * caption.blocks.bottom <= video.height - style.margin
+  }
+
   area = usable_blocks(video, style.margin)
   var drafts = List<Draft>(), omissions = List<Omission>()
   for index, line in lines {
@@ -70,27 +80,53 @@ pub fn lay_out(lines: [Line], font: Font, video: Video, style: Style) -> Layout 
 
   // The sort is stable, so lines that start on the same frame are placed in the order given.
   drafts.sort_by(draft => draft.request.frames.first)
-  places = arrange(drafts.map(draft => draft.request), area, style.gap.ceil_div(2))
+  captions = place_drafts(drafts, area, style.gap.ceil_div(2), edit omissions)
+  omissions.sort_by(omission => omission.line)
+  Layout { captions, omissions }
+}
 
+// No block belongs to two captions on the same frame.
+spec fn are_apart(captions: [Caption]) -> Bool {
+  every i in 0..captions.size, j in 0..i {
+    never_meet(captions[i].frames, captions[i].blocks, captions[j].frames, captions[j].blocks)
+  }
+}
+
+// Returns the drafts that there's room for, and adds the others to `omissions`.
+fn place_drafts(
+  drafts: [Draft],
+  area: Rect,
+  gap: Length,
+  edit omissions: List<Omission>,
+) -> List<Caption> {
+  proved require drafts.is_sorted_by(draft => draft.request.frames.first)
+  claim result.is_sorted_by(caption => caption.frames.first)
+  claim are_apart(result)
+  claim every caption in result { caption.blocks.is_inside(area) }
+  claim result.size + omissions.size == drafts.size + old omissions.size
+
+  places = arrange(drafts.map(draft => draft.request), area, gap)
   var captions = List<Caption>()
-  for index, draft in take drafts {
-    Draft { line, request, marks } = take draft
+  for index, draft in drafts {
+    invariant are_apart(captions) and captions.is_sorted_by(caption => caption.frames.first)
+    invariant every caption in captions {
+      every later in index..drafts.size {
+        caption.frames.first <= drafts[later].request.frames.first
+          and if places[later] is some(spot) {
+            never_meet(drafts[later].request.frames, spot, caption.frames, caption.blocks)
+          }
+      }
+    }
+
+    Draft { line, request, marks, color } = draft
     if places[index] is some(blocks) {
-      captions.push(Caption {
-        line,
-        frames: request.frames,
-        blocks,
-        marks,
-        color: lines[line].color,
-      })
+      captions.push(Caption { line, frames: request.frames, blocks, marks, color })
     } else {
       omissions.push(Omission { line, reason: :no_room })
     }
   }
 
-  captions.sort_by(caption => caption.line)
-  omissions.sort_by(omission => omission.line)
-  Layout { captions, omissions }
+  captions
 }
 
 // The whole blocks that are inside the margins. Large margins leave a negative width or height.
@@ -127,6 +163,7 @@ fn draft_line(
     line: index,
     request: Request { frames, width: Int((width + 1) / 2), height: Int((height + 1) / 2) },
     marks: box.marks.map(mark => Mark { ..mark, x: mark.x * style.scale, y: mark.y * style.scale }),
+    color: line.color,
   }
 }
 

@@ -5,12 +5,12 @@ const style = Style { outline: 1, margin: 1, gap: 1 }
 
 fn said(text: Str, start: Duration = 0s, end: Duration = 1s) -> Line { Line { start, end, text } }
 
-test "lines are placed in order of time, and listed in the order given" {
+test "lines are placed in order of time, whatever order they come in" {
   layout = lay_out([said("ab", 500ms, 2s), said("b")], small_font(), video, style)
   expect layout.omissions.is_empty()
   expect layout.captions.map(caption => (caption.line, caption.frames, caption.blocks)) == [
-    (0, Frames { first: 5, end: 20 }, Rect { left: 4, top: 1, right: 8, bottom: 4 }),
     (1, Frames { first: 0, end: 10 }, Rect { left: 4, top: 5, right: 7, bottom: 8 }),
+    (0, Frames { first: 5, end: 20 }, Rect { left: 4, top: 1, right: 8, bottom: 4 }),
   ]
 }
 

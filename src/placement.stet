@@ -9,9 +9,9 @@ pub data Rect { left: Int, top: Int, right: Int, bottom: Int }
 
 pub data Request { frames: Frames, width: Length, height: Length }
 
-pub spec fn Rect.has(self, x: Int, y: Int) -> Bool { @left <= x < @right and @top <= y < @bottom }
+spec fn Rect.has(self, x: Int, y: Int) -> Bool { @left <= x < @right and @top <= y < @bottom }
 
-fn Rect.is_inside(self, area: Rect) -> Bool {
+pub fn Rect.is_inside(self, area: Rect) -> Bool {
   area.left <= @left and @right <= area.right and area.top <= @top and @bottom <= area.bottom
 }
 
@@ -40,24 +40,25 @@ spec fn suits(spot: Rect, request: Request, area: Rect) -> Bool {
     and spot.bottom <= area.bottom
 }
 
+// No block is in both places on the same frame.
+pub spec fn never_meet(frames: Frames, spot: Rect, other_frames: Frames, other_spot: Rect) -> Bool {
+  every frame: Int, x: Int, y: Int {
+    not (frames.has(frame) and spot.has(x, y) and other_frames.has(frame) and other_spot.has(x, y))
+  }
+}
+
 // Returns a place for each request, or none where there's no room. The requests have to be in order
 // of their first frames. Then whatever is in a caption's way is already showing when it starts.
 pub fn arrange(requests: [Request], area: Rect, gap: Length) -> List<Rect?> {
-  require requests.is_sorted_by(request => request.frames.first)
+  proved require requests.is_sorted_by(request => request.frames.first)
   claim result.size == requests.size
   claim every i, place in result {
     if place is some(spot) { suits(spot, requests[i], area) }
   }
 
-  // No block is given to two captions on the same frame.
   claim every i in 0..result.size, j in 0..i {
     if result[i] is some(one) and result[j] is some(other) {
-      every frame: Int, x: Int, y: Int {
-        not (requests[i].frames.has(frame)
-          and one.has(x, y)
-          and requests[j].frames.has(frame)
-          and other.has(x, y))
-      }
+      never_meet(requests[i].frames, one, requests[j].frames, other)
     }
   }
 

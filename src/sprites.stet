@@ -8,24 +8,26 @@ import ./color { Color, ColorSpace, to_yuv }
 import ./font { Font }
 import ./layout { Caption, Style }
 import ./mask { Length, Mask }
-import ./schedule { Frames }
 
 // A caption that's ready to paint. Its position is in blocks.
 pub data Sprite { left: Length, top: Length, y: Layer, u: Layer, v: Layer }
 
-// `showing` has the sprites for every frame in `steady`, by their indexes in `captions`.
+// `showing` has the sprites for `frame`, by their indexes in `captions`. The first `started`
+// captions have begun by then, and needn't be looked at again unless time goes backward.
 pub type Sprites {
   pub readonly captions: List<Caption>,
-  pub readonly showing: Map<Int, Sprite>,
-  steady: Frames,
+  pub readonly showing: Map<Int, Sprite> = Map(),
+  frame: Size = 0,
+  started: Size = 0,
   glyphs: Map<Char, Shapes>,
   outline_color: Color,
   color_space: ColorSpace,
 }
-  claim every frame in @steady.first..@steady.end {
-    every index, caption in @captions { @showing.has(index) == caption.frames.has(frame) }
-  }
+  claim @captions.is_sorted_by(caption => caption.frames.first)
+  claim @started <= @captions.size
   claim every index, _ in @showing { 0 <= index < @captions.size }
+  claim every index in 0..@started { @captions[index].frames.end <= @frame or @showing.has(index) }
+  claim every index in 0..@started { @captions[index].frames.first <= @frame }
 
 pub fn Sprites.new(
   take captions: List<Caption>,
@@ -33,6 +35,8 @@ pub fn Sprites.new(
   style: Style,
   color_space: ColorSpace,
 ) -> Sprites {
+  proved require captions.is_sorted_by(caption => caption.frames.first)
+
   var glyphs = Map<Char, Shapes>()
   for caption in captions {
     for mark in caption.marks {
@@ -41,14 +45,7 @@ pub fn Sprites.new(
     }
   }
 
-  Sprites {
-    captions,
-    showing: Map(),
-    steady: Frames { first: 0, end: 0 },
-    glyphs,
-    outline_color: style.outline_color,
-    color_space,
-  }
+  Sprites { captions, glyphs, outline_color: style.outline_color, color_space }
 }
 
 fn outline_glyph(shape: Mask, style: Style) -> Shapes {
@@ -59,41 +56,23 @@ fn outline_glyph(shape: Mask, style: Style) -> Shapes {
   Shapes { letters, outlined }
 }
 
-// Gets ready for any frame. This has no work to do unless a caption has come or gone.
+// Gets ready for any frame. A caption that was already showing keeps its masks.
 pub fn Sprites.seek(edit self, frame: Size) {
   claim @captions == old @captions
   claim every index: Int {
     @showing.has(index) == (0 <= index < @captions.size and @captions[index].frames.has(frame))
   }
 
-  if @steady.has(frame) { return }
-  var showing = Map<Int, Sprite>(), previous = replace(edit @showing, Map())
-  for index, caption in @captions {
-    if caption.frames.has(frame) {
-      showing[index] =
-        previous.swap_remove(index) else assemble(caption, @glyphs, @outline_color, @color_space)
+  if frame < @frame { @started = 0 }
+  @frame = frame
+  @showing.retain((index, _) => @captions[index].frames.has(frame))
+  while @captions.get(@started) is some(caption) and caption.frames.first <= frame {
+    if caption.frames.has(frame) and not @showing.has(@started) {
+      @showing[@started] = assemble(caption, @glyphs, @outline_color, @color_space)
     }
+
+    @started += 1
   }
-
-  @showing = showing
-  @steady = steady_around(frame, @captions)
-}
-
-// Returns the frames around `frame` during which no caption comes or goes.
-fn steady_around(frame: Size, captions: [Caption]) -> Frames {
-  claim result.has(frame)
-  claim every other in result.first..result.end {
-    every caption in captions { caption.frames.has(other) == caption.frames.has(frame) }
-  }
-
-  var first = 0, end = Int.max_value()
-  for caption in captions {
-    for change in [caption.frames.first, caption.frames.end] {
-      if change <= frame { first = max(first, change) } else { end = min(end, change) }
-    }
-  }
-
-  Frames { first, end }
 }
 
 // All the letters go in one mask and all the outlines in another, so an outline never covers the
