@@ -25,8 +25,12 @@ data Header {
 
 // `line` is the one that was read last.
 type Reader { lines: List<Str>, line: Str = "", line_number: Size = 0 }
+  where line_number <= lines.size
 
 pub fn read_bdf(bytes: [u8]) -> Font fails BadFont {
+  claim terminates
+  claim never panics
+
   // Comments and notices aren't always UTF-8, and nothing else needs to be.
   text = bytes.utf8_lossy()
   var reader = Reader { lines: text.trim_prefix("\u{feff}").lines() }
@@ -85,6 +89,8 @@ fn Reader.read_header(edit self) -> Header {
 
 // Reads from after STARTCHAR to ENDCHAR, and returns the glyph with its code.
 fn Reader.read_glyph(edit self, header: Header) -> (Int, Glyph) {
+  claim @lines.size == old @lines.size and if succeeds { @line_number >= old @line_number }
+
   var encoding: Int? = none, advance = header.advance, box: (Length, Length, Offset, Offset)? = none
   loop {
     decreases @lines.size - @line_number
@@ -114,6 +120,8 @@ fn Reader.read_glyph(edit self, header: Header) -> (Int, Glyph) {
 
 // The mask grows as its rows are read, so a short file can't ask for a lot of memory.
 fn Reader.read_bitmap(edit self, width: Length, height: Length, depth: Depth) -> Mask {
+  claim @lines.size == old @lines.size and if succeeds { @line_number >= old @line_number }
+
   solid = (1 << depth) - 1
   var coverage = List<u8>()
   for _ in 0..height {
@@ -132,12 +140,16 @@ fn Reader.read_bitmap(edit self, width: Length, height: Length, depth: Depth) ->
 
 // `wanted` is for the message, if the file ends here.
 fn Reader.next_line(edit self, wanted: Str) {
+  claim @lines.size == old @lines.size and if succeeds { @line_number > old @line_number }
+
   @line = @lines.get(@line_number) else fail @expected("{wanted} before the end of the file")
   @line_number += 1
 }
 
 // Moves to the next line that isn't blank or a comment, and returns its first word.
 fn Reader.next_keyword(edit self, wanted: Str) -> Str {
+  claim @lines.size == old @lines.size and if succeeds { @line_number > old @line_number }
+
   loop {
     decreases @lines.size - @line_number
 
