@@ -15,22 +15,19 @@ import ./src/placement { Rect }
 import ./src/schedule
 import ./src/sprites { Sprites }
 
-pub type Side = layout.Side
-
-pub type Length = mask.Length
-
-pub type Offset = font.Offset
-
 pub type BadFont = bdf.BadFont
 pub type Color = color.Color
 pub type ColorSpace = color.ColorSpace
 pub type Font = font.Font
 pub type FrameRate = schedule.FrameRate
 pub type Glyph = font.Glyph
+pub type Length = mask.Length
 pub type Line = layout.Line
 pub type Mask = mask.Mask
+pub type Offset = font.Offset
 pub type Omission = layout.Omission
 pub type Reason = layout.Reason
+pub type Side = layout.Side
 pub type Style = layout.Style
 pub type Video = layout.Video
 

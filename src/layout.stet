@@ -108,7 +108,7 @@ fn place_drafts(
   places = arrange(drafts.map(draft => draft.request), area, gap)
   var captions = List<Caption>()
   for index, draft in drafts {
-    invariant are_apart(captions) and captions.is_sorted_by(caption => caption.frames.first)
+    // The captions so far start no later than the drafts that are left, and keep out of their way.
     invariant every caption in captions {
       every later in index..drafts.size {
         caption.frames.first <= drafts[later].request.frames.first

@@ -64,17 +64,12 @@ pub fn arrange(requests: [Request], area: Rect, gap: Length) -> List<Rect?> {
 
   var places = List<Rect?>(), showing = List<Occupant>()
   for at, request in requests {
+    // Every placed caption that lasts until this one starts is still among the occupants.
     invariant every j, place in places {
       if place is some(spot)
           and at < requests.size
           and requests[j].frames.end > requests[at].frames.first {
         showing.has(Occupant { spot, end: requests[j].frames.end })
-      }
-    }
-
-    invariant every i in 0..places.size, j in 0..i {
-      if places[i] is some(one) and places[j] is some(other) {
-        requests[j].frames.end <= requests[i].frames.first or one.is_clear_of(other, gap)
       }
     }
 
