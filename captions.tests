@@ -133,3 +133,23 @@ test "every format gets the same picture, and padding is left alone" (seed: u32)
 
   expect y == padded(after[..u_start], wide.width, 2) and uv == padded(uv_after, 2 * across, 1)
 }
+
+test "a font with odd measurements still paints only inside its captions" (seed: u32) {
+  var rng = random.new(seed), glyphs = Map<Char, Glyph>()
+  for character in "ab \u{301}".chars {
+    (width, height) = (rng.below(5), rng.below(5))
+    shape = Mask { width, height, coverage: List.filled(width * height, u8(255)) }
+    (left, bottom) = (rng.below(13) - 6, rng.below(13) - 6)
+    glyphs[character] = Glyph { advance: rng.below(5), left, bottom, shape }
+  }
+
+  typeface = Font { ascent: rng.below(9) - 4, descent: rng.below(9) - 4, glyphs }
+  wide = Video { ..video, width: 1 + rng.below(50), height: 1 + rng.below(70) }
+  line = Line { start: 0s, end: 1s, text: "ab\u{301}a b\nbba" }
+  var track = plan_lossy([line], typeface, wide, Style { ..style, scale: 1 + rng.below(2) }).0
+  place = track.position(0) else Position { left: 0, top: 0, width: 0, height: 0 }
+  for at, sample in painted(edit track, 0)[..wide.width * wide.height] {
+    (x, y) = (at % wide.width - place.left, at / wide.width - place.top)
+    expect sample == backdrop or (0 <= x < place.width and 0 <= y < place.height)
+  }
+}
