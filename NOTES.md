@@ -8,6 +8,19 @@
 1. A caption is on every frame in its time range, and on no other.
 2. A caption never moves while it's showing.
 3. Captions never overlap, and none is cut off by the edge of the picture.
-4. No line is lost silently: one that can't be shown is reported, and one is only refused for lack of room if there really is none.
+4. No line is lost silently: one that can't be shown is reported, and one is only refused for lack of room if no free place would hold it.
 5. A block that no letter or outline touches keeps its original bytes.
-6. Letter edges are clean: the picture's color doesn't get into an outlined letter, and a letter's color doesn't get out past its outline.
+6. Letter edges are clean: the picture's color doesn't get into the solid part of an outlined letter, and that part's color doesn't get out past the outline.
+
+## Other rules
+- Frame n's time is n divided by the frame rate. A line is on the frames from its start time up to, but not including, its end time. It may start before the recording does.
+- A line is reported if there's no room for it, if it's too large for the picture, if its range has no frames (which includes a backward one), or if the font lacks one of its characters. No character is drawn in place of a missing one.
+- A line with nothing to draw takes no room, and isn't reported.
+- Lines are placed in order of their first frames, and then in the order given. Each takes the lowest free place in the middle column. If that column is full, it takes the lowest free place beside it.
+- Captions take whole blocks, so the margin and the gap are rounded up to even numbers. If the picture's width or height is odd, its last column or row is never captioned.
+- Text wraps at spaces into centered rows of about equal width, and a newline starts a row. A word that's wider than the picture breaks between characters. Repeated spaces and empty rows are dropped. A caption isn't wrapped more narrowly to get into a gap.
+- Text runs from left to right, with no kerning or shaping. Accents are joined to their letters (NFC), and invisible characters such as a byte order mark are ignored.
+- A BDF font that names a character set other than Unicode or Latin-1 gives only its ASCII glyphs.
+- A block's color is mixed by the average coverage of its four pixels, wherever the video sites its color samples.
+- Each glyph is outlined once. A caption's masks are assembled when it appears and dropped when it goes, so going back to an earlier caption assembles them again.
+- Widths, heights and a font's measurements go up to 65,535 pixels, and frame rates up to a million a second.
