@@ -1,0 +1,179 @@
+// Compares painted frames, byte for byte, with those of a plain painter. It builds each caption's
+// masks whole, and blends one sample at a time.
+
+import captions { Color, ColorSpace, Font, FrameRate, Glyph, Line, Position, Strides, Style, Video }
+import random
+import ../src/color { to_yuv }
+import ../src/mask { Mask }
+import ../src/typeset { typeset }
+
+const font_file: [u8] = embed "../demo/rehearsal-32.bdf"
+const rate = FrameRate { frames: 1 }
+
+data Scene { lines: List<Line>, font: Font, video: Video, style: Style }
+
+// Returns how much of each pixel the letters cover, and how much they cover with their outline.
+fn plain_masks(text: Str, place: Position, scene: Scene) -> (Mask, Mask) {
+  Style { scale, outline, margin, .. } = scene.style
+  room = 2 * ((scene.video.width - margin) / 2 - margin.ceil_div(2))
+  var letters = Mask.clear(place.width, place.height)
+  var outlined = Mask.clear(place.width, place.height)
+  for mark in typeset(text, scene.font, (room - 2 * outline) / scale).marks {
+    glyph = scene.font.glyphs.get(mark.character) else panic("the text was typeset in this font")
+    shape = glyph.shape.enlarged(scale)
+    letters.add(shape, mark.x * scale + outline, mark.y * scale + outline)
+    outlined.add(shape.outlined(outline), mark.x * scale, mark.y * scale)
+  }
+
+  (letters, outlined)
+}
+
+fn plain_blocks(mask: Mask) -> Mask {
+  var coverage = List<u8>()
+  for y in 0..mask.height by 2 {
+    (upper, lower) = (mask.row(y), mask.row(y + 1))
+    for x in 0..mask.width by 2 {
+      coverage.push(u8((Int(upper[x]) + upper[x + 1] + lower[x] + lower[x + 1] + 2) / 4))
+    }
+  }
+
+  Mask { width: mask.width / 2, height: mask.height / 2, coverage }
+}
+
+// The masks' corner is at `start`, and their samples are `step` bytes apart.
+fn plain_blend(
+  edit plane: [u8],
+  start: Int,
+  step: Int,
+  stride: Int,
+  masks: (Mask, Mask),
+  inks: (u8, u8),
+) {
+  for y in 0..masks.0.height {
+    for x in 0..masks.0.width {
+      (letters, outlined) = (Int(masks.0.row(y)[x]), Int(masks.1.row(y)[x]))
+      edit sample = plane[start + y * stride + x * step]
+      exact = (255 - outlined) * sample + letters * inks.0 + (outlined - letters) * inks.1
+      sample = u8((exact + 127) / 255)
+    }
+  }
+}
+
+fn noise(edit rng: random.Rng, size: Int) -> List<u8> {
+  var bytes = List<u8>()
+  for _ in 0..size { bytes.push(u8(rng.below(256))) }
+  bytes
+}
+
+// Paints frame 0 into both kinds of planes. Their last rows have no padding.
+fn expect_plain_frames(scene: Scene, edit rng: random.Rng) {
+  video = scene.video
+  (across, down) = (video.width.ceil_div(2), video.height.ceil_div(2))
+  (y_stride, color_stride) = (video.width + rng.below(3), across + rng.below(3))
+  uv_stride = 2 * across + rng.below(3)
+  var y = noise(edit rng, y_stride * (video.height - 1) + video.width)
+  var u = noise(edit rng, color_stride * (down - 1) + across), v = noise(edit rng, u.size)
+  var uv = noise(edit rng, uv_stride * (down - 1) + 2 * across)
+  var planar = (copy y, copy u, copy v), semiplanar = (copy y, copy uv)
+
+  var track = captions.plan_lossy(scene.lines, scene.font, video, scene.style).0
+  strides = Strides { brightness: y_stride, color: color_stride }
+  track.paint_planar(0, edit planar.0, edit planar.1, edit planar.2, strides)
+  track.paint_semiplanar(0, edit semiplanar.0, edit semiplanar.1, Strides {
+    ..strides,
+    color: uv_stride,
+  })
+
+  outline = to_yuv(scene.style.outline_color, video.color_space)
+  for index, line in scene.lines {
+    place = track.position(index) else continue
+    letter = to_yuv(line.color, video.color_space)
+    pixels = plain_masks(line.text, place, scene)
+    blocks = (plain_blocks(pixels.0), plain_blocks(pixels.1))
+    y_start = place.top * y_stride + place.left
+    color_start = place.top / 2 * color_stride + place.left / 2
+    uv_start = place.top / 2 * uv_stride + place.left
+    plain_blend(edit y, y_start, 1, y_stride, pixels, (letter.y, outline.y))
+    plain_blend(edit u, color_start, 1, color_stride, blocks, (letter.u, outline.u))
+    plain_blend(edit v, color_start, 1, color_stride, blocks, (letter.v, outline.v))
+    plain_blend(edit uv, uv_start, 2, uv_stride, blocks, (letter.u, outline.u))
+    plain_blend(edit uv, uv_start + 1, 2, uv_stride, blocks, (letter.v, outline.v))
+  }
+
+  expect planar == (y, u, v)
+  expect semiplanar == (y, uv)
+}
+
+// Grays and the brightest colors are much likelier than they would be by chance.
+fn any_color(edit rng: random.Rng) -> Color {
+  var parts = noise(edit rng, 3)
+  match rng.below(4) {
+    0 => parts.fill(parts[0])
+    1 => parts = parts.map(part => part / 128 * 255)
+    else => {}
+  }
+
+  Color { red: parts[0], green: parts[1], blue: parts[2] }
+}
+
+// Its glyphs overlap one another, and its W can be wider than a vector.
+fn any_font(edit rng: random.Rng) -> Font {
+  solid = [1, 3, 3, 15, 255][rng.below(5)]
+  var glyphs = Map<Char, Glyph>()
+  for character in "abcW ".chars {
+    (width, height) = (rng.below(if character == 'W' { 70 } else { 9 }), rng.below(10))
+    coverage = noise(edit rng, width * height).map(level => u8(level % (solid + 1) * (255 / solid)))
+    glyphs[character] = Glyph {
+      advance: rng.below(width + 9),
+      left: rng.below(5) - 2,
+      bottom: rng.below(5) - 2,
+      shape: Mask { width, height, coverage },
+    }
+  }
+
+  Font { ascent: rng.below(9), descent: rng.below(3), glyphs }
+}
+
+test "any font, style and video are painted as the plain painter paints them" (seed: u32) {
+  var rng = random.new(seed), lines = List<Line>()
+  for _ in 0..4 {
+    var text = ""
+    for _ in 0..=rng.below(20) { text.push("aabbccW  \n"[rng.below(10)]) }
+    lines.push(Line { start: 0s, end: 1s, text, color: any_color(edit rng) })
+  }
+
+  video = Video {
+    width: [1 + rng.below(64), 62 + rng.below(6), 64 + rng.below(140)][rng.below(3)],
+    height: 1 + rng.below(90),
+    rate,
+    color_space: ColorSpace.all[rng.below(4)],
+  }
+
+  style = Style {
+    scale: 1 + rng.below(2),
+    outline: rng.below(4),
+    outline_color: any_color(edit rng),
+    margin: rng.below(3),
+    gap: rng.below(2),
+  }
+
+  expect_plain_frames(Scene { lines, font: any_font(edit rng), video, style }, edit rng)
+}
+
+test "a quarrel in the demo's font is painted as the plain painter paints it" {
+  set_time_limit(120s)
+  var rng = random.new(1)
+  lines = [
+    "You said you’d be at the café by eight, and I waited there until they put the chairs up.",
+    "Just… WAIT!",
+  ].map(text => Line { start: 0s, end: 1s, text, color: any_color(edit rng) })
+  scene = Scene {
+    lines,
+    font: captions.read_bdf(font_file),
+    video: Video { width: 1920, height: 280, rate },
+    style: Style { scale: 2, outline: 4 },
+  }
+
+  _ = captions.plan(lines, scene.font, scene.video, scene.style)
+  expect_plain_frames(scene, edit rng)
+}
