@@ -6,7 +6,6 @@
 pub module
 
 import ./src/bdf
-import ./src/blend
 import ./src/color
 import ./src/font
 import ./src/layout
@@ -14,6 +13,7 @@ import ./src/mask
 import ./src/placement { Rect }
 import ./src/schedule
 import ./src/sprites { Sprites }
+import ./src/tiles
 
 pub type BadFont = bdf.BadFont
 pub type Color = color.Color
@@ -62,10 +62,7 @@ pub fn plan_lossy(
 ) -> (Track, List<Omission>) {
   layout.Layout { captions, omissions } = layout.lay_out(lines, typeface, video, style)
   positions = Map.of(captions, caption => (Int(caption.line), in_pixels(caption.blocks)))
-  (
-    Track { video, positions, sprites: Sprites(captions, typeface, style, video.color_space) },
-    omissions,
-  )
+  (Track { video, positions, sprites: Sprites(captions, typeface, style, video) }, omissions)
 }
 
 // A rectangle of the picture, in pixels.
@@ -132,7 +129,7 @@ pub fn Track.paint_nv12(edit self, number: Size, edit frame: [u8]) fails BadFram
 }
 
 // The number of bytes from the start of one row to the start of the next, in each kind of plane.
-pub data Strides { brightness: Size, color: Size }
+pub type Strides = tiles.Strides
 
 // Like `paint_i420`, for planes that are kept apart or have padded rows, as a decoder's do.
 pub fn Track.paint_planar(
@@ -149,12 +146,7 @@ pub fn Track.paint_planar(
   check_plane(:u, u.size, strides.color, @blocks_across(), @blocks_down())
   check_plane(:v, v.size, strides.color, @blocks_across(), @blocks_down())
   @sprites.seek(number)
-  for _, sprite in @sprites.showing {
-    (left, top) = (sprite.left, sprite.top)
-    sprite.y.paint(edit y, strides.brightness, 2 * left, 2 * top)
-    sprite.u.paint(edit u, strides.color, left, top)
-    sprite.v.paint(edit v, strides.color, left, top)
-  }
+  for _, sprite in @sprites.showing { sprite.paint_planar(edit y, edit u, edit v, strides) }
 }
 
 // Like `paint_nv12`, for planes that are kept apart or have padded rows, as a decoder's do.
@@ -170,11 +162,7 @@ pub fn Track.paint_semiplanar(
   check_plane(:y, y.size, strides.brightness, @video.width, @video.height)
   check_plane(:uv, uv.size, strides.color, 2 * @blocks_across(), @blocks_down())
   @sprites.seek(number)
-  for _, sprite in @sprites.showing {
-    (left, top) = (sprite.left, sprite.top)
-    sprite.y.paint(edit y, strides.brightness, 2 * left, 2 * top)
-    blend.paint_pairs(sprite.u, sprite.v, edit uv, strides.color, left, top)
-  }
+  for _, sprite in @sprites.showing { sprite.paint_semiplanar(edit y, edit uv, strides) }
 }
 
 // The last row doesn't need its padding.

@@ -1,5 +1,6 @@
 import random
 import ./src/font { small_font }
+import ./src/mask { drawn }
 
 const video = Video { width: 12, height: 8, rate: FrameRate { frames: 10 } }
 const style = Style { outline: 1, margin: 0, gap: 0 }
@@ -77,6 +78,16 @@ test "a plane that can't hold its rows is refused" {
   vast = Strides { brightness: 12, color: 1 << 56 }
   expect track.paint_semiplanar(0, edit y, edit uv, vast) fails :short_plane(:uv)
   expect "{BadFrame.short_plane(:uv)}" == "the uv plane is too short for its rows"
+}
+
+test "a plane with one row can have any stride" {
+  dot = Glyph { advance: 2, left: 0, bottom: 0, shape: drawn(["##", "##"]) }
+  typeface = Font { ascent: 2, descent: 0, glyphs: Map.of_pairs([('a', dot)]) }
+  lines = [Line { start: 0s, end: 1s, text: "a", color: yellow }]
+  var track = plan(lines, typeface, Video { ..video, height: 2 }, Style { ..style, outline: 0 })
+  var y = [backdrop; 24], uv = [backdrop; 12]
+  track.paint_semiplanar(0, edit y, edit uv, Strides { brightness: 12, color: 1 << 56 })
+  expect uv[3..7] == [backdrop, 16, 138, backdrop]
 }
 
 // Puts padding between a plane's rows.

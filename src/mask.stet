@@ -52,25 +52,3 @@ pub fn Mask.outlined(self, radius: Length) -> Mask {
 
   grown
 }
-
-// Returns the average coverage of each block of four pixels.
-pub simd fn Mask.by_block(self) -> Mask {
-  require @width % 2 == 0, @height % 2 == 0
-
-  var blocks = Mask.clear(@width / 2, @height / 2)
-  for y in 0..blocks.height {
-    start = y * blocks.width
-    average(edit blocks.coverage[start..start + blocks.width], @row(2 * y), @row(2 * y + 1))
-  }
-
-  blocks
-}
-
-inline fn average(edit blocks: [u8], upper: [u8], lower: [u8]) {
-  require upper.size == 2 * blocks.size, lower.size == upper.size
-
-  for x in 0..blocks.size {
-    sum = u16(upper[2 * x]) + u16(upper[2 * x + 1]) + u16(lower[2 * x]) + u16(lower[2 * x + 1])
-    blocks[x] = u8((sum + 2) / 4)
-  }
-}

@@ -25,7 +25,3 @@ test "adding a shape erases nothing" {
 test "enlarging repeats pixels" {
   expect drawn(["#.", ".#"]).enlarged(2) == drawn(["##..", "##..", "..##", "..##"])
 }
-
-test "a block is covered as much as its pixels are" {
-  expect drawn(["..#.#.####", "....#.#.##"]).by_block().coverage == [0, 64, 128, 191, 255]
-}

@@ -3,25 +3,24 @@
 // Each glyph is outlined once, at the start. A caption's masks are put together from those when it
 // appears, and dropped when it has gone, since a whole play's would take hundreds of megabytes.
 
-import ./blend { Ink, Layer, Shapes }
-import ./color { Color, ColorSpace, to_yuv }
+import ./blend { Ink }
+import ./color { Color, to_yuv }
 import ./font { Font }
-import ./layout { Caption, Style }
-import ./mask { Length, Mask }
-
-// A caption that's ready to paint. Its position is in blocks.
-pub data Sprite { left: Length, top: Length, y: Layer, u: Layer, v: Layer }
+import ./layout { Caption, Style, Video }
+import ./mask { Length }
+import ./stamp { Band, Stamp, band_height, vector_width }
+import ./tiles { Inks, Tiles }
 
 // `showing` has the sprites for `frame`, by their indexes in `captions`. The first `started`
 // captions have begun by then, and needn't be looked at again unless time goes backward.
 pub type Sprites {
   pub readonly captions: List<Caption>,
-  pub readonly showing: Map<Int, Sprite> = Map(),
+  pub readonly showing: Map<Int, Tiles> = Map(),
   frame: Size = 0,
   started: Size = 0,
-  glyphs: Map<Char, Shapes>,
+  glyphs: Map<Char, Stamp>,
   outline_color: Color,
-  color_space: ColorSpace,
+  video: Video,
 }
   claim @captions.is_sorted_by(caption => caption.frames.first)
   claim @started <= @captions.size
@@ -33,27 +32,22 @@ pub fn Sprites.new(
   take captions: List<Caption>,
   font: Font,
   style: Style,
-  color_space: ColorSpace,
+  video: Video,
 ) -> Sprites {
   proved require captions.is_sorted_by(caption => caption.frames.first)
 
-  var glyphs = Map<Char, Shapes>()
+  var glyphs = Map<Char, Stamp>()
   for caption in captions {
     for mark in caption.marks {
       glyph = font.glyphs.get(mark.character) else panic("the text was typeset in this font")
-      _ = glyphs.get_or_insert_by(mark.character, () => outline_glyph(glyph.shape, style))
+      _ = glyphs.get_or_insert_by(
+        mark.character,
+        () => Stamp(glyph.shape, style.scale, style.outline),
+      )
     }
   }
 
-  Sprites { captions, glyphs, outline_color: style.outline_color, color_space }
-}
-
-fn outline_glyph(shape: Mask, style: Style) -> Shapes {
-  enlarged = shape.enlarged(style.scale)
-  outlined = enlarged.outlined(style.outline)
-  var letters = Mask.clear(outlined.width, outlined.height)
-  letters.add(enlarged, style.outline, style.outline)
-  Shapes { letters, outlined }
+  Sprites { captions, glyphs, outline_color: style.outline_color, video }
 }
 
 // Gets ready for any frame. A caption that was already showing keeps its masks.
@@ -68,38 +62,62 @@ pub fn Sprites.seek(edit self, frame: Size) {
   @showing.retain((index, _) => @captions[index].frames.has(frame))
   while @captions.get(@started) is some(caption) and caption.frames.first <= frame {
     if caption.frames.has(frame) and not @showing.has(@started) {
-      @showing[@started] = assemble(caption, @glyphs, @outline_color, @color_space)
+      @showing[@started] = assemble(caption, @glyphs, @outline_color, @video)
     }
 
     @started += 1
   }
 }
 
-// All the letters go in one mask and all the outlines in another, so an outline never covers the
-// letter beside it.
 fn assemble(
   caption: Caption,
-  glyphs: Map<Char, Shapes>,
+  glyphs: Map<Char, Stamp>,
   outline_color: Color,
-  color_space: ColorSpace,
-) -> Sprite {
+  video: Video,
+) -> Tiles {
   place = caption.blocks
-  (width, height) = (2 * (place.right - place.left), 2 * (place.bottom - place.top))
-  var letters = Mask.clear(width, height), outlined = Mask.clear(width, height)
-  for mark in caption.marks {
-    glyph = glyphs.get(mark.character) else panic("each caption's glyphs were outlined")
-    letters.add(glyph.letters, mark.x, mark.y)
-    outlined.add(glyph.outlined, mark.x, mark.y)
+  (left, columns) = tile_columns(2 * place.left, 2 * place.right, video.width)
+  (top, height) = (2 * place.top, 2 * (place.bottom - place.top))
+  stamps = caption.marks.map(mark => Placed {
+    stamp: glyphs.get(mark.character) else panic("each caption's glyphs were outlined"),
+    x: 2 * place.left - left + mark.x,
+    y: mark.y,
+  })
+
+  inks = inks_for(caption.color, outline_color, video)
+  var tiles = Tiles(inks, video.width, columns.size * height / 2)
+  var band = Band(2 * place.right - left)
+  for y in 0..height by band_height {
+    for placed in stamps {
+      if y - placed.stamp.height < placed.y < y + band_height {
+        band.add(placed.stamp, placed.x, i32(placed.y - y))
+      }
+    }
+
+    tiles.add(edit band, left, top + y, min(height - y, band_height), columns)
   }
 
-  pixels = Shapes { letters, outlined }
-  blocks = pixels.by_block()
-  (letter, outline) = (to_yuv(caption.color, color_space), to_yuv(outline_color, color_space))
-  Sprite {
-    left: place.left,
-    top: place.top,
-    y: Layer(pixels, Ink { letter: letter.y, outline: outline.y }),
-    u: Layer(blocks, Ink { letter: letter.u, outline: outline.u }),
-    v: Layer(blocks, Ink { letter: letter.v, outline: outline.v }),
+  tiles
+}
+
+data Placed { stamp: read Stamp, x: Length, y: Length }
+
+// Returns where the tiles for the pixels from `left` to `right` begin, and how far from there each
+// one is. A tile that would stick out of the picture is moved back, to overlap the one before it.
+fn tile_columns(left: Length, right: Length, picture_width: Length) -> (Length, List<Length>) {
+  furthest = max(picture_width.round_down(2) - vector_width, 0)
+  start = min(left.round_down(vector_width), furthest)
+  var columns = List<Length>()
+  for x in start..right by vector_width { columns.push(min(x, furthest) - start) }
+  (start, columns)
+}
+
+fn inks_for(letter_color: Color, outline_color: Color, video: Video) -> Inks {
+  letter = to_yuv(letter_color, video.color_space)
+  outline = to_yuv(outline_color, video.color_space)
+  Inks {
+    y: Ink { letter: letter.y, outline: outline.y },
+    u: Ink { letter: letter.u, outline: outline.u },
+    v: Ink { letter: letter.v, outline: outline.v },
   }
 }
