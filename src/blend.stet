@@ -4,18 +4,24 @@
 // covers, and rounded once. Each step is written so that it becomes one vector instruction on
 // 16-bit lanes, and a small change can undo that, so time any edit.
 
+import masks { Lane32 }
+
 // The values that solid letters and a solid outline have in one plane.
 pub data Ink { letter: u8, outline: u8 }
 
 // One vector. It holds 64 samples, as 32 pairs.
 pub type Lanes = [u16; 32]
 
+pub inline fn lanes_of(lane: fn(Lane32) -> u16) -> Lanes {
+  var lanes = [u16(0); 32]
+  for k in 0..32 { lanes[k] = lane(k) }
+  lanes
+}
+
 pub inline fn load_pairs(samples: [u8]) -> Lanes {
   require samples.size == 64
 
-  var pairs = [u16(0); 32]
-  for k in 0..32 { pairs[k] = samples.load_le16(2 * k) }
-  pairs
+  lanes_of(k => samples.load_le16(2 * k))
 }
 
 inline fn store_pairs(edit samples: [u8], pairs: Lanes) {
@@ -65,22 +71,74 @@ pub proof fn mixes_exactly(picture: u8, letters: u8, outlined: u8, ink: Ink) {
 pub inline fn paint_pairs(edit samples: [u8], shares: (Lanes, Lanes), inks: (Ink, Ink)) {
   require samples.size == 64
 
-  var pairs = load_pairs(samples), even = [u16(0); 32], odd = [u16(0); 32]
-  for k in 0..32 { even[k] = targets_of(pairs[k] & 255, inks.0) }
-  for k in 0..32 { odd[k] = targets_of(pairs[k] >> 8, inks.1) }
-  for k in 0..32 {
-    pairs[k] = mix(even[k], shares.0[k], inks.0) | (mix(odd[k], shares.1[k], inks.1) <<% 8)
-  }
-
-  store_pairs(edit samples, pairs)
+  pairs = load_pairs(samples)
+  even = lanes_of(k => targets_of(pairs[k] & 255, inks.0))
+  odd = lanes_of(k => targets_of(pairs[k] >> 8, inks.1))
+  painted =
+    lanes_of(k => mix(even[k], shares.0[k], inks.0) | (mix(odd[k], shares.1[k], inks.1) <<% 8))
+  store_pairs(edit samples, painted)
 }
 
 // Paints 32 samples.
 pub inline fn paint_singles(edit samples: [u8], shares: Lanes, ink: Ink) {
   require samples.size == 32
 
-  var lanes = [u16(0); 32]
-  for k in 0..32 { lanes[k] = targets_of(samples[k], ink) }
-  for k in 0..32 { lanes[k] = mix(lanes[k], shares[k], ink) }
-  for k in 0..32 { samples[k] = u8.wrap(lanes[k]) }
+  targets = lanes_of(k => targets_of(samples[k], ink))
+  painted = lanes_of(k => mix(targets[k], shares[k], ink))
+  for k in 0..32 { samples[k] = u8.wrap(painted[k]) }
+}
+
+// Most fonts have one or two bits to a pixel, so their shares are whole thirds. A pixel's shares
+// then fit in four bits, which leaves far less to read on each frame.
+//
+// This takes the coverages of a pair of pixels. Each is 0, 85, 170 or 255, in which every two bits
+// repeat the number of thirds. The left pixel's shares go in bits 0 and 1 of each byte, and the
+// right one's in bits 2 and 3, in the same order as their targets.
+pub inline fn thirds_of(letters: u16, outlined: u16) -> u16 {
+  (~outlined & 0x0c03) | (letters.swap_bytes() & 0x030c)
+}
+
+// Each pixel stays in its own byte of the pair, and the letter takes the other one.
+inline fn left_targets(pair: u16, ink: Ink) -> u16 { (pair & 0x00ff) | (u16(ink.letter) << 8) }
+
+inline fn right_targets(pair: u16, ink: Ink) -> u16 { (pair & 0xff00) | u16(ink.letter) }
+
+// Returns how far the pixel moves from the outline's value, times the sum of all three shares.
+inline fn scaled_move(targets: u16, shares: u16, ink: Ink) -> i16 {
+  dot(targets, shares) -% dot(u16(ink.outline) * 257, shares)
+}
+
+// Rounds to the nearest value.
+inline fn divide(value: i16, divisor: u8) -> i16 {
+  require divisor is 3 | 12
+
+  i16.wrap((i32(value) * (32_768 / i32(divisor) + 1) + 16_384) >> 15)
+}
+
+// Paints 64 pixels, by the shares in the low four bits of each byte of `thirds`.
+pub inline fn paint_thirds(edit samples: [u8], thirds: Lanes, ink: Ink) {
+  require samples.size == 64
+
+  pairs = load_pairs(samples)
+  left_shares = lanes_of(k => thirds[k] & 0x0303)
+  right_shares = lanes_of(k => thirds[k] & 0x0c0c)
+  lefts = lanes_of(k => left_targets(pairs[k], ink))
+  rights = lanes_of(k => right_targets(pairs[k], ink))
+
+  var left_moves = [i16(0); 32], right_moves = [i16(0); 32]
+  for k in 0..32 { left_moves[k] = scaled_move(lefts[k], left_shares[k], ink) }
+  for k in 0..32 {
+    right_moves[k] = scaled_move(rights[k], right_shares[k], ink)
+  }
+
+  for k in 0..32 { left_moves[k] = divide(left_moves[k], 3) }
+  for k in 0..32 { right_moves[k] = divide(right_moves[k], 12) }
+
+  // A move may be down, but its low byte is enough to add it to the outline.
+  var moves = [u8(0); 64]
+  store_pairs(
+    edit moves,
+    lanes_of(k => (u16.wrap(left_moves[k]) & 255) | (u16.wrap(right_moves[k]) <<% 8)),
+  )
+  for k in 0..64 { samples[k] = ink.outline +% moves[k] }
 }

@@ -85,7 +85,8 @@ fn assemble(
   })
 
   inks = inks_for(caption.color, outline_color, video)
-  var tiles = Tiles(inks, video.width, columns.size * height / 2)
+  is_in_thirds = stamps.all(placed => placed.stamp.is_in_thirds)
+  var tiles = Tiles(inks, video.width, is_in_thirds, columns.size * height / 2)
   var band = Band(2 * place.right - left)
   for y in 0..height by band_height {
     for placed in stamps {

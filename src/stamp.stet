@@ -8,7 +8,13 @@ pub const vector_width = 64
 
 // A glyph at its final size. Each row lists how much of each pixel the letter covers, and then how
 // much it covers with its outline. Spare bytes at the end let a whole vector be read from anywhere.
-pub type Stamp { width: Length, pub readonly height: Length, coverage: List<u8> }
+pub type Stamp {
+  width: Length,
+  pub readonly height: Length,
+  coverage: List<u8>,
+  // whether each pixel is clear, solid, or one or two thirds covered
+  pub readonly is_in_thirds: Bool,
+}
 
 pub fn Stamp.new(shape: Mask, scale: Length, outline: Length) -> Stamp {
   enlarged = shape.enlarged(scale)
@@ -22,7 +28,8 @@ pub fn Stamp.new(shape: Mask, scale: Length, outline: Length) -> Stamp {
   }
 
   coverage.grow_by(vector_width, 0)
-  Stamp { width: outlined.width, height: outlined.height, coverage }
+  is_in_thirds = shape.coverage.all(level => level % 85 == 0)
+  Stamp { width: outlined.width, height: outlined.height, coverage, is_in_thirds }
 }
 
 // A caption is put together this many rows at a time, so that the work stays in the nearest cache.

@@ -5,7 +5,7 @@
 
 import masks
 import cpu/simd512
-import ./blend { Ink, Lanes, load_pairs, paint_pairs, paint_singles, shares_of }
+import ./blend { Ink, Lanes, lanes_of, load_pairs }
 import ./mask { Length }
 import ./stamp { Band, Strip }
 
@@ -20,21 +20,25 @@ type Width = Int where 0 <= it <= 32
 // Painting mostly waits for the frame's bytes, so it asks for them this many tiles ahead.
 const lookahead = 8
 
-// Each tile has its blocks' shares in `blocks`. In `pixels` it has four more vectors of shares: for
-// the even and the odd pixels of its upper row, and then of its lower row.
+// Each tile has a few vectors in `shares`. The first is for its blocks. If the caption is in
+// thirds, one more is enough for all its pixels. Otherwise there are four, for the even and the odd
+// pixels of its upper row, and then of its lower row.
 pub type Tiles {
   inks: Inks,
   width: Width,
+  is_in_thirds: Bool,
   corners: List<Corner> = [],
-  blocks: List<Lanes> = [],
-  pixels: List<[Lanes; 4]> = [],
+  shares: List<Lanes> = [],
 }
 
-pub fn Tiles.new(inks: Inks, picture_width: Length, capacity: Size) -> Tiles {
-  var tiles = Tiles { inks, width: min(picture_width / 2, 32) }
+inline fn vectors_per_tile(is_in_thirds: Bool) -> Size {
+  if is_in_thirds { 2 } else { 5 }
+}
+
+pub fn Tiles.new(inks: Inks, picture_width: Length, is_in_thirds: Bool, capacity: Size) -> Tiles {
+  var tiles = Tiles { inks, width: min(picture_width / 2, 32), is_in_thirds }
   tiles.corners.reserve(capacity)
-  tiles.blocks.reserve(capacity)
-  tiles.pixels.reserve(capacity)
+  tiles.shares.reserve(capacity * vectors_per_tile(is_in_thirds))
   tiles
 }
 
@@ -55,41 +59,44 @@ pub simd fn Tiles.add(
       lower = band.lift(x, y + 1)
       if masks.bitmask_x64(k => (upper.outlined[k] | lower.outlined[k]) != 0) == 0 { continue }
       @corners.push(Corner { across: u16((left + x) / 2), down: u16((top + y) / 2) })
-      @blocks.push(block_shares(upper, lower))
-      (above, below) = (pixel_shares(upper), pixel_shares(lower))
-      @pixels.push([above.0, above.1, below.0, below.1])
+      @shares.push(block_shares(upper, lower))
+      if @is_in_thirds {
+        @shares.push(pixel_thirds(upper, lower))
+      } else {
+        push_pixel_shares(edit @shares, upper)
+        push_pixel_shares(edit @shares, lower)
+      }
     }
   }
 }
 
-inline fn pixel_shares(strip: Strip) -> (Lanes, Lanes) {
-  (letters, outlined) = (load_pairs(strip.letters), load_pairs(strip.outlined))
-  var even = [u16(0); 32], odd = [u16(0); 32]
-  for k in 0..32 {
-    even[k] = shares_of(letters[k] & 255, outlined[k] & 255)
-    odd[k] = shares_of(letters[k] >> 8, outlined[k] >> 8)
-  }
+// The upper row's shares are in the low four bits of each byte, and the lower row's in the rest.
+inline fn pixel_thirds(upper: Strip, lower: Strip) -> Lanes {
+  (above, below) = (row_thirds(upper), row_thirds(lower))
+  lanes_of(k => above[k] | (below[k] <<% 4))
+}
 
-  (even, odd)
+inline fn row_thirds(strip: Strip) -> Lanes {
+  (letters, outlined) = (load_pairs(strip.letters), load_pairs(strip.outlined))
+  lanes_of(k => blend.thirds_of(letters[k], outlined[k]))
+}
+
+inline fn push_pixel_shares(edit shares: List<Lanes>, strip: Strip) {
+  (letters, outlined) = (load_pairs(strip.letters), load_pairs(strip.outlined))
+  shares.push(lanes_of(k => blend.shares_of(letters[k] & 255, outlined[k] & 255)))
+  shares.push(lanes_of(k => blend.shares_of(letters[k] >> 8, outlined[k] >> 8)))
 }
 
 inline fn block_shares(upper: Strip, lower: Strip) -> Lanes {
   letters = averages(upper.letters, lower.letters)
   outlined = averages(upper.outlined, lower.outlined)
-  var shares = [u16(0); 32]
-  for k in 0..32 { shares[k] = shares_of(letters[k], outlined[k]) }
-  shares
+  lanes_of(k => blend.shares_of(letters[k], outlined[k]))
 }
 
 // Returns the average coverage of each block of four pixels.
 inline fn averages(upper: [u8; 64], lower: [u8; 64]) -> Lanes {
   (above, below) = (load_pairs(upper), load_pairs(lower))
-  var blocks = [u16(0); 32]
-  for k in 0..32 {
-    blocks[k] = ((above[k] & 255) + (above[k] >> 8) + (below[k] & 255) + (below[k] >> 8) + 2) / 4
-  }
-
-  blocks
+  lanes_of(k => ((above[k] & 255) + (above[k] >> 8) + (below[k] & 255) + (below[k] >> 8) + 2) / 4)
 }
 
 // The number of bytes from the start of one row to the start of the next, in each kind of plane.
@@ -98,12 +105,12 @@ pub data Strides { brightness: Size, color: Size }
 pub simd fn Tiles.paint_planar(self, edit y: [u8], edit u: [u8], edit v: [u8], strides: Strides) {
   simd512.enable()
   (inks, stride) = (copy @inks, stride_in(u, strides.color))
-  @paint(edit y, strides.brightness, (corner, next, shares, width) => {
+  @paint(edit y, stride_in(y, strides.brightness), (corner, next, shares, width) => {
     u.prefetch(next.down * stride + next.across)
     v.prefetch(next.down * stride + next.across)
     at = corner.down * stride + corner.across
-    padded(edit u[at..at + width], 32, (edit row) => paint_singles(edit row, shares, inks.u))
-    padded(edit v[at..at + width], 32, (edit row) => paint_singles(edit row, shares, inks.v))
+    padded(edit u[at..at + width], 32, (edit row) => blend.paint_singles(edit row, shares, inks.u))
+    padded(edit v[at..at + width], 32, (edit row) => blend.paint_singles(edit row, shares, inks.v))
   })
 }
 
@@ -111,13 +118,13 @@ pub simd fn Tiles.paint_planar(self, edit y: [u8], edit u: [u8], edit v: [u8], s
 pub simd fn Tiles.paint_semiplanar(self, edit y: [u8], edit uv: [u8], strides: Strides) {
   simd512.enable()
   (inks, stride) = (copy @inks, stride_in(uv, strides.color))
-  @paint(edit y, strides.brightness, (corner, next, shares, width) => {
+  @paint(edit y, stride_in(y, strides.brightness), (corner, next, shares, width) => {
     uv.prefetch(next.down * stride + 2 * Int(next.across))
     at = corner.down * stride + 2 * Int(corner.across)
     padded(
       edit uv[at..at + 2 * width],
       64,
-      (edit row) => paint_pairs(edit row, (shares, shares), (inks.u, inks.v)),
+      (edit row) => blend.paint_pairs(edit row, (shares, shares), (inks.u, inks.v)),
     )
   })
 }
@@ -127,14 +134,14 @@ pub simd fn Tiles.paint_semiplanar(self, edit y: [u8], edit uv: [u8], strides: S
 inline fn Tiles.paint(
   self,
   edit y: [u8],
-  stride: Size,
+  stride: Stride,
   paint_color: fn(Corner, Corner, Lanes, Width),
 ) {
-  // A constant gives the usual case a loop of its own, with no tests in it.
-  if @width == 32 {
-    @paint_as(edit y, stride_in(y, stride), 32, paint_color)
-  } else {
-    @paint_as(edit y, stride_in(y, stride), @width, paint_color)
+  // Constants give each of the usual cases a loop of its own, with no tests in it.
+  match (@width, @is_in_thirds) {
+    (32, true) => @paint_as(edit y, stride, 32, true, paint_color)
+    (32, false) => @paint_as(edit y, stride, 32, false, paint_color)
+    else => @paint_as(edit y, stride, @width, @is_in_thirds, paint_color)
   }
 }
 
@@ -143,25 +150,33 @@ inline fn Tiles.paint_as(
   edit y: [u8],
   stride: Stride,
   width: Width,
+  is_in_thirds: Bool,
   paint_color: fn(Corner, Corner, Lanes, Width),
 ) {
-  corners = @corners[..]
-  (ink, blocks, pixels) = (copy @inks.y, @blocks[..corners.size], @pixels[..corners.size])
+  (ink, corners, count) = (copy @inks.y, @corners[..], vectors_per_tile(is_in_thirds))
+  all_shares = @shares[..count * corners.size]
   for index, corner in corners {
     next = corners[min(index + lookahead, corners.size - 1)]
     y.prefetch(2 * (next.down * stride + next.across))
     y.prefetch(2 * (next.down * stride + next.across) + stride)
-    for row in 0..2 {
-      at = 2 * (corner.down * stride + corner.across) + row * stride
-      shares = (pixels[index][2 * row], pixels[index][2 * row + 1])
-      padded(
-        edit y[at..at + 2 * width],
-        64,
-        (edit samples) => paint_pairs(edit samples, shares, (ink, ink)),
-      )
-    }
 
-    paint_color(corner, next, blocks[index], width)
+    shares = all_shares[count * index..count * index + count]
+    at = 2 * (corner.down * stride + corner.across)
+    padded(edit y[at..at + 2 * width], 64, (edit row) => paint_pixels(edit row, shares, 0, ink))
+    padded(
+      edit y[at + stride..at + stride + 2 * width],
+      64,
+      (edit row) => paint_pixels(edit row, shares, 1, ink),
+    )
+    paint_color(corner, next, shares[0], width)
+  }
+}
+
+inline fn paint_pixels(edit samples: [u8], shares: [Lanes], row: u8, ink: Ink) {
+  if shares.size == vectors_per_tile(true) {
+    blend.paint_thirds(edit samples, lanes_of(k => shares[1][k] >> (4 * row)), ink)
+  } else {
+    blend.paint_pairs(edit samples, (shares[2 * row + 1], shares[2 * row + 2]), (ink, ink))
   }
 }
 

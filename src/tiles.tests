@@ -11,7 +11,7 @@ test "a block is covered as much as its pixels are" {
 }
 
 test "only the tiles that have something in them are kept" {
-  var band = Band(192), tiles = Tiles(Inks { y: ink, u: ink, v: ink }, 640, 0)
+  var band = Band(192), tiles = Tiles(Inks { y: ink, u: ink, v: ink }, 640, true, 0)
   dot = Stamp(drawn(["#"]), 1, 0)
   band.add(dot, 63, 1)
   band.add(dot, 128, 4)
