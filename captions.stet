@@ -145,8 +145,7 @@ pub fn Track.paint_planar(
   check_plane(:y, y.size, strides.brightness, @video.width, @video.height)
   check_plane(:u, u.size, strides.color, @blocks_across(), @blocks_down())
   check_plane(:v, v.size, strides.color, @blocks_across(), @blocks_down())
-  @sprites.seek(number)
-  for _, sprite in @sprites.showing { sprite.paint_planar(edit y, edit u, edit v, strides) }
+  @sprites.paint(number, (edit sprite) => sprite.paint_planar(edit y, edit u, edit v, strides))
 }
 
 // Like `paint_nv12`, for planes that are kept apart or have padded rows, as a decoder's do.
@@ -161,8 +160,7 @@ pub fn Track.paint_semiplanar(
 
   check_plane(:y, y.size, strides.brightness, @video.width, @video.height)
   check_plane(:uv, uv.size, strides.color, 2 * @blocks_across(), @blocks_down())
-  @sprites.seek(number)
-  for _, sprite in @sprites.showing { sprite.paint_semiplanar(edit y, edit uv, strides) }
+  @sprites.paint(number, (edit sprite) => sprite.paint_semiplanar(edit y, edit uv, strides))
 }
 
 // The last row doesn't need its padding.

@@ -90,6 +90,33 @@ test "a plane with one row can have any stride" {
   expect uv[3..7] == [backdrop, 16, 138, backdrop]
 }
 
+test "a caption follows the planes when their strides or their format change" {
+  lines = [Line { start: 0s, end: 1s, text: "ab", color: yellow }]
+  var track = plan(lines, small_font(), video, style)
+  for (brightness, color, is_planar) in [
+    (12, 12, true),
+    (12, 12, false),
+    (13, 12, false),
+    (13, 14, false),
+  ] {
+    var fresh = plan(lines, small_font(), video, style)
+    strides = Strides { brightness, color }
+    expect painted_planes(edit track, strides, is_planar)
+      == painted_planes(edit fresh, strides, is_planar)
+  }
+}
+
+fn painted_planes(edit track: Track, strides: Strides, is_planar: Bool) -> List<u8> {
+  var y = [backdrop; 128], u = [backdrop; 64], v = [backdrop; 64]
+  if is_planar {
+    track.paint_planar(0, edit y, edit u, edit v, strides)
+  } else {
+    track.paint_semiplanar(0, edit y, edit u, strides)
+  }
+
+  concat([y, u, v])
+}
+
 // Puts padding between a plane's rows.
 fn padded(plane: [u8], row_size: Size, padding: Size) -> List<u8> {
   plane.chunks(row_size).map(row => row.list()).join(List.filled(padding, u8(7)))

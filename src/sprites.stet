@@ -50,6 +50,12 @@ pub fn Sprites.new(
   Sprites { captions, glyphs, outline_color: style.outline_color, video }
 }
 
+// Calls `paint_one` for each caption that's on the frame.
+pub fn Sprites.paint(edit self, frame: Size, paint_one: fn(edit Tiles)) {
+  @seek(frame)
+  for _, edit sprite in @showing { paint_one(edit sprite) }
+}
+
 // Gets ready for any frame. A caption that was already showing keeps its masks.
 pub fn Sprites.seek(edit self, frame: Size) {
   claim @captions == old @captions

@@ -14,21 +14,30 @@ pub data Inks { y: Ink, u: Ink, v: Ink }
 // A tile's top left block.
 data Corner { across: u16, down: u16 }
 
+// Where a tile starts in each kind of plane.
+data Offsets { brightness: Size, color: Size }
+
 // A tile's width in blocks. It's only less than 32 if the whole picture's is.
 type Width = Int where 0 <= it <= 32
 
-// Painting mostly waits for the frame's bytes, so it asks for them this many tiles ahead.
-const lookahead = 8
+// Painting mostly waits for memory, so it asks for the frame's bytes and the shares this many
+// tiles ahead.
+const lookahead = 16
 
 // Each tile has a few vectors in `shares`. The first is for its blocks. If the caption is in
 // thirds, one more is enough for all its pixels. Otherwise there are four, for the even and the odd
 // pixels of its upper row, and then of its lower row.
+//
+// `offsets` is for the planes that were painted last, whose strides and block size are
+// `located_for`.
 pub type Tiles {
   inks: Inks,
   width: Width,
   is_in_thirds: Bool,
   corners: List<Corner> = [],
   shares: List<Lanes> = [],
+  offsets: List<Offsets> = [],
+  located_for: (Strides, u8)? = none,
 }
 
 inline fn vectors_per_tile(is_in_thirds: Bool) -> Size {
@@ -102,73 +111,116 @@ inline fn averages(upper: [u8; 64], lower: [u8; 64]) -> Lanes {
 // The number of bytes from the start of one row to the start of the next, in each kind of plane.
 pub data Strides { brightness: Size, color: Size }
 
-pub simd fn Tiles.paint_planar(self, edit y: [u8], edit u: [u8], edit v: [u8], strides: Strides) {
+pub simd fn Tiles.paint_planar(
+  edit self,
+  edit y: [u8],
+  edit u: [u8],
+  edit v: [u8],
+  strides: Strides,
+) {
   simd512.enable()
-  (inks, stride) = (copy @inks, stride_in(u, strides.color))
-  @paint(edit y, stride_in(y, strides.brightness), (corner, next, shares, width) => {
-    u.prefetch(next.down * stride + next.across)
-    v.prefetch(next.down * stride + next.across)
-    at = corner.down * stride + corner.across
-    padded(edit u[at..at + width], 32, (edit row) => blend.paint_singles(edit row, shares, inks.u))
-    padded(edit v[at..at + width], 32, (edit row) => blend.paint_singles(edit row, shares, inks.v))
+  @locate(strides, 1)
+  @paint(edit y, strides.brightness, (at, later, shares, width, inks) => {
+    u.prefetch(later)
+    v.prefetch(later)
+    padded(edit u[at..at + width], 32, (edit row) => blend.paint_singles(edit row, shares, inks.0))
+    padded(edit v[at..at + width], 32, (edit row) => blend.paint_singles(edit row, shares, inks.1))
   })
 }
 
 // Like `paint_planar`, for a color plane that has a U and a V for each block.
-pub simd fn Tiles.paint_semiplanar(self, edit y: [u8], edit uv: [u8], strides: Strides) {
+pub simd fn Tiles.paint_semiplanar(edit self, edit y: [u8], edit uv: [u8], strides: Strides) {
   simd512.enable()
-  (inks, stride) = (copy @inks, stride_in(uv, strides.color))
-  @paint(edit y, stride_in(y, strides.brightness), (corner, next, shares, width) => {
-    uv.prefetch(next.down * stride + 2 * Int(next.across))
-    at = corner.down * stride + 2 * Int(corner.across)
+  @locate(strides, 2)
+  @paint(edit y, strides.brightness, (at, later, shares, width, inks) => {
+    uv.prefetch(later)
     padded(
       edit uv[at..at + 2 * width],
       64,
-      (edit row) => blend.paint_pairs(edit row, (shares, shares), (inks.u, inks.v)),
+      (edit row) => blend.paint_pairs(edit row, (shares, shares), inks),
     )
   })
 }
 
-// Paints each tile's brightness, and has `paint_color` do the rest. That's given the tile's corner,
-// a later tile's to prefetch, the shares of its blocks and its width.
+// Works out where each tile is in the planes, unless they're laid out as the last frame's were. A
+// block takes `block_size` bytes of its color plane.
+fn Tiles.locate(edit self, strides: Strides, block_size: u8) {
+  if @located_for == (strides, block_size) { return }
+  @located_for = (strides, block_size)
+  @offsets.clear()
+  @offsets.reserve(@corners.size + lookahead)
+  for corner in @corners {
+    @offsets.push(Offsets {
+      brightness: 2 * (corner.down * strides.brightness + corner.across),
+      color: corner.down * strides.color + Int(corner.across) * block_size,
+    })
+  }
+
+  // These give the last tiles something harmless to prefetch.
+  @offsets.grow_by(lookahead, @offsets.last() else Offsets { brightness: 0, color: 0 })
+}
+
+// Paints each tile's brightness, and has `paint_color` do the rest. That's given the tile's offset,
+// a later one to prefetch, the shares of its blocks, its width, and the inks for U and V.
 inline fn Tiles.paint(
   self,
   edit y: [u8],
-  stride: Stride,
-  paint_color: fn(Corner, Corner, Lanes, Width),
+  stride: Size,
+  paint_color: fn(Size, Size, Lanes, Width, (Ink, Ink)),
 ) {
-  // Constants give each of the usual cases a loop of its own, with no tests in it.
-  match (@width, @is_in_thirds) {
-    (32, true) => @paint_as(edit y, stride, 32, true, paint_color)
-    (32, false) => @paint_as(edit y, stride, 32, false, paint_color)
-    else => @paint_as(edit y, stride, @width, @is_in_thirds, paint_color)
+  // Constants give each of the usual cases a loop of its own, with no tests in it. One product
+  // drops out of each color sample's mix if the outline is black, white or gray.
+  (u, v) = (copy @inks.u, copy @inks.v)
+  if @width < 32 {
+    @paint_as(edit y, stride, @width, @is_in_thirds, (u, v), paint_color)
+  } else if not @is_in_thirds {
+    @paint_as(edit y, stride, 32, false, (u, v), paint_color)
+  } else if u.outline == 128 and v.outline == 128 {
+    @paint_as(
+      edit y,
+      stride,
+      32,
+      true,
+      (Ink { ..u, outline: 128 }, Ink { ..v, outline: 128 }),
+      paint_color,
+    )
+  } else {
+    @paint_as(edit y, stride, 32, true, (u, v), paint_color)
   }
 }
 
 inline fn Tiles.paint_as(
   self,
   edit y: [u8],
-  stride: Stride,
+  stride: Size,
   width: Width,
   is_in_thirds: Bool,
-  paint_color: fn(Corner, Corner, Lanes, Width),
+  color_inks: (Ink, Ink),
+  paint_color: fn(Size, Size, Lanes, Width, (Ink, Ink)),
 ) {
-  (ink, corners, count) = (copy @inks.y, @corners[..], vectors_per_tile(is_in_thirds))
-  all_shares = @shares[..count * corners.size]
-  for index, corner in corners {
-    next = corners[min(index + lookahead, corners.size - 1)]
-    y.prefetch(2 * (next.down * stride + next.across))
-    y.prefetch(2 * (next.down * stride + next.across) + stride)
+  (ink, count, step) = (copy @inks.y, @corners.size, vectors_per_tile(is_in_thirds))
+  (offsets, all_shares) = (@offsets[..count + lookahead], @shares[..step * count])
+  for index in 0..count {
+    (at, later) = (copy offsets[index], copy offsets[index + lookahead])
+    shares = all_shares[step * index..step * index + step]
+    y.prefetch(later.brightness)
+    y.prefetch(later.brightness + stride)
 
-    shares = all_shares[count * index..count * index + count]
-    at = 2 * (corner.down * stride + corner.across)
-    padded(edit y[at..at + 2 * width], 64, (edit row) => paint_pixels(edit row, shares, 0, ink))
+    // Asking for one lane takes one instruction, where a whole vector would take two.
+    for vector in 0..step { shares[0].prefetch(32 * (step * lookahead + vector)) }
+
+    (upper, lower) = (at.brightness, at.brightness + stride)
     padded(
-      edit y[at + stride..at + stride + 2 * width],
+      edit y[upper..upper + 2 * width],
+      64,
+      (edit row) => paint_pixels(edit row, shares, 0, ink),
+    )
+    padded(
+      edit y[lower..lower + 2 * width],
       64,
       (edit row) => paint_pixels(edit row, shares, 1, ink),
     )
-    paint_color(corner, next, shares[0], width)
+    paint_color(at.color, later.color, shares[0], width, color_inks)
   }
 }
 
@@ -188,9 +240,3 @@ inline fn padded(edit samples: [u8], size: Size, paint: fn(edit [u8])) {
   paint(edit whole[..size])
   samples.copy_from(whole[..samples.size])
 }
-
-// No plane that fits in memory is this large. Saying so saves testing each offset for overflow.
-type Stride = Int where 0 <= it < 1 << 46
-
-// A stride can only be longer than its plane if there's just one row, and then it isn't used.
-inline fn stride_in(plane: [u8], stride: Size) -> Stride { min(stride, plane.size) }
