@@ -35,7 +35,7 @@ pub type Video = layout.Video
 pub fn read_bdf(bytes: [u8]) -> Font fails BadFont { bdf.read_bdf(bytes) }
 
 // A recording's captions, each with its frames and its position.
-pub type Track { pub readonly video: Video, positions: Map<Int, Position>, sprites: Sprites }
+pub type Track { pub readonly video: Video, caption_of_line: List<Size?>, sprites: Sprites }
 
 // Lists every line that can't be shown.
 pub data Omitted { omissions: List<Omission> }
@@ -60,16 +60,20 @@ pub fn plan_lossy(
   video: Video,
   style: Style = Style {},
 ) -> (Track, List<Omission>) {
-  layout.Layout { captions, omissions } = layout.lay_out(lines, typeface, video, style)
-  positions = Map.of(captions, caption => (Int(caption.line), in_pixels(caption.blocks)))
-  (Track { video, positions, sprites: Sprites(captions, typeface, style, video) }, omissions)
+  layout.Layout { captions, omissions } = take layout.lay_out(lines, typeface, video, style)
+  var caption_of_line = List<Size?>.filled(lines.size, none)
+  for index, caption in captions { caption_of_line[caption.line] = index }
+  sprites = Sprites(captions, lines, typeface, video, style)
+  (Track { video, caption_of_line, sprites }, omissions)
 }
 
 // A rectangle of the picture, in pixels.
 pub data Position { left: Int, top: Int, width: Int, height: Int }
 
 // Returns where the line with this index is painted, or none if it's blank or was omitted.
-pub fn Track.position(self, line: Int) -> Position? { @positions.get(line) }
+pub fn Track.position(self, line: Int) -> Position? {
+  in_pixels(@sprites.captions[try try @caption_of_line.get(line)].blocks)
+}
 
 fn in_pixels(blocks: Rect) -> Position {
   Position {

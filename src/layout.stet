@@ -5,7 +5,7 @@ import ./font { Font }
 import ./mask { Length }
 import ./placement { Rect, Request, arrange, never_meet }
 import ./schedule { FrameRate, Frames }
-import ./typeset { Mark, typeset }
+import ./typeset { typeset }
 
 // Something that's said from `start` until just before `end`. A newline in the text starts a row.
 pub data Line {
@@ -46,12 +46,11 @@ Omission is Shown {
   }
 }
 
-// A line that has been typeset. Each mark is the corner of a glyph's outline, in the video's pixels
-// from the caption's own corner.
-data Draft { line: Size, request: Request, marks: List<Mark>, color: Color }
+// A line that has been measured.
+data Draft { line: Size, request: Request }
 
 // A line that has its place. `blocks` is measured in blocks of four pixels.
-pub data Caption { line: Size, frames: Frames, blocks: Rect, marks: List<Mark>, color: Color }
+pub data Caption { line: Size, frames: Frames, blocks: Rect }
 
 // The captions are in order of time, and the omissions in the order of the lines. A line with
 // nothing to draw is in neither.
@@ -70,7 +69,7 @@ pub fn lay_out(lines: [Line], font: Font, video: Video, style: Style) -> Layout 
   area = usable_blocks(video, style.margin)
   var drafts = List<Draft>(), omissions = List<Omission>()
   for index, line in lines {
-    draft = draft_line(index, line, font, video.rate, style, area) catch reason {
+    draft = draft_line(index, line, font, video, style, area) catch reason {
       omissions.push(Omission { line: index, reason })
       continue
     }
@@ -118,9 +117,9 @@ fn place_drafts(
       }
     }
 
-    Draft { line, request, marks, color } = draft
+    Draft { line, request } = draft
     if places[index] is some(blocks) {
-      captions.push(Caption { line, frames: request.frames, blocks, marks, color })
+      captions.push(Caption { line, frames: request.frames, blocks })
     } else {
       omissions.push(Omission { line, reason: :no_room })
     }
@@ -139,22 +138,22 @@ fn usable_blocks(video: Video, margin: Length) -> Rect {
   }
 }
 
+// The width that text wraps at, in the font's pixels.
+pub fn text_width(video: Video, style: Style) -> Int {
+  area = usable_blocks(video, style.margin)
+  (2 * (area.right - area.left) - 2 * style.outline) / style.scale
+}
+
 // Returns none if the line has nothing to draw.
-fn draft_line(
-  index: Size,
-  line: Line,
-  font: Font,
-  rate: FrameRate,
-  style: Style,
-  area: Rect,
-) -> Draft? fails Reason {
+fn draft_line(index: Size, line: Line, font: Font, video: Video, style: Style, area: Rect) -> Draft?
+    fails Reason {
   (max_width, max_height) = (2 * (area.right - area.left), 2 * (area.bottom - area.top))
-  box = typeset(line.text, font, (max_width - 2 * style.outline) / style.scale) catch missing {
+  box = typeset(line.text, font, text_width(video, style)) catch missing {
     fail Reason.missing_glyph(missing.character)
   }
 
   if box.marks.is_empty() { return none }
-  frames = rate.frames_between(line.start, line.end)
+  frames = video.rate.frames_between(line.start, line.end)
   if frames.is_empty() { fail Reason.no_frames }
 
   (width, height) = (outlined_size(box.width, style), outlined_size(box.height, style))
@@ -162,8 +161,6 @@ fn draft_line(
   Draft {
     line: index,
     request: Request { frames, width: Int((width + 1) / 2), height: Int((height + 1) / 2) },
-    marks: box.marks.map(mark => Mark { ..mark, x: mark.x * style.scale, y: mark.y * style.scale }),
-    color: line.color,
   }
 }
 

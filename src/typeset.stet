@@ -60,7 +60,7 @@ pub fn typeset(text: Str, font: Font, max_width: Int) -> TextBox fails MissingGl
 }
 
 // Joins accents to their letters, and drops what's never drawn, such as a byte order mark.
-fn visible_text(text: Str) -> Text {
+pub fn visible_text(text: Str) -> Text {
   var visible = ""
   for character in text.chars {
     if not unicode.is_default_ignorable(character) { visible.push_char(character) }
@@ -69,7 +69,7 @@ fn visible_text(text: Str) -> Text {
   unicode.nfc(visible)
 }
 
-fn has_shape(glyph: Glyph) -> Bool { not glyph.shape.coverage.is_empty() }
+pub fn has_shape(glyph: Glyph) -> Bool { not glyph.shape.coverage.is_empty() }
 
 fn glyph_for(character: Char, font: Font) -> read Glyph {
   font.glyphs.get(character) else fail MissingGlyph { character }
