@@ -33,7 +33,7 @@ pub fn Stamp.new(shape: Mask, scale: Length, outline: Length) -> Stamp {
 }
 
 // A caption is put together this many rows at a time, so that the work stays in the nearest cache.
-pub const band_height = 8
+pub const band_height = 16
 
 // Its rows are laid out like a Stamp's. The letters are kept apart from the outlines, so an outline
 // never covers the letter beside it.
