@@ -46,10 +46,14 @@ inline fn dot(unsigned: u16, signed: u16) -> i16 {
 // are those two, as signed bytes. Flipping a byte's top bit takes 128 from it.
 inline fn targets_of(picture: u16, ink: Ink) -> u16 { picture ^ ((u16(ink.letter) << 8) ^ 0x8080) }
 
-// The 128 makes the division by 255, which is a multiplication here, round to the nearest value.
 inline fn mix(targets: u16, shares: u16, ink: Ink) -> u16 {
-  moved = dot(shares, targets) -% dot(shares, (u16(ink.outline) * 257) ^ 0x8080)
-  u16((u32(u16.wrap(moved) +% (u16(ink.outline) * 255 + 128)) * 257) >> 16)
+  rounded(dot(shares, targets) -% dot(shares, (u16(ink.outline) * 257) ^ 0x8080), ink.outline)
+}
+
+// Adds a move in 255ths to the outline. The 128 makes the division, which is a multiplication here,
+// round to the nearest value.
+inline fn rounded(move: i16, outline: u8) -> u16 {
+  u16((u32(u16.wrap(move) +% (u16(outline) * 255 + 128)) * 257) >> 16)
 }
 
 // The wrapping operators and the clamp above are what the instructions do. This shows that the
@@ -61,10 +65,48 @@ pub proof fn mixes_exactly(picture: u8, letters: u8, outlined: u8, ink: Ink) {
   spec exact =
     picture * (255 - outlined) + ink.letter * letters + ink.outline * (outlined - letters)
 
-  tested claim -127 <= 255 * painted - exact <= 127
-  tested claim if outlined == 0 { painted == picture }
-  tested claim if letters == 255 { painted == ink.letter }
-  tested claim if letters == 0 and outlined == 255 { painted == ink.outline }
+  claim -127 <= 255 * painted - exact <= 127
+  claim if outlined == 0 { painted == picture }
+  claim if letters == 255 { painted == ink.letter }
+  claim if letters == 0 and outlined == 255 { painted == ink.outline }
+
+  spec shares = shares_of(letters, outlined)
+  spec targets = targets_of(picture, ink)
+  spec origins = (u16(ink.outline) * 257) ^ 0x8080
+  prove u8.wrap(shares) == 255 - outlined and u8.wrap(shares >> 8) == letters by bits
+  prove i8.wrap(targets) == Int(picture) - 128
+    and i8.wrap(targets >> 8) == Int(ink.letter) - 128 by bits
+  prove i8.wrap(origins) == Int(ink.outline) - 128
+    and i8.wrap(origins >> 8) == Int(ink.outline) - 128 by bits
+  signed_dot_is_exact(shares, targets, 255 - outlined, letters, picture, ink.letter)
+  signed_dot_is_exact(shares, origins, 255 - outlined, letters, ink.outline, ink.outline)
+  prove 0 <= exact <= 255 * 255
+  prove Int(dot(shares, targets)) - dot(shares, origins) + 255 * ink.outline == exact
+  divides_by_255(dot(shares, targets), dot(shares, origins), ink.outline, exact)
+}
+
+proof fn signed_dot_is_exact(
+  shares: u16,
+  values: u16,
+  low_share: u8,
+  high_share: u8,
+  low: u8,
+  high: u8,
+) {
+  require u8.wrap(shares) == low_share, u8.wrap(shares >> 8) == high_share
+  require i8.wrap(values) == Int(low) - 128, i8.wrap(values >> 8) == Int(high) - 128
+  require Int(low_share) + high_share <= 255
+  claim dot(shares, values) == low_share * (Int(low) - 128) + high_share * (Int(high) - 128)
+
+  prove -128 * low_share <= low_share * (Int(low) - 128) <= 127 * low_share
+  prove -128 * high_share <= high_share * (Int(high) - 128) <= 127 * high_share
+}
+
+proof fn divides_by_255(toward: i16, from: i16, outline: u8, exact: Int) {
+  require 0 <= exact <= 255 * 255, Int(toward) - from + 255 * outline == exact
+  claim -127 <= 255 * rounded(toward -% from, outline) - exact <= 127
+
+  prove u16.wrap(toward -% from) +% (u16(outline) * 255 + 128) == exact + 128
 }
 
 // Paints 64 samples. The even ones and the odd ones each have their own shares and ink.
@@ -115,6 +157,11 @@ inline fn divide(value: i16, divisor: u8) -> i16 {
   i16.wrap((i32(value) * (32_768 / i32(divisor) + 1) + 16_384) >> 15)
 }
 
+// A move may be down, but its low byte is enough to add it to the outline.
+inline fn low_bytes(left: i16, right: i16) -> u16 {
+  (u16.wrap(left) & 255) | (u16.wrap(right) <<% 8)
+}
+
 // Paints 64 pixels, by the shares in the low four bits of each byte of `thirds`.
 pub inline fn paint_thirds(edit samples: [u8], thirds: Lanes, ink: Ink) {
   require samples.size == 64
@@ -134,11 +181,103 @@ pub inline fn paint_thirds(edit samples: [u8], thirds: Lanes, ink: Ink) {
   for k in 0..32 { left_moves[k] = divide(left_moves[k], 3) }
   for k in 0..32 { right_moves[k] = divide(right_moves[k], 12) }
 
-  // A move may be down, but its low byte is enough to add it to the outline.
   var moves = [u8(0); 64]
-  store_pairs(
-    edit moves,
-    lanes_of(k => (u16.wrap(left_moves[k]) & 255) | (u16.wrap(right_moves[k]) <<% 8)),
-  )
+  store_pairs(edit moves, lanes_of(k => low_bytes(left_moves[k], right_moves[k])))
   for k in 0..64 { samples[k] = ink.outline +% moves[k] }
+}
+
+// A number of thirds.
+pub type Level = u8 where it <= 3
+
+// One pixel, and how many thirds of it are covered.
+pub data Pixel { picture: u8, letters: Level, outlined: Level } where letters <= outlined
+
+spec fn Pixel.exact_thirds(self, ink: Ink) -> Int {
+  @picture * (3 - @outlined) + ink.letter * @letters + ink.outline * (@outlined - @letters)
+}
+
+// Takes a pair of pixels through the steps of `paint_thirds`. Each comes to the nearest value to
+// its exact mix, so a clear one keeps its byte.
+pub proof fn mixes_thirds_exactly(left: Pixel, right: Pixel, ink: Ink) {
+  spec pair = u16(left.picture + 256 * right.picture)
+  spec thirds = thirds_of(
+    u16(85 * (left.letters + 256 * right.letters)),
+    u16(85 * (left.outlined + 256 * right.outlined)),
+  )
+  spec left_move = scaled_move(left_targets(pair, ink), thirds & 0x0303, ink)
+  spec right_move = scaled_move(right_targets(pair, ink), thirds & 0x0c0c, ink)
+  spec moves = low_bytes(divide(left_move, 3), divide(right_move, 12))
+
+  claim -1 <= 3 * (ink.outline +% u8.wrap(moves)) - left.exact_thirds(ink) <= 1
+  claim -1 <= 3 * (ink.outline +% u8.wrap(moves >> 8)) - right.exact_thirds(ink) <= 1
+
+  prove thirds & 0x0303 == 3 - left.outlined + 256 * left.letters by bits
+  prove thirds & 0x0c0c == 4 * right.letters + 256 * (4 * (3 - right.outlined)) by bits
+  prove left_targets(pair, ink) == left.picture + 256 * ink.letter by bits
+  prove right_targets(pair, ink) == ink.letter + 256 * right.picture by bits
+  moves_exactly(
+    left_targets(pair, ink),
+    thirds & 0x0303,
+    left.picture,
+    ink.letter,
+    3 - left.outlined,
+    left.letters,
+    ink,
+  )
+  moves_exactly(
+    right_targets(pair, ink),
+    thirds & 0x0c0c,
+    ink.letter,
+    right.picture,
+    4 * right.letters,
+    4 * (3 - right.outlined),
+    ink,
+  )
+  prove left_move == left.exact_thirds(ink) - 3 * ink.outline
+  prove right_move == 4 * (right.exact_thirds(ink) - 3 * ink.outline)
+  prove 0 <= left.exact_thirds(ink) <= 765
+  prove 0 <= right.exact_thirds(ink) <= 765
+  rounds_thirds(left_move, right_move, left.exact_thirds(ink), right.exact_thirds(ink), ink.outline)
+}
+
+proof fn moves_exactly(
+  targets: u16,
+  shares: u16,
+  low: u8,
+  high: u8,
+  low_share: u8,
+  high_share: u8,
+  ink: Ink,
+) {
+  require targets == low + 256 * high, shares == low_share + 256 * high_share
+  require low_share <= 12, high_share <= 12
+  claim scaled_move(targets, shares, ink)
+    == low * low_share + high * high_share - ink.outline * (low_share + high_share)
+
+  prove u8.wrap(targets) == low and u8.wrap(targets >> 8) == high
+  prove i8.wrap(shares) == low_share and i8.wrap(shares >> 8) == high_share
+  prove u8.wrap(u16(ink.outline) * 257) == ink.outline
+    and u8.wrap((u16(ink.outline) * 257) >> 8) == ink.outline
+  prove dot(targets, shares) == low * low_share + high * high_share
+  prove dot(u16(ink.outline) * 257, shares) == ink.outline * low_share + ink.outline * high_share
+}
+
+proof fn rounds_thirds(left_move: i16, right_move: i16, left: Int, right: Int, outline: u8) {
+  require 0 <= left <= 765, left_move == left - 3 * outline
+  require 0 <= right <= 765, right_move == 4 * (right - 3 * outline)
+
+  spec moves = low_bytes(divide(left_move, 3), divide(right_move, 12))
+
+  claim -1 <= 3 * (outline +% u8.wrap(moves)) - left <= 1
+  claim -1 <= 3 * (outline +% u8.wrap(moves >> 8)) - right <= 1
+
+  prove -1 <= 3 * divide(left_move, 3) - left_move <= 1
+  prove -4 <= 12 * divide(right_move, 12) - right_move <= 4
+  keeps_low_bytes(divide(left_move, 3), divide(right_move, 12), outline)
+}
+
+proof fn keeps_low_bytes(left: i16, right: i16, outline: u8) {
+  require 0 <= outline + left <= 255, 0 <= outline + right <= 255
+  claim outline +% u8.wrap(low_bytes(left, right)) == outline + left
+  claim outline +% u8.wrap(low_bytes(left, right) >> 8) == outline + right
 }
