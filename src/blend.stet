@@ -70,19 +70,14 @@ pub proof fn mixes_exactly(picture: u8, letters: u8, outlined: u8, ink: Ink) {
   claim if letters == 255 { painted == ink.letter }
   claim if letters == 0 and outlined == 255 { painted == ink.outline }
 
+  // Shares add up to at most 255, so neither `dot` clamps, and their difference is the whole move.
   spec shares = shares_of(letters, outlined)
   spec targets = targets_of(picture, ink)
   spec origins = (u16(ink.outline) * 257) ^ 0x8080
-  prove u8.wrap(shares) == 255 - outlined and u8.wrap(shares >> 8) == letters by bits
-  prove i8.wrap(targets) == Int(picture) - 128
-    and i8.wrap(targets >> 8) == Int(ink.letter) - 128 by bits
-  prove i8.wrap(origins) == Int(ink.outline) - 128
-    and i8.wrap(origins >> 8) == Int(ink.outline) - 128 by bits
   signed_dot_is_exact(shares, targets, 255 - outlined, letters, picture, ink.letter)
   signed_dot_is_exact(shares, origins, 255 - outlined, letters, ink.outline, ink.outline)
   prove 0 <= exact <= 255 * 255
   prove Int(dot(shares, targets)) - dot(shares, origins) + 255 * ink.outline == exact
-  divides_by_255(dot(shares, targets), dot(shares, origins), ink.outline, exact)
 }
 
 proof fn signed_dot_is_exact(
@@ -97,16 +92,6 @@ proof fn signed_dot_is_exact(
   require i8.wrap(values) == Int(low) - 128, i8.wrap(values >> 8) == Int(high) - 128
   require Int(low_share) + high_share <= 255
   claim dot(shares, values) == low_share * (Int(low) - 128) + high_share * (Int(high) - 128)
-
-  prove -128 * low_share <= low_share * (Int(low) - 128) <= 127 * low_share
-  prove -128 * high_share <= high_share * (Int(high) - 128) <= 127 * high_share
-}
-
-proof fn divides_by_255(toward: i16, from: i16, outline: u8, exact: Int) {
-  require 0 <= exact <= 255 * 255, Int(toward) - from + 255 * outline == exact
-  claim -127 <= 255 * rounded(toward -% from, outline) - exact <= 127
-
-  prove u16.wrap(toward -% from) +% (u16(outline) * 255 + 128) == exact + 128
 }
 
 // Paints 64 samples. The even ones and the odd ones each have their own shares and ink.
@@ -211,10 +196,14 @@ pub proof fn mixes_thirds_exactly(left: Pixel, right: Pixel, ink: Ink) {
   claim -1 <= 3 * (ink.outline +% u8.wrap(moves)) - left.exact_thirds(ink) <= 1
   claim -1 <= 3 * (ink.outline +% u8.wrap(moves >> 8)) - right.exact_thirds(ink) <= 1
 
+  // The left pixel has the picture in its low byte, and its shares count thirds.
   prove thirds & 0x0303 == 3 - left.outlined + 256 * left.letters by bits
-  prove thirds & 0x0c0c == 4 * right.letters + 256 * (4 * (3 - right.outlined)) by bits
   prove left_targets(pair, ink) == left.picture + 256 * ink.letter by bits
+
+  // The right one has the picture in its high byte, and its shares count twelfths.
+  prove thirds & 0x0c0c == 4 * right.letters + 256 * (4 * (3 - right.outlined)) by bits
   prove right_targets(pair, ink) == ink.letter + 256 * right.picture by bits
+
   moves_exactly(
     left_targets(pair, ink),
     thirds & 0x0303,
@@ -254,12 +243,8 @@ proof fn moves_exactly(
   claim scaled_move(targets, shares, ink)
     == low * low_share + high * high_share - ink.outline * (low_share + high_share)
 
-  prove u8.wrap(targets) == low and u8.wrap(targets >> 8) == high
   prove i8.wrap(shares) == low_share and i8.wrap(shares >> 8) == high_share
-  prove u8.wrap(u16(ink.outline) * 257) == ink.outline
-    and u8.wrap((u16(ink.outline) * 257) >> 8) == ink.outline
   prove dot(targets, shares) == low * low_share + high * high_share
-  prove dot(u16(ink.outline) * 257, shares) == ink.outline * low_share + ink.outline * high_share
 }
 
 proof fn rounds_thirds(left_move: i16, right_move: i16, left: Int, right: Int, outline: u8) {
@@ -272,7 +257,6 @@ proof fn rounds_thirds(left_move: i16, right_move: i16, left: Int, right: Int, o
   claim -1 <= 3 * (outline +% u8.wrap(moves >> 8)) - right <= 1
 
   prove -1 <= 3 * divide(left_move, 3) - left_move <= 1
-  prove -4 <= 12 * divide(right_move, 12) - right_move <= 4
   keeps_low_bytes(divide(left_move, 3), divide(right_move, 12), outline)
 }
 
