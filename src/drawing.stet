@@ -16,7 +16,7 @@ import ./typeset { has_shape, typeset, visible_text }
 // `font` has just the glyphs that are needed, and `stamps` has those that draw something.
 pub type Stencils { font: Font, stamps: Map<Char, Stamp>, video: Video, style: Style }
 
-// Gets ready to draw any of the lines in `script`, which have to have been laid out.
+// Gets ready to draw any of these texts, which have to have been laid out.
 pub fn Stencils.new(texts: [Str], font: Font, video: Video, style: Style) -> Stencils {
   var characters = Set.of([' '])
   for text in texts {

@@ -177,3 +177,43 @@ test "a quarrel in the demo's font is painted as the plain painter paints it" {
   _ = captions.plan(lines, scene.font, scene.video, scene.style)
   expect_plain_frames(scene, edit rng)
 }
+
+test "a caption that reaches the edge of the widest video is painted in full" {
+  set_time_limit(120s)
+  var rng = random.new(1)
+  bar = Mask { width: 32_766, height: 1, coverage: List.filled(32_766, u8(170)) }
+  glyphs = Map.of_pairs([('_', Glyph { advance: 32_766, left: 0, bottom: 0, shape: bar })])
+  scene = Scene {
+    lines: [Line { start: 0s, end: 1s, text: "__", color: any_color(edit rng) }],
+    font: Font { ascent: 1, descent: 0, glyphs },
+    video: Video { width: 65_535, height: 4, rate },
+    style: Style { outline: 1, margin: 0 },
+  }
+
+  expect captions.plan(scene.lines, scene.font, scene.video, scene.style).position(0)?.width
+    == 65_534
+  expect_plain_frames(scene, edit rng)
+}
+
+test "a caption may mix kinds of glyphs, and what's between its words is never drawn" {
+  var rng = random.new(1), glyphs = Map<Char, Glyph>()
+  for (character, width, level) in [
+    ('a', 2, 85),
+    ('b', 2, 84),
+    (' ', 40_000, 255),
+    ('\t', 40_000, 255),
+  ] {
+    shape = Mask { width, height: 2, coverage: List.filled(2 * width, u8(level)) }
+    glyphs[character] = Glyph { advance: 5, left: 0, bottom: 0, shape }
+  }
+
+  scene = Scene {
+    lines: [Line { start: 0s, end: 1s, text: "a\tab", color: any_color(edit rng) }],
+    font: Font { ascent: 2, descent: 0, glyphs },
+    video: Video { width: 80, height: 8, rate },
+    style: Style { scale: 2, outline: 1, margin: 0 },
+  }
+
+  _ = captions.plan(scene.lines, scene.font, scene.video, scene.style)
+  expect_plain_frames(scene, edit rng)
+}
