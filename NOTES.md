@@ -22,5 +22,6 @@
 - Text runs from left to right, with no kerning or shaping. Accents are joined to their letters (NFC), and invisible characters such as a byte order mark are ignored.
 - A BDF font that names a character set other than Unicode or Latin-1 gives only its ASCII glyphs.
 - A block's color is mixed by the average coverage of its four pixels, wherever the video sites its color samples.
-- Each glyph is outlined once. A caption's masks are assembled when it appears and dropped when it goes, so going back to an earlier caption assembles them again.
+- Each glyph is outlined once. A caption is typeset and its masks are assembled when it appears, and they're dropped when it goes, so going back to an earlier caption does that work again.
+- Painting uses one thread. It works on runs of 64 pixels, so samples beside a letter in the same row may be read and written back unchanged. A row's padding never is.
 - Widths, heights and a font's measurements go up to 65,535 pixels, and frame rates up to a million a second.

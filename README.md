@@ -44,17 +44,21 @@ demo/main.stet captions six seconds of a made-up quarrel, as a video that player
     stet build demo/main.stet -o tmp/demo
     tmp/demo > tmp/rehearsal.y4m
 
-bench/main.stet paints a three-hour rehearsal in 1080p, with two or three captions on most frames. On one core of a recent x86-64 server, planning its 5,400 lines took under 20 ms, and painting its 324,000 frames took 9 s, or about 27 µs each.
+## Speed
+bench/main.stet paints a three-hour rehearsal in 1080p, with one to three captions on most frames and up to six. On one core of a recent x86-64 server, planning its 5,400 lines took 15 ms, and painting its 324,000 frames took 3.3 s as I420 and 3.1 s as padded NV12, or about 10 µs each. Without AVX-512 it takes nearly twice as long. The track needs about 2 MB at its busiest.
+
+Painting is fastest with a font that has one or two bits to a pixel, an outline that's black, white or gray, and rows that start at multiples of 64 bytes.
 
 ## What's proved
 - A time range becomes exactly the frames whose times are in it, at any frame rate. On each frame, in any order, the captions chosen for painting are exactly those whose frames include it. Carrying each line's times through to its caption is only tested.
 - Two captions on the same frame are never given the same block, and every caption's place is inside the margins. That the paint stays in its place is only tested.
-- The arithmetic for one sample gives the nearest value to the exact mix of letter, outline and picture, and keeps the original byte where there's no letter or outline. Building the masks and applying them to a frame is only tested.
+- The arithmetic for one sample gives the nearest value to the exact mix of letter, outline and picture, and keeps the original byte where there's no letter or outline. That's proved for both of its forms: the general one, and the steps of the faster one for fonts with one or two bits to a pixel. It assumes that a letter with its outline covers at least as much as the letter does. Building the masks, choosing the form, and the vector loops that take a frame's samples through those steps are only tested.
 - A frame that's refused for its size hasn't been changed.
 - No font file can make the reader panic or loop forever.
 
 ## What's only tested
 - Whole frames match a slow painter that's written from the spec, for generated lines, styles and pictures. That covers each caption being on its frames and staying in one place, and untouched blocks keeping their bytes. NV12 and padded planes are compared with I420.
+- Planar and semiplanar frames match a plain painter byte for byte, for generated fonts, colors, strides and sizes. The built benchmark and demo are checked against known checksums, with and without AVX-512.
 - A line that isn't shown is reported, and it's refused for lack of room only if trying every position finds none.
 - With a font whose pixels are solid or clear, and an outline, no block has both a letter's color and the picture's.
 - Line wrapping, color values, and reading a font correctly.
