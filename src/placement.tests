@@ -31,7 +31,21 @@ fn is_too_close(a: Rect, b: Rect, gap: Int) -> Bool {
     and (a.top + a.bottom - b.top - b.bottom).abs() < a.bottom - a.top + b.bottom - b.top + 2 * gap
 }
 
-test "a caption is refused only if trying every position finds no room" (seed: u32) {
+// The order in NOTES.md: the middle column, then the lowest, the nearest to the middle, and the
+// left.
+fn rank(spot: Rect, area: Rect) -> (Bool, Int, Int, Int) {
+  spare = (area.right - area.left) - (spot.right - spot.left)
+  off_center = (spot.left - area.left - spare / 2).abs()
+  (off_center > 0, -spot.bottom, off_center, spot.left)
+}
+
+test "beside the middle, lower beats nearer, and left wins a tie" {
+  pillar = request(0, 9, 2, 8)
+  expect corners([pillar, request(0, 9, 1, 1), request(0, 9, 1, 1), request(0, 9, 1, 1)])
+    == [(6, 1), (4, 8), (9, 8), (2, 8)]
+}
+
+test "a caption takes the best of all the free places, and is refused if there's none" (seed: u32) {
   var rng = random.new(seed), requests = List<Request>(), first = 0
   gap = rng.below(3)
   for _ in 0..30 {
@@ -39,11 +53,18 @@ test "a caption is refused only if trying every position finds no room" (seed: u
     requests.push(request(first, first + 1 + rng.below(9), 1 + rng.below(7), 1 + rng.below(5)))
   }
 
-  places = arrange(requests, stage, gap)
+  area = Rect {
+    left: rng.below(3),
+    top: rng.below(3),
+    right: 6 + rng.below(16),
+    bottom: 5 + rng.below(8),
+  }
+
+  places = arrange(requests, area, gap)
   for i, wanted in requests {
     var free = List<Rect>()
-    for top in stage.top..=stage.bottom - wanted.height {
-      for left in stage.left..=stage.right - wanted.width {
+    for top in area.top..=area.bottom - wanted.height {
+      for left in area.left..=area.right - wanted.width {
         free.push(Rect { left, top, right: left + wanted.width, bottom: top + wanted.height })
       }
     }
@@ -54,6 +75,6 @@ test "a caption is refused only if trying every position finds no room" (seed: u
       }
     }
 
-    expect if places[i] is some(spot) { free.has(spot) } else { free.is_empty() }
+    expect places[i] == free.min_by(spot => rank(spot, area))
   }
 }
