@@ -3,6 +3,7 @@
 
 import captions { Color, ColorSpace, Font, FrameRate, Glyph, Line, Position, Strides, Style, Video }
 import random
+import ./scenes { any_font, any_text, any_width, noise }
 import ../src/color { to_yuv }
 import ../src/mask { Mask }
 import ../src/typeset { typeset }
@@ -59,14 +60,14 @@ fn plain_blend(
   }
 }
 
-fn noise(edit rng: random.Rng, size: Int) -> List<u8> {
-  var bytes = List<u8>()
-  for _ in 0..size { bytes.push(u8(rng.below(256))) }
-  bytes
+// Has one track paint each of these frames in turn.
+fn expect_plain_frames(scene: Scene, edit rng: random.Rng, numbers: [Int] = [0]) {
+  var track = captions.plan_lossy(scene.lines, scene.font, scene.video, scene.style).0
+  for number in numbers { expect_plain_frame(scene, edit track, number, edit rng) }
 }
 
-// Paints frame 0 into both kinds of planes. Their last rows have no padding.
-fn expect_plain_frames(scene: Scene, edit rng: random.Rng) {
+// Paints a frame into both kinds of planes. Their last rows have no padding.
+fn expect_plain_frame(scene: Scene, edit track: captions.Track, number: Int, edit rng: random.Rng) {
   video = scene.video
   (across, down) = (video.width.ceil_div(2), video.height.ceil_div(2))
   (y_stride, color_stride) = (video.width + rng.below(3), across + rng.below(3))
@@ -76,16 +77,16 @@ fn expect_plain_frames(scene: Scene, edit rng: random.Rng) {
   var uv = noise(edit rng, uv_stride * (down - 1) + 2 * across)
   var planar = (copy y, copy u, copy v), semiplanar = (copy y, copy uv)
 
-  var track = captions.plan_lossy(scene.lines, scene.font, video, scene.style).0
   strides = Strides { brightness: y_stride, color: color_stride }
-  track.paint_planar(0, edit planar.0, edit planar.1, edit planar.2, strides)
-  track.paint_semiplanar(0, edit semiplanar.0, edit semiplanar.1, Strides {
+  track.paint_planar(number, edit planar.0, edit planar.1, edit planar.2, strides)
+  track.paint_semiplanar(number, edit semiplanar.0, edit semiplanar.1, Strides {
     ..strides,
     color: uv_stride,
   })
 
   outline = to_yuv(scene.style.outline_color, video.color_space)
   for index, line in scene.lines {
+    if not (line.start <= number * 1s < line.end) { continue }
     place = track.position(index) else continue
     letter = to_yuv(line.color, video.color_space)
     pixels = plain_masks(line.text, place, scene)
@@ -116,34 +117,15 @@ fn any_color(edit rng: random.Rng) -> Color {
   Color { red: parts[0], green: parts[1], blue: parts[2] }
 }
 
-// Its glyphs overlap one another, and its W can be wider than a vector.
-fn any_font(edit rng: random.Rng) -> Font {
-  solid = [1, 3, 3, 15, 255][rng.below(5)]
-  var glyphs = Map<Char, Glyph>()
-  for character in "abcW ".chars {
-    (width, height) = (rng.below(if character == 'W' { 70 } else { 9 }), rng.below(10))
-    coverage = noise(edit rng, width * height).map(level => u8(level % (solid + 1) * (255 / solid)))
-    glyphs[character] = Glyph {
-      advance: rng.below(width + 9),
-      left: rng.below(5) - 2,
-      bottom: rng.below(5) - 2,
-      shape: Mask { width, height, coverage },
-    }
-  }
-
-  Font { ascent: rng.below(9), descent: rng.below(3), glyphs }
-}
-
 test "any font, style and video are painted as the plain painter paints them" (seed: u32) {
   var rng = random.new(seed), lines = List<Line>()
-  for _ in 0..4 {
-    var text = ""
-    for _ in 0..=rng.below(20) { text.push("aabbccW  \n"[rng.below(10)]) }
-    lines.push(Line { start: 0s, end: 1s, text, color: any_color(edit rng) })
+  for start in [1s, 0s, 0s, 2s, 0s, 0s] {
+    (text, end) = (any_text(edit rng), start + (1 + rng.below(2)) * 1s)
+    lines.push(Line { start, end, text, color: any_color(edit rng) })
   }
 
   video = Video {
-    width: [1 + rng.below(64), 62 + rng.below(6), 64 + rng.below(140)][rng.below(3)],
+    width: any_width(edit rng),
     height: 1 + rng.below(90),
     rate,
     color_space: ColorSpace.all[rng.below(4)],
@@ -157,7 +139,9 @@ test "any font, style and video are painted as the plain painter paints them" (s
     gap: rng.below(2),
   }
 
-  expect_plain_frames(Scene { lines, font: any_font(edit rng), video, style }, edit rng)
+  var numbers = [0, 1, 2]
+  rng.shuffle(edit numbers)
+  expect_plain_frames(Scene { lines, font: any_font(edit rng), video, style }, edit rng, numbers)
 }
 
 test "a quarrel in the demo's font is painted as the plain painter paints it" {
