@@ -152,7 +152,7 @@ fn draft_line(index: Size, line: Line, font: Font, video: Video, style: Style, a
     fail Reason.missing_glyph(missing.character)
   }
 
-  if box.marks.is_empty() { return none }
+  if box.is_blank(font) { return none }
   frames = video.rate.frames_between(line.start, line.end)
   if frames.is_empty() { fail Reason.no_frames }
 

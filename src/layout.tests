@@ -1,4 +1,5 @@
-import ./font { small_font }
+import ./font { Glyph, small_font }
+import ./mask { Mask }
 
 const video = Video { width: 24, height: 17, rate: FrameRate { frames: 10 } }
 const style = Style { outline: 1, margin: 1, gap: 1 }
@@ -31,6 +32,13 @@ test "each line that can't be shown is reported with its reason" {
 test "a blank line takes no room, and isn't a loss" {
   expect lay_out([said(""), said(" \n")], small_font(), video, style)
     == Layout { captions: [], omissions: [] }
+}
+
+test "a line of clear glyphs is blank, so it can't crowd out another" {
+  var font = small_font()
+  font.glyphs['\u{a0}'] = Glyph { advance: 18, left: 0, bottom: 0, shape: Mask.clear(18, 9) }
+  layout = lay_out([said("\u{a0}"), said("ab"), said("\u{a0}", 1s, 1s)], font, video, style)
+  expect layout.captions.map(caption => caption.line) == [1] and layout.omissions.is_empty()
 }
 
 test "a caption may fill the picture exactly" {

@@ -4,11 +4,19 @@
 import unicode
 import ./font { Font, Glyph }
 
-// A glyph that has something to draw, with the position of its shape's top left corner.
+// A glyph that has a shape, with the position of its shape's top left corner.
 pub data Mark { character: Char, x: Int, y: Int }
 
 // Every mark's shape is inside the box.
 pub data TextBox { width: Int, height: Int, marks: List<Mark> }
+
+// A font of equal cells gives even a no-break space a shape, all of whose pixels are clear.
+pub fn TextBox.is_blank(self, font: Font) -> Bool {
+  not @marks.any(
+    mark => font.glyphs.get(mark.character) is some(glyph)
+      and glyph.shape.coverage.any(level => level != 0)
+  )
+}
 
 pub data MissingGlyph { character: Char }
 

@@ -3,6 +3,8 @@
 
 import captions { Color, Font, FrameRate, Line, Position, Style, Video }
 import random
+import ./lettering { Lettering, set_slowly }
+import ./scenes { any_font, any_text, any_width, noise }
 import ../src/font { small_font }
 
 // A color, with its published BT.709 values.
@@ -17,32 +19,29 @@ const paints = [
 // What covers a pixel. `outlined` includes the letter.
 data Cover { letter: F64 = 0.0, outlined: F64 = 0.0, yuv: [F64; 3] = [0.0; 3] }
 
-// Returns the coverage of each pixel in a word's letters.
-fn letter_pixels(word: Str, font: Font, place: Position, style: Style) -> Map<(Int, Int), F64> {
-  var pixels = Map<(Int, Int), F64>(), pen = if word.starts_with("f") { 1 } else { 0 }
-  for character in word.chars {
-    glyph = font.glyphs.get(character) else panic("the words use the font's letters")
-    for y in 0..glyph.shape.height * style.scale {
-      for x in 0..glyph.shape.width * style.scale {
-        level = glyph.shape.coverage[y / style.scale * glyph.shape.width + x / style.scale]
-        across = place.left + style.outline + (pen + glyph.left) * style.scale + x
-        down = place.top + style.outline + (3 - glyph.bottom - glyph.shape.height) * style.scale + y
-        edit pixel = pixels.get_or_insert((across, down), 0.0)
-        pixel = max(pixel, F64(level) / 255.0)
-      }
+// Returns the coverage of each of the picture's pixels that a caption's letters touch.
+fn letter_pixels(lettering: Lettering, place: Position, style: Style) -> Map<(Int, Int), F64> {
+  var pixels = Map<(Int, Int), F64>()
+  for (x, y), level in lettering.levels {
+    left = place.left + style.outline + x * style.scale
+    top = place.top + style.outline + y * style.scale
+    for down in top..top + style.scale {
+      for across in left..left + style.scale { pixels[(across, down)] = F64(level) / 255.0 }
     }
-
-    pen += glyph.advance
   }
 
   pixels
 }
 
-fn covered_pixels(line: Line, place: Position, style: Style) -> Map<(Int, Int), Cover> {
-  paint = paints.first_where(each => each.color == line.color) else panic("an unknown color")
+fn covered_pixels(
+  lettering: Lettering,
+  color: Color,
+  place: Position,
+  style: Style,
+) -> Map<(Int, Int), Cover> {
+  paint = paints.first_where(each => each.color == color) else panic("an unknown color")
   var covers = Map<(Int, Int), Cover>()
-  for (x, y), level in letter_pixels(line.text, small_font(), place, style) {
-    if level == 0.0 { continue }
+  for (x, y), level in letter_pixels(lettering, place, style) {
     covers.get_or_insert((x, y), Cover { yuv: paint.yuv }).letter = level
     for down in -style.outline..=style.outline {
       for across in -style.outline..=style.outline {
@@ -91,42 +90,57 @@ fn expect_painted(original: [u8], frame: [u8], video: Video, covers: Map<(Int, I
   expect at == frame.size
 }
 
-fn any_line(edit rng: random.Rng) -> Line {
-  var text = ""
-  for _ in 0..=rng.below(3) { text.push("abfgs"[rng.below(5)]) }
-  start = (rng.below(40) - 5) * 10ms
-  Line { start, end: start + rng.below(30) * 10ms, text, color: paints[rng.below(3)].color }
-}
-
-test "frames are painted as a slow painter would paint them" (seed: u32) {
-  var rng = random.new(seed)
-  rate = [FrameRate { frames: 25 }, FrameRate { frames: 24_000, seconds: 1001 }][rng.below(2)]
-  video = Video { width: 36 + rng.below(12), height: 12 + rng.below(20), rate }
-  style = Style {
-    scale: 1 + rng.below(2),
-    outline: rng.below(4),
-    outline_color: paints[2].color,
-    margin: rng.below(4),
-    gap: rng.below(3),
+// How many of a side's pixels are in whole blocks, and inside the margins.
+fn room_in(side: Int, style: Style) -> Int {
+  var room = 0
+  for at in 0..side by 2 {
+    if style.margin <= at and at + 2 <= side - style.margin { room += 2 }
   }
 
-  var lines = List<Line>()
-  for _ in 0..8 { lines.push(any_line(edit rng)) }
-  (planned, omissions) = captions.plan_lossy(lines, small_font(), video, style)
+  room
+}
+
+fn lettering_of(text: Str, font: Font, video: Video, style: Style) -> Lettering {
+  set_slowly(text, font, (room_in(video.width, style) - 2 * style.outline) / style.scale)
+}
+
+fn is_on_frame(line: Line, number: Int, rate: FrameRate) -> Bool {
+  F64(line.start.ms()) <= F64(number * rate.seconds * 1000) / F64(rate.frames) < F64(line.end.ms())
+}
+
+// Every line from `any_line` is over by this frame.
+const last_frame = 16
+
+// Checks what becomes of each line, and then paints a few frames in no order.
+fn expect_slow_frames(lines: [Line], font: Font, video: Video, style: Style, edit rng: random.Rng) {
+  (planned, omissions) = captions.plan_lossy(lines, font, video, style)
   var track = planned
   places = List.filled_by(lines.size, index => track.position(index))
-  for index, place in places {
-    expect (place is none) == omissions.any(omission => omission.line == index)
+  letterings = lines.map(line => lettering_of(line.text, font, video, style))
+  for index, lettering in letterings {
+    reasons = omissions.filter(each => each.line == index).map(each => each.reason)
+    width = (lettering.width * style.scale + 2 * style.outline).round_up(2)
+    height = (lettering.height * style.scale + 2 * style.outline).round_up(2)
+    if lettering.levels.is_empty() {
+      expect places[index] is none and reasons.is_empty()
+    } else if not any number in 0..last_frame { is_on_frame(lines[index], number, video.rate) } {
+      expect places[index] is none and reasons == [:no_frames]
+    } else if width > room_in(video.width, style) or height > room_in(video.height, style) {
+      expect places[index] is none and reasons == [:too_large]
+    } else if places[index] is some(place) {
+      expect (place.width, place.height) == (width, height) and reasons.is_empty()
+    } else {
+      expect reasons == [:no_room]
+    }
   }
 
   for _ in 0..4 {
     number = rng.below(14)
-    time = F64(number * rate.seconds * 1000) / F64(rate.frames)
     var covers = Map<(Int, Int), Cover>(), owners = Map<(Int, Int), Int>()
     for index, line in lines {
-      if not (F64(line.start.ms()) <= time < F64(line.end.ms())) { continue }
+      if not is_on_frame(line, number, video.rate) { continue }
       place = places[index] else continue
-      for (x, y), cover in covered_pixels(line, place, style) {
+      for (x, y), cover in covered_pixels(letterings[index], line.color, place, style) {
         expect style.margin <= x < video.width - style.margin
         expect style.margin <= y < video.height - style.margin
         expect owners.get_or_insert((x / 2, y / 2), index) == index
@@ -134,12 +148,50 @@ test "frames are painted as a slow painter would paint them" (seed: u32) {
       }
     }
 
-    var original = List<u8>()
-    for _ in 0..track.frame_size() { original.push(u8(rng.below(256))) }
+    original = noise(edit rng, track.frame_size())
     var frame = copy original
     track.paint_i420(number, edit frame)
     expect_painted(original, frame, video, covers)
   }
+}
+
+fn any_word(edit rng: random.Rng) -> Text {
+  var text = ""
+  for _ in 0..=rng.below(3) { text.push("abfgs"[rng.below(5)]) }
+  text
+}
+
+fn any_line(text: Str, edit rng: random.Rng) -> Line {
+  start = (rng.below(40) - 5) * 10ms
+  Line { start, end: start + rng.below(30) * 10ms, text, color: paints[rng.below(3)].color }
+}
+
+fn any_rate(edit rng: random.Rng) -> FrameRate {
+  [FrameRate { frames: 25 }, FrameRate { frames: 24_000, seconds: 1001 }][rng.below(2)]
+}
+
+fn any_style(edit rng: random.Rng) -> Style {
+  Style {
+    scale: 1 + rng.below(2),
+    outline: rng.below(4),
+    outline_color: paints[2].color,
+    margin: rng.below(4),
+    gap: rng.below(3),
+  }
+}
+
+test "words that crowd a small picture are painted as a slow painter would paint them" (seed: u32) {
+  var rng = random.new(seed), lines = List<Line>()
+  for _ in 0..8 { lines.push(any_line(any_word(edit rng), edit rng)) }
+  video = Video { width: 36 + rng.below(12), height: 12 + rng.below(20), rate: any_rate(edit rng) }
+  expect_slow_frames(lines, small_font(), video, any_style(edit rng), edit rng)
+}
+
+test "rows of words in any font and picture are painted as a slow painter would" (seed: u32) {
+  var rng = random.new(seed), lines = List<Line>()
+  for _ in 0..6 { lines.push(any_line(any_text(edit rng), edit rng)) }
+  video = Video { width: any_width(edit rng), height: 1 + rng.below(90), rate: any_rate(edit rng) }
+  expect_slow_frames(lines, any_font(edit rng), video, any_style(edit rng), edit rng)
 }
 
 test "no block has both a letter's color and the picture's" {
