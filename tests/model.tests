@@ -7,6 +7,8 @@ import ./lettering { Lettering, set_slowly }
 import ./scenes { any_font, any_text, any_width, noise }
 import ../src/font { small_font }
 
+const font_file: [u8] = embed "../demo/rehearsal-32.bdf"
+
 // A color, with its published BT.709 values.
 data Paint { color: Color, yuv: [F64; 3] }
 
@@ -194,17 +196,62 @@ test "rows of words in any font and picture are painted as a slow painter would"
   expect_slow_frames(lines, any_font(edit rng), video, any_style(edit rng), edit rng)
 }
 
-test "no block has both a letter's color and the picture's" {
-  video = Video { width: 64, height: 24, rate: FrameRate { frames: 25 } }
-  style = Style { scale: each(1, 2, 3), outline: each(1, 2, 3), margin: 0 }
-  frames = [(0, 0), (0, 255), (1, 0)].map(((paint, backdrop)) => {
-    line = Line { start: 0s, end: 1s, text: "fab gé", color: paints[paint].color }
-    var track = captions.plan([line], small_font(), video, style)
+// Returns a painted frame, then the same on another picture, and then the same in another color.
+fn variations(text: Str, font: Font, video: Video, style: Style) -> List<List<u8>> {
+  [(0, 0), (0, 255), (1, 0)].map(((paint, backdrop)) => {
+    line = Line { start: 0s, end: 1s, text, color: paints[paint].color }
+    var track = captions.plan([line], font, video, style)
     var frame = List.filled(track.frame_size(), u8(backdrop))
     track.paint_i420(0, edit frame)
     frame
   })
+}
 
+test "no block has both a letter's color and the picture's" {
+  video = Video { width: 64, height: 24, rate: FrameRate { frames: 25 } }
+  style = Style { scale: each(1, 2, 3), outline: each(1, 2, 3), margin: 0 }
+  frames = variations("fab gé", small_font(), video, style)
   expect frames[0] != frames[1] and frames[0] != frames[2]
   for at, sample in frames[0] { expect sample == frames[1][at] or sample == frames[2][at] }
+}
+
+// A gray pixel is meant to let the picture through. But a block that has a solid one has to hide it
+// in all six samples, and a letter's color mustn't reach a block that has none of the letter.
+fn expect_clean_edges(text: Str, font: Font, style: Style) {
+  lettering = set_slowly(text, font, 1000)
+  video = Video {
+    width: (lettering.width * style.scale + 2 * style.outline + 4).round_up(2),
+    height: (lettering.height * style.scale + 2 * style.outline + 4).round_up(2),
+    rate: FrameRate { frames: 25 },
+  }
+
+  track = captions.plan([Line { start: 0s, end: 1s, text }], font, video, style)
+  if lettering.levels.is_empty() { return }
+  letters = letter_pixels(lettering, track.position(0) else panic("it was planned"), style)
+  frames = variations(text, font, video, style)
+  pixel_count = video.width * video.height
+  for y in 0..video.height by 2 {
+    for x in 0..video.width by 2 {
+      pixels = [(x, y), (x + 1, y), (x, y + 1), (x + 1, y + 1)]
+      u_at = pixel_count + y / 2 * video.width / 2 + x / 2
+      samples =
+        pixels.map(pixel => pixel.1 * video.width + pixel.0) + [u_at, u_at + pixel_count / 4]
+      if pixels.any(pixel => letters.get(pixel) == 1.0) {
+        expect samples.all(at => frames[0][at] == frames[1][at])
+      } else if not pixels.any(pixel => letters.has(pixel)) {
+        expect samples.all(at => frames[0][at] == frames[2][at])
+      }
+    }
+  }
+}
+
+test "the solid parts of any gray letters have clean edges" (seed: u32) {
+  var rng = random.new(seed)
+  style = Style { scale: 1 + rng.below(3), outline: 1 + rng.below(3), margin: 0 }
+  expect_clean_edges("ab c\nca", any_font(edit rng), style)
+}
+
+test "the demo's font has clean edges" {
+  style = Style { outline: each(1, 2), margin: 0 }
+  expect_clean_edges("Wé’ll go…", captions.read_bdf(font_file), style)
 }
