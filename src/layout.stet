@@ -3,7 +3,7 @@
 import ./color { Color, ColorSpace }
 import ./font { Font }
 import ./mask { Length }
-import ./placement { Rect, Request, arrange, never_meet }
+import ./placement { Rect, Request, arrange, never_meet, stay_apart }
 import ./schedule { FrameRate, Frames }
 import ./typeset { typeset }
 
@@ -59,6 +59,7 @@ pub data Layout { captions: List<Caption>, omissions: List<Omission> }
 pub fn lay_out(lines: [Line], font: Font, video: Video, style: Style) -> Layout {
   claim result.captions.is_sorted_by(caption => caption.frames.first)
   claim are_apart(result.captions)
+  claim keep_gap(result.captions, (style.gap + 1) / 2)
   claim every caption in result.captions {
     style.margin <= 2 * caption.blocks.left
       and 2 * caption.blocks.right <= video.width - style.margin
@@ -91,6 +92,13 @@ spec fn are_apart(captions: [Caption]) -> Bool {
   }
 }
 
+// Captions on the same frame are at least `gap` blocks from one another.
+spec fn keep_gap(captions: [Caption], gap: Int) -> Bool {
+  every i in 0..captions.size, j in 0..i {
+    stay_apart(captions[i].frames, captions[i].blocks, captions[j].frames, captions[j].blocks, gap)
+  }
+}
+
 // Returns the drafts that there's room for, and adds the others to `omissions`.
 fn place_drafts(
   drafts: [Draft],
@@ -100,7 +108,7 @@ fn place_drafts(
 ) -> List<Caption> {
   proved require drafts.is_sorted_by(draft => draft.request.frames.first)
   claim result.is_sorted_by(caption => caption.frames.first)
-  claim are_apart(result)
+  claim are_apart(result), keep_gap(result, gap)
   claim every caption in result { caption.blocks.is_inside(area) }
   claim result.size + omissions.size == drafts.size + old omissions.size
 
@@ -112,7 +120,7 @@ fn place_drafts(
       every later in index..drafts.size {
         caption.frames.first <= drafts[later].request.frames.first
           and if places[later] is some(spot) {
-            never_meet(drafts[later].request.frames, spot, caption.frames, caption.blocks)
+            stay_apart(drafts[later].request.frames, spot, caption.frames, caption.blocks, gap)
           }
       }
     }

@@ -40,6 +40,20 @@ spec fn suits(spot: Rect, request: Request, area: Rect) -> Bool {
     and spot.bottom <= area.bottom
 }
 
+// On any frame that they share, there are at least `gap` rows or `gap` columns between each block
+// of one place and each block of the other. So even with no gap, no block is in both.
+pub spec fn stay_apart(
+  frames: Frames,
+  spot: Rect,
+  other_frames: Frames,
+  other: Rect,
+  gap: Int,
+) -> Bool {
+  max(frames.first, other_frames.first) >= min(frames.end, other_frames.end)
+    or max(other.left - spot.right, spot.left - other.right) >= gap
+    or max(other.top - spot.bottom, spot.top - other.bottom) >= gap
+}
+
 // No block is in both places on the same frame.
 pub spec fn never_meet(frames: Frames, spot: Rect, other_frames: Frames, other_spot: Rect) -> Bool {
   every frame: Int, x: Int, y: Int {
@@ -58,7 +72,8 @@ pub fn arrange(requests: [Request], area: Rect, gap: Length) -> List<Rect?> {
 
   claim every i in 0..result.size, j in 0..i {
     if result[i] is some(one) and result[j] is some(other) {
-      never_meet(requests[i].frames, one, requests[j].frames, other)
+      stay_apart(requests[i].frames, one, requests[j].frames, other, gap)
+        and never_meet(requests[i].frames, one, requests[j].frames, other)
     }
   }
 
