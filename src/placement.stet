@@ -31,7 +31,7 @@ fn Request.at(self, left: Int, bottom: Int) -> Rect {
   Rect { left, top: bottom - @height, right: left + @width, bottom }
 }
 
-spec fn suits(spot: Rect, request: Request, area: Rect) -> Bool {
+pub spec fn suits(spot: Rect, request: Request, area: Rect) -> Bool {
   spot.right - spot.left == request.width
     and spot.bottom - spot.top == request.height
     and area.left <= spot.left
@@ -61,6 +61,38 @@ pub spec fn never_meet(frames: Frames, spot: Rect, other_frames: Frames, other_s
   }
 }
 
+// The spot suits the request, and is out of the way of the first `count` places.
+pub spec fn is_available(
+  spot: Rect,
+  request: Request,
+  requests: [Request],
+  places: [Rect?],
+  count: Int,
+  area: Rect,
+  gap: Int,
+) -> Bool {
+  not request.frames.is_empty()
+    and suits(spot, request, area)
+    and count <= min(requests.size, places.size)
+    and every j in 0..count {
+      if places[j] is some(taken) {
+        stay_apart(request.frames, spot, requests[j].frames, taken, gap)
+      }
+    }
+}
+
+// Compares a place with another of its size, whose bottom left corner is given. The middle column
+// is best, then the lowest place, then the nearest to the middle, and then the left one.
+spec fn is_as_good(chosen: Rect, left: Int, bottom: Int, area: Rect) -> Bool {
+  middle = (area.left + area.right - (chosen.right - chosen.left)) / 2
+  (distance, other_distance) =
+    (max(chosen.left - middle, middle - chosen.left), max(left - middle, middle - left))
+  if (distance == 0) != (other_distance == 0) { return distance == 0 }
+  if chosen.bottom != bottom { return chosen.bottom > bottom }
+  if distance != other_distance { return distance < other_distance }
+  chosen.left <= left
+}
+
 // Returns a place for each request, or none where there's no room. The requests have to be in order
 // of their first frames. Then whatever is in a caption's way is already showing when it starts.
 pub fn arrange(requests: [Request], area: Rect, gap: Length) -> List<Rect?> {
@@ -77,6 +109,15 @@ pub fn arrange(requests: [Request], area: Rect, gap: Length) -> List<Rect?> {
     }
   }
 
+  // If any place is out of the way of the earlier captions, the request gets one that's as good.
+  claim every i, place in result {
+    every spot: Rect {
+      if is_available(spot, requests[i], requests, result, i, area, gap) {
+        place is some(chosen) and is_as_good(chosen, spot.left, spot.bottom, area)
+      }
+    }
+  }
+
   var places = List<Rect?>(), showing = List<Occupant>()
   for at, request in requests {
     // Every placed caption that lasts until this one starts is still among the occupants.
@@ -88,8 +129,37 @@ pub fn arrange(requests: [Request], area: Rect, gap: Length) -> List<Rect?> {
       }
     }
 
+    // And each occupant is one of those captions.
+    invariant every occupant in showing {
+      any j in 0..at {
+        places[j] == occupant.spot and requests[j].frames.end == occupant.end
+      }
+    }
+
+    invariant every i, place in places {
+      every spot: Rect {
+        if is_available(spot, requests[i], requests, places, i, area, gap) {
+          place is some(chosen) and is_as_good(chosen, spot.left, spot.bottom, area)
+        }
+      }
+    }
+
     showing.retain(occupant => occupant.end > request.frames.first)
     place = find_spot(request, showing, area, gap)
+    spec search = Search {
+      width: request.width,
+      height: request.height,
+      occupants: showing,
+      area,
+      gap,
+    }
+
+    prove every spot: Rect {
+      if is_available(spot, request, requests, places, at, area, gap) {
+        search.is_open(spot.left, spot.bottom)
+      }
+    }
+
     if place is some(spot) { showing.push(Occupant { spot, end: request.frames.end }) }
     places.push(place)
   }
@@ -110,27 +180,95 @@ fn find_spot(request: Request, occupants: [Occupant], area: Rect, gap: Length) -
       and every occupant in occupants { spot.is_clear_of(occupant.spot, gap) }
   }
 
+  spec search = Search { width: request.width, height: request.height, occupants, area, gap }
+  claim every left: Int, bottom: Int {
+    if search.is_open(left, bottom) {
+      result is some(spot) and is_as_good(spot, left, bottom, area)
+    }
+  }
+
   middle = (area.left + area.right - request.width) / 2
   var floors = occupants.map(occupant => occupant.spot.top - gap)
   floors.push(area.bottom)
   floors.sort()
   floors.dedup()
 
-  for floor in reverse floors {
+  prove every bottom: Int {
+    if search.is_floor(bottom) { floors.has(bottom) }
+  }
+
+  prove every left: Int, bottom: Int {
+    if search.is_open(left, bottom) {
+      any k in 0..floors.size { floors[k] >= bottom and search.is_open(left, floors[k]) }
+    }
+  } by {
+    prove floors.has(search.landing(left, bottom))
+  }
+
+  for index, floor in reverse floors {
+    invariant every k in index..floors.size { not search.is_open(middle, floors[k]) }
+
     spot = request.at(middle, floor)
     if is_free(spot, occupants, area, gap) { return spot }
   }
 
-  for floor in reverse floors {
-    centered = request.at(middle, floor)
-    neighbors = occupants.filter(occupant => not centered.is_above_or_below(occupant.spot, gap))
-    var lefts =
-      neighbors.flat_map(each => [each.spot.left - gap - request.width, each.spot.right + gap])
-    lefts.sort_by(left => ((left - middle).abs(), left))
-    for left in lefts {
-      spot = request.at(left, floor)
-      if is_free(spot, neighbors, area, gap) { return spot }
+  prove every bottom: Int { not search.is_open(middle, bottom) }
+  for index, floor in reverse floors {
+    invariant every k in index..floors.size {
+      every left: Int { not search.is_open(left, floors[k]) }
     }
+
+    if find_beside(request, middle, floor, occupants, area, gap) is some(spot) { return spot }
+  }
+
+  none
+}
+
+// Returns the free place on this floor that's nearest to the middle, which is itself taken.
+fn find_beside(
+  request: Request,
+  middle: Int,
+  floor: Int,
+  occupants: [Occupant],
+  area: Rect,
+  gap: Length,
+) -> Rect? {
+  spec search = Search { width: request.width, height: request.height, occupants, area, gap }
+
+  proved require middle == (area.left + area.right - request.width) / 2,
+    not search.is_open(middle, floor)
+  claim if result is some(spot) {
+    spot.bottom == floor and suits(spot, request, area) and search.is_open(spot.left, floor)
+  }
+
+  claim every left: Int {
+    if search.is_open(left, floor) { result is some(spot) and is_as_good(spot, left, floor, area) }
+  }
+
+  centered = request.at(middle, floor)
+  neighbors = occupants.filter(occupant => not centered.is_above_or_below(occupant.spot, gap))
+  var lefts =
+    neighbors.flat_map(each => [each.spot.left - gap - request.width, each.spot.right + gap])
+  lefts.sort_by(left => ((left - middle).abs(), left))
+  prove every left: Int {
+    if search.is_beside(left, floor) { lefts.has(left) }
+  }
+
+  prove every left: Int {
+    if search.is_open(left, floor) {
+      any k in 0..lefts.size {
+        min(left, middle) <= lefts[k] <= max(left, middle) and search.is_open(lefts[k], floor)
+      }
+    }
+  } by {
+    prove lefts.has(search.slid(left, floor, middle))
+  }
+
+  for index, left in lefts {
+    invariant every k in 0..index { not search.is_open(lefts[k], floor) }
+
+    spot = request.at(left, floor)
+    if is_free(spot, neighbors, area, gap) { return spot }
   }
 
   none
@@ -138,4 +276,55 @@ fn find_spot(request: Request, occupants: [Occupant], area: Rect, gap: Length) -
 
 fn is_free(spot: Rect, occupants: [Occupant], area: Rect, gap: Length) -> Bool {
   spot.is_inside(area) and occupants.all(occupant => spot.is_clear_of(occupant.spot, gap))
+}
+
+// What `find_spot` is looking for. The rest of this file shows that it tries enough places.
+spec data Search { width: Int, height: Int, occupants: List<Occupant>, area: Rect, gap: Int }
+
+// The place with this bottom left corner is free.
+spec fn Search.is_open(self, left: Int, bottom: Int) -> Bool {
+  @area.left <= left <= @area.right - @width
+    and @area.top + @height <= bottom <= @area.bottom
+    and every each in @occupants {
+      not (@is_level_with(each.spot, bottom)
+        and each.spot.left - @gap - @width < left < each.spot.right + @gap)
+    }
+}
+
+spec fn Search.is_level_with(self, other: Rect, bottom: Int) -> Bool {
+  other.top - @gap < bottom < other.bottom + @gap + @height
+}
+
+spec fn Search.is_floor(self, bottom: Int) -> Bool {
+  bottom == @area.bottom or any each in @occupants { bottom == each.spot.top - @gap }
+}
+
+spec fn Search.is_beside(self, left: Int, bottom: Int) -> Bool {
+  any each in @occupants {
+    @is_level_with(each.spot, bottom)
+      and (left == each.spot.left - @gap - @width or left == each.spot.right + @gap)
+  }
+}
+
+// Lets a free place fall until something stops it.
+spec fn Search.landing(self, left: Int, bottom: Int) -> Int {
+  require @is_open(left, bottom)
+  decreases @area.bottom - bottom
+  claim result >= bottom, @is_open(left, result), @is_floor(result)
+
+  if @is_open(left, bottom + 1) { @landing(left, bottom + 1) } else { bottom }
+}
+
+// Slides a free place toward a middle that's taken, until an occupant stops it.
+spec fn Search.slid(self, left: Int, bottom: Int, middle: Int) -> Int {
+  require @is_open(left, bottom),
+    not @is_open(middle, bottom),
+    @area.left <= middle <= @area.right - @width
+  decreases max(left - middle, middle - left)
+  claim min(left, middle) <= result <= max(left, middle),
+    @is_open(result, bottom),
+    @is_beside(result, bottom)
+
+  next = if left < middle { left + 1 } else { left - 1 }
+  if @is_open(next, bottom) { @slid(next, bottom, middle) } else { left }
 }
