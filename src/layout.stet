@@ -3,9 +3,9 @@
 import ./color { Color, ColorSpace }
 import ./font { Font }
 import ./mask { Length }
-import ./placement { Rect, Request, arrange, never_meet, stay_apart }
-import ./schedule { FrameRate, Frames }
-import ./typeset { typeset }
+import ./placement { Rect, Request, arrange, never_meet, stay_apart, suits }
+import ./schedule { FrameRate, Frames, is_shown_between }
+import ./typeset { TextBox, typeset }
 
 // Something that's said from `start` until just before `end`. A newline in the text starts a row.
 pub data Line {
@@ -13,6 +13,10 @@ pub data Line {
   end: Duration,
   text: Text,
   color: Color = Color { red: 255, green: 255, blue: 255 },
+}
+
+pub spec fn Line.is_on(self, frame: Int, rate: FrameRate) -> Bool {
+  is_shown_between(frame, @start, @end, rate)
 }
 
 pub type Side = Int where 1 <= it <= 65_535
@@ -67,10 +71,40 @@ pub fn lay_out(lines: [Line], font: Font, video: Video, style: Style) -> Layout 
       and 2 * caption.blocks.bottom <= video.height - style.margin
   }
 
+  // A caption has its own line's frames and size, and a report gives a true reason.
+  claim every caption in result.captions {
+    caption.line < lines.size and caption.is_for(lines[caption.line], font, video, style)
+  }
+
+  claim every omission in result.omissions {
+    omission.line < lines.size
+      and is_true_of(omission.reason, lines[omission.line], result.captions, font, video, style)
+  }
+
+  // A blank line is neither shown nor reported. Any other is one or the other, once.
+  claim every index, line in lines {
+    result.captions.count(caption => caption.line == index)
+        + result.omissions.count(omission => omission.line == index)
+      == if is_blank(line, font, video, style) { 0 } else { 1 }
+  }
+
   area = usable_blocks(video, style.margin)
   var drafts = List<Draft>(), omissions = List<Omission>()
   for index, line in lines {
-    draft = draft_line(index, line, font, video, style, area) catch reason {
+    invariant every draft in drafts {
+      draft.line < index and is_request_for(draft.request, lines[draft.line], font, video, style)
+    }
+
+    invariant every omission in omissions {
+      omission.line < index and is_unfit(omission.reason, lines[omission.line], font, video, style)
+    }
+
+    invariant every i in 0..lines.size {
+      drafts.count(draft => draft.line == i) + omissions.count(omission => omission.line == i)
+        == if i >= index or is_blank(lines[i], font, video, style) { 0 } else { 1 }
+    }
+
+    draft = draft_line(index, line, font, video, style) catch reason {
       omissions.push(Omission { line: index, reason })
       continue
     }
@@ -83,6 +117,92 @@ pub fn lay_out(lines: [Line], font: Font, video: Video, style: Style) -> Layout 
   captions = place_drafts(drafts, area, style.gap.ceil_div(2), edit omissions)
   omissions.sort_by(omission => omission.line)
   Layout { captions, omissions }
+}
+
+pub spec fn is_blank(line: Line, font: Font, video: Video, style: Style) -> Bool {
+  typeset(line.text, font, text_width(video, style)) returns box and box.has_no_ink(font)
+}
+
+// The text and its outline take so many blocks.
+pub spec fn has_size(
+  text: Str,
+  width: Int,
+  height: Int,
+  font: Font,
+  video: Video,
+  style: Style,
+) -> Bool {
+  typeset(text, font, text_width(video, style)) returns box
+    and 2 * width - (box.width * style.scale + 2 * style.outline) is 0 | 1
+    and 2 * height - (box.height * style.scale + 2 * style.outline) is 0 | 1
+}
+
+spec fn has_frames(line: Line, frames: Frames, rate: FrameRate) -> Bool {
+  not frames.is_empty() and every frame: Int { frames.has(frame) == line.is_on(frame, rate) }
+}
+
+pub spec fn Caption.is_for(self, line: Line, font: Font, video: Video, style: Style) -> Bool {
+  has_frames(line, @frames, video.rate)
+    and has_size(
+      line.text,
+      @blocks.right - @blocks.left,
+      @blocks.bottom - @blocks.top,
+      font,
+      video,
+      style,
+    )
+}
+
+spec fn is_request_for(
+  request: Request,
+  line: Line,
+  font: Font,
+  video: Video,
+  style: Style,
+) -> Bool {
+  has_frames(line, request.frames, video.rate)
+    and has_size(line.text, request.width, request.height, font, video, style)
+}
+
+spec fn is_true_of(
+  reason: Reason,
+  line: Line,
+  captions: [Caption],
+  font: Font,
+  video: Video,
+  style: Style,
+) -> Bool {
+  if reason is not :no_room { return is_unfit(reason, line, font, video, style) }
+  any request: Request {
+    is_request_for(request, line, font, video, style)
+      and is_crowded_out(request, captions, usable_blocks(video, style.margin), (style.gap + 1) / 2)
+  }
+}
+
+// For this reason, the line couldn't be shown even if it were the only one.
+spec fn is_unfit(reason: Reason, line: Line, font: Font, video: Video, style: Style) -> Bool {
+  area = usable_blocks(video, style.margin)
+  match reason {
+    :no_room => false
+    :no_frames => every frame: Int { not line.is_on(frame, video.rate) }
+    :missing_glyph(character) => not font.glyphs.has(character)
+      and typeset(line.text, font, text_width(video, style)) fails missing
+      and missing.character == character
+    :too_large => typeset(line.text, font, text_width(video, style)) returns box
+      and (box.width * style.scale + 2 * style.outline > 2 * (area.right - area.left)
+        or box.height * style.scale + 2 * style.outline > 2 * (area.bottom - area.top))
+  }
+}
+
+// Every place of the right size in the area is too close to one of the captions.
+spec fn is_crowded_out(request: Request, captions: [Caption], area: Rect, gap: Int) -> Bool {
+  every spot: Rect {
+    if suits(spot, request, area) {
+      any caption in captions {
+        not stay_apart(request.frames, spot, caption.frames, caption.blocks, gap)
+      }
+    }
+  }
 }
 
 // No block belongs to two captions on the same frame.
@@ -107,10 +227,26 @@ fn place_drafts(
   edit omissions: List<Omission>,
 ) -> List<Caption> {
   proved require drafts.is_sorted_by(draft => draft.request.frames.first)
+  proved require every draft in drafts { not draft.request.frames.is_empty() }
   claim result.is_sorted_by(caption => caption.frames.first)
   claim are_apart(result), keep_gap(result, gap)
   claim every caption in result { caption.blocks.is_inside(area) }
   claim result.size + omissions.size == drafts.size + old omissions.size
+  claim every line: Int {
+    result.count(caption => caption.line == line)
+        + omissions.count(omission => omission.line == line)
+      == drafts.count(draft => draft.line == line)
+        + (old omissions).count(omission => omission.line == line)
+  }
+
+  claim every caption in result {
+    any draft in drafts { draft.became(caption, area) }
+  }
+
+  claim every omission in omissions {
+    (old omissions).has(omission)
+      or any draft in drafts { draft.was_refused(omission, result, area, gap) }
+  }
 
   places = arrange(drafts.map(draft => draft.request), area, gap)
   var captions = List<Caption>()
@@ -125,6 +261,29 @@ fn place_drafts(
       }
     }
 
+    invariant every line: Int {
+      captions.count(caption => caption.line == line)
+          + omissions.count(omission => omission.line == line)
+        == drafts[..index].count(each => each.line == line)
+          + (old omissions).count(omission => omission.line == line)
+    }
+
+    invariant every caption in captions {
+      any each in drafts { each.became(caption, area) }
+    }
+
+    invariant every j in 0..index {
+      if places[j] is some(blocks) {
+        captions.has(Caption { line: drafts[j].line, frames: drafts[j].request.frames, blocks })
+      }
+    }
+
+    invariant every omission in omissions {
+      (old omissions).has(omission) or any j in 0..index {
+        places[j] is none and omission == Omission { line: drafts[j].line, reason: :no_room }
+      }
+    }
+
     Draft { line, request } = draft
     if places[index] is some(blocks) {
       captions.push(Caption { line, frames: request.frames, blocks })
@@ -133,11 +292,35 @@ fn place_drafts(
     }
   }
 
+  prove every j, draft in drafts {
+    if places[j] is none { is_crowded_out(draft.request, captions, area, gap) }
+  }
+
   captions
+}
+
+spec fn Draft.became(self, caption: Caption, area: Rect) -> Bool {
+  caption.line == @line
+    and caption.frames == @request.frames
+    and suits(caption.blocks, @request, area)
+}
+
+spec fn Draft.was_refused(
+  self,
+  omission: Omission,
+  captions: [Caption],
+  area: Rect,
+  gap: Int,
+) -> Bool {
+  omission == Omission { line: @line, reason: :no_room }
+    and is_crowded_out(@request, captions, area, gap)
 }
 
 // The whole blocks that are inside the margins. Large margins leave a negative width or height.
 fn usable_blocks(video: Video, margin: Length) -> Rect {
+  claim 2 * result.left - margin is 0 | 1, video.width - 2 * result.right - margin is 0 | 1
+  claim 2 * result.top - margin is 0 | 1, video.height - 2 * result.bottom - margin is 0 | 1
+
   Rect {
     left: margin.ceil_div(2),
     top: margin.ceil_div(2),
@@ -148,13 +331,26 @@ fn usable_blocks(video: Video, margin: Length) -> Rect {
 
 // The width that text wraps at, in the font's pixels.
 pub fn text_width(video: Video, style: Style) -> Int {
+  spec room = 2 * ((video.width - style.margin).floor_div(2) - (style.margin + 1) / 2)
+
+  claim every width in 1..65_536 {
+    (width <= result) == (width * style.scale + 2 * style.outline <= room)
+  }
+
   area = usable_blocks(video, style.margin)
   (2 * (area.right - area.left) - 2 * style.outline) / style.scale
 }
 
 // Returns none if the line has nothing to draw.
-fn draft_line(index: Size, line: Line, font: Font, video: Video, style: Style, area: Rect) -> Draft?
+fn draft_line(index: Size, line: Line, font: Font, video: Video, style: Style) -> Draft?
     fails Reason {
+  claim (succeeds and result is none) == is_blank(line, font, video, style)
+  claim if fails reason { is_unfit(reason, line, font, video, style) }
+  claim if succeeds and result is some(draft) {
+    draft.line == index and is_request_for(draft.request, line, font, video, style)
+  }
+
+  area = usable_blocks(video, style.margin)
   (max_width, max_height) = (2 * (area.right - area.left), 2 * (area.bottom - area.top))
   box = typeset(line.text, font, text_width(video, style)) catch missing {
     fail Reason.missing_glyph(missing.character)

@@ -19,14 +19,16 @@ spec fn is_shown_before(frame: Int, time: Duration, rate: FrameRate) -> Bool {
   frame * rate.seconds * 1_000_000 < time.micros() * rate.frames
 }
 
-// Returns the frames that are shown at or after `start`, and before `end`.
+// The frame is shown at or after `start`, and before `end`.
+pub spec fn is_shown_between(frame: Int, start: Duration, end: Duration, rate: FrameRate) -> Bool {
+  frame >= 0 and not is_shown_before(frame, start, rate) and is_shown_before(frame, end, rate)
+}
+
 internal fn FrameRate.frames_between(self, start: Duration, end: Duration) -> Frames {
   claim never panics
+  claim result.is_empty() or is_shown_between(result.first, start, end, self)
   claim every frame: Int {
-    result.has(frame)
-      == (frame >= 0
-        and not is_shown_before(frame, start, self)
-        and is_shown_before(frame, end, self))
+    result.has(frame) == is_shown_between(frame, start, end, self)
   }
 
   Frames { first: @count_before(start), end: @count_before(end) }

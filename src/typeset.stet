@@ -10,8 +10,18 @@ pub data Mark { character: Char, x: Int, y: Int }
 // Every mark's shape is inside the box.
 pub data TextBox { width: Int, height: Int, marks: List<Mark> }
 
+pub spec fn TextBox.has_no_ink(self, font: Font) -> Bool {
+  every mark in @marks {
+    if font.glyphs.get(mark.character) is some(glyph) {
+      every level in glyph.shape.coverage { level == 0 }
+    }
+  }
+}
+
 // A font of equal cells gives even a no-break space a shape, all of whose pixels are clear.
 pub fn TextBox.is_blank(self, font: Font) -> Bool {
+  claim result == @has_no_ink(font)
+
   not @marks.any(
     mark => font.glyphs.get(mark.character) is some(glyph)
       and glyph.shape.coverage.any(level => level != 0)
@@ -42,6 +52,9 @@ data Row { first: Size, end: Size, extent: Extent }
 
 // The result is only wider than `max_width` if a single character is.
 pub fn typeset(text: Str, font: Font, max_width: Int) -> TextBox fails MissingGlyph {
+  claim if fails missing { not font.glyphs.has(missing.character) }
+  claim if succeeds { result.width >= 0 and result.height >= 0 }
+
   visible = visible_text(text)
   var ascent = max(font.ascent, 0), descent = max(font.descent, 0)
   for character in visible.chars {
