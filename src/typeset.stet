@@ -1,13 +1,21 @@
 // Breaks a caption's text into centered rows, and finds where each glyph goes. Everything here is
 // measured in the font's own pixels.
 
+part proofs/typeset
+
 import unicode
 import ./font { Font, Glyph }
 
 // A glyph that has a shape, with the position of its shape's top left corner.
 pub data Mark { character: Char, x: Int, y: Int }
 
-// Every mark's shape is inside the box.
+// The font has a shape for the mark, which is inside these edges.
+pub spec fn Mark.is_inside(self, font: Font, left: Int, top: Int, right: Int, bottom: Int) -> Bool {
+  font.glyphs.get(@character) is some(glyph)
+    and left <= @x <= right - glyph.shape.width
+    and top <= @y <= bottom - glyph.shape.height
+}
+
 pub data TextBox { width: Int, height: Int, marks: List<Mark> }
 
 pub spec fn TextBox.has_no_ink(self, font: Font) -> Bool {
@@ -54,30 +62,57 @@ data Row { first: Size, end: Size, extent: Extent }
 pub fn typeset(text: Str, font: Font, max_width: Int) -> TextBox fails MissingGlyph {
   claim if fails missing { not font.glyphs.has(missing.character) }
   claim if succeeds { result.width >= 0 and result.height >= 0 }
+  claim if succeeds {
+    every mark in result.marks { mark.is_inside(font, 0, 0, result.width, result.height) }
+  }
 
   visible = visible_text(text)
-  var ascent = max(font.ascent, 0), descent = max(font.descent, 0)
-  for character in visible.chars {
-    if font.glyphs.get(character) is some(glyph) and has_shape(glyph) {
-      ascent = max(ascent, glyph.bottom + glyph.shape.height)
-      descent = max(descent, -glyph.bottom)
-    }
-  }
+  reach = reach_of(visible, font)
 
   // Rows are centered on x = 0 until the widest one is known.
   var box = TextBox { width: 0, height: 0, marks: [] }
+  proof paragraphs_are_made_from(visible)
   for paragraph in visible.lines() {
+    invariant box.is_centered(font)
+
     pieces = split_into_pieces(paragraph, font, max_width)
     for row in wrap_evenly(pieces, max_width) {
+      invariant box.is_centered(font)
+
+      prove every piece in pieces[row.first..row.end] {
+        are_between(utf8_chars(piece.text), font, reach)
+      }
+
       pen = -row.extent.width() / 2 - row.extent.left
-      add_marks(edit box.marks, pieces[row.first..row.end], font, pen, box.height + ascent)
+      add_marks(edit box.marks, pieces[row.first..row.end], font, pen, box.height, reach)
       box.width = max(box.width, row.extent.width())
-      box.height += ascent + descent
+      box.height += reach.ascent + reach.descent
     }
   }
 
   for edit mark in box.marks { mark.x += box.width / 2 }
   box
+}
+
+// How far each row goes above and below its baseline.
+data Reach { ascent: Int, descent: Int }
+
+fn reach_of(text: Str, font: Font) -> Reach {
+  claim result.ascent >= 0, result.descent >= 0, are_between(utf8_chars(text), font, result)
+
+  var reach = Reach { ascent: max(font.ascent, 0), descent: max(font.descent, 0) }
+  spec var seen: List<Int> = []
+  for character in text.chars {
+    invariant seen + utf8_chars(_rest) == utf8_chars(text), are_between(seen, font, reach)
+
+    spec seen = seen + [Int(character)]
+    if font.glyphs.get(character) is some(glyph) and has_shape(glyph) {
+      reach.ascent = max(reach.ascent, glyph.bottom + glyph.shape.height)
+      reach.descent = max(reach.descent, -glyph.bottom)
+    }
+  }
+
+  reach
 }
 
 // Joins accents to their letters, and drops what's never drawn, such as a byte order mark.
@@ -97,8 +132,15 @@ fn glyph_for(character: Char, font: Font) -> read Glyph {
 }
 
 fn measure(text: Str, font: Font) -> Extent {
+  claim if succeeds { result.span() == text_span(utf8_chars(text), font) }
+  claim if fails missing { not font.glyphs.has(missing.character) }
+
   var extent = Extent {}
   for character in text.chars {
+    invariant extent.span().has_pen()
+    invariant extent.span().then(text_span(utf8_chars(_rest), font))
+      == text_span(utf8_chars(text), font)
+
     glyph = glyph_for(character, font)
     (left, right) = if has_shape(glyph) {
       (glyph.left, glyph.left + glyph.shape.width)
@@ -120,9 +162,23 @@ fn measure(text: Str, font: Font) -> Extent {
 // script that has no spaces, is split into its characters.
 fn split_into_pieces(paragraph: Str, font: Font, max_width: Int) -> List<Piece> {
   from paragraph
+  claim if succeeds {
+    every piece in result {
+      piece.is_measured(font) and is_made_from(piece.text, paragraph)
+    }
+  }
 
+  claim if fails missing { not font.glyphs.has(missing.character) }
+
+  proof words_are_made_from(paragraph)
   var pieces = List<Piece>()
   for word in paragraph.words() {
+    invariant every later in _rest.remaining() { is_made_from(later, paragraph) }
+    invariant every piece in pieces {
+      piece.is_measured(font) and is_made_from(piece.text, paragraph)
+    }
+
+    prove is_made_from(word, paragraph)
     var space: Int = if pieces.is_empty() { 0 } else { glyph_for(' ', font).advance }
     extent = measure(word, font)
     if extent.width() <= max_width {
@@ -130,9 +186,17 @@ fn split_into_pieces(paragraph: Str, font: Font, max_width: Int) -> List<Piece> 
       continue
     }
 
+    var start: Size = 0
     for grapheme in unicode.graphemes(word) {
-      pieces.push(Piece { text: grapheme, extent: measure(grapheme, font), space })
-      space = 0
+      invariant every piece in pieces {
+        piece.is_measured(font) and is_made_from(piece.text, paragraph)
+      }
+
+      // This is the grapheme again, since `graphemes` doesn't claim that it's part of the word.
+      text = word[start..start + grapheme.size]
+      proof slice_is_made_from(word, start, start + text.size)
+      pieces.push(Piece { text, extent: measure(text, font), space })
+      (start, space) = (start + text.size, 0)
     }
   }
 
@@ -141,8 +205,13 @@ fn split_into_pieces(paragraph: Str, font: Font, max_width: Int) -> List<Piece> 
 
 // Fills each row in turn.
 fn wrap(pieces: [Piece], max_width: Int) -> List<Row> {
+  claim every row in result { row.is_measured(pieces) }
+
   var rows = List<Row>()
   for index, piece in pieces {
+    invariant every row in rows { row.is_measured(pieces) }
+    invariant if rows.last() is some(row) { row.end == index }
+
     if edit rows.last() is some(row) {
       extent = row.extent.followed_by(Extent { advance: piece.space }).followed_by(piece.extent)
       if extent.width() <= max_width {
@@ -159,6 +228,8 @@ fn wrap(pieces: [Piece], max_width: Int) -> List<Row> {
 
 // Wraps at the least width that needs no extra row, so that a last word isn't left by itself.
 fn wrap_evenly(pieces: [Piece], max_width: Int) -> List<Row> {
+  claim every row in result { row.is_measured(pieces) }
+
   var rows = wrap(pieces, max_width), too_narrow = 0, wide_enough = max_width
   while rows.size > 1 and too_narrow + 1 < wide_enough {
     decreases wide_enough - too_narrow
@@ -176,14 +247,36 @@ fn wrap_evenly(pieces: [Piece], max_width: Int) -> List<Row> {
   rows
 }
 
-fn add_marks(edit marks: List<Mark>, row: [Piece], font: Font, start: Int, baseline: Int) {
+fn add_marks(edit marks: List<Mark>, row: [Piece], font: Font, start: Int, top: Int, reach: Reach) {
+  spec bottom = top + reach.ascent + reach.descent
+
+  proved require every piece in row {
+    piece.is_measured(font) and are_between(utf8_chars(piece.text), font, reach)
+  }
+
+  claim if succeeds {
+    adds_inside(old marks, marks, font, start, row_span(row), top, bottom)
+  }
+
+  claim if fails missing { not font.glyphs.has(missing.character) }
+
   var pen = start
   for index, piece in row {
+    invariant pen == start + row_span(row[..index]).advance
+    invariant adds_inside(old marks, marks, font, start, row_span(row[..index]), top, bottom)
+
     if index > 0 { pen += piece.space }
+    spec span = row_span(row[..index + 1])
     for character in piece.text.chars {
+      spec rest = text_span(utf8_chars(_rest), font)
+
+      invariant pen + rest.advance == start + span.advance
+      invariant start + span.left <= pen + rest.left, pen + rest.right <= start + span.right
+      invariant adds_inside(old marks, marks, font, start, span, top, bottom)
+
       glyph = glyph_for(character, font)
-      top = baseline - glyph.bottom - glyph.shape.height
-      if has_shape(glyph) { marks.push(Mark { character, x: pen + glyph.left, y: top }) }
+      y = top + reach.ascent - glyph.bottom - glyph.shape.height
+      if has_shape(glyph) { marks.push(Mark { character, x: pen + glyph.left, y }) }
       pen += glyph.advance
     }
   }
