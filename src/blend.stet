@@ -4,10 +4,25 @@
 // covers, and rounded once. Each step is written so that it becomes one vector instruction on
 // 16-bit lanes, and a small change can undo that, so time any edit.
 
+part proofs/blend
+
 import masks { Lane32 }
+import ./mask { Cover }
 
 // The values that solid letters and a solid outline have in one plane.
 pub data Ink { letter: u8, outline: u8 }
+
+// The nearest value to the exact mix. There are no ties, since 255 is odd.
+pub spec fn blended(picture: Int, cover: Cover, ink: Ink) -> Int {
+  opaque
+
+  claim if cover == Cover {} { result == picture }
+
+  exact = picture * (255 - cover.outlined)
+    + ink.letter * cover.letters
+    + ink.outline * (cover.outlined - cover.letters)
+  (exact + 127).floor_div(255)
+}
 
 // One vector. It holds 64 samples, as 32 pairs.
 pub type Lanes = [u16; 32]
@@ -20,19 +35,35 @@ pub inline fn lanes_of(lane: fn(Lane32) -> u16) -> Lanes {
 
 pub inline fn load_pairs(samples: [u8]) -> Lanes {
   require samples.size == 64
+  claim every k in 0..32 { result[k] == samples[2 * k] + 256 * samples[2 * k + 1] }
 
   lanes_of(k => samples.load_le16(2 * k))
 }
 
 inline fn store_pairs(edit samples: [u8], pairs: Lanes) {
   require samples.size == 64
+  claim every at in 0..64 {
+    samples[at] == u8.wrap(if at % 2 == 0 { pairs[at / 2] } else { pairs[at / 2] >> 8 })
+  }
 
   for k in 0..32 { samples.store_le16(2 * k, pairs[k]) }
 }
 
 // Returns a sample's shares, in 255ths. The low byte is the picture's, the high byte is the
 // letter's, and the outline has the rest.
-pub inline fn shares_of(letters: u16, outlined: u16) -> u16 { (outlined ^ 255) | (letters <<% 8) }
+pub inline fn shares_of(letters: u16, outlined: u16) -> u16 {
+  claim if letters <= 255 and outlined <= 255 { cover_in(result) == Cover { letters, outlined } }
+
+  (outlined ^ 255) | (letters <<% 8)
+}
+
+pub spec fn cover_in(shares: u16) -> Cover {
+  Cover { letters: shares / 256, outlined: 255 - shares % 256 }
+}
+
+pub spec fn are_valid(shares: Lanes) -> Bool {
+  every k in 0..32 { cover_in(shares[k]).is_valid() }
+}
 
 // Multiplies two unsigned bytes by two signed ones, and adds the products. The instruction that
 // does this clamps, but no sum here is large enough for that to matter.
@@ -56,62 +87,52 @@ inline fn rounded(move: i16, outline: u8) -> u16 {
   u16((u32(u16.wrap(move) +% (u16(outline) * 255 + 128)) * 257) >> 16)
 }
 
-// The wrapping operators and the clamp above are what the instructions do. This shows that the
-// answer is exact all the same.
-pub proof fn mixes_exactly(picture: u8, letters: u8, outlined: u8, ink: Ink) {
-  require letters <= outlined
-
-  spec painted = mix(targets_of(picture, ink), shares_of(letters, outlined), ink)
-  spec exact =
-    picture * (255 - outlined) + ink.letter * letters + ink.outline * (outlined - letters)
-
-  claim -127 <= 255 * painted - exact <= 127
-  claim if outlined == 0 { painted == picture }
-  claim if letters == 255 { painted == ink.letter }
-  claim if letters == 0 and outlined == 255 { painted == ink.outline }
-
-  // Shares add up to at most 255, so neither `dot` clamps, and their difference is the whole move.
-  spec shares = shares_of(letters, outlined)
-  spec targets = targets_of(picture, ink)
-  spec origins = (u16(ink.outline) * 257) ^ 0x8080
-  signed_dot_is_exact(shares, targets, 255 - outlined, letters, picture, ink.letter)
-  signed_dot_is_exact(shares, origins, 255 - outlined, letters, ink.outline, ink.outline)
-  prove 0 <= exact <= 255 * 255
-  prove Int(dot(shares, targets)) - dot(shares, origins) + 255 * ink.outline == exact
-}
-
-proof fn signed_dot_is_exact(
-  shares: u16,
-  values: u16,
-  low_share: u8,
-  high_share: u8,
-  low: u8,
-  high: u8,
-) {
-  require u8.wrap(shares) == low_share, u8.wrap(shares >> 8) == high_share
-  require i8.wrap(values) == Int(low) - 128, i8.wrap(values >> 8) == Int(high) - 128
-  require Int(low_share) + high_share <= 255
-  claim dot(shares, values) == low_share * (Int(low) - 128) + high_share * (Int(high) - 128)
-}
-
 // Paints 64 samples. The even ones and the odd ones each have their own shares and ink.
 pub inline fn paint_pairs(edit samples: [u8], shares: (Lanes, Lanes), inks: (Ink, Ink)) {
   require samples.size == 64
+  claim if are_valid(shares.0) and are_valid(shares.1) {
+    every at in 0..64 {
+      (lanes, ink) = if at % 2 == 0 { (shares.0, inks.0) } else { (shares.1, inks.1) }
+      samples[at] == blended((old samples)[at], cover_in(lanes[at / 2]), ink)
+    }
+  }
 
   pairs = load_pairs(samples)
   even = lanes_of(k => targets_of(pairs[k] & 255, inks.0))
   odd = lanes_of(k => targets_of(pairs[k] >> 8, inks.1))
   painted =
     lanes_of(k => mix(even[k], shares.0[k], inks.0) | (mix(odd[k], shares.1[k], inks.1) <<% 8))
+  prove every k in 0..32 {
+    if are_valid(shares.0) and are_valid(shares.1) {
+      u8.wrap(painted[k]) == blended(samples[2 * k], cover_in(shares.0[k]), inks.0)
+        and u8.wrap(painted[k] >> 8) == blended(samples[2 * k + 1], cover_in(shares.1[k]), inks.1)
+    }
+  } by {
+    mixes_pair(samples[2 * k], samples[2 * k + 1], pairs[k], (shares.0[k], shares.1[k]), inks)
+  }
+
   store_pairs(edit samples, painted)
 }
 
 // Paints 32 samples.
 pub inline fn paint_singles(edit samples: [u8], shares: Lanes, ink: Ink) {
   require samples.size == 32
+  claim if are_valid(shares) {
+    every k in 0..32 {
+      samples[k] == blended((old samples)[k], cover_in(shares[k]), ink)
+    }
+  }
 
   targets = lanes_of(k => targets_of(samples[k], ink))
   painted = lanes_of(k => mix(targets[k], shares[k], ink))
+  prove every k in 0..32 {
+    if are_valid(shares) {
+      u8.wrap(painted[k]) == blended(samples[k], cover_in(shares[k]), ink)
+    }
+  } by {
+    mixes_shares(samples[k], shares[k], ink)
+  }
+
   for k in 0..32 { samples[k] = u8.wrap(painted[k]) }
 }
 
@@ -122,7 +143,31 @@ pub inline fn paint_singles(edit samples: [u8], shares: Lanes, ink: Ink) {
 // repeat the number of thirds. The left pixel's shares go in bits 0 and 1 of each byte, and the
 // right one's in bits 2 and 3, in the same order as their targets.
 pub inline fn thirds_of(letters: u16, outlined: u16) -> u16 {
+  spec left = Cover { letters: letters % 256, outlined: outlined % 256 }
+  spec right = Cover { letters: letters / 256, outlined: outlined / 256 }
+
+  claim if left.is_in_thirds() { cover_in_thirds(result, 0) == left }
+  claim if right.is_in_thirds() { cover_in_thirds(result, 1) == right }
+  claim result & 0xf0f0 == 0
+
   (~outlined & 0x0c03) | (letters.swap_bytes() & 0x030c)
+}
+
+// `side` is 0 for the left pixel, and 1 for the right one.
+pub spec fn cover_in_thirds(thirds: u16, side: Int) -> Cover {
+  (picture, letters) = if side == 0 {
+    (thirds & 3, (thirds >> 8) & 3)
+  } else {
+    ((thirds >> 10) & 3, (thirds >> 2) & 3)
+  }
+
+  Cover { letters: 85 * letters, outlined: 255 - 85 * picture }
+}
+
+pub spec fn are_valid_thirds(thirds: Lanes) -> Bool {
+  every k in 0..32 {
+    cover_in_thirds(thirds[k], 0).is_valid() and cover_in_thirds(thirds[k], 1).is_valid()
+  }
 }
 
 // Each pixel stays in its own byte of the pair, and the letter takes the other one.
@@ -150,6 +195,11 @@ inline fn low_bytes(left: i16, right: i16) -> u16 {
 // Paints 64 pixels, by the shares in the low four bits of each byte of `thirds`.
 pub inline fn paint_thirds(edit samples: [u8], thirds: Lanes, ink: Ink) {
   require samples.size == 64
+  claim if are_valid_thirds(thirds) {
+    every at in 0..64 {
+      samples[at] == blended((old samples)[at], cover_in_thirds(thirds[at / 2], at % 2), ink)
+    }
+  }
 
   pairs = load_pairs(samples)
   left_shares = lanes_of(k => thirds[k] & 0x0303)
@@ -166,102 +216,19 @@ pub inline fn paint_thirds(edit samples: [u8], thirds: Lanes, ink: Ink) {
   for k in 0..32 { left_moves[k] = divide(left_moves[k], 3) }
   for k in 0..32 { right_moves[k] = divide(right_moves[k], 12) }
 
+  prove every k in 0..32 {
+    low_bytes(left_moves[k], right_moves[k]) == lane_moves(pairs[k], thirds[k], ink)
+  }
+
   var moves = [u8(0); 64]
   store_pairs(edit moves, lanes_of(k => low_bytes(left_moves[k], right_moves[k])))
+  prove every at in 0..64 {
+    if are_valid_thirds(thirds) {
+      ink.outline +% moves[at] == blended(samples[at], cover_in_thirds(thirds[at / 2], at % 2), ink)
+    }
+  } by {
+    mixes_thirds(samples[2 * (at / 2)], samples[2 * (at / 2) + 1], thirds[at / 2], ink)
+  }
+
   for k in 0..64 { samples[k] = ink.outline +% moves[k] }
-}
-
-// A number of thirds.
-pub type Level = u8 where it <= 3
-
-// One pixel, and how many thirds of it are covered.
-pub data Pixel { picture: u8, letters: Level, outlined: Level } where letters <= outlined
-
-spec fn Pixel.exact_thirds(self, ink: Ink) -> Int {
-  @picture * (3 - @outlined) + ink.letter * @letters + ink.outline * (@outlined - @letters)
-}
-
-// Takes a pair of pixels through the steps of `paint_thirds`. Each comes to the nearest value to
-// its exact mix, so a clear one keeps its byte.
-pub proof fn mixes_thirds_exactly(left: Pixel, right: Pixel, ink: Ink) {
-  spec pair = u16(left.picture + 256 * right.picture)
-  spec thirds = thirds_of(
-    u16(85 * (left.letters + 256 * right.letters)),
-    u16(85 * (left.outlined + 256 * right.outlined)),
-  )
-  spec left_move = scaled_move(left_targets(pair, ink), thirds & 0x0303, ink)
-  spec right_move = scaled_move(right_targets(pair, ink), thirds & 0x0c0c, ink)
-  spec moves = low_bytes(divide(left_move, 3), divide(right_move, 12))
-
-  claim -1 <= 3 * (ink.outline +% u8.wrap(moves)) - left.exact_thirds(ink) <= 1
-  claim -1 <= 3 * (ink.outline +% u8.wrap(moves >> 8)) - right.exact_thirds(ink) <= 1
-
-  // The left pixel has the picture in its low byte, and its shares count thirds.
-  prove thirds & 0x0303 == 3 - left.outlined + 256 * left.letters by bits
-  prove left_targets(pair, ink) == left.picture + 256 * ink.letter by bits
-
-  // The right one has the picture in its high byte, and its shares count twelfths.
-  prove thirds & 0x0c0c == 4 * right.letters + 256 * (4 * (3 - right.outlined)) by bits
-  prove right_targets(pair, ink) == ink.letter + 256 * right.picture by bits
-
-  moves_exactly(
-    left_targets(pair, ink),
-    thirds & 0x0303,
-    left.picture,
-    ink.letter,
-    3 - left.outlined,
-    left.letters,
-    ink,
-  )
-  moves_exactly(
-    right_targets(pair, ink),
-    thirds & 0x0c0c,
-    ink.letter,
-    right.picture,
-    4 * right.letters,
-    4 * (3 - right.outlined),
-    ink,
-  )
-  prove left_move == left.exact_thirds(ink) - 3 * ink.outline
-  prove right_move == 4 * (right.exact_thirds(ink) - 3 * ink.outline)
-  prove 0 <= left.exact_thirds(ink) <= 765
-  prove 0 <= right.exact_thirds(ink) <= 765
-  rounds_thirds(left_move, right_move, left.exact_thirds(ink), right.exact_thirds(ink), ink.outline)
-}
-
-proof fn moves_exactly(
-  targets: u16,
-  shares: u16,
-  low: u8,
-  high: u8,
-  low_share: u8,
-  high_share: u8,
-  ink: Ink,
-) {
-  require targets == low + 256 * high, shares == low_share + 256 * high_share
-  require low_share <= 12, high_share <= 12
-  claim scaled_move(targets, shares, ink)
-    == low * low_share + high * high_share - ink.outline * (low_share + high_share)
-
-  prove i8.wrap(shares) == low_share and i8.wrap(shares >> 8) == high_share
-  prove dot(targets, shares) == low * low_share + high * high_share
-}
-
-proof fn rounds_thirds(left_move: i16, right_move: i16, left: Int, right: Int, outline: u8) {
-  require 0 <= left <= 765, left_move == left - 3 * outline
-  require 0 <= right <= 765, right_move == 4 * (right - 3 * outline)
-
-  spec moves = low_bytes(divide(left_move, 3), divide(right_move, 12))
-
-  claim -1 <= 3 * (outline +% u8.wrap(moves)) - left <= 1
-  claim -1 <= 3 * (outline +% u8.wrap(moves >> 8)) - right <= 1
-
-  prove -1 <= 3 * divide(left_move, 3) - left_move <= 1
-  keeps_low_bytes(divide(left_move, 3), divide(right_move, 12), outline)
-}
-
-proof fn keeps_low_bytes(left: i16, right: i16, outline: u8) {
-  require 0 <= outline + left <= 255, 0 <= outline + right <= 255
-  claim outline +% u8.wrap(low_bytes(left, right)) == outline + left
-  claim outline +% u8.wrap(low_bytes(left, right) >> 8) == outline + right
 }

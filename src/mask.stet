@@ -3,6 +3,17 @@
 // A width or a height in pixels. Video formats keep these in 16 bits.
 pub type Length = Int where 0 <= it <= 65_535
 
+// How much of a pixel or a block the letters cover, and how much they cover with their outline.
+pub spec data Cover { letters: Int = 0, outlined: Int = 0 }
+
+pub spec fn Cover.is_valid(self) -> Bool { 0 <= @letters <= @outlined <= 255 }
+
+pub spec fn Cover.is_in_thirds(self) -> Bool {
+  is_whole_thirds(@letters) and is_whole_thirds(@outlined)
+}
+
+pub spec fn is_whole_thirds(level: Int) -> Bool { level is 0 | 85 | 170 | 255 }
+
 // The coverage is listed row by row, from 0 for a clear pixel to 255 for a solid one.
 pub data Mask { width: Length, height: Length, coverage: List<u8> }
   where coverage.size == width * height
