@@ -1,7 +1,7 @@
 // Outlined glyphs, and the band of rows where they're put together into a caption.
 
 import cpu/simd512
-import ./mask { Length, Mask }
+import ./mask { Cover, Length, Mask, is_under_pen, is_whole_thirds, level_in, run_is_in_one_row }
 
 // The number of pixels that one vector holds.
 pub const vector_width = 64
@@ -9,27 +9,149 @@ pub const vector_width = 64
 // A glyph at its final size. Each row lists how much of each pixel the letter covers, and then how
 // much it covers with its outline. Spare bytes at the end let a whole vector be read from anywhere.
 pub type Stamp {
-  width: Length,
+  pub readonly width: Length,
   pub readonly height: Length,
   coverage: List<u8>,
   // whether each pixel is clear, solid, or one or two thirds covered
   pub readonly is_in_thirds: Bool,
 }
+  // Its two masks have the same size.
+  claim @coverage.size == 2 * @width * @height + vector_width
+  claim every x in 0..@width, y in 0..@height { @cover(x, y).is_valid() }
+  claim if @is_in_thirds {
+    every x in 0..@width, y in 0..@height { @cover(x, y).is_in_thirds() }
+  }
+
+spec fn Stamp.level(self, x: Int, line: Int) -> Int {
+  level_in(@coverage, @width, 2 * @height, x, line)
+}
+
+pub spec fn Stamp.cover(self, x: Int, y: Int) -> Cover {
+  Cover { letters: @level(x, 2 * y), outlined: @level(x, 2 * y + 1) }
+}
+
+// Its letter is the enlarged shape, and its outline is what a round pen makes of that.
+pub spec fn Stamp.shows(self, shape: Mask, scale: Int, outline: Int) -> Bool {
+  scale > 0
+    and @width == shape.width * scale + 2 * outline
+    and @height == shape.height * scale + 2 * outline
+    and @is_outlined_by(outline)
+    and every x in 0..@width, y in 0..@height {
+      @cover(x, y).letters
+        == shape.at((x - outline).floor_div(scale), (y - outline).floor_div(scale))
+    }
+}
+
+// Each pixel's outline is as solid as the most solid part of the letter that the pen reaches.
+pub spec fn Stamp.is_outlined_by(self, radius: Int) -> Bool {
+  opaque
+
+  @outline_surrounds(radius) and @outline_stays_near(radius)
+}
+
+spec fn Stamp.outline_surrounds(self, radius: Int) -> Bool {
+  every x in 0..@width, y in 0..@height, across in -radius..radius + 1, down in -radius
+      ..radius + 1 {
+    if is_under_pen(across, down, radius) {
+      @cover(x + across, y + down).outlined >= @cover(x, y).letters
+    }
+  }
+}
+
+spec fn Stamp.outline_stays_near(self, radius: Int) -> Bool {
+  every x in 0..@width, y in 0..@height {
+    @cover(x, y).outlined == 0 or any across in -radius..radius + 1, down in -radius..radius + 1 {
+      is_under_pen(across, down, radius)
+        and @cover(x, y).outlined == @cover(x - across, y - down).letters
+    }
+  }
+}
 
 pub fn Stamp.new(shape: Mask, scale: Length, outline: Length) -> Stamp {
+  proved require scale > 0
+  claim result.shows(shape, scale, outline)
+
   enlarged = shape.enlarged(scale)
   outlined = enlarged.outlined(outline)
-  var letters = Mask.clear(outlined.width, outlined.height), coverage = List<u8>()
+  (width, height) = (outlined.width, outlined.height)
+  var letters = Mask.clear(width, height)
   letters.add(enlarged, outline, outline)
+  is_in_thirds = shape.coverage.all(level => level % 85 == 0)
+
+  // The pen's middle draws the letter itself.
+  prove is_under_pen(0, 0, outline), outlined.includes(enlarged, outline, outline)
+
+  // Enlarging and outlining only copy the shape's levels.
+  prove if is_in_thirds {
+    every x in 0..enlarged.width, y in 0..enlarged.height { is_whole_thirds(enlarged.at(x, y)) }
+  }
+
+  prove if is_in_thirds {
+    every x in 0..width, y in 0..height { is_whole_thirds(outlined.at(x, y)) }
+  }
+
+  stamp = Stamp { width, height, coverage: rows_in_turn(letters, outlined), is_in_thirds }
+  prove every x in 0..width, y in 0..height {
+    stamp.cover(x, y)
+      == Cover { letters: enlarged.at(x - outline, y - outline), outlined: outlined.at(x, y) }
+  }
+
+  proof has_the_outline(stamp, enlarged, outlined, outline)
+  prove every x in 0..width, y in 0..height {
+    enlarged.at(x - outline, y - outline)
+      == shape.at((x - outline).floor_div(scale), (y - outline).floor_div(scale))
+  }
+
+  stamp
+}
+
+proof fn has_the_outline(stamp: Stamp, letter: Mask, outlined: Mask, radius: Length) {
+  require stamp.width == outlined.width, stamp.width == letter.width + 2 * radius
+  require stamp.height == outlined.height, stamp.height == letter.height + 2 * radius
+  require every x in 0..stamp.width, y in 0..stamp.height {
+    stamp.cover(x, y)
+      == Cover { letters: letter.at(x - radius, y - radius), outlined: outlined.at(x, y) }
+  }
+
+  require outlined.stays_near(letter, radius)
+  require every across in -radius..radius + 1, down in -radius..radius + 1 {
+    if is_under_pen(across, down, radius) {
+      outlined.includes(letter, radius + across, radius + down)
+    }
+  }
+
+  claim stamp.is_outlined_by(radius)
+
+  prove stamp.outline_surrounds(radius)
+  prove stamp.outline_stays_near(radius)
+}
+
+fn rows_in_turn(letters: Mask, outlined: Mask) -> List<u8> {
+  spec width = letters.width
+  spec height = letters.height
+
+  proved require outlined.width == width, outlined.height == height
+  claim result.size == 2 * width * height + vector_width
+  claim every x in 0..width, y in 0..height {
+    level_in(result, width, 2 * height, x, 2 * y) == letters.at(x, y)
+      and level_in(result, width, 2 * height, x, 2 * y + 1) == outlined.at(x, y)
+  }
+
+  var coverage = List<u8>()
   coverage.reserve(2 * outlined.coverage.size + vector_width)
   for y in 0..outlined.height {
+    invariant coverage.size == 2 * y * width
+    invariant every x in 0..width, above in 0..y {
+      coverage.get(2 * above * width + x) == letters.at(x, above)
+        and coverage.get((2 * above + 1) * width + x) == outlined.at(x, above)
+    }
+
     coverage.extend(letters.row(y))
     coverage.extend(outlined.row(y))
   }
 
   coverage.grow_by(vector_width, 0)
-  is_in_thirds = shape.coverage.all(level => level % 85 == 0)
-  Stamp { width: outlined.width, height: outlined.height, coverage, is_in_thirds }
+  coverage
 }
 
 // A caption is put together this many rows at a time, so that the work stays in the nearest cache.
