@@ -8,6 +8,11 @@ pub spec data Cover { letters: Int = 0, outlined: Int = 0 }
 
 pub spec fn Cover.is_valid(self) -> Bool { 0 <= @letters <= @outlined <= 255 }
 
+// Where two shapes meet, the more solid one wins.
+pub spec fn Cover.joined(self, other: Cover) -> Cover {
+  Cover { letters: max(@letters, other.letters), outlined: max(@outlined, other.outlined) }
+}
+
 pub spec fn Cover.is_in_thirds(self) -> Bool {
   is_whole_thirds(@letters) and is_whole_thirds(@outlined)
 }

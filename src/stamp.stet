@@ -159,9 +159,22 @@ pub const band_height = 16
 
 // Its rows are laid out like a Stamp's. The letters are kept apart from the outlines, so an outline
 // never covers the letter beside it.
-pub type Band { stride: u32, coverage: List<u8> }
+pub type Band { pub readonly stride: u32, coverage: List<u8> }
+  claim @coverage.size == 2 * @stride * band_height
+  claim every x in 0..@stride, y in 0..band_height { @cover(x, y).is_valid() }
+
+spec fn Band.level(self, x: Int, line: Int) -> Int {
+  level_in(@coverage, @stride, 2 * band_height, x, line)
+}
+
+pub spec fn Band.cover(self, x: Int, y: Int) -> Cover {
+  Cover { letters: @level(x, 2 * y), outlined: @level(x, 2 * y + 1) }
+}
 
 pub fn Band.new(width: Length) -> Band {
+  claim result.stride >= width + vector_width
+  claim every x in 0..result.stride, y in 0..band_height { result.cover(x, y) == Cover {} }
+
   stride = width.round_up(vector_width) + vector_width
   Band { stride: u32(stride), coverage: List.filled(2 * stride * band_height, u8(0)) }
 }
@@ -169,11 +182,19 @@ pub fn Band.new(width: Length) -> Band {
 // Adds the part of a stamp that's in the band, with its top left corner at (x, y). Where two shapes
 // meet, the more solid one wins.
 pub simd fn Band.add(edit self, stamp: Stamp, x: Length, y: i32) {
+  require x + stamp.width + vector_width <= @stride
+  claim @stride == old @stride
+  claim every across in 0..@stride, down in 0..band_height {
+    @cover(across, down) == (old self).cover(across, down).joined(stamp.cover(across - x, down - y))
+  }
+
   simd512.enable()
   (first, end) = (max(-Int(y), 0), min(band_height - Int(y), stamp.height))
   edit coverage = @coverage[..]
   (stride, width, source) = (Int(@stride), stamp.width, stamp.coverage[..])
   for column in 0..width by vector_width {
+    invariant is_raised(coverage, old self, stamp, x, y, column, 0)
+
     count = u8(min(width - column, vector_width))
     var inside = [u8(0); 64]
     for k in 0..64 {
@@ -181,15 +202,77 @@ pub simd fn Band.add(edit self, stamp: Stamp, x: Length, y: i32) {
     }
 
     var from = 2 * first * width + column, to = 2 * (first + y) * stride + x + column
-    for _ in 2 * first..2 * end {
+    prove every k in 0..64 {
+      inside[k] == if column + k < width { 255 } else { 0 }
+    }
+
+    for _line in 2 * first..2 * end {
+      invariant from == _line * width + column, to == (_line + 2 * y) * stride + x + column
+      invariant is_raised(coverage, old self, stamp, x, y, column, _line)
+
+      // The lanes that are past the stamp's edge add nothing.
+      prove every k in 0..64 {
+        source[from + k] & inside[k] == stamp.level(column + k, _line)
+      }
+
+      spec earlier = coverage
       raise(edit coverage[to..to + 64], source[from..from + 64], inside)
+      proof raises_one_line(earlier, coverage, old self, stamp, x, y, column, _line)
       (from, to) = (from + width, to + stride)
     }
   }
 }
 
+// The band has had the stamp's pixels left of `column` added, and some lines of the next vector.
+spec fn is_raised(
+  coverage: [u8],
+  band: Band,
+  stamp: Stamp,
+  x: Int,
+  y: Int,
+  column: Int,
+  lines: Int,
+) -> Bool {
+  every across in 0..band.stride, line in 0..2 * band_height {
+    is_done = across - x < column + if line - 2 * y < lines { vector_width } else { 0 }
+    level_in(coverage, band.stride, 2 * band_height, across, line) == max(
+      band.level(across, line),
+      if is_done { stamp.level(across - x, line - 2 * y) } else { 0 },
+    )
+  }
+}
+
+proof fn raises_one_line(
+  earlier: [u8],
+  later: [u8],
+  band: Band,
+  stamp: Stamp,
+  x: Length,
+  y: i32,
+  column: Int,
+  line: Int,
+) {
+  spec to = (line + 2 * y) * band.stride + x + column
+
+  require 0 <= column, x + column + 64 <= band.stride, 0 <= line + 2 * y < 2 * band_height
+  require earlier.size == 2 * band.stride * band_height, later.size == earlier.size
+  require every at in 0..later.size {
+    later[at] == max(
+      Int(earlier[at]),
+      if to <= at < to + 64 { stamp.level(column + at - to, line) } else { 0 },
+    )
+  }
+
+  require is_raised(earlier, band, stamp, x, y, column, line)
+
+  claim is_raised(later, band, stamp, x, y, column, line + 1)
+
+  run_is_in_one_row(band.stride, 2 * band_height, x + column, line + 2 * y, 64)
+}
+
 inline fn raise(edit row: [u8], floor: [u8], inside: [u8; 64]) {
   require row.size == 64, floor.size == 64
+  claim every k in 0..64 { row[k] == max((old row)[k], floor[k] & inside[k]) }
 
   var raised = [u8(0); 64]
   for k in 0..64 { raised[k] = max(row[k], floor[k] & inside[k]) }
@@ -199,8 +282,22 @@ inline fn raise(edit row: [u8], floor: [u8], inside: [u8; 64]) {
 // One vector's worth of a row.
 pub data Strip { letters: [u8; 64], outlined: [u8; 64] }
 
+pub spec fn Strip.cover(self, x: Int) -> Cover {
+  if 0 <= x < 64 { Cover { letters: @letters[x], outlined: @outlined[x] } } else { Cover {} }
+}
+
 // Returns the pixels from (x, y) on, and leaves them clear.
 pub inline fn Band.lift(edit self, x: Length, y: Length) -> Strip {
+  require x + vector_width <= @stride, y < band_height
+  claim @stride == old @stride
+  claim every k in 0..64 { result.cover(k) == (old self).cover(x + k, y) }
+  claim every across in 0..@stride, down in 0..band_height {
+    @cover(across, down)
+      == if down == y and x <= across < x + 64 { Cover {} } else { (old self).cover(across, down) }
+  }
+
+  proof run_is_in_one_row(@stride, 2 * band_height, x, 2 * y, 64)
+  proof run_is_in_one_row(@stride, 2 * band_height, x, 2 * y + 1, 64)
   at = 2 * y * @stride + x
   letters = lift_row(edit @coverage[at..at + 64])
   Strip { letters, outlined: lift_row(edit @coverage[at + @stride..at + @stride + 64]) }
@@ -208,6 +305,7 @@ pub inline fn Band.lift(edit self, x: Length, y: Length) -> Strip {
 
 inline fn lift_row(edit row: [u8]) -> [u8; 64] {
   require row.size == 64
+  claim every k in 0..64 { result[k] == (old row)[k] and row[k] == 0 }
 
   var lifted = [u8(0); 64]
   for k in 0..64 { lifted[k] = row[k] }
