@@ -7,6 +7,7 @@ pub module
 
 import ./src/bdf
 import ./src/color
+import ./src/drawing { Stencils }
 import ./src/font
 import ./src/layout
 import ./src/mask
@@ -14,6 +15,7 @@ import ./src/placement { Rect }
 import ./src/schedule
 import ./src/sprites { Sprites }
 import ./src/tiles
+import ./src/typeset { trimmed }
 
 pub type BadFont = bdf.BadFont
 pub type Color = color.Color
@@ -60,10 +62,13 @@ pub fn plan_lossy(
   video: Video,
   style: Style = Style {},
 ) -> (Track, List<Omission>) {
-  layout.Layout { captions, omissions } = take layout.lay_out(lines, typeface, video, style)
+  // A caption is typeset again when it appears, and gets the same answer from the same font.
+  needed = trimmed(typeface, lines.map(line => line.text[..]))
+  layout.Layout { captions, omissions, characters } =
+    take layout.lay_out(lines, needed, video, style)
   var caption_of_line = List<Size?>.filled(lines.size, none)
   for index, caption in captions { caption_of_line[caption.line] = index }
-  sprites = Sprites(captions, lines, typeface, video, style)
+  sprites = Sprites(captions, lines, Stencils(characters, needed, video, style))
   (Track { video, caption_of_line, sprites }, omissions)
 }
 

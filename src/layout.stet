@@ -57,8 +57,12 @@ data Draft { line: Size, request: Request }
 pub data Caption { line: Size, frames: Frames, blocks: Rect }
 
 // The captions are in order of time, and the omissions in the order of the lines. A line with
-// nothing to draw is in neither.
-pub data Layout { captions: List<Caption>, omissions: List<Omission> }
+// nothing to draw is in neither. `characters` has all those that the captions draw.
+pub data Layout {
+  captions: List<Caption>,
+  omissions: List<Omission>,
+  characters: Set<Char> = Set(),
+}
 
 pub fn lay_out(lines: [Line], font: Font, video: Video, style: Style) -> Layout {
   claim result.captions.is_sorted_by(caption => caption.frames.first)
@@ -81,6 +85,11 @@ pub fn lay_out(lines: [Line], font: Font, video: Video, style: Style) -> Layout 
       and is_true_of(omission.reason, lines[omission.line], result.captions, font, video, style)
   }
 
+  claim every caption in result.captions {
+    caption.line < lines.size
+      and draws_only(lines[caption.line].text, result.characters, font, video, style)
+  }
+
   // A blank line is neither shown nor reported. Any other is one or the other, once.
   claim every index, line in lines {
     result.captions.count(caption => caption.line == index)
@@ -89,10 +98,14 @@ pub fn lay_out(lines: [Line], font: Font, video: Video, style: Style) -> Layout 
   }
 
   area = usable_blocks(video, style.margin)
-  var drafts = List<Draft>(), omissions = List<Omission>()
+  var drafts = List<Draft>(), omissions = List<Omission>(), characters = Set<Char>()
   for index, line in lines {
     invariant every draft in drafts {
       draft.line < index and is_request_for(draft.request, lines[draft.line], font, video, style)
+    }
+
+    invariant every draft in drafts {
+      draws_only(lines[draft.line].text, characters, font, video, style)
     }
 
     invariant every omission in omissions {
@@ -104,7 +117,7 @@ pub fn lay_out(lines: [Line], font: Font, video: Video, style: Style) -> Layout 
         == if i >= index or is_blank(lines[i], font, video, style) { 0 } else { 1 }
     }
 
-    draft = draft_line(index, line, font, video, style) catch reason {
+    draft = draft_line(index, line, font, video, style, edit characters) catch reason {
       omissions.push(Omission { line: index, reason })
       continue
     }
@@ -116,7 +129,7 @@ pub fn lay_out(lines: [Line], font: Font, video: Video, style: Style) -> Layout 
   drafts.sort_by(draft => draft.request.frames.first)
   captions = place_drafts(drafts, area, style.gap.ceil_div(2), edit omissions)
   omissions.sort_by(omission => omission.line)
-  Layout { captions, omissions }
+  Layout { captions, omissions, characters }
 }
 
 pub spec fn is_blank(line: Line, font: Font, video: Video, style: Style) -> Bool {
@@ -132,9 +145,23 @@ pub spec fn has_size(
   video: Video,
   style: Style,
 ) -> Bool {
-  typeset(text, font, text_width(video, style)) returns box
+  width >= 0
+    and height >= 0
+    and typeset(text, font, text_width(video, style)) returns box
     and 2 * width - (box.width * style.scale + 2 * style.outline) is 0 | 1
     and 2 * height - (box.height * style.scale + 2 * style.outline) is 0 | 1
+}
+
+pub spec fn draws_only(
+  text: Str,
+  characters: Set<Char>,
+  font: Font,
+  video: Video,
+  style: Style,
+) -> Bool {
+  typeset(text, font, text_width(video, style)) returns box and every mark in box.marks {
+    characters.has(mark.character) and font.glyphs.has(mark.character)
+  }
 }
 
 spec fn has_frames(line: Line, frames: Frames, rate: FrameRate) -> Bool {
@@ -206,7 +233,7 @@ spec fn is_crowded_out(request: Request, captions: [Caption], area: Rect, gap: I
 }
 
 // No block belongs to two captions on the same frame.
-spec fn are_apart(captions: [Caption]) -> Bool {
+pub spec fn are_apart(captions: [Caption]) -> Bool {
   every i in 0..captions.size, j in 0..i {
     never_meet(captions[i].frames, captions[i].blocks, captions[j].frames, captions[j].blocks)
   }
@@ -341,9 +368,17 @@ pub fn text_width(video: Video, style: Style) -> Int {
   (2 * (area.right - area.left) - 2 * style.outline) / style.scale
 }
 
-// Returns none if the line has nothing to draw.
-fn draft_line(index: Size, line: Line, font: Font, video: Video, style: Style) -> Draft?
-    fails Reason {
+// Returns none if the line has nothing to draw. Otherwise it adds what it draws to `characters`.
+fn draft_line(
+  index: Size,
+  line: Line,
+  font: Font,
+  video: Video,
+  style: Style,
+  edit characters: Set<Char>,
+) -> Draft? fails Reason {
+  claim every character in old characters { characters.has(character) }
+  claim if succeeds and result is not none { draws_only(line.text, characters, font, video, style) }
   claim (succeeds and result is none) == is_blank(line, font, video, style)
   claim if fails reason { is_unfit(reason, line, font, video, style) }
   claim if succeeds and result is some(draft) {
@@ -362,6 +397,7 @@ fn draft_line(index: Size, line: Line, font: Font, video: Video, style: Style) -
 
   (width, height) = (outlined_size(box.width, style), outlined_size(box.height, style))
   if width > max_width or height > max_height { fail Reason.too_large }
+  for mark in box.marks { characters.add(mark.character) }
   Draft {
     line: index,
     request: Request { frames, width: Int((width + 1) / 2), height: Int((height + 1) / 2) },

@@ -5,8 +5,7 @@
 
 import ./color { Color }
 import ./drawing { Stencils }
-import ./font { Font }
-import ./layout { Caption, Line, Style, Video }
+import ./layout { Caption, Line, are_apart }
 import ./tiles { Tiles }
 
 // What a caption says is the part of the script from the end of the cue before.
@@ -21,33 +20,56 @@ pub type Sprites {
   started: Size = 0,
   cues: List<Cue>,
   script: Text,
-  stencils: Stencils,
+  pub readonly stencils: Stencils,
+  pub readonly lines: ProofOnly<List<Line>>,
 }
+  claim are_apart(@captions), can_draw_all(@captions, @lines, @stencils)
+  claim @cues.size == @captions.size, are_cues_for(@cues, @script, @captions, @lines)
   claim @captions.is_sorted_by(caption => caption.frames.first)
   claim @started <= @captions.size
   claim every index, _ in @showing { 0 <= index < @captions.size }
   claim every index in 0..@started { @captions[index].frames.end <= @frame or @showing.has(index) }
   claim every index in 0..@started { @captions[index].frames.first <= @frame }
 
+spec fn can_draw_all(captions: [Caption], lines: [Line], stencils: Stencils) -> Bool {
+  every caption in captions {
+    lines.get(caption.line) is some(line) and stencils.can_draw(line.text, caption.blocks)
+  }
+}
+
+// Each cue has the text and the color of its caption's line.
+spec fn are_cues_for(cues: [Cue], script: [u8], captions: [Caption], lines: [Line]) -> Bool {
+  every index, cue in cues {
+    start = if index == 0 { 0 } else { cues[index - 1].end }
+    captions.get(index) is some(caption)
+      and lines.get(caption.line) is some(line)
+      and start <= cue.end <= script.size
+      and script[start..cue.end] == line.text
+      and cue.color == line.color
+  }
+}
+
 pub fn Sprites.new(
   take captions: List<Caption>,
   lines: [Line],
-  font: Font,
-  video: Video,
-  style: Style,
+  take stencils: Stencils,
 ) -> Sprites {
   proved require captions.is_sorted_by(caption => caption.frames.first)
+  proved require are_apart(captions), can_draw_all(captions, lines, stencils)
+  claim result.captions == captions, result.lines == lines, identical(result.stencils, stencils)
 
-  texts = captions.map(caption => lines[caption.line].text[..])
   var cues = List<Cue>(), script = ""
   cues.reserve(captions.size)
-  script.reserve(texts.sum(text => text.size))
-  for caption in captions {
+  script.reserve(captions.sum(caption => lines[caption.line].text.size))
+  for index, caption in captions {
+    invariant cues.size == index, are_cues_for(cues, script, captions, lines)
+    invariant script.size == if index == 0 { 0 } else { cues[index - 1].end }
+
     script.add(lines[caption.line].text)
     cues.push(Cue { end: script.size, color: lines[caption.line].color })
   }
 
-  Sprites { captions, cues, script, stencils: Stencils(texts, font, video, style) }
+  Sprites { captions, cues, script, stencils, lines: proof_only(lines) }
 }
 
 // Calls `paint_one` for each caption that's on the frame.
@@ -76,6 +98,8 @@ fn Sprites.seek(edit self, frame: Size) {
 }
 
 fn Sprites.draw(self, index: Size) -> Tiles {
+  proved require index < @captions.size
+
   start = if index == 0 { 0 } else { @cues[index - 1].end }
   Cue { end, color } = @cues[index]
   @stencils.draw(@script[start..end], color, @captions[index].blocks)

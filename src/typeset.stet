@@ -115,6 +115,24 @@ fn reach_of(text: Str, font: Font) -> Reach {
   reach
 }
 
+// Returns a font with just the glyphs that these texts need.
+pub fn trimmed(font: Font, texts: [Str]) -> Font {
+  claim result.ascent == font.ascent, result.descent == font.descent
+  claim every character, glyph in result.glyphs { font.glyphs.get(character) == glyph }
+
+  var characters = Set.of([' '])
+  for text in texts {
+    for character in visible_text(text).chars { characters.add(character) }
+  }
+
+  var needed = Font { ascent: font.ascent, descent: font.descent, glyphs: Map() }
+  for character in characters {
+    if font.glyphs.get(character) is some(glyph) { needed.glyphs[character] = glyph }
+  }
+
+  needed
+}
+
 // Joins accents to their letters, and drops what's never drawn, such as a byte order mark.
 pub fn visible_text(text: Str) -> Text {
   var visible = ""

@@ -66,3 +66,28 @@ test "every letter is kept, in order and inside the box" (letters: List<Letter>,
     expect 0 <= mark.x <= box.width - shape.width and 0 <= mark.y <= box.height - shape.height
   }
 }
+
+// These are spaces, line ends, invisible characters, accents, and a letter that the font lacks.
+const oddities = [
+  'a', 'e', 'g', 'z', ' ', '\t', '\n', '\r', '\u{b}', '\u{c}', '\u{a0}', '\u{ad}', '\u{301}',
+  '\u{feff}',
+]
+
+type Oddity = Int where 0 <= it < 14
+
+test "a trimmed font sets its text as the whole font does" (picks: List<Oddity>, max_width: u8) {
+  var font = small_font(), text = ""
+  for index, character in oddities {
+    glyph = Glyph { advance: 1 + index, left: 0, bottom: index, shape: drawn(["#"]) }
+    if character != 'z' { font.glyphs[character] = glyph }
+  }
+
+  for pick in picks { text.push_char(oddities[pick]) }
+  needed = trimmed(font, [text])
+  box = typeset(text, font, max_width) catch missing {
+    expect typeset(text, needed, max_width) fails MissingGlyph { character: missing.character }
+    return
+  }
+
+  expect typeset(text, needed, max_width) == box and not needed.glyphs.has('b')
+}
