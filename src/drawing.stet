@@ -3,11 +3,13 @@
 // Each glyph is outlined once, at the start. The text is typeset again when its caption appears,
 // since a play's text takes far less room than the positions of its glyphs.
 
+part proofs/drawing
+
 import ./blend { Ink }
 import ./color { Color, to_yuv }
 import ./font { Font }
 import ./layout { Style, Video, has_size, text_width }
-import ./mask { Length }
+import ./mask { Block, Cover, Length }
 import ./placement { Rect }
 import ./stamp { Band, Stamp, band_height, vector_width }
 import ./tiles { Inks, Tiles }
@@ -70,10 +72,47 @@ spec fn Stencils.fits(self, mark: Mark, place: Rect) -> Bool {
     and 0 <= mark.y * @style.scale <= 2 * (place.bottom - place.top) - stamp.height
 }
 
+// What the marks cover of a pixel, counted from their caption's corner.
+spec fn Stencils.cover(self, marks: [Mark], x: Int, y: Int) -> Cover {
+  last = marks.last() else return Cover {}
+  stamp = @stamps.get(last.character) else return Cover {}
+  @cover(marks[..marks.size - 1], x, y)
+    .joined(stamp.cover(x - last.x * @style.scale, y - last.y * @style.scale))
+}
+
+// What they cover of one of the picture's blocks.
+pub spec fn Stencils.block(self, marks: [Mark], place: Rect, across: Int, down: Int) -> Block {
+  opaque
+
+  (x, y) = (2 * (across - place.left), 2 * (down - place.top))
+  Block {
+    upper_left: @cover(marks, x, y),
+    upper_right: @cover(marks, x + 1, y),
+    lower_left: @cover(marks, x, y + 1),
+    lower_right: @cover(marks, x + 1, y + 1),
+  }
+}
+
+pub spec fn Stencils.marks(self, text: Str) -> [Mark] {
+  if typeset(text, @font, text_width(@video, @style)) returns box { return box.marks }
+  []
+}
+
+// The tiles have this text's letters and outline at this place, in this color, and nothing else.
+pub spec fn Stencils.has_drawn(self, tiles: Tiles, text: Str, color: Color, place: Rect) -> Bool {
+  tiles.inks == inks_for(color, @style.outline_color, @video)
+    and tiles.picture_width == @video.width
+    and every across: Size, down: Size {
+      tiles.block(across, down) == @block(@marks(text), place, across, down)
+        and (place.has(across, down) or tiles.block(across, down) == Block {})
+    }
+}
+
 // `place` is measured in blocks.
 pub fn Stencils.draw(self, text: Str, color: Color, place: Rect) -> Tiles {
   // This rules out the panic here, and the one in `assemble`.
   proved require @can_draw(text, place)
+  claim @has_drawn(result, text, color, place)
 
   box = typeset(text, @font, text_width(@video, @style)) catch _ {
     panic("the text was laid out in this font")
@@ -85,6 +124,17 @@ pub fn Stencils.draw(self, text: Str, color: Color, place: Rect) -> Tiles {
 
 fn Stencils.assemble(self, marks: [Mark], inks: Inks, place: Rect) -> Tiles {
   proved require is_in_picture(place, @video), every mark in marks { @fits(mark, place) }
+  claim result.inks == inks, result.picture_width == @video.width
+  claim every across: Size, down: Size {
+    result.block(across, down) == @block(marks, place, across, down)
+      and (place.has(across, down) or result.block(across, down) == Block {})
+  }
+
+  prove every across: Int, down: Int {
+    place.has(across, down) or @block(marks, place, across, down) == Block {}
+  } by {
+    block_stays_inside(self, marks, place, across, down)
+  }
 
   (left, columns) = tile_columns(2 * place.left, 2 * place.right, @video.width)
   (top, height) = (2 * place.top, 2 * (place.bottom - place.top))
@@ -97,11 +147,36 @@ fn Stencils.assemble(self, marks: [Mark], inks: Inks, place: Rect) -> Tiles {
   is_in_thirds = stamps.all(placed => placed.stamp.is_in_thirds)
   var tiles = Tiles(inks, @video.width, is_in_thirds, columns.size * height / 2)
   var band = Band(2 * place.right - left)
-  for y in 0..height by band_height {
-    for placed in stamps {
+  for index in 0..height.ceil_div(band_height) {
+    invariant band.is_clear(), band.stride >= 2 * place.right - left + vector_width
+    invariant tiles.inks == inks,
+      tiles.picture_width == @video.width,
+      tiles.is_in_thirds == is_in_thirds
+    invariant every across: Size, down: Size {
+      tiles.block(across, down)
+        == if 2 * down < top + index * band_height {
+          @block(marks, place, across, down)
+        } else {
+          Block {}
+        }
+    }
+
+    y = index * band_height
+    spec stride = band.stride
+    for done, placed in stamps {
+      invariant band.stride == stride, if is_in_thirds { band.is_in_thirds() }
+      invariant every across in 0..stride, down in 0..band_height {
+        band.cover(across, down) == @cover(marks[..done], left + across - 2 * place.left, y + down)
+      }
+
       if y - placed.stamp.height < placed.y < y + band_height {
         band.add(placed.stamp, placed.x, i32(placed.y - y))
       }
+    }
+
+    proof fills_band(self, marks, place, band, left, y)
+    prove every across in 0..place.right - left / 2 {
+      any x in columns { x <= 2 * across < x + 2 * tiles.width }
     }
 
     tiles.add(edit band, left, top + y, min(height - y, band_height), columns)
@@ -115,10 +190,26 @@ data Placed { stamp: read Stamp, x: Length, y: Length }
 // Returns where the tiles for the pixels from `left` to `right` begin, and how far from there each
 // one is. A tile that would stick out of the picture is moved back, to overlap the one before it.
 fn tile_columns(left: Length, right: Length, picture_width: Length) -> (Length, List<Length>) {
+  spec width = 2 * min(picture_width / 2, 32)
+
+  proved require left <= right <= picture_width, right % 2 == 0
+  claim result.0 % 2 == 0, result.0 <= left
+  claim every x in result.1 {
+    x % 2 == 0 and result.0 + x < right and result.0 + x + width <= picture_width
+  }
+
+  claim every pixel in 0..right - result.0 {
+    any x in result.1 { x <= pixel < x + width }
+  }
+
   furthest = max(picture_width.round_down(2) - vector_width, 0)
   start = min(left.round_down(vector_width), furthest)
-  var columns = List<Length>()
-  for x in start..right by vector_width { columns.push(min(x, furthest) - start) }
+  count = (right - start).ceil_div(vector_width)
+  columns = List.filled_by(count, index => Length(min(index * vector_width, furthest - start)))
+  prove every pixel in 0..right - start {
+    columns[pixel / 64] <= pixel < columns[pixel / 64] + width
+  }
+
   (start, columns)
 }
 

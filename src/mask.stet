@@ -19,6 +19,26 @@ pub spec fn Cover.is_in_thirds(self) -> Bool {
 
 pub spec fn is_whole_thirds(level: Int) -> Bool { level is 0 | 85 | 170 | 255 }
 
+// Four pixels that share a color. `Block {}` is one that no letter or outline touches.
+pub spec data Block {
+  upper_left: Cover = Cover {},
+  upper_right: Cover = Cover {},
+  lower_left: Cover = Cover {},
+  lower_right: Cover = Cover {},
+}
+
+pub spec fn Block.over(self, other: Block) -> Block {
+  if self == Block {} { other } else { self }
+}
+
+pub spec fn Block.average(self) -> Cover {
+  (a, b, c, d) = (@upper_left, @upper_right, @lower_left, @lower_right)
+  Cover {
+    letters: (a.letters + b.letters + c.letters + d.letters + 2) / 4,
+    outlined: (a.outlined + b.outlined + c.outlined + d.outlined + 2) / 4,
+  }
+}
+
 // The coverage is listed row by row, from 0 for a clear pixel to 255 for a solid one.
 pub data Mask { width: Length, height: Length, coverage: List<u8> }
   where coverage.size == width * height

@@ -9,7 +9,7 @@ pub data Rect { left: Int, top: Int, right: Int, bottom: Int }
 
 pub data Request { frames: Frames, width: Length, height: Length }
 
-spec fn Rect.has(self, x: Int, y: Int) -> Bool { @left <= x < @right and @top <= y < @bottom }
+pub spec fn Rect.has(self, x: Int, y: Int) -> Bool { @left <= x < @right and @top <= y < @bottom }
 
 pub fn Rect.is_inside(self, area: Rect) -> Bool {
   area.left <= @left and @right <= area.right and area.top <= @top and @bottom <= area.bottom

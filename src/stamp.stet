@@ -1,7 +1,9 @@
 // Outlined glyphs, and the band of rows where they're put together into a caption.
 
 import cpu/simd512
-import ./mask { Cover, Length, Mask, is_under_pen, is_whole_thirds, level_in, run_is_in_one_row }
+import ./mask {
+  Block, Cover, Length, Mask, is_under_pen, is_whole_thirds, level_in, run_is_in_one_row,
+}
 
 // The number of pixels that one vector holds.
 pub const vector_width = 64
@@ -161,19 +163,46 @@ pub const band_height = 16
 // never covers the letter beside it.
 pub type Band { pub readonly stride: u32, coverage: List<u8> }
   claim @coverage.size == 2 * @stride * band_height
+  // No letter covers more than it does with its outline.
   claim every x in 0..@stride, y in 0..band_height { @cover(x, y).is_valid() }
 
 spec fn Band.level(self, x: Int, line: Int) -> Int {
   level_in(@coverage, @stride, 2 * band_height, x, line)
 }
 
-pub spec fn Band.cover(self, x: Int, y: Int) -> Cover {
-  Cover { letters: @level(x, 2 * y), outlined: @level(x, 2 * y + 1) }
+pub spec fn Band.cover(self, x: Int, y: Int) -> Cover { cover_in_rows(@coverage, @stride, x, y) }
+
+spec fn cover_in_rows(rows: [u8], stride: Int, x: Int, y: Int) -> Cover {
+  opaque
+
+  claim (0 <= x < stride and 0 <= y < band_height) or result == Cover {}
+
+  Cover {
+    letters: level_in(rows, stride, 2 * band_height, x, 2 * y),
+    outlined: level_in(rows, stride, 2 * band_height, x, 2 * y + 1),
+  }
+}
+
+pub spec fn Band.block(self, across: Int, down: Int) -> Block {
+  Block {
+    upper_left: @cover(2 * across, 2 * down),
+    upper_right: @cover(2 * across + 1, 2 * down),
+    lower_left: @cover(2 * across, 2 * down + 1),
+    lower_right: @cover(2 * across + 1, 2 * down + 1),
+  }
+}
+
+pub spec fn Band.is_clear(self) -> Bool {
+  every x in 0..@stride, y in 0..band_height { @cover(x, y) == Cover {} }
+}
+
+pub spec fn Band.is_in_thirds(self) -> Bool {
+  every x in 0..@stride, y in 0..band_height { @cover(x, y).is_in_thirds() }
 }
 
 pub fn Band.new(width: Length) -> Band {
   claim result.stride >= width + vector_width
-  claim every x in 0..result.stride, y in 0..band_height { result.cover(x, y) == Cover {} }
+  claim result.is_clear()
 
   stride = width.round_up(vector_width) + vector_width
   Band { stride: u32(stride), coverage: List.filled(2 * stride * band_height, u8(0)) }
@@ -286,6 +315,14 @@ pub spec fn Strip.cover(self, x: Int) -> Cover {
   if 0 <= x < 64 { Cover { letters: @letters[x], outlined: @outlined[x] } } else { Cover {} }
 }
 
+pub spec fn Strip.is_valid(self) -> Bool {
+  every x in 0..64 { @cover(x).is_valid() }
+}
+
+pub spec fn Strip.is_in_thirds(self) -> Bool {
+  every x in 0..64 { @cover(x).is_in_thirds() }
+}
+
 // Returns the pixels from (x, y) on, and leaves them clear.
 pub inline fn Band.lift(edit self, x: Length, y: Length) -> Strip {
   require x + vector_width <= @stride, y < band_height
@@ -296,11 +333,49 @@ pub inline fn Band.lift(edit self, x: Length, y: Length) -> Strip {
       == if down == y and x <= across < x + 64 { Cover {} } else { (old self).cover(across, down) }
   }
 
+  prove every k in 0..64 { @level(x + k, 2 * y) <= @level(x + k, 2 * y + 1) } by {
+    prove @cover(x + k, y).is_valid()
+  }
+
   proof run_is_in_one_row(@stride, 2 * band_height, x, 2 * y, 64)
   proof run_is_in_one_row(@stride, 2 * band_height, x, 2 * y + 1, 64)
   at = 2 * y * @stride + x
   letters = lift_row(edit @coverage[at..at + 64])
   Strip { letters, outlined: lift_row(edit @coverage[at + @stride..at + @stride + 64]) }
+}
+
+pub spec fn block_of(upper: Strip, lower: Strip, k: Int) -> Block {
+  Block {
+    upper_left: upper.cover(2 * k),
+    upper_right: upper.cover(2 * k + 1),
+    lower_left: lower.cover(2 * k),
+    lower_right: lower.cover(2 * k + 1),
+  }
+}
+
+// Lifts 32 blocks, from pixel (x, y) on.
+pub inline fn Band.lift_blocks(edit self, x: Length, y: Length) -> (Strip, Strip) {
+  proved require x % 2 == 0, y % 2 == 0
+  claim @stride == old @stride, result.0.is_valid(), result.1.is_valid()
+  claim if (old self).is_in_thirds() {
+    @is_in_thirds() and result.0.is_in_thirds() and result.1.is_in_thirds()
+  }
+
+  claim every k in 0..32 {
+    block_of(result.0, result.1, k) == (old self).block(x / 2 + k, y / 2)
+  }
+
+  claim every across: Int, down: Int {
+    @block(across, down)
+      == if down == y / 2 and x / 2 <= across < x / 2 + 32 {
+        Block {}
+      } else {
+        (old self).block(across, down)
+      }
+  }
+
+  upper = @lift(x, y)
+  (upper, @lift(x, y + 1))
 }
 
 inline fn lift_row(edit row: [u8]) -> [u8; 64] {

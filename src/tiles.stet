@@ -3,11 +3,13 @@
 // A tile is a row of 32 blocks, which is 64 pixels by 2. Tiles are on a grid that starts at the
 // picture's left edge, so each row of one is a single cache line if the plane's rows are aligned.
 
+part proofs/tiles
+
 import masks
 import cpu/simd512
-import ./blend { Ink, Lanes, lanes_of, load_pairs }
-import ./mask { Length }
-import ./stamp { Band, Strip }
+import ./blend { Ink, Lanes, are_valid, cover_in, cover_in_thirds, lanes_of, load_pairs }
+import ./mask { Block, Cover, Length }
+import ./stamp { Band, Strip, band_height, block_of }
 
 pub data Inks { y: Ink, u: Ink, v: Ink }
 
@@ -31,13 +33,35 @@ const lookahead = 16
 // `offsets` is for the planes that were painted last, whose strides and block size are
 // `located_for`.
 pub type Tiles {
-  inks: Inks,
-  width: Width,
-  is_in_thirds: Bool,
+  pub readonly inks: Inks,
+  pub readonly picture_width: Length,
+  pub readonly width: Width,
+  pub readonly is_in_thirds: Bool,
   corners: List<Corner> = [],
   shares: List<Lanes> = [],
   offsets: List<Offsets> = [],
   located_for: (Strides, u8)? = none,
+  lifted: ProofOnly<List<Tile>> = proof_only([]),
+}
+  claim @width == min(@picture_width / 2, 32)
+  claim @corners.size == @lifted.size,
+    @shares.size == vectors_per_tile(@is_in_thirds) * @lifted.size
+  claim every index, tile in @lifted {
+    @corners.get(index) == tile.corner
+      and tile.fits(@width, @picture_width)
+      and tile.is_new_to(@lifted[..index])
+  }
+  claim every index, tile in @lifted {
+    has_tile(shares_at(@shares, @is_in_thirds, index), tile.upper, tile.lower)
+  }
+
+// What the caption covers of one of the picture's blocks.
+pub spec fn Tiles.block(self, across: Int, down: Int) -> Block { block_in(@lifted, across, down) }
+
+pub spec fn Tiles.is_like(self, other: Tiles) -> Bool {
+  @inks == other.inks
+    and @picture_width == other.picture_width
+    and @is_in_thirds == other.is_in_thirds
 }
 
 inline fn vectors_per_tile(is_in_thirds: Bool) -> Size {
@@ -45,7 +69,12 @@ inline fn vectors_per_tile(is_in_thirds: Bool) -> Size {
 }
 
 pub fn Tiles.new(inks: Inks, picture_width: Length, is_in_thirds: Bool, capacity: Size) -> Tiles {
-  var tiles = Tiles { inks, width: min(picture_width / 2, 32), is_in_thirds }
+  claim result.inks == inks,
+    result.picture_width == picture_width,
+    result.is_in_thirds == is_in_thirds
+  claim every across: Size, down: Size { result.block(across, down) == Block {} }
+
+  var tiles = Tiles { inks, picture_width, width: min(picture_width / 2, 32), is_in_thirds }
   tiles.corners.reserve(capacity)
   tiles.shares.reserve(capacity * vectors_per_tile(is_in_thirds))
   tiles
@@ -61,42 +90,179 @@ pub simd fn Tiles.add(
   height: Length,
   columns: [Length],
 ) {
+  proved require left % 2 == 0, top % 2 == 0, height % 2 == 0, height <= band_height
+  proved require if @is_in_thirds { band.is_in_thirds() }
+  proved require every x in columns { x % 2 == 0 and left + x + 2 * @width <= @picture_width }
+
+  // All that's in the band is within reach of those tiles, and below any earlier ones.
+  proved require every across: Size, down: Size {
+    band.block(across, down) == Block {}
+      or (2 * down < height and any x in columns { x <= 2 * across < x + 2 * @width })
+  }
+
+  proved require every across: Size, down: Size {
+    band.block(across, down) == Block {} or left + 2 * across + 2 <= @picture_width
+  }
+
+  proved require every across: Size, down: Size {
+    2 * down < top or @block(across, down) == Block {}
+  }
+
+  claim @is_like(old self), band.stride == old band.stride, band.is_clear()
+  claim every across: Size, down: Size {
+    @block(across, down)
+      == (old band).block(across - left / 2, down - top / 2).over((old self).block(across, down))
+  }
+
   simd512.enable()
-  for y in 0..height by 2 {
-    for x in columns {
-      upper = band.lift(x, y)
-      lower = band.lift(x, y + 1)
-      if masks.bitmask_x64(k => (upper.outlined[k] | lower.outlined[k]) != 0) == 0 { continue }
-      @corners.push(Corner { across: u16((left + x) / 2), down: u16((top + y) / 2) })
-      @shares.push(block_shares(upper, lower))
-      if @is_in_thirds {
-        @shares.push(pixel_thirds(upper, lower))
-      } else {
-        push_pixel_shares(edit @shares, upper)
-        push_pixel_shares(edit @shares, lower)
+  for row in 0..height / 2 {
+    invariant @is_filling(band, old self, old band, left, top)
+    invariant every across: Size, down: Size { down >= row or band.block(across, down) == Block {} }
+
+    for done, x in columns {
+      invariant @is_filling(band, old self, old band, left, top)
+      invariant every across: Size, down: Size {
+        down >= row or band.block(across, down) == Block {}
       }
+
+      invariant every k in 0..done, across in columns[k] / 2..columns[k] / 2 + 32 {
+        band.block(across, row) == Block {}
+      }
+
+      @add_tile(edit band, x, 2 * row, Corner {
+        across: u16((left + x) / 2),
+        down: u16(top / 2 + row),
+      })
     }
   }
+
+  prove every x in 0..band.stride, y in 0..band_height { band.cover(x, y) == Cover {} } by {
+    prove band.block(x / 2, y / 2) == Block {}
+  }
+}
+
+// Moves the band's tile at pixel (x, y) to this corner of the picture, unless it's empty.
+inline fn Tiles.add_tile(edit self, edit band: Band, x: Length, y: Length, corner: Corner) {
+  spec left = corner.across - x / 2
+  spec top = corner.down - y / 2
+
+  proved require x % 2 == 0, y % 2 == 0, 2 * (corner.across + @width) <= @picture_width
+  proved require if @is_in_thirds { band.is_in_thirds() }
+  proved require every k in 0..32 {
+    band.block(x / 2 + k, y / 2) == Block {}
+      or (k < @width and @block(corner.across + k, corner.down) == Block {})
+  }
+
+  claim @is_like(old self), band.stride == old band.stride
+  claim if @is_in_thirds { band.is_in_thirds() }
+  claim every across: Int, down: Int {
+    band.block(across, down)
+      == if down == y / 2 and x / 2 <= across < x / 2 + 32 {
+        Block {}
+      } else {
+        (old band).block(across, down)
+      }
+  }
+
+  claim every across: Size, down: Size {
+    is_in_tile = down == corner.down and corner.across <= across < corner.across + 32
+    added = if is_in_tile { (old band).block(across - left, down - top) } else { Block {} }
+    @block(across, down) == added.over((old self).block(across, down))
+  }
+
+  (upper, lower) = band.lift_blocks(x, y)
+  if is_clear(upper, lower) { return }
+  @push(corner, upper, lower)
+}
+
+inline fn is_clear(upper: Strip, lower: Strip) -> Bool {
+  proved require upper.is_valid(), lower.is_valid()
+  claim if result {
+    every k in 0..32 { block_of(upper, lower, k) == Block {} }
+  }
+
+  masks.bitmask_x64(k => (upper.outlined[k] | lower.outlined[k]) != 0) == 0
+}
+
+inline fn Tiles.push(edit self, corner: Corner, upper: Strip, lower: Strip) {
+  spec tile = Tile { corner, upper, lower }
+
+  proved require upper.is_valid(),
+    lower.is_valid(),
+    tile.fits(@width, @picture_width),
+    tile.is_new_to(@lifted)
+  proved require if @is_in_thirds { upper.is_in_thirds() and lower.is_in_thirds() }
+  claim @is_like(old self), @lifted == old @lifted + [tile]
+
+  push_shares(edit @shares, upper, lower, @is_in_thirds)
+  prove every index in 0..@lifted.size {
+    shares_at(@shares, @is_in_thirds, index) == shares_at(old @shares, @is_in_thirds, index)
+  }
+
+  prove shares_at(@shares, @is_in_thirds, @lifted.size) == @shares[old @shares.size..]
+  @corners.push(corner)
+  @lifted = proof_only(@lifted + [tile])
+  @located_for = none
+}
+
+inline fn push_shares(edit shares: List<Lanes>, upper: Strip, lower: Strip, is_in_thirds: Bool) {
+  proved require upper.is_valid(), lower.is_valid()
+  proved require if is_in_thirds { upper.is_in_thirds() and lower.is_in_thirds() }
+  claim shares.size == old shares.size + vectors_per_tile(is_in_thirds),
+    (old shares).is_prefix_of(shares)
+  claim has_tile(shares[old shares.size..], upper, lower)
+
+  shares.push(block_shares(upper, lower))
+  if is_in_thirds {
+    shares.push(pixel_thirds(upper, lower))
+  } else {
+    push_pixel_shares(edit shares, upper)
+    push_pixel_shares(edit shares, lower)
+  }
+
+  proof unfold has_tile(shares[old shares.size..], upper, lower)
 }
 
 // The upper row's shares are in the low four bits of each byte, and the lower row's in the rest.
 inline fn pixel_thirds(upper: Strip, lower: Strip) -> Lanes {
+  proved require upper.is_in_thirds(), lower.is_in_thirds()
+  claim has_thirds(result, 0, upper), has_thirds(result, 1, lower)
+
   (above, below) = (row_thirds(upper), row_thirds(lower))
+  prove every k in 0..32 {
+    both = above[k] | (below[k] <<% 4)
+    every side in 0..2 {
+      cover_in_thirds(both, side) == cover_in_thirds(above[k], side)
+        and cover_in_thirds(both >> 4, side) == cover_in_thirds(below[k], side)
+    }
+  } by {
+    packs_two_rows(above[k], below[k])
+  }
+
   lanes_of(k => above[k] | (below[k] <<% 4))
 }
 
 inline fn row_thirds(strip: Strip) -> Lanes {
+  proved require strip.is_in_thirds()
+  claim has_thirds(result, 0, strip), every k in 0..32 { result[k] & 0xf0f0 == 0 }
+
   (letters, outlined) = (load_pairs(strip.letters), load_pairs(strip.outlined))
   lanes_of(k => blend.thirds_of(letters[k], outlined[k]))
 }
 
 inline fn push_pixel_shares(edit shares: List<Lanes>, strip: Strip) {
+  claim shares.size == old shares.size + 2, (old shares).is_prefix_of(shares)
+  claim has_pixels(shares[shares.size - 2], shares[shares.size - 1], strip)
+
   (letters, outlined) = (load_pairs(strip.letters), load_pairs(strip.outlined))
   shares.push(lanes_of(k => blend.shares_of(letters[k] & 255, outlined[k] & 255)))
   shares.push(lanes_of(k => blend.shares_of(letters[k] >> 8, outlined[k] >> 8)))
 }
 
 inline fn block_shares(upper: Strip, lower: Strip) -> Lanes {
+  proved require upper.is_valid(), lower.is_valid()
+  claim has_blocks(result, upper, lower)
+
   letters = averages(upper.letters, lower.letters)
   outlined = averages(upper.outlined, lower.outlined)
   lanes_of(k => blend.shares_of(letters[k], outlined[k]))
@@ -104,6 +270,10 @@ inline fn block_shares(upper: Strip, lower: Strip) -> Lanes {
 
 // Returns the average coverage of each block of four pixels.
 inline fn averages(upper: [u8; 64], lower: [u8; 64]) -> Lanes {
+  claim every k in 0..32 {
+    result[k] == (upper[2 * k] + upper[2 * k + 1] + lower[2 * k] + lower[2 * k + 1] + 2) / 4
+  }
+
   (above, below) = (load_pairs(upper), load_pairs(lower))
   lanes_of(k => ((above[k] & 255) + (above[k] >> 8) + (below[k] & 255) + (below[k] >> 8) + 2) / 4)
 }
