@@ -12,6 +12,7 @@ import ./src/font
 import ./src/layout
 import ./src/mask
 import ./src/placement { Rect }
+import ./src/planes
 import ./src/schedule
 import ./src/sprites { Sprites }
 import ./src/tiles
@@ -38,6 +39,7 @@ pub fn read_bdf(bytes: [u8]) -> Font fails BadFont { bdf.read_bdf(bytes) }
 
 // A recording's captions, each with its frames and its position.
 pub type Track { pub readonly video: Video, caption_of_line: List<Size?>, sprites: Sprites }
+  claim @video == @sprites.stencils.video
 
 // Lists every line that can't be shown.
 pub data Omitted { omissions: List<Omission> }
@@ -89,7 +91,7 @@ fn in_pixels(blocks: Rect) -> Position {
   }
 }
 
-pub type Plane = y | u | v | uv
+pub type Plane = planes.Plane
 
 // The bytes that were given don't match the size of the video. Nothing has been painted.
 pub type BadFrame =
@@ -154,7 +156,7 @@ pub fn Track.paint_planar(
   check_plane(:y, y.size, strides.brightness, @video.width, @video.height)
   check_plane(:u, u.size, strides.color, @blocks_across(), @blocks_down())
   check_plane(:v, v.size, strides.color, @blocks_across(), @blocks_down())
-  @sprites.paint(number, (edit sprite) => sprite.paint_planar(edit y, edit u, edit v, strides))
+  @sprites.paint_planar(number, edit y, edit u, edit v, strides)
 }
 
 // Like `paint_nv12`, for planes that are kept apart or have padded rows, as a decoder's do.
@@ -169,7 +171,7 @@ pub fn Track.paint_semiplanar(
 
   check_plane(:y, y.size, strides.brightness, @video.width, @video.height)
   check_plane(:uv, uv.size, strides.color, 2 * @blocks_across(), @blocks_down())
-  @sprites.paint(number, (edit sprite) => sprite.paint_semiplanar(edit y, edit uv, strides))
+  @sprites.paint_semiplanar(number, edit y, edit uv, strides)
 }
 
 // The last row doesn't need its padding.

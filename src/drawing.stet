@@ -11,8 +11,9 @@ import ./font { Font }
 import ./layout { Style, Video, has_size, text_width }
 import ./mask { Block, Cover, Length }
 import ./placement { Rect }
+import ./planes { Inks }
 import ./stamp { Band, Stamp, band_height, vector_width }
-import ./tiles { Inks, Tiles }
+import ./tiles { Tiles }
 import ./typeset { Mark, typeset }
 
 // The font, the video and the style are the ones that the captions were laid out with.

@@ -15,7 +15,7 @@ pub data Line {
   color: Color = Color { red: 255, green: 255, blue: 255 },
 }
 
-pub spec fn Line.is_on(self, frame: Int, rate: FrameRate) -> Bool {
+internal spec fn Line.is_on(self, frame: Int, rate: FrameRate) -> Bool {
   is_shown_between(frame, @start, @end, rate)
 }
 

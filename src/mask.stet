@@ -57,7 +57,7 @@ pub proof fn run_is_in_one_row(width: Int, height: Int, left: Int, row: Int, siz
   }
 }
 
-pub spec fn Mask.at(self, x: Int, y: Int) -> Int { level_in(@coverage, @width, @height, x, y) }
+internal spec fn Mask.at(self, x: Int, y: Int) -> Int { level_in(@coverage, @width, @height, x, y) }
 
 pub fn Mask.clear(width: Length, height: Length) -> Mask {
   claim result.width == width, result.height == height
@@ -183,11 +183,11 @@ pub fn Mask.outlined(self, radius: Length) -> Mask {
 }
 
 // The mask is at least as solid as the shape, with the shape's corner at (left, top).
-pub spec fn Mask.includes(self, shape: Mask, left: Int, top: Int) -> Bool {
+internal spec fn Mask.includes(self, shape: Mask, left: Int, top: Int) -> Bool {
   every x in 0..@width, y in 0..@height { @at(x, y) >= shape.at(x - left, y - top) }
 }
 
-pub spec fn Mask.stays_near(self, shape: Mask, radius: Int) -> Bool {
+internal spec fn Mask.stays_near(self, shape: Mask, radius: Int) -> Bool {
   every x in 0..@width, y in 0..@height {
     @at(x, y) == 0 or any across in -radius..radius + 1, down in -radius..radius + 1 {
       is_under_pen(across, down, radius)

@@ -6,7 +6,7 @@
 import ./color { Color }
 import ./drawing { Stencils }
 import ./layout { Caption, Line, are_apart }
-import ./tiles { Tiles }
+import ./tiles { Strides, Tiles }
 
 // What a caption says is the part of the script from the end of the cue before.
 data Cue { end: Size, color: Color }
@@ -28,6 +28,8 @@ pub type Sprites {
   claim @captions.is_sorted_by(caption => caption.frames.first)
   claim @started <= @captions.size
   claim every index, _ in @showing { 0 <= index < @captions.size }
+  // What's showing is each caption's own line, in its color and at its place.
+  claim every index, tiles in @showing { are_tiles_of(tiles, index, @captions, @lines, @stencils) }
   claim every index in 0..@started { @captions[index].frames.end <= @frame or @showing.has(index) }
   claim every index in 0..@started { @captions[index].frames.first <= @frame }
 
@@ -35,6 +37,18 @@ spec fn can_draw_all(captions: [Caption], lines: [Line], stencils: Stencils) -> 
   every caption in captions {
     lines.get(caption.line) is some(line) and stencils.can_draw(line.text, caption.blocks)
   }
+}
+
+spec fn are_tiles_of(
+  tiles: Tiles,
+  index: Int,
+  captions: [Caption],
+  lines: [Line],
+  stencils: Stencils,
+) -> Bool {
+  captions.get(index) is some(caption)
+    and lines.get(caption.line) is some(line)
+    and stencils.has_drawn(tiles, line.text, line.color, caption.blocks)
 }
 
 // Each cue has the text and the color of its caption's line.
@@ -72,15 +86,43 @@ pub fn Sprites.new(
   Sprites { captions, cues, script, stencils, lines: proof_only(lines) }
 }
 
-// Calls `paint_one` for each caption that's on the frame.
-pub fn Sprites.paint(edit self, frame: Size, paint_one: fn(edit Tiles)) {
+// Painting never changes or moves a caption.
+pub spec fn Sprites.has_same_plan(self, other: Sprites) -> Bool {
+  @captions == other.captions and @lines == other.lines and identical(@stencils, other.stencils)
+}
+
+pub fn Sprites.paint_planar(
+  edit self,
+  frame: Size,
+  edit y: [u8],
+  edit u: [u8],
+  edit v: [u8],
+  strides: Strides,
+) {
+  proved require strides.hold(@stencils.video.width, 1)
+  claim @has_same_plan(old self)
+
   @seek(frame)
-  for _, edit sprite in @showing { paint_one(edit sprite) }
+  for _, edit tiles in @showing { tiles.paint_planar(edit y, edit u, edit v, strides) }
+}
+
+pub fn Sprites.paint_semiplanar(
+  edit self,
+  frame: Size,
+  edit y: [u8],
+  edit uv: [u8],
+  strides: Strides,
+) {
+  proved require strides.hold(@stencils.video.width, 2)
+  claim @has_same_plan(old self)
+
+  @seek(frame)
+  for _, edit tiles in @showing { tiles.paint_semiplanar(edit y, edit uv, strides) }
 }
 
 // Gets ready for any frame. A caption that was already showing keeps its tiles.
 fn Sprites.seek(edit self, frame: Size) {
-  claim @captions == old @captions
+  claim @has_same_plan(old self)
   claim every index: Int {
     @showing.has(index) == (0 <= index < @captions.size and @captions[index].frames.has(frame))
   }
@@ -99,6 +141,7 @@ fn Sprites.seek(edit self, frame: Size) {
 
 fn Sprites.draw(self, index: Size) -> Tiles {
   proved require index < @captions.size
+  claim are_tiles_of(result, index, @captions, @lines, @stencils)
 
   start = if index == 0 { 0 } else { @cues[index - 1].end }
   Cue { end, color } = @cues[index]

@@ -7,11 +7,10 @@ part proofs/tiles
 
 import masks
 import cpu/simd512
-import ./blend { Ink, Lanes, are_valid, cover_in, cover_in_thirds, lanes_of, load_pairs }
+import ./blend { Ink, Lanes, are_valid, blended, cover_in, cover_in_thirds, lanes_of, load_pairs }
 import ./mask { Block, Cover, Length }
+import ./planes { Grid, Inks, Plane, finds_run }
 import ./stamp { Band, Strip, band_height, block_of }
-
-pub data Inks { y: Ink, u: Ink, v: Ink }
 
 // A tile's top left block.
 data Corner { across: u16, down: u16 }
@@ -21,6 +20,9 @@ data Offsets { brightness: Size, color: Size }
 
 // A tile's width in blocks. It's only less than 32 if the whole picture's is.
 type Width = Int where 0 <= it <= 32
+
+// How many bytes a block takes in its color plane.
+type BlockSize = u8 where 1 <= it <= 2
 
 // Painting mostly waits for memory, so it asks for the frame's bytes and the shares this many
 // tiles ahead.
@@ -40,7 +42,7 @@ pub type Tiles {
   corners: List<Corner> = [],
   shares: List<Lanes> = [],
   offsets: List<Offsets> = [],
-  located_for: (Strides, u8)? = none,
+  located_for: (Strides, BlockSize)? = none,
   lifted: ProofOnly<List<Tile>> = proof_only([]),
 }
   claim @width == min(@picture_width / 2, 32)
@@ -53,6 +55,9 @@ pub type Tiles {
   }
   claim every index, tile in @lifted {
     has_tile(shares_at(@shares, @is_in_thirds, index), tile.upper, tile.lower)
+  }
+  claim if @located_for is some((strides, block_size)) {
+    are_located(@offsets, @corners, strides, block_size)
   }
 
 // What the caption covers of one of the picture's blocks.
@@ -281,6 +286,26 @@ inline fn averages(upper: [u8; 64], lower: [u8; 64]) -> Lanes {
 // The number of bytes from the start of one row to the start of the next, in each kind of plane.
 pub data Strides { brightness: Size, color: Size }
 
+internal spec fn Strides.grid(self, plane: Plane) -> Grid {
+  Grid { plane, stride: if plane is :y { @brightness } else { @color } }
+}
+
+// The rows don't overlap.
+internal spec fn Strides.hold(self, picture_width: Int, block_size: Int) -> Bool {
+  @brightness >= picture_width and @color >= picture_width / 2 * block_size
+}
+
+// Each byte of the plane has been painted once, by what the caption covers of its block.
+pub spec fn Tiles.has_painted(self, plane: [u8], original: [u8], grid: Grid) -> Bool {
+  plane.size == original.size and every at in 0..plane.size {
+    plane[at] == grid.painted(at, original[at], @block(grid.across(at), grid.down(at)), @inks)
+  }
+}
+
+pub spec fn Tiles.has_same_caption(self, other: Tiles) -> Bool {
+  @is_like(other) and @lifted == other.lifted
+}
+
 pub simd fn Tiles.paint_planar(
   edit self,
   edit y: [u8],
@@ -288,38 +313,40 @@ pub simd fn Tiles.paint_planar(
   edit v: [u8],
   strides: Strides,
 ) {
+  proved require strides.hold(@picture_width, 1)
+  claim @has_same_caption(old self)
+  claim @has_painted(y, old y, strides.grid(:y))
+  claim @has_painted(u, old u, strides.grid(:u)), @has_painted(v, old v, strides.grid(:v))
+
   simd512.enable()
   @locate(strides, 1)
-  @paint(edit y, strides.brightness, (at, later, shares, width, inks) => {
-    u.prefetch(later)
-    v.prefetch(later)
-    padded(edit u[at..at + width], 32, (edit row) => blend.paint_singles(edit row, shares, inks.0))
-    padded(edit v[at..at + width], 32, (edit row) => blend.paint_singles(edit row, shares, inks.1))
-  })
+  @paint(edit y, edit u, edit v, strides, 1)
 }
 
 // Like `paint_planar`, for a color plane that has a U and a V for each block.
 pub simd fn Tiles.paint_semiplanar(edit self, edit y: [u8], edit uv: [u8], strides: Strides) {
+  proved require strides.hold(@picture_width, 2)
+  claim @has_same_caption(old self)
+  claim @has_painted(y, old y, strides.grid(:y)), @has_painted(uv, old uv, strides.grid(:uv))
+
   simd512.enable()
   @locate(strides, 2)
-  @paint(edit y, strides.brightness, (at, later, shares, width, inks) => {
-    uv.prefetch(later)
-    padded(
-      edit uv[at..at + 2 * width],
-      64,
-      (edit row) => blend.paint_pairs(edit row, (shares, shares), inks),
-    )
-  })
+  var no_v = List<u8>()
+  @paint(edit y, edit uv, edit no_v, strides, 2)
 }
 
-// Works out where each tile is in the planes, unless they're laid out as the last frame's were. A
-// block takes `block_size` bytes of its color plane.
-fn Tiles.locate(edit self, strides: Strides, block_size: u8) {
+// Works out where each tile is in the planes, unless they're laid out as the last frame's were.
+fn Tiles.locate(edit self, strides: Strides, block_size: BlockSize) {
+  claim @has_same_caption(old self), @located_for == (strides, block_size)
+
   if @located_for == (strides, block_size) { return }
   @located_for = (strides, block_size)
   @offsets.clear()
   @offsets.reserve(@corners.size + lookahead)
-  for corner in @corners {
+  for index, corner in @corners {
+    invariant @offsets.size == index,
+      every i in 0..index { @offsets[i].are_of(@corners[i], strides, block_size) }
+
     @offsets.push(Offsets {
       brightness: 2 * (corner.down * strides.brightness + corner.across),
       color: corner.down * strides.color + Int(corner.across) * block_size,
@@ -330,76 +357,159 @@ fn Tiles.locate(edit self, strides: Strides, block_size: u8) {
   @offsets.grow_by(lookahead, @offsets.last() else Offsets { brightness: 0, color: 0 })
 }
 
-// Paints each tile's brightness, and has `paint_color` do the rest. That's given the tile's offset,
-// a later one to prefetch, the shares of its blocks, its width, and the inks for U and V.
+// If a block takes two bytes, `u` has both of them and `v` is empty.
 inline fn Tiles.paint(
   self,
   edit y: [u8],
-  stride: Size,
-  paint_color: fn(Size, Size, Lanes, Width, (Ink, Ink)),
+  edit u: [u8],
+  edit v: [u8],
+  strides: Strides,
+  block_size: BlockSize,
 ) {
+  proved require @is_ready_for(strides, block_size), block_size == 1 or v.size == 0
+  claim are_painted(@lifted, @inks, y, old y, strides.grid(:y))
+  claim are_painted(@lifted, @inks, u, old u, strides.u_grid(block_size))
+  claim are_painted(@lifted, @inks, v, old v, strides.grid(:v))
+
   // Constants give each of the usual cases a loop of its own, with no tests in it. One product
   // drops out of each color sample's mix if the outline is black, white or gray.
-  (u, v) = (copy @inks.u, copy @inks.v)
+  brush = Brush { strides, block_size, width: @width, is_in_thirds: @is_in_thirds, inks: @inks }
   if @width < 32 {
-    @paint_as(edit y, stride, @width, @is_in_thirds, (u, v), paint_color)
+    @paint_with(edit y, edit u, edit v, brush)
   } else if not @is_in_thirds {
-    @paint_as(edit y, stride, 32, false, (u, v), paint_color)
-  } else if u.outline == 128 and v.outline == 128 {
-    @paint_as(
-      edit y,
-      stride,
-      32,
-      true,
-      (Ink { ..u, outline: 128 }, Ink { ..v, outline: 128 }),
-      paint_color,
-    )
+    @paint_with(edit y, edit u, edit v, Brush { ..brush, width: 32, is_in_thirds: false })
+  } else if @inks.u.outline == 128 and @inks.v.outline == 128 {
+    inks = Inks {
+      y: @inks.y,
+      u: Ink { ..@inks.u, outline: 128 },
+      v: Ink { ..@inks.v, outline: 128 },
+    }
+
+    @paint_with(edit y, edit u, edit v, Brush { ..brush, width: 32, is_in_thirds: true, inks })
   } else {
-    @paint_as(edit y, stride, 32, true, (u, v), paint_color)
+    @paint_with(edit y, edit u, edit v, Brush { ..brush, width: 32, is_in_thirds: true })
   }
 }
 
-inline fn Tiles.paint_as(
-  self,
-  edit y: [u8],
-  stride: Size,
-  width: Width,
-  is_in_thirds: Bool,
-  color_inks: (Ink, Ink),
-  paint_color: fn(Size, Size, Lanes, Width, (Ink, Ink)),
-) {
-  (ink, count, step) = (copy @inks.y, @corners.size, vectors_per_tile(is_in_thirds))
+// What's the same for all of a caption's tiles.
+data Brush { strides: Strides, block_size: BlockSize, width: Width, is_in_thirds: Bool, inks: Inks }
+
+inline fn Tiles.paint_with(self, edit y: [u8], edit u: [u8], edit v: [u8], brush: Brush) {
+  spec y_grid = brush.strides.grid(:y)
+  spec u_grid = brush.strides.u_grid(brush.block_size)
+  spec v_grid = brush.strides.grid(:v)
+
+  proved require @is_ready_for(brush.strides, brush.block_size),
+    brush.block_size == 1 or v.size == 0
+  proved require brush.width == @width, brush.is_in_thirds == @is_in_thirds, brush.inks == @inks
+  claim are_painted(@lifted, @inks, y, old y, y_grid)
+  claim are_painted(@lifted, @inks, u, old u, u_grid)
+  claim are_painted(@lifted, @inks, v, old v, v_grid)
+
+  (stride, count, step) =
+    (brush.strides.brightness, @corners.size, vectors_per_tile(brush.is_in_thirds))
   (offsets, all_shares) = (@offsets[..count + lookahead], @shares[..step * count])
   for index in 0..count {
+    invariant are_painted(@lifted[..index], @inks, y, old y, y_grid)
+    invariant are_painted(@lifted[..index], @inks, u, old u, u_grid)
+    invariant are_painted(@lifted[..index], @inks, v, old v, v_grid)
+
     (at, later) = (copy offsets[index], copy offsets[index + lookahead])
     shares = all_shares[step * index..step * index + step]
+    tile: ProofOnly<Tile> = proof_only(@lifted[index])
+    prove shares == shares_at(@shares, @is_in_thirds, index)
+    prove brush.is_aimed(at, shares, tile)
+    spec earlier = (y, u, v)
     y.prefetch(later.brightness)
     y.prefetch(later.brightness + stride)
 
     // Asking for one lane takes one instruction, where a whole vector would take two.
     for vector in 0..step { shares[0].prefetch(32 * (step * lookahead + vector)) }
 
-    (upper, lower) = (at.brightness, at.brightness + stride)
-    padded(
-      edit y[upper..upper + 2 * width],
-      64,
-      (edit row) => paint_pixels(edit row, shares, 0, ink),
-    )
-    padded(
-      edit y[lower..lower + 2 * width],
-      64,
-      (edit row) => paint_pixels(edit row, shares, 1, ink),
-    )
-    paint_color(at.color, later.color, shares[0], width, color_inks)
+    brush.paint_brightness(edit y, at, shares, tile)
+    u.prefetch(later.color)
+    if brush.block_size == 2 {
+      brush.paint_uv(edit u, at, shares, tile)
+    } else {
+      v.prefetch(later.color)
+      brush.paint_u_or_v(edit u, :u, at, shares, tile)
+      brush.paint_u_or_v(edit v, :v, at, shares, tile)
+    }
+
+    proof paints_next(@lifted, index, @inks, y, earlier.0, old y, y_grid)
+    proof paints_next(@lifted, index, @inks, u, earlier.1, old u, u_grid)
+    proof paints_next(@lifted, index, @inks, v, earlier.2, old v, v_grid)
   }
 }
 
-inline fn paint_pixels(edit samples: [u8], shares: [Lanes], row: u8, ink: Ink) {
-  if shares.size == vectors_per_tile(true) {
-    blend.paint_thirds(edit samples, lanes_of(k => shares[1][k] >> (4 * row)), ink)
+inline fn Brush.paint_brightness(
+  self,
+  edit y: [u8],
+  at: Offsets,
+  shares: [Lanes],
+  tile: ProofOnly<Tile>,
+) {
+  spec grid = @strides.grid(:y)
+
+  proved require @is_aimed(at, shares, tile)
+  claim tile.is_painted(@inks, y, old y, grid)
+
+  proof unfold has_tile(shares, tile.upper, tile.lower)
+  (upper, lower, size) = (at.brightness, at.brightness + @strides.brightness, 2 * @width)
+  paint_row(edit y[upper..upper + size], shares, 0, @inks.y, proof_only(tile.upper))
+  paint_row(edit y[lower..lower + size], shares, 1, @inks.y, proof_only(tile.lower))
+  proof paints_two_rows(tile, @width, @inks, y, old y, grid, upper)
+}
+
+inline fn paint_row(
+  edit samples: [u8],
+  shares: [Lanes],
+  row: u8,
+  ink: Ink,
+  strip: ProofOnly<Strip>,
+) {
+  proved require samples.size <= 64, has_row(shares, row, strip)
+  claim every x in 0..samples.size { samples[x] == blended((old samples)[x], strip.cover(x), ink) }
+
+  padded(edit samples, 64, (edit whole) => if shares.size == vectors_per_tile(true) {
+    blend.paint_thirds(edit whole, lanes_of(k => shares[1][k] >> (4 * row)), ink)
   } else {
-    blend.paint_pairs(edit samples, (shares[2 * row + 1], shares[2 * row + 2]), (ink, ink))
-  }
+    blend.paint_pairs(edit whole, (shares[2 * row + 1], shares[2 * row + 2]), (ink, ink))
+  })
+}
+
+inline fn Brush.paint_u_or_v(
+  self,
+  edit samples: [u8],
+  plane: Plane,
+  at: Offsets,
+  shares: [Lanes],
+  tile: ProofOnly<Tile>,
+) {
+  proved require @is_aimed(at, shares, tile), @block_size == 1, plane is :u | :v
+  claim tile.is_painted(@inks, samples, old samples, @strides.grid(plane))
+
+  proof unfold has_tile(shares, tile.upper, tile.lower)
+  ink = if plane is :u { @inks.u } else { @inks.v }
+  padded(
+    edit samples[at.color..at.color + @width],
+    32,
+    (edit row) => blend.paint_singles(edit row, shares[0], ink),
+  )
+  proof paints_blocks(tile, @width, @inks, samples, old samples, @strides.grid(plane), at.color)
+}
+
+inline fn Brush.paint_uv(self, edit uv: [u8], at: Offsets, shares: [Lanes], tile: ProofOnly<Tile>) {
+  proved require @is_aimed(at, shares, tile), @block_size == 2
+  claim tile.is_painted(@inks, uv, old uv, @strides.grid(:uv))
+
+  proof unfold has_tile(shares, tile.upper, tile.lower)
+  padded(
+    edit uv[at.color..at.color + 2 * @width],
+    64,
+    (edit row) => blend.paint_pairs(edit row, (shares[0], shares[0]), (@inks.u, @inks.v)),
+  )
+  proof paints_block_pairs(tile, @width, @inks, uv, old uv, @strides.grid(:uv), at.color)
 }
 
 // Has `paint` work on exactly `size` samples, by padding a copy of them if there are fewer.

@@ -99,3 +99,175 @@ proof fn packs_two_rows(above: u16, below: u16) {
   claim cover_in_thirds(both >> 4, 0) == cover_in_thirds(below, 0),
     cover_in_thirds(both >> 4, 1) == cover_in_thirds(below, 1)
 }
+
+spec fn Strides.u_grid(self, block_size: Int) -> Grid {
+  @grid(if block_size == 1 { :u } else { :uv })
+}
+
+spec fn Offsets.are_of(self, corner: Corner, strides: Strides, block_size: Int) -> Bool {
+  @brightness == 2 * corner.down * strides.brightness + 2 * corner.across
+    and @color == corner.down * strides.color + corner.across * block_size
+}
+
+spec fn are_located(
+  offsets: [Offsets],
+  corners: [Corner],
+  strides: Strides,
+  block_size: Int,
+) -> Bool {
+  offsets.size == corners.size + lookahead
+    and every i, corner in corners { offsets[i].are_of(corner, strides, block_size) }
+}
+
+spec fn Tiles.is_ready_for(self, strides: Strides, block_size: BlockSize) -> Bool {
+  @located_for == (strides, block_size) and strides.hold(@picture_width, block_size)
+}
+
+// These are the tile's offsets and shares, and its rows don't run into the next ones.
+spec fn Brush.is_aimed(self, at: Offsets, shares: [Lanes], tile: Tile) -> Bool {
+  at.are_of(tile.corner, @strides, @block_size)
+    and has_tile(shares, tile.upper, tile.lower)
+    and tile.fits(@width, @strides.brightness)
+    and (tile.corner.across + @width) * @block_size <= @strides.color
+}
+
+spec fn Tile.is_painted_at(
+  self,
+  at: Int,
+  inks: Inks,
+  plane: [u8],
+  original: [u8],
+  grid: Grid,
+) -> Bool {
+  0 <= at < min(plane.size, original.size)
+    and plane[at] == grid.painted(at, original[at], @block(grid.across(at), grid.down(at)), inks)
+}
+
+spec fn Tile.is_painted(self, inks: Inks, plane: [u8], original: [u8], grid: Grid) -> Bool {
+  opaque
+
+  plane.size == original.size
+    and every at in 0..plane.size { @is_painted_at(at, inks, plane, original, grid) }
+}
+
+spec fn are_painted(tiles: [Tile], inks: Inks, plane: [u8], original: [u8], grid: Grid) -> Bool {
+  opaque
+
+  plane.size == original.size and every at in 0..plane.size {
+    plane[at]
+      == grid.painted(at, original[at], block_in(tiles, grid.across(at), grid.down(at)), inks)
+  }
+}
+
+proof fn paints_next(
+  tiles: [Tile],
+  index: Int,
+  inks: Inks,
+  plane: [u8],
+  earlier: [u8],
+  original: [u8],
+  grid: Grid,
+) {
+  require 0 <= index < tiles.size, tiles[index].is_new_to(tiles[..index]), plane.size <= 1 << 56
+  require are_painted(tiles[..index], inks, earlier, original, grid),
+    tiles[index].is_painted(inks, plane, earlier, grid)
+  claim are_painted(tiles[..index + 1], inks, plane, original, grid)
+
+  unfold are_painted(tiles[..index], inks, earlier, original, grid)
+  unfold are_painted(tiles[..index + 1], inks, plane, original, grid)
+  unfold tiles[index].is_painted(inks, plane, earlier, grid)
+}
+
+proof fn paints_two_rows(
+  tile: Tile,
+  width: Width,
+  inks: Inks,
+  plane: [u8],
+  original: [u8],
+  grid: Grid,
+  upper: Int,
+) {
+  spec lower = upper + grid.stride
+
+  require grid.plane is :y, plane.size == original.size, tile.fits(width, grid.stride)
+  require upper == 2 * tile.corner.down * grid.stride + 2 * tile.corner.across
+  require every at in 0..plane.size {
+    plane[at]
+      == if upper <= at < upper + 2 * width {
+        blended(original[at], tile.upper.cover(at - upper), inks.y)
+      } else if lower <= at < lower + 2 * width {
+        blended(original[at], tile.lower.cover(at - lower), inks.y)
+      } else {
+        Int(original[at])
+      }
+  }
+
+  claim tile.is_painted(inks, plane, original, grid)
+
+  prove every at in 0..plane.size { tile.is_painted_at(at, inks, plane, original, grid) } by {
+    finds_run(grid, 2 * tile.corner.across, 2 * tile.corner.down, 2 * width, at)
+    finds_run(grid, 2 * tile.corner.across, 2 * tile.corner.down + 1, 2 * width, at)
+    unfold grid.painted(at, original[at], tile.block(grid.across(at), grid.down(at)), inks)
+  }
+}
+
+proof fn paints_blocks(
+  tile: Tile,
+  width: Width,
+  inks: Inks,
+  plane: [u8],
+  original: [u8],
+  grid: Grid,
+  start: Int,
+) {
+  spec ink = if grid.plane is :u { inks.u } else { inks.v }
+
+  require grid.plane is :u | :v, plane.size == original.size, tile.fits(width, 2 * grid.stride)
+  require start == tile.corner.down * grid.stride + tile.corner.across
+  require every at in 0..plane.size {
+    cover = block_of(tile.upper, tile.lower, at - start).average()
+    plane[at]
+      == if start <= at < start + width {
+        blended(original[at], cover, ink)
+      } else {
+        Int(original[at])
+      }
+  }
+
+  claim tile.is_painted(inks, plane, original, grid)
+
+  prove every at in 0..plane.size { tile.is_painted_at(at, inks, plane, original, grid) } by {
+    finds_run(grid, tile.corner.across, tile.corner.down, width, at)
+    unfold grid.painted(at, original[at], tile.block(grid.across(at), grid.down(at)), inks)
+  }
+}
+
+proof fn paints_block_pairs(
+  tile: Tile,
+  width: Width,
+  inks: Inks,
+  plane: [u8],
+  original: [u8],
+  grid: Grid,
+  start: Int,
+) {
+  require grid.plane is :uv, plane.size == original.size, tile.fits(width, grid.stride)
+  require start == tile.corner.down * grid.stride + 2 * tile.corner.across
+  require every at in 0..plane.size {
+    cover = block_of(tile.upper, tile.lower, (at - start) / 2).average()
+    ink = if (at - start) % 2 == 0 { inks.u } else { inks.v }
+    plane[at]
+      == if start <= at < start + 2 * width {
+        blended(original[at], cover, ink)
+      } else {
+        Int(original[at])
+      }
+  }
+
+  claim tile.is_painted(inks, plane, original, grid)
+
+  prove every at in 0..plane.size { tile.is_painted_at(at, inks, plane, original, grid) } by {
+    finds_run(grid, 2 * tile.corner.across, tile.corner.down, 2 * width, at)
+    unfold grid.painted(at, original[at], tile.block(grid.across(at), grid.down(at)), inks)
+  }
+}
