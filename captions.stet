@@ -12,10 +12,10 @@ import ./src/font
 import ./src/layout
 import ./src/mask
 import ./src/placement { Rect }
-import ./src/planes
+import ./src/planes { Grid }
 import ./src/schedule
 import ./src/sprites { Sprites }
-import ./src/tiles
+import ./src/tiles { grid_of }
 import ./src/typeset { trimmed }
 
 pub type BadFont = bdf.BadFont
@@ -40,6 +40,10 @@ pub fn read_bdf(bytes: [u8]) -> Font fails BadFont { bdf.read_bdf(bytes) }
 // A recording's captions, each with its frames and its position.
 pub type Track { pub readonly video: Video, caption_of_line: List<Size?>, sprites: Sprites }
   claim @video == @sprites.stencils.video
+  // No caption ever moves.
+  claim every method {
+    @sprites.has_same_plan(old @sprites) and @caption_of_line == old @caption_of_line
+  }
 
 // Lists every line that can't be shown.
 pub data Omitted { omissions: List<Omission> }
@@ -115,7 +119,24 @@ pub fn Track.frame_size(self) -> Size { @pixel_count() + 2 * @block_count() }
 // Paints frame `number`, counting from 0, in the I420 (yuv420p) format: every Y, then every U, and
 // then every V. Frames can be painted in any order, but it's fastest to go through them in turn.
 pub fn Track.paint_i420(edit self, number: Size, edit frame: [u8]) fails BadFrame {
+  spec scene = (old @sprites).scene(number)
+  spec width = old @video.width
+  spec u_at = width * old @video.height
+  spec v_at = u_at + (width + 1) / 2 * ((old @video.height + 1) / 2)
+
+  claim succeeds == (old frame.size == v_at + (v_at - u_at))
   claim if fails { frame == old frame }
+  claim if succeeds {
+    scene.is_painted(frame[..u_at], (old frame)[..u_at], Grid { plane: :y, stride: width })
+      and scene.is_painted(frame[u_at..v_at], (old frame)[u_at..v_at], Grid {
+        plane: :u,
+        stride: (width + 1) / 2,
+      })
+      and scene.is_painted(frame[v_at..], (old frame)[v_at..], Grid {
+        plane: :v,
+        stride: (width + 1) / 2,
+      })
+  }
 
   if frame.size != @frame_size() { fail :frame_size(@frame_size(), frame.size) }
   (u_start, v_start) = (@pixel_count(), @pixel_count() + @block_count())
@@ -131,7 +152,19 @@ pub fn Track.paint_i420(edit self, number: Size, edit frame: [u8]) fails BadFram
 
 // Like `paint_i420`, for the NV12 format: every Y, and then a U and a V for each block.
 pub fn Track.paint_nv12(edit self, number: Size, edit frame: [u8]) fails BadFrame {
+  spec scene = (old @sprites).scene(number)
+  spec width = old @video.width
+  spec uv_at = width * old @video.height
+
+  claim succeeds == (old frame.size == uv_at + (width + width % 2) * ((old @video.height + 1) / 2))
   claim if fails { frame == old frame }
+  claim if succeeds {
+    scene.is_painted(frame[..uv_at], (old frame)[..uv_at], Grid { plane: :y, stride: width })
+      and scene.is_painted(frame[uv_at..], (old frame)[uv_at..], Grid {
+        plane: :uv,
+        stride: width + width % 2,
+      })
+  }
 
   if frame.size != @frame_size() { fail :frame_size(@frame_size(), frame.size) }
   uv_start = @pixel_count()
@@ -151,7 +184,18 @@ pub fn Track.paint_planar(
   edit v: [u8],
   strides: Strides,
 ) fails BadFrame {
+  spec scene = (old @sprites).scene(number)
+
+  claim succeeds
+    == (can_hold(y.size, grid_of(:y, strides), @video)
+      and can_hold(u.size, grid_of(:u, strides), @video)
+      and can_hold(v.size, grid_of(:v, strides), @video))
   claim if fails { y == old y and u == old u and v == old v }
+  claim if succeeds {
+    scene.is_painted(y, old y, grid_of(:y, strides))
+      and scene.is_painted(u, old u, grid_of(:u, strides))
+      and scene.is_painted(v, old v, grid_of(:v, strides))
+  }
 
   check_plane(:y, y.size, strides.brightness, @video.width, @video.height)
   check_plane(:u, u.size, strides.color, @blocks_across(), @blocks_down())
@@ -167,11 +211,31 @@ pub fn Track.paint_semiplanar(
   edit uv: [u8],
   strides: Strides,
 ) fails BadFrame {
+  spec scene = (old @sprites).scene(number)
+
+  claim succeeds
+    == (can_hold(y.size, grid_of(:y, strides), @video)
+      and can_hold(uv.size, grid_of(:uv, strides), @video))
   claim if fails { y == old y and uv == old uv }
+  claim if succeeds {
+    scene.is_painted(y, old y, grid_of(:y, strides))
+      and scene.is_painted(uv, old uv, grid_of(:uv, strides))
+  }
 
   check_plane(:y, y.size, strides.brightness, @video.width, @video.height)
   check_plane(:uv, uv.size, strides.color, 2 * @blocks_across(), @blocks_down())
   @sprites.paint_semiplanar(number, edit y, edit uv, strides)
+}
+
+spec fn can_hold(size: Int, grid: Grid, video: Video) -> Bool {
+  row_size = match grid.plane {
+    :y => Int(video.width)
+    :u | :v => (video.width + 1) / 2
+    :uv => video.width + video.width % 2
+  }
+
+  last_row = if grid.plane is :y { video.height - 1 } else { (video.height - 1) / 2 }
+  row_size <= grid.stride and last_row * grid.stride + row_size <= size
 }
 
 // The last row doesn't need its padding.

@@ -101,7 +101,7 @@ pub spec fn Stencils.marks(self, text: Str) -> [Mark] {
 
 // The tiles have this text's letters and outline at this place, in this color, and nothing else.
 pub spec fn Stencils.has_drawn(self, tiles: Tiles, text: Str, color: Color, place: Rect) -> Bool {
-  tiles.inks == inks_for(color, @style.outline_color, @video)
+  tiles.inks == @inks(color)
     and tiles.picture_width == @video.width
     and every across: Size, down: Size {
       tiles.block(across, down) == @block(@marks(text), place, across, down)
@@ -120,7 +120,7 @@ pub fn Stencils.draw(self, text: Str, color: Color, place: Rect) -> Tiles {
   }
 
   prove every mark in box.marks { @fits(mark, place) }
-  @assemble(box.marks, inks_for(color, @style.outline_color, @video), place)
+  @assemble(box.marks, @inks(color), place)
 }
 
 fn Stencils.assemble(self, marks: [Mark], inks: Inks, place: Rect) -> Tiles {
@@ -214,9 +214,9 @@ fn tile_columns(left: Length, right: Length, picture_width: Length) -> (Length, 
   (start, columns)
 }
 
-fn inks_for(letter_color: Color, outline_color: Color, video: Video) -> Inks {
-  letter = to_yuv(letter_color, video.color_space)
-  outline = to_yuv(outline_color, video.color_space)
+pub fn Stencils.inks(self, letter_color: Color) -> Inks {
+  letter = to_yuv(letter_color, @video.color_space)
+  outline = to_yuv(@style.outline_color, @video.color_space)
   Inks {
     y: Ink { letter: letter.y, outline: outline.y },
     u: Ink { letter: letter.u, outline: outline.u },

@@ -3,10 +3,14 @@
 // A caption is drawn when it appears, and its tiles are dropped when it has gone, since a whole
 // play's would take hundreds of megabytes.
 
+part proofs/sprites
+
 import ./color { Color }
 import ./drawing { Stencils }
 import ./layout { Caption, Line, are_apart }
-import ./tiles { Strides, Tiles }
+import ./planes { Grid }
+import ./scene { Scene }
+import ./tiles { Strides, Tiles, grid_of }
 
 // What a caption says is the part of the script from the end of the cue before.
 data Cue { end: Size, color: Color }
@@ -35,7 +39,9 @@ pub type Sprites {
 
 spec fn can_draw_all(captions: [Caption], lines: [Line], stencils: Stencils) -> Bool {
   every caption in captions {
-    lines.get(caption.line) is some(line) and stencils.can_draw(line.text, caption.blocks)
+    lines.get(caption.line) is some(line)
+      and caption.is_for(line, stencils.font, stencils.video, stencils.style)
+      and stencils.can_draw(line.text, caption.blocks)
   }
 }
 
@@ -86,6 +92,10 @@ pub fn Sprites.new(
   Sprites { captions, cues, script, stencils, lines: proof_only(lines) }
 }
 
+pub spec fn Sprites.scene(self, frame: Size) -> Scene {
+  Scene { captions: @captions, lines: @lines, stencils: @stencils, frame }
+}
+
 // Painting never changes or moves a caption.
 pub spec fn Sprites.has_same_plan(self, other: Sprites) -> Bool {
   @captions == other.captions and @lines == other.lines and identical(@stencils, other.stencils)
@@ -99,11 +109,30 @@ pub fn Sprites.paint_planar(
   edit v: [u8],
   strides: Strides,
 ) {
+  spec scene = (old self).scene(frame)
+
   proved require strides.hold(@stencils.video.width, 1)
+  claim scene.is_painted(y, old y, grid_of(:y, strides))
+  claim scene.is_painted(u, old u, grid_of(:u, strides))
+  claim scene.is_painted(v, old v, grid_of(:v, strides))
   claim @has_same_plan(old self)
 
   @seek(frame)
-  for _, edit tiles in @showing { tiles.paint_planar(edit y, edit u, edit v, strides) }
+  for _index, edit tiles in @showing {
+    invariant is_partly_painted(scene, _rest, y, old y, grid_of(:y, strides))
+    invariant is_partly_painted(scene, _rest, u, old u, grid_of(:u, strides))
+    invariant is_partly_painted(scene, _rest, v, old v, grid_of(:v, strides))
+
+    spec earlier = (y, u, v)
+    tiles.paint_planar(edit y, edit u, edit v, strides)
+    proof paints_one_more(scene, _index, tiles, _rest, y, earlier.0, old y, grid_of(:y, strides))
+    proof paints_one_more(scene, _index, tiles, _rest, u, earlier.1, old u, grid_of(:u, strides))
+    proof paints_one_more(scene, _index, tiles, _rest, v, earlier.2, old v, grid_of(:v, strides))
+  }
+
+  proof paints_all(scene, y, old y, grid_of(:y, strides))
+  proof paints_all(scene, u, old u, grid_of(:u, strides))
+  proof paints_all(scene, v, old v, grid_of(:v, strides))
 }
 
 pub fn Sprites.paint_semiplanar(
@@ -113,11 +142,26 @@ pub fn Sprites.paint_semiplanar(
   edit uv: [u8],
   strides: Strides,
 ) {
+  spec scene = (old self).scene(frame)
+
   proved require strides.hold(@stencils.video.width, 2)
+  claim scene.is_painted(y, old y, grid_of(:y, strides))
+  claim scene.is_painted(uv, old uv, grid_of(:uv, strides))
   claim @has_same_plan(old self)
 
   @seek(frame)
-  for _, edit tiles in @showing { tiles.paint_semiplanar(edit y, edit uv, strides) }
+  for _index, edit tiles in @showing {
+    invariant is_partly_painted(scene, _rest, y, old y, grid_of(:y, strides))
+    invariant is_partly_painted(scene, _rest, uv, old uv, grid_of(:uv, strides))
+
+    spec earlier = (y, uv)
+    tiles.paint_semiplanar(edit y, edit uv, strides)
+    proof paints_one_more(scene, _index, tiles, _rest, y, earlier.0, old y, grid_of(:y, strides))
+    proof paints_one_more(scene, _index, tiles, _rest, uv, earlier.1, old uv, grid_of(:uv, strides))
+  }
+
+  proof paints_all(scene, y, old y, grid_of(:y, strides))
+  proof paints_all(scene, uv, old uv, grid_of(:uv, strides))
 }
 
 // Gets ready for any frame. A caption that was already showing keeps its tiles.

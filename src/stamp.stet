@@ -211,7 +211,7 @@ pub fn Band.new(width: Length) -> Band {
 // Adds the part of a stamp that's in the band, with its top left corner at (x, y). Where two shapes
 // meet, the more solid one wins.
 pub simd fn Band.add(edit self, stamp: Stamp, x: Length, y: i32) {
-  require x + stamp.width + vector_width <= @stride
+  proved require x + stamp.width + vector_width <= @stride
   claim @stride == old @stride
   claim every across in 0..@stride, down in 0..band_height {
     @cover(across, down) == (old self).cover(across, down).joined(stamp.cover(across - x, down - y))
@@ -325,7 +325,7 @@ pub spec fn Strip.is_in_thirds(self) -> Bool {
 
 // Returns the pixels from (x, y) on, and leaves them clear.
 pub inline fn Band.lift(edit self, x: Length, y: Length) -> Strip {
-  require x + vector_width <= @stride, y < band_height
+  proved require x + vector_width <= @stride, y < band_height
   claim @stride == old @stride
   claim every k in 0..64 { result.cover(k) == (old self).cover(x + k, y) }
   claim every across in 0..@stride, down in 0..band_height {
@@ -355,7 +355,7 @@ pub spec fn block_of(upper: Strip, lower: Strip, k: Int) -> Block {
 
 // Lifts 32 blocks, from pixel (x, y) on.
 pub inline fn Band.lift_blocks(edit self, x: Length, y: Length) -> (Strip, Strip) {
-  proved require x % 2 == 0, y % 2 == 0
+  proved require x % 2 == 0, y % 2 == 0, x + vector_width <= @stride, y < band_height
   claim @stride == old @stride, result.0.is_valid(), result.1.is_valid()
   claim if (old self).is_in_thirds() {
     @is_in_thirds() and result.0.is_in_thirds() and result.1.is_in_thirds()

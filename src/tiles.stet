@@ -97,7 +97,9 @@ pub simd fn Tiles.add(
 ) {
   proved require left % 2 == 0, top % 2 == 0, height % 2 == 0, height <= band_height
   proved require if @is_in_thirds { band.is_in_thirds() }
-  proved require every x in columns { x % 2 == 0 and left + x + 2 * @width <= @picture_width }
+  proved require every x in columns {
+    x % 2 == 0 and x + 64 <= band.stride and left + x + 2 * @width <= @picture_width
+  }
 
   // All that's in the band is within reach of those tiles, and below any earlier ones.
   proved require every across: Size, down: Size {
@@ -151,7 +153,8 @@ inline fn Tiles.add_tile(edit self, edit band: Band, x: Length, y: Length, corne
   spec left = corner.across - x / 2
   spec top = corner.down - y / 2
 
-  proved require x % 2 == 0, y % 2 == 0, 2 * (corner.across + @width) <= @picture_width
+  proved require x % 2 == 0, y % 2 == 0, x + 64 <= band.stride, y < band_height
+  proved require 2 * (corner.across + @width) <= @picture_width
   proved require if @is_in_thirds { band.is_in_thirds() }
   proved require every k in 0..32 {
     band.block(x / 2 + k, y / 2) == Block {}
@@ -286,8 +289,8 @@ inline fn averages(upper: [u8; 64], lower: [u8; 64]) -> Lanes {
 // The number of bytes from the start of one row to the start of the next, in each kind of plane.
 pub data Strides { brightness: Size, color: Size }
 
-internal spec fn Strides.grid(self, plane: Plane) -> Grid {
-  Grid { plane, stride: if plane is :y { @brightness } else { @color } }
+pub spec fn grid_of(plane: Plane, strides: Strides) -> Grid {
+  Grid { plane, stride: if plane is :y { strides.brightness } else { strides.color } }
 }
 
 // The rows don't overlap.
@@ -315,8 +318,8 @@ pub simd fn Tiles.paint_planar(
 ) {
   proved require strides.hold(@picture_width, 1)
   claim @has_same_caption(old self)
-  claim @has_painted(y, old y, strides.grid(:y))
-  claim @has_painted(u, old u, strides.grid(:u)), @has_painted(v, old v, strides.grid(:v))
+  claim @has_painted(y, old y, grid_of(:y, strides))
+  claim @has_painted(u, old u, grid_of(:u, strides)), @has_painted(v, old v, grid_of(:v, strides))
 
   simd512.enable()
   @locate(strides, 1)
@@ -327,7 +330,8 @@ pub simd fn Tiles.paint_planar(
 pub simd fn Tiles.paint_semiplanar(edit self, edit y: [u8], edit uv: [u8], strides: Strides) {
   proved require strides.hold(@picture_width, 2)
   claim @has_same_caption(old self)
-  claim @has_painted(y, old y, strides.grid(:y)), @has_painted(uv, old uv, strides.grid(:uv))
+  claim @has_painted(y, old y, grid_of(:y, strides)),
+    @has_painted(uv, old uv, grid_of(:uv, strides))
 
   simd512.enable()
   @locate(strides, 2)
@@ -367,9 +371,9 @@ inline fn Tiles.paint(
   block_size: BlockSize,
 ) {
   proved require @is_ready_for(strides, block_size), block_size == 1 or v.size == 0
-  claim are_painted(@lifted, @inks, y, old y, strides.grid(:y))
+  claim are_painted(@lifted, @inks, y, old y, grid_of(:y, strides))
   claim are_painted(@lifted, @inks, u, old u, strides.u_grid(block_size))
-  claim are_painted(@lifted, @inks, v, old v, strides.grid(:v))
+  claim are_painted(@lifted, @inks, v, old v, grid_of(:v, strides))
 
   // Constants give each of the usual cases a loop of its own, with no tests in it. One product
   // drops out of each color sample's mix if the outline is black, white or gray.
@@ -395,9 +399,9 @@ inline fn Tiles.paint(
 data Brush { strides: Strides, block_size: BlockSize, width: Width, is_in_thirds: Bool, inks: Inks }
 
 inline fn Tiles.paint_with(self, edit y: [u8], edit u: [u8], edit v: [u8], brush: Brush) {
-  spec y_grid = brush.strides.grid(:y)
+  spec y_grid = grid_of(:y, brush.strides)
   spec u_grid = brush.strides.u_grid(brush.block_size)
-  spec v_grid = brush.strides.grid(:v)
+  spec v_grid = grid_of(:v, brush.strides)
 
   proved require @is_ready_for(brush.strides, brush.block_size),
     brush.block_size == 1 or v.size == 0
@@ -449,7 +453,7 @@ inline fn Brush.paint_brightness(
   shares: [Lanes],
   tile: ProofOnly<Tile>,
 ) {
-  spec grid = @strides.grid(:y)
+  spec grid = grid_of(:y, @strides)
 
   proved require @is_aimed(at, shares, tile)
   claim tile.is_painted(@inks, y, old y, grid)
@@ -487,7 +491,7 @@ inline fn Brush.paint_u_or_v(
   tile: ProofOnly<Tile>,
 ) {
   proved require @is_aimed(at, shares, tile), @block_size == 1, plane is :u | :v
-  claim tile.is_painted(@inks, samples, old samples, @strides.grid(plane))
+  claim tile.is_painted(@inks, samples, old samples, grid_of(plane, @strides))
 
   proof unfold has_tile(shares, tile.upper, tile.lower)
   ink = if plane is :u { @inks.u } else { @inks.v }
@@ -496,12 +500,12 @@ inline fn Brush.paint_u_or_v(
     32,
     (edit row) => blend.paint_singles(edit row, shares[0], ink),
   )
-  proof paints_blocks(tile, @width, @inks, samples, old samples, @strides.grid(plane), at.color)
+  proof paints_blocks(tile, @width, @inks, samples, old samples, grid_of(plane, @strides), at.color)
 }
 
 inline fn Brush.paint_uv(self, edit uv: [u8], at: Offsets, shares: [Lanes], tile: ProofOnly<Tile>) {
   proved require @is_aimed(at, shares, tile), @block_size == 2
-  claim tile.is_painted(@inks, uv, old uv, @strides.grid(:uv))
+  claim tile.is_painted(@inks, uv, old uv, grid_of(:uv, @strides))
 
   proof unfold has_tile(shares, tile.upper, tile.lower)
   padded(
@@ -509,7 +513,7 @@ inline fn Brush.paint_uv(self, edit uv: [u8], at: Offsets, shares: [Lanes], tile
     64,
     (edit row) => blend.paint_pairs(edit row, (shares[0], shares[0]), (@inks.u, @inks.v)),
   )
-  proof paints_block_pairs(tile, @width, @inks, uv, old uv, @strides.grid(:uv), at.color)
+  proof paints_block_pairs(tile, @width, @inks, uv, old uv, grid_of(:uv, @strides), at.color)
 }
 
 // Has `paint` work on exactly `size` samples, by padding a copy of them if there are fewer.

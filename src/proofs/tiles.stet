@@ -101,7 +101,7 @@ proof fn packs_two_rows(above: u16, below: u16) {
 }
 
 spec fn Strides.u_grid(self, block_size: Int) -> Grid {
-  @grid(if block_size == 1 { :u } else { :uv })
+  grid_of(if block_size == 1 { :u } else { :uv }, self)
 }
 
 spec fn Offsets.are_of(self, corner: Corner, strides: Strides, block_size: Int) -> Bool {
