@@ -40,10 +40,20 @@ pub fn read_bdf(bytes: [u8]) -> Font fails BadFont { bdf.read_bdf(bytes) }
 // A recording's captions, each with its frames and its position.
 pub type Track { pub readonly video: Video, caption_of_line: List<Size?>, sprites: Sprites }
   claim @video == @sprites.stencils.video
+  claim is_index_of(@caption_of_line, @sprites.captions)
   // No caption ever moves.
   claim every method {
     @sprites.has_same_plan(old @sprites) and @caption_of_line == old @caption_of_line
   }
+
+spec fn is_index_of(caption_of_line: [Size?], captions: [layout.Caption]) -> Bool {
+  (every index, caption in captions {
+    caption.line < caption_of_line.size and caption_of_line[caption.line] == index
+  })
+    and every line, entry in caption_of_line {
+      if entry is some(index) { index < captions.size and captions[index].line == line }
+    }
+}
 
 // Lists every line that can't be shown.
 pub data Omitted { omissions: List<Omission> }
@@ -56,6 +66,12 @@ Omitted is Shown {
 // any order.
 pub fn plan(lines: [Line], typeface: Font, video: Video, style: Style = Style {}) -> Track
     fails Omitted {
+  spec lossy = plan_lossy(lines, typeface, video, style)
+
+  claim succeeds == lossy.1.is_empty()
+  claim if succeeds { identical(result, lossy.0) }
+  claim if fails omitted { omitted.omissions == lossy.1 }
+
   (track, omissions) = plan_lossy(lines, typeface, video, style)
   if not omissions.is_empty() { fail Omitted { omissions } }
   track
@@ -68,14 +84,40 @@ pub fn plan_lossy(
   video: Video,
   style: Style = Style {},
 ) -> (Track, List<Omission>) {
+  spec planned = result.0.sprites
+  spec kept_font = planned.stencils.font
+  spec laid_out = layout.lay_out(lines, kept_font, video, style)
+
+  claim result.0.video == video, planned.lines == lines, planned.stencils.style == style
+  claim identical(kept_font, needed_font(typeface, lines))
+
+  // So each of the claims on `lay_out` is true of the track, and of the report.
+  claim planned.captions == laid_out.captions and result.1 == laid_out.omissions
+
+  // No line is lost silently.
+  claim every index, line in lines {
+    result.0.caption_of_line.get(index) is some(some(_))
+      or result.1.any(omission => omission.line == index)
+      or layout.is_blank(line, kept_font, video, style)
+  }
+
   // A caption is typeset again when it appears, and gets the same answer from the same font.
-  needed = trimmed(typeface, lines.map(line => line.text[..]))
+  needed = needed_font(typeface, lines)
   layout.Layout { captions, omissions, characters } =
     take layout.lay_out(lines, needed, video, style)
   var caption_of_line = List<Size?>.filled(lines.size, none)
-  for index, caption in captions { caption_of_line[caption.line] = index }
+  for index, caption in captions {
+    invariant caption_of_line.size == lines.size, is_index_of(caption_of_line, captions[..index])
+
+    caption_of_line[caption.line] = index
+  }
+
   sprites = Sprites(captions, lines, Stencils(characters, needed, video, style))
   (Track { video, caption_of_line, sprites }, omissions)
+}
+
+fn needed_font(typeface: Font, lines: [Line]) -> Font {
+  trimmed(typeface, lines.map(line => line.text[..]))
 }
 
 // A rectangle of the picture, in pixels.
@@ -83,7 +125,21 @@ pub data Position { left: Int, top: Int, width: Int, height: Int }
 
 // Returns where the line with this index is painted, or none if it's blank or was omitted.
 pub fn Track.position(self, line: Int) -> Position? {
+  claim (result is none) == every caption in @sprites.captions { caption.line != line }
+  claim every caption in @sprites.captions {
+    if caption.line == line {
+      result is some(place) and is_same_place(place, caption.blocks)
+    }
+  }
+
   in_pixels(@sprites.captions[try try @caption_of_line.get(line)].blocks)
+}
+
+spec fn is_same_place(place: Position, blocks: Rect) -> Bool {
+  place.left == 2 * blocks.left
+    and place.left + place.width == 2 * blocks.right
+    and place.top == 2 * blocks.top
+    and place.top + place.height == 2 * blocks.bottom
 }
 
 fn in_pixels(blocks: Rect) -> Position {

@@ -90,6 +90,8 @@ pub fn lay_out(lines: [Line], font: Font, video: Video, style: Style) -> Layout 
       and draws_only(lines[caption.line].text, result.characters, font, video, style)
   }
 
+  claim have_different_lines(result.captions)
+
   // A blank line is neither shown nor reported. Any other is one or the other, once.
   claim every index, line in lines {
     result.captions.count(caption => caption.line == index)
@@ -128,6 +130,8 @@ pub fn lay_out(lines: [Line], font: Font, video: Video, style: Style) -> Layout 
   // The sort is stable, so lines that start on the same frame are placed in the order given.
   drafts.sort_by(draft => draft.request.frames.first)
   captions = place_drafts(drafts, area, style.gap.ceil_div(2), edit omissions)
+  prove every line in 0..lines.size { captions.count(caption => caption.line == line) <= 1 }
+  proof counted_once(captions, lines.size)
   omissions.sort_by(omission => omission.line)
   Layout { captions, omissions, characters }
 }
@@ -232,6 +236,10 @@ spec fn is_crowded_out(request: Request, captions: [Caption], area: Rect, gap: I
   }
 }
 
+spec fn have_different_lines(captions: [Caption]) -> Bool {
+  every i in 0..captions.size, j in 0..i { captions[i].line != captions[j].line }
+}
+
 // No block belongs to two captions on the same frame.
 pub spec fn are_apart(captions: [Caption]) -> Bool {
   every i in 0..captions.size, j in 0..i {
@@ -324,6 +332,29 @@ fn place_drafts(
   }
 
   captions
+}
+
+proof fn counted_once(captions: [Caption], line_count: Int) {
+  require every caption in captions { caption.line < line_count }
+  require every line in 0..line_count { captions.count(caption => caption.line == line) <= 1 }
+  claim have_different_lines(captions)
+
+  if captions.last() is some(last) {
+    spec others = captions[..captions.size - 1]
+    prove captions == others + [last]
+    prove every line in 0..line_count {
+      captions.count(caption => caption.line == line)
+        == others.count(caption => caption.line == line) + Int(last.line == line)
+    }
+
+    prove every line in 0..line_count {
+      if last.line == line {
+        every other in others { other.line != line }
+      }
+    }
+
+    counted_once(others, line_count)
+  }
 }
 
 spec fn Draft.became(self, caption: Caption, area: Rect) -> Bool {
