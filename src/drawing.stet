@@ -12,7 +12,7 @@ import ./layout { Style, Video, has_size, text_width }
 import ./mask { Block, Cover, Length }
 import ./placement { Rect }
 import ./planes { Inks }
-import ./stamp { Band, Stamp, band_height, vector_width }
+import ./stamp { Band, Stamp, band_height, outlines_neighbors, vector_width }
 import ./tiles { Tiles }
 import ./typeset { Mark, typeset }
 

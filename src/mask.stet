@@ -31,6 +31,27 @@ pub spec fn Block.over(self, other: Block) -> Block {
   if self == Block {} { other } else { self }
 }
 
+pub spec fn Block.most_solid_letter(self) -> Int {
+  max(
+    max(@upper_left.letters, @upper_right.letters),
+    max(@lower_left.letters, @lower_right.letters),
+  )
+}
+
+pub spec fn Block.hides_picture(self) -> Bool {
+  @upper_left.outlined == 255
+    and @upper_right.outlined == 255
+    and @lower_left.outlined == 255
+    and @lower_right.outlined == 255
+}
+
+pub spec fn Block.has_no_letter(self) -> Bool {
+  @upper_left.letters == 0
+    and @upper_right.letters == 0
+    and @lower_left.letters == 0
+    and @lower_right.letters == 0
+}
+
 pub spec fn Block.average(self) -> Cover {
   (a, b, c, d) = (@upper_left, @upper_right, @lower_left, @lower_right)
   Cover {

@@ -1,6 +1,7 @@
 // Says, for claims, what a painted frame has to look like.
 
-import ./drawing { Stencils }
+import ./color { Color }
+import ./drawing { Stencils, solid_letters_hide_picture }
 import ./layout { Caption, Line }
 import ./mask { Block }
 import ./planes { Grid }
@@ -51,4 +52,50 @@ spec fn Scene.keeps_untouched_blocks(self, plane: [u8], original: [u8], grid: Gr
       @owns(index, grid, at) and @block(index, grid, at) != Block {}
     }
   }
+}
+
+// If a block has a solid pixel of an outlined letter, none of its six samples depends on the
+// picture.
+pub proof fn keeps_picture_out(
+  scene: Scene,
+  index: Int,
+  grid: Grid,
+  at: Int,
+  picture: u8,
+  other: u8,
+) {
+  require scene.stencils.style.outline > 0, scene.block(index, grid, at).most_solid_letter() == 255
+  claim scene.painted(index, grid, at, picture) == scene.painted(index, grid, at, other)
+
+  if scene.captions.get(index) is some(caption) and scene.lines.get(caption.line) is some(line) {
+    spec marks = scene.stencils.marks(line.text)
+    solid_letters_hide_picture(
+      scene.stencils,
+      marks,
+      caption.blocks,
+      grid.across(at),
+      grid.down(at),
+    )
+    unfold grid.painted(
+      at,
+      picture,
+      scene.block(index, grid, at),
+      scene.stencils.inks(line.color),
+    ) 3
+    unfold grid.painted(at, other, scene.block(index, grid, at), scene.stencils.inks(line.color)) 3
+  }
+}
+
+// If a block has no part of a letter, none of its samples depends on the letter's color.
+pub proof fn keeps_color_in(
+  stencils: Stencils,
+  block: Block,
+  grid: Grid,
+  at: Int,
+  picture: u8,
+  colors: (Color, Color),
+) {
+  require block.has_no_letter()
+  claim grid.painted(at, picture, block, stencils.inks(colors.0))
+    == grid.painted(at, picture, block, stencils.inks(colors.1))
 }

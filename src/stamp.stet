@@ -69,6 +69,15 @@ spec fn Stamp.outline_stays_near(self, radius: Int) -> Bool {
   }
 }
 
+// Even the thinnest pen reaches a pixel's eight neighbors.
+pub proof fn outlines_neighbors(stamp: Stamp, radius: Int, x: Int, y: Int, across: Int, down: Int) {
+  require stamp.is_outlined_by(radius), radius > 0, -1 <= across <= 1, -1 <= down <= 1
+  claim stamp.cover(x, y).letters <= stamp.cover(x + across, y + down).outlined <= 255
+
+  unfold stamp.is_outlined_by(radius)
+  prove is_under_pen(across, down, radius)
+}
+
 pub fn Stamp.new(shape: Mask, scale: Length, outline: Length) -> Stamp {
   proved require scale > 0
   claim result.shows(shape, scale, outline)

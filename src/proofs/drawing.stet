@@ -52,3 +52,47 @@ proof fn fills_band(stencils: Stencils, marks: [Mark], place: Rect, band: Band, 
     stays_inside(stencils, marks, place, x + 1, y + 2 * down + 1)
   }
 }
+
+proof fn outlines_all_neighbors(stencils: Stencils, marks: [Mark], x: Int, y: Int) {
+  require stencils.style.outline > 0
+  claim every across in -1..2, down in -1..2 {
+    stencils.cover(marks, x, y).letters
+      <= stencils.cover(marks, x + across, y + down).outlined
+      <= 255
+  } by {
+    if marks.last() is some(last) and stencils.stamps.get(last.character) is some(stamp) {
+      spec scale = stencils.style.scale
+      outlines_all_neighbors(stencils, marks[..marks.size - 1], x, y)
+      outlines_neighbors(
+        stamp,
+        stencils.style.outline,
+        x - last.x * scale,
+        y - last.y * scale,
+        across,
+        down,
+      )
+    }
+  }
+}
+
+pub proof fn solid_letters_hide_picture(
+  stencils: Stencils,
+  marks: [Mark],
+  place: Rect,
+  across: Int,
+  down: Int,
+) {
+  spec block = stencils.block(marks, place, across, down)
+
+  require stencils.style.outline > 0
+
+  claim if block.most_solid_letter() == 255 { block.hides_picture() }
+
+  spec x = 2 * (across - place.left)
+  spec y = 2 * (down - place.top)
+  unfold stencils.block(marks, place, across, down)
+  outlines_all_neighbors(stencils, marks, x, y)
+  outlines_all_neighbors(stencils, marks, x + 1, y)
+  outlines_all_neighbors(stencils, marks, x, y + 1)
+  outlines_all_neighbors(stencils, marks, x + 1, y + 1)
+}
