@@ -14,7 +14,7 @@ import ./placement { Rect }
 import ./planes { Inks }
 import ./stamp { Band, Stamp, band_height, outlines_neighbors, vector_width }
 import ./tiles { Tiles }
-import ./typeset { Mark, typeset }
+import ./typeset as setting { Mark, typeset }
 
 // The font, the video and the style are the ones that the captions were laid out with.
 pub type Stencils {
@@ -111,9 +111,17 @@ pub spec fn Stencils.has_drawn(self, tiles: Tiles, text: Str, color: Color, plac
 
 // `place` is measured in blocks.
 pub fn Stencils.draw(self, text: Str, color: Color, place: Rect) -> Tiles {
-  // This rules out the panic here, and the one in `assemble`.
   proved require @can_draw(text, place)
   claim @has_drawn(result, text, color, place)
+
+  // These have passed their checks once, on the same values, when the text was laid out.
+  claim never panics except [
+    typeset,
+    setting.split_into_pieces,
+    setting.add_marks,
+    setting.Extent.width,
+    setting.Extent.followed_by,
+  ]
 
   box = typeset(text, @font, text_width(@video, @style)) catch _ {
     panic("the text was laid out in this font")
@@ -125,6 +133,7 @@ pub fn Stencils.draw(self, text: Str, color: Color, place: Rect) -> Tiles {
 
 fn Stencils.assemble(self, marks: [Mark], inks: Inks, place: Rect) -> Tiles {
   proved require is_in_picture(place, @video), every mark in marks { @fits(mark, place) }
+  claim never panics
   claim result.inks == inks, result.picture_width == @video.width
   claim every across: Size, down: Size {
     result.block(across, down) == @block(marks, place, across, down)
@@ -139,11 +148,22 @@ fn Stencils.assemble(self, marks: [Mark], inks: Inks, place: Rect) -> Tiles {
 
   (left, columns) = tile_columns(2 * place.left, 2 * place.right, @video.width)
   (top, height) = (2 * place.top, 2 * (place.bottom - place.top))
-  stamps = marks.map(mark => Placed {
-    stamp: @stamps.get(mark.character) else panic("each caption's glyphs were outlined"),
-    x: 2 * place.left - left + mark.x * @style.scale,
-    y: mark.y * @style.scale,
-  })
+  var stamps = List<Placed>()
+  stamps.reserve(marks.size)
+  for index, mark in marks {
+    invariant stamps.size == index
+    invariant every i, placed in stamps {
+      @stamps.get(marks[i].character) == placed.stamp
+        and placed.x == 2 * place.left - left + marks[i].x * @style.scale
+        and placed.y == marks[i].y * @style.scale
+    }
+
+    stamps.push(Placed {
+      stamp: @stamps.get(mark.character) else panic("each caption's glyphs were outlined"),
+      x: 2 * place.left - left + mark.x * @style.scale,
+      y: mark.y * @style.scale,
+    })
+  }
 
   is_in_thirds = stamps.all(placed => placed.stamp.is_in_thirds)
   var tiles = Tiles(inks, @video.width, is_in_thirds, columns.size * height / 2)

@@ -220,7 +220,7 @@ pub fn Band.new(width: Length) -> Band {
 // Adds the part of a stamp that's in the band, with its top left corner at (x, y). Where two shapes
 // meet, the more solid one wins.
 pub simd fn Band.add(edit self, stamp: Stamp, x: Length, y: i32) {
-  proved require x + stamp.width + vector_width <= @stride
+  proved require x + stamp.width + vector_width <= @stride, -stamp.height < y < band_height
   claim @stride == old @stride
   claim every across in 0..@stride, down in 0..band_height {
     @cover(across, down) == (old self).cover(across, down).joined(stamp.cover(across - x, down - y))

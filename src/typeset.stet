@@ -120,13 +120,29 @@ pub fn trimmed(font: Font, texts: [Str]) -> Font {
   claim result.ascent == font.ascent, result.descent == font.descent
   claim every character, glyph in result.glyphs { font.glyphs.get(character) == glyph }
 
+  claim result.glyphs.has(' ') == font.glyphs.has(' ')
+  claim every text in texts {
+    every character in visible_text(text).chars {
+      result.glyphs.has(character) == font.glyphs.has(character)
+    }
+  }
+
   var characters = Set.of([' '])
-  for text in texts {
-    for character in visible_text(text).chars { characters.add(character) }
+  for index, text in texts {
+    invariant characters.has(' ')
+    invariant every i in 0..index {
+      every character in visible_text(texts[i]).chars { characters.has(character) }
+    }
+
+    characters.extend(visible_text(text).char_list())
   }
 
   var needed = Font { ascent: font.ascent, descent: font.descent, glyphs: Map() }
   for character in characters {
+    invariant every done in characters {
+      needed.glyphs.has(done) or _rest.has(done) or not font.glyphs.has(done)
+    }
+
     if font.glyphs.get(character) is some(glyph) { needed.glyphs[character] = glyph }
   }
 
