@@ -7,7 +7,7 @@
 part proofs/blend
 
 import masks { Lane32 }
-import ./mask { Cover }
+import ./cover { Cover }
 
 // The values that solid letters and a solid outline have in one plane.
 pub data Ink { letter: u8, outline: u8 }

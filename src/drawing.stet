@@ -9,7 +9,8 @@ import ./blend { Ink }
 import ./color { Color, to_yuv }
 import ./font { Font }
 import ./layout { Style, Video, has_size, text_width }
-import ./mask { Block, Cover, Length }
+import ./cover { Block, Cover }
+import ./mask { Length }
 import ./placement { Rect }
 import ./planes { Inks }
 import ./stamp { Band, Stamp, band_height, outlines_neighbors, vector_width }

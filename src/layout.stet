@@ -1,5 +1,7 @@
 // Decides when and where each line appears, or why it can't.
 
+part proofs/layout
+
 import ./color { Color, ColorSpace }
 import ./font { Font }
 import ./mask { Length }
@@ -332,46 +334,6 @@ fn place_drafts(
   }
 
   captions
-}
-
-proof fn counted_once(captions: [Caption], line_count: Int) {
-  require every caption in captions { caption.line < line_count }
-  require every line in 0..line_count { captions.count(caption => caption.line == line) <= 1 }
-  claim have_different_lines(captions)
-
-  if captions.last() is some(last) {
-    spec others = captions[..captions.size - 1]
-    prove captions == others + [last]
-    prove every line in 0..line_count {
-      captions.count(caption => caption.line == line)
-        == others.count(caption => caption.line == line) + Int(last.line == line)
-    }
-
-    prove every line in 0..line_count {
-      if last.line == line {
-        every other in others { other.line != line }
-      }
-    }
-
-    counted_once(others, line_count)
-  }
-}
-
-spec fn Draft.became(self, caption: Caption, area: Rect) -> Bool {
-  caption.line == @line
-    and caption.frames == @request.frames
-    and suits(caption.blocks, @request, area)
-}
-
-spec fn Draft.was_refused(
-  self,
-  omission: Omission,
-  captions: [Caption],
-  area: Rect,
-  gap: Int,
-) -> Bool {
-  omission == Omission { line: @line, reason: :no_room }
-    and is_crowded_out(@request, captions, area, gap)
 }
 
 // The whole blocks that are inside the margins. Large margins leave a negative width or height.

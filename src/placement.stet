@@ -1,6 +1,8 @@
 // Finds each caption a place that's free for as long as it shows. Everything here is measured in
 // blocks of four pixels, so two captions can't even share a color sample.
 
+part proofs/placement
+
 import ./mask { Length }
 import ./schedule { Frames }
 
@@ -276,55 +278,4 @@ fn find_beside(
 
 fn is_free(spot: Rect, occupants: [Occupant], area: Rect, gap: Length) -> Bool {
   spot.is_inside(area) and occupants.all(occupant => spot.is_clear_of(occupant.spot, gap))
-}
-
-// What `find_spot` is looking for. The rest of this file shows that it tries enough places.
-spec data Search { width: Int, height: Int, occupants: List<Occupant>, area: Rect, gap: Int }
-
-// The place with this bottom left corner is free.
-spec fn Search.is_open(self, left: Int, bottom: Int) -> Bool {
-  @area.left <= left <= @area.right - @width
-    and @area.top + @height <= bottom <= @area.bottom
-    and every each in @occupants {
-      not (@is_level_with(each.spot, bottom)
-        and each.spot.left - @gap - @width < left < each.spot.right + @gap)
-    }
-}
-
-spec fn Search.is_level_with(self, other: Rect, bottom: Int) -> Bool {
-  other.top - @gap < bottom < other.bottom + @gap + @height
-}
-
-spec fn Search.is_floor(self, bottom: Int) -> Bool {
-  bottom == @area.bottom or any each in @occupants { bottom == each.spot.top - @gap }
-}
-
-spec fn Search.is_beside(self, left: Int, bottom: Int) -> Bool {
-  any each in @occupants {
-    @is_level_with(each.spot, bottom)
-      and (left == each.spot.left - @gap - @width or left == each.spot.right + @gap)
-  }
-}
-
-// Lets a free place fall until something stops it.
-spec fn Search.landing(self, left: Int, bottom: Int) -> Int {
-  require @is_open(left, bottom)
-  decreases @area.bottom - bottom
-  claim result >= bottom, @is_open(left, result), @is_floor(result)
-
-  if @is_open(left, bottom + 1) { @landing(left, bottom + 1) } else { bottom }
-}
-
-// Slides a free place toward a middle that's taken, until an occupant stops it.
-spec fn Search.slid(self, left: Int, bottom: Int, middle: Int) -> Int {
-  require @is_open(left, bottom),
-    not @is_open(middle, bottom),
-    @area.left <= middle <= @area.right - @width
-  decreases max(left - middle, middle - left)
-  claim min(left, middle) <= result <= max(left, middle),
-    @is_open(result, bottom),
-    @is_beside(result, bottom)
-
-  next = if left < middle { left + 1 } else { left - 1 }
-  if @is_open(next, bottom) { @slid(next, bottom, middle) } else { left }
 }

@@ -1,7 +1,7 @@
 // Says, for claims, which block each byte of a frame belongs to, and what painting does to it.
 
 import ./blend { Ink, blended }
-import ./mask { Block }
+import ./cover { Block }
 
 pub type Plane = y | u | v | uv
 

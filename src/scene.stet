@@ -3,7 +3,7 @@
 import ./color { Color }
 import ./drawing { Stencils, solid_letters_hide_picture }
 import ./layout { Caption, Line }
-import ./mask { Block }
+import ./cover { Block }
 import ./planes { Grid }
 
 // A recording's captions, and one of its frames.

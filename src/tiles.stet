@@ -8,7 +8,8 @@ part proofs/tiles
 import masks
 import cpu/simd512
 import ./blend { Ink, Lanes, are_valid, blended, cover_in, cover_in_thirds, lanes_of, load_pairs }
-import ./mask { Block, Cover, Length }
+import ./cover { Block, Cover }
+import ./mask { Length }
 import ./planes { Grid, Inks, Plane, finds_run }
 import ./stamp { Band, Strip, band_height, block_of }
 

@@ -1,0 +1,43 @@
+// What a draft becomes, and why no line has two captions.
+
+part of layout
+
+spec fn Draft.became(self, caption: Caption, area: Rect) -> Bool {
+  caption.line == @line
+    and caption.frames == @request.frames
+    and suits(caption.blocks, @request, area)
+}
+
+spec fn Draft.was_refused(
+  self,
+  omission: Omission,
+  captions: [Caption],
+  area: Rect,
+  gap: Int,
+) -> Bool {
+  omission == Omission { line: @line, reason: :no_room }
+    and is_crowded_out(@request, captions, area, gap)
+}
+
+proof fn counted_once(captions: [Caption], line_count: Int) {
+  require every caption in captions { caption.line < line_count }
+  require every line in 0..line_count { captions.count(caption => caption.line == line) <= 1 }
+  claim have_different_lines(captions)
+
+  if captions.last() is some(last) {
+    spec others = captions[..captions.size - 1]
+    prove captions == others + [last]
+    prove every line in 0..line_count {
+      captions.count(caption => caption.line == line)
+        == others.count(caption => caption.line == line) + Int(last.line == line)
+    }
+
+    prove every line in 0..line_count {
+      if last.line == line {
+        every other in others { other.line != line }
+      }
+    }
+
+    counted_once(others, line_count)
+  }
+}
