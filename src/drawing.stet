@@ -170,10 +170,8 @@ fn Stencils.assemble(self, marks: [Mark], inks: Inks, place: Rect) -> Tiles {
   var tiles = Tiles(inks, @video.width, is_in_thirds, columns.size * height / 2)
   var band = Band(2 * place.right - left)
   for index in 0..height.ceil_div(band_height) {
-    invariant band.is_clear(), band.stride >= 2 * place.right - left + vector_width
-    invariant tiles.inks == inks,
-      tiles.picture_width == @video.width,
-      tiles.is_in_thirds == is_in_thirds
+    // Each pass empties the band into the tiles, which then have the caption down to there.
+    invariant band.is_clear()
     invariant every across: Size, down: Size {
       tiles.block(across, down)
         == if 2 * down < top + index * band_height {
@@ -197,9 +195,6 @@ fn Stencils.assemble(self, marks: [Mark], inks: Inks, place: Rect) -> Tiles {
     }
 
     proof fills_band(self, marks, place, band, left, y)
-    prove every across in 0..place.right - left / 2 {
-      any x in columns { x <= 2 * across < x + 2 * tiles.width }
-    }
 
     tiles.add(edit band, left, top + y, min(height - y, band_height), columns)
   }

@@ -132,7 +132,6 @@ pub fn lay_out(lines: [Line], font: Font, video: Video, style: Style) -> Layout 
   // The sort is stable, so lines that start on the same frame are placed in the order given.
   drafts.sort_by(draft => draft.request.frames.first)
   captions = place_drafts(drafts, area, style.gap.ceil_div(2), edit omissions)
-  prove every line in 0..lines.size { captions.count(caption => caption.line == line) <= 1 }
   proof counted_once(captions, lines.size)
   omissions.sort_by(omission => omission.line)
   Layout { captions, omissions, characters }
@@ -296,17 +295,6 @@ fn place_drafts(
             stay_apart(drafts[later].request.frames, spot, caption.frames, caption.blocks, gap)
           }
       }
-    }
-
-    invariant every line: Int {
-      captions.count(caption => caption.line == line)
-          + omissions.count(omission => omission.line == line)
-        == drafts[..index].count(each => each.line == line)
-          + (old omissions).count(omission => omission.line == line)
-    }
-
-    invariant every caption in captions {
-      any each in drafts { each.became(caption, area) }
     }
 
     invariant every j in 0..index {

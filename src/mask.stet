@@ -48,7 +48,6 @@ pub simd fn Mask.add(edit self, shape: Mask, x: Length, y: Length) {
       )
     }
 
-    proof run_is_in_one_row(@width, @height, x, y + row, shape.width)
     start = (y + row) * @width + x
     raise(edit @coverage[start..start + shape.width], shape.row(row))
   }
@@ -84,8 +83,6 @@ pub fn Mask.enlarged(self, scale: Length) -> Mask {
         coverage[earlier.size + x] == @at(x / scale, y / scale)
       }
 
-      prove pixel == @at(done, y / scale)
-      prove every x in done * scale..done * scale + scale { x / scale == done }
       coverage.grow_by(scale, pixel)
     }
   }
@@ -114,9 +111,6 @@ pub fn Mask.outlined(self, radius: Length) -> Mask {
 
   var grown = Mask.clear(@width + 2 * radius, @height + 2 * radius)
   for down in -radius..radius + 1 {
-    invariant grown.width == @width + 2 * radius,
-      grown.height == @height + 2 * radius,
-      grown.stays_near(self, radius)
     invariant every across in -radius..radius + 1, above in -radius..down {
       if is_under_pen(across, above, radius) {
         grown.includes(self, radius + across, radius + above)
@@ -124,7 +118,6 @@ pub fn Mask.outlined(self, radius: Length) -> Mask {
     }
 
     reach = (radius * radius + radius - down * down).isqrt()
-    prove reach <= radius
     prove every across in -radius..radius + 1 {
       is_under_pen(across, down, radius) == (-reach <= across <= reach)
     }

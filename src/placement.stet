@@ -138,14 +138,6 @@ pub fn arrange(requests: [Request], area: Rect, gap: Length) -> List<Rect?> {
       }
     }
 
-    invariant every i, place in places {
-      every spot: Rect {
-        if is_available(spot, requests[i], requests, places, i, area, gap) {
-          place is some(chosen) and is_as_good(chosen, spot.left, spot.bottom, area)
-        }
-      }
-    }
-
     showing.retain(occupant => occupant.end > request.frames.first)
     place = find_spot(request, showing, area, gap)
     spec search = Search {
@@ -195,6 +187,7 @@ fn find_spot(request: Request, occupants: [Occupant], area: Rect, gap: Length) -
   floors.sort()
   floors.dedup()
 
+  // So whatever is free has a free place under it, on one of these floors.
   prove every bottom: Int {
     if search.is_floor(bottom) { floors.has(bottom) }
   }

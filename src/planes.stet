@@ -52,17 +52,3 @@ pub spec fn Grid.painted(self, at: Int, picture: Int, block: Block, inks: Inks) 
     :uv => blended(picture, block.average(), if is_left { inks.u } else { inks.v })
   }
 }
-
-// A byte is in a run that stays in one row just when its row and its column are.
-pub proof fn finds_run(grid: Grid, left: Int, row: Int, size: Int, at: Int) {
-  spec start = row * grid.stride + left
-
-  require 0 <= left <= grid.stride - size, row >= 0, at >= 0
-
-  claim (start <= at < start + size)
-    == (grid.row(at) == row and left <= grid.column(at) < left + size)
-  claim if start <= at < start + size { grid.column(at) - left == at - start }
-
-  unfold grid.row(at)
-  unfold grid.column(at)
-}

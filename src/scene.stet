@@ -76,13 +76,6 @@ pub proof fn keeps_picture_out(
       grid.across(at),
       grid.down(at),
     )
-    unfold grid.painted(
-      at,
-      picture,
-      scene.block(index, grid, at),
-      scene.stencils.inks(line.color),
-    ) 3
-    unfold grid.painted(at, other, scene.block(index, grid, at), scene.stencils.inks(line.color)) 3
   }
 }
 

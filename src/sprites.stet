@@ -82,7 +82,6 @@ pub fn Sprites.new(
   cues.reserve(captions.size)
   script.reserve(captions.sum(caption => lines[caption.line].text.size))
   for index, caption in captions {
-    invariant cues.size == index, are_cues_for(cues, script, captions, lines)
     invariant script.size == if index == 0 { 0 } else { cues[index - 1].end }
 
     script.add(lines[caption.line].text)

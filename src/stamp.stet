@@ -89,10 +89,6 @@ pub fn Stamp.new(shape: Mask, scale: Length, outline: Length) -> Stamp {
     every x in 0..enlarged.width, y in 0..enlarged.height { is_whole_thirds(enlarged.at(x, y)) }
   }
 
-  prove if is_in_thirds {
-    every x in 0..width, y in 0..height { is_whole_thirds(outlined.at(x, y)) }
-  }
-
   stamp = Stamp { width, height, coverage: rows_in_turn(letters, outlined), is_in_thirds }
   prove every x in 0..width, y in 0..height {
     stamp.cover(x, y)
@@ -100,10 +96,6 @@ pub fn Stamp.new(shape: Mask, scale: Length, outline: Length) -> Stamp {
   }
 
   proof has_the_outline(stamp, enlarged, outlined, outline)
-  prove every x in 0..width, y in 0..height {
-    enlarged.at(x - outline, y - outline)
-      == shape.at((x - outline).floor_div(scale), (y - outline).floor_div(scale))
-  }
 
   stamp
 }
@@ -123,10 +115,6 @@ fn rows_in_turn(letters: Mask, outlined: Mask) -> List<u8> {
   coverage.reserve(2 * outlined.coverage.size + vector_width)
   for y in 0..outlined.height {
     invariant coverage.size == 2 * y * width
-    invariant every x in 0..width, above in 0..y {
-      coverage.get(2 * above * width + x) == letters.at(x, above)
-        and coverage.get((2 * above + 1) * width + x) == outlined.at(x, above)
-    }
 
     coverage.extend(letters.row(y))
     coverage.extend(outlined.row(y))
@@ -202,6 +190,7 @@ pub simd fn Band.add(edit self, stamp: Stamp, x: Length, y: i32) {
   edit coverage = @coverage[..]
   (stride, width, source) = (Int(@stride), stamp.width, stamp.coverage[..])
   for column in 0..width by vector_width {
+    // The stamp's columns so far have been added.
     invariant is_raised(coverage, old self, stamp, x, y, column, 0)
 
     count = u8(min(width - column, vector_width))
@@ -270,8 +259,6 @@ pub inline fn Band.lift(edit self, x: Length, y: Length) -> Strip {
     prove @cover(x + k, y).is_valid()
   }
 
-  proof run_is_in_one_row(@stride, 2 * band_height, x, 2 * y, 64)
-  proof run_is_in_one_row(@stride, 2 * band_height, x, 2 * y + 1, 64)
   at = 2 * y * @stride + x
   letters = lift_row(edit @coverage[at..at + 64])
   Strip { letters, outlined: lift_row(edit @coverage[at + @stride..at + @stride + 64]) }

@@ -10,7 +10,7 @@ import cpu/simd512
 import ./blend { Ink, Lanes, are_valid, blended, cover_in, cover_in_thirds, lanes_of, load_pairs }
 import ./cover { Block, Cover }
 import ./mask { Length }
-import ./planes { Grid, Inks, Plane, finds_run }
+import ./planes { Grid, Inks, Plane }
 import ./stamp { Band, Strip, band_height, block_of }
 
 // A tile's top left block.
@@ -34,7 +34,7 @@ const lookahead = 16
 // pixels of its upper row, and then of its lower row.
 //
 // `offsets` is for the planes that were painted last, whose strides and block size are
-// `located_for`.
+// `located_for`. `lifted` has the coverages that each tile's shares were made from.
 pub type Tiles {
   pub readonly inks: Inks,
   pub readonly picture_width: Length,
@@ -204,11 +204,7 @@ inline fn Tiles.push(edit self, corner: Corner, upper: Strip, lower: Strip) {
   claim @is_like(old self), @lifted == old @lifted + [tile]
 
   push_shares(edit @shares, upper, lower, @is_in_thirds)
-  prove every index in 0..@lifted.size {
-    shares_at(@shares, @is_in_thirds, index) == shares_at(old @shares, @is_in_thirds, index)
-  }
 
-  prove shares_at(@shares, @is_in_thirds, @lifted.size) == @shares[old @shares.size..]
   @corners.push(corner)
   @lifted = proof_only(@lifted + [tile])
   @located_for = none
@@ -228,8 +224,6 @@ inline fn push_shares(edit shares: List<Lanes>, upper: Strip, lower: Strip, is_i
     push_pixel_shares(edit shares, upper)
     push_pixel_shares(edit shares, lower)
   }
-
-  proof unfold has_tile(shares[old shares.size..], upper, lower)
 }
 
 // The upper row's shares are in the low four bits of each byte, and the lower row's in the rest.
@@ -244,8 +238,6 @@ inline fn pixel_thirds(upper: Strip, lower: Strip) -> Lanes {
       cover_in_thirds(both, side) == cover_in_thirds(above[k], side)
         and cover_in_thirds(both >> 4, side) == cover_in_thirds(below[k], side)
     }
-  } by {
-    packs_two_rows(above[k], below[k])
   }
 
   lanes_of(k => above[k] | (below[k] <<% 4))
@@ -422,9 +414,6 @@ inline fn Tiles.paint_with(self, edit y: [u8], edit u: [u8], edit v: [u8], brush
     (at, later) = (copy offsets[index], copy offsets[index + lookahead])
     shares = all_shares[step * index..step * index + step]
     tile: ProofOnly<Tile> = proof_only(@lifted[index])
-    prove shares == shares_at(@shares, @is_in_thirds, index)
-    prove brush.is_aimed(at, shares, tile)
-    spec earlier = (y, u, v)
     y.prefetch(later.brightness)
     y.prefetch(later.brightness + stride)
 
@@ -440,10 +429,6 @@ inline fn Tiles.paint_with(self, edit y: [u8], edit u: [u8], edit v: [u8], brush
       brush.paint_u_or_v(edit u, :u, at, shares, tile)
       brush.paint_u_or_v(edit v, :v, at, shares, tile)
     }
-
-    proof paints_next(@lifted, index, @inks, y, earlier.0, old y, y_grid)
-    proof paints_next(@lifted, index, @inks, u, earlier.1, old u, u_grid)
-    proof paints_next(@lifted, index, @inks, v, earlier.2, old v, v_grid)
   }
 }
 
@@ -459,7 +444,6 @@ inline fn Brush.paint_brightness(
   proved require @is_aimed(at, shares, tile)
   claim tile.is_painted(@inks, y, old y, grid)
 
-  proof unfold has_tile(shares, tile.upper, tile.lower)
   (upper, lower, size) = (at.brightness, at.brightness + @strides.brightness, 2 * @width)
   paint_row(edit y[upper..upper + size], shares, 0, @inks.y, proof_only(tile.upper))
   paint_row(edit y[lower..lower + size], shares, 1, @inks.y, proof_only(tile.lower))
@@ -494,7 +478,6 @@ inline fn Brush.paint_u_or_v(
   proved require @is_aimed(at, shares, tile), @block_size == 1, plane is :u | :v
   claim tile.is_painted(@inks, samples, old samples, grid_of(plane, @strides))
 
-  proof unfold has_tile(shares, tile.upper, tile.lower)
   ink = if plane is :u { @inks.u } else { @inks.v }
   padded(
     edit samples[at.color..at.color + @width],
@@ -508,7 +491,6 @@ inline fn Brush.paint_uv(self, edit uv: [u8], at: Offsets, shares: [Lanes], tile
   proved require @is_aimed(at, shares, tile), @block_size == 2
   claim tile.is_painted(@inks, uv, old uv, grid_of(:uv, @strides))
 
-  proof unfold has_tile(shares, tile.upper, tile.lower)
   padded(
     edit uv[at.color..at.color + 2 * @width],
     64,

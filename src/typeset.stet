@@ -77,8 +77,6 @@ pub fn typeset(text: Str, font: Font, max_width: Int) -> TextBox fails MissingGl
 
     pieces = split_into_pieces(paragraph, font, max_width)
     for row in wrap_evenly(pieces, max_width) {
-      invariant box.is_centered(font)
-
       prove every piece in pieces[row.first..row.end] {
         are_between(utf8_chars(piece.text), font, reach)
       }
@@ -212,7 +210,6 @@ fn split_into_pieces(paragraph: Str, font: Font, max_width: Int) -> List<Piece> 
       piece.is_measured(font) and is_made_from(piece.text, paragraph)
     }
 
-    prove is_made_from(word, paragraph)
     var space: Int = if pieces.is_empty() { 0 } else { glyph_for(' ', font).advance }
     extent = measure(word, font)
     if extent.width() <= max_width {
@@ -222,10 +219,6 @@ fn split_into_pieces(paragraph: Str, font: Font, max_width: Int) -> List<Piece> 
 
     var start: Size = 0
     for grapheme in unicode.graphemes(word) {
-      invariant every piece in pieces {
-        piece.is_measured(font) and is_made_from(piece.text, paragraph)
-      }
-
       // This is the grapheme again, since `graphemes` doesn't claim that it's part of the word.
       text = word[start..start + grapheme.size]
       proof slice_is_made_from(word, start, start + text.size)
@@ -243,7 +236,6 @@ fn wrap(pieces: [Piece], max_width: Int) -> List<Row> {
 
   var rows = List<Row>()
   for index, piece in pieces {
-    invariant every row in rows { row.is_measured(pieces) }
     invariant if rows.last() is some(row) { row.end == index }
 
     if edit rows.last() is some(row) {
@@ -306,7 +298,6 @@ fn add_marks(edit marks: List<Mark>, row: [Piece], font: Font, start: Int, top: 
 
       invariant pen + rest.advance == start + span.advance
       invariant start + span.left <= pen + rest.left, pen + rest.right <= start + span.right
-      invariant adds_inside(old marks, marks, font, start, span, top, bottom)
 
       glyph = glyph_for(character, font)
       y = top + reach.ascent - glyph.bottom - glyph.shape.height

@@ -83,8 +83,6 @@ spec fn Pixel.cover(self) -> Cover { Cover { letters: 85 * @letters, outlined: 8
 
 proof fn thirds_round_as_255ths(pixel: Pixel, ink: Ink) {
   claim -1 <= 3 * blended(pixel.picture, pixel.cover(), ink) - pixel.exact_thirds(ink) <= 1
-
-  unfold blended(pixel.picture, pixel.cover(), ink)
 }
 
 // What one lane of `paint_thirds` adds to the outline, in each of its bytes.
@@ -134,7 +132,6 @@ proof fn mixes_thirds_exactly(left: Pixel, right: Pixel, thirds: u16, ink: Ink) 
 
   // The left pixel has the picture in its low byte, and its shares count thirds.
   prove thirds & 0x0303 == 3 - left.outlined + 256 * left.letters by bits
-  prove left_targets(pair, ink) == left.picture + 256 * ink.letter by bits
 
   // The right one has the picture in its high byte, and its shares count twelfths.
   prove thirds & 0x0c0c == 4 * right.letters + 256 * (4 * (3 - right.outlined)) by bits
@@ -192,7 +189,6 @@ proof fn rounds_thirds(left_move: i16, right_move: i16, left: Int, right: Int, o
   claim -1 <= 3 * (outline +% u8.wrap(moves)) - left <= 1
   claim -1 <= 3 * (outline +% u8.wrap(moves >> 8)) - right <= 1
 
-  prove -1 <= 3 * divide(left_move, 3) - left_move <= 1
   keeps_low_bytes(divide(left_move, 3), divide(right_move, 12), outline)
 }
 

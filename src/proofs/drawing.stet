@@ -19,13 +19,6 @@ proof fn block_stays_inside(
 ) {
   require every mark in marks { stencils.fits(mark, place) }
   claim place.has(across, down) or stencils.block(marks, place, across, down) == Block {}
-
-  spec x = 2 * (across - place.left)
-  spec y = 2 * (down - place.top)
-  stays_inside(stencils, marks, place, x, y)
-  stays_inside(stencils, marks, place, x + 1, y)
-  stays_inside(stencils, marks, place, x, y + 1)
-  stays_inside(stencils, marks, place, x + 1, y + 1)
 }
 
 // A band that has a caption's pixels from row `y` down has its blocks there, and no others.
@@ -45,7 +38,6 @@ proof fn fills_band(stencils: Stencils, marks: [Mark], place: Rect, band: Band, 
       }
   } by {
     spec x = left + 2 * across - 2 * place.left
-    unfold stencils.block(marks, place, left / 2 + across, place.top + y / 2 + down)
     stays_inside(stencils, marks, place, x, y + 2 * down)
     stays_inside(stencils, marks, place, x + 1, y + 2 * down)
     stays_inside(stencils, marks, place, x, y + 2 * down + 1)
@@ -90,7 +82,6 @@ pub proof fn solid_letters_hide_picture(
 
   spec x = 2 * (across - place.left)
   spec y = 2 * (down - place.top)
-  unfold stencils.block(marks, place, across, down)
   outlines_all_neighbors(stencils, marks, x, y)
   outlines_all_neighbors(stencils, marks, x + 1, y)
   outlines_all_neighbors(stencils, marks, x, y + 1)

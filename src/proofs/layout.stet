@@ -26,11 +26,6 @@ proof fn counted_once(captions: [Caption], line_count: Int) {
 
   if captions.last() is some(last) {
     spec others = captions[..captions.size - 1]
-    prove captions == others + [last]
-    prove every line in 0..line_count {
-      captions.count(caption => caption.line == line)
-        == others.count(caption => caption.line == line) + Int(last.line == line)
-    }
 
     prove every line in 0..line_count {
       if last.line == line {

@@ -46,25 +46,12 @@ proof fn paints_one_more(
     tiles.has_painted(plane, earlier, grid)
   claim is_partly_painted(scene, waiting.without(index), plane, original, grid)
 
-  unfold is_partly_painted(scene, waiting, earlier, original, grid)
-  unfold is_partly_painted(scene, waiting.without(index), plane, original, grid)
   prove every at in 0..plane.size, other in 0..scene.captions.size {
     if scene.owns(index, grid, at) and scene.owns(other, grid, at) { other == index }
-  }
-
-  prove every at in 0..plane.size {
-    plane[at]
-      == if scene.owns(index, grid, at) {
-        scene.painted(index, grid, at, earlier[at])
-      } else {
-        Int(earlier[at])
-      }
   }
 }
 
 proof fn paints_all(scene: Scene, plane: [u8], original: [u8], grid: Grid) {
   require is_partly_painted(scene, SpecMap<Int, Tiles>(), plane, original, grid)
   claim scene.is_painted(plane, original, grid)
-
-  unfold is_partly_painted(scene, SpecMap<Int, Tiles>(), plane, original, grid)
 }

@@ -20,16 +20,12 @@ proof fn has_the_outline(stamp: Stamp, letter: Mask, outlined: Mask, radius: Len
   claim stamp.is_outlined_by(radius)
 
   prove stamp.outline_surrounds(radius)
-  prove stamp.outline_stays_near(radius)
 }
 
 // Even the thinnest pen reaches a pixel's eight neighbors.
 pub proof fn outlines_neighbors(stamp: Stamp, radius: Int, x: Int, y: Int, across: Int, down: Int) {
   require stamp.is_outlined_by(radius), radius > 0, -1 <= across <= 1, -1 <= down <= 1
   claim stamp.cover(x, y).letters <= stamp.cover(x + across, y + down).outlined <= 255
-
-  unfold stamp.is_outlined_by(radius)
-  prove is_under_pen(across, down, radius)
 }
 
 // The band has had the stamp's pixels left of `column` added, and some lines of the next vector.
@@ -76,5 +72,6 @@ proof fn raises_one_line(
 
   claim is_raised(later, band, stamp, x, y, column, line + 1)
 
+  // A row's spare bytes keep the vector from reaching the next row.
   run_is_in_one_row(band.stride, 2 * band_height, x + column, line + 2 * y, 64)
 }

@@ -89,17 +89,6 @@ spec fn has_pixels(even: Lanes, odd: Lanes, strip: Strip) -> Bool {
   }
 }
 
-proof fn packs_two_rows(above: u16, below: u16) {
-  spec both = above | (below <<% 4)
-
-  require above & 0xf0f0 == 0, below & 0xf0f0 == 0
-
-  claim cover_in_thirds(both, 0) == cover_in_thirds(above, 0),
-    cover_in_thirds(both, 1) == cover_in_thirds(above, 1)
-  claim cover_in_thirds(both >> 4, 0) == cover_in_thirds(below, 0),
-    cover_in_thirds(both >> 4, 1) == cover_in_thirds(below, 1)
-}
-
 spec fn Strides.u_grid(self, block_size: Int) -> Grid {
   grid_of(if block_size == 1 { :u } else { :uv }, self)
 }
@@ -159,25 +148,6 @@ spec fn are_painted(tiles: [Tile], inks: Inks, plane: [u8], original: [u8], grid
   }
 }
 
-proof fn paints_next(
-  tiles: [Tile],
-  index: Int,
-  inks: Inks,
-  plane: [u8],
-  earlier: [u8],
-  original: [u8],
-  grid: Grid,
-) {
-  require 0 <= index < tiles.size, tiles[index].is_new_to(tiles[..index]), plane.size <= 1 << 56
-  require are_painted(tiles[..index], inks, earlier, original, grid),
-    tiles[index].is_painted(inks, plane, earlier, grid)
-  claim are_painted(tiles[..index + 1], inks, plane, original, grid)
-
-  unfold are_painted(tiles[..index], inks, earlier, original, grid)
-  unfold are_painted(tiles[..index + 1], inks, plane, original, grid)
-  unfold tiles[index].is_painted(inks, plane, earlier, grid)
-}
-
 proof fn paints_two_rows(
   tile: Tile,
   width: Width,
@@ -203,12 +173,6 @@ proof fn paints_two_rows(
   }
 
   claim tile.is_painted(inks, plane, original, grid)
-
-  prove every at in 0..plane.size { tile.is_painted_at(at, inks, plane, original, grid) } by {
-    finds_run(grid, 2 * tile.corner.across, 2 * tile.corner.down, 2 * width, at)
-    finds_run(grid, 2 * tile.corner.across, 2 * tile.corner.down + 1, 2 * width, at)
-    unfold grid.painted(at, original[at], tile.block(grid.across(at), grid.down(at)), inks)
-  }
 }
 
 proof fn paints_blocks(
@@ -235,11 +199,6 @@ proof fn paints_blocks(
   }
 
   claim tile.is_painted(inks, plane, original, grid)
-
-  prove every at in 0..plane.size { tile.is_painted_at(at, inks, plane, original, grid) } by {
-    finds_run(grid, tile.corner.across, tile.corner.down, width, at)
-    unfold grid.painted(at, original[at], tile.block(grid.across(at), grid.down(at)), inks)
-  }
 }
 
 proof fn paints_block_pairs(
@@ -265,9 +224,4 @@ proof fn paints_block_pairs(
   }
 
   claim tile.is_painted(inks, plane, original, grid)
-
-  prove every at in 0..plane.size { tile.is_painted_at(at, inks, plane, original, grid) } by {
-    finds_run(grid, 2 * tile.corner.across, tile.corner.down, 2 * width, at)
-    unfold grid.painted(at, original[at], tile.block(grid.across(at), grid.down(at)), inks)
-  }
 }

@@ -116,9 +116,6 @@ proof fn paragraphs_are_made_from(text: Str) {
   claim every line in text.lines() { is_made_from(line, text) }
 
   lines_are_made_from(text)
-  if text.line_list().first() is some(first) and first.starts_with("\u{feff}") {
-    slice_is_made_from(first, 3, first.size)
-  }
 }
 
 proof fn words_are_made_from(text: [u8]) {
