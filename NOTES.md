@@ -15,7 +15,7 @@
 ## Other rules
 - Frame n's time is n divided by the frame rate. A line is on the frames from its start time up to, but not including, its end time. It may start before the recording does.
 - A line is reported if there's no room for it, if it's too large for the picture, if its range has no frames (which includes a backward one), or if the font lacks one of its characters. No character is drawn in place of a missing one.
-- A line with nothing to draw takes no room, and isn't reported.
+- A line with nothing to draw takes no room, and isn't reported. That includes one whose glyphs have only clear pixels.
 - Lines are placed in order of their first frames, and then in the order given. Each takes the lowest free place in the middle column. If that column is full, it takes the lowest free place beside it: the nearest to the middle, and the left one of two that are as near. A caption that can't be centered on whole blocks is one pixel to the left.
 - Captions take whole blocks, so the margin and the gap are rounded up to even numbers. If the picture's width or height is odd, its last column or row is never captioned.
 - Text wraps at spaces into centered rows of about equal width, and a newline starts a row. A word that's wider than the picture breaks between characters. Repeated spaces and empty rows are dropped. A caption isn't wrapped more narrowly to get into a gap.

@@ -50,17 +50,35 @@ bench/main.stet paints a three-hour rehearsal in 1080p, with one to three captio
 Painting is fastest with a font that has one or two bits to a pixel, an outline that's black, white or gray, and rows that start at multiples of 64 bytes.
 
 ## What's proved
-- A time range becomes exactly the frames whose times are in it, at any frame rate. On each frame, in any order, the captions chosen for painting are exactly those whose frames include it. Carrying each line's times through to its caption is only tested.
-- Two captions on the same frame are never given the same block, and every caption's place is inside the margins. That the paint stays in its place is only tested.
-- The arithmetic for one sample gives the nearest value to the exact mix of letter, outline and picture, and keeps the original byte where there's no letter or outline. That's proved for both of its forms: the general one, and the steps of the faster one for fonts with one or two bits to a pixel. It assumes that a letter with its outline covers at least as much as the letter does. Building the masks, choosing the form, and the vector loops that take a frame's samples through those steps are only tested.
-- A frame that's refused for its size hasn't been changed.
-- No font file can make the reader panic or loop forever.
+These hold for every call that returns. They start from the glyphs and positions that the typesetter gives a line, and from the Y, U and V that a color is converted to. Whether those are the right ones is only tested.
+
+**Planning**
+- Each line is exactly one of shown, reported and blank. `plan` fails just when `plan_lossy` would report something.
+- A report's reason is true. A line is refused for lack of room only if every place of its size is too close to a caption that's shown.
+- A caption's frames are exactly those in its own line's time range, at any frame rate.
+- Captions on the same frame never share a block, and keep the style's gap. Each is inside the margins, and its letters and outline are inside its place.
+- The search for a place finds the one that NOTES.md names. `position` gives the place that's painted, and painting never changes it.
+
+**Painting,** by any of the four calls, with frames in any order
+- Every caption that's in its time range is painted at its place, with its own line's text and color. Each sample there is the nearest value to the exact mix of letter, outline and picture. For color, the block's coverage is first averaged and rounded.
+- A block that no letter or outline touches keeps its bytes, and so does a row's padding.
+- A letter is its glyph at the style's scale, and its outline is what a round pen makes of it.
+- Edges are clean, in gray fonts too. If there's an outline, a block with a solid pixel of a letter has none of the picture in it. A block with no part of a letter has none of the letter's color.
+- A frame is refused just when its size or a stride is wrong, and then it hasn't been changed.
+- Drawing a caption in the middle of a recording can't panic. That leaves out the typesetter's own checks, which the same text has already passed during planning.
+
+No font file can make the reader panic or loop forever.
+
+The main claims are in captions.stet and on `lay_out` in src/layout.stet. src/scene.stet says what a painted frame has to look like, and src/proofs/ has lemmas that a reader can skip.
 
 ## What's only tested
-- Whole frames match a slow painter that's written from the spec, for generated lines, styles and pictures. That covers each caption being on its frames and staying in one place, and untouched blocks keeping their bytes. NV12 and padded planes are compared with I420.
-- Planar and semiplanar frames match a plain painter byte for byte, for generated fonts, colors, strides and sizes. The built benchmark and demo are checked against known checksums, with and without AVX-512.
-- A line that isn't shown is reported, and it's refused for lack of room only if trying every position finds none.
-- With a font whose pixels are solid or clear, and an outline, no block has both a letter's color and the picture's.
-- Line wrapping, color values, and reading a font correctly.
+- Typesetting: that each character gets its glyph, in order, and how rows are wrapped and centered. So is the fact that leaving out the font's unused glyphs changes none of that.
+- Color values, reading a font correctly, and placing lines that start together in the order given.
+- The built vector instructions. The benchmark and the demo are checked against known checksums, with and without AVX-512.
 
-Indexes and sums that aren't proved safe are checked at run time. NOTES.md has the finer rules.
+Whole frames are also compared with two other painters, for generated fonts, lines, styles and pictures. One is written from the spec and has its own typesetter. The other has to match byte for byte, in both kinds of planes.
+
+## What's checked at run time
+Other indexes and sums that aren't proved safe, such as a tile's offset in a plane, are checked as they run, and panic if they're wrong.
+
+NOTES.md has the finer rules.
