@@ -72,7 +72,7 @@ No font file can make the reader panic or loop forever.
 The main claims are in captions.stet and on `lay_out` in src/layout.stet. src/scene.stet says what a painted frame has to look like, and src/proofs/ has lemmas that a reader can skip.
 
 ## What's only tested
-- Typesetting: that each character gets its glyph, in order, and how rows are wrapped and centered. So is the fact that leaving out the font's unused glyphs changes none of that.
+- Typesetting: that each character gets its glyph, in order, and how rows are wrapped and centered. A test also checks that leaving out the font's unused glyphs changes none of that.
 - Color values, reading a font correctly, and placing lines that start together in the order given.
 - The built vector instructions. The benchmark and the demo are checked against known checksums, with and without AVX-512.
 
