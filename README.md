@@ -69,7 +69,7 @@ These hold for every call that returns. They start from the glyphs and positions
 
 No font file can make the reader panic or loop forever.
 
-The main claims are in captions.stet and on `lay_out` in src/layout.stet. src/scene.stet says what a painted frame has to look like, and src/proofs/ has lemmas that a reader can skip.
+The main claims are in captions.stet and on `lay_out` in src/layout.stet. src/scene.stet says what a painted frame has to look like, and src/proofs/ has lemmas that a reader can skip. A project that imports the package proves some of these again, which adds about a minute to its first `stet prove`. After you change a proof, run slow/imported.sh to see that it still passes there.
 
 ## What's only tested
 - Typesetting: that each character gets its glyph, in order, and how rows are wrapped and centered. A test also checks that leaving out the font's unused glyphs changes none of that.

@@ -169,12 +169,12 @@ data Occupant { spot: Rect, end: Int }
 // Any free place can slide down and then inward until something stops it. So it's enough to try
 // the places that rest on the floor or on an occupant, and are centered or beside an occupant.
 fn find_spot(request: Request, occupants: [Occupant], area: Rect, gap: Length) -> Rect? {
+  spec search = Search { width: request.width, height: request.height, occupants, area, gap }
+
   claim if result is some(spot) {
-    suits(spot, request, area)
-      and every occupant in occupants { spot.is_clear_of(occupant.spot, gap) }
+    suits(spot, request, area) and search.is_open(spot.left, spot.bottom)
   }
 
-  spec search = Search { width: request.width, height: request.height, occupants, area, gap }
   claim every left: Int, bottom: Int {
     if search.is_open(left, bottom) {
       result is some(spot) and is_as_good(spot, left, bottom, area)
@@ -203,6 +203,9 @@ fn find_spot(request: Request, occupants: [Occupant], area: Rect, gap: Length) -
   for index, floor in reverse floors {
     invariant every k in index..floors.size { not search.is_open(middle, floors[k]) }
 
+    // Nothing is free below this floor.
+    prove every bottom: Int { bottom <= floor or not search.is_open(middle, bottom) }
+
     spot = request.at(middle, floor)
     if is_free(spot, occupants, area, gap) { return spot }
   }
@@ -212,6 +215,9 @@ fn find_spot(request: Request, occupants: [Occupant], area: Rect, gap: Length) -
     invariant every k in index..floors.size {
       every left: Int { not search.is_open(left, floors[k]) }
     }
+
+    // Nothing is free below this floor.
+    prove every left: Int, bottom: Int { bottom <= floor or not search.is_open(left, bottom) }
 
     if find_beside(request, middle, floor, occupants, area, gap) is some(spot) { return spot }
   }

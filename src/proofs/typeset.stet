@@ -112,7 +112,7 @@ proof fn lines_are_made_from(text: [u8]) {
 
 // `lines` also drops a byte order mark.
 proof fn paragraphs_are_made_from(text: Str) {
-  require is_utf8(text)
+  require is_utf8(text), text.size <= Size.max_items()
   claim every line in text.lines() { is_made_from(line, text) }
 
   lines_are_made_from(text)
