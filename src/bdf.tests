@@ -63,6 +63,12 @@ test "no glyph from another character set is taken for a Unicode one" {
   expect read_bdf(sample.replace("ISO10646", "KOI8")).glyphs.keys() == [' ']
 }
 
+test "a Russian font that only says so in its name has no é" {
+  name = "FONT -cronyx-fixed-medium-r-normal--8-80-75-75-c-80-koi8-r"
+  russian = sample.replace("FONT sample", name).replace("CHARSET_", "COMMENT ")
+  expect read_bdf(russian).glyphs.keys() == [' ']
+}
+
 fn complaint(original: Str, replacement: Str) -> Text {
   _ = read_bdf(sample.replace(original, replacement)) catch e { return "{e}" }
   "none"
