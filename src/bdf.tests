@@ -69,6 +69,45 @@ test "a Russian font that only says so in its name has no é" {
   expect read_bdf(russian).glyphs.keys() == [' ']
 }
 
+// Each character set's registry and encoding, and whether the reader knows its code 233 for é.
+const character_sets = [
+  ("ISO10646", "1", true),
+  ("Unicode", "0", true),
+  ("iso8859", "1", true),
+  ("ISO8859", "5", false),
+  ("ISO8859", "11", false),
+  ("KOI8", "1", false),
+  ("Microsoft", "CP1251", false),
+]
+
+test "a character set counts wherever the font names it, and its properties have the last word" {
+  (registry, encoding, has_e_acute) = each(character_sets)
+  (ending, has_properties) = each(
+    ("{registry}-{encoding}", false),
+    ("{registry}-{encoding} ", false),
+    ("{registry}-{encoding}", true),
+    ("ISO10646-1", true),
+    ("KOI8-R", true),
+  )
+  name = "-Misc-{each("Fixed", "New Century")}-Medium-R-Normal--8-80-75-75-C-80-{ending}"
+  var file = sample.replace(`"ISO10646"`, "\"{registry}\"").replace(`"1"`, "\"{encoding}\"")
+  if not has_properties { file = file.replace("CHARSET_", "COMMENT ") }
+
+  // Some fonts repeat their name as a property.
+  if each(false, true) {
+    file = file.replace("ENDPROPERTIES", "FONT \"{name}\"\nENDPROPERTIES")
+  }
+
+  font = read_bdf(file.replace("FONT sample", "FONT {name}"))
+  expect font.glyphs.has(' ') and font.glyphs.has('é') == has_e_acute
+}
+
+test "a font that names no character set is taken for Unicode" {
+  name = each("sample", "Sans-Bold-8", "-Misc-Fixed-Medium-R-Normal--8-80-75-75-C-80--")
+  file = sample.replace("FONT sample", "FONT {name}").replace("CHARSET_", "COMMENT ")
+  expect read_bdf(file).glyphs.keys() == [' ', 'é']
+}
+
 fn complaint(original: Str, replacement: Str) -> Text {
   _ = read_bdf(sample.replace(original, replacement)) catch e { return "{e}" }
   "none"
