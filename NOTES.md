@@ -20,7 +20,7 @@
 - Captions take whole blocks, so the margin and the gap are rounded up to even numbers. If the picture's width or height is odd, its last column or row is never captioned.
 - Text wraps at spaces into centered rows of about equal width, and a newline starts a row. A word that's wider than the picture breaks between characters. Repeated spaces and empty rows are dropped. A caption isn't wrapped more narrowly to get into a gap.
 - Text runs from left to right, with no kerning or shaping. Accents are joined to their letters (NFC), and invisible characters such as a byte order mark are ignored.
-- A BDF font that names a character set other than Unicode or Latin-1 gives only its ASCII glyphs.
+- A BDF font that names a character set other than Unicode or Latin-1 gives only its ASCII glyphs. The set comes from its CHARSET_ properties, or else from the end of its full name. A font that names none is taken for Unicode.
 - A block's color is mixed by the average coverage of its four pixels, wherever the video sites its color samples.
 - Each glyph is outlined once. A caption is typeset and its masks are assembled when it appears, and they're dropped when it goes, so going back to an earlier caption does that work again.
 - Painting uses one thread. It works on runs of 64 pixels, so samples beside a letter in the same row may be read and written back unchanged. A row's padding never is.

@@ -19,9 +19,27 @@ data Header {
   descent: Offset = 0,
   depth: Depth = 1,
   advance: Length? = none,
-  has_unicode: Bool = true,
-  has_latin_1: Bool = false,
+  has_unicode_codes: Bool = true,
 }
+
+// Both parts are in capitals.
+data CharacterSet { registry: Text = "ISO10646", encoding: Text = "" }
+
+// Latin-1 is the start of Unicode.
+fn CharacterSet.has_unicode_codes(self) -> Bool {
+  @registry is "ISO10646" | "UNICODE" or (@registry == "ISO8859" and @encoding == "1")
+}
+
+// A font's full name has 14 fields, each after a hyphen. The last two are its character set.
+fn character_set_in(name: Str) -> CharacterSet? {
+  fields = name.split('-').list()
+  if fields.size != 15 or fields[13].is_empty() { return none }
+  CharacterSet { registry: bare(fields[13]), encoding: bare(fields[14]) }
+}
+
+const wrapping = ascii_set("\" \t")
+
+fn bare(value: Str) -> Text { value.trim_chars(wrapping).upper_ascii() }
 
 // `line` is the one that was read last.
 type Reader { lines: List<Str>, line: Str = "", line_number: Size = 0 }
@@ -55,12 +73,12 @@ pub fn read_bdf(bytes: [u8]) -> Font fails BadFont {
 // Other character sets agree with Unicode only on ASCII. The rest of their glyphs are left out,
 // since they would be drawn for the wrong letters. A glyph with no character has the code -1.
 fn Header.character(self, code: Int) -> Char? {
-  if code >= 128 and not @has_unicode and not @has_latin_1 { return none }
+  if code >= 128 and not @has_unicode_codes { return none }
   Char.of(try u32.of(code))
 }
 
 fn Reader.read_header(edit self) -> Header {
-  var header = Header {}, is_iso_8859 = false, is_part_1 = false
+  var header = Header {}, named = CharacterSet {}, registry: Text? = none, encoding: Text? = none
   loop {
     decreases @lines.size - @line_number
 
@@ -76,12 +94,17 @@ fn Reader.read_header(edit self) -> Header {
       "FONT_ASCENT" => header.ascent = @offset(1)
       "FONT_DESCENT" => header.descent = @offset(1)
       "DWIDTH" => header.advance = @length(1)
-      "CHARSET_REGISTRY" => {
-        header.has_unicode = @is_property("ISO10646") or @is_property("Unicode")
-        is_iso_8859 = @is_property("ISO8859")
+      "FONT" => if character_set_in(@line) is some(set) { named = set }
+      "CHARSET_REGISTRY" => registry = @property()
+      "CHARSET_ENCODING" => encoding = @property()
+      "CHARS" => {
+        set = CharacterSet {
+          registry: registry else named.registry,
+          encoding: encoding else named.encoding,
+        }
+
+        return Header { ..header, has_unicode_codes: set.has_unicode_codes() }
       }
-      "CHARSET_ENCODING" => is_part_1 = @is_property("1")
-      "CHARS" => return Header { ..header, has_latin_1: is_iso_8859 and is_part_1 }
       else => {}
     }
   }
@@ -160,9 +183,7 @@ fn Reader.next_keyword(edit self, wanted: Str) -> Str {
 
 fn Reader.word(self, position: Int) -> Str? { @line.words().get(position) }
 
-fn Reader.is_property(self, value: Str) -> Bool {
-  @word(1) is some(word) and word.trim_chars("\"").equals_no_case_ascii(value)
-}
+fn Reader.property(self) -> Text { bare(@word(1) else "") }
 
 fn Reader.number(self, position: Int) -> Int {
   @word(position)?.to_int() else fail @expected("a whole number")
