@@ -57,6 +57,17 @@ test "a line that doesn't fit fails the plan, unless the caller accepts losses" 
   expect track.position(0) is not none and track.position(each(-1, 1, 2, 3, 4)) is none
 }
 
+test "a line is shown if the font has its characters, though not what NFC makes of them" {
+  var typeface = small_font()
+  for character in "\u{301}\u{2126}".chars {
+    typeface.glyphs[character] = Glyph { advance: 1, left: 0, bottom: 2, shape: drawn(["#"]) }
+  }
+
+  lines = [Line { start: 0s, end: 1s, text: each("a\u{301}", "\u{2126}") }]
+  var track = plan(lines, typeface, video, style)
+  expect painted(edit track, 0).any(byte => byte != backdrop)
+}
+
 test "a frame of the wrong size is refused, and left alone" {
   var track = plan([Line { start: 0s, end: 1s, text: "a" }], small_font(), video, style)
   size = each(0, 143, 145)
