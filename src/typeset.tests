@@ -91,3 +91,29 @@ test "a trimmed font sets its text as the whole font does" (picks: List<Oddity>,
 
   expect typeset(text, needed, max_width) == box and not needed.glyphs.has('b')
 }
+
+// NFC joins, replaces, splits or reorders these, and what it gives is among them too.
+const spellings = [
+  'e', '\u{301}', '\u{316}', 'é', '\u{2126}', '\u{3a9}', '\u{38f}', '\u{958}', '\u{915}', '\u{93c}',
+]
+
+type Spelling = Int where 0 <= it < 10
+
+test "text is set with its accents joined, or else as written, if the font has either" (
+  picks: [Spelling; 3],
+  lacking: [Spelling; 2],
+) {
+  var font = small_font(), text = ""
+  for character in spellings { font.glyphs[character] = glyph_for('a', small_font()) }
+  for pick in lacking { _ = font.glyphs.swap_remove(spellings[pick]) }
+  for pick in picks { text.push_char(spellings[pick]) }
+
+  forms = [unicode.nfc(text).char_list(), text.char_list()]
+  for used in [trimmed(font, [text]), font] {
+    if forms.first_where(form => form.all(character => font.glyphs.has(character))) is some(form) {
+      expect typeset(text, used, 99).marks.map(mark => mark.character) == form
+    } else {
+      expect typeset(text, used, 99) fails MissingGlyph { .. }
+    }
+  }
+}
