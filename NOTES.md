@@ -19,7 +19,7 @@
 - Lines are placed in order of their first frames, and then in the order given. Each takes the lowest free place in the middle column. If that column is full, it takes the lowest free place beside it: the nearest to the middle, and the left one of two that are as near. A caption that can't be centered on whole blocks is one pixel to the left.
 - Captions take whole blocks, so the margin and the gap are rounded up to even numbers. If the picture's width or height is odd, its last column or row is never captioned.
 - Text wraps at spaces into centered rows of about equal width, and a newline starts a row. A word that's wider than the picture breaks between characters. Repeated spaces and empty rows are dropped. A caption isn't wrapped more narrowly to get into a gap.
-- Text runs from left to right, with no kerning or shaping. Accents are joined to their letters (NFC), and invisible characters such as a byte order mark are ignored.
+- Text runs from left to right, with no kerning or shaping. Accents are joined to their letters (NFC), unless the font can only draw the line as it's written. Invisible characters such as a byte order mark are ignored.
 - A BDF font that names a character set other than Unicode or Latin-1 gives only its ASCII glyphs. The set comes from its CHARSET_ properties, or else from the end of its full name. A font that names none is taken for Unicode.
 - A block's color is mixed by the average coverage of its four pixels, wherever the video sites its color samples.
 - Each glyph is outlined once. A caption is typeset and its masks are assembled when it appears, and they're dropped when it goes, so going back to an earlier caption does that work again.

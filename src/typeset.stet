@@ -66,7 +66,7 @@ pub fn typeset(text: Str, font: Font, max_width: Int) -> TextBox fails MissingGl
     every mark in result.marks { mark.is_inside(font, 0, 0, result.width, result.height) }
   }
 
-  visible = visible_text(text)
+  visible = visible_text(text, font)
   reach = reach_of(visible, font)
 
   // Rows are centered on x = 0 until the widest one is known.
@@ -120,7 +120,7 @@ pub fn trimmed(font: Font, texts: [Str]) -> Font {
 
   claim result.glyphs.has(' ') == font.glyphs.has(' ')
   claim every text in texts {
-    every character in visible_text(text).chars {
+    every character in visible_text(text, font).chars {
       result.glyphs.has(character) == font.glyphs.has(character)
     }
   }
@@ -129,10 +129,10 @@ pub fn trimmed(font: Font, texts: [Str]) -> Font {
   for index, text in texts {
     invariant characters.has(' ')
     invariant every i in 0..index {
-      every character in visible_text(texts[i]).chars { characters.has(character) }
+      every character in visible_text(texts[i], font).chars { characters.has(character) }
     }
 
-    characters.extend(visible_text(text).char_list())
+    characters.extend(visible_text(text, font).char_list())
   }
 
   var needed = Font { ascent: font.ascent, descent: font.descent, glyphs: Map() }
@@ -147,15 +147,28 @@ pub fn trimmed(font: Font, texts: [Str]) -> Font {
   needed
 }
 
-// Joins accents to their letters, and drops what's never drawn, such as a byte order mark.
-pub fn visible_text(text: Str) -> Text {
-  var visible = ""
+// Drops what's never drawn, such as a byte order mark. It also joins accents to their letters,
+// unless the font can only draw the text as it's written.
+pub fn visible_text(text: Str, font: Font) -> Text {
+  var written = ""
   for character in text.chars {
-    if not unicode.is_default_ignorable(character) { visible.push_char(character) }
+    if not unicode.is_default_ignorable(character) { written.push_char(character) }
   }
 
-  unicode.nfc(visible)
+  joined = unicode.nfc(written)
+  if joined != written and has_glyphs(written, font) and not has_glyphs(joined, font) {
+    return written
+  }
+
+  joined
 }
+
+fn has_glyphs(text: Str, font: Font) -> Bool {
+  text.chars.all(character => is_between_words(Int(character)) or font.glyphs.has(character))
+}
+
+// These are the characters that `words` splits at.
+fn is_between_words(code: Int) -> Bool { 0 <= code < 128 and u8(code).is_space() }
 
 pub fn has_shape(glyph: Glyph) -> Bool { not glyph.shape.coverage.is_empty() }
 
