@@ -41,6 +41,12 @@ test "a line of clear glyphs is blank, so it can't crowd out another" {
   expect layout.captions.map(caption => caption.line) == [1] and layout.omissions.is_empty()
 }
 
+test "a newline at its end doesn't make a line too large" {
+  var font = small_font()
+  font.glyphs['\n'] = Glyph { advance: 3, left: 0, bottom: 0, shape: Mask.clear(2, 12) }
+  expect lay_out([said("ab\n")], font, video, style) == lay_out([said("ab")], font, video, style)
+}
+
 test "a caption may fill the picture exactly" {
   exact = Video { ..video, width: 16, height: 12 }
   large = Style { scale: 2, outline: 2, margin: 0 }
