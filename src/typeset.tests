@@ -92,6 +92,21 @@ test "a trimmed font sets its text as the whole font does" (picks: List<Oddity>,
   expect typeset(text, needed, max_width) == box and not needed.glyphs.has('b')
 }
 
+test "the shape of a glyph that isn't drawn changes nothing" (picks: List<Oddity>, max_width: u8) {
+  var font = small_font(), text = ""
+  for character in oddities { font.glyphs[character] = glyph_for('a', small_font()) }
+  for pick in picks { text.push_char(oddities[pick]) }
+  box = typeset(text, font, max_width)
+
+  for character, edit glyph in font.glyphs {
+    if not box.marks.any(mark => mark.character == character) {
+      glyph = Glyph { advance: glyph.advance, left: -9, bottom: -9, shape: Mask.clear(20, 20) }
+    }
+  }
+
+  expect typeset(text, font, max_width) == box
+}
+
 // NFC joins, replaces, splits or reorders these, and what it gives is among them too.
 const spellings = [
   'e', '\u{301}', '\u{316}', 'é', '\u{2126}', '\u{3a9}', '\u{38f}', '\u{958}', '\u{915}', '\u{93c}',

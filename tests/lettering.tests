@@ -64,7 +64,7 @@ fn even_rows(paragraph: Str, font: Font, room: Int) -> List<Text> {
 pub fn set_slowly(text: Str, font: Font, room: Int) -> Lettering {
   var ascent = max(font.ascent, 0), descent = max(font.descent, 0)
   for character, glyph in font.glyphs {
-    if text.contains("{character}") and glyph.shape.coverage.size > 0 {
+    if text.words().any(word => word.contains("{character}")) and glyph.shape.coverage.size > 0 {
       ascent = max(ascent, glyph.bottom + glyph.shape.height)
       descent = max(descent, -glyph.bottom)
     }
