@@ -12,6 +12,6 @@ pub data Glyph {
   shape: Mask,
 }
 
-// A row of text takes `ascent` pixels above its baseline and `descent` below it, or more if one of
-// its glyphs needs more.
+// A row of text takes `ascent` pixels above its baseline and `descent` below it, or more if a
+// glyph that's drawn in its caption needs more.
 pub data Font { ascent: Offset, descent: Offset, glyphs: Map<Char, Glyph> }

@@ -104,6 +104,7 @@ fn reach_of(text: Str, font: Font) -> Reach {
     invariant seen + utf8_chars(_rest) == utf8_chars(text), are_between(seen, font, reach)
 
     spec seen = seen + [Int(character)]
+    if is_between_words(character) { continue }
     if font.glyphs.get(character) is some(glyph) and has_shape(glyph) {
       reach.ascent = max(reach.ascent, glyph.bottom + glyph.shape.height)
       reach.descent = max(reach.descent, -glyph.bottom)
@@ -164,11 +165,11 @@ pub fn visible_text(text: Str, font: Font) -> Text {
 }
 
 fn has_glyphs(text: Str, font: Font) -> Bool {
-  text.chars.all(character => is_between_words(Int(character)) or font.glyphs.has(character))
+  text.chars.all(character => is_between_words(character) or font.glyphs.has(character))
 }
 
 // These are the characters that `words` splits at.
-fn is_between_words(code: Int) -> Bool { 0 <= code < 128 and u8(code).is_space() }
+fn is_between_words(character: Char) -> Bool { character is ' ' | '\t' | '\n' | '\u{c}' | '\r' }
 
 pub fn has_shape(glyph: Glyph) -> Bool { not glyph.shape.coverage.is_empty() }
 

@@ -41,7 +41,7 @@ spec fn text_span(codes: [Int], font: Font) -> Span {
 }
 
 spec fn Piece.is_measured(self, font: Font) -> Bool {
-  @extent.span() == text_span(utf8_chars(@text), font)
+  is_word(@text) and @extent.span() == text_span(utf8_chars(@text), font)
 }
 
 spec fn row_span(pieces: [Piece]) -> Span {
@@ -75,10 +75,16 @@ spec fn adds_inside(
   }
 }
 
-// None of these characters reaches further from the baseline than this.
+spec fn is_in_word(code: Int) -> Bool { code is not 9 | 10 | 12 | 13 | 32 }
+
+spec fn is_word(text: [u8]) -> Bool {
+  every code in utf8_chars(text) { is_in_word(code) }
+}
+
+// None of these characters that's drawn reaches further from the baseline than this.
 spec fn are_between(codes: [Int], font: Font, reach: Reach) -> Bool {
   every code in codes {
-    if glyph_at(code, font) is some(glyph) and has_shape(glyph) {
+    if is_in_word(code) and glyph_at(code, font) is some(glyph) and has_shape(glyph) {
       -reach.descent <= glyph.bottom <= reach.ascent - glyph.shape.height
     }
   }
@@ -121,7 +127,7 @@ proof fn paragraphs_are_made_from(text: Str) {
 proof fn words_are_made_from(text: [u8]) {
   require is_utf8(text)
   decreases text.size
-  claim every word in text.word_list() { is_made_from(word, text) }
+  claim every word in text.word_list() { is_made_from(word, text) and is_word(word) }
 
   spec start = text.word_start(0)
   if start < text.size {
@@ -129,6 +135,15 @@ proof fn words_are_made_from(text: [u8]) {
     if start > 0 { utf8_chars_around(text, start - 1, _ => false) }
     slice_is_made_from(text, start, end)
     slice_is_made_from(text, end, text.size)
+    has_no_spaces(text[start..end])
     words_are_made_from(text[end..])
   }
+}
+
+proof fn has_no_spaces(word: [u8]) {
+  require every byte in word { not byte.is_space() }
+  decreases word.size
+  claim is_word(word)
+
+  if word.size > 0 and utf8_whole(word, 0) { has_no_spaces(word[utf8_width(word[0])..]) }
 }
