@@ -38,6 +38,11 @@ pub fn TextBox.is_blank(self, font: Font) -> Bool {
 
 pub data MissingGlyph { character: Char }
 
+// The font lacks the character, which is one of the letters or the space between them.
+pub spec fn MissingGlyph.is_true_of(self, letters: [Int], font: Font) -> Bool {
+  not font.glyphs.has(@character) and (@character == ' ' or letters.has(Int(@character)))
+}
+
 // How far some text moves the pen, and what it spans, counted from where the pen began. A shape
 // can reach outside the pen's path, as an italic f does.
 data Extent { advance: Int = 0, left: Int = 0, right: Int = 0 }
@@ -58,9 +63,27 @@ data Piece { text: Str, extent: Extent, space: Int }
 // The pieces from `first` up to, but not including, `end`.
 data Row { first: Size, end: Size, extent: Extent }
 
+// The characters of a text's words, in order.
+pub spec fn letters_of(text: [u8]) -> [Int] { utf8_chars(text).filter(is_in_word) }
+
+// It isn't a tab, a line feed, a form feed, a carriage return or a space.
+spec fn is_in_word(code: Int) -> Bool { code is not 9 | 10 | 12 | 13 | 32 }
+
+// The font has all these letters, and the marks are those that have a shape, in order.
+spec fn spell(marks: [Mark], letters: [Int], font: Font) -> Bool {
+  (every code in letters { glyph_at(code, font) is not none })
+    and marks.map(mark => Int(mark.character)) == letters.filter(
+      code => glyph_at(code, font) is some(glyph) and glyph.shape.coverage.size > 0
+    )
+}
+
 // The result is only wider than `max_width` if a single character is.
 pub fn typeset(text: Str, font: Font, max_width: Int) -> TextBox fails MissingGlyph {
-  claim if fails missing { not font.glyphs.has(missing.character) }
+  spec letters = letters_of(visible_text(text, font))
+
+  // No letter is dropped, added or moved past another.
+  claim if succeeds { spell(result.marks, letters, font) }
+  claim if fails missing { missing.is_true_of(letters, font) }
   claim if succeeds { result.width >= 0 and result.height >= 0 }
   claim if succeeds {
     every mark in result.marks { mark.is_inside(font, 0, 0, result.width, result.height) }
@@ -71,16 +94,21 @@ pub fn typeset(text: Str, font: Font, max_width: Int) -> TextBox fails MissingGl
 
   // Rows are centered on x = 0 until the widest one is known.
   var box = TextBox { width: 0, height: 0, marks: [] }
-  proof paragraphs_are_made_from(visible)
-  for paragraph in visible.lines() {
-    invariant box.is_centered(font)
+  paragraphs = visible.split('\n').list()
+  proof paragraphs_have_letters(visible)
+  for done, paragraph in paragraphs {
+    spec earlier = paragraphs[..done].flat_map(each => letters_of(each))
 
+    invariant box.is_centered(font), spell(box.marks, earlier, font)
+
+    prove every code in letters_of(paragraph) { letters_of(visible).has(code) }
     pieces = split_into_pieces(paragraph, font, max_width)
-    for row in wrap_evenly(pieces, max_width) {
-      prove every piece in pieces[row.first..row.end] {
-        are_between(utf8_chars(piece.text), font, reach)
-      }
+    prove are_between(letters_in(pieces), font, reach)
+    rows = wrap_evenly(pieces, max_width)
+    for index, row in rows {
+      invariant spell(box.marks, earlier + letters_in(pieces[..end_of(rows[..index])]), font)
 
+      proof row_has_next_letters(pieces, row.first, row.end)
       pen = -row.extent.width() / 2 - row.extent.left
       add_marks(edit box.marks, pieces[row.first..row.end], font, pen, box.height, reach)
       box.width = max(box.width, row.extent.width())
@@ -96,12 +124,13 @@ pub fn typeset(text: Str, font: Font, max_width: Int) -> TextBox fails MissingGl
 data Reach { ascent: Int, descent: Int }
 
 fn reach_of(text: Str, font: Font) -> Reach {
-  claim result.ascent >= 0, result.descent >= 0, are_between(utf8_chars(text), font, result)
+  claim result.ascent >= 0, result.descent >= 0, are_between(letters_of(text), font, result)
 
   var reach = Reach { ascent: max(font.ascent, 0), descent: max(font.descent, 0) }
   spec var seen: List<Int> = []
   for character in text.chars {
-    invariant seen + utf8_chars(_rest) == utf8_chars(text), are_between(seen, font, reach)
+    invariant seen + utf8_chars(_rest) == utf8_chars(text),
+      are_between(seen.filter(is_in_word), font, reach)
 
     spec seen = seen + [Int(character)]
     if is_between_words(character) { continue }
@@ -179,7 +208,7 @@ fn glyph_for(character: Char, font: Font) -> read Glyph {
 
 fn measure(text: Str, font: Font) -> Extent {
   claim if succeeds { result.span() == text_span(utf8_chars(text), font) }
-  claim if fails missing { not font.glyphs.has(missing.character) }
+  claim if fails missing { missing.is_true_of(utf8_chars(text), font) }
 
   var extent = Extent {}
   for character in text.chars {
@@ -208,21 +237,19 @@ fn measure(text: Str, font: Font) -> Extent {
 // script that has no spaces, is split into its characters.
 fn split_into_pieces(paragraph: Str, font: Font, max_width: Int) -> List<Piece> {
   from paragraph
+  claim if succeeds { letters_in(result) == letters_of(paragraph) }
   claim if succeeds {
-    every piece in result {
-      piece.is_measured(font) and is_made_from(piece.text, paragraph)
-    }
+    every piece in result { piece.is_measured(font) }
   }
 
-  claim if fails missing { not font.glyphs.has(missing.character) }
+  claim if fails missing { missing.is_true_of(letters_of(paragraph), font) }
 
-  proof words_are_made_from(paragraph)
+  proof words_have_letters(paragraph)
   var pieces = List<Piece>()
   for word in paragraph.words() {
-    invariant every later in _rest.remaining() { is_made_from(later, paragraph) }
-    invariant every piece in pieces {
-      piece.is_measured(font) and is_made_from(piece.text, paragraph)
-    }
+    invariant letters_in(pieces) + _rest.remaining().flat_map(later => utf8_chars(later))
+      == letters_of(paragraph)
+    invariant every piece in pieces { piece.is_measured(font) }
 
     var space: Int = if pieces.is_empty() { 0 } else { glyph_for(' ', font).advance }
     extent = measure(word, font)
@@ -231,11 +258,16 @@ fn split_into_pieces(paragraph: Str, font: Font, max_width: Int) -> List<Piece> 
       continue
     }
 
+    spec earlier = letters_in(pieces)
     var start: Size = 0
-    for grapheme in unicode.graphemes(word) {
-      // This is the grapheme again, since `graphemes` doesn't claim that it's part of the word.
-      text = word[start..start + grapheme.size]
-      proof slice_is_made_from(word, start, start + text.size)
+    while start < word.size {
+      invariant word.is_boundary(start),
+        letters_in(pieces) == earlier + utf8_chars(word.bytes[..start])
+
+      // This is the grapheme again, since `unicode` doesn't claim that it's part of the word.
+      text = word[start..start + unicode.first_graphemes(word[start..], 1).size]
+      proof utf8_chars_cut(word, start + text.size)
+      proof utf8_chars_cut(word.bytes[..start + text.size], start)
       pieces.push(Piece { text, extent: measure(text, font), space })
       (start, space) = (start + text.size, 0)
     }
@@ -247,10 +279,11 @@ fn split_into_pieces(paragraph: Str, font: Font, max_width: Int) -> List<Piece> 
 // Fills each row in turn.
 fn wrap(pieces: [Piece], max_width: Int) -> List<Row> {
   claim every row in result { row.is_measured(pieces) }
+  claim are_in_turn(result), end_of(result) == pieces.size
 
   var rows = List<Row>()
   for index, piece in pieces {
-    invariant if rows.last() is some(row) { row.end == index }
+    invariant are_in_turn(rows), end_of(rows) == index
 
     if edit rows.last() is some(row) {
       extent = row.extent.followed_by(Extent { advance: piece.space }).followed_by(piece.extent)
@@ -269,6 +302,7 @@ fn wrap(pieces: [Piece], max_width: Int) -> List<Row> {
 // Wraps at the least width that needs no extra row, so that a last word isn't left by itself.
 fn wrap_evenly(pieces: [Piece], max_width: Int) -> List<Row> {
   claim every row in result { row.is_measured(pieces) }
+  claim are_in_turn(result), end_of(result) == pieces.size
 
   var rows = wrap(pieces, max_width), too_narrow = 0, wide_enough = max_width
   while rows.size > 1 and too_narrow + 1 < wide_enough {
@@ -290,29 +324,35 @@ fn wrap_evenly(pieces: [Piece], max_width: Int) -> List<Row> {
 fn add_marks(edit marks: List<Mark>, row: [Piece], font: Font, start: Int, top: Int, reach: Reach) {
   spec bottom = top + reach.ascent + reach.descent
 
-  proved require every piece in row {
-    piece.is_measured(font) and are_between(utf8_chars(piece.text), font, reach)
-  }
-
+  proved require every piece in row { piece.is_measured(font) }
+  proved require are_between(letters_in(row), font, reach)
   claim if succeeds {
     adds_inside(old marks, marks, font, start, row_span(row), top, bottom)
+      and spell(marks[old marks.size..], letters_in(row), font)
   }
 
-  claim if fails missing { not font.glyphs.has(missing.character) }
+  claim if fails missing { missing.is_true_of(letters_in(row), font) }
 
   var pen = start
   for index, piece in row {
     invariant pen == start + row_span(row[..index]).advance
     invariant adds_inside(old marks, marks, font, start, row_span(row[..index]), top, bottom)
+    invariant spell(marks[old marks.size..], letters_in(row[..index]), font)
 
     if index > 0 { pen += piece.space }
+    spec var seen = letters_in(row[..index])
     spec span = row_span(row[..index + 1])
     for character in piece.text.chars {
       spec rest = text_span(utf8_chars(_rest), font)
 
       invariant pen + rest.advance == start + span.advance
       invariant start + span.left <= pen + rest.left, pen + rest.right <= start + span.right
+      invariant adds_inside(old marks, marks, font, start, span, top, bottom)
+      invariant are_between(utf8_chars(_rest), font, reach)
+      invariant seen + utf8_chars(_rest) == letters_in(row[..index + 1])
+      invariant old marks.size <= marks.size, spell(marks[old marks.size..], seen, font)
 
+      spec seen = seen + [Int(character)]
       glyph = glyph_for(character, font)
       y = top + reach.ascent - glyph.bottom - glyph.shape.height
       if has_shape(glyph) { marks.push(Mark { character, x: pen + glyph.left, y }) }

@@ -1,5 +1,5 @@
-// Why every mark is inside its box: text is drawn as it was measured, and has only the characters
-// that the rows' height was worked out from.
+// Why the marks spell the text, and are inside its box: paragraphs, words and rows each keep all
+// the letters in order, and text is drawn as it was measured.
 
 part of typeset
 
@@ -41,7 +41,7 @@ spec fn text_span(codes: [Int], font: Font) -> Span {
 }
 
 spec fn Piece.is_measured(self, font: Font) -> Bool {
-  is_word(@text) and @extent.span() == text_span(utf8_chars(@text), font)
+  @extent.span() == text_span(utf8_chars(@text), font)
 }
 
 spec fn row_span(pieces: [Piece]) -> Span {
@@ -75,75 +75,81 @@ spec fn adds_inside(
   }
 }
 
-spec fn is_in_word(code: Int) -> Bool { code is not 9 | 10 | 12 | 13 | 32 }
-
-spec fn is_word(text: [u8]) -> Bool {
-  every code in utf8_chars(text) { is_in_word(code) }
-}
-
 // None of these characters that's drawn reaches further from the baseline than this.
 spec fn are_between(codes: [Int], font: Font, reach: Reach) -> Bool {
   every code in codes {
-    if is_in_word(code) and glyph_at(code, font) is some(glyph) and has_shape(glyph) {
+    if glyph_at(code, font) is some(glyph) and has_shape(glyph) {
       -reach.descent <= glyph.bottom <= reach.ascent - glyph.shape.height
     }
   }
 }
 
-spec fn is_made_from(piece: [u8], whole: [u8]) -> Bool {
-  every code in utf8_chars(piece) { utf8_chars(whole).has(code) }
-}
-
-proof fn slice_is_made_from(text: [u8], start: Int, end: Int) {
-  require is_utf8(text), start <= end, text.is_boundary(start), text.is_boundary(end)
-  claim is_utf8(text[start..end]), is_made_from(text[start..end], text)
-
-  utf8_chars_cut(text, end)
-  utf8_chars_cut(text[..end], start)
-}
-
-proof fn lines_are_made_from(text: [u8]) {
+proof fn paragraphs_have_letters(text: [u8]) {
   require is_utf8(text)
   decreases text.size
-  claim every line in text.line_list() { is_utf8(line) and is_made_from(line, text) }
+  claim text.parts('\n').flat_map(paragraph => letters_of(paragraph)) == letters_of(text)
 
   spec end = text.find_or_end('\n')
   if end < text.size {
-    utf8_chars_around(text, end, _ => false)
-    slice_is_made_from(text, 0, if end > 0 and text[end - 1] == '\r' { end - 1 } else { end })
-    slice_is_made_from(text, end + 1, text.size)
-    lines_are_made_from(text[end + 1..])
-  }
-}
-
-// `lines` also drops a byte order mark.
-proof fn paragraphs_are_made_from(text: Str) {
-  require is_utf8(text), text.size <= Size.max_items()
-  claim every line in text.lines() { is_made_from(line, text) }
-
-  lines_are_made_from(text)
-}
-
-proof fn words_are_made_from(text: [u8]) {
-  require is_utf8(text)
-  decreases text.size
-  claim every word in text.word_list() { is_made_from(word, text) and is_word(word) }
-
-  spec start = text.word_start(0)
-  if start < text.size {
-    spec end = text.word_end(start + 1)
-    if start > 0 { utf8_chars_around(text, start - 1, _ => false) }
-    slice_is_made_from(text, start, end)
-    slice_is_made_from(text, end, text.size)
-    has_no_spaces(text[start..end])
-    words_are_made_from(text[end..])
+    utf8_chars_around(text, end, is_in_word)
+    paragraphs_have_letters(text[end + 1..])
   }
 }
 
 proof fn has_no_spaces(word: [u8]) {
   require every byte in word { not byte.is_space() }
   decreases word.size
-  claim is_word(word)
+  claim every code in utf8_chars(word) { is_in_word(code) }
 
   if word.size > 0 and utf8_whole(word, 0) { has_no_spaces(word[utf8_width(word[0])..]) }
+}
+
+spec fn letters_in(pieces: [Piece]) -> [Int] { pieces.flat_map(piece => utf8_chars(piece.text)) }
+
+spec fn end_of(rows: [Row]) -> Int {
+  if rows.size == 0 { 0 } else { rows[rows.size - 1].end }
+}
+
+// Each row starts where the one before it ended.
+spec fn are_in_turn(rows: [Row]) -> Bool {
+  every index, row in rows { row.first == end_of(rows[..index]) }
+}
+
+proof fn row_has_next_letters(pieces: [Piece], first: Int, end: Int) {
+  require 0 <= first <= end <= pieces.size
+  claim letters_in(pieces[..end]) == letters_in(pieces[..first]) + letters_in(pieces[first..end])
+  claim every code in letters_in(pieces[first..end]) { letters_in(pieces).has(code) }
+
+  prove pieces[..end] == pieces[..first] + pieces[first..end]
+  prove pieces == pieces[..end] + pieces[end..]
+  prove letters_in(pieces) == letters_in(pieces[..end]) + letters_in(pieces[end..])
+}
+
+proof fn words_have_letters(text: [u8]) {
+  require is_utf8(text)
+  decreases text.size
+  claim text.word_list().flat_map(word => utf8_chars(word)) == letters_of(text)
+
+  spec start = text.word_start(0)
+  skips_spaces(text, start)
+  if start < text.size {
+    spec end = text.word_end(start + 1)
+    prove text[start..].is_boundary(end - start)
+    utf8_chars_cut(text[start..], end - start)
+    has_no_spaces(text[start..end])
+    prove letters_of(text[start..end]) == utf8_chars(text[start..end])
+    prove letters_of(text[start..]) == letters_of(text[start..end]) + letters_of(text[end..])
+    words_have_letters(text[end..])
+  }
+}
+
+proof fn skips_spaces(text: [u8], count: Int) {
+  require is_utf8(text), 0 <= count <= text.size, every i in 0..count { text[i].is_space() }
+  decreases count
+  claim is_utf8(text[count..]), letters_of(text[count..]) == letters_of(text)
+
+  if count > 0 {
+    utf8_chars_around(text, 0, is_in_word)
+    skips_spaces(text[1..], count - 1)
+  }
 }
