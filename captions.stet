@@ -16,7 +16,7 @@ import ./src/planes { Grid }
 import ./src/schedule
 import ./src/sprites { Sprites }
 import ./src/tiles { grid_of }
-import ./src/typeset { trimmed }
+import ./src/typeset { is_enough_for, is_part_of, trimmed }
 
 pub type BadFont = bdf.BadFont
 pub type Color = color.Color
@@ -89,7 +89,13 @@ pub fn plan_lossy(
   spec laid_out = layout.lay_out(lines, kept_font, video, style)
 
   claim result.0.video == video, planned.lines == lines, planned.stencils.style == style
-  claim identical(kept_font, needed_font(typeface, lines))
+
+  // The font that's kept is the caller's, with nothing left out that a line needs.
+  claim is_part_of(kept_font, typeface)
+  claim every line in lines { is_enough_for(line.text, kept_font, typeface) }
+  claim every omission in result.1 {
+    if omission.reason is :missing_glyph(character) { not typeface.glyphs.has(character) }
+  }
 
   // So each of the claims on `lay_out` is true of the track, and of the report.
   claim planned.captions == laid_out.captions and result.1 == laid_out.omissions
@@ -102,9 +108,17 @@ pub fn plan_lossy(
   }
 
   // A caption is typeset again when it appears, and gets the same answer from the same font.
-  needed = needed_font(typeface, lines)
+  needed = trimmed(typeface, lines.map(line => line.text[..]))
   layout.Layout { captions, omissions, characters } =
     take layout.lay_out(lines, needed, video, style)
+  prove every omission in omissions {
+    if omission.reason is :missing_glyph(character) { not typeface.glyphs.has(character) }
+  } by {
+    if omission.reason is :missing_glyph(character) {
+      typeset.is_missing_from_both(character, lines[omission.line].text, needed, typeface)
+    }
+  }
+
   var caption_of_line = List<Size?>.filled(lines.size, none)
   for index, caption in captions {
     invariant caption_of_line.size == lines.size, is_index_of(caption_of_line, captions[..index])
@@ -114,10 +128,6 @@ pub fn plan_lossy(
 
   sprites = Sprites(captions, lines, Stencils(characters, needed, video, style))
   (Track { video, caption_of_line, sprites }, omissions)
-}
-
-fn needed_font(typeface: Font, lines: [Line]) -> Font {
-  trimmed(typeface, lines.map(line => line.text[..]))
 }
 
 // A rectangle of the picture, in pixels.

@@ -6,7 +6,7 @@
 part proofs/drawing
 
 import ./blend { Ink }
-import ./color { Color, to_yuv }
+import ./color { Color, Yuv, to_yuv }
 import ./font { Font }
 import ./layout { Style, Video, has_size, text_width }
 import ./cover { Block, Cover }
@@ -231,6 +231,11 @@ fn tile_columns(left: Length, right: Length, picture_width: Length) -> (Length, 
 }
 
 pub fn Stencils.inks(self, letter_color: Color) -> Inks {
+  claim Yuv { y: result.y.letter, u: result.u.letter, v: result.v.letter }
+    == to_yuv(letter_color, @video.color_space)
+  claim Yuv { y: result.y.outline, u: result.u.outline, v: result.v.outline }
+    == to_yuv(@style.outline_color, @video.color_space)
+
   letter = to_yuv(letter_color, @video.color_space)
   outline = to_yuv(@style.outline_color, @video.color_space)
   Inks {

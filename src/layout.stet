@@ -7,7 +7,7 @@ import ./font { Font }
 import ./mask { Length }
 import ./placement { Rect, Request, arrange, never_meet, stay_apart, suits }
 import ./schedule { FrameRate, Frames, is_shown_between }
-import ./typeset { TextBox, typeset }
+import ./typeset { TextBox, is_missing, typeset }
 
 // Something that's said from `start` until just before `end`. A newline in the text starts a row.
 pub data Line {
@@ -217,7 +217,7 @@ spec fn is_unfit(reason: Reason, line: Line, font: Font, video: Video, style: St
   match reason {
     :no_room => false
     :no_frames => every frame: Int { not line.is_on(frame, video.rate) }
-    :missing_glyph(character) => not font.glyphs.has(character)
+    :missing_glyph(character) => is_missing(character, line.text, font)
       and typeset(line.text, font, text_width(video, style)) fails missing
       and missing.character == character
     :too_large => typeset(line.text, font, text_width(video, style)) returns box

@@ -39,8 +39,13 @@ pub fn TextBox.is_blank(self, font: Font) -> Bool {
 pub data MissingGlyph { character: Char }
 
 // The font lacks the character, which is one of the letters or the space between them.
-pub spec fn MissingGlyph.is_true_of(self, letters: [Int], font: Font) -> Bool {
+spec fn MissingGlyph.is_true_of(self, letters: [Int], font: Font) -> Bool {
   not font.glyphs.has(@character) and (@character == ' ' or letters.has(Int(@character)))
+}
+
+pub spec fn is_missing(character: Char, text: Str, font: Font) -> Bool {
+  visible_text(text, font) returns _
+    and MissingGlyph { character }.is_true_of(letters_of(visible_text(text, font)), font)
 }
 
 // How far some text moves the pen, and what it spans, counted from where the pen began. A shape
@@ -79,11 +84,12 @@ spec fn spell(marks: [Mark], letters: [Int], font: Font) -> Bool {
 
 // The result is only wider than `max_width` if a single character is.
 pub fn typeset(text: Str, font: Font, max_width: Int) -> TextBox fails MissingGlyph {
-  spec letters = letters_of(visible_text(text, font))
-
   // No letter is dropped, added or moved past another.
-  claim if succeeds { spell(result.marks, letters, font) }
-  claim if fails missing { missing.is_true_of(letters, font) }
+  claim if succeeds {
+    spell(result.marks, letters_of(visible_text(text, font)), font)
+  }
+
+  claim if fails missing { is_missing(missing.character, text, font) }
   claim if succeeds { result.width >= 0 and result.height >= 0 }
   claim if succeeds {
     every mark in result.marks { mark.is_inside(font, 0, 0, result.width, result.height) }
@@ -143,17 +149,25 @@ fn reach_of(text: Str, font: Font) -> Reach {
   reach
 }
 
+pub spec fn is_part_of(kept: Font, font: Font) -> Bool {
+  kept.ascent == font.ascent
+    and kept.descent == font.descent
+    and every character, glyph in kept.glyphs { font.glyphs.get(character) == glyph }
+}
+
+// The text has the same characters in both fonts, and they lack the same ones.
+pub spec fn is_enough_for(text: Str, kept: Font, font: Font) -> Bool {
+  visible_text(text, font) returns _
+    and (if visible_text(text, kept) returns again { again == visible_text(text, font) })
+    and kept.glyphs.has(' ') == font.glyphs.has(' ')
+    and every character in visible_text(text, font).chars {
+      kept.glyphs.has(character) == font.glyphs.has(character)
+    }
+}
+
 // Returns a font with just the glyphs that these texts need.
 pub fn trimmed(font: Font, texts: [Str]) -> Font {
-  claim result.ascent == font.ascent, result.descent == font.descent
-  claim every character, glyph in result.glyphs { font.glyphs.get(character) == glyph }
-
-  claim result.glyphs.has(' ') == font.glyphs.has(' ')
-  claim every text in texts {
-    every character in visible_text(text, font).chars {
-      result.glyphs.has(character) == font.glyphs.has(character)
-    }
-  }
+  claim is_part_of(result, font), every text in texts { is_enough_for(text, result, font) }
 
   var characters = Set.of([' '])
   for index, text in texts {
@@ -172,6 +186,17 @@ pub fn trimmed(font: Font, texts: [Str]) -> Font {
     }
 
     if font.glyphs.get(character) is some(glyph) { needed.glyphs[character] = glyph }
+  }
+
+  prove is_part_of(needed, font)
+  prove every text in texts {
+    every character in visible_text(text, font).chars {
+      needed.glyphs.has(character) == font.glyphs.has(character)
+    }
+  }
+
+  prove every text in texts { visible_text(text, needed) == visible_text(text, font) } by {
+    is_joined_alike(text, needed, font)
   }
 
   needed

@@ -153,3 +153,22 @@ proof fn skips_spaces(text: [u8], count: Int) {
     skips_spaces(text[1..], count - 1)
   }
 }
+
+proof fn is_joined_alike(text: Str, kept: Font, font: Font) {
+  require is_utf8(text), text.size <= Size.max_items(), is_part_of(kept, font)
+  require every character in visible_text(text, font).chars {
+    kept.glyphs.has(character) == font.glyphs.has(character)
+  }
+
+  claim visible_text(text, kept) == visible_text(text, font)
+}
+
+pub proof fn is_missing_from_both(character: Char, text: Str, kept: Font, font: Font) {
+  require is_utf8(text), text.size <= Size.max_items(), is_enough_for(text, kept, font)
+  require is_missing(character, text, kept)
+  claim not font.glyphs.has(character)
+
+  spec visible = visible_text(text, font)
+  prove visible.char_list().map(each => Int(u32(each))) == utf8_chars(visible)
+  prove character == ' ' or visible.char_list().has(character)
+}
