@@ -84,7 +84,7 @@ pub fn lay_out(lines: [Line], font: Font, video: Video, style: Style) -> Layout 
 
   claim every omission in result.omissions {
     omission.line < lines.size
-      and is_true_of(omission.reason, lines[omission.line], result.captions, font, video, style)
+      and is_true_of(omission, lines[omission.line], result.captions, font, video, style)
   }
 
   claim every caption in result.captions {
@@ -129,8 +129,7 @@ pub fn lay_out(lines: [Line], font: Font, video: Video, style: Style) -> Layout 
     if draft is some(visible) { drafts.push(visible) }
   }
 
-  // The sort is stable, so lines that start on the same frame are placed in the order given.
-  drafts.sort_by(draft => draft.request.frames.first)
+  drafts.sort_by(draft => (draft.request.frames.first, draft.line))
   captions = place_drafts(drafts, area, style.gap.ceil_div(2), edit omissions)
   proof counted_once(captions, lines.size)
   omissions.sort_by(omission => omission.line)
@@ -192,22 +191,26 @@ spec fn is_request_for(
   video: Video,
   style: Style,
 ) -> Bool {
+  area = usable_blocks(video, style.margin)
   has_frames(line, request.frames, video.rate)
+    and request.width <= area.right - area.left
+    and request.height <= area.bottom - area.top
     and has_size(line.text, request.width, request.height, font, video, style)
 }
 
 spec fn is_true_of(
-  reason: Reason,
+  omission: Omission,
   line: Line,
   captions: [Caption],
   font: Font,
   video: Video,
   style: Style,
 ) -> Bool {
-  if reason is not :no_room { return is_unfit(reason, line, font, video, style) }
+  if omission.reason is not :no_room { return is_unfit(omission.reason, line, font, video, style) }
+  area = usable_blocks(video, style.margin)
   any request: Request {
     is_request_for(request, line, font, video, style)
-      and is_crowded_out(request, captions, usable_blocks(video, style.margin), (style.gap + 1) / 2)
+      and is_crowded_out(omission.line, request, captions, area, (style.gap + 1) / 2)
   }
 }
 
@@ -226,12 +229,20 @@ spec fn is_unfit(reason: Reason, line: Line, font: Font, video: Video, style: St
   }
 }
 
-// Every place of the right size in the area is too close to one of the captions.
-spec fn is_crowded_out(request: Request, captions: [Caption], area: Rect, gap: Int) -> Bool {
+// Every place of the right size in the area is too close to a caption that has the right of way:
+// one that starts sooner, or starts on the same frame and was given first.
+spec fn is_crowded_out(
+  line: Int,
+  request: Request,
+  captions: [Caption],
+  area: Rect,
+  gap: Int,
+) -> Bool {
   every spot: Rect {
     if suits(spot, request, area) {
       any caption in captions {
         not stay_apart(request.frames, spot, caption.frames, caption.blocks, gap)
+          and (caption.frames.first, caption.line) <= (request.frames.first, line)
       }
     }
   }
@@ -262,7 +273,7 @@ fn place_drafts(
   gap: Length,
   edit omissions: List<Omission>,
 ) -> List<Caption> {
-  proved require drafts.is_sorted_by(draft => draft.request.frames.first)
+  proved require drafts.is_sorted_by(draft => (draft.request.frames.first, draft.line))
   proved require every draft in drafts { not draft.request.frames.is_empty() }
   claim result.is_sorted_by(caption => caption.frames.first)
   claim are_apart(result), keep_gap(result, gap)
@@ -318,7 +329,9 @@ fn place_drafts(
   }
 
   prove every j, draft in drafts {
-    if places[j] is none { is_crowded_out(draft.request, captions, area, gap) }
+    if places[j] is none {
+      is_crowded_out(draft.line, draft.request, captions, area, gap)
+    }
   }
 
   captions

@@ -16,7 +16,7 @@ spec fn Draft.was_refused(
   gap: Int,
 ) -> Bool {
   omission == Omission { line: @line, reason: :no_room }
-    and is_crowded_out(@request, captions, area, gap)
+    and is_crowded_out(@line, @request, captions, area, gap)
 }
 
 proof fn counted_once(captions: [Caption], line_count: Int) {
