@@ -11,6 +11,7 @@ import ./layout { Caption, Line, are_apart }
 import ./planes { Grid }
 import ./scene { Scene }
 import ./tiles { Strides, Tiles, grid_of }
+import ./typeset
 
 // What a caption says is the part of the script from the end of the cue before.
 data Cue { end: Size, color: Color }
@@ -64,6 +65,7 @@ spec fn are_cues_for(cues: [Cue], script: [u8], captions: [Caption], lines: [Lin
     captions.get(index) is some(caption)
       and lines.get(caption.line) is some(line)
       and start <= cue.end <= script.size
+      and script.is_boundary(cue.end)
       and script[start..cue.end] == line.text
       and cue.color == line.color
   }
@@ -185,6 +187,15 @@ fn Sprites.seek(edit self, frame: Size) {
 fn Sprites.draw(self, index: Size) -> Tiles {
   proved require index < @captions.size
   claim are_tiles_of(result, index, @captions, @lines, @stencils)
+
+  // The exceptions are those of `Stencils.draw`.
+  claim never panics except [
+    typeset.typeset,
+    typeset.split_into_pieces,
+    typeset.add_marks,
+    typeset.Extent.width,
+    typeset.Extent.followed_by,
+  ]
 
   start = if index == 0 { 0 } else { @cues[index - 1].end }
   Cue { end, color } = @cues[index]
