@@ -1,3 +1,4 @@
+import random
 import ./mask { drawn }
 
 const sample = """
@@ -54,6 +55,49 @@ test "the bounding box stands in for a missing ascent and descent" {
 test "a gray font's levels run from clear to solid" {
   gray = sample.replace("SIZE 8 75 75", "SIZE 8 75 75 2").replace("BBX 10 2", "BBX 4 2")
   expect (try read_bdf(gray).glyphs.get('é')).shape.row(1) == [0, 85, 170, 255]
+}
+
+// Returns a glyph, and the lines that describe it.
+fn any_glyph(depth: Depth, usual_advance: Length, edit rng: random.Rng) -> (Glyph, Text) {
+  var advance = usual_advance, source = "", coverage = List<u8>()
+  if rng.below(2) == 0 {
+    advance = rng.below(30)
+    source.add("DWIDTH {advance} 0\n")
+  }
+
+  (width, height, left, bottom) = (rng.below(20), rng.below(4), rng.below(9) - 4, rng.below(9) - 4)
+  source.add("BBX {width} {height} {left} {bottom}\nBITMAP\n")
+  for _ in 0..height {
+    var bits = ""
+    for _ in 0..width {
+      level = rng.below(1 << depth).to_radix(2, depth)
+      bits.add(level)
+      coverage.push(byte_of(level.repeat(8 / depth)))
+    }
+
+    bits = bits.pad_end(bits.size.round_up(8), '0')
+    for at in 0..bits.size by 8 { source.add(codec.hex([byte_of(bits[at..at + 8])])) }
+    source.add("\n")
+  }
+
+  (Glyph { advance, left, bottom, shape: Mask { width, height, coverage } }, source)
+}
+
+fn byte_of(bits: Str) -> u8 {
+  u8(bits.parse_digits(2) else panic("these are binary digits"))
+}
+
+test "any glyphs are read as they were written, at any depth" (seed: u32) {
+  var rng = random.new(seed), glyphs = Map<Char, Glyph>()
+  (depth, usual_advance) = (Depth(1 << rng.below(4)), rng.below(30))
+  var file = "STARTFONT 2.3\nSIZE 8 75 75 {depth}\nDWIDTH {usual_advance} 0\nCHARS 4\n"
+  for character in "aé字🎭".chars {
+    (glyph, source) = any_glyph(depth, usual_advance, edit rng)
+    file.add("STARTCHAR glyph\nENCODING {Int(character)}\n{source}ENDCHAR\n")
+    glyphs[character] = glyph
+  }
+
+  expect read_bdf("{file}ENDFONT").glyphs == glyphs
 }
 
 test "no glyph from another character set is taken for a Unicode one" {
