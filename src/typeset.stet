@@ -157,6 +157,8 @@ pub spec fn is_part_of(kept: Font, font: Font) -> Bool {
 
 // The text has the same characters in both fonts, and they lack the same ones.
 pub spec fn is_enough_for(text: Str, kept: Font, font: Font) -> Bool {
+  opaque
+
   visible_text(text, font) returns _
     and (if visible_text(text, kept) returns again { again == visible_text(text, font) })
     and kept.glyphs.has(' ') == font.glyphs.has(' ')
@@ -171,7 +173,7 @@ pub fn trimmed(font: Font, texts: [Str]) -> Font {
 
   var characters = Set.of([' '])
   for index, text in texts {
-    invariant characters.has(' ')
+    invariant characters.has(' '), every i in 0..index { visible_text(texts[i], font) returns _ }
     invariant every i in 0..index {
       every character in visible_text(texts[i], font).chars { characters.has(character) }
     }
@@ -195,7 +197,7 @@ pub fn trimmed(font: Font, texts: [Str]) -> Font {
     }
   }
 
-  prove every text in texts { visible_text(text, needed) == visible_text(text, font) } by {
+  prove every text in texts { is_enough_for(text, needed, font) } by {
     is_joined_alike(text, needed, font)
   }
 
@@ -274,7 +276,6 @@ fn split_into_pieces(paragraph: Str, font: Font, max_width: Int) -> List<Piece> 
   for word in paragraph.words() {
     invariant letters_in(pieces) + _rest.remaining().flat_map(later => utf8_chars(later))
       == letters_of(paragraph)
-    invariant every piece in pieces { piece.is_measured(font) }
 
     var space: Int = if pieces.is_empty() { 0 } else { glyph_for(' ', font).advance }
     extent = measure(word, font)

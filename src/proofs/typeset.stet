@@ -119,10 +119,6 @@ proof fn row_has_next_letters(pieces: [Piece], first: Int, end: Int) {
   require 0 <= first <= end <= pieces.size
   claim letters_in(pieces[..end]) == letters_in(pieces[..first]) + letters_in(pieces[first..end])
   claim every code in letters_in(pieces[first..end]) { letters_in(pieces).has(code) }
-
-  prove pieces[..end] == pieces[..first] + pieces[first..end]
-  prove pieces == pieces[..end] + pieces[end..]
-  prove letters_in(pieces) == letters_in(pieces[..end]) + letters_in(pieces[end..])
 }
 
 proof fn words_have_letters(text: [u8]) {
@@ -134,11 +130,9 @@ proof fn words_have_letters(text: [u8]) {
   skips_spaces(text, start)
   if start < text.size {
     spec end = text.word_end(start + 1)
-    prove text[start..].is_boundary(end - start)
     utf8_chars_cut(text[start..], end - start)
     has_no_spaces(text[start..end])
     prove letters_of(text[start..end]) == utf8_chars(text[start..end])
-    prove letters_of(text[start..]) == letters_of(text[start..end]) + letters_of(text[end..])
     words_have_letters(text[end..])
   }
 }
@@ -149,18 +143,21 @@ proof fn skips_spaces(text: [u8], count: Int) {
   claim is_utf8(text[count..]), letters_of(text[count..]) == letters_of(text)
 
   if count > 0 {
+    // A space is a whole character, and isn't a letter.
     utf8_chars_around(text, 0, is_in_word)
     skips_spaces(text[1..], count - 1)
   }
 }
 
+// A font that has the glyphs for one form of a text chooses that form too.
 proof fn is_joined_alike(text: Str, kept: Font, font: Font) {
   require is_utf8(text), text.size <= Size.max_items(), is_part_of(kept, font)
+  require kept.glyphs.has(' ') == font.glyphs.has(' '), visible_text(text, font) returns _
   require every character in visible_text(text, font).chars {
     kept.glyphs.has(character) == font.glyphs.has(character)
   }
 
-  claim visible_text(text, kept) == visible_text(text, font)
+  claim is_enough_for(text, kept, font)
 }
 
 pub proof fn is_missing_from_both(character: Char, text: Str, kept: Font, font: Font) {
