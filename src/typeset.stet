@@ -287,11 +287,12 @@ fn split_into_pieces(paragraph: Str, font: Font, max_width: Int) -> List<Piece> 
     spec earlier = letters_in(pieces)
     var start: Size = 0
     while start < word.size {
+      decreases word.size - start
       invariant word.is_boundary(start),
         letters_in(pieces) == earlier + utf8_chars(word.bytes[..start])
 
-      // This is the grapheme again, since `unicode` doesn't claim that it's part of the word.
-      text = word[start..start + unicode.first_graphemes(word[start..], 1).size]
+      text = unicode.first_graphemes(word[start..], 1)
+      prove text == word.bytes[start..start + text.size]
       proof utf8_chars_cut(word, start + text.size)
       proof utf8_chars_cut(word.bytes[..start + text.size], start)
       pieces.push(Piece { text, extent: measure(text, font), space })
