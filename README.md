@@ -45,19 +45,22 @@ demo/main.stet captions six seconds of a made-up quarrel, as a video that player
     tmp/demo > tmp/rehearsal.y4m
 
 ## Speed
-bench/main.stet paints a three-hour rehearsal in 1080p, with one to three captions on most frames and up to six. On one core of a recent x86-64 server, planning its 5,400 lines took 15 ms, and painting its 324,000 frames took 3.3 s as I420 and 3.1 s as padded NV12, or about 10 µs each. Without AVX-512 it takes nearly twice as long. The track needs about 2 MB at its busiest.
+bench/main.stet paints a three-hour rehearsal in 1080p, with one to three captions on most frames and up to six. On one core of a recent x86-64 server, planning its 5,400 lines took 15 ms, and painting its 324,000 frames took 3.3 s as I420 and 3.1 s as padded NV12, or about 10 µs each. Without AVX-512 it takes nearly twice as long, and a shared virtual machine took about 30 µs a frame. The track needs about 2 MB at its busiest.
 
 Painting is fastest with a font that has one or two bits to a pixel, an outline that's black, white or gray, and rows that start at multiples of 64 bytes.
 
+Planning slows down when hundreds of captions show at once. With 1,500 tiny ones on a 4K picture, each further line takes about 5 ms.
+
 ## What's proved
-These hold for every call that returns. They start from the glyphs and positions that the typesetter gives a line, and from the Y, U and V that a color is converted to. Whether those are the right ones is only tested.
+These hold for every call that returns. They start from a line's text once its accents are joined and its invisible characters dropped, from the positions that the typesetter gives its letters, and from the Y, U and V that a color is converted to. Whether those are the right ones is only tested.
 
 **Planning**
 - Each line is exactly one of shown, reported and blank. `plan` fails just when `plan_lossy` would report something.
-- A report's reason is true. A line is refused for lack of room only if every place of its size is too close to a caption that's shown.
+- A caption has the font's glyph for every character of its line's words, and no others. A line is blank only if all those glyphs are clear.
+- A report's reason is true. A line is refused for lack of room only if it would fit by itself, and every place of its size is too close to a caption that starts sooner, or starts with it and was given first.
 - A caption's frames are exactly those in its own line's time range, at any frame rate.
 - Captions on the same frame never share a block, and keep the style's gap. Each is inside the margins, and its letters and outline are inside its place.
-- The search for a place finds the one that NOTES.md names. `position` gives the place that's painted, and painting never changes it.
+- The search for a place finds the one that NOTES.md names. That the plan uses that very place is only tested. `position` gives the place that's painted, and painting never changes it.
 
 **Painting,** by any of the four calls, with frames in any order
 - Every caption that's in its time range is painted at its place, with its own line's text and color. Each sample there is the nearest value to the exact mix of letter, outline and picture. For color, the block's coverage is first averaged and rounded.
@@ -72,9 +75,9 @@ No font file can make the reader panic or loop forever.
 The main claims are in captions.stet and on `lay_out` in src/layout.stet. src/scene.stet says what a painted frame has to look like, and src/proofs/ has lemmas that a reader can skip. A project that imports the package proves some of these again, which adds about a minute to its first `stet prove`. After you change a proof, run slow/imported.sh to see that it still passes there.
 
 ## What's only tested
-- Typesetting: that each character gets its glyph, in order, and how rows are wrapped and centered. A test also checks that leaving out the font's unused glyphs changes none of that.
-- Color values, reading a font correctly, and placing lines that start together in the order given.
-- The built vector instructions. The benchmark and the demo are checked against known checksums, with and without AVX-512.
+- Typesetting: joining accents, dropping invisible characters, and how letters are spaced and rows are wrapped, centered and sized. A test also checks that leaving out the font's unused glyphs changes none of that.
+- Color values, reading a font correctly, and that the first given of lines that start together gets the better place.
+- The built vector instructions. The benchmark, the demo and 200 generated scenes are checked against known checksums, with and without AVX-512.
 
 Whole frames are also compared with two other painters, for generated fonts, lines, styles and pictures. One is written from the spec and has its own typesetter. The other has to match byte for byte, in both kinds of planes.
 
