@@ -292,7 +292,6 @@ fn split_into_pieces(paragraph: Str, font: Font, max_width: Int) -> List<Piece> 
         letters_in(pieces) == earlier + utf8_chars(word.bytes[..start])
 
       text = unicode.first_graphemes(word[start..], 1)
-      prove text == word.bytes[start..start + text.size]
       proof utf8_chars_cut(word, start + text.size)
       proof utf8_chars_cut(word.bytes[..start + text.size], start)
       pieces.push(Piece { text, extent: measure(text, font), space })

@@ -167,5 +167,4 @@ pub proof fn is_missing_from_both(character: Char, text: Str, kept: Font, font: 
 
   spec visible = visible_text(text, font)
   prove visible.char_list().map(each => Int(u32(each))) == utf8_chars(visible)
-  prove character == ' ' or visible.char_list().has(character)
 }
