@@ -264,6 +264,7 @@ fn measure(text: Str, font: Font) -> Extent {
 // script that has no spaces, is split into its characters.
 fn split_into_pieces(paragraph: Str, font: Font, max_width: Int) -> List<Piece> {
   from paragraph
+  claim terminates
   claim if succeeds { letters_in(result) == letters_of(paragraph) }
   claim if succeeds {
     every piece in result { piece.is_measured(font) }
