@@ -7,6 +7,7 @@ pub module
 
 import ./src/bdf
 import ./src/color
+import ./src/direction { is_left_to_right }
 import ./src/drawing { Stencils }
 import ./src/font
 import ./src/layout
@@ -99,6 +100,11 @@ pub fn plan_lossy(
 
   // So each of the claims on `lay_out` is true of the track, and of the report.
   claim planned.captions == laid_out.captions and result.1 == laid_out.omissions
+
+  // No line is painted backward.
+  claim every caption in planned.captions {
+    caption.line < lines.size and is_left_to_right(lines[caption.line].text)
+  }
 
   // No line is lost silently.
   claim every index, line in lines {

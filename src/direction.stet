@@ -1,0 +1,16 @@
+// Finds letters that are read from right to left. The typesetter would set them backward.
+
+import unicode
+
+// These ranges have digits, marks and punctuation too, which don't count.
+pub fn is_right_to_left(character: Char) -> Bool {
+  match Int(character) {
+    0x590..=0x8ff | 0xfb1d..=0xfdff | 0xfe70..=0xfeff | 0x1_0800..=0x1_0fff | 0x1_e800..=0x1_efff =>
+      unicode.is_letter(character)
+    else => false
+  }
+}
+
+pub spec fn is_left_to_right(text: Str) -> Bool {
+  every character in text.chars { not is_right_to_left(character) }
+}
