@@ -101,9 +101,14 @@ pub fn plan_lossy(
   // So each of the claims on `lay_out` is true of the track, and of the report.
   claim planned.captions == laid_out.captions and result.1 == laid_out.omissions
 
-  // No line is painted backward.
+  // No line is painted backward. One that would be is reported for that.
   claim every caption in planned.captions {
     caption.line < lines.size and is_left_to_right(lines[caption.line].text)
+  }
+
+  claim every index, line in lines {
+    is_left_to_right(line.text)
+      or result.1.any(omission => omission.line == index and omission.reason is :right_to_left(_))
   }
 
   // No line is lost silently.

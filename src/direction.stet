@@ -14,3 +14,15 @@ pub fn is_right_to_left(character: Char) -> Bool {
 pub spec fn is_left_to_right(text: Str) -> Bool {
   every character in text.chars { not is_right_to_left(character) }
 }
+
+// The letter is in the text, and no other such letter comes before it.
+pub spec fn is_first_right_to_left(letter: Char, text: Str) -> Bool {
+  text.char_list().filter(is_right_to_left).first() == letter
+}
+
+pub fn first_right_to_left(text: Str) -> Char? {
+  claim (result is none) == is_left_to_right(text)
+  claim if result is some(letter) { is_first_right_to_left(letter, text) }
+
+  text.char_list().first_where(is_right_to_left)
+}

@@ -3,6 +3,7 @@
 part proofs/layout
 
 import ./color { Color, ColorSpace }
+import ./direction { first_right_to_left, is_first_right_to_left, is_left_to_right }
 import ./font { Font }
 import ./mask { Length }
 import ./placement { Rect, Request, arrange, never_meet, stay_apart, suits }
@@ -34,7 +35,7 @@ pub data Style {
   gap: Length = 8,      // the least distance between two captions
 }
 
-pub type Reason = no_room | too_large | no_frames | missing_glyph(Char)
+pub type Reason = no_room | too_large | no_frames | missing_glyph(Char) | right_to_left(Char)
 
 // A line that can't be shown. `line` is its index in the list that was given.
 pub data Omission { line: Size, reason: Reason }
@@ -45,12 +46,15 @@ Omission is Shown {
       :no_room => "other captions leave no room for it"
       :too_large => "it's too large for the picture"
       :no_frames => "its time range has no frames"
-      :missing_glyph(character) => "the font has no U+{Int(character).hex(4).upper_ascii()}"
+      :missing_glyph(character) => "the font has no {code_point(character)}"
+      :right_to_left(letter) => "{code_point(letter)} is written right to left"
     }
 
     "lines[{@line}] can't be shown: {why}"
   }
 }
+
+fn code_point(character: Char) -> Text { "U+{Int(character).hex(4).upper_ascii()}" }
 
 // A line that has been measured.
 data Draft { line: Size, request: Request }
@@ -137,7 +141,9 @@ pub fn lay_out(lines: [Line], font: Font, video: Video, style: Style) -> Layout 
 }
 
 pub spec fn is_blank(line: Line, font: Font, video: Video, style: Style) -> Bool {
-  typeset(line.text, font, text_width(video, style)) returns box and box.has_no_ink(font)
+  is_left_to_right(line.text)
+    and typeset(line.text, font, text_width(video, style)) returns box
+    and box.has_no_ink(font)
 }
 
 // The text and its outline take so many blocks.
@@ -173,7 +179,8 @@ spec fn has_frames(line: Line, frames: Frames, rate: FrameRate) -> Bool {
 }
 
 pub spec fn Caption.is_for(self, line: Line, font: Font, video: Video, style: Style) -> Bool {
-  has_frames(line, @frames, video.rate)
+  is_left_to_right(line.text)
+    and has_frames(line, @frames, video.rate)
     and has_size(
       line.text,
       @blocks.right - @blocks.left,
@@ -192,7 +199,8 @@ spec fn is_request_for(
   style: Style,
 ) -> Bool {
   area = usable_blocks(video, style.margin)
-  has_frames(line, request.frames, video.rate)
+  is_left_to_right(line.text)
+    and has_frames(line, request.frames, video.rate)
     and request.width <= area.right - area.left
     and request.height <= area.bottom - area.top
     and has_size(line.text, request.width, request.height, font, video, style)
@@ -218,6 +226,8 @@ spec fn is_true_of(
 spec fn is_unfit(reason: Reason, line: Line, font: Font, video: Video, style: Style) -> Bool {
   area = usable_blocks(video, style.margin)
   match reason {
+    :right_to_left(letter) => is_first_right_to_left(letter, line.text)
+    _ if not is_left_to_right(line.text) => false
     :no_room => false
     :no_frames => every frame: Int { not line.is_on(frame, video.rate) }
     :missing_glyph(character) => is_missing(character, line.text, font)
@@ -378,6 +388,9 @@ fn draft_line(
   claim if succeeds and result is some(draft) {
     draft.line == index and is_request_for(draft.request, line, font, video, style)
   }
+
+  // This reason comes first, so that nobody looks for a font that wouldn't help.
+  if first_right_to_left(line.text) is some(letter) { fail Reason.right_to_left(letter) }
 
   area = usable_blocks(video, style.margin)
   (max_width, max_height) = (2 * (area.right - area.left), 2 * (area.bottom - area.top))
