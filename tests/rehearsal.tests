@@ -21,6 +21,13 @@ fn reports(lines: [Line], font: Font = demo_font()) -> List<Text> {
   captions.plan_lossy(lines, font, hd).1.map(omission => "{omission}")
 }
 
+fn painted(text: Str, font: Font = demo_font()) -> List<u8> {
+  var track = captions.plan([said(text)], font, hd)
+  var frame = List.filled(track.frame_size(), u8(128))
+  track.paint_i420(0, edit frame)
+  frame
+}
+
 test "a line with Hebrew is reported and takes no room, whether or not the font has its letters" {
   var font = demo_font()
   if each(false, true) {
@@ -41,3 +48,21 @@ test "a line with Arabic is reported for that, though it has no frames either" {
 }
 
 test "a direction mark is ignored" { expect place_of("Yes.\u{200f}") == at(602, 664, 74, 40) }
+
+// The demo's font, with this on its SIZE line (line 4) and a BITS_PER_PIXEL property (line 7).
+fn font_with_depth(size: Str, bits_per_pixel: Int) -> Font {
+  file = font_file.replace("SIZE 32 72 72 2", "SIZE {size}")
+  captions.read_bdf(
+    file.replace("STARTPROPERTIES 4", "STARTPROPERTIES 5\nBITS_PER_PIXEL {bits_per_pixel}")
+  )
+}
+
+test "a gray font looks the same if a property gives its depth" {
+  font = font_with_depth(each("32 72 72", "32 72 72 2"), 2)
+  expect painted("I said I'd try!", font) == painted("I said I'd try!")
+}
+
+test "a font is refused if its depths disagree, or if one is impossible" {
+  expect font_with_depth("32 72 72 2", 4) fails captions.BadFont { line_number: 7, .. }
+  expect font_with_depth("32 72 72", 3) fails captions.BadFont { line_number: 7, .. }
+}
