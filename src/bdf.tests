@@ -87,10 +87,25 @@ fn byte_of(bits: Str) -> u8 {
   u8(bits.parse_digits(2) else panic("these are binary digits"))
 }
 
-test "any glyphs are read as they were written, at any depth" (seed: u32) {
+// Returns the top of a font that gives its depth in any of the ways that it may.
+fn any_header(depth: Depth, edit rng: random.Rng) -> Text {
+  value = ["{depth}", "\"{depth}\""][rng.below(2)]
+  property = ["BITS_PER_PIXEL {value}", "STARTPROPERTIES 1\nBITS_PER_PIXEL {value}\nENDPROPERTIES"]
+  var lines: List<Text> = match rng.below(if depth == 1 { 4 } else { 3 }) {
+    0 => ["SIZE 8 75 75 {depth}"]
+    1 => ["SIZE 8 75 75 {depth}", property[rng.below(2)]]
+    2 => ["SIZE 8 75 75", property[rng.below(2)]]
+    else => ["SIZE 8 75 75"]
+  }
+
+  rng.shuffle(edit lines)
+  "STARTFONT 2.3\n{lines.join("\n")}\n"
+}
+
+test "any glyphs are read as they were written, at any depth, however it's given" (seed: u32) {
   var rng = random.new(seed), glyphs = Map<Char, Glyph>()
   (depth, usual_advance) = (Depth(1 << rng.below(4)), rng.below(30))
-  var file = "STARTFONT 2.3\nSIZE 8 75 75 {depth}\nDWIDTH {usual_advance} 0\nCHARS 4\n"
+  var file = "{any_header(depth, edit rng)}DWIDTH {usual_advance} 0\nCHARS 4\n"
   for character in "aé字🎭".chars {
     (glyph, source) = any_glyph(depth, usual_advance, edit rng)
     file.add("STARTCHAR glyph\nENCODING {Int(character)}\n{source}ENDCHAR\n")
@@ -98,6 +113,25 @@ test "any glyphs are read as they were written, at any depth" (seed: u32) {
   }
 
   expect read_bdf("{file}ENDFONT").glyphs == glyphs
+}
+
+test "a font is refused at the first line whose depth is impossible, or differs from the other's" {
+  possible = ["1", "2", "4", "8"]
+  values = ["1", "2", "4", "8", "0", "3", "16", "-2", "two"]
+  (first, second) = (each(values), each(values))
+  lines = each(
+    "SIZE 8 75 75 {first}\nBITS_PER_PIXEL {second}",
+    "BITS_PER_PIXEL {first}\nSIZE 8 75 75 {second}",
+  )
+
+  file = "STARTFONT 2.3\n{lines}\nCHARS 0\nENDFONT"
+  if not possible.has(first) {
+    expect read_bdf(file) fails BadFont { line_number: 2, .. }
+  } else if second != first {
+    expect read_bdf(file) fails BadFont { line_number: 3, .. }
+  } else {
+    expect read_bdf(file).glyphs.is_empty()
+  }
 }
 
 test "no glyph from another character set is taken for a Unicode one" {
