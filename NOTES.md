@@ -4,7 +4,7 @@
 - SPEC.md names no file formats. The package takes lines as values, fonts as BDF files or as glyphs, and 8-bit 4:2:0 frames as bytes at a constant rate. Is a reader for subtitle files, or 10-bit video, wanted?
 - When the picture is full, the line that started first keeps its place and the later one is reported. Nothing is moved, delayed or shrunk to make room. Should some speakers have priority?
 - Only ASCII white space separates words, and only a line feed starts a row. A lone carriage return is a space. A no-break space, an ideographic space or U+2028 is drawn like a letter, so its line is reported if the font lacks it. Should those be treated as spaces and newlines?
-- One malformed glyph makes a whole BDF font be refused, such as one with a spare row, a missing row or a negative advance. FreeType accepts those. Should this package? Gray fonts are known only by their SIZE line, so one that gives its depth in a BITS_PER_PIXEL property alone comes out garbled. Are such fonts needed?
+- One malformed glyph makes a whole BDF font be refused, such as one with a spare row, a missing row or a negative advance. FreeType accepts those. Should this package?
 - SPEC.md says that masks are built once. Each glyph's are, but a caption is put together again whenever it comes back on screen. Keeping them all would take hundreds of megabytes for a play. Is that trade right?
 
 ## Rules that must always hold
@@ -26,6 +26,7 @@
 - Text wraps at spaces into centered rows of about equal width, and a newline starts a row. A word that's wider than the picture breaks between characters. Repeated spaces and empty rows are dropped. A caption's rows all have the font's height, or more if a glyph that it draws needs more. A caption isn't wrapped more narrowly to get into a gap.
 - Text runs from left to right, with no kerning or shaping. Accents are joined to their letters (NFC), unless the font can only draw the line as it's written. Invisible characters such as a byte order mark or a direction mark are ignored.
 - A BDF font that names a character set other than Unicode or Latin-1 gives only its ASCII glyphs. The set comes from its CHARSET_ properties, or else from the end of its full name. A font that names none is taken for Unicode.
+- A BDF font's depth comes from its SIZE line or its BITS_PER_PIXEL property, which may be in quotes. With neither, it's 1. The font is refused at the first line whose depth isn't 1, 2, 4 or 8, or differs from an earlier line's.
 - A block's color is mixed by the average coverage of its four pixels, wherever the video sites its color samples.
 - Each glyph is outlined once. A caption is typeset and its masks are assembled when it appears, and they're dropped when it goes, so going back to an earlier caption does that work again.
 - Painting uses one thread. It works on runs of 64 pixels, so samples beside a letter in the same row may be read and written back unchanged. A row's padding never is.

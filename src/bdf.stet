@@ -1,5 +1,5 @@
-// Reads fonts in the Glyph Bitmap Distribution Format. That includes the gray ones that FontForge
-// writes, whose SIZE line ends with the number of bits in a pixel.
+// Reads fonts in the Glyph Bitmap Distribution Format. That includes gray ones, which give the
+// number of bits in a pixel at the end of their SIZE line, or in a BITS_PER_PIXEL property.
 
 import codec
 import ./font { Font, Glyph, Offset }
@@ -17,7 +17,7 @@ type Depth = Int where it is 1 | 2 | 4 | 8
 data Header {
   ascent: Offset = 0,
   descent: Offset = 0,
-  depth: Depth = 1,
+  depth: Depth? = none,
   advance: Length? = none,
   has_unicode_codes: Bool = true,
 }
@@ -83,8 +83,10 @@ fn Reader.read_header(edit self) -> Header {
     decreases @lines.size - @line_number
 
     match @next_keyword("CHARS") {
-      "SIZE" => if @word(4) is not none {
-        header.depth = Depth.of(@number(4)) else fail @expected("1, 2, 4 or 8 bits in a pixel")
+      "SIZE" => if @word(4) is not none { header.depth = @depth(@number(4), header.depth) }
+      "BITS_PER_PIXEL" => {
+        bits = @property().to_int() else fail @expected("a whole number")
+        header.depth = @depth(bits, header.depth)
       }
       "FONTBOUNDINGBOX" => {
         // These stand in for FONT_ASCENT and FONT_DESCENT, which come later if the font has them.
@@ -134,7 +136,7 @@ fn Reader.read_glyph(edit self, header: Header) -> (Int, Glyph) {
     advance: advance else fail @expected("DWIDTH before BITMAP"),
     left,
     bottom,
-    shape: @read_bitmap(width, height, header.depth),
+    shape: @read_bitmap(width, height, header.depth else 1),
   }
 
   if @next_keyword("ENDCHAR") != "ENDCHAR" { fail @expected("ENDCHAR") }
@@ -195,6 +197,16 @@ fn Reader.length(self, position: Int) -> Length {
 
 fn Reader.offset(self, position: Int) -> Offset {
   Offset.of(@number(position)) else fail @expected("a number from -65535 to 65535")
+}
+
+// If two lines give different depths, there's no telling which one would garble the glyphs.
+fn Reader.depth(self, bits: Int, earlier: Depth?) -> Depth {
+  depth = Depth.of(bits) else fail @expected("1, 2, 4 or 8 bits in a pixel")
+  if earlier is some(other) and other != depth {
+    fail @expected("the depth that an earlier line gave, which is {other}")
+  }
+
+  depth
 }
 
 fn Reader.expected(self, expected: Str) -> BadFont {

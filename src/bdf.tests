@@ -202,6 +202,11 @@ test complaint {
   "BBX 10 2", "BBX 10 3"  => "line 28 of the font: expected a row of pixels in hexadecimal"
 }
 
+test "a complaint about a second depth gives the first" {
+  expect complaint("75 75", "75 75 1\nBITS_PER_PIXEL 2")
+    == "line 5 of the font: expected the depth that an earlier line gave, which is 1"
+}
+
 test "a font that's cut short anywhere is refused" {
   expect read_bdf(sample.bytes[..each(0..sample.size)]) fails BadFont { .. }
 }
