@@ -66,3 +66,8 @@ test "a font is refused if its depths disagree, or if one is impossible" {
   expect font_with_depth("32 72 72 2", 4) fails captions.BadFont { line_number: 7, .. }
   expect font_with_depth("32 72 72", 3) fails captions.BadFont { line_number: 7, .. }
 }
+
+test "every kind of line end starts a row" {
+  line_end = each("\n", "\r", "\r\n", "\u{b}", "\u{85}", "\u{2028}", "\u{2029}")
+  expect place_of("Yes.{line_end}No.") == at(602, 628, 74, 76)
+}
