@@ -61,16 +61,32 @@ fn even_rows(paragraph: Str, font: Font, room: Int) -> List<Text> {
   rows
 }
 
+pub const line_ends = ['\n', '\r', '\u{b}', '\u{85}', '\u{2028}', '\u{2029}']
+
+fn paragraphs_of(text: Str) -> List<Text> {
+  var paragraphs: List<Text> = [""]
+  for character in text.chars {
+    if line_ends.has(character) {
+      paragraphs.push("")
+    } else {
+      paragraphs[paragraphs.size - 1].push_char(character)
+    }
+  }
+
+  paragraphs
+}
+
 pub fn set_slowly(text: Str, font: Font, room: Int) -> Lettering {
+  rows = paragraphs_of(text).flat_map(paragraph => even_rows(paragraph, font, room))
   var ascent = max(font.ascent, 0), descent = max(font.descent, 0)
   for character, glyph in font.glyphs {
-    if text.words().any(word => word.contains("{character}")) and glyph.shape.coverage.size > 0 {
+    is_drawn = character != ' ' and rows.any(row => row.contains("{character}"))
+    if is_drawn and glyph.shape.coverage.size > 0 {
       ascent = max(ascent, glyph.bottom + glyph.shape.height)
       descent = max(descent, -glyph.bottom)
     }
   }
 
-  rows = text.lines().flat_map(paragraph => even_rows(paragraph, font, room))
   width = rows.map(row => span(row, font).1).max() else 0
   var levels = Map<(Int, Int), u8>()
   for index, row in rows {

@@ -3,7 +3,7 @@
 
 import captions { Color, Font, FrameRate, Line, Position, Style, Video }
 import random
-import ./lettering { Lettering, set_slowly }
+import ./lettering { Lettering, line_ends, set_slowly }
 import ./scenes { any_font, any_text, any_width, noise }
 import ../src/font { small_font }
 
@@ -194,6 +194,34 @@ test "rows of words in any font and picture are painted as a slow painter would"
   for _ in 0..6 { lines.push(any_line(any_text(edit rng), edit rng)) }
   video = Video { width: any_width(edit rng), height: 1 + rng.below(90), rate: any_rate(edit rng) }
   expect_slow_frames(lines, any_font(edit rng), video, any_style(edit rng), edit rng)
+}
+
+// Has some of these characters among its words.
+fn any_pasted_text(oddities: [Char], edit rng: random.Rng) -> Text {
+  var text = ""
+  for character in any_text(edit rng).chars {
+    text.push_char(if rng.below(4) == 0 { oddities[rng.below(oddities.size)] } else { character })
+  }
+
+  text
+}
+
+test "pasted text is painted as a slow painter would, whatever glyphs the font has" (seed: u32) {
+  oddities = line_ends.list() + ['\t', '\u{c}']
+  var rng = random.new(seed), lines = List<Line>()
+  var font = any_font(edit rng)
+  for character in oddities {
+    if rng.below(2) == 0 {
+      font.glyphs[character] = copy try any_font(edit rng).glyphs.get('a')
+    }
+  }
+
+  for _ in 0..6 {
+    lines.push(any_line(any_pasted_text(oddities, edit rng), edit rng))
+  }
+
+  video = Video { width: any_width(edit rng), height: 1 + rng.below(90), rate: any_rate(edit rng) }
+  expect_slow_frames(lines, font, video, any_style(edit rng), edit rng)
 }
 
 // Returns a painted frame, then the same on another picture, and then the same in another color.
