@@ -54,7 +54,7 @@ Painting is fastest with a font that has one or two bits to a pixel, an outline 
 Planning slows down when hundreds of captions show at once. With 1,500 tiny ones on a 4K picture, each further line takes about 5 ms.
 
 ## What's proved
-These hold for every call that returns. They start from a line's text once its accents are joined and its invisible characters dropped, from the positions that the typesetter gives its letters, and from the Y, U and V that a color is converted to. Whether those are the right ones is only tested.
+These hold for every call that returns. They start from a line's text once its accents are joined, its invisible characters dropped and its line ends found, from the positions that the typesetter gives its letters, and from the Y, U and V that a color is converted to. Whether those are the right ones is only tested.
 
 **Planning**
 - Each line is exactly one of shown, reported and blank. `plan` fails just when `plan_lossy` would report something.
@@ -78,7 +78,7 @@ No font file can make the reader panic or loop forever.
 The main claims are in captions.stet and on `lay_out` in src/layout.stet. src/scene.stet says what a painted frame has to look like, and src/proofs/ has lemmas that a reader can skip. A project that imports the package proves some of these again, which adds about a minute to its first `stet prove`. After you change a proof, run slow/imported.sh to see that it still passes there.
 
 ## What's only tested
-- Typesetting: joining accents, dropping invisible characters, and how letters are spaced and rows are wrapped, centered and sized. A test also checks that leaving out the font's unused glyphs changes none of that.
+- Typesetting: joining accents, dropping invisible characters, finding line ends, and how letters are spaced and rows are wrapped, centered and sized. A test also checks that leaving out the font's unused glyphs changes none of that.
 - Which characters are right-to-left letters, and that joining accents never makes one. The second is tried for every character in Unicode.
 - Color values, reading a font correctly, and that the first given of lines that start together gets the better place.
 - The built vector instructions. The benchmark, the demo and 200 generated scenes are checked against known checksums, with and without AVX-512.

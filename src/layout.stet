@@ -10,7 +10,7 @@ import ./placement { Rect, Request, arrange, never_meet, stay_apart, suits }
 import ./schedule { FrameRate, Frames, is_shown_between }
 import ./typeset { TextBox, is_missing, typeset }
 
-// Something that's said from `start` until just before `end`. A newline in the text starts a row.
+// Something that's said from `start` until just before `end`. A line end in the text starts a row.
 pub data Line {
   start: Duration,
   end: Duration,

@@ -204,12 +204,16 @@ pub fn trimmed(font: Font, texts: [Str]) -> Font {
   needed
 }
 
-// Drops what's never drawn, such as a byte order mark. It also joins accents to their letters,
-// unless the font can only draw the text as it's written.
+// Drops what's never drawn, such as a byte order mark, and makes every line end a line feed. It
+// also joins accents to their letters, unless the font can only draw the text as it's written.
 pub fn visible_text(text: Str, font: Font) -> Text {
   var written = ""
   for character in text.chars {
-    if not unicode.is_default_ignorable(character) { written.push_char(character) }
+    if is_line_end(character) {
+      written.push('\n')
+    } else if not unicode.is_default_ignorable(character) {
+      written.push_char(character)
+    }
   }
 
   joined = unicode.nfc(written)
@@ -222,6 +226,11 @@ pub fn visible_text(text: Str, font: Font) -> Text {
 
 fn has_glyphs(text: Str, font: Font) -> Bool {
   text.chars.all(character => is_between_words(character) or font.glyphs.has(character))
+}
+
+// CR LF counts twice, which does no harm, since empty rows are dropped.
+fn is_line_end(character: Char) -> Bool {
+  character is '\n' | '\r' | '\u{b}' | '\u{85}' | '\u{2028}' | '\u{2029}'
 }
 
 // These are the characters that `words` splits at.
