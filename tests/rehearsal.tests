@@ -71,3 +71,23 @@ test "every kind of line end starts a row" {
   line_end = each("\n", "\r", "\r\n", "\u{b}", "\u{85}", "\u{2028}", "\u{2029}")
   expect place_of("Yes.{line_end}No.") == at(602, 628, 74, 76)
 }
+
+test "a space that the font lacks is as wide as its ordinary one" {
+  expect place_of("Mr.\u{a0}Smith") == at(558, 664, 164, 40)
+  expect painted("Mr.\u{a0}Smith") == painted("Mr. Smith")
+  expect place_of("Quoi\u{202f}?") == at(586, 664, 106, 40)
+  expect place_of("Yes.\u{3000}No.") == at(570, 664, 140, 40)
+}
+
+test "a no-break space by itself is blank" { expect place_of("\u{a0}") is none }
+
+test "a row doesn't wrap at a no-break space" {
+  narrow = Video { ..hd, width: 240, height: 360 }
+  expect place_of("Ask Mr. Smith", narrow) == at(56, 268, 126, 76)
+  expect place_of("Ask Mr.\u{a0}Smith", narrow) == at(38, 268, 164, 76)
+}
+
+test "a line with a no-break space is still reported for a missing letter" {
+  expect reports([said(each("Zoë\u{a0}Smith", "Smith,\u{a0}Zoë"))])
+    == ["lines[0] can't be shown: the font has no U+00EB"]
+}
