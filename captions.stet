@@ -17,7 +17,7 @@ import ./src/planes { Grid }
 import ./src/schedule
 import ./src/sprites { Sprites }
 import ./src/tiles { grid_of }
-import ./src/typeset { is_enough_for, is_part_of, trimmed }
+import ./src/typeset { is_enough_for, is_kind_of_space, is_part_of, trimmed }
 
 pub type BadFont = bdf.BadFont
 pub type Color = color.Color
@@ -96,6 +96,13 @@ pub fn plan_lossy(
   claim every line in lines { is_enough_for(line.text, kept_font, typeface) }
   claim every omission in result.1 {
     if omission.reason is :missing_glyph(character) { not typeface.glyphs.has(character) }
+  }
+
+  // No line is refused over a kind of space, if the font has the ordinary one.
+  claim every omission in result.1 {
+    if omission.reason is :missing_glyph(character) {
+      not (is_kind_of_space(character) and typeface.glyphs.has(' '))
+    }
   }
 
   // So each of the claims on `lay_out` is true of the track, and of the report.

@@ -236,6 +236,9 @@ fn is_line_end(character: Char) -> Bool {
 // These are the characters that `words` splits at.
 fn is_between_words(character: Char) -> Bool { character is ' ' | '\t' | '\n' | '\u{c}' | '\r' }
 
+// It's the ordinary space or another kind, such as a no-break or an ideographic one.
+pub fn is_kind_of_space(character: Char) -> Bool { unicode.category(character) is :space_separator }
+
 pub fn has_shape(glyph: Glyph) -> Bool { not glyph.shape.coverage.is_empty() }
 
 fn glyph_for(character: Char, font: Font) -> read Glyph {

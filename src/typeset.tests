@@ -1,5 +1,6 @@
 import ./font { small_font }
 import ./mask { Mask, drawn }
+import ../tests/lettering { other_spaces }
 
 fn picture(text: Str, max_width: Int) -> Mask {
   font = small_font()
@@ -130,5 +131,51 @@ test "text is set with its accents joined, or else as written, if the font has e
     } else {
       expect typeset(text, used, 99) fails MissingGlyph { .. }
     }
+  }
+}
+
+test "the kinds of space are Unicode's seventeen, and nothing else" {
+  for code in 0..0x11_0000 {
+    character = Char.of(u32(code)) else continue
+    expect is_kind_of_space(character) == (character == ' ' or other_spaces.has(character))
+  }
+}
+
+test "a space is reported if the font lacks the ordinary one too" {
+  var font = small_font()
+  _ = font.glyphs.swap_remove(' ')
+  expect typeset("a\u{a0}b", font, 99) fails MissingGlyph { character: '\u{a0}' }
+}
+
+// NFC joins the first two into the third, and turns an en quad into an en space.
+const spaced_spellings = ['e', '\u{301}', 'é', '\u{2000}', '\u{2002}', '\u{a0}']
+
+type SpacedSpelling = Int where 0 <= it < 6
+
+test "text is set in a form whose letters the font has, with as many real spaces as can be" (
+  picks: [SpacedSpelling; 4],
+  is_in_font: [Bool; 6],
+) {
+  var font = small_font(), text = ""
+  for index, character in spaced_spellings {
+    font.glyphs[character] = glyph_for('a', small_font())
+    if not is_in_font[index] { _ = font.glyphs.swap_remove(character) }
+  }
+
+  for pick in picks { text.push_char(spaced_spellings[pick]) }
+  forms = [unicode.nfc(text).char_list(), text.char_list()].filter(
+    form => form.all(character => font.glyphs.has(character) or character.is_space())
+  )
+  best = forms.min_by(form => form.count(character => not font.glyphs.has(character)))
+  for used in [trimmed(font, [text]), font] {
+    box = typeset(text, used, 99) catch missing {
+      expect best is none and not missing.character.is_space()
+      continue
+    }
+
+    // Every glyph here is 3 wide, and the ordinary space is 2.
+    form = try best
+    expect box.marks.map(mark => mark.character) == form.filter(each => font.glyphs.has(each))
+    expect box.width == form.sum(each => if font.glyphs.has(each) { 3 } else { 2 })
   }
 }

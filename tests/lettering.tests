@@ -1,12 +1,20 @@
 // A slow typesetter that's written from NOTES.md, and shares no code with the package's.
 
-import captions { Font, Glyph }
+import captions { Font, Glyph, Mask }
 
 // Text as it's set, in the font's pixels. `levels` has those that aren't clear.
 pub data Lettering { width: Int, height: Int, levels: Map<(Int, Int), u8> }
 
-fn glyph_of(character: Char, font: Font) -> read Glyph {
-  font.glyphs.get(character) else panic("the text uses the font's letters")
+// Unicode's space characters, apart from the ordinary one.
+pub const other_spaces = [
+  '\u{a0}', '\u{1680}', '\u{2000}', '\u{2001}', '\u{2002}', '\u{2003}', '\u{2004}', '\u{2005}',
+  '\u{2006}', '\u{2007}', '\u{2008}', '\u{2009}', '\u{200a}', '\u{202f}', '\u{205f}', '\u{3000}',
+]
+
+fn glyph_of(character: Char, font: Font) -> Glyph {
+  if font.glyphs.get(character) is some(glyph) { return glyph }
+  if not other_spaces.has(character) { panic("the text uses the font's letters") }
+  Glyph { advance: glyph_of(' ', font).advance, left: 0, bottom: 0, shape: Mask.clear(0, 0) }
 }
 
 // Returns where a row begins, counted from its pen's start, and how wide it is.

@@ -3,7 +3,7 @@
 
 import captions { Color, Font, FrameRate, Line, Position, Style, Video }
 import random
-import ./lettering { Lettering, line_ends, set_slowly }
+import ./lettering { Lettering, line_ends, other_spaces, set_slowly }
 import ./scenes { any_font, any_text, any_width, noise }
 import ../src/font { small_font }
 
@@ -207,7 +207,9 @@ fn any_pasted_text(oddities: [Char], edit rng: random.Rng) -> Text {
 }
 
 test "pasted text is painted as a slow painter would, whatever glyphs the font has" (seed: u32) {
-  oddities = line_ends.list() + ['\t', '\u{c}']
+  // The slow typesetter has no NFC, which changes two of the spaces. typeset.tests has those.
+  spaces = other_spaces.filter(space => space is not '\u{2000}' | '\u{2001}')
+  oddities = line_ends.list() + ['\t', '\u{c}'] + spaces
   var rng = random.new(seed), lines = List<Line>()
   var font = any_font(edit rng)
   for character in oddities {
