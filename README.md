@@ -38,7 +38,7 @@ fn main() {
 
 A `Style` sets the font's `scale` (1), the `outline`'s thickness (2 pixels) and `outline_color` (black), the `margin` around the picture (16) and the `gap` between captions (8). A `Video`'s `color_space` is `:bt709` unless you choose `:bt601`, `:bt601_full` or `:bt709_full`.
 
-Text is only set from left to right. A line with a letter of Hebrew, Arabic or another right-to-left script is reported and isn't painted, whatever the font has.
+Text is only set from left to right. A line with a letter of Hebrew, Arabic or another right-to-left script is reported and isn't painted, whatever the font has. The font needn't have a no-break space, or any kind but the ordinary one.
 
 ## The demo
 demo/main.stet captions six seconds of a made-up quarrel, as a video that players such as mpv and VLC can open. Its font has ASCII and a little more, under the license in demo/FONT-LICENSE.txt.
@@ -59,7 +59,8 @@ These hold for every call that returns. They start from a line's text once its a
 **Planning**
 - Each line is exactly one of shown, reported and blank. `plan` fails just when `plan_lossy` would report something.
 - A line with a right-to-left letter is never painted. It's always reported for that, by the first such letter as it's written.
-- A caption has the font's glyph for every character of its line's words, and no others. A line is blank only if all those glyphs are clear.
+- A caption has the font's glyph for every character of its line's words, and no others. The one exception is a space that the font lacks, for which nothing is drawn. A line is blank only if all those glyphs are clear.
+- If the font has the ordinary space, no report says that it lacks any kind of space.
 - A report's reason is true. A line is refused for lack of room only if it would fit by itself, and every place of its size is too close to a caption that starts sooner, or starts with it and was given first.
 - A caption's frames are exactly those in its own line's time range, at any frame rate.
 - Captions on the same frame never share a block, and keep the style's gap. Each is inside the margins, and its letters and outline are inside its place.
@@ -78,8 +79,8 @@ No font file can make the reader panic or loop forever.
 The main claims are in captions.stet and on `lay_out` in src/layout.stet. src/scene.stet says what a painted frame has to look like, and src/proofs/ has lemmas that a reader can skip. A project that imports the package proves some of these again, which adds about a minute to its first `stet prove`. After you change a proof, run slow/imported.sh to see that it still passes there.
 
 ## What's only tested
-- Typesetting: joining accents, dropping invisible characters, finding line ends, and how letters are spaced and rows are wrapped, centered and sized. A test also checks that leaving out the font's unused glyphs changes none of that.
-- Which characters are right-to-left letters, and that joining accents never makes one. The second is tried for every character in Unicode.
+- Typesetting: joining accents, dropping invisible characters, finding line ends, how wide a missing space is, and how letters are spaced and rows are wrapped, centered and sized. A test also checks that leaving out the font's unused glyphs changes none of that.
+- Which characters are right-to-left letters or spaces, and that joining accents never makes such a letter. The last two are tried for every character in Unicode.
 - Color values, reading a font correctly, and that the first given of lines that start together gets the better place.
 - The built vector instructions. The benchmark, the demo and 200 generated scenes are checked against known checksums, with and without AVX-512.
 

@@ -130,7 +130,7 @@ pub fn plan_lossy(
   layout.Layout { captions, omissions, characters } =
     take layout.lay_out(lines, needed, video, style)
   prove every omission in omissions {
-    if omission.reason is :missing_glyph(character) { not typeface.glyphs.has(character) }
+    if omission.reason is :missing_glyph(character) { not typeset.can_set(character, typeface) }
   } by {
     if omission.reason is :missing_glyph(character) {
       typeset.is_missing_from_both(character, lines[omission.line].text, needed, typeface)

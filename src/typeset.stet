@@ -38,9 +38,9 @@ pub fn TextBox.is_blank(self, font: Font) -> Bool {
 
 pub data MissingGlyph { character: Char }
 
-// The font lacks the character, which is one of the letters or the space between them.
+// The font can't set the character, which is one of the letters or the space between them.
 spec fn MissingGlyph.is_true_of(self, letters: [Int], font: Font) -> Bool {
-  not font.glyphs.has(@character) and (@character == ' ' or letters.has(Int(@character)))
+  not can_set(@character, font) and (@character == ' ' or letters.has(Int(@character)))
 }
 
 pub spec fn is_missing(character: Char, text: Str, font: Font) -> Bool {
@@ -74,9 +74,17 @@ pub spec fn letters_of(text: [u8]) -> [Int] { utf8_chars(text).filter(is_in_word
 // It isn't a tab, a line feed, a form feed, a carriage return or a space.
 spec fn is_in_word(code: Int) -> Bool { code is not 9 | 10 | 12 | 13 | 32 }
 
-// The font has all these letters, and the marks are those that have a shape, in order.
+// Only a space may go without its glyph. This doesn't call `can_set`, so that it checks it.
+spec fn has_stand_in(code: Int, font: Font) -> Bool {
+  0 <= code <= 0x10_ffff
+    and Char.of(u32(code)) is some(character)
+    and is_kind_of_space(character)
+    and font.glyphs.has(' ')
+}
+
+// The font can set all these letters, and the marks are those that have a shape, in order.
 spec fn spell(marks: [Mark], letters: [Int], font: Font) -> Bool {
-  (every code in letters { glyph_at(code, font) is not none })
+  (every code in letters { glyph_at(code, font) is not none or has_stand_in(code, font) })
     and marks.map(mark => Int(mark.character)) == letters.filter(
       code => glyph_at(code, font) is some(glyph) and glyph.shape.coverage.size > 0
     )
@@ -204,28 +212,50 @@ pub fn trimmed(font: Font, texts: [Str]) -> Font {
   needed
 }
 
-// Drops what's never drawn, such as a byte order mark, and makes every line end a line feed. It
-// also joins accents to their letters, unless the font can only draw the text as it's written.
+// Cleans the text, and joins its accents to their letters unless the font suits it better as it's
+// written.
 pub fn visible_text(text: Str, font: Font) -> Text {
-  var written = ""
-  for character in text.chars {
-    if is_line_end(character) {
-      written.push('\n')
-    } else if not unicode.is_default_ignorable(character) {
-      written.push_char(character)
-    }
-  }
-
+  written = cleaned(text)
   joined = unicode.nfc(written)
-  if joined != written and has_glyphs(written, font) and not has_glyphs(joined, font) {
+  if joined != written and suits_better(written.char_list(), joined.char_list(), font) {
     return written
   }
 
   joined
 }
 
-fn has_glyphs(text: Str, font: Font) -> Bool {
-  text.chars.all(character => is_between_words(character) or font.glyphs.has(character))
+// Drops what's never drawn, such as a byte order mark, and makes every line end a line feed.
+fn cleaned(text: Str) -> Text {
+  var kept = ""
+  for character in text.chars {
+    if is_line_end(character) {
+      kept.push('\n')
+    } else if not unicode.is_default_ignorable(character) {
+      kept.push_char(character)
+    }
+  }
+
+  kept
+}
+
+// NFC turns an en quad into an en space, so one form of a text can need fewer stand-ins than
+// another.
+fn suits_better(form: [Char], other: [Char], font: Font) -> Bool {
+  can_set_all(form, font)
+    and (not can_set_all(other, font) or count_lacking(form, font) < count_lacking(other, font))
+}
+
+fn can_set_all(characters: [Char], font: Font) -> Bool {
+  characters.all(character => is_between_words(character) or can_set(character, font))
+}
+
+fn count_lacking(characters: [Char], font: Font) -> Int {
+  characters.count(character => not is_between_words(character) and not font.glyphs.has(character))
+}
+
+// A clear glyph stands in for a space that the font lacks, if it has the ordinary one.
+pub fn can_set(character: Char, font: Font) -> Bool {
+  font.glyphs.has(character) or (is_kind_of_space(character) and font.glyphs.has(' '))
 }
 
 // CR LF counts twice, which does no harm, since empty rows are dropped.
@@ -245,6 +275,12 @@ fn glyph_for(character: Char, font: Font) -> read Glyph {
   font.glyphs.get(character) else fail MissingGlyph { character }
 }
 
+// The width of what stands in for a character that the font lacks.
+fn stand_in_width(character: Char, font: Font) -> Int {
+  if not can_set(character, font) { fail MissingGlyph { character } }
+  glyph_for(' ', font).advance
+}
+
 fn measure(text: Str, font: Font) -> Extent {
   claim if succeeds { result.span() == text_span(utf8_chars(text), font) }
   claim if fails missing { missing.is_true_of(utf8_chars(text), font) }
@@ -255,7 +291,12 @@ fn measure(text: Str, font: Font) -> Extent {
     invariant extent.span().then(text_span(utf8_chars(_rest), font))
       == text_span(utf8_chars(text), font)
 
-    glyph = glyph_for(character, font)
+    glyph = font.glyphs.get(character) else {
+      width = stand_in_width(character, font)
+      extent = extent.followed_by(Extent { advance: width, right: width })
+      continue
+    }
+
     (left, right) = if has_shape(glyph) {
       (glyph.left, glyph.left + glyph.shape.width)
     } else {
@@ -392,7 +433,11 @@ fn add_marks(edit marks: List<Mark>, row: [Piece], font: Font, start: Int, top: 
       invariant old marks.size <= marks.size, spell(marks[old marks.size..], seen, font)
 
       spec seen = seen + [Int(character)]
-      glyph = glyph_for(character, font)
+      glyph = font.glyphs.get(character) else {
+        pen += stand_in_width(character, font)
+        continue
+      }
+
       y = top + reach.ascent - glyph.bottom - glyph.shape.height
       if has_shape(glyph) { marks.push(Mark { character, x: pen + glyph.left, y }) }
       pen += glyph.advance
