@@ -24,5 +24,7 @@ pub fn first_right_to_left(text: Str) -> Char? {
   claim (result is none) == is_left_to_right(text)
   claim if result is some(letter) { is_first_right_to_left(letter, text) }
 
+  // Nearly every line has none, and this finds that out without making a list.
+  if not text.chars.any(is_right_to_left) { return none }
   text.char_list().first_where(is_right_to_left)
 }
