@@ -20,7 +20,7 @@ None.
 - A line is reported if there's no room for it, if it's too large for the picture, if its range has no frames (which includes a backward one), or if the font lacks one of its characters.
 - If the font lacks a space character (category Zs, which includes the Ogham space mark), the line is set as if it had a clear glyph for it, as wide as its ordinary space. If it lacks the ordinary one too, the line is reported. A space that the font has is drawn with its own glyph.
 - Any space but the ordinary one is part of its word. It's never dropped, and is no place to wrap unless the word is too wide for a row.
-- A right-to-left letter is any letter (category L) in U+0590–08FF, U+FB1D–FDFF, U+FE70–FEFF, U+10800–10FFF or U+1E800–1EFFF. Digits, marks and punctuation there don't count. A line that has one takes no room, and its report names the first, as it's written. That reason comes before all others.
+- A line that has a right-to-left letter takes no room, and its report names the first, as it's written. That reason comes before all others.
 - A line with nothing to draw takes no room, and isn't reported. That includes one whose glyphs have only clear pixels, unless it has a right-to-left letter.
 - Lines are placed in order of their first frames, and then in the order given. Each takes the lowest free place in the middle column. If that column is full, it takes the lowest free place beside it: the nearest to the middle, and the left one of two that are as near. A caption that can't be centered on whole blocks is one pixel to the left.
 - When the picture is full, the earlier line keeps its place and the later one is reported. No speaker has priority, and nothing is moved, delayed or shrunk to make room.

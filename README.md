@@ -38,7 +38,9 @@ fn main() {
 
 A `Style` sets the font's `scale` (1), the `outline`'s thickness (2 pixels) and `outline_color` (black), the `margin` around the picture (16) and the `gap` between captions (8). A `Video`'s `color_space` is `:bt709` unless you choose `:bt601`, `:bt601_full` or `:bt709_full`.
 
-Text is only set from left to right. A line with a letter of Hebrew, Arabic or another right-to-left script is reported and isn't painted, whatever the font has. The font needn't have a no-break space, or any kind but the ordinary one.
+Text is only set from left to right. A line with a letter of Hebrew, Arabic or another right-to-left script is reported and isn't painted, whatever the font has. That means any letter in U+0590–08FF, U+FB1D–FDFF, U+FE70–FEFF, U+10800–10FFF or U+1E800–1EFFF, but not the digits, marks or punctuation there.
+
+The font only needs the ordinary space. Any other kind that it lacks, such as a no-break space, is left as a gap of the same width.
 
 ## The demo
 demo/main.stet captions six seconds of a made-up quarrel, as a video that players such as mpv and VLC can open. Its font has ASCII and a little more, under the license in demo/FONT-LICENSE.txt.
@@ -80,7 +82,7 @@ The main claims are in captions.stet and on `lay_out` in src/layout.stet. src/sc
 
 ## What's only tested
 - Typesetting: joining accents, dropping invisible characters, finding line ends, how wide a missing space is, and how letters are spaced and rows are wrapped, centered and sized. A test also checks that leaving out the font's unused glyphs changes none of that.
-- Which characters are right-to-left letters or spaces, and that joining accents never makes such a letter. The last two are tried for every character in Unicode.
+- Which characters are right-to-left letters or spaces, and that joining accents never makes a right-to-left letter. The spaces and the joining are tried for every character in Unicode.
 - Color values, reading a font correctly, and that the first given of lines that start together gets the better place.
 - The built vector instructions. The benchmark, the demo and 200 generated scenes are checked against known checksums, with and without AVX-512.
 
