@@ -13,9 +13,11 @@ None.
 7. No right-to-left letter is ever painted, and every line that has one is reported.
 8. A line is never refused over a kind of space, if the font has the ordinary one.
 9. No visible character is drawn in place of a missing one, or left out.
+10. A viewer can always tell who's speaking: a speaker's caption has their name, or the last named caption placed before it in its color is theirs.
+11. No cue's words are lost silently, or painted at another cue's times.
 
 ## Other rules
-- Lines are given as values, and frames are 8-bit 4:2:0 at a constant rate. 10-bit video isn't wanted. A reader for subtitle files is, but there's none yet.
+- Lines are given as values, or read from an SRT or WebVTT file. Frames are 8-bit 4:2:0 at a constant rate. 10-bit video isn't wanted.
 - Frame n's time is n divided by the frame rate. A line is on the frames from its start time up to, but not including, its end time. It may start before the recording does.
 - A line is reported if there's no room for it, if it's too large for the picture, if its range has no frames (which includes a backward one), or if the font lacks one of its characters.
 - If the font lacks a space character (category Zs, which includes the Ogham space mark), the line is set as if it had a clear glyph for it, as wide as its ordinary space. If it lacks the ordinary one too, the line is reported. A space that the font has is drawn with its own glyph.
@@ -35,3 +37,24 @@ None.
 - Each glyph is outlined once. A caption is typeset and its masks are assembled when it appears, and they're dropped when it goes, so going back to an earlier caption does that work again.
 - Painting uses one thread. It works on runs of 64 pixels, so samples beside a letter in the same row may be read and written back unchanged. A row's padding never is.
 - Widths, heights and a font's measurements go up to 65,535 pixels, and frame rates up to a million a second.
+
+### Names on screen
+- As a speaker's line is placed, the name, a colon and a space go before its text. They're left off just when the last caption placed in that color was this speaker's, and no caption of that color by anyone else, or by nobody, is still showing on its first frame. Blank and reported lines don't count.
+- A line that's blank without its name, or couldn't be shown even alone, is blank or reported as if it had no speaker. Otherwise a name that's due is part of the text for every rule, and is never dropped to make it fit.
+- Names match exactly. Those in the cast and in handmade lines aren't trimmed or decoded.
+
+### Subtitle files
+- A file is UTF-8, perhaps with a byte order mark. Its lines end in LF, CR LF or CR. Blank lines, even with spaces or tabs, separate blocks.
+- A cue is a block with an optional label line, a time line `start --> end`, and any rows of text. Spaces and tabs around the times are optional, but one has to come before any settings, which are ignored.
+- A time is `h:mm:ss,ttt` or `mm:ss,ttt`, with a comma or a period. Hours have one to four digits, and the other parts just the digits shown. Minutes and seconds are below 60.
+- If the file begins WEBVTT, that block is skipped, and so are those whose first word is NOTE, STYLE or REGION.
+- A file is refused, at the first line at fault, for bad UTF-8, a bad time line, `-->` anywhere else, or any other block. That includes the lines of a skipped block. A block with no `-->` in its first two lines is at fault from its first.
+- `<i>`, `<b>`, `<u>`, `<c>`, `<font …>`, `<lang …>`, their closing tags and times like `<00:02.000>` are dropped. Tags may have capitals and `.classes`. Except in voice tags, any other `<` is text. So is a tag that isn't closed on its own row and before the next `<`, or has an empty class, as `<I...>` does.
+- Last, `&amp;`, `&lt;`, `&gt;`, `&nbsp;`, `&lrm;` and `&rlm;` are decoded once, in names too.
+- `<v Nora>` starts a line of Nora's, which runs to `</v>`, the next voice tag or the cue's end. A voice tag with no name starts a line with no speaker. A `</v>` that closes nothing is just dropped.
+- In a cue without voice tags, once tags are dropped, a row that begins with a cast name and a colon (perhaps after "- ") starts that speaker's line, without that prefix. It runs until the next such row, or one that begins "- ". If two names fit, the longer wins.
+- Each other stretch of text is a white line with no speaker.
+- Spaces, tabs and line ends are trimmed from names and lines. Empty lines are left out, and don't count as speaking.
+- Lines have their cue's times. Cues keep the file's order, but one cue's lines come last first.
+- Speakers outside the cast, in the order that they first speak in the file, each take whichever of these the fewest speakers have, counting the whole cast: yellow (255, 255, 0), cyan (0, 255, 255), green (0, 255, 0), pink (255, 160, 255). The first wins a tie.
+- A report about a line that was read also says "line N of the file", giving its time line, counted from 1.
