@@ -6,7 +6,7 @@ import ./color { Color, ColorSpace }
 import ./direction { first_right_to_left, is_first_right_to_left, is_left_to_right }
 import ./font { Font }
 import ./mask { Length }
-import ./placement { Rect, Request, arrange, never_meet, stay_apart, suits }
+import ./placement { Booking, Rect, Request, Stage, never_meet, stay_apart, suits }
 import ./schedule { FrameRate, Frames, is_shown_between }
 import ./typeset { TextBox, is_missing, typeset }
 
@@ -305,42 +305,22 @@ fn place_drafts(
       or any draft in drafts { draft.was_refused(omission, result, area, gap) }
   }
 
-  places = arrange(drafts.map(draft => draft.request), area, gap)
-  var captions = List<Caption>()
+  var stage = Stage(area, gap), captions = List<Caption>()
   for index, draft in drafts {
-    // The captions so far start no later than the drafts that are left, and keep out of their way.
-    invariant every caption in captions {
-      every later in index..drafts.size {
-        caption.frames.first <= drafts[later].request.frames.first
-          and if places[later] is some(spot) {
-            stay_apart(drafts[later].request.frames, spot, caption.frames, caption.blocks, gap)
-          }
-      }
-    }
+    invariant stage.area == area, stage.gap == gap, are_booked(captions, stage.bookings)
+    invariant every later in index..drafts.size { stage.now <= drafts[later].request.frames.first }
 
-    invariant every j in 0..index {
-      if places[j] is some(blocks) {
-        captions.has(Caption { line: drafts[j].line, frames: drafts[j].request.frames, blocks })
-      }
-    }
-
-    invariant every omission in omissions {
-      (old omissions).has(omission) or any j in 0..index {
-        places[j] is none and omission == Omission { line: drafts[j].line, reason: :no_room }
-      }
+    // The captions so far have the right of way over the drafts that are left.
+    invariant every caption in captions, later in index..drafts.size {
+      (caption.frames.first, caption.line)
+        <= (drafts[later].request.frames.first, drafts[later].line)
     }
 
     Draft { line, request } = draft
-    if places[index] is some(blocks) {
+    if stage.place(request) is some(blocks) {
       captions.push(Caption { line, frames: request.frames, blocks })
     } else {
       omissions.push(Omission { line, reason: :no_room })
-    }
-  }
-
-  prove every j, draft in drafts {
-    if places[j] is none {
-      is_crowded_out(draft.line, draft.request, captions, area, gap)
     }
   }
 

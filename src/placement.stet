@@ -63,25 +63,8 @@ pub spec fn never_meet(frames: Frames, spot: Rect, other_frames: Frames, other_s
   }
 }
 
-// The spot suits the request, and is out of the way of the first `count` places.
-pub spec fn is_available(
-  spot: Rect,
-  request: Request,
-  requests: [Request],
-  places: [Rect?],
-  count: Int,
-  area: Rect,
-  gap: Int,
-) -> Bool {
-  not request.frames.is_empty()
-    and suits(spot, request, area)
-    and count <= min(requests.size, places.size)
-    and every j in 0..count {
-      if places[j] is some(taken) {
-        stay_apart(request.frames, spot, requests[j].frames, taken, gap)
-      }
-    }
-}
+// A place that has been given out.
+pub data Booking { frames: Frames, spot: Rect }
 
 // Compares a place with another of its size, whose bottom left corner is given. The middle column
 // is best, then the lowest place, then the nearest to the middle, and then the left one.
@@ -95,70 +78,72 @@ spec fn is_as_good(chosen: Rect, left: Int, bottom: Int, area: Rect) -> Bool {
   chosen.left <= left
 }
 
-// Returns a place for each request, or none where there's no room. The requests have to be in order
-// of their first frames. Then whatever is in a caption's way is already showing when it starts.
-pub fn arrange(requests: [Request], area: Rect, gap: Length) -> List<Rect?> {
-  proved require requests.is_sorted_by(request => request.frames.first)
-  claim result.size == requests.size
-  claim every i, place in result {
-    if place is some(spot) { suits(spot, requests[i], area) }
+// Gives out places one at a time. The requests have to come in order of their first frames. Then
+// whatever is in a caption's way is already showing when it starts.
+pub type Stage {
+  pub readonly area: Rect,
+  pub readonly gap: Length,
+  pub readonly bookings: ProofOnly<List<Booking>> = proof_only([]),
+  pub readonly now: Int = Int.min_value(),
+  showing: List<Occupant> = [],
+}
+  claim every booking in @bookings { booking.frames.first <= @now }
+  // The occupants are the bookings that haven't ended, and perhaps some that have.
+  claim every booking in @bookings {
+    booking.frames.end <= @now
+      or @showing.has(Occupant { spot: booking.spot, end: booking.frames.end })
+  }
+  claim every occupant in @showing {
+    any booking in @bookings {
+      booking.spot == occupant.spot and booking.frames.end == occupant.end
+    }
   }
 
-  claim every i in 0..result.size, j in 0..i {
-    if result[i] is some(one) and result[j] is some(other) {
-      stay_apart(requests[i].frames, one, requests[j].frames, other, gap)
-        and never_meet(requests[i].frames, one, requests[j].frames, other)
-    }
+pub fn Stage.new(area: Rect, gap: Length) -> Stage { Stage { area, gap } }
+
+// The spot suits the request, and is out of the way of the places so far.
+pub spec fn Stage.is_available(self, spot: Rect, request: Request) -> Bool {
+  suits(spot, request, @area) and every booking in @bookings {
+    stay_apart(request.frames, spot, booking.frames, booking.spot, @gap)
+  }
+}
+
+// Returns none if there's no room.
+pub fn Stage.place(edit self, request: Request) -> Rect? {
+  proved require @now <= request.frames.first, not request.frames.is_empty()
+  claim @area == old @area, @gap == old @gap, @now == request.frames.first
+  claim if result is some(spot) {
+    (old self).is_available(spot, request)
+      and @bookings == old @bookings + [Booking { frames: request.frames, spot }]
+  } else {
+    @bookings == old @bookings
   }
 
   // If any place is out of the way of the earlier captions, the request gets one that's as good.
-  claim every i, place in result {
-    every spot: Rect {
-      if is_available(spot, requests[i], requests, result, i, area, gap) {
-        place is some(chosen) and is_as_good(chosen, spot.left, spot.bottom, area)
-      }
+  claim every spot: Rect {
+    if (old self).is_available(spot, request) {
+      result is some(chosen) and is_as_good(chosen, spot.left, spot.bottom, @area)
     }
   }
 
-  var places = List<Rect?>(), showing = List<Occupant>()
-  for at, request in requests {
-    // Every placed caption that lasts until this one starts is still among the occupants.
-    invariant every j, place in places {
-      if place is some(spot)
-          and at < requests.size
-          and requests[j].frames.end > requests[at].frames.first {
-        showing.has(Occupant { spot, end: requests[j].frames.end })
-      }
-    }
-
-    // And each occupant is one of those captions.
-    invariant every occupant in showing {
-      any j in 0..at {
-        places[j] == occupant.spot and requests[j].frames.end == occupant.end
-      }
-    }
-
-    showing.retain(occupant => occupant.end > request.frames.first)
-    place = find_spot(request, showing, area, gap)
-    spec search = Search {
-      width: request.width,
-      height: request.height,
-      occupants: showing,
-      area,
-      gap,
-    }
-
-    prove every spot: Rect {
-      if is_available(spot, request, requests, places, at, area, gap) {
-        search.is_open(spot.left, spot.bottom)
-      }
-    }
-
-    if place is some(spot) { showing.push(Occupant { spot, end: request.frames.end }) }
-    places.push(place)
+  @now = request.frames.first
+  @showing.retain(occupant => occupant.end > request.frames.first)
+  spec search = Search {
+    width: request.width,
+    height: request.height,
+    occupants: @showing,
+    area: @area,
+    gap: @gap,
   }
 
-  places
+  prove every spot: Rect {
+    if (old self).is_available(spot, request) { search.is_open(spot.left, spot.bottom) }
+  }
+
+  found = try find_spot(request, @showing, @area, @gap)
+  @showing.push(Occupant { spot: found, end: request.frames.end })
+  @bookings = proof_only(@bookings + [Booking { frames: request.frames, spot: found }])
+  found
 }
 
 data Occupant { spot: Rect, end: Int }

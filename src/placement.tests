@@ -6,6 +6,11 @@ fn request(first: Int, end: Int, width: Length, height: Length) -> Request {
   Request { frames: Frames { first, end }, width, height }
 }
 
+fn arrange(requests: [Request], area: Rect, gap: Length) -> List<Rect?> {
+  var picture = Stage(area, gap)
+  requests.map(wanted => picture.place(wanted))
+}
+
 fn corners(requests: [Request]) -> List<(Int, Int)?> {
   arrange(requests, stage, 1).map(place => place.map(spot => (spot.left, spot.top)))
 }

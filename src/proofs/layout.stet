@@ -2,6 +2,12 @@
 
 part of layout
 
+spec fn are_booked(captions: [Caption], bookings: [Booking]) -> Bool {
+  bookings.size == captions.size and every index, caption in captions {
+    bookings[index] == Booking { frames: caption.frames, spot: caption.blocks }
+  }
+}
+
 spec fn Draft.became(self, caption: Caption, area: Rect) -> Bool {
   caption.line == @line
     and caption.frames == @request.frames
