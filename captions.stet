@@ -10,7 +10,7 @@ import ./src/color
 import ./src/direction { is_left_to_right }
 import ./src/drawing { Stencils }
 import ./src/font
-import ./src/layout
+import ./src/layout { with_name }
 import ./src/mask
 import ./src/placement { Rect }
 import ./src/planes { Grid }
@@ -39,12 +39,19 @@ pub type Video = layout.Video
 pub fn read_bdf(bytes: [u8]) -> Font fails BadFont { bdf.read_bdf(bytes) }
 
 // A recording's captions, each with its frames and its position.
-pub type Track { pub readonly video: Video, caption_of_line: List<Size?>, sprites: Sprites }
+pub type Track {
+  pub readonly video: Video,
+  caption_of_line: List<Size?>,
+  named: Set<Int>,
+  sprites: Sprites,
+}
   claim @video == @sprites.stencils.video
   claim is_index_of(@caption_of_line, @sprites.captions)
   // No caption ever moves.
   claim every method {
-    @sprites.has_same_plan(old @sprites) and @caption_of_line == old @caption_of_line
+    @sprites.has_same_plan(old @sprites)
+      and @caption_of_line == old @caption_of_line
+      and @named == old @named
   }
 
 spec fn is_index_of(caption_of_line: [Size?], captions: [layout.Caption]) -> Bool {
@@ -89,11 +96,18 @@ pub fn plan_lossy(
   spec kept_font = planned.stencils.font
   spec laid_out = layout.lay_out(lines, kept_font, video, style)
 
-  claim result.0.video == video, planned.lines == lines, planned.stencils.style == style
+  claim result.0.video == video, planned.stencils.style == style
+
+  // What's painted is each line as it was given, after its speaker's name if that was due.
+  claim planned.lines.size == lines.size, result.0.named == laid_out.named
+  claim every index, line in lines {
+    planned.lines[index] == if laid_out.named.has(index) { with_name(line) } else { line }
+  }
 
   // The font that's kept is the caller's, with nothing left out that a line needs.
   claim is_part_of(kept_font, typeface)
   claim every line in lines { is_enough_for(line.text, kept_font, typeface) }
+  claim every line in planned.lines { is_enough_for(line.text, kept_font, typeface) }
   claim every omission in result.1 {
     if omission.reason is :missing_glyph(character) { not typeface.glyphs.has(character) }
   }
@@ -110,30 +124,38 @@ pub fn plan_lossy(
 
   // No line is painted backward. One that would be is reported for that.
   claim every caption in planned.captions {
-    caption.line < lines.size and is_left_to_right(lines[caption.line].text)
+    caption.line < lines.size and is_left_to_right(planned.lines[caption.line].text)
   }
 
-  claim every index, line in lines {
+  claim every index, line in planned.lines {
     is_left_to_right(line.text)
       or result.1.any(omission => omission.line == index and omission.reason is :right_to_left(_))
   }
 
   // No line is lost silently.
-  claim every index, line in lines {
+  claim every index, line in planned.lines {
     result.0.caption_of_line.get(index) is some(some(_))
       or result.1.any(omission => omission.line == index)
       or layout.is_blank(line, kept_font, video, style)
   }
 
   // A caption is typeset again when it appears, and gets the same answer from the same font.
-  needed = trimmed(typeface, lines.map(line => line.text[..]))
-  layout.Layout { captions, omissions, characters } =
+  with_names = lines.filter(line => line.speaker is not none).map(with_name)
+  needed =
+    trimmed(typeface, lines.map(line => line.text[..]) + with_names.map(line => line.text[..]))
+  layout.Layout { captions, omissions, characters, named } =
     take layout.lay_out(lines, needed, video, style)
+  worded = List.filled_by(lines.size, index => if named.has(index) {
+    with_name(lines[index])
+  } else {
+    lines[index]
+  })
+
   prove every omission in omissions {
     if omission.reason is :missing_glyph(character) { not typeset.can_set(character, typeface) }
   } by {
     if omission.reason is :missing_glyph(character) {
-      typeset.is_missing_from_both(character, lines[omission.line].text, needed, typeface)
+      typeset.is_missing_from_both(character, worded[omission.line].text, needed, typeface)
     }
   }
 
@@ -144,8 +166,8 @@ pub fn plan_lossy(
     caption_of_line[caption.line] = index
   }
 
-  sprites = Sprites(captions, lines, Stencils(characters, needed, video, style))
-  (Track { video, caption_of_line, sprites }, omissions)
+  sprites = Sprites(captions, worded, Stencils(characters, needed, video, style))
+  (Track { video, caption_of_line, named, sprites }, omissions)
 }
 
 // A rectangle of the picture, in pixels.
@@ -161,6 +183,14 @@ pub fn Track.position(self, line: Int) -> Position? {
   }
 
   in_pixels(@sprites.captions[try try @caption_of_line.get(line)].blocks)
+}
+
+// Says whether the line with this index is shown with its speaker's name. One that's blank or was
+// omitted isn't.
+pub fn Track.shows_name(self, line: Int) -> Bool {
+  claim result == (@named.has(line) and @sprites.captions.any(caption => caption.line == line))
+
+  @named.has(line) and @position(line) is not none
 }
 
 spec fn is_same_place(place: Position, blocks: Rect) -> Bool {

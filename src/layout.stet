@@ -1,6 +1,6 @@
 // Decides when and where each line appears, or why it can't.
 
-part proofs/layout
+part naming, proofs/layout
 
 import ./color { Color, ColorSpace }
 import ./direction { first_right_to_left, is_first_right_to_left, is_left_to_right }
@@ -16,6 +16,7 @@ pub data Line {
   end: Duration,
   text: Text,
   color: Color = Color { red: 255, green: 255, blue: 255 },
+  speaker: Text? = none,
 }
 
 internal spec fn Line.is_on(self, frame: Int, rate: FrameRate) -> Bool {
@@ -56,18 +57,27 @@ Omission is Shown {
 
 fn code_point(character: Char) -> Text { "U+{Int(character).hex(4).upper_ascii()}" }
 
-// A line that has been measured.
-data Draft { line: Size, request: Request }
+// What would become of a line if it were the only one.
+type Fit = blank | unfit(Reason) | fits(Request)
+
+// A line that would fit by itself without its name. `named` is how it would fit with it.
+data Draft { line: Size, request: Request, named: Fit }
+
+fn Draft.fit(self, is_named: Bool) -> Fit {
+  if is_named { @named } else { :fits(@request) }
+}
 
 // A line that has its place. `blocks` is measured in blocks of four pixels.
 pub data Caption { line: Size, frames: Frames, blocks: Rect }
 
 // The captions are in order of time, and the omissions in the order of the lines. A line with
-// nothing to draw is in neither. `characters` has all those that the captions draw.
+// nothing to draw is in neither. `characters` has all those that the captions draw. `named` has the
+// lines whose names were due, whether or not they were then shown.
 pub data Layout {
   captions: List<Caption>,
   omissions: List<Omission>,
   characters: Set<Char> = Set(),
+  named: Set<Int> = Set(),
 }
 
 pub fn lay_out(lines: [Line], font: Font, video: Video, style: Style) -> Layout {
@@ -81,63 +91,69 @@ pub fn lay_out(lines: [Line], font: Font, video: Video, style: Style) -> Layout 
       and 2 * caption.blocks.bottom <= video.height - style.margin
   }
 
-  // A caption has its own line's frames and size, and a report gives a true reason.
+  // A caption has its own line's frames and size, and a report gives a true reason. For these rules
+  // and the ones below, a name that's due is part of the text.
   claim every caption in result.captions {
-    caption.line < lines.size and caption.is_for(lines[caption.line], font, video, style)
+    caption.line < lines.size
+      and caption.is_for(result.worded(caption.line, lines), font, video, style)
   }
 
   claim every omission in result.omissions {
     omission.line < lines.size
-      and is_true_of(omission, lines[omission.line], result.captions, font, video, style)
+      and is_true_of(
+        omission,
+        result.worded(omission.line, lines),
+        result.captions,
+        font,
+        video,
+        style,
+      )
   }
 
   claim every caption in result.captions {
     caption.line < lines.size
-      and draws_only(lines[caption.line].text, result.characters, font, video, style)
+      and draws_only(result.worded(caption.line, lines).text, result.characters, font, video, style)
   }
 
   claim have_different_lines(result.captions)
 
   // A blank line is neither shown nor reported. Any other is one or the other, once.
-  claim every index, line in lines {
+  claim every index in 0..lines.size {
     result.captions.count(caption => caption.line == index)
         + result.omissions.count(omission => omission.line == index)
-      == if is_blank(line, font, video, style) { 0 } else { 1 }
+      == if is_blank(result.worded(index, lines), font, video, style) { 0 } else { 1 }
   }
 
   area = usable_blocks(video, style.margin)
   var drafts = List<Draft>(), omissions = List<Omission>(), characters = Set<Char>()
   for index, line in lines {
-    invariant every draft in drafts {
-      draft.line < index and is_request_for(draft.request, lines[draft.line], font, video, style)
-    }
+    match measure_line(line, font, video, style, edit characters) {
+      :blank => {}
+      :unfit(reason) => omissions.push(Omission { line: index, reason })
+      :fits(request) => {
+        named: Fit = if line.speaker is none {
+          :fits(request)
+        } else {
+          measure_line(with_name(line), font, video, style, edit characters)
+        }
 
-    invariant every draft in drafts {
-      draws_only(lines[draft.line].text, characters, font, video, style)
+        drafts.push(Draft { line: index, request, named })
+      }
     }
-
-    invariant every omission in omissions {
-      omission.line < index and is_unfit(omission.reason, lines[omission.line], font, video, style)
-    }
-
-    invariant every i in 0..lines.size {
-      drafts.count(draft => draft.line == i) + omissions.count(omission => omission.line == i)
-        == if i >= index or is_blank(lines[i], font, video, style) { 0 } else { 1 }
-    }
-
-    draft = draft_line(index, line, font, video, style, edit characters) catch reason {
-      omissions.push(Omission { line: index, reason })
-      continue
-    }
-
-    if draft is some(visible) { drafts.push(visible) }
   }
 
   drafts.sort_by(draft => (draft.request.frames.first, draft.line))
-  captions = place_drafts(drafts, area, style.gap.ceil_div(2), edit omissions)
+  (captions, named) = place_drafts(drafts, lines, area, style.gap.ceil_div(2), edit omissions)
   proof counted_once(captions, lines.size)
   omissions.sort_by(omission => omission.line)
-  Layout { captions, omissions, characters }
+  Layout { captions, omissions, characters, named }
+}
+
+// The line with this index, with its name if that was due.
+pub spec fn Layout.worded(self, index: Int, lines: [Line]) -> Line {
+  require 0 <= index < lines.size
+
+  worded(lines[index], @named.has(index))
 }
 
 pub spec fn is_blank(line: Line, font: Font, video: Video, style: Style) -> Bool {
@@ -276,36 +292,38 @@ spec fn keep_gap(captions: [Caption], gap: Int) -> Bool {
   }
 }
 
-// Returns the drafts that there's room for, and adds the others to `omissions`.
+// Returns the drafts that can be shown, and the lines whose names were due. It adds the drafts that
+// can't be shown to `omissions`.
 fn place_drafts(
   drafts: [Draft],
+  lines: [Line],
   area: Rect,
   gap: Length,
   edit omissions: List<Omission>,
-) -> List<Caption> {
+) -> (List<Caption>, Set<Int>) {
   proved require drafts.is_sorted_by(draft => (draft.request.frames.first, draft.line))
   proved require every draft in drafts { not draft.request.frames.is_empty() }
-  claim result.is_sorted_by(caption => caption.frames.first)
-  claim are_apart(result), keep_gap(result, gap)
-  claim every caption in result { caption.blocks.is_inside(area) }
-  claim result.size + omissions.size == drafts.size + old omissions.size
+  claim result.0.is_sorted_by(caption => caption.frames.first)
+  claim are_apart(result.0), keep_gap(result.0, gap)
+  claim every caption in result.0 { caption.blocks.is_inside(area) }
   claim every line: Int {
-    result.count(caption => caption.line == line)
+    result.0.count(caption => caption.line == line)
         + omissions.count(omission => omission.line == line)
-      == drafts.count(draft => draft.line == line)
+      == drafts.count(draft => draft.line == line and draft.fit(result.1.has(line)) is not :blank)
         + (old omissions).count(omission => omission.line == line)
   }
 
-  claim every caption in result {
-    any draft in drafts { draft.became(caption, area) }
+  claim every caption in result.0 {
+    any draft in drafts { draft.became(caption, result.1.has(caption.line), area) }
   }
 
   claim every omission in omissions {
-    (old omissions).has(omission)
-      or any draft in drafts { draft.was_refused(omission, result, area, gap) }
+    (old omissions).has(omission) or any draft in drafts {
+      draft.was_refused(omission, result.1.has(omission.line), result.0, area, gap)
+    }
   }
 
-  var stage = Stage(area, gap), captions = List<Caption>()
+  var stage = Stage(area, gap), legend = Legend {}, captions = List<Caption>(), named = Set<Int>()
   for index, draft in drafts {
     invariant stage.area == area, stage.gap == gap, are_booked(captions, stage.bookings)
     invariant every later in index..drafts.size { stage.now <= drafts[later].request.frames.first }
@@ -316,15 +334,23 @@ fn place_drafts(
         <= (drafts[later].request.frames.first, drafts[later].line)
     }
 
-    Draft { line, request } = draft
-    if stage.place(request) is some(blocks) {
-      captions.push(Caption { line, frames: request.frames, blocks })
-    } else {
-      omissions.push(Omission { line, reason: :no_room })
+    line = draft.line
+    is_named = legend.needs_name(line, draft.request.frames.first, lines)
+    if is_named { named.add(line) }
+    match draft.fit(is_named) {
+      :blank => {}
+      :unfit(reason) => omissions.push(Omission { line, reason })
+      :fits(request) => if stage.place(request) is some(blocks) {
+        caption = Caption { line, frames: request.frames, blocks }
+        legend.add(caption, lines)
+        captions.push(caption)
+      } else {
+        omissions.push(Omission { line, reason: :no_room })
+      }
     }
   }
 
-  captions
+  (captions, named)
 }
 
 // The whole blocks that are inside the margins. Large margins leave a negative width or height.
@@ -352,43 +378,37 @@ pub fn text_width(video: Video, style: Style) -> Int {
   (2 * (area.right - area.left) - 2 * style.outline) / style.scale
 }
 
-// Returns none if the line has nothing to draw. Otherwise it adds what it draws to `characters`.
-fn draft_line(
-  index: Size,
+// If the line fits, this adds what it draws to `characters`.
+fn measure_line(
   line: Line,
   font: Font,
   video: Video,
   style: Style,
   edit characters: Set<Char>,
-) -> Draft? fails Reason {
+) -> Fit {
   claim every character in old characters { characters.has(character) }
-  claim if succeeds and result is not none { draws_only(line.text, characters, font, video, style) }
-  claim (succeeds and result is none) == is_blank(line, font, video, style)
-  claim if fails reason { is_unfit(reason, line, font, video, style) }
-  claim if succeeds and result is some(draft) {
-    draft.line == index and is_request_for(draft.request, line, font, video, style)
-  }
+  claim if result is :fits(_) { draws_only(line.text, characters, font, video, style) }
+  claim (result is :blank) == is_blank(line, font, video, style)
+  claim if result is :unfit(reason) { is_unfit(reason, line, font, video, style) }
+  claim if result is :fits(request) { is_request_for(request, line, font, video, style) }
 
   // This reason comes first, so that nobody looks for a font that wouldn't help.
-  if first_right_to_left(line.text) is some(letter) { fail Reason.right_to_left(letter) }
+  if first_right_to_left(line.text) is some(letter) { return :unfit(:right_to_left(letter)) }
 
   area = usable_blocks(video, style.margin)
   (max_width, max_height) = (2 * (area.right - area.left), 2 * (area.bottom - area.top))
   box = typeset(line.text, font, text_width(video, style)) catch missing {
-    fail Reason.missing_glyph(missing.character)
+    return :unfit(:missing_glyph(missing.character))
   }
 
-  if box.is_blank(font) { return none }
+  if box.is_blank(font) { return :blank }
   frames = video.rate.frames_between(line.start, line.end)
-  if frames.is_empty() { fail Reason.no_frames }
+  if frames.is_empty() { return :unfit(:no_frames) }
 
   (width, height) = (outlined_size(box.width, style), outlined_size(box.height, style))
-  if width > max_width or height > max_height { fail Reason.too_large }
+  if width > max_width or height > max_height { return :unfit(:too_large) }
   for mark in box.marks { characters.add(mark.character) }
-  Draft {
-    line: index,
-    request: Request { frames, width: Int((width + 1) / 2), height: Int((height + 1) / 2) },
-  }
+  :fits(Request { frames, width: Int((width + 1) / 2), height: Int((height + 1) / 2) })
 }
 
 fn outlined_size(font_pixels: Int, style: Style) -> i128 {

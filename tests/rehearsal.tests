@@ -3,13 +3,13 @@
 import captions { Font, FrameRate, Line, Position, Video }
 
 const font_file: [u8] = embed "../demo/rehearsal-32.bdf"
-const hd = Video { width: 1280, height: 720, rate: FrameRate { frames: 25 } }
+pub const hd = Video { width: 1280, height: 720, rate: FrameRate { frames: 25 } }
 
-fn demo_font() -> Font { captions.read_bdf(font_file) }
+pub fn demo_font() -> Font { captions.read_bdf(font_file) }
 
 fn said(text: Str) -> Line { Line { start: 0s, end: 1s, text } }
 
-fn at(left: Int, top: Int, width: Int, height: Int) -> Position {
+pub fn at(left: Int, top: Int, width: Int, height: Int) -> Position {
   Position { left, top, width, height }
 }
 
@@ -17,7 +17,7 @@ fn place_of(text: Str, video: Video = hd) -> Position? {
   captions.plan([said(text)], demo_font(), video).position(0)
 }
 
-fn reports(lines: [Line], font: Font = demo_font()) -> List<Text> {
+pub fn reports(lines: [Line], font: Font = demo_font()) -> List<Text> {
   captions.plan_lossy(lines, font, hd).1.map(omission => "{omission}")
 }
 

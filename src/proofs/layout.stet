@@ -8,21 +8,27 @@ spec fn are_booked(captions: [Caption], bookings: [Booking]) -> Bool {
   }
 }
 
-spec fn Draft.became(self, caption: Caption, area: Rect) -> Bool {
+spec fn Draft.became(self, caption: Caption, is_named: Bool, area: Rect) -> Bool {
   caption.line == @line
-    and caption.frames == @request.frames
-    and suits(caption.blocks, @request, area)
+    and @fit(is_named) is :fits(request)
+    and caption.frames == request.frames
+    and suits(caption.blocks, request, area)
 }
 
 spec fn Draft.was_refused(
   self,
   omission: Omission,
+  is_named: Bool,
   captions: [Caption],
   area: Rect,
   gap: Int,
 ) -> Bool {
-  omission == Omission { line: @line, reason: :no_room }
-    and is_crowded_out(@line, @request, captions, area, gap)
+  omission.line == @line and match @fit(is_named) {
+    :blank => false
+    :unfit(reason) => omission.reason == reason
+    :fits(request) =>
+      omission.reason is :no_room and is_crowded_out(@line, request, captions, area, gap)
+  }
 }
 
 proof fn counted_once(captions: [Caption], line_count: Int) {

@@ -1,0 +1,147 @@
+// Checks which lines are shown with their speakers' names.
+
+import captions { Color, Font, FrameRate, Glyph, Line, Mask, Omission, Style, Track, Video }
+import random
+import ./rehearsal { at, demo_font, hd, reports }
+import ../src/font { small_font }
+
+pub const white = Color { red: 255, green: 255, blue: 255 }
+pub const yellow = Color { red: 255, green: 255, blue: 0 }
+
+fn says(speaker: Str, text: Str, start: Duration = 0s, end: Duration = 1s) -> Line {
+  Line { start, end, text, color: yellow, speaker }
+}
+
+pub fn painted(edit track: Track, number: Size) -> List<u8> {
+  var frame = List.filled(track.frame_size(), u8(128))
+  track.paint_i420(number, edit frame)
+  frame
+}
+
+test "a name is repeated while someone else's caption shows in the same color" {
+  lines = [
+    says("Nora", "Yes.", 0s, 1s),
+    says("Nora", "Yes.", 1s, 5s),
+    says("Ivan", "No.", 2s, 3s),
+    says("Ivan", "No.", 3s, 4s),
+    says("Ivan", "No.", 5s, 6s),
+  ]
+  track = captions.plan(lines, demo_font(), hd)
+  expect List.filled_by(5, index => track.shows_name(index)) == [true, false, true, true, false]
+  expect track.position(0) == at(554, 664, 172, 40)
+  expect track.position(2) == at(564, 616, 152, 40) and track.position(3) == track.position(2)
+  expect track.position(4) == at(610, 664, 60, 40)
+  expect not track.shows_name(-1) and not track.shows_name(5)
+}
+
+test "a name is never dropped to fit, and a blank or reported line introduces nobody" {
+  lines = [
+    Line { start: 0s, end: 2s, text: "Yes." },
+    says("Nora", "No.", 1s, 2s),
+    says("Nora", " ", 2s, 3s),
+    says("Nora", "No.", 3s, 4s),
+    says("Nora", "No.", 4s, 5s),
+  ]
+  strip = Video { ..hd, width: 320, height: 72 }
+  (planned, omissions) = captions.plan_lossy(lines, demo_font(), strip)
+  var track = planned
+  expect omissions == [Omission { line: 1, reason: :no_room }]
+  expect captions.plan(
+    lines.map(line => Line { ..line, speaker: none }),
+    demo_font(),
+    strip,
+  ) succeeds
+  expect List.filled_by(5, index => track.shows_name(index)) == [false, false, false, true, false]
+  expect track.position(2) is none and painted(edit track, 60).all(byte => byte == 128)
+  expect track.position(3) == at(80, 16, 158, 40) and track.position(4) == at(130, 16, 60, 40)
+}
+
+test "a line is reported for its name, but only if it could be shown without it" {
+  lines = [
+    says("Zoë", "Yes."),
+    says("\u{5d0}", "Yes."),
+    says("Nora\n".repeat(30), "Yes."),
+    says("\u{5d0}", "Zoë"),
+    says("Zoë", "Yes.", 1s, 1s),
+    says("\u{5d0}", "\u{a0}"),
+    says("Mr.\u{a0}Smith", "Yes."),
+  ]
+  expect reports(lines) == [
+    "lines[0] can't be shown: the font has no U+00EB",
+    "lines[1] can't be shown: U+05D0 is written right to left",
+    "lines[2] can't be shown: it's too large for the picture",
+    "lines[3] can't be shown: the font has no U+00EB",
+    "lines[4] can't be shown: its time range has no frames",
+  ]
+}
+
+test "a line that has no ink once it's named is blank, as the same text would be" {
+  // The font only has the name as it's written, so the text's accent isn't joined either.
+  var font = small_font()
+  for character in "\u{2126}:e\u{301}".chars {
+    font.glyphs[character] = Glyph { advance: 1, left: 0, bottom: 0, shape: Mask.clear(1, 1) }
+  }
+
+  expect captions.plan([says("a", "e\u{301}")], font, hd).shows_name(0)
+  expect captions.plan([says("\u{2126}", "e\u{301}")], font, hd).position(0) is none
+}
+
+const tight = Style { outline: 1, margin: 0, gap: 0 }
+
+fn is_last_shown(lines: [Line], font: Font, video: Video) -> Bool {
+  captions.plan_lossy(lines, font, video, tight).0.position(lines.size - 1) is not none
+}
+
+// Types the names in by hand, as NOTES.md says to, and only ever plans lines that have no speakers.
+// There has to be a frame at each line's start.
+fn named_by_hand(lines: [Line], font: Font, video: Video) -> List<Line> {
+  var typed = lines.map(line => Line { ..line, speaker: none }), placed = List<Int>()
+  for index in List.filled_by(lines.size, i => Int(i)).sorted_by(i => lines[i].start) {
+    line = lines[index]
+    if not is_last_shown([typed[index]], font, video) { continue }
+    in_color = placed.map(i => lines[i]).filter(other => other.color == line.color)
+    is_known = in_color.last() is some(last)
+      and last.speaker == line.speaker
+      and in_color.all(other => other.speaker == line.speaker or other.end <= line.start)
+    if line.speaker is some(name) and not is_known { typed[index].text = "{name}: {line.text}" }
+    if is_last_shown((placed + [index]).map(i => typed[i]), font, video) { placed.push(index) }
+  }
+
+  typed
+}
+
+test "speakers' lines are planned and painted as if their names were typed in" (seed: u32) {
+  var rng = random.new(seed), lines = List<Line>(), font = small_font()
+  font.glyphs[':'] = copy try font.glyphs.get('g')
+  speakers: List<Text?> = [none, "f", "f", "f", "s", "s", "s ", "", "z", "\u{5d0}", "s".repeat(30)]
+  for _ in 0..14 {
+    start = rng.below(7) * 1s
+    lines.push(Line {
+      start,
+      end: start + rng.below(5) * 1s,
+      text: ["a", "b", "ab", "ab ba", "e\u{301}", " ", "y"][rng.below(7)],
+      color: [white, yellow, yellow][rng.below(3)],
+      speaker: speakers[rng.below(speakers.size)],
+    })
+  }
+
+  video = Video {
+    width: 12 + rng.below(40),
+    height: 6 + rng.below(20),
+    rate: FrameRate { frames: 1 },
+  }
+
+  typed = named_by_hand(lines, font, video)
+  var actual = captions.plan_lossy(lines, font, video, tight)
+  var expected = captions.plan_lossy(typed, font, video, tight)
+  expect actual.1 == expected.1
+  for index, line in lines {
+    place = expected.0.position(index)
+    expect actual.0.position(index) == place
+    expect actual.0.shows_name(index) == (place is not none and typed[index].text != line.text)
+  }
+
+  for number in 0..10 {
+    expect painted(edit actual.0, number) == painted(edit expected.0, number)
+  }
+}
