@@ -1,0 +1,52 @@
+// Writes voice tags in square brackets.
+fn untagged(text: Str) -> Text {
+  var kept = ""
+  for token in tokens(text) {
+    match token {
+      :text(words) => kept.add(words)
+      :ignored => {}
+      :voice(name) => kept.add("[{name}]")
+      :end_of_voice => kept.add("[/]")
+    }
+  }
+
+  kept
+}
+
+test untagged {
+  "<I>a</I><b>b</B><u>c</u><c>d</c>"        => "abcd"
+  "<c.loud.red>a</c.loud> <i.x>b"           => "a b"
+  `<font color="red">a</font><FONT>b`       => "ab"
+  "<lang en-GB>a</lang><lang.x\tfr>b"       => "ab"
+  "a<00:02.000>b<1:00:02,000>c"             => "abc"
+  "<v Nora>a</v><V.loud Mr. Ivan>b</V><v>c" => "[Nora]a[/][Mr. Ivan]b[/][]c"
+  "1 <<b>2</b>"                             => "1 <2"
+  "<font is <i>big</i>"                     => "<font is big"
+  "<<i>i>"                                  => "<i>"
+}
+
+test "any other < is text" {
+  text = each(
+    "<I think>",
+    "<I...>",
+    "<i.e. this>",
+    "<br>",
+    "<fonts>",
+    "<very good>",
+    "</i am>",
+    "<00:60.000>",
+    "<>",
+    "<",
+    "é<é>é",
+    "<i",
+    "<v Nora",
+    "<font of youth\n2 > 1",
+  )
+  expect untagged(text) == text
+}
+
+test decoded {
+  "&lt;i&gt;&nbsp;&lrm;&rlm;&amp;" => "<i>\u{a0}\u{200e}\u{200f}&"
+  "&amp;lt; &amp;amp; &&amp;"      => "&lt; &amp; &&"
+  "R&D &AMP; &quot; &#38; &lt"     => "R&D &AMP; &quot; &#38; &lt"
+}
