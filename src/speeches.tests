@@ -1,0 +1,50 @@
+const red = Color { red: 255, green: 0, blue: 0 }
+
+// Writes each speech as "speaker=text", or as just its text.
+fn split(cue: Str) -> Text {
+  cast: Cast = Map.of_pairs([("NORA", red), ("R&D", red), ("NORA: aside", red)])
+  speeches = speeches_in(cue.split('\n').map(row => "{row}"), cast)
+  speeches.map(speech => (speech.speaker.map(name => "{name}=") else "") + speech.text).join("|")
+}
+
+test "a voice runs to its closing tag, the next voice or the cue's end" {
+  expect split("a <v Nora>b\nc</v> d <v Ivan> e<v Ivan>f") == "a|Nora=b\nc|d|Ivan=e|Ivan=f"
+  expect split("<v \t R&amp;D >&lt;v x&gt;") == "R&D=<v x>"
+  expect split("<v Nora> \t\n</v>\n<v Ivan>&nbsp;") == "Ivan=\u{a0}"
+}
+
+test "a voice with no name is nobody's, and a closing tag that closes nothing is dropped" {
+  expect split("<v Nora>a<v >b</v>c") == "Nora=a|b|c"
+  expect split("NORA: a</v>b") == "NORA=ab"
+}
+
+test "a cast name runs to the next one, or to a dash" {
+  expect split("a\nNORA: b\nc\n- NORA:d\n- e\n- f\nR&amp;D: g")
+    == "a|NORA=b\nc|NORA=d|- e\n- f|R&D=g"
+  expect split("<b>NO</b>RA:\na\n-b") == "NORA=a\n-b"
+  expect split("NORA: aside: a\nNORA: aside") == "NORA: aside=a|NORA=aside"
+  expect split("NORA:") == ""
+}
+
+test "a cast name only counts as it's written, at the start of a row, in a cue with no voices" {
+  text = each("Nora: a", "NORA : a", "NORAH: a", "-NORA: a", "a\n NORA: b", "- - NORA: a")
+  expect split(text) == text
+  expect split("NORA: a\n<v Ivan>b\n- c\nNORA: d") == "NORA: a|Ivan=b\n- c\nNORA: d"
+}
+
+const scraps = [
+  " ", "\n", "\n- ", "\nNORA:", "<i>", "</b>", "<font x>", "<00:01.000>", "<v Ivan>", "<v>", "</v>",
+  "<", ">", "&", "&amp;", ":", "<i ", "<font\n",
+]
+
+type Scrap = Int where 0 <= it < 18
+
+test "every word is kept, once and in order, whatever is between them" (gaps: List<List<Scrap>>) {
+  var cue = "", words = ""
+  for index, gap in gaps {
+    cue.add(gap.map(scrap => scraps[scrap]).join("") + "{index}#")
+    words.add("{index}#")
+  }
+
+  expect split(cue).bytes.filter(byte => byte is '0'..='9' | '#') == words.bytes
+}
