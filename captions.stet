@@ -7,6 +7,7 @@ pub module
 
 import ./src/bdf
 import ./src/color
+import ./src/cues
 import ./src/direction { is_left_to_right }
 import ./src/drawing { Stencils }
 import ./src/font
@@ -15,13 +16,18 @@ import ./src/mask
 import ./src/placement { Rect }
 import ./src/planes { Grid }
 import ./src/schedule
+import ./src/speeches
 import ./src/sprites { Sprites }
+import ./src/subtitles
 import ./src/tiles { grid_of }
 import ./src/typeset { is_enough_for, is_kind_of_space, is_part_of, trimmed }
 
 pub type BadFont = bdf.BadFont
+pub type BadSubtitles = cues.BadSubtitles
+pub type Cast = speeches.Cast
 pub type Color = color.Color
 pub type ColorSpace = color.ColorSpace
+pub type Fault = cues.Fault
 pub type Font = font.Font
 pub type FrameRate = schedule.FrameRate
 pub type Glyph = font.Glyph
@@ -37,6 +43,12 @@ pub type Video = layout.Video
 
 // Reads a font from the contents of a BDF file.
 pub fn read_bdf(bytes: [u8]) -> Font fails BadFont { bdf.read_bdf(bytes) }
+
+// Reads the contents of an SRT or WebVTT file, as lines that are ready to plan. Speakers who aren't
+// in the cast are given colors.
+pub fn read_subtitles(bytes: [u8], cast: Cast = Map()) -> List<Line> fails BadSubtitles {
+  subtitles.read_subtitles(bytes, cast)
+}
 
 // A recording's captions, each with its frames and its position.
 pub type Track {

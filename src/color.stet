@@ -2,6 +2,8 @@
 
 pub data Color { red: u8, green: u8, blue: u8 }
 
+pub const white = Color { red: 255, green: 255, blue: 255 }
+
 // How a video's samples stand for colors. HD video is normally bt709, and SD video bt601. Those
 // keep brightness between 16 and 235, while the `_full` ones use every value, as JPEG does.
 pub table ColorSpace | red_share: F64 | blue_share: F64 | is_full_range: Bool {

@@ -2,7 +2,7 @@
 
 part naming, proofs/layout
 
-import ./color { Color, ColorSpace }
+import ./color { Color, ColorSpace, white }
 import ./direction { first_right_to_left, is_first_right_to_left, is_left_to_right }
 import ./font { Font }
 import ./mask { Length }
@@ -15,7 +15,7 @@ pub data Line {
   start: Duration,
   end: Duration,
   text: Text,
-  color: Color = Color { red: 255, green: 255, blue: 255 },
+  color: Color = white,
   speaker: Text? = none,
 }
 

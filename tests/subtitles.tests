@@ -1,0 +1,127 @@
+// Reads subtitle files, and plans their lines in the demo's font.
+
+import captions { Cast, Color, Line, Position, read_subtitles }
+import ./rehearsal { at, demo_font, hd }
+import ./speakers { painted, white, yellow }
+
+const red = Color { red: 255, green: 0, blue: 0 }
+const cyan = Color { red: 0, green: 255, blue: 255 }
+const green = Color { red: 0, green: 255, blue: 0 }
+const pink = Color { red: 255, green: 160, blue: 255 }
+
+// Returns each line's text as it's shown, with its color and its place.
+fn shown(lines: [Line]) -> List<(Text, Color, Position)> {
+  track = captions.plan(lines, demo_font(), hd)
+  List.filled_by(lines.size, index => {
+    Line { text, color, speaker, .. } = lines[index]
+    prefix: Text = if track.shows_name(index) and speaker is some(name) { "{name}: " } else { "" }
+    (prefix + text, color, track.position(index) else panic("no line is blank"))
+  })
+}
+
+test "an SRT file's tags are dropped, and its cues are on their own frames" {
+  file = """
+    1
+    00:00:01,000 --> 00:00:02,500
+    <I>Yes.</I>
+    <font color="red">No.</font>
+
+    2
+    1:00:00.000 --> 1:00:01.000
+    <I think> 1 < 2 &amp;lt; &lt;i&gt; R&D
+    """
+  lines = read_subtitles("\u{feff}" + file.replace("\n", "\r\n"))
+  expect shown(lines) == [
+    ("Yes.\nNo.", white, at(602, 628, 74, 76)),
+    ("<I think> 1 < 2 &lt; <i> R&D", white, at(404, 664, 472, 40)),
+  ]
+
+  var track = captions.plan(lines, demo_font(), hd)
+  for number in [24, 25, 62, 63, 89_999, 90_000, 90_024, 90_025] {
+    expect painted(edit track, number).any(byte => byte != 128)
+      == (number is 25..=62 | 90_000..=90_024)
+  }
+}
+
+test "a WebVTT file's voices get names and colors, and each cue reads downward" {
+  file = """
+    WEBVTT
+
+    NOTE Act one
+
+    quarrel
+    00:01.000 --> 00:03.000 align:start
+    <v Nora>You're late.</v>
+    <v.loud Ivan>I <00:02.000>tried!
+
+    00:03.000 --> 00:04.000
+    <v Nora>Yes.</v> [A door slams]
+
+    """
+  lines = read_subtitles(file)
+  seen = shown(lines)
+  expect seen == [
+    ("Ivan: I tried!", cyan, at(534, 664, 210, 40)),
+    ("Nora: You're late.", yellow, at(494, 616, 292, 40)),
+    ("[A door slams]", white, at(520, 664, 240, 40)),
+    ("Yes.", yellow, at(602, 616, 74, 40)),
+  ]
+
+  typed = List.filled_by(4, i => Line {
+    start: lines[i].start,
+    end: lines[i].end,
+    text: seen[i].0,
+    color: seen[i].1,
+  })
+
+  var track = captions.plan(lines, demo_font(), hd), plain = captions.plan(typed, demo_font(), hd)
+  for number in [25, 75] {
+    expect painted(edit track, number) == painted(edit plain, number)
+  }
+}
+
+test "a name and a colon only start a speaker's line if the name is in the cast" {
+  file = "00:01,000 --> 00:02,000\n- <i>NORA: Listen:</i>\nACT TWO: now.\n- No.\n"
+  lines = read_subtitles(file, Map.of_pairs([("NORA", red)]))
+  expect lines[1].speaker == "NORA" and lines[1].text == "Listen:\nACT TWO: now."
+  expect shown(lines) == [
+    ("- No.", white, at(598, 664, 82, 40)),
+    ("NORA: Listen:\nACT TWO: now.", red, at(512, 580, 254, 76)),
+  ]
+
+  expect shown(read_subtitles(file))
+    == [("- NORA: Listen:\nACT TWO: now.\n- No.", white, at(512, 592, 254, 112))]
+}
+
+// Each voice says "Yes." for a second.
+fn in_turn(voices: [Str]) -> Text {
+  var file = ""
+  for index, name in voices {
+    file.add("00:{index.zero_pad(2)},000 --> 00:{(index + 1).zero_pad(2)},000\n<v {name}>Yes.\n\n")
+  }
+
+  file
+}
+
+test "a speaker outside the cast takes the color that the fewest have" {
+  lines = read_subtitles(in_turn(["A", "B", "C", "D", "E", "A"]), Map.of_pairs([("E", yellow)]))
+  seen = shown(lines)
+  expect seen.map(line => line.1) == [cyan, green, pink, yellow, yellow, cyan]
+  expect seen.map(line => line.0) == ["A: Yes.", "B: Yes.", "C: Yes.", "D: Yes.", "E: Yes.", "Yes."]
+  expect seen[5].2 == at(602, 664, 74, 40)
+}
+
+test "the silent members of a cast count toward a color, and a voice that says nothing doesn't" {
+  cast: Cast = Map.of_pairs([("X", yellow), ("Y", yellow), ("Z", green), ("a", red)])
+  file = "00:00,000 --> 00:01,000\n<v Mute> \n\n" + in_turn(["A", "a", "B", "C", "D", "E", "F"])
+  expect read_subtitles(file, cast).map(line => line.color)
+    == [cyan, red, pink, cyan, green, pink, yellow]
+}
+
+test "a file with no words gives no lines, and a malformed one is refused" {
+  expect read_subtitles(each("", "WEBVTT", "00:01,000 --> 00:02,000")).is_empty()
+  expect read_subtitles("1\n00:01,000 --> 00:02,000\nYes.\n\nNo.") fails captions.BadSubtitles {
+    line_number: 5,
+    fault: :no_time_line,
+  }
+}
