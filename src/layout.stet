@@ -17,6 +17,7 @@ pub data Line {
   text: Text,
   color: Color = white,
   speaker: Text? = none,
+  file_line: Int? = none,  // where its times are in the file that it was read from, counted from 1
 }
 
 internal spec fn Line.is_on(self, frame: Int, rate: FrameRate) -> Bool {
@@ -39,7 +40,11 @@ pub data Style {
 pub type Reason = no_room | too_large | no_frames | missing_glyph(Char) | right_to_left(Char)
 
 // A line that can't be shown. `line` is its index in the list that was given.
-pub data Omission { line: Size, reason: Reason }
+pub data Omission { line: Size, reason: Reason, file_line: Int? = none }
+
+fn report(index: Size, reason: Reason, lines: [Line]) -> Omission {
+  Omission { line: index, reason, file_line: lines[index].file_line }
+}
 
 Omission is Shown {
   fn text(self) -> Text {
@@ -51,7 +56,8 @@ Omission is Shown {
       :right_to_left(letter) => "{code_point(letter)} is written right to left"
     }
 
-    "lines[{@line}] can't be shown: {why}"
+    source: Text = if @file_line is some(number) { " (line {number} of the file)" } else { "" }
+    "lines[{@line}] can't be shown: {why}{source}"
   }
 }
 
@@ -100,6 +106,7 @@ pub fn lay_out(lines: [Line], font: Font, video: Video, style: Style) -> Layout 
 
   claim every omission in result.omissions {
     omission.line < lines.size
+      and omission.file_line == lines[omission.line].file_line
       and is_true_of(
         omission,
         result.worded(omission.line, lines),
@@ -129,7 +136,7 @@ pub fn lay_out(lines: [Line], font: Font, video: Video, style: Style) -> Layout 
   for index, line in lines {
     match measure_line(line, font, video, style, edit characters) {
       :blank => {}
-      :unfit(reason) => omissions.push(Omission { line: index, reason })
+      :unfit(reason) => omissions.push(report(index, reason, lines))
       :fits(request) => {
         named: Fit = if line.speaker is none {
           :fits(request)
@@ -339,13 +346,13 @@ fn place_drafts(
     if is_named { named.add(line) }
     match draft.fit(is_named) {
       :blank => {}
-      :unfit(reason) => omissions.push(Omission { line, reason })
+      :unfit(reason) => omissions.push(report(line, reason, lines))
       :fits(request) => if stage.place(request) is some(blocks) {
         caption = Caption { line, frames: request.frames, blocks }
         legend.add(caption, lines)
         captions.push(caption)
       } else {
-        omissions.push(Omission { line, reason: :no_room })
+        omissions.push(report(line, :no_room, lines))
       }
     }
   }

@@ -14,6 +14,7 @@ pub fn read_subtitles(file: [u8], cast: Cast) -> List<Line> fails BadSubtitles {
       text: speech.text,
       color: if speech.speaker is some(name) { palette.color_for(name) } else { white },
       speaker: speech.speaker,
+      file_line: cue.line_number,
     })
 
     // Captions stack upward, so the last has to be placed first for a cue to read downward.

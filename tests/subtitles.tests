@@ -1,7 +1,7 @@
 // Reads subtitle files, and plans their lines in the demo's font.
 
 import captions { Cast, Color, Line, Position, read_subtitles }
-import ./rehearsal { at, demo_font, hd }
+import ./rehearsal { at, demo_font, hd, reports }
 import ./speakers { painted, white, yellow }
 
 const red = Color { red: 255, green: 0, blue: 0 }
@@ -116,6 +116,18 @@ test "the silent members of a cast count toward a color, and a voice that says n
   file = "00:00,000 --> 00:01,000\n<v Mute> \n\n" + in_turn(["A", "a", "B", "C", "D", "E", "F"])
   expect read_subtitles(file, cast).map(line => line.color)
     == [cyan, red, pink, cyan, green, pink, yellow]
+}
+
+test "a report about a line that was read gives its time line" {
+  file = "WEBVTT\n\n00:01.000 --> 00:02.000\n<v Zoë>Yes.\n\n00:04.000 --> 00:03.000\n<v Zoë>No.\n"
+  expect reports(read_subtitles(file)) == [
+    "lines[0] can't be shown: the font has no U+00EB (line 3 of the file)",
+    "lines[1] can't be shown: its time range has no frames (line 6 of the file)",
+  ]
+
+  lines = read_subtitles("1\n00:01,000 --> 00:02,000\n<v Nora>Yes.<v Ivan>No.")
+  expect captions.plan_lossy(lines, demo_font(), captions.Video { ..hd, width: 320, height: 72 }).1
+    == [captions.Omission { line: 1, reason: :no_room, file_line: 2 }]
 }
 
 test "a file with no words gives no lines, and a malformed one is refused" {
