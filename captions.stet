@@ -144,6 +144,11 @@ pub fn plan_lossy(
       or result.1.any(omission => omission.line == index and omission.reason is :right_to_left(_))
   }
 
+  // A viewer can always tell who's speaking.
+  claim every at in 0..planned.captions.size {
+    layout.can_tell_who_speaks(at, planned.captions, result.0.named, lines)
+  }
+
   // No line is lost silently.
   claim every index, line in planned.lines {
     result.0.caption_of_line.get(index) is some(some(_))

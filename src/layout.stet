@@ -1,6 +1,6 @@
 // Decides when and where each line appears, or why it can't.
 
-part naming, proofs/layout
+part naming, proofs/layout, proofs/naming
 
 import ./color { Color, ColorSpace, white }
 import ./direction { first_right_to_left, is_first_right_to_left, is_left_to_right }
@@ -97,6 +97,17 @@ pub fn lay_out(lines: [Line], font: Font, video: Video, style: Style) -> Layout 
       and 2 * caption.blocks.bottom <= video.height - style.margin
   }
 
+  claim every index, line in lines {
+    first = video.rate.frames_between(line.start, line.end).first
+    result.named.has(index)
+      == (fits_alone(line, font, video, style)
+        and is_name_due(index, first, result.captions, lines))
+  }
+
+  claim every at in 0..result.captions.size {
+    can_tell_who_speaks(at, result.captions, result.named, lines)
+  }
+
   // A caption has its own line's frames and size, and a report gives a true reason. For these rules
   // and the ones below, a name that's due is part of the text.
   claim every caption in result.captions {
@@ -134,6 +145,26 @@ pub fn lay_out(lines: [Line], font: Font, video: Video, style: Style) -> Layout 
   area = usable_blocks(video, style.margin)
   var drafts = List<Draft>(), omissions = List<Omission>(), characters = Set<Char>()
   for index, line in lines {
+    invariant every draft in drafts {
+      draft.line < index and draft.is_for(lines[draft.line], font, video, style)
+    }
+
+    invariant every draft in drafts {
+      draft.is_drawn_by(characters, lines[draft.line], font, video, style)
+    }
+
+    invariant every omission in omissions {
+      omission.line < index
+        and omission.file_line == lines[omission.line].file_line
+        and is_unfit(omission.reason, lines[omission.line], font, video, style)
+        and not fits_alone(lines[omission.line], font, video, style)
+    }
+
+    invariant every i in 0..lines.size {
+      drafts.count(draft => draft.line == i) + omissions.count(omission => omission.line == i)
+        == if i >= index or is_blank(lines[i], font, video, style) { 0 } else { 1 }
+    }
+
     match measure_line(line, font, video, style, edit characters) {
       :blank => {}
       :unfit(reason) => omissions.push(report(index, reason, lines))
@@ -150,7 +181,40 @@ pub fn lay_out(lines: [Line], font: Font, video: Video, style: Style) -> Layout 
   }
 
   drafts.sort_by(draft => (draft.request.frames.first, draft.line))
+  proof drafted_once(drafts, lines.size)
+  prove every omission in omissions, draft in drafts { draft.line != omission.line }
+  spec unfit = omissions
   (captions, named) = place_drafts(drafts, lines, area, style.gap.ceil_div(2), edit omissions)
+  prove every omission in unfit { not named.has(omission.line) }
+  prove every omission in omissions {
+    omission.line < lines.size
+      and is_true_of(
+        omission,
+        worded(lines[omission.line], named.has(omission.line)),
+        captions,
+        font,
+        video,
+        style,
+      )
+  }
+
+  prove every i in 0..lines.size {
+    if drafts.any(draft => draft.line == i) {
+      unfit.count(omission => omission.line == i) == 0
+        and drafts.any(each => each.line == i and each.fit(named.has(i)) is not :blank)
+          == not is_blank(worded(lines[i], named.has(i)), font, video, style)
+    }
+  }
+
+  prove every i in 0..lines.size {
+    if drafts.all(draft => draft.line != i) {
+      not named.has(i)
+        and drafts.count(draft => draft.line == i) == 0
+        and unfit.count(omission => omission.line == i)
+          == if is_blank(lines[i], font, video, style) { 0 } else { 1 }
+    }
+  }
+
   proof counted_once(captions, lines.size)
   omissions.sort_by(omission => omission.line)
   Layout { captions, omissions, characters, named }
@@ -229,6 +293,20 @@ spec fn is_request_for(
     and has_size(line.text, request.width, request.height, font, video, style)
 }
 
+spec fn fits_alone(line: Line, font: Font, video: Video, style: Style) -> Bool {
+  opaque
+
+  not is_blank(line, font, video, style)
+    and every reason: Reason { not is_unfit(reason, line, font, video, style) }
+}
+
+spec fn Fit.is_for(self, line: Line, font: Font, video: Video, style: Style) -> Bool {
+  (self is :blank) == is_blank(line, font, video, style)
+    and (self is :fits(_)) == fits_alone(line, font, video, style)
+    and (if self is :unfit(reason) { is_unfit(reason, line, font, video, style) })
+    and (if self is :fits(request) { is_request_for(request, line, font, video, style) })
+}
+
 spec fn is_true_of(
   omission: Omission,
   line: Line,
@@ -271,6 +349,8 @@ spec fn is_crowded_out(
   area: Rect,
   gap: Int,
 ) -> Bool {
+  opaque
+
   every spot: Rect {
     if suits(spot, request, area) {
       any caption in captions {
@@ -309,15 +389,25 @@ fn place_drafts(
   edit omissions: List<Omission>,
 ) -> (List<Caption>, Set<Int>) {
   proved require drafts.is_sorted_by(draft => (draft.request.frames.first, draft.line))
-  proved require every draft in drafts { not draft.request.frames.is_empty() }
+  proved require every draft in drafts { draft.line < lines.size and draft.has_frames() }
+  proved require every i in 0..drafts.size, j in 0..i { drafts[i].line != drafts[j].line }
+  claim every line in result.1 { drafts.any(draft => draft.line == line) }
+  claim every draft in drafts { result.1.has(draft.line) == draft.is_due(result.0, lines) }
+  claim every at in 0..result.0.size { can_tell_who_speaks(at, result.0, result.1, lines) }
   claim result.0.is_sorted_by(caption => caption.frames.first)
   claim are_apart(result.0), keep_gap(result.0, gap)
   claim every caption in result.0 { caption.blocks.is_inside(area) }
   claim every line: Int {
     result.0.count(caption => caption.line == line)
         + omissions.count(omission => omission.line == line)
-      == drafts.count(draft => draft.line == line and draft.fit(result.1.has(line)) is not :blank)
-        + (old omissions).count(omission => omission.line == line)
+      == (old omissions).count(omission => omission.line == line)
+        + if drafts.any(
+          draft => draft.line == line and draft.fit(result.1.has(line)) is not :blank
+        ) {
+          1
+        } else {
+          0
+        }
   }
 
   claim every caption in result.0 {
@@ -327,6 +417,7 @@ fn place_drafts(
   claim every omission in omissions {
     (old omissions).has(omission) or any draft in drafts {
       draft.was_refused(omission, result.1.has(omission.line), result.0, area, gap)
+        and omission.file_line == lines[draft.line].file_line
     }
   }
 
@@ -338,23 +429,58 @@ fn place_drafts(
     // The captions so far have the right of way over the drafts that are left.
     invariant every caption in captions, later in index..drafts.size {
       (caption.frames.first, caption.line)
-        <= (drafts[later].request.frames.first, drafts[later].line)
+        < (drafts[later].request.frames.first, drafts[later].line)
+    }
+
+    invariant every each in named { drafts[..index].any(done => done.line == each) }
+    invariant every caption in captions {
+      any j in 0..index { drafts[j].became(caption, named.has(caption.line), area) }
+    }
+
+    invariant every omission in omissions {
+      (old omissions).has(omission) or any j in 0..index {
+        drafts[j].was_refused(omission, named.has(omission.line), captions, area, gap)
+          and omission.file_line == lines[drafts[j].line].file_line
+      }
+    }
+
+    invariant every i: Int {
+      captions.count(caption => caption.line == i) + omissions.count(omission => omission.line == i)
+        == (old omissions).count(omission => omission.line == i)
+          + if any j in 0..index {
+            drafts[j].line == i and drafts[j].fit(named.has(i)) is not :blank
+          } {
+            1
+          } else {
+            0
+          }
+    }
+
+    invariant every i in 0..captions.size, j in 0..i { captions[j].turn() < captions[i].turn() }
+    invariant legend.sums_up(captions, lines, stage.now)
+    invariant every j in 0..index {
+      named.has(drafts[j].line) == drafts[j].is_due(captions, lines)
     }
 
     line = draft.line
-    is_named = legend.needs_name(line, draft.request.frames.first, lines)
+    is_named = legend.needs_name(line, draft.request.frames.first, lines, proof_only(captions))
     if is_named { named.add(line) }
     match draft.fit(is_named) {
       :blank => {}
       :unfit(reason) => omissions.push(report(line, reason, lines))
       :fits(request) => if stage.place(request) is some(blocks) {
         caption = Caption { line, frames: request.frames, blocks }
-        legend.add(caption, lines)
+        legend.add(caption, lines, proof_only(captions))
+        proof changes_no_earlier_answer(drafts[..index + 1], captions, caption, lines, area, gap)
         captions.push(caption)
       } else {
         omissions.push(report(line, :no_room, lines))
       }
     }
+  }
+
+  prove every at in 0..captions.size { can_tell_who_speaks(at, captions, named, lines) } by {
+    was_introduced(at, captions, named, lines)
   }
 
   (captions, named)
@@ -395,9 +521,10 @@ fn measure_line(
 ) -> Fit {
   claim every character in old characters { characters.has(character) }
   claim if result is :fits(_) { draws_only(line.text, characters, font, video, style) }
-  claim (result is :blank) == is_blank(line, font, video, style)
-  claim if result is :unfit(reason) { is_unfit(reason, line, font, video, style) }
-  claim if result is :fits(request) { is_request_for(request, line, font, video, style) }
+  claim result.is_for(line, font, video, style)
+  claim if result is :fits(request) {
+    request.frames == video.rate.frames_between(line.start, line.end)
+  }
 
   // This reason comes first, so that nobody looks for a font that wouldn't help.
   if first_right_to_left(line.text) is some(letter) { return :unfit(:right_to_left(letter)) }

@@ -21,17 +21,78 @@ pub spec fn worded(line: Line, is_named: Bool) -> Line {
   line
 }
 
+spec fn color_of(index: Int, lines: [Line]) -> Color? { lines.get(index)?.color }
+
+spec fn speaker_of(index: Int, lines: [Line]) -> Text? { (try lines.get(index)).speaker }
+
+// Captions are placed in this order.
+spec fn Caption.turn(self) -> (Int, Int) { (@frames.first, @line) }
+
+// It was placed before the line with this index and first frame, and has the same color.
+spec fn Caption.leads_up_to(self, index: Int, first: Int, lines: [Line]) -> Bool {
+  @turn() < (first, index) and color_of(@line, lines) == color_of(index, lines)
+}
+
+// A name is left off just when the last caption placed in the line's color was its speaker's, and
+// no other in that color is still showing on its first frame, unless that's the speaker's too.
+spec fn is_name_due(index: Int, first: Int, captions: [Caption], lines: [Line]) -> Bool {
+  opaque
+
+  speaker = speaker_of(index, lines)
+  speaker is not none and not any own in captions {
+    own.leads_up_to(index, first, lines)
+      and speaker_of(own.line, lines) == speaker
+      and every other in captions {
+        if other.leads_up_to(index, first, lines) and speaker_of(other.line, lines) != speaker {
+          other.turn() < own.turn() and not other.frames.has(first)
+        }
+      }
+  }
+}
+
+// A speaker's caption has their name, or the last named caption placed before it in its color is
+// theirs.
+pub spec fn can_tell_who_speaks(
+  at: Int,
+  captions: [Caption],
+  named: Set<Int>,
+  lines: [Line],
+) -> Bool {
+  require 0 <= at < captions.size
+
+  line = captions[at].line
+  if speaker_of(line, lines) is none or named.has(line) { return true }
+  last_named = captions[..at].last_where(
+    each => named.has(each.line) and color_of(each.line, lines) == color_of(line, lines)
+  )
+  last_named is some(last) and speaker_of(last.line, lines) == speaker_of(line, lines)
+}
+
 // What a viewer can go by: the last caption placed in each color, and those that may still show.
 data Legend { latest: Map<Color, Caption> = Map(), showing: List<Caption> = [] }
 
-fn Legend.add(edit self, caption: Caption, lines: [Line]) {
+fn Legend.add(edit self, caption: Caption, lines: [Line], placed: ProofOnly<List<Caption>>) {
+  proved require caption.line < lines.size, @sums_up(placed, lines, caption.frames.first)
+  proved require every earlier in placed { earlier.turn() < caption.turn() }
+  claim @sums_up(placed + [caption], lines, caption.frames.first)
+
   @latest[lines[caption.line].color] = caption
   @showing.retain(earlier => earlier.frames.end > caption.frames.first)
   @showing.push(caption)
 }
 
 // `first` is the line's first frame.
-fn Legend.needs_name(self, index: Size, first: Int, lines: [Line]) -> Bool {
+fn Legend.needs_name(
+  self,
+  index: Size,
+  first: Int,
+  lines: [Line],
+  placed: ProofOnly<List<Caption>>,
+) -> Bool {
+  proved require index < lines.size, @sums_up(placed, lines, first)
+  proved require every earlier in placed { earlier.turn() < (first, index) }
+  claim result == is_name_due(index, first, placed, lines)
+
   Line { speaker, color, .. } = lines[index]
   if speaker is none { return false }
   latest = @latest.get(color) else return true

@@ -2,6 +2,32 @@
 
 part of layout
 
+spec fn Draft.has_frames(self) -> Bool {
+  not @request.frames.is_empty()
+    and if @named is :fits(request) { request.frames == @request.frames }
+}
+
+spec fn Draft.is_for(self, line: Line, font: Font, video: Video, style: Style) -> Bool {
+  @has_frames()
+    and @request.frames == video.rate.frames_between(line.start, line.end)
+    and Fit.fits(@request).is_for(line, font, video, style)
+    and @named.is_for(worded(line, true), font, video, style)
+}
+
+spec fn Draft.is_drawn_by(
+  self,
+  characters: Set<Char>,
+  line: Line,
+  font: Font,
+  video: Video,
+  style: Style,
+) -> Bool {
+  draws_only(line.text, characters, font, video, style)
+    and if @named is :fits(_) {
+      draws_only(worded(line, true).text, characters, font, video, style)
+    }
+}
+
 spec fn are_booked(captions: [Caption], bookings: [Booking]) -> Bool {
   bookings.size == captions.size and every index, caption in captions {
     bookings[index] == Booking { frames: caption.frames, spot: caption.blocks }
@@ -31,6 +57,32 @@ spec fn Draft.was_refused(
   }
 }
 
+spec fn Draft.is_due(self, captions: [Caption], lines: [Line]) -> Bool {
+  is_name_due(@line, @request.frames.first, captions, lines)
+}
+
+proof fn changes_no_earlier_answer(
+  drafts: [Draft],
+  captions: [Caption],
+  later: Caption,
+  lines: [Line],
+  area: Rect,
+  gap: Int,
+) {
+  require every draft in drafts { (draft.request.frames.first, draft.line) <= later.turn() }
+  claim every draft in drafts {
+    draft.is_due(captions + [later], lines) == draft.is_due(captions, lines)
+  } by {
+    ignores_later_caption(draft.line, draft.request.frames.first, captions, later, lines)
+  }
+
+  claim every line: Int, request: Request {
+    if is_crowded_out(line, request, captions, area, gap) {
+      is_crowded_out(line, request, captions + [later], area, gap)
+    }
+  }
+}
+
 proof fn counted_once(captions: [Caption], line_count: Int) {
   require every caption in captions { caption.line < line_count }
   require every line in 0..line_count { captions.count(caption => caption.line == line) <= 1 }
@@ -46,5 +98,23 @@ proof fn counted_once(captions: [Caption], line_count: Int) {
     }
 
     counted_once(others, line_count)
+  }
+}
+
+proof fn drafted_once(drafts: [Draft], line_count: Int) {
+  require every draft in drafts { draft.line < line_count }
+  require every line in 0..line_count { drafts.count(draft => draft.line == line) <= 1 }
+  claim every i in 0..drafts.size, j in 0..i { drafts[i].line != drafts[j].line }
+
+  if drafts.last() is some(last) {
+    spec others = drafts[..drafts.size - 1]
+
+    prove every line in 0..line_count {
+      if last.line == line {
+        every other in others { other.line != line }
+      }
+    }
+
+    drafted_once(others, line_count)
   }
 }
