@@ -32,9 +32,68 @@ pub fn lines_of(file: [u8]) -> List<List<u8>> {
   body.replace("\r\n", "\n").replace("\r", "\n").split('\n').map(line => line.list())
 }
 
+// The cue has its time line's times, and its rows are the lines after that, with no other cue's
+// among them.
+pub spec fn Cue.is_written_in(self, lines: [List<u8>]) -> Bool {
+  1 <= @line_number <= lines.size - @rows.size
+    and time_range(lines[@line_number - 1]) == (@start, @end)
+    and every index, row in @rows {
+      line = lines[@line_number + index]
+      row.bytes == line and not is_blank(line) and not has_arrow(line)
+    }
+}
+
+// The line with this index is in one of the cues, or is of a kind that has no cue's words.
+pub spec fn is_accounted_for(index: Int, cues: [Cue], lines: [List<u8>]) -> Bool {
+  require 0 <= index < lines.size
+
+  if has_arrow(lines[index]) { return cues.any(cue => cue.line_number == index + 1) }
+  cues.any(cue => cue.line_number <= index < cue.line_number + cue.rows.size)
+    or is_blank(lines[index])
+    or is_label(index, lines)
+    or is_skipped(index, lines)
+}
+
+spec fn starts_block(index: Int, lines: [List<u8>]) -> Bool {
+  index == 0 or (lines.get(index - 1) is some(previous) and is_blank(previous))
+}
+
+spec fn is_label(index: Int, lines: [List<u8>]) -> Bool {
+  starts_block(index, lines) and lines.get(index + 1) is some(next) and has_arrow(next)
+}
+
+// It's in a WebVTT file's first block, or in a NOTE, a STYLE or a REGION.
+spec fn is_skipped(index: Int, lines: [List<u8>]) -> Bool {
+  decreases index
+
+  if not 0 <= index < lines.size { return false }
+  if starts_block(index, lines) {
+    starts_skipped_block(index, lines)
+  } else {
+    is_skipped(index - 1, lines)
+  }
+}
+
 pub fn read_cues(lines: [List<u8>]) -> List<Cue> fails BadSubtitles {
+  claim if succeeds {
+    every cue in result { cue.is_written_in(lines) }
+  }
+
+  claim if succeeds {
+    every index in 0..lines.size { is_accounted_for(index, result, lines) }
+  }
+
   var cues = List<Cue>(), role: Role = :blank
   for index, bytes in lines {
+    invariant every cue in cues { cue.is_written_in(lines) }
+    invariant every done in 0..index { is_accounted_for(done, cues, lines) }
+    invariant (role is :blank) == starts_block(index, lines)
+    invariant if role is :skipped { is_skipped(index - 1, lines) }
+    invariant if role is :label { is_label(index - 1, lines) }
+    invariant if role is :times | :row {
+      cues.last() is some(cue) and cue.line_number + cue.rows.size == index
+    }
+
     line_number = index + 1
     line = bytes.utf8() else fail BadSubtitles { line_number, fault: :bad_utf8 }
     role = role_after(role, index, lines)

@@ -1,27 +1,73 @@
 // Turns a subtitle file into lines, with a color for each speaker.
 
 import ./color { Color, white }
-import ./cues { BadSubtitles, lines_of, read_cues }
+import ./cues { BadSubtitles, Cue, lines_of, read_cues }
 import ./layout { Line }
-import ./speeches { Cast, speeches_in }
+import ./speeches { Cast, Speech, speeches_in }
 
 pub fn read_subtitles(file: [u8], cast: Cast) -> List<Line> fails BadSubtitles {
+  claim terminates
+  claim never panics
+  claim succeeds == (read_cues(lines_of(file)) returns _)
+
+  // Each line is something that one of the cues says, at that cue's times, and nothing that a cue
+  // says is left out.
+  claim if read_cues(lines_of(file)) returns found {
+    succeeds
+      and (every line in result {
+        any cue in found { is_from(line, cue, cast) }
+      })
+      and every cue in found { is_said_in_full(cue, result, cast) }
+  }
+
   var lines = List<Line>(), palette = Palette(cast)
-  for cue in read_cues(lines_of(file)) {
-    spoken = speeches_in(cue.rows, cast).map(speech => Line {
-      start: cue.start,
-      end: cue.end,
-      text: speech.text,
-      color: if speech.speaker is some(name) { palette.color_for(name) } else { white },
-      speaker: speech.speaker,
-      file_line: cue.line_number,
-    })
+  script = read_cues(lines_of(file))
+  for index, cue in script {
+    invariant every line in lines {
+      any earlier in script[..index] { is_from(line, earlier, cast) }
+    }
+
+    invariant every earlier in script[..index] { is_said_in_full(earlier, lines, cast) }
+
+    var spoken = List<Line>()
+    said = speeches_in(cue.rows, cast)
+    for done, speech in said {
+      invariant spoken.size == done, every i, line in spoken { says(line, said[i], cue) }
+
+      spoken.push(Line {
+        start: cue.start,
+        end: cue.end,
+        text: speech.text,
+        color: if speech.speaker is some(name) { palette.color_for(name) } else { white },
+        speaker: speech.speaker,
+        file_line: cue.line_number,
+      })
+    }
 
     // Captions stack upward, so the last has to be placed first for a cue to read downward.
     lines.append(spoken.reversed())
   }
 
   lines
+}
+
+spec fn says(line: Line, speech: Speech, cue: Cue) -> Bool {
+  line.text == speech.text
+    and line.speaker == speech.speaker
+    and line.start == cue.start
+    and line.end == cue.end
+    and line.file_line == cue.line_number
+}
+
+spec fn is_from(line: Line, cue: Cue, cast: Cast) -> Bool {
+  speeches_in(cue.rows, cast) returns _
+    and any speech in speeches_in(cue.rows, cast) { says(line, speech, cue) }
+}
+
+spec fn is_said_in_full(cue: Cue, lines: [Line], cast: Cast) -> Bool {
+  speeches_in(cue.rows, cast) returns _ and every speech in speeches_in(cue.rows, cast) {
+    any line in lines { says(line, speech, cue) }
+  }
 }
 
 // Yellow, cyan, green and pink, for speakers outside the cast.
@@ -34,6 +80,7 @@ const stock_colors = [
 
 // `counts` says how many of the speakers have each stock color.
 type Palette { colors: Cast, counts: List<Int> }
+  claim @counts.size == 4, every count in @counts { count <= @colors.size }
 
 fn Palette.new(cast: Cast) -> Palette {
   Palette {
