@@ -96,3 +96,49 @@ test "cues read back as they were written, in any of the ways that a file may ha
   file = one_of(["", "\u{feff}"], edit rng) + lines.join(one_of(["\n", "\r\n", "\r"], edit rng))
   expect cues_of(file) == cues
 }
+
+type Sample = gap | words | note | times | bad_times | latin
+
+fn sample_bytes(sample: Sample) -> List<u8> {
+  match sample {
+    :gap => []
+    :words => "Yes.".bytes
+    :note => "NOTE".bytes
+    :times => "00:01,000 --> 00:02,000".bytes
+    :bad_times => "1 --> 2".bytes
+    :latin => [0xe9]
+  }
+}
+
+// Goes a block at a time, from NOTES.md, and returns the positions of all the lines at fault.
+fn faults_in(block: [Sample], should_skip: Bool) -> List<Int> {
+  time_line = block.first_items(2).find_where(sample => sample is :times | :bad_times)
+  var faults: List<Int> = if should_skip or time_line is not none { [] } else { [0] }
+  for at, sample in block {
+    is_misplaced = sample is :times and (should_skip or time_line != at)
+    if is_misplaced or sample is :bad_times | :latin { faults.push(at) }
+  }
+
+  faults
+}
+
+test "every short file is refused just when it has a fault, and at the first" {
+  for code in 0..6.pow(5) {
+    for is_webvtt in [false, true] {
+      var samples = List.filled_by(5, at => Sample.all[code / 6.pow(at) % 6])
+      var lines = samples.map(sample_bytes), faults = List<Int>(), line_number = 1
+      if is_webvtt {
+        samples.insert(0, :note)
+        lines.insert(0, "WEBVTT".bytes)
+      }
+
+      for block in samples.split_where(sample => sample is :gap) {
+        should_skip = block.is_empty() or (is_webvtt and block[0] is :note)
+        faults += faults_in(block, should_skip).map(at => line_number + at)
+        line_number += block.size + 1
+      }
+
+      expect refusal(lines.join(['\n'])).map(found => found.0) == faults.min()
+    }
+  }
+}
