@@ -1,23 +1,36 @@
 # captions
 
-A Stet package that paints outlined captions straight into raw video frames with one color for each block of four pixels (8-bit 4:2:0, as I420 or NV12). It takes timed lines and a bitmap font, and gives people who talk over one another separate places on the screen. Frames are never converted, and only the captioned rows are touched.
+A Stet package that paints outlined captions straight into raw video frames with one color for each block of four pixels (8-bit 4:2:0, as I420 or NV12). It takes a subtitle file or timed lines, and a bitmap font. It shows who's speaking, and gives people who talk over one another separate places on the screen. Frames are never converted, and only the captioned rows are touched.
 
-Add it to your project with `stet add PATH/TO/THIS/FOLDER stage/captions`. This program expects demo/rehearsal-32.bdf, or any other BDF font, in the folder that it's run from. The package needs no permissions, but the program's limits in package.stet need the lines `may read rehearsal-32.bdf` and `may edit frame.yuv`.
+Add it to your project with `stet add PATH/TO/THIS/FOLDER stage/captions`. Here is demo/rehearsal.vtt, as a subtitle editor might save it:
+
+```
+WEBVTT
+
+00:01.000 --> 00:04.000
+<v Nora>You said eight o'clock.
+
+00:02.500 --> 00:05.000
+<v Ivan>I said I'd <i>try!</i></v> [A door slams]
+
+00:05.000 --> 00:06.000
+Nora: Don't.
+```
+
+This program expects that file and demo/rehearsal-32.bdf, or any other BDF font, in the folder that it's run from. The package needs no permissions, but the program's limits in package.stet need the lines `may read rehearsal.vtt`, `may read rehearsal-32.bdf` and `may edit frame.yuv`.
 
 ```stet
 import io
-import stage/captions { Color, FrameRate, Line, Video }
+import stage/captions { Color, FrameRate, Video }
 
 fn main() {
+  // The cast is optional. Ivan isn't in it, so he's given a color.
+  cast: captions.Cast = Map.of_pairs([("Nora", Color { red: 255, green: 160, blue: 60 })])
+  lines = captions.read_subtitles(io.read("rehearsal.vtt"), cast)
   font = captions.read_bdf(io.read("rehearsal-32.bdf"))
   video = Video { width: 1280, height: 720, rate: FrameRate { frames: 30_000, seconds: 1001 } }
-  yellow = Color { red: 255, green: 225, blue: 60 }
-  lines = [
-    Line { start: 1s, end: 4s, text: "You said eight o'clock.", color: yellow },
-    Line { start: 2.5s, end: 5s, text: "I said I'd try!" },
-  ]
 
-  // This fails, and names the lines, if any of them can't be shown.
+  // This fails if any lines can't be shown, and says where they are in the file.
   var track = captions.plan(lines, font, video)
 
   // Do this for each frame of the recording. Here, frame 90 is plain gray.
@@ -27,16 +40,24 @@ fn main() {
 }
 ```
 
+That frame has "Nora: You said eight o'clock." in orange, "Ivan: I said I'd try!" in yellow and "[A door slams]" in white. Nora's last line is just "Don't.", since orange is known to be hers by then.
+
+You can also make lines by hand, as in `Line { start: 1s, end: 4s, text: "Yes.", color: orange, speaker: "Nora" }`. The color and the speaker are optional.
+
 | Call | What it does |
 |-|-|
+| `read_subtitles(bytes, cast)` | Reads an SRT or WebVTT file, or fails with the first line at fault. `cast` maps names to colors, and is optional. |
 | `read_bdf(bytes)` | Reads a BDF font, plain or with gray edges. You can also build a `Font` from your own `Glyph`s. |
 | `plan(lines, font, video, style)` | Outlines the letters and places every line, or fails with the lines that can't be shown and why. `style` is optional. |
 | `plan_lossy(…)` | Carries on without those lines, and returns them beside the track. |
 | `track.position(index)` | Says where a line is painted. |
+| `track.shows_name(index)` | Says whether a line is shown with its speaker's name. |
 | `track.paint_i420(number, edit frame)`, `paint_nv12` | Paints a frame in place. Frames count from 0, and may come in any order. |
 | `track.paint_planar(number, edit y, edit u, edit v, strides)`, `paint_semiplanar` | Does the same for a decoder's separate or padded planes. |
 
 A `Style` sets the font's `scale` (1), the `outline`'s thickness (2 pixels) and `outline_color` (black), the `margin` around the picture (16) and the `gap` between captions (8). A `Video`'s `color_space` is `:bt709` unless you choose `:bt601`, `:bt601_full` or `:bt709_full`.
+
+In a file, a voice tag such as `<v Nora>` marks a speaker. In a cue that has none, so does a row that begins with a name from the cast and a colon. Tags for italics, fonts and the like are dropped. A speaker's name goes before their line unless the last caption in that color was theirs, and nobody else's is still showing in it.
 
 Text is only set from left to right. A line with a letter of Hebrew, Arabic or another right-to-left script is reported and isn't painted, whatever the font has. That means any letter in U+0590–08FF, U+FB1D–FDFF, U+FE70–FEFF, U+10800–10FFF or U+1E800–1EFFF, but not the digits, marks or punctuation there.
 
@@ -53,17 +74,28 @@ bench/main.stet paints a three-hour rehearsal in 1080p, with one to three captio
 
 Painting is fastest with a font that has one or two bits to a pixel, an outline that's black, white or gray, and rows that start at multiples of 64 bytes.
 
+Reading and planning a 20 MB subtitle file, with 600,000 speakers' lines, took about a second on that virtual machine.
+
 Planning slows down when hundreds of captions show at once. With 1,500 tiny ones on a 4K picture, each further line takes about 5 ms.
 
 ## What's proved
 These hold for every call that returns. They start from a line's text once its accents are joined, its invisible characters dropped and its line ends found, from the positions that the typesetter gives its letters, and from the Y, U and V that a color is converted to. Whether those are the right ones is only tested.
+
+**Reading subtitles**
+- Every line has the times of the cue that it came from, and the number of that cue's time line. Each thing that a cue is found to say becomes a line.
+- If a file is accepted, each of its lines that has `-->` is a cue's time line. Every other one is a row of the cue above it, or is blank, a label, or in a block that WebVTT skips. A cue's rows never run past a blank line or another time line.
+- No subtitle file can make the reader panic or loop forever.
+
+**Names**
+- A name is put before a line just when NOTES.md says that it's due, and `shows_name` says so for the lines that are shown. In all that follows, such a name is part of the line's text.
+- A speaker's caption has their name, or the last named caption placed before it in its color is theirs.
 
 **Planning**
 - Each line is exactly one of shown, reported and blank. `plan` fails just when `plan_lossy` would report something.
 - A line with a right-to-left letter is never painted. It's always reported for that, by the first such letter as it's written.
 - A caption has the font's glyph for every character of its line's words, and no others. The one exception is a space that the font lacks, for which nothing is drawn. A line is blank only if all those glyphs are clear.
 - If the font has the ordinary space, no report says that it lacks any kind of space.
-- A report's reason is true. A line is refused for lack of room only if it would fit by itself, and every place of its size is too close to a caption that starts sooner, or starts with it and was given first.
+- A report's reason is true, and it has its own line's number in the file. A line is refused for lack of room only if it would fit by itself, and every place of its size is too close to a caption that starts sooner, or starts with it and was given first.
 - A caption's frames are exactly those in its own line's time range, at any frame rate.
 - Captions on the same frame never share a block, and keep the style's gap. Each is inside the margins, and its letters and outline are inside its place.
 - The search for a place finds the one that NOTES.md names. That the plan uses that very place is only tested. `position` gives the place that's painted, and painting never changes it.
@@ -78,15 +110,16 @@ These hold for every call that returns. They start from a line's text once its a
 
 No font file can make the reader panic or loop forever.
 
-The main claims are in captions.stet and on `lay_out` in src/layout.stet. src/scene.stet says what a painted frame has to look like, and src/proofs/ has lemmas that a reader can skip. A project that imports the package proves some of these again, which adds about a minute to its first `stet prove`. After you change a proof, run slow/imported.sh to see that it still passes there.
+The main claims are in captions.stet, and on `lay_out` in src/layout.stet, `read_cues` in src/cues.stet and `read_subtitles` in src/subtitles.stet. src/scene.stet says what a painted frame has to look like, and src/proofs/ has lemmas that a reader can skip. A project that imports the package proves some of these again, which adds about a minute to its first `stet prove`. After you change a proof, run slow/imported.sh to see that it still passes there.
 
 ## What's only tested
+- In a subtitle file: finding its line ends and the blocks to skip, reading a time, which files are refused and at what line, and finding what a cue says and who says it. That last includes tags, entities and cast names, and that no word is lost among them. The speakers' colors and the order of the lines are only tested too.
 - Typesetting: joining accents, dropping invisible characters, finding line ends, how wide a missing space is, and how letters are spaced and rows are wrapped, centered and sized. A test also checks that leaving out the font's unused glyphs changes none of that.
 - Which characters are right-to-left letters or spaces, and that joining accents never makes a right-to-left letter. The spaces and the joining are tried for every character in Unicode.
 - Color values, reading a font correctly, and that the first given of lines that start together gets the better place.
 - The built vector instructions. The benchmark, the demo and 200 generated scenes are checked against known checksums, with and without AVX-512.
 
-Whole frames are also compared with two other painters, for generated fonts, lines, styles and pictures. One is written from the spec and has its own typesetter. The other has to match byte for byte, in both kinds of planes.
+Whole frames are also compared with two other painters, for generated fonts, lines, styles and pictures. One is written from the spec and has its own typesetter. The other has to match byte for byte, in both kinds of planes. Speakers' lines are compared with the same lines with their names typed in.
 
 ## What's checked at run time
 Other indexes and sums that aren't proved safe, such as a tile's offset in a plane, are checked as they run, and panic if they're wrong.

@@ -1,7 +1,8 @@
 // Paints outlined captions directly into raw video frames that have one color for each block of
 // four pixels (8-bit 4:2:0).
 //
-// Call `plan` once with all of a recording's lines, and then have the Track paint each frame.
+// Call `plan` once with all of a recording's lines, which may come from `read_subtitles`, and then
+// have the Track paint each frame.
 
 pub module
 

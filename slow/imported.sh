@@ -8,10 +8,10 @@ trap 'rm -rf "$project"' EXIT
 
 stet new "$project/user" tool empty
 cd "$project/user"
-printf '  may read rehearsal-32.bdf\n  may edit frame.yuv\n' >> package.stet
+printf '  may read rehearsal.vtt\n  may read rehearsal-32.bdf\n  may edit frame.yuv\n' >> package.stet
 stet add "$package" stage/captions
 sed -n '/^```stet/,/^```$/p' "$package/README.md" | grep -v '^```' > src/main.stet
-cp "$package/demo/rehearsal-32.bdf" .
+cp "$package/demo/rehearsal-32.bdf" "$package/demo/rehearsal.vtt" .
 
 stet prove
 stet prove deps
