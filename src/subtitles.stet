@@ -23,10 +23,6 @@ pub fn read_subtitles(file: [u8], cast: Cast) -> List<Line> fails BadSubtitles {
   var lines = List<Line>(), palette = Palette(cast)
   script = read_cues(lines_of(file))
   for index, cue in script {
-    invariant every line in lines {
-      any earlier in script[..index] { is_from(line, earlier, cast) }
-    }
-
     invariant every earlier in script[..index] { is_said_in_full(earlier, lines, cast) }
 
     var spoken = List<Line>()

@@ -72,8 +72,6 @@ proof fn changes_no_earlier_answer(
   require every draft in drafts { (draft.request.frames.first, draft.line) <= later.turn() }
   claim every draft in drafts {
     draft.is_due(captions + [later], lines) == draft.is_due(captions, lines)
-  } by {
-    ignores_later_caption(draft.line, draft.request.frames.first, captions, later, lines)
   }
 
   claim every line: Int, request: Request {

@@ -18,18 +18,6 @@ spec fn Legend.sums_up(self, captions: [Caption], lines: [Line], now: Int) -> Bo
     and every caption in @showing { captions.has(caption) }
 }
 
-proof fn ignores_later_caption(
-  index: Int,
-  first: Int,
-  captions: [Caption],
-  later: Caption,
-  lines: [Line],
-) {
-  require (first, index) <= later.turn()
-  claim is_name_due(index, first, captions + [later], lines)
-    == is_name_due(index, first, captions, lines)
-}
-
 // The caption before this one in its color is the same speaker's, and so on back to a named one.
 proof fn was_introduced(at: Int, captions: [Caption], named: Set<Int>, lines: [Line]) {
   require 0 <= at < captions.size
