@@ -17,6 +17,7 @@ pub fn read_subtitles(file: [u8], cast: Cast) -> List<Line> fails BadSubtitles {
       and (every line in result {
         any cue in found { is_from(line, cue, cast) }
       })
+      and result.size == found.sum(cue => speeches_in(cue.rows, cast).size)
       and every cue in found { is_said_in_full(cue, result, cast) }
   }
 
