@@ -398,16 +398,11 @@ fn place_drafts(
   claim are_apart(result.0), keep_gap(result.0, gap)
   claim every caption in result.0 { caption.blocks.is_inside(area) }
   claim every line: Int {
+    is_wanted =
+      drafts.any(draft => draft.line == line and draft.fit(result.1.has(line)) is not :blank)
     result.0.count(caption => caption.line == line)
         + omissions.count(omission => omission.line == line)
-      == (old omissions).count(omission => omission.line == line)
-        + if drafts.any(
-          draft => draft.line == line and draft.fit(result.1.has(line)) is not :blank
-        ) {
-          1
-        } else {
-          0
-        }
+      == (old omissions).count(omission => omission.line == line) + if is_wanted { 1 } else { 0 }
   }
 
   claim every caption in result.0 {
@@ -421,18 +416,23 @@ fn place_drafts(
     }
   }
 
-  var stage = Stage(area, gap), legend = Legend {}, captions = List<Caption>(), named = Set<Int>()
+  var screen = Screen { stage: Stage(area, gap) }, named = Set<Int>()
   for index, draft in drafts {
-    invariant stage.area == area, stage.gap == gap, are_booked(captions, stage.bookings)
-    invariant every later in index..drafts.size { stage.now <= drafts[later].request.frames.first }
+    spec captions = screen.captions
+
+    invariant screen.stage.area == area, screen.stage.gap == gap, screen.is_consistent(lines)
 
     // The captions so far have the right of way over the drafts that are left.
-    invariant every caption in captions, later in index..drafts.size {
-      (caption.frames.first, caption.line)
-        < (drafts[later].request.frames.first, drafts[later].line)
+    invariant if drafts.get(index) is some(next) {
+      screen.is_before(next.request.frames.first, next.line)
     }
 
+    // Each draft that's done has had its answer.
     invariant every each in named { drafts[..index].any(done => done.line == each) }
+    invariant every j in 0..index {
+      named.has(drafts[j].line) == drafts[j].is_due(captions, lines)
+    }
+
     invariant every caption in captions {
       any j in 0..index { drafts[j].became(caption, named.has(caption.line), area) }
     }
@@ -445,45 +445,71 @@ fn place_drafts(
     }
 
     invariant every i: Int {
-      captions.count(caption => caption.line == i) + omissions.count(omission => omission.line == i)
-        == (old omissions).count(omission => omission.line == i)
-          + if any j in 0..index {
-            drafts[j].line == i and drafts[j].fit(named.has(i)) is not :blank
-          } {
-            1
-          } else {
-            0
-          }
-    }
+      is_wanted = any j in 0..index {
+        drafts[j].line == i and drafts[j].fit(named.has(i)) is not :blank
+      }
 
-    invariant every i in 0..captions.size, j in 0..i { captions[j].turn() < captions[i].turn() }
-    invariant legend.sums_up(captions, lines, stage.now)
-    invariant every j in 0..index {
-      named.has(drafts[j].line) == drafts[j].is_due(captions, lines)
+      captions.count(caption => caption.line == i) + omissions.count(omission => omission.line == i)
+        == (old omissions).count(omission => omission.line == i) + if is_wanted { 1 } else { 0 }
     }
 
     line = draft.line
-    is_named = legend.needs_name(line, draft.request.frames.first, lines, proof_only(captions))
+    is_named = screen.needs_name(line, draft.request.frames.first, lines)
     if is_named { named.add(line) }
     match draft.fit(is_named) {
       :blank => {}
       :unfit(reason) => omissions.push(report(line, reason, lines))
-      :fits(request) => if stage.place(request) is some(blocks) {
-        caption = Caption { line, frames: request.frames, blocks }
-        legend.add(caption, lines, proof_only(captions))
-        proof changes_no_earlier_answer(drafts[..index + 1], captions, caption, lines, area, gap)
-        captions.push(caption)
-      } else {
+      :fits(request) => if not screen.add(line, request, lines) {
         omissions.push(report(line, :no_room, lines))
       }
     }
+
+    // A new caption can't change why an earlier line was named or refused.
+    proof changes_no_earlier_answer(
+      drafts[..index + 1],
+      captions,
+      screen.captions,
+      lines,
+      area,
+      gap,
+    )
   }
 
-  prove every at in 0..captions.size { can_tell_who_speaks(at, captions, named, lines) } by {
-    was_introduced(at, captions, named, lines)
+  prove every at in 0..screen.captions.size {
+    can_tell_who_speaks(at, screen.captions, named, lines)
+  } by {
+    was_introduced(at, screen.captions, named, lines)
   }
 
-  (captions, named)
+  // Without this step, the search is too long for a project that imports the package.
+  proof gap_keeps_apart(screen.captions, gap)
+  (screen.captions, named)
+}
+
+// The captions that have been placed so far.
+data Screen { stage: Stage, legend: Legend = Legend {}, captions: List<Caption> = [] }
+
+// Returns false if there's no room.
+fn Screen.add(edit self, line: Size, request: Request, lines: [Line]) -> Bool {
+  proved require line < lines.size, not request.frames.is_empty()
+  proved require @is_consistent(lines), @is_before(request.frames.first, line)
+  claim @is_consistent(lines), @is_before(request.frames.first, line + 1)
+  claim @stage.area == old @stage.area, @stage.gap == old @stage.gap
+  claim if result {
+    @captions.last() is some(caption)
+      and @captions == old @captions + [caption]
+      and caption.line == line
+      and caption.frames == request.frames
+      and suits(caption.blocks, request, @stage.area)
+  } else {
+    @captions == old @captions and is_crowded_out(line, request, @captions, @stage.area, @stage.gap)
+  }
+
+  blocks = @stage.place(request) else return false
+  added = Caption { line, frames: request.frames, blocks }
+  @legend.add(added, lines)
+  @captions.push(added)
+  true
 }
 
 // The whole blocks that are inside the margins. Large margins leave a negative width or height.

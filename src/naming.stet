@@ -71,33 +71,22 @@ pub spec fn can_tell_who_speaks(
 // What a viewer can go by: the last caption placed in each color, and those that may still show.
 data Legend { latest: Map<Color, Caption> = Map(), showing: List<Caption> = [] }
 
-fn Legend.add(edit self, caption: Caption, lines: [Line], placed: ProofOnly<List<Caption>>) {
-  proved require caption.line < lines.size, @sums_up(placed, lines, caption.frames.first)
-  proved require every earlier in placed { earlier.turn() < caption.turn() }
-  claim @sums_up(placed + [caption], lines, caption.frames.first)
-
+fn Legend.add(edit self, caption: Caption, lines: [Line]) {
   @latest[lines[caption.line].color] = caption
   @showing.retain(earlier => earlier.frames.end > caption.frames.first)
   @showing.push(caption)
 }
 
 // `first` is the line's first frame.
-fn Legend.needs_name(
-  self,
-  index: Size,
-  first: Int,
-  lines: [Line],
-  placed: ProofOnly<List<Caption>>,
-) -> Bool {
-  proved require index < lines.size, @sums_up(placed, lines, first)
-  proved require every earlier in placed { earlier.turn() < (first, index) }
-  claim result == is_name_due(index, first, placed, lines)
+fn Screen.needs_name(self, index: Size, first: Int, lines: [Line]) -> Bool {
+  proved require index < lines.size, @is_consistent(lines), @is_before(first, index)
+  claim result == is_name_due(index, first, @captions, lines)
 
   Line { speaker, color, .. } = lines[index]
   if speaker is none { return false }
-  latest = @latest.get(color) else return true
+  latest = @legend.latest.get(color) else return true
   lines[latest.line].speaker != speaker
-    or @showing.any(
+    or @legend.showing.any(
       other => other.frames.has(first)
         and lines[other.line].color == color
         and lines[other.line].speaker != speaker

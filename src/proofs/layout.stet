@@ -1,4 +1,4 @@
-// What a draft becomes, and why no line has two captions.
+// What a draft becomes, what holds while the drafts are placed, and why no line has two captions.
 
 part of layout
 
@@ -34,6 +34,25 @@ spec fn are_booked(captions: [Caption], bookings: [Booking]) -> Bool {
   }
 }
 
+spec fn Screen.is_consistent(self, lines: [Line]) -> Bool {
+  opaque
+
+  are_booked(@captions, @stage.bookings)
+    and @legend.sums_up(@captions, lines, @stage.now)
+    and keep_gap(@captions, @stage.gap)
+    and every i in 0..@captions.size, j in 0..i { @captions[j].turn() < @captions[i].turn() }
+}
+
+// Everything so far comes before the line with this first frame and index.
+spec fn Screen.is_before(self, first: Int, index: Int) -> Bool {
+  @stage.now <= first and every caption in @captions { caption.turn() < (first, index) }
+}
+
+proof fn gap_keeps_apart(captions: [Caption], gap: Int) {
+  require gap >= 0, keep_gap(captions, gap)
+  claim are_apart(captions)
+}
+
 spec fn Draft.became(self, caption: Caption, is_named: Bool, area: Rect) -> Bool {
   caption.line == @line
     and @fit(is_named) is :fits(request)
@@ -61,22 +80,23 @@ spec fn Draft.is_due(self, captions: [Caption], lines: [Line]) -> Bool {
   is_name_due(@line, @request.frames.first, captions, lines)
 }
 
+// `longer` has the same captions, and perhaps one that was placed after all these drafts.
 proof fn changes_no_earlier_answer(
   drafts: [Draft],
   captions: [Caption],
-  later: Caption,
+  longer: [Caption],
   lines: [Line],
   area: Rect,
   gap: Int,
 ) {
-  require every draft in drafts { (draft.request.frames.first, draft.line) <= later.turn() }
-  claim every draft in drafts {
-    draft.is_due(captions + [later], lines) == draft.is_due(captions, lines)
-  }
-
+  require longer == captions
+    or (longer.last() is some(later)
+      and longer == captions + [later]
+      and drafts.all(draft => (draft.request.frames.first, draft.line) <= later.turn()))
+  claim every draft in drafts { draft.is_due(longer, lines) == draft.is_due(captions, lines) }
   claim every line: Int, request: Request {
     if is_crowded_out(line, request, captions, area, gap) {
-      is_crowded_out(line, request, captions + [later], area, gap)
+      is_crowded_out(line, request, longer, area, gap)
     }
   }
 }
