@@ -1,7 +1,7 @@
 # Notes
 
 ## Open questions
-None.
+- Where should a top line go when the top is taken? The ticket only puts it at the top margin, but rules 3 and 4 say that it can't overlap, and can't be refused while there's room. So top lines stack downward, and a top cue's lines keep their written order so that it still reads downward.
 
 ## Rules that must always hold
 1. A caption is on every frame in its time range, and on no other.
@@ -15,6 +15,7 @@ None.
 9. No visible character is drawn in place of a missing one, or left out.
 10. A viewer can always tell who's speaking: a speaker's caption has their name, or the last named caption placed before it in its color is theirs.
 11. No cue's words are lost silently, or painted at another cue's times.
+12. Alone on the picture, a top line is the same caption that it would be at the bottom, on the same frames. It's only moved up.
 
 ## Other rules
 - Lines are given as values, or read from an SRT or WebVTT file. Frames are 8-bit 4:2:0 at a constant rate. 10-bit video isn't wanted.
@@ -25,6 +26,7 @@ None.
 - A line that has a right-to-left letter takes no room, and its report names the first, as it's written. That reason comes before all others.
 - A line with nothing to draw takes no room, and isn't reported. That includes one whose glyphs have only clear pixels, unless it has a right-to-left letter.
 - Lines are placed in order of their first frames, and then in the order given. Each takes the lowest free place in the middle column. If that column is full, it takes the lowest free place beside it: the nearest to the middle, and the left one of two that are as near. A caption that can't be centered on whole blocks is one pixel to the left.
+- Any line can be a top line, and by default it isn't. It's placed in the same order and by the same rule, but with highest for lowest. So it's centered at the top margin if that place is free. Both kinds share the whole picture, and are wrapped, colored and named alike.
 - When the picture is full, the earlier line keeps its place and the later one is reported. No speaker has priority, and nothing is moved, delayed or shrunk to make room.
 - Captions take whole blocks, so the margin and the gap are rounded up to even numbers. If the picture's width or height is odd, its last column or row is never captioned.
 - A line feed, a carriage return, U+000B, U+0085, U+2028 and U+2029 each start a row, whatever glyphs the font has for them.
@@ -50,11 +52,13 @@ None.
 - If the file begins WEBVTT, that block is skipped, and so are those whose first word is NOTE, STYLE or REGION.
 - A file is refused, at the first line at fault, for bad UTF-8, a bad time line, `-->` anywhere else, or any other block. That includes the lines of a skipped block. A block with no `-->` in its first two lines is at fault from its first.
 - `<i>`, `<b>`, `<u>`, `<c>`, `<font …>`, `<lang …>`, their closing tags and times like `<00:02.000>` are dropped. Tags may have capitals and `.classes`. Except in voice tags, any other `<` is text. So is a tag that isn't closed on its own row and before the next `<`, or has an empty class, as `<I...>` does.
+- The marks `{\an1}` to `{\an9}`, in lower case, are dropped along with the tags, anywhere in a cue's text outside them. Anything else in braces is text, and so is what only spells a mark once a tag or another mark is dropped. A mark inside a voice tag is part of the name.
+- If a cue has `{\an7}`, `{\an8}` or `{\an9}`, all its lines are top lines, whatever other marks it has. The other six do nothing.
 - Last, `&amp;`, `&lt;`, `&gt;`, `&nbsp;`, `&lrm;` and `&rlm;` are decoded once, in names too.
 - `<v Nora>` starts a line of Nora's, which runs to `</v>`, the next voice tag or the cue's end. A voice tag with no name starts a line with no speaker. A `</v>` that closes nothing is just dropped.
-- In a cue without voice tags, once tags are dropped, a row that begins with a cast name and a colon (perhaps after "- ") starts that speaker's line, without that prefix. It runs until the next such row, or one that begins "- ". If two names fit, the longer wins.
+- In a cue without voice tags, once tags and marks are dropped, a row that begins with a cast name and a colon (perhaps after "- ") starts that speaker's line, without that prefix. It runs until the next such row, or one that begins "- ". If two names fit, the longer wins.
 - Each other stretch of text is a white line with no speaker.
 - Spaces, tabs and line ends are trimmed from names and lines. Empty lines are left out, and don't count as speaking.
-- Lines have their cue's times. Cues keep the file's order, but one cue's lines come last first.
+- Lines have their cue's times. Cues keep the file's order, but one cue's lines come last first, unless they're top lines. Either way the cue reads downward.
 - Speakers outside the cast, in the order that they first speak in the file, each take whichever of these the fewest speakers have, counting the whole cast: yellow (255, 255, 0), cyan (0, 255, 255), green (0, 255, 0), pink (255, 160, 255). The first wins a tie.
 - A report about a line that was read also says "line N of the file", giving its time line, counted from 1.
