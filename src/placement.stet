@@ -9,7 +9,7 @@ import ./schedule { Frames }
 // The right and bottom edges are just outside the rectangle.
 pub data Rect { left: Int, top: Int, right: Int, bottom: Int }
 
-pub data Request { frames: Frames, width: Length, height: Length }
+pub data Request { frames: Frames, width: Length, height: Length, is_top: Bool = false }
 
 pub spec fn Rect.has(self, x: Int, y: Int) -> Bool { @left <= x < @right and @top <= y < @bottom }
 
@@ -28,6 +28,8 @@ fn Rect.is_clear_of(self, other: Rect, gap: Length) -> Bool {
 fn Rect.is_above_or_below(self, other: Rect, gap: Length) -> Bool {
   @bottom + gap <= other.top or other.bottom + gap <= @top
 }
+
+fn Rect.upside_down(self) -> Rect { Rect { ..self, top: -@bottom, bottom: -@top } }
 
 fn Request.at(self, left: Int, bottom: Int) -> Rect {
   Rect { left, top: bottom - @height, right: left + @width, bottom }
@@ -67,13 +69,17 @@ pub spec fn never_meet(frames: Frames, spot: Rect, other_frames: Frames, other_s
 pub data Booking { frames: Frames, spot: Rect }
 
 // Compares a place with another of its size, whose bottom left corner is given. The middle column
-// is best, then the lowest place, then the nearest to the middle, and then the left one.
-spec fn is_as_good(chosen: Rect, left: Int, bottom: Int, area: Rect) -> Bool {
+// is best, then the lowest place (or for a top line the highest), then the nearest to the middle,
+// and then the left one.
+spec fn is_as_good(chosen: Rect, left: Int, bottom: Int, area: Rect, is_top: Bool) -> Bool {
   middle = (area.left + area.right - (chosen.right - chosen.left)) / 2
   (distance, other_distance) =
     (max(chosen.left - middle, middle - chosen.left), max(left - middle, middle - left))
   if (distance == 0) != (other_distance == 0) { return distance == 0 }
-  if chosen.bottom != bottom { return chosen.bottom > bottom }
+  if chosen.bottom != bottom {
+    return if is_top { chosen.bottom < bottom } else { chosen.bottom > bottom }
+  }
+
   if distance != other_distance { return distance < other_distance }
   chosen.left <= left
 }
@@ -122,7 +128,7 @@ pub fn Stage.place(edit self, request: Request) -> Rect? {
   // If any place is out of the way of the earlier captions, the request gets one that's as good.
   claim every spot: Rect {
     if (old self).is_available(spot, request) {
-      result is some(chosen) and is_as_good(chosen, spot.left, spot.bottom, @area)
+      result is some(chosen) and is_as_good(chosen, spot.left, spot.bottom, @area, request.is_top)
     }
   }
 
@@ -140,7 +146,12 @@ pub fn Stage.place(edit self, request: Request) -> Rect? {
     if (old self).is_available(spot, request) { search.is_open(spot.left, spot.bottom) }
   }
 
-  found = try find_spot(request, @showing, @area, @gap)
+  found = try if request.is_top {
+    find_high_spot(request, @showing, @area, @gap)
+  } else {
+    find_spot(request, @showing, @area, @gap)
+  }
+
   @showing.push(Occupant { spot: found, end: request.frames.end })
   @bookings = proof_only(@bookings + [Booking { frames: request.frames, spot: found }])
   found
@@ -162,7 +173,7 @@ fn find_spot(request: Request, occupants: [Occupant], area: Rect, gap: Length) -
 
   claim every left: Int, bottom: Int {
     if search.is_open(left, bottom) {
-      result is some(spot) and is_as_good(spot, left, bottom, area)
+      result is some(spot) and is_as_good(spot, left, bottom, area, is_top: false)
     }
   }
 
@@ -210,6 +221,33 @@ fn find_spot(request: Request, occupants: [Occupant], area: Rect, gap: Length) -
   none
 }
 
+// Like `find_spot`, but takes the highest place, which is the lowest if the picture is upside down.
+fn find_high_spot(request: Request, occupants: [Occupant], area: Rect, gap: Length) -> Rect? {
+  spec search = Search { width: request.width, height: request.height, occupants, area, gap }
+
+  claim if result is some(spot) {
+    suits(spot, request, area) and search.is_open(spot.left, spot.bottom)
+  }
+
+  claim every left: Int, bottom: Int {
+    if search.is_open(left, bottom) {
+      result is some(spot) and is_as_good(spot, left, bottom, area, is_top: true)
+    }
+  }
+
+  turned = occupants.map(occupant => Occupant { ..occupant, spot: occupant.spot.upside_down() })
+  prove every left: Int, bottom: Int {
+    if search.is_open(left, bottom) {
+      Search { ..search, occupants: turned, area: area.upside_down() }.is_open(
+        left,
+        request.height - bottom,
+      )
+    }
+  }
+
+  find_spot(request, turned, area.upside_down(), gap).map(spot => spot.upside_down())
+}
+
 // Returns the free place on this floor that's nearest to the middle, which is itself taken.
 fn find_beside(
   request: Request,
@@ -228,7 +266,9 @@ fn find_beside(
   }
 
   claim every left: Int {
-    if search.is_open(left, floor) { result is some(spot) and is_as_good(spot, left, floor, area) }
+    if search.is_open(left, floor) {
+      result is some(spot) and is_as_good(spot, left, floor, area, is_top: false)
+    }
   }
 
   centered = request.at(middle, floor)

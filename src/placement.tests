@@ -6,6 +6,10 @@ fn request(first: Int, end: Int, width: Length, height: Length) -> Request {
   Request { frames: Frames { first, end }, width, height }
 }
 
+fn top_request(first: Int, end: Int, width: Length, height: Length) -> Request {
+  Request { ..request(first, end, width, height), is_top: true }
+}
+
 fn arrange(requests: [Request], area: Rect, gap: Length) -> List<Rect?> {
   var picture = Stage(area, gap)
   requests.map(wanted => picture.place(wanted))
@@ -30,18 +34,34 @@ test "a caption that was refused holds no place" {
     == [(1, 1), none, (1, 1)]
 }
 
+test "top captions stack downward, and take over places that come free" {
+  requests = [
+    top_request(0, 5, 8, 2),
+    top_request(1, 9, 6, 2),
+    top_request(4, 9, 4, 2),
+    top_request(5, 9, 12, 2),
+  ]
+  expect corners(requests) == [(3, 1), (4, 4), (5, 7), (1, 1)]
+}
+
+test "a top caption keeps clear of an ordinary one, and the other way around" {
+  expect corners([request(0, 9, 4, 8), top_request(0, 9, 2, 2)]) == [(5, 1), (2, 1)]
+  expect corners([top_request(0, 9, 4, 8), request(0, 9, 2, 2)]) == [(5, 1), (2, 7)]
+  expect corners([top_request(0, 9, 12, 4), request(0, 9, 12, 4)]) == [(1, 1), none]
+}
+
 // Goes by distances between middles, so that it shares nothing with the code's tests of edges.
 fn is_too_close(a: Rect, b: Rect, gap: Int) -> Bool {
   (a.left + a.right - b.left - b.right).abs() < a.right - a.left + b.right - b.left + 2 * gap
     and (a.top + a.bottom - b.top - b.bottom).abs() < a.bottom - a.top + b.bottom - b.top + 2 * gap
 }
 
-// The order in NOTES.md: the middle column, then the lowest, the nearest to the middle, and the
-// left.
-fn rank(spot: Rect, area: Rect) -> (Bool, Int, Int, Int) {
+// The order in NOTES.md: the middle column, then the lowest or highest, the nearest to the middle,
+// and the left.
+fn rank(spot: Rect, area: Rect, is_top: Bool) -> (Bool, Int, Int, Int) {
   spare = (area.right - area.left) - (spot.right - spot.left)
   off_center = (spot.left - area.left - spare / 2).abs()
-  (off_center > 0, -spot.bottom, off_center, spot.left)
+  (off_center > 0, if is_top { spot.top } else { -spot.bottom }, off_center, spot.left)
 }
 
 test "beside the middle, lower beats nearer, and left wins a tie" {
@@ -53,9 +73,11 @@ test "beside the middle, lower beats nearer, and left wins a tie" {
 test "a caption takes the best of all the free places, and is refused if there's none" (seed: u32) {
   var rng = random.new(seed), requests = List<Request>(), first = 0
   gap = rng.below(3)
+  tops_in_three = each(0..=3)
   for _ in 0..30 {
     first += rng.below(2)
-    requests.push(request(first, first + 1 + rng.below(9), 1 + rng.below(7), 1 + rng.below(5)))
+    wanted = request(first, first + 1 + rng.below(9), 1 + rng.below(7), 1 + rng.below(5))
+    requests.push(Request { ..wanted, is_top: rng.below(3) < tops_in_three })
   }
 
   area = Rect {
@@ -80,6 +102,6 @@ test "a caption takes the best of all the free places, and is refused if there's
       }
     }
 
-    expect places[i] == free.min_by(spot => rank(spot, area))
+    expect places[i] == free.min_by(spot => rank(spot, area, wanted.is_top))
   }
 }
