@@ -18,6 +18,7 @@ pub data Line {
   color: Color = white,
   speaker: Text? = none,
   file_line: Int? = none,  // where its times are in the file that it was read from, counted from 1
+  is_top: Bool = false,    // it goes at the top of the picture
 }
 
 internal spec fn Line.is_on(self, frame: Int, rate: FrameRate) -> Bool {
@@ -288,6 +289,7 @@ spec fn is_request_for(
   area = usable_blocks(video, style.margin)
   is_left_to_right(line.text)
     and has_frames(line, request.frames, video.rate)
+    and request.is_top == line.is_top
     and request.width <= area.right - area.left
     and request.height <= area.bottom - area.top
     and has_size(line.text, request.width, request.height, font, video, style)
@@ -568,7 +570,12 @@ fn measure_line(
   (width, height) = (outlined_size(box.width, style), outlined_size(box.height, style))
   if width > max_width or height > max_height { return :unfit(:too_large) }
   for mark in box.marks { characters.add(mark.character) }
-  :fits(Request { frames, width: Int((width + 1) / 2), height: Int((height + 1) / 2) })
+  :fits(Request {
+    frames,
+    width: Int((width + 1) / 2),
+    height: Int((height + 1) / 2),
+    is_top: line.is_top,
+  })
 }
 
 fn outlined_size(font_pixels: Int, style: Style) -> i128 {

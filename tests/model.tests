@@ -165,7 +165,8 @@ fn any_word(edit rng: random.Rng) -> Text {
 
 fn any_line(text: Str, edit rng: random.Rng) -> Line {
   start = (rng.below(40) - 5) * 10ms
-  Line { start, end: start + rng.below(30) * 10ms, text, color: paints[rng.below(3)].color }
+  end = start + rng.below(30) * 10ms
+  Line { start, end, text, color: paints[rng.below(3)].color, is_top: rng.below(3) == 0 }
 }
 
 fn any_rate(edit rng: random.Rng) -> FrameRate {

@@ -122,6 +122,7 @@ test "speakers' lines are planned and painted as if their names were typed in" (
       text: ["a", "b", "ab", "ab ba", "e\u{301}", " ", "y"][rng.below(7)],
       color: [white, yellow, yellow][rng.below(3)],
       speaker: speakers[rng.below(speakers.size)],
+      is_top: rng.below(3) == 0,
     })
   }
 
