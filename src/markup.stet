@@ -1,10 +1,11 @@
-// Reads the tags and the entities in a cue's text. Anything that isn't plainly one of them is kept
-// as text, so that no words are lost.
+// Reads the tags, the marks and the entities in a cue's text. Anything that isn't plainly one of
+// them is kept as text, so that no words are lost.
 
 import ./cues { parse_time, spacing }
 
-// `ignored` is a style or a time. A voice's name is as it's written.
-pub type Token = text(Str) | ignored | voice(Str) | end_of_voice
+// `ignored` is a style, a time, or a mark that isn't for the top. A voice's name is as it's
+// written.
+pub type Token = text(Str) | ignored | voice(Str) | end_of_voice | top_mark
 
 const tag_ends = ascii_set("<>\n")
 
@@ -21,7 +22,33 @@ pub fn tokens(text: Str) -> List<Token> {
     }
   }
 
+  // Marks are found last, since there are none inside a tag.
+  if text.has('{') { found.flat_map(split_at_marks) } else { found }
+}
+
+fn split_at_marks(token: Token) -> List<Token> {
+  :text(text) = token else return [token]
+  var found = List<Token>()
+  for index, part in text.split('{').list() {
+    if index == 0 {
+      found.push(:text(part))
+    } else if part.cut('}') is (inside, some(rest)) and read_mark(inside) is some(mark) {
+      found.extend([mark, :text(rest)])
+    } else {
+      found.extend([:text(`{`), :text(part)])
+    }
+  }
+
   found
+}
+
+// Reads what's between a { and a }. Returns none if that's text.
+fn read_mark(inside: Str) -> Token? {
+  match (try inside.strip_prefix(`\an`)).bytes {
+    ['1'..='6'] => :ignored
+    ['7'..='9'] => :top_mark
+    else => none
+  }
 }
 
 // Reads what's between a < and a >. Returns none if that's text.

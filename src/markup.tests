@@ -1,4 +1,4 @@
-// Writes voice tags in square brackets.
+// Writes voice tags and top marks in square brackets.
 fn untagged(text: Str) -> Text {
   var kept = ""
   for token in tokens(text) {
@@ -7,6 +7,7 @@ fn untagged(text: Str) -> Text {
       :ignored => {}
       :voice(name) => kept.add("[{name}]")
       :end_of_voice => kept.add("[/]")
+      :top_mark => kept.add("[top]")
     }
   }
 
@@ -41,6 +42,38 @@ test "any other < is text" {
     "<i",
     "<v Nora",
     "<font of youth\n2 > 1",
+  )
+  expect untagged(text) == text
+}
+
+test "marks are found anywhere outside a tag" {
+  expect untagged(`{\an1}a{\an2}{\an3}b{\an4}{\an5}c{\an6}`) == "abc"
+  expect untagged(`{\an7}a<i>{\an8}</i>é{\an9}é`) == "[top]a[top]é[top]é"
+  expect untagged(`{{\an8}} <I {\an8}think>`) == `{[top]} <I [top]think>`
+  expect untagged(`<font {\an8}>a<v {\an8}Nora>b`) == `a[{\an8}Nora]b`
+}
+
+test "dropping a tag or a mark doesn't make another" {
+  expect untagged(each(`{\an<i>8}`, `{\an{\an2}8}`)) == `{\an8}`
+  expect untagged(`<{\an2}i>`) == "<i>"
+}
+
+test "anything else in braces is text" {
+  text = each(
+    `{\an0}`,
+    `{\AN8}`,
+    `{\an}`,
+    `{\an88}`,
+    `{\ané}`,
+    `{an8}`,
+    `{ \an8}`,
+    `{\an8 }`,
+    `{\an8\i1}`,
+    `{\an8`,
+    `\an8}`,
+    `{sighs}`,
+    `{}`,
+    `{`,
   )
   expect untagged(text) == text
 }

@@ -32,7 +32,7 @@ fn split_by_voices(cue: [Token]) -> List<Speech> {
       :voice(name) => speeches.push(replace(edit current, Speech { speaker: name }))
       :end_of_voice if current.speaker is not none =>
         speeches.push(replace(edit current, Speech {}))
-      :end_of_voice | :ignored => {}
+      :end_of_voice | :ignored | :top_mark => {}
     }
   }
 

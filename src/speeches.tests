@@ -24,6 +24,7 @@ test "a cast name runs to the next one, or to a dash" {
   expect split("<b>NO</b>RA:\na\n-b") == "NORA=a\n-b"
   expect split("NORA: aside: a\nNORA: aside") == "NORA: aside=a|NORA=aside"
   expect split("NORA:") == ""
+  expect split(`{\an8}- {\an2}NORA: a`) == "NORA=a"
 }
 
 test "a cast name only counts as it's written, at the start of a row, in a cue with no voices" {
@@ -33,11 +34,32 @@ test "a cast name only counts as it's written, at the start of a row, in a cue w
 }
 
 const scraps = [
-  " ", "\n", "\n- ", "\nNORA:", "<i>", "</b>", "<font x>", "<00:01.000>", "<v Ivan>", "<v>", "</v>",
-  "<", ">", "&", "&amp;", ":", "<i ", "<font\n",
+  " ",
+  "\n",
+  "\n- ",
+  "\nNORA:",
+  "<i>",
+  "</b>",
+  "<font x>",
+  "<00:01.000>",
+  "<v Ivan>",
+  "<v>",
+  "</v>",
+  "<",
+  ">",
+  "&",
+  "&amp;",
+  ":",
+  "<i ",
+  "<font\n",
+  `{\an8}`,
+  `{\an2}`,
+  `{\an`,
+  `{`,
+  `}`,
 ]
 
-type Scrap = Int where 0 <= it < 18
+type Scrap = Int where 0 <= it < 23
 
 test "every word is kept, once and in order, whatever is between them" (gaps: List<List<Scrap>>) {
   var cue = "", words = ""
