@@ -6,20 +6,26 @@ import ./markup { Token, decoded, tokens }
 // The speakers whose colors the caller chooses, by name.
 pub type Cast = Map<Text, Color>
 
-pub data Speech { speaker: Text? = none, text: Text = "" }
+pub data Speech { speaker: Text? = none, text: Text = "", is_top: Bool = false }
 
 const padding = ascii_set(" \t\n")
 
 // Returns them in the order that they're written, without any that are empty.
 pub fn speeches_in(rows: [Text], cast: Cast) -> List<Speech> {
   text = rows.join("\n")
-  voiced = split_by_voices(tokens(text))
+  cue = tokens(text)
+  is_top = cue.any(token => token is :top_mark)
+  voiced = split_by_voices(cue)
     .map(speech => Speech { speaker: voice_name(speech.speaker), text: decoded(speech.text) })
 
   // Each voice tag starts another speech, so a cue with just one has no voice tags.
   speeches = if voiced is [only] { split_by_cast(only.text, cast) } else { voiced }
   speeches
-    .map(speech => Speech { speaker: speech.speaker, text: speech.text.trim_chars(padding) })
+    .map(speech => Speech {
+      speaker: speech.speaker,
+      text: speech.text.trim_chars(padding),
+      is_top,
+    })
     .filter(speech => not speech.text.is_empty())
 }
 

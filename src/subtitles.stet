@@ -38,11 +38,13 @@ pub fn read_subtitles(file: [u8], cast: Cast) -> List<Line> fails BadSubtitles {
         color: if speech.speaker is some(name) { palette.color_for(name) } else { white },
         speaker: speech.speaker,
         file_line: cue.line_number,
+        is_top: speech.is_top,
       })
     }
 
-    // Captions stack upward, so the last has to be placed first for a cue to read downward.
-    lines.append(spoken.reversed())
+    // A cue has to read downward. Top lines stack that way, but others stack upward, so the last of
+    // those has to be placed first.
+    lines.append(if said.any(speech => speech.is_top) { spoken } else { spoken.reversed() })
   }
 
   lines
@@ -51,6 +53,7 @@ pub fn read_subtitles(file: [u8], cast: Cast) -> List<Line> fails BadSubtitles {
 spec fn says(line: Line, speech: Speech, cue: Cue) -> Bool {
   line.text == speech.text
     and line.speaker == speech.speaker
+    and line.is_top == speech.is_top
     and line.start == cue.start
     and line.end == cue.end
     and line.file_line == cue.line_number

@@ -93,15 +93,17 @@ test "a name and a colon only start a speaker's line if the name is in the cast"
     == [("- NORA: Listen:\nACT TWO: now.\n- No.", white, at(512, 592, 254, 112))]
 }
 
-// Each voice says "Yes." for a second.
-fn in_turn(voices: [Str]) -> Text {
+// Each cue lasts a second.
+fn one_by_one(cues: [Text]) -> Text {
   var file = ""
-  for index, name in voices {
-    file.add("00:{index.zero_pad(2)},000 --> 00:{(index + 1).zero_pad(2)},000\n<v {name}>Yes.\n\n")
+  for index, cue in cues {
+    file.add("00:{index.zero_pad(2)},000 --> 00:{(index + 1).zero_pad(2)},000\n{cue}\n\n")
   }
 
   file
 }
+
+fn in_turn(voices: [Str]) -> Text { one_by_one(voices.map(name => "<v {name}>Yes.")) }
 
 test "a speaker outside the cast takes the color that the fewest have" {
   lines = read_subtitles(in_turn(["A", "B", "C", "D", "E", "A"]), Map.of_pairs([("E", yellow)]))
@@ -128,6 +130,75 @@ test "a report about a line that was read gives its time line" {
   lines = read_subtitles("1\n00:01,000 --> 00:02,000\n<v Nora>Yes.<v Ivan>No.")
   expect captions.plan_lossy(lines, demo_font(), captions.Video { ..hd, width: 320, height: 72 }).1
     == [captions.Omission { line: 1, reason: :no_room, file_line: 2 }]
+}
+
+test "a mark sends its own cue to the top, and not the next" {
+  file = "1\n00:01,000 --> 00:02,000\n\{\\an8}Yes.\nNo.\n\n2\n00:02,000 --> 00:03,000\nNo."
+  expect shown(read_subtitles(file))
+    == [("Yes.\nNo.", white, at(602, 16, 74, 76)), ("No.", white, at(610, 664, 60, 40))]
+}
+
+test "a cast name may follow a mark, and a top line introduces its speaker" {
+  file = """
+    00:01,000 --> 00:02,000
+    <i>\{\\an8}NORA: Listen.</i>
+
+    00:02,000 --> 00:03,000
+    NORA: Yes.
+    """
+  lines = read_subtitles(file, Map.of_pairs([("NORA", red)]))
+  expect lines.all(line => line.speaker == "NORA")
+  expect shown(lines)
+    == [("NORA: Listen.", red, at(524, 16, 230, 40)), ("Yes.", red, at(602, 664, 74, 40))]
+}
+
+test "only three marks mean the top, and other things in braces are text" {
+  file = one_by_one([`{\an9}Yes.`, `Yes. {\an7}`, `{\an2}Yes.`, `{\an0} {\AN8} {sighs}`])
+  expect shown(read_subtitles(file)) == [
+    ("Yes.", white, at(602, 16, 74, 40)),
+    ("Yes.", white, at(602, 16, 74, 40)),
+    ("Yes.", white, at(602, 664, 74, 40)),
+    (`{\an0} {\AN8} {sighs}`, white, at(448, 664, 384, 40)),
+  ]
+}
+
+test "a mark alone gives no line, and a top line is named and reported like any other" {
+  file = """
+    WEBVTT
+
+    00:01.000 --> 00:02.000
+    \{\\an8}
+
+    00:02.000 --> 00:03.000
+    \{\\an8}<v Nora>Yes.
+
+    00:03.000 --> 00:04.000
+    \{\\an8}Zoë
+    """
+  lines = read_subtitles(file)
+  expect lines.size == 2 and shown(lines[..1]) == [("Nora: Yes.", yellow, at(554, 16, 172, 40))]
+  expect reports(lines) == ["lines[1] can't be shown: the font has no U+00EB (line 9 of the file)"]
+}
+
+test "a mark anywhere in a cue sends all its lines to the top, where they still read downward" {
+  cue = each(
+    `{\an8}<v Nora>Yes.<v Ivan>No.`,
+    `<v Nora>Yes.<v Ivan>No.{\an8}{\an2}`,
+    `{\an2}<v Nora>Yes.<v Mute>{\an8}<v Ivan>No.`,
+  )
+  expect shown(read_subtitles(one_by_one([cue])))
+    == [("Nora: Yes.", yellow, at(554, 16, 172, 40)), ("Ivan: No.", cyan, at(564, 64, 152, 40))]
+}
+
+test "a mark in a label, a setting or a tag does nothing, and nor does a line setting" {
+  file = """
+    WEBVTT
+
+    \{\\an8}
+    00:01.000 --> 00:02.000 line:0 \{\\an8}
+    <font \{\\an8}>Yes.
+    """
+  expect shown(read_subtitles(file)) == [("Yes.", white, at(602, 664, 74, 40))]
 }
 
 test "a file with no words gives no lines, and a malformed one is refused" {
