@@ -6,7 +6,7 @@ import ./color { Color, ColorSpace, white }
 import ./direction { first_right_to_left, is_first_right_to_left, is_left_to_right }
 import ./font { Font }
 import ./mask { Length }
-import ./placement { Booking, Rect, Request, Stage, never_meet, stay_apart, suits }
+import ./placement { Booking, Rect, Request, Stage, is_as_good, never_meet, stay_apart, suits }
 import ./schedule { FrameRate, Frames, is_shown_between }
 import ./typeset { TextBox, is_missing, typeset }
 
@@ -96,6 +96,16 @@ pub fn lay_out(lines: [Line], font: Font, video: Video, style: Style) -> Layout 
       and 2 * caption.blocks.right <= video.width - style.margin
       and style.margin <= 2 * caption.blocks.top
       and 2 * caption.blocks.bottom <= video.height - style.margin
+  }
+
+  claim have_best_places(
+    result.captions,
+    lines,
+    usable_blocks(video, style.margin),
+    (style.gap + 1) / 2,
+  )
+  claim every at in 0..result.captions.size {
+    is_at_margin_if_alone(at, result.captions, lines, video, style)
   }
 
   claim every index, line in lines {
@@ -214,6 +224,12 @@ pub fn lay_out(lines: [Line], font: Font, video: Video, style: Style) -> Layout 
         and unfit.count(omission => omission.line == i)
           == if is_blank(lines[i], font, video, style) { 0 } else { 1 }
     }
+  }
+
+  prove every at in 0..captions.size {
+    is_at_margin_if_alone(at, captions, lines, video, style)
+  } by {
+    best_is_at_margin(at, captions, lines, video, style)
   }
 
   proof counted_once(captions, lines.size)
@@ -363,6 +379,60 @@ spec fn is_crowded_out(
   }
 }
 
+// Each caption has the best place for its kind of line, of those that the earlier ones leave free.
+spec fn have_best_places(captions: [Caption], lines: [Line], area: Rect, gap: Int) -> Bool {
+  opaque
+
+  every at, caption in captions { has_best_place(caption, captions[..at], lines, area, gap) }
+}
+
+spec fn has_best_place(
+  caption: Caption,
+  earlier: [Caption],
+  lines: [Line],
+  area: Rect,
+  gap: Int,
+) -> Bool {
+  opaque
+
+  lines.get(caption.line) is some(line) and every spot: Rect {
+    is_free = spot.right - spot.left == caption.blocks.right - caption.blocks.left
+      and spot.bottom - spot.top == caption.blocks.bottom - caption.blocks.top
+      and spot.is_inside(area)
+      and every other in earlier {
+        stay_apart(caption.frames, spot, other.frames, other.blocks, gap)
+      }
+
+    if is_free {
+      is_as_good(caption.blocks, spot.left, spot.bottom, area, line.is_top)
+    }
+  }
+}
+
+// If the earlier captions have gone when this one appears, it's centered and at its own margin, as
+// nearly as whole blocks allow.
+spec fn is_at_margin_if_alone(
+  at: Int,
+  captions: [Caption],
+  lines: [Line],
+  video: Video,
+  style: Style,
+) -> Bool {
+  opaque
+
+  require 0 <= at < captions.size
+
+  Caption { line, frames, blocks } = captions[at]
+  if captions[..at].any(earlier => earlier.frames.end > frames.first) { return true }
+  distance = if lines.get(line)?.is_top == true {
+    2 * blocks.top
+  } else {
+    video.height - 2 * blocks.bottom
+  }
+
+  distance - style.margin is 0 | 1 and (video.width - 2 * blocks.right) - 2 * blocks.left is -1..=3
+}
+
 spec fn have_different_lines(captions: [Caption]) -> Bool {
   every i in 0..captions.size, j in 0..i { captions[i].line != captions[j].line }
 }
@@ -392,12 +462,13 @@ fn place_drafts(
 ) -> (List<Caption>, Set<Int>) {
   proved require drafts.is_sorted_by(draft => (draft.request.frames.first, draft.line))
   proved require every draft in drafts { draft.line < lines.size and draft.has_frames() }
+  proved require every draft in drafts { draft.has_side_of(lines[draft.line]) }
   proved require every i in 0..drafts.size, j in 0..i { drafts[i].line != drafts[j].line }
   claim every line in result.1 { drafts.any(draft => draft.line == line) }
   claim every draft in drafts { result.1.has(draft.line) == draft.is_due(result.0, lines) }
   claim every at in 0..result.0.size { can_tell_who_speaks(at, result.0, result.1, lines) }
   claim result.0.is_sorted_by(caption => caption.frames.first)
-  claim are_apart(result.0), keep_gap(result.0, gap)
+  claim are_apart(result.0), keep_gap(result.0, gap), have_best_places(result.0, lines, area, gap)
   claim every caption in result.0 { caption.blocks.is_inside(area) }
   claim every line: Int {
     is_wanted =
@@ -494,6 +565,7 @@ data Screen { stage: Stage, legend: Legend = Legend {}, captions: List<Caption> 
 // Returns false if there's no room.
 fn Screen.add(edit self, line: Size, request: Request, lines: [Line]) -> Bool {
   proved require line < lines.size, not request.frames.is_empty()
+  proved require request.is_top == lines[line].is_top
   proved require @is_consistent(lines), @is_before(request.frames.first, line)
   claim @is_consistent(lines), @is_before(request.frames.first, line + 1)
   claim @stage.area == old @stage.area, @stage.gap == old @stage.gap
@@ -509,6 +581,8 @@ fn Screen.add(edit self, line: Size, request: Request, lines: [Line]) -> Bool {
 
   blocks = @stage.place(request) else return false
   added = Caption { line, frames: request.frames, blocks }
+  prove has_best_place(added, @captions, lines, @stage.area, @stage.gap)
+  proof one_more_best_place(@captions, added, lines, @stage.area, @stage.gap)
   @legend.add(added, lines)
   @captions.push(added)
   true

@@ -71,7 +71,7 @@ pub data Booking { frames: Frames, spot: Rect }
 // Compares a place with another of its size, whose bottom left corner is given. The middle column
 // is best, then the lowest place (or for a top line the highest), then the nearest to the middle,
 // and then the left one.
-spec fn is_as_good(chosen: Rect, left: Int, bottom: Int, area: Rect, is_top: Bool) -> Bool {
+pub spec fn is_as_good(chosen: Rect, left: Int, bottom: Int, area: Rect, is_top: Bool) -> Bool {
   middle = (area.left + area.right - (chosen.right - chosen.left)) / 2
   (distance, other_distance) =
     (max(chosen.left - middle, middle - chosen.left), max(left - middle, middle - left))

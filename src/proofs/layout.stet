@@ -7,6 +7,10 @@ spec fn Draft.has_frames(self) -> Bool {
     and if @named is :fits(request) { request.frames == @request.frames }
 }
 
+spec fn Draft.has_side_of(self, line: Line) -> Bool {
+  @request.is_top == line.is_top and if @named is :fits(request) { request.is_top == line.is_top }
+}
+
 spec fn Draft.is_for(self, line: Line, font: Font, video: Video, style: Style) -> Bool {
   @has_frames()
     and @request.frames == video.rate.frames_between(line.start, line.end)
@@ -40,6 +44,7 @@ spec fn Screen.is_consistent(self, lines: [Line]) -> Bool {
   are_booked(@captions, @stage.bookings)
     and @legend.sums_up(@captions, lines, @stage.now)
     and keep_gap(@captions, @stage.gap)
+    and have_best_places(@captions, lines, @stage.area, @stage.gap)
     and every i in 0..@captions.size, j in 0..i { @captions[j].turn() < @captions[i].turn() }
 }
 
@@ -51,6 +56,51 @@ spec fn Screen.is_before(self, first: Int, index: Int) -> Bool {
 proof fn gap_keeps_apart(captions: [Caption], gap: Int) {
   require gap >= 0, keep_gap(captions, gap)
   claim are_apart(captions)
+}
+
+proof fn one_more_best_place(
+  captions: [Caption],
+  added: Caption,
+  lines: [Line],
+  area: Rect,
+  gap: Int,
+) {
+  require have_best_places(captions, lines, area, gap),
+    has_best_place(added, captions, lines, area, gap)
+  claim have_best_places(captions + [added], lines, area, gap)
+
+  prove every at in 0..=captions.size { (captions + [added])[..at] == captions[..at] }
+}
+
+// With nothing in the way, the place in the middle of the margin is free, and none is better.
+proof fn best_is_at_margin(
+  at: Int,
+  captions: [Caption],
+  lines: [Line],
+  video: Video,
+  style: Style,
+) {
+  spec area = usable_blocks(video, style.margin)
+
+  require 0 <= at < captions.size, captions[at].blocks.is_inside(area)
+  require captions[at].blocks.left <= captions[at].blocks.right
+  require captions[at].blocks.top <= captions[at].blocks.bottom
+  require have_best_places(captions, lines, area, (style.gap + 1) / 2)
+
+  claim is_at_margin_if_alone(at, captions, lines, video, style)
+
+  spec blocks = captions[at].blocks
+  spec (width, height) = (blocks.right - blocks.left, blocks.bottom - blocks.top)
+  spec left = (area.left + area.right - width) / 2
+  spec top = if lines.get(captions[at].line)?.is_top == true {
+    area.top
+  } else {
+    area.bottom - height
+  }
+
+  spec spot = Rect { left, top, right: left + width, bottom: top + height }
+  prove has_best_place(captions[at], captions[..at], lines, area, (style.gap + 1) / 2)
+  prove spot.is_inside(area)
 }
 
 spec fn Draft.became(self, caption: Caption, is_named: Bool, area: Rect) -> Bool {
