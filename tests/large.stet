@@ -31,8 +31,10 @@ fn main() -> u8 {
   crowd = outcome("a crowd", times + "NORA: Yes.\n".repeat(count))
   is_right = crowd.0 > 0
     and crowd.0 + crowd.1 == count
+    and outcome("a crowd at the top", times + "\{\\an8}NORA: Yes.\n".repeat(count)) == crowd
     and outcome("many speakers", play) == (2 * count, 0)
     and outcome("unclosed tags", times + "<font &:".repeat(count)) == (0, 1)
+    and outcome("unclosed marks", times + `{\an8`.repeat(count)) == (0, 1)
     and outcome("a long name", times + "<v " + "Nora ".repeat(count) + ">Yes.") == (0, 1)
   if is_right { 0 } else { 1 }
 }
