@@ -68,8 +68,6 @@ proof fn one_more_best_place(
   require have_best_places(captions, lines, area, gap),
     has_best_place(added, captions, lines, area, gap)
   claim have_best_places(captions + [added], lines, area, gap)
-
-  prove every at in 0..=captions.size { (captions + [added])[..at] == captions[..at] }
 }
 
 // With nothing in the way, the place in the middle of the margin is free, and none is better.
