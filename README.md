@@ -59,6 +59,8 @@ A `Style` sets the font's `scale` (1), the `outline`'s thickness (2 pixels) and 
 
 In a file, a voice tag such as `<v Nora>` marks a speaker. In a cue that has none, so does a row that begins with a name from the cast and a colon. Tags for italics, fonts and the like are dropped. A speaker's name goes before their line unless the last caption in that color was theirs, and nobody else's is still showing in it.
 
+To put a line at the top of the picture, where it won't cover an actor who's lying on the floor, write `{\an8}` anywhere in its cue's text, as in `{\an8}Yes.`, or give a handmade line `is_top: true`. It's centered at the top margin, and lines that show there together stack downward. `{\an7}` and `{\an9}` do the same, and the other marks from `{\an1}` to `{\an6}` are just dropped. WebVTT settings such as `line:0` are ignored.
+
 Text is only set from left to right. A line with a letter of Hebrew, Arabic or another right-to-left script is reported and isn't painted, whatever the font has. That means any letter in U+0590–08FF, U+FB1D–FDFF, U+FE70–FEFF, U+10800–10FFF or U+1E800–1EFFF, but not the digits, marks or punctuation there.
 
 The font only needs the ordinary space. Any other kind that it lacks, such as a no-break space, is left as a gap of the same width.
@@ -98,7 +100,8 @@ These hold for every call that returns. They start from a line's text once its a
 - A report's reason is true, and it has its own line's number in the file. A line is refused for lack of room only if it would fit by itself, and every place of its size is too close to a caption that starts sooner, or starts with it and was given first.
 - A caption's frames are exactly those in its own line's time range, at any frame rate.
 - Captions on the same frame never share a block, and keep the style's gap. Each is inside the margins, and its letters and outline are inside its place.
-- The search for a place finds the one that NOTES.md names. That the plan uses that very place is only tested. `position` gives the place that's painted, and painting never changes it.
+- Each caption has the place that NOTES.md names, of those that the captions placed before it leave free. If those have all gone when it appears, it's centered, and at the top margin if it's a top line or the bottom one if not, as nearly as whole blocks allow.
+- `position` gives the place that's painted, and painting never changes it.
 
 **Painting,** by any of the four calls, with frames in any order
 - Every caption that's in its time range is painted at its place, with its own line's text and color. Each sample there is the nearest value to the exact mix of letter, outline and picture. For color, the block's coverage is first averaged and rounded.
@@ -113,13 +116,13 @@ No font file can make the reader panic or loop forever.
 The main claims are in captions.stet, and on `lay_out` in src/layout.stet, `read_cues` in src/cues.stet and `read_subtitles` in src/subtitles.stet. src/scene.stet says what a painted frame has to look like, and src/proofs/ has lemmas that a reader can skip. A project that imports the package proves some of these again, which adds about a minute to its first `stet prove`. After you change a proof, run slow/imported.sh to see that it still passes there.
 
 ## What's only tested
-- In a subtitle file: finding its line ends and the blocks to skip, reading a time, which files are refused and at what line, and finding what a cue says and who says it. That last includes tags, entities and cast names, and that no word is lost among them. The speakers' colors and the order of the lines are only tested too.
+- In a subtitle file: finding its line ends and the blocks to skip, reading a time, which files are refused and at what line, and finding what a cue says and who says it. That last includes tags, marks, entities and cast names, and that no word is lost among them. Which cues go at the top, the speakers' colors and the order of the lines are only tested too.
 - Typesetting: joining accents, dropping invisible characters, finding line ends, how wide a missing space is, and how letters are spaced and rows are wrapped, centered and sized. A test also checks that leaving out the font's unused glyphs changes none of that.
 - Which characters are right-to-left letters or spaces, and that joining accents never makes a right-to-left letter. The spaces and the joining are tried for every character in Unicode.
 - Color values, reading a font correctly, and that the first given of lines that start together gets the better place.
 - The built vector instructions. The benchmark, the demo and 200 generated scenes are checked against known checksums, with and without AVX-512.
 
-Whole frames are also compared with two other painters, for generated fonts, lines, styles and pictures. One is written from the spec and has its own typesetter. The other has to match byte for byte, in both kinds of planes. Speakers' lines are compared with the same lines with their names typed in.
+Whole frames are also compared with two other painters, for generated fonts, lines, styles and pictures. One is written from the spec and has its own typesetter. The other has to match byte for byte, in both kinds of planes. Speakers' lines are compared with the same lines with their names typed in, and a top line with the same line at the bottom.
 
 ## What's checked at run time
 Other indexes and sums that aren't proved safe, such as a tile's offset in a plane, are checked as they run, and panic if they're wrong.
