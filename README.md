@@ -81,16 +81,19 @@ Reading and planning a 20 MB subtitle file, with 600,000 speakers' lines, took a
 Planning slows down when hundreds of captions show at once. With 1,500 tiny ones on a 4K picture, each further line takes about 5 ms.
 
 ## What's proved
-These hold for every call that returns. They start from a line's text once its accents are joined, its invisible characters dropped and its line ends found, from the positions that the typesetter gives its letters, and from the Y, U and V that a color is converted to. Whether those are the right ones is only tested.
+These hold for every call that returns. They rely on three jobs that are only tested: tidying a line's text (its accents, invisible characters and line ends), typesetting it (where each letter goes, and so how large the caption is), and converting its color to Y, U and V.
 
 **Reading subtitles**
 - Every line has the times of the cue that it came from, and the number of that cue's time line. Each thing that a cue is found to say becomes a line.
-- If a file is accepted, each of its lines that has `-->` is a cue's time line. Every other one is a row of the cue above it, or is blank, a label, or in a block that WebVTT skips. A cue's rows never run past a blank line or another time line.
+- If a file is accepted, each `-->` in it is on a cue's time line. A cue's text never runs past a blank line or another time line.
+- All other text belongs to the cue above it, apart from labels and WebVTT's header, NOTE, STYLE and REGION blocks. Those are dropped with no report, whatever they say. A label is a block's first line, when its second is a time line.
 - No subtitle file can make the reader panic or loop forever.
 
 **Names**
-- A name is put before a line just when NOTES.md says that it's due, and `shows_name` says so for the lines that are shown. In all that follows, such a name is part of the line's text.
+- A speaker's name is left off just when the last caption placed in that color was theirs, and nobody else's that was placed earlier is still showing in it. `shows_name` says which captions have a name. In all that follows, that name is part of the line's text.
 - A speaker's caption has their name, or the last named caption placed before it in its color is theirs.
+
+Those rules go by the order in which captions are placed, which isn't always the order in which they're read. If two speakers share a color and start together, a viewer can take one's words for the other's (see REVIEWS.md). There are only four automatic colors, so use the cast to give each speaker their own.
 
 **Planning**
 - Each line is exactly one of shown, reported and blank. `plan` fails just when `plan_lossy` would report something.
@@ -100,7 +103,8 @@ These hold for every call that returns. They start from a line's text once its a
 - A report's reason is true, and it has its own line's number in the file. A line is refused for lack of room only if it would fit by itself, and every place of its size is too close to a caption that starts sooner, or starts with it and was given first.
 - A caption's frames are exactly those in its own line's time range, at any frame rate.
 - Captions on the same frame never share a block, and keep the style's gap. Each is inside the margins, and its letters and outline are inside its place.
-- Each caption has the place that NOTES.md names, of those that the captions placed before it leave free. If those have all gone when it appears, it's centered, and at the top margin if it's a top line or the bottom one if not, as nearly as whole blocks allow.
+- Captions are placed in the order that they appear. Each takes the lowest centered place that's free, or the highest if it's a top line, and goes to one side only if there's none. That doesn't always keep a cue's lines in reading order while other captions are showing (see REVIEWS.md).
+- A caption that's alone when it appears is centered at the bottom margin, or the top one if it's a top line, as nearly as whole blocks allow.
 - `position` gives the place that's painted, and painting never changes it.
 
 **Painting,** by any of the four calls, with frames in any order
@@ -109,7 +113,7 @@ These hold for every call that returns. They start from a line's text once its a
 - A letter is its glyph at the style's scale, and its outline is what a round pen makes of it.
 - Edges are clean, in gray fonts too. If there's an outline, a block with a solid pixel of a letter has none of the picture in it. A block with no part of a letter has none of the letter's color.
 - A frame is refused just when its size or a stride is wrong, and then it hasn't been changed.
-- Drawing a caption in the middle of a recording can't panic. That leaves out the typesetter's own checks, which the same text has already passed during planning.
+- Building a caption's masks in the middle of a recording can't panic, apart from checks that its text has already passed during planning. That blending them into the frame doesn't panic is only tested, and the same goes for planning.
 
 No font file can make the reader panic or loop forever.
 
