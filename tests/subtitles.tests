@@ -93,14 +93,14 @@ test "a name and a colon only start a speaker's line if the name is in the cast"
     == [("- NORA: Listen:\nACT TWO: now.\n- No.", white, at(512, 592, 254, 112))]
 }
 
+// The times are in seconds.
+fn timed(start: Int, end: Int, text: Str) -> Text {
+  "00:{start.zero_pad(2)},000 --> 00:{end.zero_pad(2)},000\n{text}\n\n"
+}
+
 // Each cue lasts a second.
 fn one_by_one(cues: [Text]) -> Text {
-  var file = ""
-  for index, cue in cues {
-    file.add("00:{index.zero_pad(2)},000 --> 00:{(index + 1).zero_pad(2)},000\n{cue}\n\n")
-  }
-
-  file
+  List.filled_by(cues.size, index => timed(index, index + 1, cues[index])).join("")
 }
 
 fn in_turn(voices: [Str]) -> Text { one_by_one(voices.map(name => "<v {name}>Yes.")) }
@@ -118,6 +118,38 @@ test "the silent members of a cast count toward a color, and a voice that says n
   file = "00:00,000 --> 00:01,000\n<v Mute> \n\n" + in_turn(["A", "a", "B", "C", "D", "E", "F"])
   expect read_subtitles(file, cast).map(line => line.color)
     == [cyan, red, pink, cyan, green, pink, yellow]
+}
+
+test "two speakers who start together in one color are both named, and so is the next line" {
+  file = one_by_one(["Nora", "Ivan", "Olga", "Petr"].map(name => "<v {name}>Here."))
+    + timed(5, 7, "<v Anna>Who took it?\n<v Nora>I did.")
+    + timed(7, 8, "<v Nora>Go.")
+    + timed(8, 9, "<v Nora>Yes.")
+  expect shown(read_subtitles(file))[4..] == [
+    ("Nora: I did.", yellow, at(546, 664, 188, 40)),
+    ("Anna: Who took it?", yellow, at(482, 616, 316, 40)),
+    ("Nora: Go.", yellow, at(560, 664, 158, 40)),
+    ("Yes.", yellow, at(602, 664, 74, 40)),
+  ]
+}
+
+test "a white speaker is named if nobody's line will appear while hers is showing" {
+  (third, is_named) =
+    each((timed(3, 5, "[Rain]"), true), (timed(5, 6, "[Rain]"), false), (timed(3, 5, "Zoë"), false))
+  file = timed(1, 2, "NORA: Hi.") + timed(2, 5, "NORA: Yes.") + third
+  lines = read_subtitles(file, Map.of_pairs([("NORA", white)]))
+  track = captions.plan_lossy(lines, demo_font(), hd).0
+  expect track.shows_name(1) == is_named
+  expect track.position(1) == if is_named { at(546, 664, 188, 40) } else { at(602, 664, 74, 40) }
+}
+
+test "all of a speaker's lines in their first cue are named" {
+  file = timed(1, 2, "<v Nora>Who is it?<v Ivan>Me.<v Nora>Come in.")
+  expect shown(read_subtitles(file)) == [
+    ("Nora: Come in.", yellow, at(516, 664, 246, 40)),
+    ("Ivan: Me.", cyan, at(562, 616, 156, 40)),
+    ("Nora: Who is it?", yellow, at(508, 568, 264, 40)),
+  ]
 }
 
 test "a report about a line that was read gives its time line" {
