@@ -150,6 +150,10 @@ pub fn plan_lossy(
     layout.can_tell_who_speaks(at, planned.captions, result.0.named, lines)
   }
 
+  claim every caption in planned.captions {
+    layout.cannot_be_mistaken(caption, planned.captions, result.0.named, lines)
+  }
+
   // No line is lost silently.
   claim every index, line in planned.lines {
     result.0.caption_of_line.get(index) is some(some(_))

@@ -119,6 +119,10 @@ pub fn lay_out(lines: [Line], font: Font, video: Video, style: Style) -> Layout 
     can_tell_who_speaks(at, result.captions, result.named, lines)
   }
 
+  claim every caption in result.captions {
+    cannot_be_mistaken(caption, result.captions, result.named, lines)
+  }
+
   // A caption has its own line's frames and size, and a report gives a true reason. For these rules
   // and the ones below, a name that's due is part of the text.
   claim every caption in result.captions {

@@ -68,6 +68,30 @@ pub spec fn can_tell_who_speaks(
   last_named is some(last) and speaker_of(last.line, lines) == speaker_of(line, lines)
 }
 
+// A speaker's caption has their name, unless one of theirs in its color began on an earlier frame,
+// and that color is theirs alone on all its frames. The order of placing has no part in this.
+pub spec fn cannot_be_mistaken(
+  caption: Caption,
+  captions: [Caption],
+  named: Set<Int>,
+  lines: [Line],
+) -> Bool {
+  opaque
+
+  (speaker, color) = (speaker_of(caption.line, lines), color_of(caption.line, lines))
+  if speaker is none or named.has(caption.line) { return true }
+  (any own in captions {
+    own.frames.first < caption.frames.first
+      and color_of(own.line, lines) == color
+      and speaker_of(own.line, lines) == speaker
+  })
+    and every other in captions, frame: Int {
+      if caption.frames.has(frame) and other.frames.has(frame) {
+        color_of(other.line, lines) != color or speaker_of(other.line, lines) == speaker
+      }
+    }
+}
+
 // What a viewer can go by: the last caption placed in each color, and those that may still show.
 data Legend { latest: Map<Color, Caption> = Map(), showing: List<Caption> = [] }
 
