@@ -16,6 +16,7 @@
 10. A viewer can always tell who's speaking: a speaker's caption has their name, or the last named caption placed before it in its color is theirs.
 11. No cue's words are lost silently, or painted at another cue's times.
 12. Alone on the picture, a top line is the same caption that it would be at the bottom, on the same frames. It's only moved up.
+13. A speaker's caption has their name whenever a caption of that color by anyone else, or by nobody, is on any of its frames. So does a speaker's first caption, and any of theirs that starts with it.
 
 ## Other rules
 - Lines are given as values, or read from an SRT or WebVTT file. Frames are 8-bit 4:2:0 at a constant rate. 10-bit video isn't wanted.
@@ -41,7 +42,8 @@
 - Widths, heights and a font's measurements go up to 65,535 pixels, and frame rates up to a million a second.
 
 ### Names on screen
-- As a speaker's line is placed, the name, a colon and a space go before its text. They're left off just when the last caption placed in that color was this speaker's, and no caption of that color by anyone else, or by nobody, is still showing on its first frame. Blank and reported lines don't count.
+- As a speaker's line is placed, the name, a colon and a space go before its text. They're left off just when the last caption placed in that color, of those that began on an earlier frame, is this speaker's, and neither that line nor this one shares its color.
+- A line shares its color if a line of that color by anyone else, or by nobody, is on any of its frames, whichever starts first. That other line counts if it would be shown alone and without a name, even if it's later reported.
 - A line that's blank without its name, or couldn't be shown even alone, is blank or reported as if it had no speaker. Otherwise a name that's due is part of the text for every rule, and is never dropped to make it fit.
 - Names match exactly. Those in the cast and in handmade lines aren't trimmed or decoded.
 

@@ -57,7 +57,9 @@ You can also make lines by hand, as in `Line { start: 1s, end: 4s, text: "Yes.",
 
 A `Style` sets the font's `scale` (1), the `outline`'s thickness (2 pixels) and `outline_color` (black), the `margin` around the picture (16) and the `gap` between captions (8). A `Video`'s `color_space` is `:bt709` unless you choose `:bt601`, `:bt601_full` or `:bt709_full`.
 
-In a file, a voice tag such as `<v Nora>` marks a speaker. In a cue that has none, so does a row that begins with a name from the cast and a colon. Tags for italics, fonts and the like are dropped. A speaker's name goes before their line unless the last caption in that color was theirs, and nobody else's is still showing in it.
+In a file, a voice tag such as `<v Nora>` marks a speaker. In a cue that has none, so does a row that begins with a name from the cast and a colon. Tags for italics, fonts and the like are dropped.
+
+A line *shares its color* if a line of that color by anyone else, or by nobody, is on any of its frames. A speaker's name goes before their line, unless the last caption to begin before it in that color was theirs, and neither line shares its color.
 
 To put a line at the top of the picture, where it won't cover an actor who's lying on the floor, write `{\an8}` anywhere in its cue's text, as in `{\an8}Yes.`, or give a handmade line `is_top: true`. It's centered at the top margin, and lines that show there together stack downward. `{\an7}` and `{\an9}` do the same, and the other marks from `{\an1}` to `{\an6}` are just dropped. WebVTT settings such as `line:0` are ignored.
 
@@ -90,10 +92,11 @@ These hold for every call that returns. They rely on three jobs that are only te
 - No subtitle file can make the reader panic or loop forever.
 
 **Names**
-- A speaker's name is left off just when the last caption placed in that color was theirs, and nobody else's that was placed earlier is still showing in it. `shows_name` says which captions have a name. In all that follows, that name is part of the line's text.
+- A speaker's name is left off just when the last caption placed in that color, of those that began on an earlier frame, is theirs, and neither that line nor this one shares its color. A line counts toward sharing if it would be shown alone and without a name, even if it's then reported. `shows_name` says which captions have a name. In all that follows, that name is part of the line's text.
 - A speaker's caption has their name, or the last named caption placed before it in its color is theirs.
+- A speaker's caption has their name whenever a caption of that color by anyone else, or by nobody, is on any of its frames. So does their first caption, and any of theirs that starts with it.
 
-Those rules go by the order in which captions are placed, which isn't always the order in which they're read. If two speakers share a color and start together, a viewer can take one's words for the other's (see REVIEWS.md). There are only four automatic colors, so use the cast to give each speaker their own.
+Colors are only the same if their values are, however alike they look.
 
 **Planning**
 - Each line is exactly one of shown, reported and blank. `plan` fails just when `plan_lossy` would report something.

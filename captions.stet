@@ -165,7 +165,7 @@ pub fn plan_lossy(
   with_names = lines.filter(line => line.speaker is not none).map(with_name)
   needed =
     trimmed(typeface, lines.map(line => line.text[..]) + with_names.map(line => line.text[..]))
-  layout.Layout { captions, omissions, characters, named } =
+  layout.Layout { captions, omissions, characters, named, .. } =
     take layout.lay_out(lines, needed, video, style)
   worded = List.filled_by(lines.size, index => if named.has(index) {
     with_name(lines[index])

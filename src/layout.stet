@@ -1,6 +1,6 @@
 // Decides when and where each line appears, or why it can't.
 
-part naming, proofs/layout, proofs/naming
+part naming, sharing, proofs/layout, proofs/naming, proofs/sharing
 
 import ./color { Color, ColorSpace, white }
 import ./direction { first_right_to_left, is_first_right_to_left, is_left_to_right }
@@ -79,12 +79,14 @@ pub data Caption { line: Size, frames: Frames, blocks: Rect }
 
 // The captions are in order of time, and the omissions in the order of the lines. A line with
 // nothing to draw is in neither. `characters` has all those that the captions draw. `named` has the
-// lines whose names were due, whether or not they were then shown.
+// lines whose names were due, whether or not they were then shown, and `sharing` has those that
+// share their color.
 pub data Layout {
   captions: List<Caption>,
   omissions: List<Omission>,
   characters: Set<Char> = Set(),
   named: Set<Int> = Set(),
+  sharing: Set<Int> = Set(),
 }
 
 pub fn lay_out(lines: [Line], font: Font, video: Video, style: Style) -> Layout {
@@ -108,11 +110,15 @@ pub fn lay_out(lines: [Line], font: Font, video: Video, style: Style) -> Layout 
     is_at_margin_if_alone(at, result.captions, lines, video, style)
   }
 
+  claim every index in 0..lines.size {
+    result.sharing.has(index) == shares_color(index, lines, font, video, style)
+  }
+
   claim every index, line in lines {
     first = video.rate.frames_between(line.start, line.end).first
     result.named.has(index)
       == (fits_alone(line, font, video, style)
-        and is_name_due(index, first, result.captions, lines))
+        and is_name_due(index, first, result.captions, result.sharing, lines))
   }
 
   claim every at in 0..result.captions.size {
@@ -198,8 +204,20 @@ pub fn lay_out(lines: [Line], font: Font, video: Video, style: Style) -> Layout 
   drafts.sort_by(draft => (draft.request.frames.first, draft.line))
   proof drafted_once(drafts, lines.size)
   prove every omission in omissions, draft in drafts { draft.line != omission.line }
+  prove every index, line in lines {
+    fits_alone(line, font, video, style) == drafts.any(draft => draft.line == index)
+  }
+
   spec unfit = omissions
-  (captions, named) = place_drafts(drafts, lines, area, style.gap.ceil_div(2), edit omissions)
+  sharing = lines_sharing_color(drafts, lines)
+  prove every index in 0..lines.size {
+    sharing.has(index) == shares_color(index, lines, font, video, style)
+  } by {
+    drafts_show_sharing(index, sharing, drafts, lines, font, video, style)
+  }
+
+  (captions, named) =
+    place_drafts(drafts, sharing, lines, area, style.gap.ceil_div(2), edit omissions)
   prove every omission in unfit { not named.has(omission.line) }
   prove every omission in omissions {
     omission.line < lines.size
@@ -238,7 +256,7 @@ pub fn lay_out(lines: [Line], font: Font, video: Video, style: Style) -> Layout 
 
   proof counted_once(captions, lines.size)
   omissions.sort_by(omission => omission.line)
-  Layout { captions, omissions, characters, named }
+  Layout { captions, omissions, characters, named, sharing }
 }
 
 // The line with this index, with its name if that was due.
@@ -459,6 +477,7 @@ spec fn keep_gap(captions: [Caption], gap: Int) -> Bool {
 // can't be shown to `omissions`.
 fn place_drafts(
   drafts: [Draft],
+  sharing: Set<Int>,
   lines: [Line],
   area: Rect,
   gap: Length,
@@ -468,9 +487,14 @@ fn place_drafts(
   proved require every draft in drafts { draft.line < lines.size and draft.has_frames() }
   proved require every draft in drafts { draft.has_side_of(lines[draft.line]) }
   proved require every i in 0..drafts.size, j in 0..i { drafts[i].line != drafts[j].line }
+  proved require are_all_that_share(sharing, drafts, lines)
   claim every line in result.1 { drafts.any(draft => draft.line == line) }
-  claim every draft in drafts { result.1.has(draft.line) == draft.is_due(result.0, lines) }
+  claim every draft in drafts {
+    result.1.has(draft.line) == draft.is_due(result.0, sharing, lines)
+  }
+
   claim every at in 0..result.0.size { can_tell_who_speaks(at, result.0, result.1, lines) }
+  claim every caption in result.0 { cannot_be_mistaken(caption, result.0, result.1, lines) }
   claim result.0.is_sorted_by(caption => caption.frames.first)
   claim are_apart(result.0), keep_gap(result.0, gap), have_best_places(result.0, lines, area, gap)
   claim every caption in result.0 { caption.blocks.is_inside(area) }
@@ -507,7 +531,7 @@ fn place_drafts(
     // Each draft that's done has had its answer.
     invariant every each in named { drafts[..index].any(done => done.line == each) }
     invariant every j in 0..index {
-      named.has(drafts[j].line) == drafts[j].is_due(captions, lines)
+      named.has(drafts[j].line) == drafts[j].is_due(captions, sharing, lines)
     }
 
     invariant every caption in captions {
@@ -531,7 +555,7 @@ fn place_drafts(
     }
 
     line = draft.line
-    is_named = screen.needs_name(line, draft.request.frames.first, lines)
+    is_named = screen.needs_name(line, draft.request.frames.first, sharing, lines)
     if is_named { named.add(line) }
     match draft.fit(is_named) {
       :blank => {}
@@ -546,17 +570,21 @@ fn place_drafts(
       drafts[..index + 1],
       captions,
       screen.captions,
+      sharing,
       lines,
       area,
       gap,
     )
   }
 
+  prove are_named_by_rule(screen.captions, named, sharing, lines)
   prove every at in 0..screen.captions.size {
     can_tell_who_speaks(at, screen.captions, named, lines)
   } by {
-    was_introduced(at, screen.captions, named, lines)
+    was_introduced(at, screen.captions, named, sharing, lines)
   }
+
+  proof none_is_mistaken(screen.captions, named, sharing, lines)
 
   // Without this step, the search is too long for a project that imports the package.
   proof gap_keeps_apart(screen.captions, gap)

@@ -28,25 +28,40 @@ spec fn speaker_of(index: Int, lines: [Line]) -> Text? { (try lines.get(index)).
 // Captions are placed in this order.
 spec fn Caption.turn(self) -> (Int, Int) { (@frames.first, @line) }
 
-// It was placed before the line with this index and first frame, and has the same color.
-spec fn Caption.leads_up_to(self, index: Int, first: Int, lines: [Line]) -> Bool {
-  @turn() < (first, index) and color_of(@line, lines) == color_of(index, lines)
+// It has this color, and began on a frame before `first`.
+spec fn Caption.leads_up_to(self, color: Color?, first: Int, lines: [Line]) -> Bool {
+  @frames.first < first and color_of(@line, lines) == color
 }
 
-// A name is left off just when the last caption placed in the line's color was its speaker's, and
-// no other in that color is still showing on its first frame, unless that's the speaker's too.
-spec fn is_name_due(index: Int, first: Int, captions: [Caption], lines: [Line]) -> Bool {
+spec fn Caption.is_last_before(
+  self,
+  color: Color?,
+  first: Int,
+  captions: [Caption],
+  lines: [Line],
+) -> Bool {
+  @leads_up_to(color, first, lines) and every other in captions {
+    if other.leads_up_to(color, first, lines) { other.turn() <= @turn() }
+  }
+}
+
+// A name is left off just when the last caption placed in the line's color, of those that began on
+// an earlier frame, is its speaker's, and neither line shares its color.
+spec fn is_name_due(
+  index: Int,
+  first: Int,
+  captions: [Caption],
+  sharing: Set<Int>,
+  lines: [Line],
+) -> Bool {
   opaque
 
   speaker = speaker_of(index, lines)
-  speaker is not none and not any own in captions {
-    own.leads_up_to(index, first, lines)
-      and speaker_of(own.line, lines) == speaker
-      and every other in captions {
-        if other.leads_up_to(index, first, lines) and speaker_of(other.line, lines) != speaker {
-          other.turn() < own.turn() and not other.frames.has(first)
-        }
-      }
+  speaker is not none and not any last in captions {
+    last.is_last_before(color_of(index, lines), first, captions, lines)
+      and speaker_of(last.line, lines) == speaker
+      and not sharing.has(last.line)
+      and not sharing.has(index)
   }
 }
 
@@ -92,27 +107,30 @@ pub spec fn cannot_be_mistaken(
     }
 }
 
-// What a viewer can go by: the last caption placed in each color, and those that may still show.
-data Legend { latest: Map<Color, Caption> = Map(), showing: List<Caption> = [] }
+// The last caption placed in a color, and the last of those that began on an earlier frame.
+data Recent { latest: Caption, earlier: Caption? }
+
+// What a viewer can go by.
+data Legend { by_color: Map<Color, Recent> = Map() }
+
+// No caption so far may begin after `first`.
+fn Legend.last_before(self, color: Color, first: Int) -> Caption? {
+  recent = try @by_color.get(color)
+  if recent.latest.frames.first < first { recent.latest } else { recent.earlier }
+}
 
 fn Legend.add(edit self, caption: Caption, lines: [Line]) {
-  @latest[lines[caption.line].color] = caption
-  @showing.retain(earlier => earlier.frames.end > caption.frames.first)
-  @showing.push(caption)
+  color = lines[caption.line].color
+  @by_color[color] = Recent { latest: caption, earlier: @last_before(color, caption.frames.first) }
 }
 
 // `first` is the line's first frame.
-fn Screen.needs_name(self, index: Size, first: Int, lines: [Line]) -> Bool {
+fn Screen.needs_name(self, index: Size, first: Int, sharing: Set<Int>, lines: [Line]) -> Bool {
   proved require index < lines.size, @is_consistent(lines), @is_before(first, index)
-  claim result == is_name_due(index, first, @captions, lines)
+  claim result == is_name_due(index, first, @captions, sharing, lines)
 
   Line { speaker, color, .. } = lines[index]
   if speaker is none { return false }
-  latest = @legend.latest.get(color) else return true
-  lines[latest.line].speaker != speaker
-    or @legend.showing.any(
-      other => other.frames.has(first)
-        and lines[other.line].color == color
-        and lines[other.line].speaker != speaker
-    )
+  last = @legend.last_before(color, first) else return true
+  lines[last.line].speaker != speaker or sharing.has(last.line) or sharing.has(index)
 }

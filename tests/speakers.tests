@@ -18,20 +18,22 @@ pub fn painted(edit track: Track, number: Size) -> List<u8> {
   frame
 }
 
-test "a name is repeated while someone else's caption shows in the same color" {
+test "a name is repeated while someone else's caption shows in the same color, and once after" {
   lines = [
     says("Nora", "Yes.", 0s, 1s),
     says("Nora", "Yes.", 1s, 5s),
     says("Ivan", "No.", 2s, 3s),
     says("Ivan", "No.", 3s, 4s),
     says("Ivan", "No.", 5s, 6s),
+    says("Ivan", "No.", 6s, 7s),
   ]
   track = captions.plan(lines, demo_font(), hd)
-  expect List.filled_by(5, index => track.shows_name(index)) == [true, false, true, true, false]
+  expect List.filled_by(6, index => track.shows_name(index))
+    == [true, true, true, true, true, false]
   expect track.position(0) == at(554, 664, 172, 40)
   expect track.position(2) == at(564, 616, 152, 40) and track.position(3) == track.position(2)
-  expect track.position(4) == at(610, 664, 60, 40)
-  expect not track.shows_name(-1) and not track.shows_name(5)
+  expect track.position(4) == at(564, 664, 152, 40) and track.position(5) == at(610, 664, 60, 40)
+  expect not track.shows_name(-1) and not track.shows_name(6)
 }
 
 test "a name is never dropped to fit, and a blank or reported line introduces nobody" {
@@ -92,17 +94,26 @@ fn is_last_shown(lines: [Line], font: Font, video: Video) -> Bool {
   captions.plan_lossy(lines, font, video, tight).0.position(lines.size - 1) is not none
 }
 
+fn is_sharing_with(line: Line, other: Line) -> Bool {
+  other.color == line.color
+    and other.speaker != line.speaker
+    and max(line.start, other.start) < min(line.end, other.end)
+}
+
 // Types the names in by hand, as NOTES.md says to, and only ever plans lines that have no speakers.
 // There has to be a frame at each line's start.
 fn named_by_hand(lines: [Line], font: Font, video: Video) -> List<Line> {
   var typed = lines.map(line => Line { ..line, speaker: none }), placed = List<Int>()
-  for index in List.filled_by(lines.size, i => Int(i)).sorted_by(i => lines[i].start) {
+  showable =
+    List.filled_by(lines.size, i => Int(i)).filter(i => is_last_shown([typed[i]], font, video))
+  sharing = showable.filter(i => showable.any(j => is_sharing_with(lines[i], lines[j])))
+  for index in showable.sorted_by(i => lines[i].start) {
     line = lines[index]
-    if not is_last_shown([typed[index]], font, video) { continue }
-    in_color = placed.map(i => lines[i]).filter(other => other.color == line.color)
-    is_known = in_color.last() is some(last)
-      and last.speaker == line.speaker
-      and in_color.all(other => other.speaker == line.speaker or other.end <= line.start)
+    is_known = placed.last_where(i => lines[i].color == line.color and lines[i].start < line.start)
+        is some(last)
+      and lines[last].speaker == line.speaker
+      and not sharing.has(last)
+      and not sharing.has(index)
     if line.speaker is some(name) and not is_known { typed[index].text = "{name}: {line.text}" }
     if is_last_shown((placed + [index]).map(i => typed[i]), font, video) { placed.push(index) }
   }

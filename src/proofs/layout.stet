@@ -124,8 +124,8 @@ spec fn Draft.was_refused(
   }
 }
 
-spec fn Draft.is_due(self, captions: [Caption], lines: [Line]) -> Bool {
-  is_name_due(@line, @request.frames.first, captions, lines)
+spec fn Draft.is_due(self, captions: [Caption], sharing: Set<Int>, lines: [Line]) -> Bool {
+  is_name_due(@line, @request.frames.first, captions, sharing, lines)
 }
 
 // `longer` has the same captions, and perhaps one that was placed after all these drafts.
@@ -133,6 +133,7 @@ proof fn changes_no_earlier_answer(
   drafts: [Draft],
   captions: [Caption],
   longer: [Caption],
+  sharing: Set<Int>,
   lines: [Line],
   area: Rect,
   gap: Int,
@@ -141,7 +142,10 @@ proof fn changes_no_earlier_answer(
     or (longer.last() is some(later)
       and longer == captions + [later]
       and drafts.all(draft => (draft.request.frames.first, draft.line) <= later.turn()))
-  claim every draft in drafts { draft.is_due(longer, lines) == draft.is_due(captions, lines) }
+  claim every draft in drafts {
+    draft.is_due(longer, sharing, lines) == draft.is_due(captions, sharing, lines)
+  }
+
   claim every line: Int, request: Request {
     if is_crowded_out(line, request, captions, area, gap) {
       is_crowded_out(line, request, longer, area, gap)

@@ -6,31 +6,67 @@ part of layout
 spec fn Legend.sums_up(self, captions: [Caption], lines: [Line], now: Int) -> Bool {
   opaque
 
-  (every caption in captions {
-    color_of(caption.line, lines) is some(color)
-      and @latest.get(color) is some(latest)
-      and (caption == latest or caption.turn() < latest.turn())
-  })
-    and (every color, latest in @latest {
-      captions.has(latest) and color_of(latest.line, lines) == color
+  (every caption in captions { caption.frames.first <= now }) and every color: Color, first: Int {
+    if first >= now {
+      is_answer(@last_before(color, first), color, first, captions, lines)
+    }
+  }
+}
+
+spec fn is_answer(
+  found: Caption?,
+  color: Color,
+  first: Int,
+  captions: [Caption],
+  lines: [Line],
+) -> Bool {
+  if found is some(last) {
+    captions.has(last) and last.is_last_before(color, first, captions, lines)
+  } else {
+    every caption in captions { not caption.leads_up_to(color, first, lines) }
+  }
+}
+
+spec fn are_named_by_rule(
+  captions: [Caption],
+  named: Set<Int>,
+  sharing: Set<Int>,
+  lines: [Line],
+) -> Bool {
+  opaque
+
+  (every i in 0..captions.size, j in 0..i { captions[j].turn() < captions[i].turn() })
+    and (every caption in captions {
+      not caption.frames.is_empty()
+        and named.has(caption.line)
+          == is_name_due(caption.line, caption.frames.first, captions, sharing, lines)
     })
-    and (every caption in captions { caption.frames.end <= now or @showing.has(caption) })
-    and every caption in @showing { captions.has(caption) }
+    and every caption in captions, other in captions {
+      if are_rivals(caption.line, other.line, lines) and overlap(caption.frames, other.frames) {
+        sharing.has(caption.line)
+      }
+    }
+}
+
+proof fn none_is_mistaken(captions: [Caption], named: Set<Int>, sharing: Set<Int>, lines: [Line]) {
+  require are_named_by_rule(captions, named, sharing, lines)
+  claim every caption in captions { cannot_be_mistaken(caption, captions, named, lines) }
 }
 
 // The caption before this one in its color is the same speaker's, and so on back to a named one.
-proof fn was_introduced(at: Int, captions: [Caption], named: Set<Int>, lines: [Line]) {
-  require 0 <= at < captions.size
-  require every i in 0..captions.size, j in 0..i { captions[j].turn() < captions[i].turn() }
-  require every caption in captions {
-    named.has(caption.line) == is_name_due(caption.line, caption.frames.first, captions, lines)
-  }
-
+proof fn was_introduced(
+  at: Int,
+  captions: [Caption],
+  named: Set<Int>,
+  sharing: Set<Int>,
+  lines: [Line],
+) {
+  require 0 <= at < captions.size, are_named_by_rule(captions, named, sharing, lines)
   decreases at
   claim can_tell_who_speaks(at, captions, named, lines)
 
   spec color = color_of(captions[at].line, lines)
   if captions[..at].find_last_where(each => color_of(each.line, lines) == color) is some(before) {
-    was_introduced(before, captions, named, lines)
+    was_introduced(before, captions, named, sharing, lines)
   }
 }

@@ -1,0 +1,65 @@
+// Why two passes find all the lines that share their color.
+
+part of layout
+
+spec fn Span.interrupts(self, earlier: [Span], lines: [Line]) -> Bool {
+  any other in earlier { are_rivals(@line, other.line, lines) and @first < other.end }
+}
+
+spec fn are_last_to_end(by_color: Map<Color, LastToEnd>, spans: [Span], lines: [Line]) -> Bool {
+  (every span in spans {
+    color_of(span.line, lines) is some(color)
+      and by_color.get(color) is some(last)
+      and span.end <= last.span.end
+      and if are_rivals(span.line, last.span.line, lines) { span.end <= last.rivals_end }
+  })
+    and every color, last in by_color {
+      spans.has(last.span)
+        and color_of(last.span.line, lines) == color
+        and (last.rivals_end == Int.min_value() or any span in spans {
+          are_rivals(span.line, last.span.line, lines) and span.end == last.rivals_end
+        })
+    }
+}
+
+spec fn overlap(a: Frames, b: Frames) -> Bool { a.first < b.end and b.first < a.end }
+
+spec fn are_all_that_share(sharing: Set<Int>, drafts: [Draft], lines: [Line]) -> Bool {
+  opaque
+
+  every line: Int {
+    sharing.has(line) == any draft in drafts, other in drafts {
+      draft.line == line
+        and are_rivals(line, other.line, lines)
+        and overlap(draft.request.frames, other.request.frames)
+    }
+  }
+}
+
+// The drafts are just the lines that would be shown alone, and have those lines' frames.
+proof fn drafts_show_sharing(
+  index: Int,
+  sharing: Set<Int>,
+  drafts: [Draft],
+  lines: [Line],
+  font: Font,
+  video: Video,
+  style: Style,
+) {
+  require are_all_that_share(sharing, drafts, lines)
+  require every at, line in lines {
+    fits_alone(line, font, video, style) == drafts.any(draft => draft.line == at)
+  }
+
+  require every draft in drafts {
+    draft.line < lines.size and has_frames(lines[draft.line], draft.request.frames, video.rate)
+  }
+
+  claim sharing.has(index) == shares_color(index, lines, font, video, style)
+
+  prove every draft in drafts, other in drafts {
+    frame = max(draft.request.frames.first, other.request.frames.first)
+    overlap(draft.request.frames, other.request.frames)
+      == (lines[draft.line].is_on(frame, video.rate) and lines[other.line].is_on(frame, video.rate))
+  }
+}

@@ -1,0 +1,76 @@
+// Finds the lines that share their color. Any number of lines may overlap, so it takes one pass in
+// each direction, and doesn't try every pair.
+
+part of layout
+
+// They have the same color, and not the same speaker. Nobody counts as a speaker here.
+spec fn are_rivals(index: Int, other: Int, lines: [Line]) -> Bool {
+  color_of(index, lines) == color_of(other, lines)
+    and speaker_of(index, lines) != speaker_of(other, lines)
+}
+
+// A rival is on one of the line's frames, and each would be shown alone and without a name.
+spec fn shares_color(index: Int, lines: [Line], font: Font, video: Video, style: Style) -> Bool {
+  opaque
+
+  lines.get(index) is some(line)
+    and fits_alone(line, font, video, style)
+    and any at, other in lines {
+      are_rivals(index, at, lines) and fits_alone(other, font, video, style) and any frame: Int {
+        line.is_on(frame, video.rate) and other.is_on(frame, video.rate)
+      }
+    }
+}
+
+// A line's frames, or their mirror image in time.
+data Span { line: Size, first: Int, end: Int }
+
+fn lines_sharing_color(drafts: [Draft], lines: [Line]) -> Set<Int> {
+  proved require drafts.is_sorted_by(draft => (draft.request.frames.first, draft.line))
+  proved require every draft in drafts { draft.line < lines.size and draft.has_frames() }
+  claim are_all_that_share(result, drafts, lines)
+
+  forward = drafts.map(draft => Span {
+    line: draft.line,
+    first: draft.request.frames.first,
+    end: draft.request.frames.end,
+  })
+
+  // When time runs backward, a line that was interrupted is the one that interrupts.
+  backward = forward.reversed().map(span => Span { ..span, first: -span.end, end: -span.first })
+  interruptions(forward, lines).union(interruptions(backward, lines))
+}
+
+// Of the spans so far in one color, the one that ends last, and when the last of its rivals ends.
+data LastToEnd { span: Span, rivals_end: Int = Int.min_value() }
+
+// Returns the lines that start before the end of a rival that's earlier in the list.
+fn interruptions(spans: [Span], lines: [Line]) -> Set<Int> {
+  proved require every span in spans { span.line < lines.size }
+  claim every line: Int {
+    result.has(line)
+      == any at, span in spans { span.line == line and span.interrupts(spans[..at], lines) }
+  }
+
+  var found = Set<Int>(), by_color = Map<Color, LastToEnd>()
+  for index, span in spans {
+    invariant are_last_to_end(by_color, spans[..index], lines)
+    invariant every line: Int {
+      found.has(line) == any at in 0..index {
+        spans[at].line == line and spans[at].interrupts(spans[..at], lines)
+      }
+    }
+
+    edit last = by_color.get_or_insert(lines[span.line].color, LastToEnd { span })
+    is_rival = lines[span.line].speaker != lines[last.span.line].speaker
+    rivals_end = if is_rival { last.span.end } else { last.rivals_end }
+    if span.first < rivals_end { found.add(span.line) }
+    if span.end > last.span.end {
+      last = LastToEnd { span, rivals_end }
+    } else if is_rival {
+      last.rivals_end = max(last.rivals_end, span.end)
+    }
+  }
+
+  found
+}
