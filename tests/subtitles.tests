@@ -152,6 +152,33 @@ test "all of a speaker's lines in their first cue are named" {
   ]
 }
 
+fn with_cast(cue: Str) -> List<Line> {
+  read_subtitles(timed(1, 2, cue), Map.of_pairs([("NORA", red), ("IVAN", cyan)]))
+}
+
+test "a cast name counts after any dash, and with spaces around it" {
+  row = each("-IVAN: No.", "– IVAN : No.", "&lrm;IVAN&nbsp;: No.", " IVAN: No.")
+  lines = with_cast("NORA: Yes.\n{row}")
+  expect lines[0].speaker == "IVAN" and lines[0].text == "No."
+  expect shown(lines)
+    == [("IVAN: No.", cyan, at(560, 664, 160, 40)), ("NORA: Yes.", red, at(546, 616, 188, 40))]
+}
+
+test "a cast name counts after a mark and a space" {
+  expect shown(with_cast(`{\an8} NORA: Listen.`)) == [("NORA: Listen.", red, at(524, 16, 230, 40))]
+}
+
+test "a dash with no name ends a speaker's line, and doesn't split nobody's" {
+  expect shown(with_cast("NORA: Yes.\n-No."))
+    == [("-No.", white, at(604, 664, 72, 40)), ("NORA: Yes.", red, at(546, 616, 188, 40))]
+  expect shown(with_cast("-Yes.\n-No.")) == [("-Yes.\n-No.", white, at(596, 628, 86, 76))]
+}
+
+test "a row with more than spaces after its name stays with the speaker before" {
+  expect shown(with_cast("NORA: Yes.\nIVAN (off): No."))
+    == [("NORA: Yes.\nIVAN (off): No.", red, at(518, 628, 242, 76))]
+}
+
 test "a report about a line that was read gives its time line" {
   file = "WEBVTT\n\n00:01.000 --> 00:02.000\n<v Zoë>Yes.\n\n00:04.000 --> 00:03.000\n<v Zoë>No.\n"
   expect reports(read_subtitles(file)) == [
