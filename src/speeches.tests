@@ -1,3 +1,5 @@
+import random
+
 const red = Color { red: 255, green: 0, blue: 0 }
 
 // Writes each speech as "speaker=text", or as just its text.
@@ -31,6 +33,45 @@ test "a cast name only counts as it's written, at the start of a row, in a cue w
   text = each("Nora: a", "NORA : a", "NORAH: a", "-NORA: a", "a\n NORA: b", "- - NORA: a")
   expect split(text) == text
   expect split("NORA: a\n<v Ivan>b\n- c\nNORA: d") == "NORA: a|Ivan=b\n- c\nNORA: d"
+}
+
+// These are all of Unicode's spaces, a tab and the two direction marks.
+const plain_blanks = " \u{a0}\u{1680}\u{2000}\u{2001}\u{2002}\u{2003}\u{2004}\u{2005}\u{2006}"
+  + "\u{2007}\u{2008}\u{2009}\u{200a}\u{202f}\u{205f}\u{3000}\t\u{200e}\u{200f}"
+
+fn any_blanks(edit rng: random.Rng) -> Text {
+  others: List<Text> = ["&nbsp;", "&lrm;", "&rlm;"]
+  choices = plain_blanks.char_list().map(blank => "{blank}") + others
+  var blanks = ""
+  for _ in 0..rng.below(3) { blanks.add(choices[rng.below(choices.size)]) }
+  blanks
+}
+
+test "each row goes to its own speaker, however it's spaced and dashed" (seed: u32) {
+  // A name's own spaces and dashes are part of it.
+  names = ["NORA", "Dr. René", "ANNE-MARIE", "-X", "\u{a0}Y", "Z "]
+  var rng = random.new(seed), rows = List<Text>(), expected = List<Speech>()
+  for number in 0..8 {
+    dash = ["", "", "-", "–", "—"][rng.below(5)]
+    lead = any_blanks(edit rng) + dash + any_blanks(edit rng)
+    if rng.below(2) == 0 {
+      name = names[rng.below(names.size)]
+      rows.push("{lead}{name}{any_blanks(edit rng)}: {number}")
+      expected.push(Speech { speaker: name, text: "{number}" })
+      continue
+    }
+
+    near_miss = ["", "Nora: ", "NORAH: ", "NORA (off): ", "Z: ", "NORA "][rng.below(6)]
+    row = "{lead}{near_miss}{number}"
+    rows.push(row)
+    if edit expected.last() is some(last) and (dash == "" or last.speaker is none) {
+      last.text.add("\n{decoded(row)}")
+    } else {
+      expected.push(Speech { text: decoded(row).trim() })
+    }
+  }
+
+  expect speeches_in(rows, Map.of(names, name => ("{name}", red))) == expected
 }
 
 const scraps = [
