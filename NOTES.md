@@ -58,7 +58,8 @@
 - If a cue has `{\an7}`, `{\an8}` or `{\an9}`, all its lines are top lines, whatever other marks it has. The other six do nothing.
 - Last, `&amp;`, `&lt;`, `&gt;`, `&nbsp;`, `&lrm;` and `&rlm;` are decoded once, in names too.
 - `<v Nora>` starts a line of Nora's, which runs to `</v>`, the next voice tag or the cue's end. A voice tag with no name starts a line with no speaker. A `</v>` that closes nothing is just dropped.
-- In a cue without voice tags, once tags and marks are dropped, a row that begins with a cast name and a colon (perhaps after "- ") starts that speaker's line, without that prefix. It runs until the next such row, or one that begins "- ". If two names fit, the longer wins.
+- In a cue without voice tags, once tags and marks are dropped and entities decoded, a row that begins with a cast name and a colon, perhaps after a dash, starts that speaker's line, without that prefix. It runs until the next such row, or one that begins with a dash, which keeps its dash. A name that includes the row's dash wins over one that follows it, and otherwise the longer of two wins.
+- That dash is a hyphen (U+002D), an en dash or an em dash. Spaces of any kind (category Zs), tabs, U+200E and U+200F may come at the row's start, after its dash and before the colon.
 - Each other stretch of text is a white line with no speaker.
 - Spaces, tabs and line ends are trimmed from names and lines. Empty lines are left out, and don't count as speaking.
 - Lines have their cue's times. Cues keep the file's order, but one cue's lines come last first, unless they're top lines. Either way the cue reads downward.

@@ -57,7 +57,7 @@ You can also make lines by hand, as in `Line { start: 1s, end: 4s, text: "Yes.",
 
 A `Style` sets the font's `scale` (1), the `outline`'s thickness (2 pixels) and `outline_color` (black), the `margin` around the picture (16) and the `gap` between captions (8). A `Video`'s `color_space` is `:bt709` unless you choose `:bt601`, `:bt601_full` or `:bt709_full`.
 
-In a file, a voice tag such as `<v Nora>` marks a speaker. In a cue that has none, so does a row that begins with a name from the cast and a colon. Tags for italics, fonts and the like are dropped.
+In a file, a voice tag such as `<v Nora>` marks a speaker. In a cue that has none, so does a row that begins with a name from the cast and a colon, perhaps after a hyphen, an en dash or an em dash. Spaces, tabs and direction marks may come around the dash and the name. A row that has such a dash and no cast name is nobody's. Names have to match exactly, and nothing more is guessed: `IVAN (off):` stays with the speaker before, and a row "-5 degrees" leaves them. Tags for italics, fonts and the like are dropped.
 
 A line *shares its color* if a line of that color by anyone else, or by nobody, is on any of its frames. A speaker's name goes before their line, unless the last caption to begin before it in that color was theirs, and neither line shares its color.
 

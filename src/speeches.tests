@@ -23,14 +23,23 @@ test "a voice with no name is nobody's, and a closing tag that closes nothing is
 test "a cast name runs to the next one, or to a dash" {
   expect split("a\nNORA: b\nc\n- NORA:d\n- e\n- f\nR&amp;D: g")
     == "a|NORA=b\nc|NORA=d|- e\n- f|R&D=g"
-  expect split("<b>NO</b>RA:\na\n-b") == "NORA=a\n-b"
+  expect split("<b>NO</b>RA:\na\n-b") == "NORA=a|-b"
   expect split("NORA: aside: a\nNORA: aside") == "NORA: aside=a|NORA=aside"
   expect split("NORA:") == ""
   expect split(`{\an8}- {\an2}NORA: a`) == "NORA=a"
 }
 
+test "spaces and a dash don't hide a cast name, and the longer of two still wins" {
+  expect split(each("NORA : a", "-NORA: a")) == "NORA=a"
+  expect split("a\n NORA: b\n-5 degrees") == "a|NORA=b|-5 degrees"
+
+  longer = each("A ", " A", "-A")
+  expect speeches_in(["{longer}: a"], Map.of_pairs([("A", red), (longer, red)]))
+    == [Speech { speaker: longer, text: "a" }]
+}
+
 test "a cast name only counts as it's written, at the start of a row, in a cue with no voices" {
-  text = each("Nora: a", "NORA : a", "NORAH: a", "-NORA: a", "a\n NORA: b", "- - NORA: a")
+  text = each("Nora: a", "NORA. : a", "NORAH: a", "\u{2212}NORA: a", "a NORA: b", "- - NORA: a")
   expect split(text) == text
   expect split("NORA: a\n<v Ivan>b\n- c\nNORA: d") == "NORA: a|Ivan=b\n- c\nNORA: d"
 }

@@ -28,6 +28,7 @@ fn main() -> u8 {
   }
 
   times = "00:01,000 --> 00:02,000\n"
+  spaces = " &nbsp;".repeat(count)
   crowd = outcome("a crowd", times + "NORA: Yes.\n".repeat(count))
   is_right = crowd.0 > 0
     and crowd.0 + crowd.1 == count
@@ -35,6 +36,7 @@ fn main() -> u8 {
     and outcome("many speakers", play) == (2 * count, 0)
     and outcome("unclosed tags", times + "<font &:".repeat(count)) == (0, 1)
     and outcome("unclosed marks", times + `{\an8`.repeat(count)) == (0, 1)
+    and outcome("long spaces", times + "{spaces}-{spaces}NORA{spaces}: Yes.") == (1, 0)
     and outcome("a long name", times + "<v " + "Nora ".repeat(count) + ">Yes.") == (0, 1)
   if is_right { 0 } else { 1 }
 }
