@@ -1,6 +1,6 @@
 // Reads subtitle files, and plans their lines in the demo's font.
 
-import captions { Cast, Color, Line, Position, read_subtitles }
+import captions { Cast, Color, Line, Position, Video, read_subtitles }
 import ./rehearsal { at, demo_font, hd, reports }
 import ./speakers { painted, white, yellow }
 
@@ -10,8 +10,8 @@ const green = Color { red: 0, green: 255, blue: 0 }
 const pink = Color { red: 255, green: 160, blue: 255 }
 
 // Returns each line's text as it's shown, with its color and its place.
-fn shown(lines: [Line]) -> List<(Text, Color, Position)> {
-  track = captions.plan(lines, demo_font(), hd)
+fn shown(lines: [Line], video: Video = hd) -> List<(Text, Color, Position)> {
+  track = captions.plan(lines, demo_font(), video)
   List.filled_by(lines.size, index => {
     Line { text, color, speaker, .. } = lines[index]
     prefix: Text = if track.shows_name(index) and speaker is some(name) { "{name}: " } else { "" }
@@ -187,7 +187,7 @@ test "a report about a line that was read gives its time line" {
   ]
 
   lines = read_subtitles("1\n00:01,000 --> 00:02,000\n<v Nora>Yes.<v Ivan>No.")
-  expect captions.plan_lossy(lines, demo_font(), captions.Video { ..hd, width: 320, height: 72 }).1
+  expect captions.plan_lossy(lines, demo_font(), Video { ..hd, width: 320, height: 72 }).1
     == [captions.Omission { line: 1, reason: :no_room, file_line: 2 }]
 }
 
@@ -247,6 +247,31 @@ test "a mark anywhere in a cue sends all its lines to the top, where they still 
   )
   expect shown(read_subtitles(one_by_one([cue])))
     == [("Nora: Yes.", yellow, at(554, 16, 172, 40)), ("Ivan: No.", cyan, at(564, 64, 152, 40))]
+}
+
+// When the last cue starts, the first has left a hole between the second and the margin.
+fn after_hole(cue: Str, mark: Str = "") -> List<Line> {
+  read_subtitles(
+    timed(1, 3, "{mark}[A door slams]") + timed(2, 6, "{mark}[Rain]") + timed(4, 6, mark + cue)
+  )
+}
+
+test "a question goes above its answer, and only takes a hole below if there's no room there" {
+  lines = after_hole("<v Nora>Are you coming?\n<v Ivan>No.\nGo alone.")
+  expect shown(lines)[2..] == [
+    ("Ivan: No.\nGo alone.", cyan, at(560, 532, 160, 76)),
+    ("Nora: Are you coming?", yellow, at(452, 484, 376, 40)),
+  ]
+
+  expect shown(lines, Video { ..hd, width: 426, height: 240 })[2..].map(line => line.2)
+    == [at(132, 52, 160, 76), at(24, 184, 376, 40)]
+}
+
+test "at the top, an answer goes below its question, and not into a hole above" {
+  expect shown(after_hole("<v Nora>It's late.\nAre you coming?\n<v Ivan>No.", `{\an8}`))[2..] == [
+    ("Nora: It's late.\nAre you coming?", yellow, at(502, 112, 276, 76)),
+    ("Ivan: No.", cyan, at(564, 196, 152, 40)),
+  ]
 }
 
 test "a mark in a label, a setting or a tag does nothing, and nor does a line setting" {
