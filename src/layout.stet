@@ -1,6 +1,6 @@
 // Decides when and where each line appears, or why it can't.
 
-part naming, sharing, proofs/layout, proofs/naming, proofs/sharing
+part cue_order, naming, sharing, proofs/layout, proofs/naming, proofs/sharing
 
 import ./color { Color, ColorSpace, white }
 import ./direction { first_right_to_left, is_first_right_to_left, is_left_to_right }
@@ -101,6 +101,12 @@ pub fn lay_out(lines: [Line], font: Font, video: Video, style: Style) -> Layout 
   }
 
   claim have_best_places(
+    result.captions,
+    lines,
+    usable_blocks(video, style.margin),
+    (style.gap + 1) / 2,
+  )
+  claim cues_read_downward(
     result.captions,
     lines,
     usable_blocks(video, style.margin),
@@ -418,17 +424,18 @@ spec fn has_best_place(
   opaque
 
   lines.get(caption.line) is some(line) and every spot: Rect {
-    is_free = spot.right - spot.left == caption.blocks.right - caption.blocks.left
-      and spot.bottom - spot.top == caption.blocks.bottom - caption.blocks.top
-      and spot.is_inside(area)
-      and every other in earlier {
-        stay_apart(caption.frames, spot, other.frames, other.blocks, gap)
-      }
-
-    if is_free {
+    if caption.could_take(spot, earlier, area, gap) {
       is_as_good(caption.blocks, spot.left, spot.bottom, area, line.is_top)
     }
   }
+}
+
+// The spot has the caption's size, and the earlier captions leave it free.
+spec fn Caption.could_take(self, spot: Rect, earlier: [Caption], area: Rect, gap: Int) -> Bool {
+  spot.right - spot.left == @blocks.right - @blocks.left
+    and spot.bottom - spot.top == @blocks.bottom - @blocks.top
+    and spot.is_inside(area)
+    and every other in earlier { stay_apart(@frames, spot, other.frames, other.blocks, gap) }
 }
 
 // If the earlier captions have gone when this one appears, it's centered and at its own margin, as
@@ -497,6 +504,7 @@ fn place_drafts(
   claim every caption in result.0 { cannot_be_mistaken(caption, result.0, result.1, lines) }
   claim result.0.is_sorted_by(caption => caption.frames.first)
   claim are_apart(result.0), keep_gap(result.0, gap), have_best_places(result.0, lines, area, gap)
+  claim cues_read_downward(result.0, lines, area, gap)
   claim every caption in result.0 { caption.blocks.is_inside(area) }
   claim every line: Int {
     is_wanted =

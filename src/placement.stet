@@ -13,6 +13,10 @@ pub data Request { frames: Frames, width: Length, height: Length, is_top: Bool =
 
 pub spec fn Rect.has(self, x: Int, y: Int) -> Bool { @left <= x < @right and @top <= y < @bottom }
 
+pub spec fn Rect.is_centered_in(self, area: Rect) -> Bool {
+  @left == (area.left + area.right - (@right - @left)) / 2
+}
+
 pub fn Rect.is_inside(self, area: Rect) -> Bool {
   area.left <= @left and @right <= area.right and area.top <= @top and @bottom <= area.bottom
 }

@@ -1,8 +1,10 @@
 // Reads subtitle files, and plans their lines in the demo's font.
 
 import captions { Cast, Color, Line, Position, Video, read_subtitles }
+import random
 import ./rehearsal { at, demo_font, hd, reports }
 import ./speakers { painted, white, yellow }
+import ../src/font { small_font }
 
 const red = Color { red: 255, green: 0, blue: 0 }
 const cyan = Color { red: 0, green: 255, blue: 255 }
@@ -272,6 +274,32 @@ test "at the top, an answer goes below its question, and not into a hole above" 
     ("Nora: It's late.\nAre you coming?", yellow, at(502, 112, 276, 76)),
     ("Ivan: No.", cyan, at(564, 196, 152, 40)),
   ]
+}
+
+test "with room to spare, every cue reads downward, whatever has come and gone" (seed: u32) {
+  var rng = random.new(seed), file = "", font = small_font()
+  font.glyphs[':'] = copy try font.glyphs.get('g')
+  for _ in 0..10 {
+    // Each cue's speakers are written in alphabetical order.
+    var cue: Text = ["", `{\an8}`][rng.below(2)]
+    for name in ["a", "b", "f"][..1 + rng.below(3)] {
+      cue.add("<v {name}>" + "ab\n".repeat(1 + rng.below(3)))
+    }
+
+    start = rng.below(6)
+    file.add(timed(start, start + 1 + rng.below(4), cue))
+  }
+
+  lines = read_subtitles(file)
+  track = captions.plan(lines, font, Video { ..hd, height: 2160 })
+  for i, line in lines {
+    for j, later in lines {
+      if line.file_line == later.file_line and (try line.speaker) < (try later.speaker) {
+        place = try track.position(i)
+        expect place.top + place.height <= (try track.position(j)).top
+      }
+    }
+  }
 }
 
 test "a mark in a label, a setting or a tag does nothing, and nor does a line setting" {
