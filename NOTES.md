@@ -1,8 +1,5 @@
 # Notes
 
-## Open questions
-- Where should a top line go when the top is taken? The ticket only puts it at the top margin, but rules 3 and 4 say that it can't overlap, and can't be refused while there's room. So top lines stack downward, and a top cue's lines keep their written order so that it still reads downward.
-
 ## Rules that must always hold
 1. A caption is on every frame in its time range, and on no other.
 2. A caption never moves while it's showing.
@@ -17,6 +14,7 @@
 11. No cue's words are lost silently, or painted at another cue's times.
 12. Alone on the picture, a top line is the same caption that it would be at the bottom, on the same frames. It's only moved up.
 13. A speaker's caption has their name whenever a caption of that color by anyone else, or by nobody, is on any of its frames. So does a speaker's first caption, and any of theirs that starts with it.
+14. A cue reads downward whenever each of its lines finds a free place in the middle column that keeps it so. Keeping its order never gets a line refused while a free place would hold it.
 
 ## Other rules
 - Lines are given as values, or read from an SRT or WebVTT file. Frames are 8-bit 4:2:0 at a constant rate. 10-bit video isn't wanted.
@@ -27,7 +25,8 @@
 - A line that has a right-to-left letter takes no room, and its report names the first, as it's written. That reason comes before all others.
 - A line with nothing to draw takes no room, and isn't reported. That includes one whose glyphs have only clear pixels, unless it has a right-to-left letter.
 - Lines are placed in order of their first frames, and then in the order given. Each takes the lowest free place in the middle column. If that column is full, it takes the lowest free place beside it: the nearest to the middle, and the left one of two that are as near. A caption that can't be centered on whole blocks is one pixel to the left.
-- Any line can be a top line, and by default it isn't. It's placed in the same order and by the same rule, but with highest for lowest. So it's centered at the top margin if that place is free. Both kinds share the whole picture, and are wrapped, colored and named alike.
+- Any line can be a top line, and by default it isn't. It's placed in the same order and by the same rule, but with highest for lowest. So it's centered at the top margin if that place is free, and top lines stack downward. Both kinds share the whole picture, and are wrapped, colored and named alike.
+- Lines are one cue's if they have the same line number in the file, first frame and kind (top or not). Each first tries for the lowest free place in the middle column that's wholly above all of its cue's captions so far, or for a top line the highest that's wholly below them. That includes captions beside the column. If there's no such place, or the line has no line number, it's placed as above.
 - When the picture is full, the earlier line keeps its place and the later one is reported. No speaker has priority, and nothing is moved, delayed or shrunk to make room.
 - Captions take whole blocks, so the margin and the gap are rounded up to even numbers. If the picture's width or height is odd, its last column or row is never captioned.
 - A line feed, a carriage return, U+000B, U+0085, U+2028 and U+2029 each start a row, whatever glyphs the font has for them.
@@ -62,6 +61,6 @@
 - That dash is a hyphen (U+002D), an en dash or an em dash. Spaces of any kind (category Zs), tabs, U+200E and U+200F may come at the row's start, after its dash and before the colon.
 - Each other stretch of text is a white line with no speaker.
 - Spaces, tabs and line ends are trimmed from names and lines. Empty lines are left out, and don't count as speaking.
-- Lines have their cue's times. Cues keep the file's order, but one cue's lines come last first, unless they're top lines. Either way the cue reads downward.
+- Lines have their cue's times. Cues keep the file's order, but one cue's lines come last first, unless they're top lines. That's the order in which they stack.
 - Speakers outside the cast, in the order that they first speak in the file, each take whichever of these the fewest speakers have, counting the whole cast: yellow (255, 255, 0), cyan (0, 255, 255), green (0, 255, 0), pink (255, 160, 255). The first wins a tie.
 - A report about a line that was read also says "line N of the file", giving its time line, counted from 1.

@@ -63,6 +63,8 @@ A line *shares its color* if a line of that color by anyone else, or by nobody, 
 
 To put a line at the top of the picture, where it won't cover an actor who's lying on the floor, write `{\an8}` anywhere in its cue's text, as in `{\an8}Yes.`, or give a handmade line `is_top: true`. It's centered at the top margin, and lines that show there together stack downward. `{\an7}` and `{\an9}` do the same, and the other marks from `{\an1}` to `{\an6}` are just dropped. WebVTT settings such as `line:0` are ignored.
 
+A cue's lines read downward, even if that leaves a hole in the stack. But if the middle of the picture has no room above a cue's other lines (or below them, at the top), a line takes whatever place is free, with no report. So in a crowded picture an answer can still be above its question. Lines are one cue's if they have the same `file_line`, first frame and `is_top`, and one with no `file_line` is in no cue.
+
 Text is only set from left to right. A line with a letter of Hebrew, Arabic or another right-to-left script is reported and isn't painted, whatever the font has. That means any letter in U+0590–08FF, U+FB1D–FDFF, U+FE70–FEFF, U+10800–10FFF or U+1E800–1EFFF, but not the digits, marks or punctuation there.
 
 The font only needs the ordinary space. Any other kind that it lacks, such as a no-break space, is left as a gap of the same width.
@@ -106,7 +108,8 @@ Colors are only the same if their values are, however alike they look.
 - A report's reason is true, and it has its own line's number in the file. A line is refused for lack of room only if it would fit by itself, and every place of its size is too close to a caption that starts sooner, or starts with it and was given first.
 - A caption's frames are exactly those in its own line's time range, at any frame rate.
 - Captions on the same frame never share a block, and keep the style's gap. Each is inside the margins, and its letters and outline are inside its place.
-- Captions are placed in the order that they appear. Each takes the lowest centered place that's free, or the highest if it's a top line, and goes to one side only if there's none. That doesn't always keep a cue's lines in reading order while other captions are showing (see REVIEWS.md).
+- Captions are placed in the order that they appear. Each takes the lowest free centered place that's above all of its cue's captions so far, or for a top line the highest that's below them.
+- Only if there's no such place does a caption take another: the lowest centered one that's free, or the highest for a top line, or failing that one to the side.
 - A caption that's alone when it appears is centered at the bottom margin, or the top one if it's a top line, as nearly as whole blocks allow.
 - `position` gives the place that's painted, and painting never changes it.
 

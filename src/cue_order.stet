@@ -40,3 +40,47 @@ spec fn cues_read_downward(captions: [Caption], lines: [Line], area: Rect, gap: 
     }
   }
 }
+
+// Returns the highest top of the captions so far in the line's cue, or for a top line the lowest
+// bottom. Returns none if there aren't any. `first` is the line's first frame.
+fn cue_edge(line: Line, first: Int, captions: [Caption], lines: [Line]) -> Int? {
+  proved require captions.is_sorted_by(caption => caption.frames.first)
+  proved require every caption in captions {
+    caption.line < lines.size and caption.frames.first <= first
+  }
+
+  claim is_cue_edge(result, line, first, captions, lines)
+
+  if line.file_line is none { return none }
+  var edge: Int? = none
+  for at, caption in reverse captions {
+    invariant is_cue_edge(edge, line, first, captions[at..], lines)
+
+    if caption.frames.first < first { break }
+    other = lines[caption.line]
+    if other.file_line != line.file_line or other.is_top != line.is_top { continue }
+    Rect { top, bottom, .. } = caption.blocks
+    edge = if line.is_top { max(bottom, edge else bottom) } else { min(top, edge else top) }
+  }
+
+  edge
+}
+
+spec fn is_cue_edge(
+  edge: Int?,
+  line: Line,
+  first: Int,
+  captions: [Caption],
+  lines: [Line],
+) -> Bool {
+  y = edge else return captions.all(caption => not caption.is_in_cue_of(line, first, lines))
+  (any caption in captions {
+    caption.is_in_cue_of(line, first, lines)
+      and y == if line.is_top { caption.blocks.bottom } else { caption.blocks.top }
+  })
+    and every caption in captions {
+      if caption.is_in_cue_of(line, first, lines) {
+        if line.is_top { caption.blocks.bottom <= y } else { y <= caption.blocks.top }
+      }
+    }
+}

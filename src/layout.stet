@@ -408,6 +408,7 @@ spec fn is_crowded_out(
 }
 
 // Each caption has the best place for its kind of line, of those that the earlier ones leave free.
+// A place that keeps its cue in order beats any that doesn't.
 spec fn have_best_places(captions: [Caption], lines: [Line], area: Rect, gap: Int) -> Bool {
   opaque
 
@@ -425,7 +426,12 @@ spec fn has_best_place(
 
   lines.get(caption.line) is some(line) and every spot: Rect {
     if caption.could_take(spot, earlier, area, gap) {
-      is_as_good(caption.blocks, spot.left, spot.bottom, area, line.is_top)
+      keeps_order = is_in_order(caption.blocks, line, caption.frames.first, earlier, lines, area)
+      if keeps_order == is_in_order(spot, line, caption.frames.first, earlier, lines, area) {
+        is_as_good(caption.blocks, spot.left, spot.bottom, area, line.is_top)
+      } else {
+        keeps_order
+      }
     }
   }
 }
@@ -593,6 +599,7 @@ fn place_drafts(
   }
 
   proof none_is_mistaken(screen.captions, named, sharing, lines)
+  proof best_is_in_order(screen.captions, lines, area, gap)
 
   // Without this step, the search is too long for a project that imports the package.
   proof gap_keeps_apart(screen.captions, gap)
@@ -619,7 +626,15 @@ fn Screen.add(edit self, line: Size, request: Request, lines: [Line]) -> Bool {
     @captions == old @captions and is_crowded_out(line, request, @captions, @stage.area, @stage.gap)
   }
 
-  blocks = @stage.place(request) else return false
+  edge = cue_edge(lines[line], request.frames.first, @captions, lines)
+  prove every spot: Rect {
+    if suits(spot, request, @stage.area) {
+      request.is_past(edge, spot.left, spot.bottom, @stage.area)
+        == is_in_order(spot, lines[line], request.frames.first, @captions, lines, @stage.area)
+    }
+  }
+
+  blocks = @stage.place(request, edge) else return false
   added = Caption { line, frames: request.frames, blocks }
   prove has_best_place(added, @captions, lines, @stage.area, @stage.gap)
   proof one_more_best_place(@captions, added, lines, @stage.area, @stage.gap)

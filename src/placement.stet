@@ -88,6 +88,29 @@ pub spec fn is_as_good(chosen: Rect, left: Int, bottom: Int, area: Rect, is_top:
   chosen.left <= left
 }
 
+// The place with this bottom left corner is in the middle column. If there's an edge, the place is
+// also wholly above it, or for a top line below it.
+pub spec fn Request.is_past(self, edge: Int?, left: Int, bottom: Int, area: Rect) -> Bool {
+  left == (area.left + area.right - @width) / 2
+    and if edge is some(y) {
+      if @is_top { bottom - @height >= y } else { bottom <= y }
+    }
+}
+
+// Like `is_as_good`, but a place that's past the edge beats any that isn't.
+pub spec fn Request.prefers(
+  self,
+  chosen: Rect,
+  left: Int,
+  bottom: Int,
+  edge: Int?,
+  area: Rect,
+) -> Bool {
+  is_past = @is_past(edge, chosen.left, chosen.bottom, area)
+  if is_past != @is_past(edge, left, bottom, area) { return is_past }
+  is_as_good(chosen, left, bottom, area, @is_top)
+}
+
 // Gives out places one at a time. The requests have to come in order of their first frames. Then
 // whatever is in a caption's way is already showing when it starts.
 pub type Stage {
@@ -118,8 +141,9 @@ pub spec fn Stage.is_available(self, spot: Rect, request: Request) -> Bool {
   }
 }
 
-// Returns none if there's no room.
-pub fn Stage.place(edit self, request: Request) -> Rect? {
+// Tries for a place past the edge first, if there's an edge. Returns none if there's no room at
+// all.
+pub fn Stage.place(edit self, request: Request, edge: Int? = none) -> Rect? {
   proved require @now <= request.frames.first, not request.frames.is_empty()
   claim @area == old @area, @gap == old @gap, @now == request.frames.first
   claim if result is some(spot) {
@@ -132,7 +156,7 @@ pub fn Stage.place(edit self, request: Request) -> Rect? {
   // If any place is out of the way of the earlier captions, the request gets one that's as good.
   claim every spot: Rect {
     if (old self).is_available(spot, request) {
-      result is some(chosen) and is_as_good(chosen, spot.left, spot.bottom, @area, request.is_top)
+      result is some(chosen) and request.prefers(chosen, spot.left, spot.bottom, edge, @area)
     }
   }
 
@@ -151,9 +175,9 @@ pub fn Stage.place(edit self, request: Request) -> Rect? {
   }
 
   found = try if request.is_top {
-    find_high_spot(request, @showing, @area, @gap)
+    find_high_spot(request, edge, @showing, @area, @gap)
   } else {
-    find_spot(request, @showing, @area, @gap)
+    find_spot(request, edge, @showing, @area, @gap)
   }
 
   @showing.push(Occupant { spot: found, end: request.frames.end })
@@ -163,14 +187,86 @@ pub fn Stage.place(edit self, request: Request) -> Rect? {
 
 data Occupant { spot: Rect, end: Int }
 
-// Takes the lowest free place in the middle column. If that column is full, it takes the lowest
-// free place anywhere, as near to the middle as it can.
-//
-// Any free place can slide down and then inward until something stops it. So it's enough to try
-// the places that rest on the floor or on an occupant, and are centered or beside an occupant.
-fn find_spot(request: Request, occupants: [Occupant], area: Rect, gap: Length) -> Rect? {
+// Takes the lowest free place in the middle column that's above the edge, or else the lowest in
+// that column, or else one beside it.
+fn find_spot(
+  request: Request,
+  edge: Int?,
+  occupants: [Occupant],
+  area: Rect,
+  gap: Length,
+) -> Rect? {
   spec search = Search { width: request.width, height: request.height, occupants, area, gap }
 
+  proved require not request.is_top
+  claim if result is some(spot) {
+    suits(spot, request, area) and search.is_open(spot.left, spot.bottom)
+  }
+
+  claim every left: Int, bottom: Int {
+    if search.is_open(left, bottom) {
+      result is some(spot) and request.prefers(spot, left, bottom, edge, area)
+    }
+  }
+
+  if edge is some(y) {
+    above = Rect { ..area, bottom: min(y, area.bottom) }
+    prove every left: Int, bottom: Int {
+      Search { ..search, area: above }.is_open(left, bottom)
+        == (search.is_open(left, bottom) and bottom <= y)
+    }
+
+    if find_centered(request, occupants, above, gap) is some(spot) { return spot }
+  }
+
+  find_centered(request, occupants, area, gap) else find_off_center(request, occupants, area, gap)
+}
+
+// Any free place can slide down and then inward until something stops it. So it's enough to try
+// the places that rest on one of these floors, and are centered or beside an occupant.
+fn floors_of(occupants: [Occupant], area: Rect, gap: Length) -> List<Int> {
+  var floors = occupants.map(occupant => occupant.spot.top - gap)
+  floors.push(area.bottom)
+  floors.sort()
+  floors.dedup()
+  floors
+}
+
+// Takes the lowest free place in the middle column.
+fn find_centered(request: Request, occupants: [Occupant], area: Rect, gap: Length) -> Rect? {
+  spec search = Search { width: request.width, height: request.height, occupants, area, gap }
+
+  claim if result is some(spot) {
+    suits(spot, request, area)
+      and spot.is_centered_in(area)
+      and search.is_open(spot.left, spot.bottom)
+  }
+
+  claim every bottom: Int {
+    if search.is_open(search.middle(), bottom) { result is some(spot) and spot.bottom >= bottom }
+  }
+
+  middle = (area.left + area.right - request.width) / 2
+  floors = floors_of(occupants, area, gap)
+  proof lands_on_floor(search, floors)
+  for index, floor in reverse floors {
+    invariant every k in index..floors.size { not search.is_open(middle, floors[k]) }
+
+    // Nothing is free below this floor.
+    prove every bottom: Int { bottom <= floor or not search.is_open(middle, bottom) }
+
+    spot = request.at(middle, floor)
+    if is_free(spot, occupants, area, gap) { return spot }
+  }
+
+  none
+}
+
+// The middle column is full. Takes the lowest free place anywhere, as near to the middle as it can.
+fn find_off_center(request: Request, occupants: [Occupant], area: Rect, gap: Length) -> Rect? {
+  spec search = Search { width: request.width, height: request.height, occupants, area, gap }
+
+  proved require every bottom: Int { not search.is_open(search.middle(), bottom) }
   claim if result is some(spot) {
     suits(spot, request, area) and search.is_open(spot.left, spot.bottom)
   }
@@ -182,35 +278,8 @@ fn find_spot(request: Request, occupants: [Occupant], area: Rect, gap: Length) -
   }
 
   middle = (area.left + area.right - request.width) / 2
-  var floors = occupants.map(occupant => occupant.spot.top - gap)
-  floors.push(area.bottom)
-  floors.sort()
-  floors.dedup()
-
-  // So whatever is free has a free place under it, on one of these floors.
-  prove every bottom: Int {
-    if search.is_floor(bottom) { floors.has(bottom) }
-  }
-
-  prove every left: Int, bottom: Int {
-    if search.is_open(left, bottom) {
-      any k in 0..floors.size { floors[k] >= bottom and search.is_open(left, floors[k]) }
-    }
-  } by {
-    prove floors.has(search.landing(left, bottom))
-  }
-
-  for index, floor in reverse floors {
-    invariant every k in index..floors.size { not search.is_open(middle, floors[k]) }
-
-    // Nothing is free below this floor.
-    prove every bottom: Int { bottom <= floor or not search.is_open(middle, bottom) }
-
-    spot = request.at(middle, floor)
-    if is_free(spot, occupants, area, gap) { return spot }
-  }
-
-  prove every bottom: Int { not search.is_open(middle, bottom) }
+  floors = floors_of(occupants, area, gap)
+  proof lands_on_floor(search, floors)
   for index, floor in reverse floors {
     invariant every k in index..floors.size {
       every left: Int { not search.is_open(left, floors[k]) }
@@ -226,16 +295,23 @@ fn find_spot(request: Request, occupants: [Occupant], area: Rect, gap: Length) -
 }
 
 // Like `find_spot`, but takes the highest place, which is the lowest if the picture is upside down.
-fn find_high_spot(request: Request, occupants: [Occupant], area: Rect, gap: Length) -> Rect? {
+fn find_high_spot(
+  request: Request,
+  edge: Int?,
+  occupants: [Occupant],
+  area: Rect,
+  gap: Length,
+) -> Rect? {
   spec search = Search { width: request.width, height: request.height, occupants, area, gap }
 
+  proved require request.is_top
   claim if result is some(spot) {
     suits(spot, request, area) and search.is_open(spot.left, spot.bottom)
   }
 
   claim every left: Int, bottom: Int {
     if search.is_open(left, bottom) {
-      result is some(spot) and is_as_good(spot, left, bottom, area, is_top: true)
+      result is some(spot) and request.prefers(spot, left, bottom, edge, area)
     }
   }
 
@@ -249,7 +325,13 @@ fn find_high_spot(request: Request, occupants: [Occupant], area: Rect, gap: Leng
     }
   }
 
-  find_spot(request, turned, area.upside_down(), gap).map(spot => spot.upside_down())
+  find_spot(
+    Request { ..request, is_top: false },
+    edge.map(y => -y),
+    turned,
+    area.upside_down(),
+    gap,
+  ).map(spot => spot.upside_down())
 }
 
 // Returns the free place on this floor that's nearest to the middle, which is itself taken.

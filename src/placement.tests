@@ -87,8 +87,12 @@ test "a caption takes the best of all the free places, and is refused if there's
     bottom: 5 + rng.below(8),
   }
 
-  places = arrange(requests, area, gap)
+  has_edges = each(false, true)
+  var picture = Stage(area, gap), places = List<Rect?>()
   for i, wanted in requests {
+    edge: Int? = if has_edges and rng.below(3) > 0 { rng.below(14) } else { none }
+    places.push(picture.place(wanted, edge))
+
     var free = List<Rect>()
     for top in area.top..=area.bottom - wanted.height {
       for left in area.left..=area.right - wanted.width {
@@ -102,6 +106,12 @@ test "a caption takes the best of all the free places, and is refused if there's
       }
     }
 
-    expect places[i] == free.min_by(spot => rank(spot, area, wanted.is_top))
+    past_edge = free.filter(
+      spot => edge is some(y)
+        and not rank(spot, area, wanted.is_top).0
+        and if wanted.is_top { spot.top >= y } else { spot.bottom <= y }
+    )
+    choices = if past_edge.is_empty() { free } else { past_edge }
+    expect places[i] == choices.min_by(spot => rank(spot, area, wanted.is_top))
   }
 }

@@ -276,6 +276,25 @@ test "at the top, an answer goes below its question, and not into a hole above" 
   ]
 }
 
+test "lines are only one cue's if they have the same line number, first frame and kind" {
+  var lines = after_hole("<v Nora>Are you coming?\n<v Ivan>No.\nGo alone.")
+  match each(0..4) {
+    0 => lines[2].file_line = 99
+    1 => lines[2].start = 3.96s
+    2 => lines[2].is_top = true
+    else => for edit line in lines { line.file_line = none }
+  }
+
+  expect shown(lines)[3].2 == at(452, 664, 376, 40)
+}
+
+test "a cue's lines needn't be next to each other in the list, or have the very same times" {
+  var lines = after_hole("<v Nora>Are you coming?\n<v Ivan>No.\nGo alone.")
+  lines[3] = Line { ..lines[3], start: 3.97s, end: 5s }
+  lines.insert(3, Line { start: 4s, end: 6s, text: "[Thunder]", is_top: true })
+  expect shown(lines)[4].2 == at(452, 484, 376, 40)
+}
+
 test "with room to spare, every cue reads downward, whatever has come and gone" (seed: u32) {
   var rng = random.new(seed), file = "", font = small_font()
   font.glyphs[':'] = copy try font.glyphs.get('g')

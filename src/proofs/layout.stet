@@ -42,6 +42,7 @@ spec fn Screen.is_consistent(self, lines: [Line]) -> Bool {
   opaque
 
   are_booked(@captions, @stage.bookings)
+    and (every caption in @captions { caption.line < lines.size })
     and @legend.sums_up(@captions, lines, @stage.now)
     and keep_gap(@captions, @stage.gap)
     and have_best_places(@captions, lines, @stage.area, @stage.gap)
@@ -70,6 +71,11 @@ proof fn one_more_best_place(
   claim have_best_places(captions + [added], lines, area, gap)
 }
 
+proof fn best_is_in_order(captions: [Caption], lines: [Line], area: Rect, gap: Int) {
+  require have_best_places(captions, lines, area, gap)
+  claim cues_read_downward(captions, lines, area, gap)
+}
+
 // With nothing in the way, the place in the middle of the margin is free, and none is better.
 proof fn best_is_at_margin(
   at: Int,
@@ -83,6 +89,7 @@ proof fn best_is_at_margin(
   require 0 <= at < captions.size, captions[at].blocks.is_inside(area)
   require captions[at].blocks.left <= captions[at].blocks.right
   require captions[at].blocks.top <= captions[at].blocks.bottom
+  require every caption in captions { not caption.frames.is_empty() }
   require have_best_places(captions, lines, area, (style.gap + 1) / 2)
 
   claim is_at_margin_if_alone(at, captions, lines, video, style)

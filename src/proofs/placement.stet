@@ -5,6 +5,8 @@ part of placement
 // What `find_spot` is looking for.
 spec data Search { width: Int, height: Int, occupants: List<Occupant>, area: Rect, gap: Int }
 
+spec fn Search.middle(self) -> Int { (@area.left + @area.right - @width) / 2 }
+
 // The place with this bottom left corner is free.
 spec fn Search.is_open(self, left: Int, bottom: Int) -> Bool {
   @area.left <= left <= @area.right - @width
@@ -37,6 +39,21 @@ spec fn Search.landing(self, left: Int, bottom: Int) -> Int {
   claim result >= bottom, @is_open(left, result), @is_floor(result)
 
   if @is_open(left, bottom + 1) { @landing(left, bottom + 1) } else { bottom }
+}
+
+// Whatever is free has a free place under it, on one of these floors.
+proof fn lands_on_floor(search: Search, floors: [Int]) {
+  require every bottom: Int {
+    if search.is_floor(bottom) { floors.has(bottom) }
+  }
+
+  claim every left: Int, bottom: Int {
+    if search.is_open(left, bottom) {
+      any k in 0..floors.size { floors[k] >= bottom and search.is_open(left, floors[k]) }
+    }
+  } by {
+    prove floors.has(search.landing(left, bottom))
+  }
 }
 
 // Slides a free place toward a middle that's taken, until an occupant stops it.
