@@ -67,6 +67,26 @@ test "a font is refused if its depths disagree, or if one is impossible" {
   expect font_with_depth("32 72 72", 3) fails captions.BadFont { line_number: 7, .. }
 }
 
+// The demo's font, with this name (line 3), registry (line 9) and encoding.
+fn font_in_set(registry: Str, encoding: Str, name: Str = "Rehearsal-32") -> Font {
+  captions.read_bdf(
+    font_file
+      .replace(`REGISTRY "ISO10646"`, "REGISTRY \"{registry}\"")
+      .replace(`ENCODING "1"`, "ENCODING \"{encoding}\"")
+      .replace("Rehearsal-32", name)
+  )
+}
+
+fn full_name(set: Str) -> Text { "-Misc-Fixed-Medium-R-Normal--7-70-75-75-C-60-{set}" }
+
+const no_e_acute = "lines[0] can't be shown: the font has no U+00E9"
+
+test "a font whose character set is empty goes by its name, or is taken for Unicode" {
+  font = each(font_in_set("", ""), font_in_set("", "", full_name("ISO10646-1")))
+  expect captions.plan([said("café")], font, hd).position(0) == at(602, 664, 74, 40)
+  expect reports([said("café")], font_in_set("", "", full_name("KOI8-R"))) == [no_e_acute]
+}
+
 test "every kind of line end starts a row" {
   line_end = each("\n", "\r", "\r\n", "\u{b}", "\u{85}", "\u{2028}", "\u{2029}")
   expect place_of("Yes.{line_end}No.") == at(602, 628, 74, 76)
