@@ -186,6 +186,29 @@ test "a font that names no character set is taken for Unicode" {
   expect read_bdf(file).glyphs.keys() == [' ', 'é']
 }
 
+// Its name is on line 3, and its registry on line 9.
+fn in_set(name_ending: Str, registry_line: Str, encoding_line: Str) -> Text {
+  sample
+    .replace("FONT sample", "FONT -Misc-Fixed-Medium-R-Normal--8-80-75-75-C-80-{name_ending}")
+    .replace(`CHARSET_REGISTRY "ISO10646"`, registry_line)
+    .replace(`CHARSET_ENCODING "1"`, encoding_line)
+}
+
+// Returns a property's line in the usual form, and in any other. An empty one is usually left out.
+fn spellings(keyword: Str, value: Str) -> (Text, Text) {
+  (before, after) = each(("", ""), (`"`, `"`), (`"  `, `"`), ("\t\"", " \" "))
+  usual: Text = if value.is_empty() { "" } else { "{keyword} \"{value}\"" }
+  (usual, "{keyword} {before}{value}{after}")
+}
+
+test "quotes and spaces never change a character set, and a part with nothing else is absent" {
+  ending = each("-", "ISO10646-1", "ISO8859-1", "KOI8-R")
+  registry = spellings("CHARSET_REGISTRY", each("", "ISO10646", "ISO8859", "KOI8"))
+  encoding = spellings("CHARSET_ENCODING", each("", "1", "5"))
+  expect read_bdf(in_set(ending, registry.1, encoding.1))
+    == read_bdf(in_set(ending, registry.0, encoding.0))
+}
+
 fn complaint(original: Str, replacement: Str) -> Text {
   _ = read_bdf(sample.replace(original, replacement)) catch e { return "{e}" }
   "none"
