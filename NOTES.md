@@ -32,7 +32,8 @@
 - A line feed, a carriage return, U+000B, U+0085, U+2028 and U+2029 each start a row, whatever glyphs the font has for them.
 - Text wraps at ordinary spaces, tabs and form feeds, into centered rows of about equal width. A word that's wider than the picture breaks between characters. Repeated ordinary spaces and empty rows are dropped. A caption's rows all have the font's height, or more if a glyph that it draws needs more. A caption isn't wrapped more narrowly to get into a gap.
 - Text runs from left to right, with no kerning or shaping. Accents are joined to their letters (NFC), unless the font can only draw the line as it's written, or has more of its spaces that way (NFC turns an en or em quad into an en or em space). Invisible characters such as a byte order mark or a direction mark are ignored.
-- A BDF font that names a character set other than Unicode or Latin-1 gives only its ASCII glyphs. The set comes from its CHARSET_ properties, or else from the end of its full name. A font that names none is taken for Unicode.
+- A BDF font that names a character set other than Unicode or Latin-1 gives only its ASCII glyphs.
+- Each part of a font's set comes from its CHARSET_ property, or else from the end of its full name. One that's empty or only spaces is absent. A font with no registry names no set, and is taken for Unicode.
 - One malformed glyph makes a whole BDF font be refused, such as one with a spare row, a missing row or a negative advance.
 - A BDF font's depth comes from its SIZE line or its BITS_PER_PIXEL property, which may be in quotes. With neither, it's 1. The font is refused at the first line whose depth isn't 1, 2, 4 or 8, or differs from an earlier line's.
 - A block's color is mixed by the average coverage of its four pixels, wherever the video sites its color samples.

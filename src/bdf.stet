@@ -33,7 +33,7 @@ fn CharacterSet.has_unicode_codes(self) -> Bool {
 // A font's full name has 14 fields, each after a hyphen. The last two are its character set.
 fn character_set_in(name: Str) -> CharacterSet? {
   fields = name.split('-').list()
-  if fields.size != 15 or fields[13].is_empty() { return none }
+  if fields.size != 15 or bare(fields[13]).is_empty() { return none }
   CharacterSet { registry: bare(fields[13]), encoding: bare(fields[14]) }
 }
 
@@ -85,7 +85,7 @@ fn Reader.read_header(edit self) -> Header {
     match @next_keyword("CHARS") {
       "SIZE" => if @word(4) is not none { header.depth = @depth(@number(4), header.depth) }
       "BITS_PER_PIXEL" => {
-        bits = @property().to_int() else fail @expected("a whole number")
+        bits = bare(@word(1) else "").to_int() else fail @expected("a whole number")
         header.depth = @depth(bits, header.depth)
       }
       "FONTBOUNDINGBOX" => {
@@ -97,8 +97,8 @@ fn Reader.read_header(edit self) -> Header {
       "FONT_DESCENT" => header.descent = @offset(1)
       "DWIDTH" => header.advance = @length(1)
       "FONT" => if character_set_in(@line) is some(set) { named = set }
-      "CHARSET_REGISTRY" => registry = @property()
-      "CHARSET_ENCODING" => encoding = @property()
+      "CHARSET_REGISTRY" => registry = @text_property() else registry
+      "CHARSET_ENCODING" => encoding = @text_property() else encoding
       "CHARS" => {
         set = CharacterSet {
           registry: registry else named.registry,
@@ -185,7 +185,12 @@ fn Reader.next_keyword(edit self, wanted: Str) -> Str {
 
 fn Reader.word(self, position: Int) -> Str? { @line.words().get(position) }
 
-fn Reader.property(self) -> Text { bare(@word(1) else "") }
+// The value may have spaces in it. Returns none if it has nothing else.
+fn Reader.text_property(self) -> Text? {
+  quoted = try @line.words_n(2).get(1)
+  value = bare(quoted.trim_start_chars(wrapping).cut('"').0)
+  if value.is_empty() { none } else { value }
+}
 
 fn Reader.number(self, position: Int) -> Int {
   @word(position)?.to_int() else fail @expected("a whole number")

@@ -181,7 +181,12 @@ test "a character set counts wherever the font names it, and its properties have
 }
 
 test "a font that names no character set is taken for Unicode" {
-  name = each("sample", "Sans-Bold-8", "-Misc-Fixed-Medium-R-Normal--8-80-75-75-C-80--")
+  name = each(
+    "sample",
+    "Sans-Bold-8",
+    "-Misc-Fixed-Medium-R-Normal--8-80-75-75-C-80--",
+    "-Misc-Fixed-Medium-R-Normal--8-80-75-75-C-80- - ",
+  )
   file = sample.replace("FONT sample", "FONT {name}").replace("CHARSET_", "COMMENT ")
   expect read_bdf(file).glyphs.keys() == [' ', 'é']
 }
