@@ -87,6 +87,26 @@ test "a font whose character set is empty goes by its name, or is taken for Unic
   expect reports([said("café")], font_in_set("", "", full_name("KOI8-R"))) == [no_e_acute]
 }
 
+test "a font whose set differs from ASCII is refused, at the line that gives its registry" {
+  (registry, encoding) =
+    each(("JISX0201.1976", "0"), ("ISO646.1991", "DE"), ("Adobe", "FontSpecific"))
+  expect font_in_set("", "", full_name("{registry}-{encoding}")) fails captions.BadFont {
+    line_number: 3,
+    ..,
+  }
+
+  expect font_in_set(registry, encoding) fails captions.BadFont { line_number: 9, .. }
+  _ = font_in_set(registry, encoding) catch e { expect "{e}".contains("{registry}-{encoding}") }
+}
+
+test "a font whose set agrees with ASCII gives just that much" {
+  (registry, encoding) =
+    each(("koi8", "r"), ("ISO8859", "15"), ("Microsoft", "CP1252"), ("ISO646.1991", "IRV"))
+  font = font_in_set(registry, encoding)
+  expect captions.plan([said("Yes.")], font, hd).position(0) == at(602, 664, 74, 40)
+  expect reports([said("café")], font) == [no_e_acute]
+}
+
 test "every kind of line end starts a row" {
   line_end = each("\n", "\r", "\r\n", "\u{b}", "\u{85}", "\u{2028}", "\u{2029}")
   expect place_of("Yes.{line_end}No.") == at(602, 628, 74, 76)
