@@ -214,6 +214,43 @@ test "quotes and spaces never change a character set, and a part with nothing el
     == read_bdf(in_set(ending, registry.0, encoding.0))
 }
 
+const registries = """
+  ISO10646 Unicode ISO8859 KOI8 ASCII ISO646.1991 Microsoft
+  JISX0201.1976 ISO646.1983 Adobe IBM GB2312.1980 ISO88591 KOI7 ISO1064
+  """
+const encodings = "0 1 2 15 R IRV DE CP1249 CP1250 CP1254 CP1258 CP1259 CP12500 CP932 Symbol"
+
+// Returns the characters that the sample has in this set, or none if the set isn't known.
+table known_in(registry: Str, encoding: Str) -> Str? {
+  "ISO10646" or "Unicode" | _                                => " é"
+  "ISO8859"               | "1"                              => " é"
+  "ISO8859" or "KOI8"     | _                                => " "
+  "ASCII"                 | "0"                              => " "
+  "ISO646.1991"           | "IRV"                            => " "
+  "Microsoft"             | "CP1250" or "CP1254" or "CP1258" => " "
+  _                       | _                                => none
+}
+
+test "a glyph is only taken for a character that its set is known to give it" {
+  (registry, encoding) = (each(registries.words().list()), each(encodings.words().list()))
+  usual = "{registry}-{encoding}"
+  set = each(usual, usual.lower_ascii(), usual.upper_ascii())
+  (first, second) = set.cut('-')
+  (file, line_number) = each(
+    (in_set(set, "", ""), 3),
+    (in_set("{first}-X", "", "CHARSET_ENCODING {try second}"), 3),
+    (in_set("X-{try second}", "CHARSET_REGISTRY {first}", ""), 9),
+    (in_set("ISO10646-1", "CHARSET_REGISTRY {first}", "CHARSET_ENCODING {try second}"), 9),
+  )
+
+  if known_in(registry, encoding) is some(characters) {
+    expect read_bdf(file).glyphs.keys() == characters.char_list()
+  } else {
+    expect read_bdf(file) fails BadFont { .. }
+    _ = read_bdf(file) catch e { expect e.line_number == line_number and "{e}".contains(set) }
+  }
+}
+
 fn complaint(original: Str, replacement: Str) -> Text {
   _ = read_bdf(sample.replace(original, replacement)) catch e { return "{e}" }
   "none"
