@@ -1,5 +1,8 @@
 # Notes
 
+## Open questions
+- Should a font that says it's Latin-1 give its glyphs above code 255? That set gives them no meaning, so rule 15 would drop them, but the ticket says that such a font is "read whole, as today". So they're still taken for Unicode.
+
 ## Rules that must always hold
 1. A caption is on every frame in its time range, and on no other.
 2. A caption never moves while it's showing.
@@ -15,6 +18,7 @@
 12. Alone on the picture, a top line is the same caption that it would be at the bottom, on the same frames. It's only moved up.
 13. A speaker's caption has their name whenever a caption of that color by anyone else, or by nobody, is on any of its frames. So does a speaker's first caption, and any of theirs that starts with it.
 14. A cue reads downward whenever each of its lines finds a free place in the middle column that keeps it so. Keeping its order never gets a line refused while a free place would hold it.
+15. No glyph is taken for a character unless the font's set gives it that meaning, or the font names no set.
 
 ## Other rules
 - Lines are given as values, or read from an SRT or WebVTT file. Frames are 8-bit 4:2:0 at a constant rate. 10-bit video isn't wanted.
@@ -32,7 +36,7 @@
 - A line feed, a carriage return, U+000B, U+0085, U+2028 and U+2029 each start a row, whatever glyphs the font has for them.
 - Text wraps at ordinary spaces, tabs and form feeds, into centered rows of about equal width. A word that's wider than the picture breaks between characters. Repeated ordinary spaces and empty rows are dropped. A caption's rows all have the font's height, or more if a glyph that it draws needs more. A caption isn't wrapped more narrowly to get into a gap.
 - Text runs from left to right, with no kerning or shaping. Accents are joined to their letters (NFC), unless the font can only draw the line as it's written, or has more of its spaces that way (NFC turns an en or em quad into an en or em space). Invisible characters such as a byte order mark or a direction mark are ignored.
-- A BDF font that names a character set other than Unicode or Latin-1 gives only its ASCII glyphs.
+- A BDF font in a character set that README.md doesn't list is refused, at the line that gives its registry. Capitals don't matter.
 - Each part of a font's set comes from its CHARSET_ property, or else from the end of its full name. One that's empty or only spaces is absent. A font with no registry names no set, and is taken for Unicode.
 - One malformed glyph makes a whole BDF font be refused, such as one with a spare row, a missing row or a negative advance.
 - A BDF font's depth comes from its SIZE line or its BITS_PER_PIXEL property, which may be in quotes. With neither, it's 1. The font is refused at the first line whose depth isn't 1, 2, 4 or 8, or differs from an earlier line's.

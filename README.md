@@ -67,6 +67,8 @@ A cue's lines read downward, even if that leaves a hole in the stack. But if the
 
 Text is only set from left to right. A line with a letter of Hebrew, Arabic or another right-to-left script is reported and isn't painted, whatever the font has. That means any letter in U+0590–08FF, U+FB1D–FDFF, U+FE70–FEFF, U+10800–10FFF or U+1E800–1EFFF, but not the digits, marks or punctuation there.
 
+A BDF font in Unicode or Latin-1, or one that names no character set, is read whole. One in another ISO8859, any KOI8, ASCII-0, ISO646.1991-IRV or Microsoft-CP1250 to CP1258 gives only its ASCII glyphs. Any other set is refused by name, since its glyphs could be painted for the wrong characters.
+
 The font only needs the ordinary space. Any other kind that it lacks, such as a no-break space, is left as a gap of the same width.
 
 ## The demo

@@ -19,27 +19,44 @@ data Header {
   descent: Offset = 0,
   depth: Depth? = none,
   advance: Length? = none,
-  has_unicode_codes: Bool = true,
+  known_codes: KnownCodes = :all_codes,
 }
 
-// Both parts are in capitals.
-data CharacterSet { registry: Text = "ISO10646", encoding: Text = "" }
+// Both parts are as they're written. `line_number` says where the registry is.
+data CharacterSet { registry: Text = "ISO10646", encoding: Text = "", line_number: Int = 0 }
 
-// Latin-1 is the start of Unicode.
-fn CharacterSet.has_unicode_codes(self) -> Bool {
-  @registry is "ISO10646" | "UNICODE" or (@registry == "ISO8859" and @encoding == "1")
+fn CharacterSet.name(self) -> Text {
+  if @encoding.is_empty() { @registry } else { "{@registry}-{@encoding}" }
+}
+
+// Which of a character set's codes mean what they do in Unicode.
+type KnownCodes = all_codes | ascii
+
+// Any other set is refused, since even a code below 128 might be drawn for the wrong character.
+fn CharacterSet.known_codes(self) -> KnownCodes fails BadFont {
+  name = @name().upper_ascii()
+  (registry, encoding) = name.cut('-')
+  match (registry, encoding else "") {
+    ("ISO10646" | "UNICODE", _) | ("ISO8859", "1") => :all_codes
+    ("ISO8859" | "KOI8", _) | ("ASCII", "0") | ("ISO646.1991", "IRV") => :ascii
+    ("MICROSOFT", page) if page.strip_prefix("CP125")?.bytes is some(['0'..='8']) => :ascii
+    else => fail BadFont {
+      line_number: @line_number,
+      expected: "a character set that's known to agree with ASCII, and not {@name()}",
+    }
+  }
 }
 
 // A font's full name has 14 fields, each after a hyphen. The last two are its character set.
-fn character_set_in(name: Str) -> CharacterSet? {
-  fields = name.split('-').list()
+fn Reader.character_set(self) -> CharacterSet? {
+  fields = @line.split('-').list()
   if fields.size != 15 or bare(fields[13]).is_empty() { return none }
-  CharacterSet { registry: bare(fields[13]), encoding: bare(fields[14]) }
+  CharacterSet { registry: bare(fields[13]), encoding: bare(fields[14]), line_number: @line_number }
 }
 
 const wrapping = ascii_set("\" \t")
 
-fn bare(value: Str) -> Text { value.trim_chars(wrapping).upper_ascii() }
+fn bare(value: Str) -> Str { value.trim_chars(wrapping) }
 
 // `line` is the one that was read last.
 type Reader { lines: List<Str>, line: Str = "", line_number: Size = 0 }
@@ -70,15 +87,18 @@ pub fn read_bdf(bytes: [u8]) -> Font fails BadFont {
   }
 }
 
-// Other character sets agree with Unicode only on ASCII. The rest of their glyphs are left out,
-// since they would be drawn for the wrong letters. A glyph with no character has the code -1.
+// A glyph whose code isn't known is left out, since it would be drawn for the wrong letter. A glyph
+// with no character has the code -1.
 fn Header.character(self, code: Int) -> Char? {
-  if code >= 128 and not @has_unicode_codes { return none }
+  if code >= 128 and @known_codes is :ascii { return none }
   Char.of(try u32.of(code))
 }
 
 fn Reader.read_header(edit self) -> Header {
-  var header = Header {}, named = CharacterSet {}, registry: Text? = none, encoding: Text? = none
+  var header = Header {}
+  var named = CharacterSet {}
+  var registry: (Text, Int)? = none
+  var encoding: Text? = none
   loop {
     decreases @lines.size - @line_number
 
@@ -96,16 +116,13 @@ fn Reader.read_header(edit self) -> Header {
       "FONT_ASCENT" => header.ascent = @offset(1)
       "FONT_DESCENT" => header.descent = @offset(1)
       "DWIDTH" => header.advance = @length(1)
-      "FONT" => if character_set_in(@line) is some(set) { named = set }
-      "CHARSET_REGISTRY" => registry = @text_property() else registry
+      "FONT" => if @character_set() is some(set) { named = set }
+      "CHARSET_REGISTRY" => if @text_property() is some(value) { registry = (value, @line_number) }
       "CHARSET_ENCODING" => encoding = @text_property() else encoding
       "CHARS" => {
-        set = CharacterSet {
-          registry: registry else named.registry,
-          encoding: encoding else named.encoding,
-        }
-
-        return Header { ..header, has_unicode_codes: set.has_unicode_codes() }
+        (value, line_number) = registry else (named.registry, named.line_number)
+        set = CharacterSet { registry: value, encoding: encoding else named.encoding, line_number }
+        return Header { ..header, known_codes: set.known_codes() }
       }
       else => {}
     }
