@@ -30,8 +30,14 @@ fn main() -> u8 {
   times = "00:01,000 --> 00:02,000\n"
   spaces = " &nbsp;".repeat(count)
   crowd = outcome("a crowd", times + "NORA: Yes.\n".repeat(count))
+  strangers = outcome(
+    "a crowd in four colors",
+    times + List.filled_by(count, index => "<v {index}>Yes.").join(""),
+  )
   is_right = crowd.0 > 0
     and crowd.0 + crowd.1 == count
+    and strangers.0 > 0
+    and strangers.0 + strangers.1 == count
     and outcome("a crowd at the top", times + "\{\\an8}NORA: Yes.\n".repeat(count)) == crowd
     and outcome("many speakers", play) == (2 * count, 0)
     and outcome("unclosed tags", times + "<font &:".repeat(count)) == (0, 1)
