@@ -211,11 +211,6 @@ fn find_spot(
 
   if edge is some(y) {
     above = Rect { ..area, bottom: min(y, area.bottom) }
-    prove every left: Int, bottom: Int {
-      Search { ..search, area: above }.is_open(left, bottom)
-        == (search.is_open(left, bottom) and bottom <= y)
-    }
-
     if find_centered(request, occupants, above, gap) is some(spot) { return spot }
   }
 

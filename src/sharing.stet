@@ -55,6 +55,8 @@ fn interruptions(spans: [Span], lines: [Line]) -> Set<Int> {
   var found = Set<Int>(), by_color = Map<Color, LastToEnd>()
   for index, span in spans {
     invariant are_last_to_end(by_color, spans[..index], lines)
+
+    // Each span that's done has had its answer.
     invariant every line: Int {
       found.has(line) == any at in 0..index {
         spans[at].line == line and spans[at].interrupts(spans[..at], lines)
