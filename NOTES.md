@@ -30,7 +30,7 @@
 - A line with nothing to draw takes no room, and isn't reported. That includes one whose glyphs have only clear pixels, unless it has a right-to-left letter.
 - Lines are placed in order of their first frames, and then in the order given. Each takes the lowest free place in the middle column. If that column is full, it takes the lowest free place beside it: the nearest to the middle, and the left one of two that are as near. A caption that can't be centered on whole blocks is one pixel to the left.
 - Any line can be a top line, and by default it isn't. It's placed in the same order and by the same rule, but with highest for lowest. So it's centered at the top margin if that place is free, and top lines stack downward. Both kinds share the whole picture, and are wrapped, colored and named alike.
-- Lines are one cue's if they have the same line number in the file, first frame and kind (top or not). Each first tries for the lowest free place in the middle column that's wholly above all of its cue's captions so far, or for a top line the highest that's wholly below them. That includes captions beside the column. If there's no such place, or the line has no line number, it's placed as above.
+- Lines are one cue's if they have the same line number in the file, first frame and kind (top or not). Each first tries for the lowest free place in the middle column that's wholly above all of its cue's captions so far, or for a top line the highest that's wholly below them. That includes captions beside the column. If there's no such place, or the line has no line number, it's placed like any other line.
 - When the picture is full, the earlier line keeps its place and the later one is reported. No speaker has priority, and nothing is moved, delayed or shrunk to make room.
 - Captions take whole blocks, so the margin and the gap are rounded up to even numbers. If the picture's width or height is odd, its last column or row is never captioned.
 - A line feed, a carriage return, U+000B, U+0085, U+2028 and U+2029 each start a row, whatever glyphs the font has for them.

@@ -57,7 +57,7 @@ You can also make lines by hand, as in `Line { start: 1s, end: 4s, text: "Yes.",
 
 A `Style` sets the font's `scale` (1), the `outline`'s thickness (2 pixels) and `outline_color` (black), the `margin` around the picture (16) and the `gap` between captions (8). A `Video`'s `color_space` is `:bt709` unless you choose `:bt601`, `:bt601_full` or `:bt709_full`.
 
-In a file, a voice tag such as `<v Nora>` marks a speaker. In a cue that has none, so does a row that begins with a name from the cast and a colon, perhaps after a hyphen, an en dash or an em dash. Spaces, tabs and direction marks may come around the dash and the name. A row that has such a dash and no cast name is nobody's. Names have to match exactly, and nothing more is guessed: `IVAN (off):` stays with the speaker before, and a row "-5 degrees" leaves them. Tags for italics, fonts and the like are dropped.
+In a file, a voice tag such as `<v Nora>` marks a speaker. In a cue that has none, so does a row that begins with a name from the cast and a colon, perhaps after a hyphen, an en dash or an em dash. Spaces, tabs and direction marks may come around the dash and the name. A row that starts with such a dash and has no cast name is nobody's. Names have to match exactly, and nothing more is guessed: `IVAN (off):` stays with the speaker before, and a row "-5 degrees" leaves them. Tags for italics, fonts and the like are dropped.
 
 A line *shares its color* if a line of that color by anyone else, or by nobody, is on any of its frames. A speaker's name goes before their line, unless the last caption to begin before it in that color was theirs, and neither line shares its color.
 
@@ -131,7 +131,7 @@ The main claims are in captions.stet, and on `lay_out` in src/layout.stet, `read
 - In a subtitle file: finding its line ends and the blocks to skip, reading a time, which files are refused and at what line, and finding what a cue says and who says it. That last includes tags, marks, entities and cast names, and that no word is lost among them. Which cues go at the top, the speakers' colors and the order of the lines are only tested too.
 - Typesetting: joining accents, dropping invisible characters, finding line ends, how wide a missing space is, and how letters are spaced and rows are wrapped, centered and sized. A test also checks that leaving out the font's unused glyphs changes none of that.
 - Which characters are right-to-left letters or spaces, and that joining accents never makes a right-to-left letter. The spaces and the joining are tried for every character in Unicode.
-- Color values, reading a font correctly, and that the first given of lines that start together gets the better place.
+- Color values, reading a font correctly (which includes its character set), and that the first given of lines that start together gets the better place.
 - The built vector instructions. The benchmark, the demo and 200 generated scenes are checked against known checksums, with and without AVX-512.
 
 Whole frames are also compared with two other painters, for generated fonts, lines, styles and pictures. One is written from the spec and has its own typesetter. The other has to match byte for byte, in both kinds of planes. Speakers' lines are compared with the same lines with their names typed in, and a top line with the same line at the bottom.

@@ -1,4 +1,5 @@
 # Reviews
+Each describes the commit that it names. Bugs 1 to 4 have since been fixed, and NOTES.md has today's rules.
 
 ## 2027-01-08, at 675ca0c
 Two bugs, both in cues with several speakers. Cases use the demo's font, the default style, 1280×720, 25 frames a second and no cast, unless they say otherwise. A place is left, top, width and height. ⏎ is a line end in the file.
