@@ -1,8 +1,5 @@
 # Notes
 
-## Open questions
-- Should a font that says it's Latin-1 give its glyphs above code 255? That set gives them no meaning, so rule 15 would drop them, but the ticket says that such a font is "read whole, as today". So they're still taken for Unicode.
-
 ## Rules that must always hold
 1. A caption is on every frame in its time range, and on no other.
 2. A caption never moves while it's showing.
@@ -18,7 +15,7 @@
 12. Alone on the picture, a top line is the same caption that it would be at the bottom, on the same frames. It's only moved up.
 13. A speaker's caption has their name whenever a caption of that color by anyone else, or by nobody, is on any of its frames. So does a speaker's first caption, and any of theirs that starts with it.
 14. A cue reads downward whenever each of its lines finds a free place in the middle column that keeps it so. Keeping its order never gets a line refused while a free place would hold it.
-15. No glyph is taken for a character unless the font's set gives it that meaning, or the font names no set.
+15. No glyph is taken for a character unless the font's set gives it that meaning, or the font names no set. The one exception is a Latin-1 font, which is read whole: its codes above 255 are taken for Unicode.
 
 ## Other rules
 - Lines are given as values, or read from an SRT or WebVTT file. Frames are 8-bit 4:2:0 at a constant rate. 10-bit video isn't wanted.
