@@ -107,6 +107,28 @@ test "a font whose set agrees with ASCII gives just that much" {
   expect reports([said("café")], font) == [no_e_acute]
 }
 
+test "a Latin-1 font's codes above 255 are taken for Unicode" {
+  expect captions.plan([said("Don\u{2019}t\u{2026}")], font_in_set("ISO8859", "1"), hd).position(0)
+    == at(578, 664, 124, 40)
+}
+
+// The demo's font, with this one property in place of the two that give its character set.
+fn font_with_only(property: Str) -> Font {
+  both = "CHARSET_REGISTRY \"ISO10646\"\nCHARSET_ENCODING \"1\""
+  captions.read_bdf(font_file.replace(both, property))
+}
+
+test "a registry may give both parts of a character set" {
+  font = font_with_only(`CHARSET_REGISTRY "KOI8-R"`)
+  expect captions.plan([said("Yes.")], font, hd).position(0) == at(602, 664, 74, 40)
+  expect reports([said("café")], font) == [no_e_acute]
+}
+
+test "an encoding with no registry names no character set" {
+  font = font_with_only(`CHARSET_ENCODING "5"`)
+  expect captions.plan([said("café")], font, hd).position(0) == at(602, 664, 74, 40)
+}
+
 test "every kind of line end starts a row" {
   line_end = each("\n", "\r", "\r\n", "\u{b}", "\u{85}", "\u{2028}", "\u{2029}")
   expect place_of("Yes.{line_end}No.") == at(602, 628, 74, 76)

@@ -1,6 +1,6 @@
 // Reads subtitle files, and plans their lines in the demo's font.
 
-import captions { Cast, Color, Line, Position, Video, read_subtitles }
+import captions { Cast, Color, FrameRate, Line, Position, Video, read_subtitles }
 import random
 import ./rehearsal { at, demo_font, hd, reports }
 import ./speakers { painted, white, yellow }
@@ -145,6 +145,28 @@ test "a white speaker is named if nobody's line will appear while hers is showin
   expect track.position(1) == if is_named { at(546, 664, 188, 40) } else { at(602, 664, 74, 40) }
 }
 
+test "a white speaker is named beside nobody's line in the same cue" {
+  file = timed(1, 2, "NORA: Hi.") + timed(2, 3, "\{\\an8}NORA: Are you there?\n- No.")
+  lines = read_subtitles(file, Map.of_pairs([("NORA", white)]))
+  expect lines.map(line => line.speaker) == ["NORA", "NORA", none]
+  expect shown(lines)[1..] == [
+    ("NORA: Are you there?", white, at(460, 16, 360, 40)),
+    ("- No.", white, at(598, 64, 82, 40)),
+  ]
+}
+
+test "nearly equal colors count as different, so names are left off" {
+  nearly_yellow = Color { ..yellow, red: 254 }
+  file = timed(1, 2, "<v Nora>Hi.")
+    + timed(2, 3, "<v Ivan>Hi.")
+    + timed(3, 4, "<v Nora>Yes.")
+    + timed(4, 5, "<v Ivan>Yes.")
+  seen = shown(read_subtitles(file, Map.of_pairs([("Nora", nearly_yellow)])))
+  expect seen[..2].map(line => line.0) == ["Nora: Hi.", "Ivan: Hi."]
+  expect seen[2..]
+    == [("Yes.", nearly_yellow, at(602, 664, 74, 40)), ("Yes.", yellow, at(602, 664, 74, 40))]
+}
+
 test "all of a speaker's lines in their first cue are named" {
   file = timed(1, 2, "<v Nora>Who is it?<v Ivan>Me.<v Nora>Come in.")
   expect shown(read_subtitles(file)) == [
@@ -179,6 +201,32 @@ test "a dash with no name ends a speaker's line, and doesn't split nobody's" {
 test "a row with more than spaces after its name stays with the speaker before" {
   expect shown(with_cast("NORA: Yes.\nIVAN (off): No."))
     == [("NORA: Yes.\nIVAN (off): No.", red, at(518, 628, 242, 76))]
+}
+
+test "an entity that isn't decoded is text, so it hides a cast name" {
+  lines = with_cast("NORA: Yes.\nIVAN&#160;: No.")
+  expect lines.map(line => line.speaker) == ["NORA"]
+  expect shown(lines) == [("NORA: Yes.\nIVAN&#160;: No.", red, at(498, 628, 282, 76))]
+}
+
+test "words that look like a voice tag are taken for one" {
+  expect shown(read_subtitles(timed(1, 2, "We saw <V for Vendetta> twice."))) == [
+    ("for Vendetta: twice.", yellow, at(472, 664, 334, 40)),
+    ("We saw", white, at(574, 616, 130, 40)),
+  ]
+}
+
+test "a time that was rounded up is a frame late" {
+  lines = read_subtitles("00:01,042 --> 00:02,042\nYes.\n\n00:00,042 --> 00:00,083\nNo.")
+  film = Video { ..hd, rate: FrameRate { frames: 24 } }
+  (planned, omissions) = captions.plan_lossy(lines, demo_font(), film)
+  expect omissions.map(omission => "{omission}")
+    == ["lines[1] can't be shown: its time range has no frames (line 4 of the file)"]
+
+  var track = planned
+  for number in [25, 26, 49, 50] {
+    expect painted(edit track, number).any(byte => byte != 128) == (number is 26 | 49)
+  }
 }
 
 test "a report about a line that was read gives its time line" {
@@ -249,6 +297,13 @@ test "a mark anywhere in a cue sends all its lines to the top, where they still 
   )
   expect shown(read_subtitles(one_by_one([cue])))
     == [("Nora: Yes.", yellow, at(554, 16, 172, 40)), ("Ivan: No.", cyan, at(564, 64, 152, 40))]
+}
+
+test "in a crowded picture, a top line can land at the bottom" {
+  file = timed(1, 3, "No.") + timed(2, 6, "No.").repeat(3) + timed(4, 6, `{\an8}Yes.`)
+  seen = shown(read_subtitles(file), Video { ..hd, width: 426, height: 240 })
+  expect seen[..4].map(line => line.2.top) == [184, 136, 88, 40]
+  expect seen[4..] == [("Yes.", white, at(176, 184, 74, 40))]
 }
 
 // When the last cue starts, the first has left a hole between the second and the margin.
