@@ -13,10 +13,12 @@ import ./src/direction { is_left_to_right }
 import ./src/drawing { Stencils }
 import ./src/font
 import ./src/layout { with_name }
+import ./src/line
 import ./src/mask
 import ./src/placement { Rect }
 import ./src/planes { Grid }
 import ./src/schedule
+import ./src/setup
 import ./src/speeches
 import ./src/sprites { Sprites }
 import ./src/subtitles
@@ -33,14 +35,14 @@ pub type Font = font.Font
 pub type FrameRate = schedule.FrameRate
 pub type Glyph = font.Glyph
 pub type Length = mask.Length
-pub type Line = layout.Line
+pub type Line = line.Line
 pub type Mask = mask.Mask
 pub type Offset = font.Offset
-pub type Omission = layout.Omission
-pub type Reason = layout.Reason
-pub type Side = layout.Side
-pub type Style = layout.Style
-pub type Video = layout.Video
+pub type Omission = line.Omission
+pub type Reason = line.Reason
+pub type Side = setup.Side
+pub type Style = setup.Style
+pub type Video = setup.Video
 
 // Reads a font from the contents of a BDF file.
 pub fn read_bdf(bytes: [u8]) -> Font fails BadFont { bdf.read_bdf(bytes) }

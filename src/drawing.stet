@@ -8,11 +8,12 @@ part proofs/drawing
 import ./blend { Ink }
 import ./color { Color, Yuv, to_yuv }
 import ./font { Font }
-import ./layout { Style, Video, has_size, text_width }
+import ./layout { has_size, text_width }
 import ./cover { Block, Cover }
 import ./mask { Length }
 import ./placement { Rect }
 import ./planes { Inks }
+import ./setup { Style, Video }
 import ./stamp { Band, Stamp, band_height, outlines_neighbors, vector_width }
 import ./tiles { Tiles }
 import ./typeset as setting { Mark, typeset }

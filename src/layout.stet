@@ -2,67 +2,19 @@
 
 part cue_order, naming, sharing, proofs/layout, proofs/naming, proofs/sharing
 
-import ./color { Color, ColorSpace, white }
+import ./color { Color }
 import ./direction { first_right_to_left, is_first_right_to_left, is_left_to_right }
 import ./font { Font }
+import ./line { Line, Omission, Reason }
 import ./mask { Length }
 import ./placement { Booking, Rect, Request, Stage, is_as_good, never_meet, stay_apart, suits }
-import ./schedule { FrameRate, Frames, is_shown_between }
+import ./schedule { FrameRate, Frames }
+import ./setup { Style, Video }
 import ./typeset { TextBox, is_missing, typeset }
-
-// Something that's said from `start` until just before `end`. A line end in the text starts a row.
-pub data Line {
-  start: Duration,
-  end: Duration,
-  text: Text,
-  color: Color = white,
-  speaker: Text? = none,
-  file_line: Int? = none,  // where its times are in the file that it was read from, counted from 1
-  is_top: Bool = false,    // it goes at the top of the picture
-}
-
-internal spec fn Line.is_on(self, frame: Int, rate: FrameRate) -> Bool {
-  is_shown_between(frame, @start, @end, rate)
-}
-
-pub type Side = Int where 1 <= it <= 65_535
-
-pub data Video { width: Side, height: Side, rate: FrameRate, color_space: ColorSpace = :bt709 }
-
-// The distances are in the video's pixels.
-pub data Style {
-  scale: Side = 1,      // how many pixels across each of the font's pixels is drawn
-  outline: Length = 2,  // how thick the outline is
-  outline_color: Color = Color { red: 0, green: 0, blue: 0 },
-  margin: Length = 16,  // the least distance from a caption to the edge of the picture
-  gap: Length = 8,      // the least distance between two captions
-}
-
-pub type Reason = no_room | too_large | no_frames | missing_glyph(Char) | right_to_left(Char)
-
-// A line that can't be shown. `line` is its index in the list that was given.
-pub data Omission { line: Size, reason: Reason, file_line: Int? = none }
 
 fn report(index: Size, reason: Reason, lines: [Line]) -> Omission {
   Omission { line: index, reason, file_line: lines[index].file_line }
 }
-
-Omission is Shown {
-  fn text(self) -> Text {
-    why: Text = match @reason {
-      :no_room => "other captions leave no room for it"
-      :too_large => "it's too large for the picture"
-      :no_frames => "its time range has no frames"
-      :missing_glyph(character) => "the font has no {code_point(character)}"
-      :right_to_left(letter) => "{code_point(letter)} is written right to left"
-    }
-
-    source: Text = if @file_line is some(number) { " (line {number} of the file)" } else { "" }
-    "lines[{@line}] can't be shown: {why}{source}"
-  }
-}
-
-fn code_point(character: Char) -> Text { "U+{Int(character).hex(4).upper_ascii()}" }
 
 // What would become of a line if it were the only one.
 type Fit = blank | unfit(Reason) | fits(Request)

@@ -2,7 +2,8 @@
 
 import ./color { Color }
 import ./drawing { Stencils, solid_letters_hide_picture }
-import ./layout { Caption, Line }
+import ./layout { Caption }
+import ./line { Line }
 import ./cover { Block }
 import ./planes { Grid }
 

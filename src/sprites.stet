@@ -7,7 +7,8 @@ part proofs/sprites
 
 import ./color { Color }
 import ./drawing { Stencils }
-import ./layout { Caption, Line, are_apart }
+import ./layout { Caption, are_apart }
+import ./line { Line }
 import ./planes { Grid }
 import ./scene { Scene }
 import ./tiles { Strides, Tiles, grid_of }

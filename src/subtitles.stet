@@ -2,7 +2,7 @@
 
 import ./color { Color, white }
 import ./cues { BadSubtitles, Cue, lines_of, read_cues }
-import ./layout { Line }
+import ./line { Line }
 import ./speeches { Cast, Speech, speeches_in }
 
 pub fn read_subtitles(file: [u8], cast: Cast) -> List<Line> fails BadSubtitles {
