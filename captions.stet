@@ -18,7 +18,7 @@ import ./src/mask
 import ./src/placement { Rect }
 import ./src/planes { Grid }
 import ./src/schedule
-import ./src/setup
+import ./src/setup { Setup }
 import ./src/speeches
 import ./src/sprites { Sprites }
 import ./src/subtitles
@@ -60,7 +60,7 @@ pub type Track {
   named: Set<Int>,
   sprites: Sprites,
 }
-  claim @video == @sprites.stencils.video
+  claim @video == @sprites.stencils.setup.video
   claim is_index_of(@caption_of_line, @sprites.captions)
   // No caption ever moves.
   claim every method {
@@ -108,10 +108,11 @@ pub fn plan_lossy(
   style: Style = Style {},
 ) -> (Track, List<Omission>) {
   spec planned = result.0.sprites
-  spec kept_font = planned.stencils.font
-  spec laid_out = layout.lay_out(lines, kept_font, video, style)
+  spec kept_font = planned.stencils.setup.font
+  spec laid_out = layout.lay_out(lines, planned.stencils.setup)
 
-  claim result.0.video == video, planned.stencils.style == style
+  claim result.0.video == video
+  claim planned.stencils.setup.video == video, planned.stencils.setup.style == style
 
   // What's painted is each line as it was given, after its speaker's name if that was due.
   claim planned.lines.size == lines.size, result.0.named == laid_out.named
@@ -160,15 +161,15 @@ pub fn plan_lossy(
   claim every index, line in planned.lines {
     result.0.caption_of_line.get(index) is some(some(_))
       or result.1.any(omission => omission.line == index)
-      or layout.is_blank(line, kept_font, video, style)
+      or layout.is_blank(line, planned.stencils.setup)
   }
 
   // A caption is typeset again when it appears, and gets the same answer from the same font.
   with_names = lines.filter(line => line.speaker is not none).map(with_name)
   needed =
     trimmed(typeface, lines.map(line => line.text[..]) + with_names.map(line => line.text[..]))
-  layout.Layout { captions, omissions, characters, named, .. } =
-    take layout.lay_out(lines, needed, video, style)
+  setup = Setup { font: needed, video, style }
+  layout.Layout { captions, omissions, characters, named, .. } = take layout.lay_out(lines, setup)
   worded = List.filled_by(lines.size, index => if named.has(index) {
     with_name(lines[index])
   } else {
@@ -179,7 +180,7 @@ pub fn plan_lossy(
     if omission.reason is :missing_glyph(character) { not typeset.can_set(character, typeface) }
   } by {
     if omission.reason is :missing_glyph(character) {
-      typeset.is_missing_from_both(character, worded[omission.line].text, needed, typeface)
+      typeset.is_missing_from_both(character, worded[omission.line].text, setup.font, typeface)
     }
   }
 
@@ -190,7 +191,7 @@ pub fn plan_lossy(
     caption_of_line[caption.line] = index
   }
 
-  sprites = Sprites(captions, worded, Stencils(characters, needed, video, style))
+  sprites = Sprites(captions, worded, Stencils(characters, setup))
   (Track { video, caption_of_line, named, sprites }, omissions)
 }
 

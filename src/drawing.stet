@@ -7,59 +7,48 @@ part proofs/drawing
 
 import ./blend { Ink }
 import ./color { Color, Yuv, to_yuv }
-import ./font { Font }
-import ./layout { has_size, text_width }
+import ./layout { has_size }
 import ./cover { Block, Cover }
 import ./mask { Length }
 import ./placement { Rect }
 import ./planes { Inks }
-import ./setup { Style, Video }
+import ./setup { Setup, Video }
 import ./stamp { Band, Stamp, band_height, outlines_neighbors, vector_width }
 import ./tiles { Tiles }
 import ./typeset as setting { Mark, typeset }
 
-// The font, the video and the style are the ones that the captions were laid out with.
-pub type Stencils {
-  pub readonly font: Font,
-  pub readonly stamps: Map<Char, Stamp>,
-  pub readonly video: Video,
-  pub readonly style: Style,
-}
+// The setup is the one that the captions were laid out with.
+pub type Stencils { pub readonly setup: Setup, pub readonly stamps: Map<Char, Stamp> }
   claim every character, stamp in @stamps {
-    @font.glyphs.get(character) is some(glyph)
-      and stamp.shows(glyph.shape, @style.scale, @style.outline)
+    @setup.font.glyphs.get(character) is some(glyph)
+      and stamp.shows(glyph.shape, @setup.style.scale, @setup.style.outline)
   }
 
-pub fn Stencils.new(
-  characters: Set<Char>,
-  take font: Font,
-  video: Video,
-  style: Style,
-) -> Stencils {
-  claim identical(result.font, font), result.video == video, result.style == style
+pub fn Stencils.new(characters: Set<Char>, take setup: Setup) -> Stencils {
+  claim identical(result.setup, setup)
   claim every character in characters {
-    result.stamps.has(character) or not font.glyphs.has(character)
+    result.stamps.has(character) or not setup.font.glyphs.has(character)
   }
 
   var stamps = Map<Char, Stamp>()
-  for character, glyph in font.glyphs {
+  for character, glyph in setup.font.glyphs {
     invariant every done in characters {
-      stamps.has(done) or _rest.has(done) or not font.glyphs.has(done)
+      stamps.has(done) or _rest.has(done) or not setup.font.glyphs.has(done)
     }
 
     if characters.has(character) {
-      stamps[character] = Stamp(glyph.shape, style.scale, style.outline)
+      stamps[character] = Stamp(glyph.shape, setup.style.scale, setup.style.outline)
     }
   }
 
-  Stencils { font, stamps, video, style }
+  Stencils { setup, stamps }
 }
 
 // The place is in the picture and is the text's size, and each of the text's glyphs has a stamp.
 pub spec fn Stencils.can_draw(self, text: Str, place: Rect) -> Bool {
-  is_in_picture(place, @video)
-    and has_size(text, place.right - place.left, place.bottom - place.top, @font, @video, @style)
-    and typeset(text, @font, text_width(@video, @style)) returns box
+  is_in_picture(place, @setup.video)
+    and has_size(text, place.right - place.left, place.bottom - place.top, @setup)
+    and typeset(text, @setup.font, @setup.text_width()) returns box
     and every mark in box.marks { @stamps.has(mark.character) }
 }
 
@@ -71,8 +60,8 @@ spec fn is_in_picture(place: Rect, video: Video) -> Bool {
 // The mark has a stamp, which is inside the place, outline and all.
 spec fn Stencils.fits(self, mark: Mark, place: Rect) -> Bool {
   @stamps.get(mark.character) is some(stamp)
-    and 0 <= mark.x * @style.scale <= 2 * (place.right - place.left) - stamp.width
-    and 0 <= mark.y * @style.scale <= 2 * (place.bottom - place.top) - stamp.height
+    and 0 <= mark.x * @setup.style.scale <= 2 * (place.right - place.left) - stamp.width
+    and 0 <= mark.y * @setup.style.scale <= 2 * (place.bottom - place.top) - stamp.height
 }
 
 // What the marks cover of a pixel, counted from their caption's corner.
@@ -80,7 +69,7 @@ spec fn Stencils.cover(self, marks: [Mark], x: Int, y: Int) -> Cover {
   last = marks.last() else return Cover {}
   stamp = @stamps.get(last.character) else return Cover {}
   @cover(marks[..marks.size - 1], x, y)
-    .joined(stamp.cover(x - last.x * @style.scale, y - last.y * @style.scale))
+    .joined(stamp.cover(x - last.x * @setup.style.scale, y - last.y * @setup.style.scale))
 }
 
 // What they cover of one of the picture's blocks.
@@ -97,14 +86,14 @@ pub spec fn Stencils.block(self, marks: [Mark], place: Rect, across: Int, down: 
 }
 
 pub spec fn Stencils.marks(self, text: Str) -> [Mark] {
-  if typeset(text, @font, text_width(@video, @style)) returns box { return box.marks }
+  if typeset(text, @setup.font, @setup.text_width()) returns box { return box.marks }
   []
 }
 
 // The tiles have this text's letters and outline at this place, in this color, and nothing else.
 pub spec fn Stencils.has_drawn(self, tiles: Tiles, text: Str, color: Color, place: Rect) -> Bool {
   tiles.inks == @inks(color)
-    and tiles.picture_width == @video.width
+    and tiles.picture_width == @setup.video.width
     and every across: Size, down: Size {
       tiles.block(across, down) == @block(@marks(text), place, across, down)
         and (place.has(across, down) or tiles.block(across, down) == Block {})
@@ -125,7 +114,7 @@ pub fn Stencils.draw(self, text: Str, color: Color, place: Rect) -> Tiles {
     setting.Extent.followed_by,
   ]
 
-  box = typeset(text, @font, text_width(@video, @style)) catch _ {
+  box = typeset(text, @setup.font, @setup.text_width()) catch _ {
     panic("the text was laid out in this font")
   }
 
@@ -134,9 +123,9 @@ pub fn Stencils.draw(self, text: Str, color: Color, place: Rect) -> Tiles {
 }
 
 fn Stencils.assemble(self, marks: [Mark], inks: Inks, place: Rect) -> Tiles {
-  proved require is_in_picture(place, @video), every mark in marks { @fits(mark, place) }
+  proved require is_in_picture(place, @setup.video), every mark in marks { @fits(mark, place) }
   claim never panics
-  claim result.inks == inks, result.picture_width == @video.width
+  claim result.inks == inks, result.picture_width == @setup.video.width
   claim every across: Size, down: Size {
     result.block(across, down) == @block(marks, place, across, down)
       and (place.has(across, down) or result.block(across, down) == Block {})
@@ -148,7 +137,7 @@ fn Stencils.assemble(self, marks: [Mark], inks: Inks, place: Rect) -> Tiles {
     block_stays_inside(self, marks, place, across, down)
   }
 
-  (left, columns) = tile_columns(2 * place.left, 2 * place.right, @video.width)
+  (left, columns) = tile_columns(2 * place.left, 2 * place.right, @setup.video.width)
   (top, height) = (2 * place.top, 2 * (place.bottom - place.top))
   var stamps = List<Placed>()
   stamps.reserve(marks.size)
@@ -156,19 +145,19 @@ fn Stencils.assemble(self, marks: [Mark], inks: Inks, place: Rect) -> Tiles {
     invariant stamps.size == index
     invariant every i, placed in stamps {
       @stamps.get(marks[i].character) == placed.stamp
-        and placed.x == 2 * place.left - left + marks[i].x * @style.scale
-        and placed.y == marks[i].y * @style.scale
+        and placed.x == 2 * place.left - left + marks[i].x * @setup.style.scale
+        and placed.y == marks[i].y * @setup.style.scale
     }
 
     stamps.push(Placed {
       stamp: @stamps.get(mark.character) else panic("each caption's glyphs were outlined"),
-      x: 2 * place.left - left + mark.x * @style.scale,
-      y: mark.y * @style.scale,
+      x: 2 * place.left - left + mark.x * @setup.style.scale,
+      y: mark.y * @setup.style.scale,
     })
   }
 
   is_in_thirds = stamps.all(placed => placed.stamp.is_in_thirds)
-  var tiles = Tiles(inks, @video.width, is_in_thirds, columns.size * height / 2)
+  var tiles = Tiles(inks, @setup.video.width, is_in_thirds, columns.size * height / 2)
   var band = Band(2 * place.right - left)
   for index in 0..height.ceil_div(band_height) {
     // Each pass empties the band into the tiles, which then have the caption down to there.
@@ -233,12 +222,12 @@ fn tile_columns(left: Length, right: Length, picture_width: Length) -> (Length, 
 
 pub fn Stencils.inks(self, letter_color: Color) -> Inks {
   claim Yuv { y: result.y.letter, u: result.u.letter, v: result.v.letter }
-    == to_yuv(letter_color, @video.color_space)
+    == to_yuv(letter_color, @setup.video.color_space)
   claim Yuv { y: result.y.outline, u: result.u.outline, v: result.v.outline }
-    == to_yuv(@style.outline_color, @video.color_space)
+    == to_yuv(@setup.style.outline_color, @setup.video.color_space)
 
-  letter = to_yuv(letter_color, @video.color_space)
-  outline = to_yuv(@style.outline_color, @video.color_space)
+  letter = to_yuv(letter_color, @setup.video.color_space)
+  outline = to_yuv(@setup.style.outline_color, @setup.video.color_space)
   Inks {
     y: Ink { letter: letter.y, outline: outline.y },
     u: Ink { letter: letter.u, outline: outline.u },

@@ -4,12 +4,11 @@ part cue_order, naming, sharing, proofs/layout, proofs/naming, proofs/sharing
 
 import ./color { Color }
 import ./direction { first_right_to_left, is_first_right_to_left, is_left_to_right }
-import ./font { Font }
 import ./line { Line, Omission, Reason }
 import ./mask { Length }
 import ./placement { Booking, Rect, Request, Stage, is_as_good, never_meet, stay_apart, suits }
 import ./schedule { FrameRate, Frames }
-import ./setup { Style, Video }
+import ./setup { Setup, Style }
 import ./typeset { TextBox, is_missing, typeset }
 
 fn report(index: Size, reason: Reason, lines: [Line]) -> Omission {
@@ -41,41 +40,31 @@ pub data Layout {
   sharing: Set<Int> = Set(),
 }
 
-pub fn lay_out(lines: [Line], font: Font, video: Video, style: Style) -> Layout {
+pub fn lay_out(lines: [Line], setup: Setup) -> Layout {
   claim result.captions.is_sorted_by(caption => caption.frames.first)
   claim are_apart(result.captions)
-  claim keep_gap(result.captions, (style.gap + 1) / 2)
+  claim keep_gap(result.captions, (setup.style.gap + 1) / 2)
   claim every caption in result.captions {
-    style.margin <= 2 * caption.blocks.left
-      and 2 * caption.blocks.right <= video.width - style.margin
-      and style.margin <= 2 * caption.blocks.top
-      and 2 * caption.blocks.bottom <= video.height - style.margin
+    setup.style.margin <= 2 * caption.blocks.left
+      and 2 * caption.blocks.right <= setup.video.width - setup.style.margin
+      and setup.style.margin <= 2 * caption.blocks.top
+      and 2 * caption.blocks.bottom <= setup.video.height - setup.style.margin
   }
 
-  claim have_best_places(
-    result.captions,
-    lines,
-    usable_blocks(video, style.margin),
-    (style.gap + 1) / 2,
-  )
-  claim cues_read_downward(
-    result.captions,
-    lines,
-    usable_blocks(video, style.margin),
-    (style.gap + 1) / 2,
-  )
+  claim have_best_places(result.captions, lines, setup.area(), (setup.style.gap + 1) / 2)
+  claim cues_read_downward(result.captions, lines, setup.area(), (setup.style.gap + 1) / 2)
   claim every at in 0..result.captions.size {
-    is_at_margin_if_alone(at, result.captions, lines, video, style)
+    is_at_margin_if_alone(at, result.captions, lines, setup)
   }
 
   claim every index in 0..lines.size {
-    result.sharing.has(index) == shares_color(index, lines, font, video, style)
+    result.sharing.has(index) == shares_color(index, lines, setup)
   }
 
   claim every index, line in lines {
-    first = video.rate.frames_between(line.start, line.end).first
+    first = setup.video.rate.frames_between(line.start, line.end).first
     result.named.has(index)
-      == (fits_alone(line, font, video, style)
+      == (fits_alone(line, setup)
         and is_name_due(index, first, result.captions, result.sharing, lines))
   }
 
@@ -90,26 +79,18 @@ pub fn lay_out(lines: [Line], font: Font, video: Video, style: Style) -> Layout 
   // A caption has its own line's frames and size, and a report gives a true reason. For these rules
   // and the ones below, a name that's due is part of the text.
   claim every caption in result.captions {
-    caption.line < lines.size
-      and caption.is_for(result.worded(caption.line, lines), font, video, style)
+    caption.line < lines.size and caption.is_for(result.worded(caption.line, lines), setup)
   }
 
   claim every omission in result.omissions {
     omission.line < lines.size
       and omission.file_line == lines[omission.line].file_line
-      and is_true_of(
-        omission,
-        result.worded(omission.line, lines),
-        result.captions,
-        font,
-        video,
-        style,
-      )
+      and is_true_of(omission, result.worded(omission.line, lines), result.captions, setup)
   }
 
   claim every caption in result.captions {
     caption.line < lines.size
-      and draws_only(result.worded(caption.line, lines).text, result.characters, font, video, style)
+      and draws_only(result.worded(caption.line, lines).text, result.characters, setup)
   }
 
   claim have_different_lines(result.captions)
@@ -118,40 +99,38 @@ pub fn lay_out(lines: [Line], font: Font, video: Video, style: Style) -> Layout 
   claim every index in 0..lines.size {
     result.captions.count(caption => caption.line == index)
         + result.omissions.count(omission => omission.line == index)
-      == if is_blank(result.worded(index, lines), font, video, style) { 0 } else { 1 }
+      == if is_blank(result.worded(index, lines), setup) { 0 } else { 1 }
   }
 
-  area = usable_blocks(video, style.margin)
+  area = setup.area()
   var drafts = List<Draft>(), omissions = List<Omission>(), characters = Set<Char>()
   for index, line in lines {
     invariant every draft in drafts {
-      draft.line < index and draft.is_for(lines[draft.line], font, video, style)
+      draft.line < index and draft.is_for(lines[draft.line], setup)
     }
 
-    invariant every draft in drafts {
-      draft.is_drawn_by(characters, lines[draft.line], font, video, style)
-    }
+    invariant every draft in drafts { draft.is_drawn_by(characters, lines[draft.line], setup) }
 
     invariant every omission in omissions {
       omission.line < index
         and omission.file_line == lines[omission.line].file_line
-        and is_unfit(omission.reason, lines[omission.line], font, video, style)
-        and not fits_alone(lines[omission.line], font, video, style)
+        and is_unfit(omission.reason, lines[omission.line], setup)
+        and not fits_alone(lines[omission.line], setup)
     }
 
     invariant every i in 0..lines.size {
       drafts.count(draft => draft.line == i) + omissions.count(omission => omission.line == i)
-        == if i >= index or is_blank(lines[i], font, video, style) { 0 } else { 1 }
+        == if i >= index or is_blank(lines[i], setup) { 0 } else { 1 }
     }
 
-    match measure_line(line, font, video, style, edit characters) {
+    match measure_line(line, setup, edit characters) {
       :blank => {}
       :unfit(reason) => omissions.push(report(index, reason, lines))
       :fits(request) => {
         named: Fit = if line.speaker is none {
           :fits(request)
         } else {
-          measure_line(with_name(line), font, video, style, edit characters)
+          measure_line(with_name(line), setup, edit characters)
         }
 
         drafts.push(Draft { line: index, request, named })
@@ -163,19 +142,19 @@ pub fn lay_out(lines: [Line], font: Font, video: Video, style: Style) -> Layout 
   proof drafted_once(drafts, lines.size)
   prove every omission in omissions, draft in drafts { draft.line != omission.line }
   prove every index, line in lines {
-    fits_alone(line, font, video, style) == drafts.any(draft => draft.line == index)
+    fits_alone(line, setup) == drafts.any(draft => draft.line == index)
   }
 
   spec unfit = omissions
   sharing = lines_sharing_color(drafts, lines)
   prove every index in 0..lines.size {
-    sharing.has(index) == shares_color(index, lines, font, video, style)
+    sharing.has(index) == shares_color(index, lines, setup)
   } by {
-    drafts_show_sharing(index, sharing, drafts, lines, font, video, style)
+    drafts_show_sharing(index, sharing, drafts, lines, setup)
   }
 
   (captions, named) =
-    place_drafts(drafts, sharing, lines, area, style.gap.ceil_div(2), edit omissions)
+    place_drafts(drafts, sharing, lines, area, setup.style.gap.ceil_div(2), edit omissions)
   prove every omission in unfit { not named.has(omission.line) }
   prove every omission in omissions {
     omission.line < lines.size
@@ -183,9 +162,7 @@ pub fn lay_out(lines: [Line], font: Font, video: Video, style: Style) -> Layout 
         omission,
         worded(lines[omission.line], named.has(omission.line)),
         captions,
-        font,
-        video,
-        style,
+        setup,
       )
   }
 
@@ -193,7 +170,7 @@ pub fn lay_out(lines: [Line], font: Font, video: Video, style: Style) -> Layout 
     if drafts.any(draft => draft.line == i) {
       unfit.count(omission => omission.line == i) == 0
         and drafts.any(each => each.line == i and each.fit(named.has(i)) is not :blank)
-          == not is_blank(worded(lines[i], named.has(i)), font, video, style)
+          == not is_blank(worded(lines[i], named.has(i)), setup)
     }
   }
 
@@ -202,14 +179,12 @@ pub fn lay_out(lines: [Line], font: Font, video: Video, style: Style) -> Layout 
       not named.has(i)
         and drafts.count(draft => draft.line == i) == 0
         and unfit.count(omission => omission.line == i)
-          == if is_blank(lines[i], font, video, style) { 0 } else { 1 }
+          == if is_blank(lines[i], setup) { 0 } else { 1 }
     }
   }
 
-  prove every at in 0..captions.size {
-    is_at_margin_if_alone(at, captions, lines, video, style)
-  } by {
-    best_is_at_margin(at, captions, lines, video, style)
+  prove every at in 0..captions.size { is_at_margin_if_alone(at, captions, lines, setup) } by {
+    best_is_at_margin(at, captions, lines, setup)
   }
 
   proof counted_once(captions, lines.size)
@@ -224,37 +199,24 @@ pub spec fn Layout.worded(self, index: Int, lines: [Line]) -> Line {
   worded(lines[index], @named.has(index))
 }
 
-pub spec fn is_blank(line: Line, font: Font, video: Video, style: Style) -> Bool {
+pub spec fn is_blank(line: Line, setup: Setup) -> Bool {
   is_left_to_right(line.text)
-    and typeset(line.text, font, text_width(video, style)) returns box
-    and box.has_no_ink(font)
+    and typeset(line.text, setup.font, setup.text_width()) returns box
+    and box.has_no_ink(setup.font)
 }
 
 // The text and its outline take so many blocks.
-pub spec fn has_size(
-  text: Str,
-  width: Int,
-  height: Int,
-  font: Font,
-  video: Video,
-  style: Style,
-) -> Bool {
+pub spec fn has_size(text: Str, width: Int, height: Int, setup: Setup) -> Bool {
   width >= 0
     and height >= 0
-    and typeset(text, font, text_width(video, style)) returns box
-    and 2 * width - (box.width * style.scale + 2 * style.outline) is 0 | 1
-    and 2 * height - (box.height * style.scale + 2 * style.outline) is 0 | 1
+    and typeset(text, setup.font, setup.text_width()) returns box
+    and 2 * width - (box.width * setup.style.scale + 2 * setup.style.outline) is 0 | 1
+    and 2 * height - (box.height * setup.style.scale + 2 * setup.style.outline) is 0 | 1
 }
 
-pub spec fn draws_only(
-  text: Str,
-  characters: Set<Char>,
-  font: Font,
-  video: Video,
-  style: Style,
-) -> Bool {
-  typeset(text, font, text_width(video, style)) returns box and every mark in box.marks {
-    characters.has(mark.character) and font.glyphs.has(mark.character)
+pub spec fn draws_only(text: Str, characters: Set<Char>, setup: Setup) -> Bool {
+  typeset(text, setup.font, setup.text_width()) returns box and every mark in box.marks {
+    characters.has(mark.character) and setup.font.glyphs.has(mark.character)
   }
 }
 
@@ -262,79 +224,58 @@ spec fn has_frames(line: Line, frames: Frames, rate: FrameRate) -> Bool {
   not frames.is_empty() and every frame: Int { frames.has(frame) == line.is_on(frame, rate) }
 }
 
-pub spec fn Caption.is_for(self, line: Line, font: Font, video: Video, style: Style) -> Bool {
+pub spec fn Caption.is_for(self, line: Line, setup: Setup) -> Bool {
   is_left_to_right(line.text)
-    and has_frames(line, @frames, video.rate)
-    and has_size(
-      line.text,
-      @blocks.right - @blocks.left,
-      @blocks.bottom - @blocks.top,
-      font,
-      video,
-      style,
-    )
+    and has_frames(line, @frames, setup.video.rate)
+    and has_size(line.text, @blocks.right - @blocks.left, @blocks.bottom - @blocks.top, setup)
 }
 
-spec fn is_request_for(
-  request: Request,
-  line: Line,
-  font: Font,
-  video: Video,
-  style: Style,
-) -> Bool {
-  area = usable_blocks(video, style.margin)
+spec fn is_request_for(request: Request, line: Line, setup: Setup) -> Bool {
+  area = setup.area()
   is_left_to_right(line.text)
-    and has_frames(line, request.frames, video.rate)
+    and has_frames(line, request.frames, setup.video.rate)
     and request.is_top == line.is_top
     and request.width <= area.right - area.left
     and request.height <= area.bottom - area.top
-    and has_size(line.text, request.width, request.height, font, video, style)
+    and has_size(line.text, request.width, request.height, setup)
 }
 
-spec fn fits_alone(line: Line, font: Font, video: Video, style: Style) -> Bool {
+spec fn fits_alone(line: Line, setup: Setup) -> Bool {
   opaque
 
-  not is_blank(line, font, video, style)
-    and every reason: Reason { not is_unfit(reason, line, font, video, style) }
+  not is_blank(line, setup) and every reason: Reason { not is_unfit(reason, line, setup) }
 }
 
-spec fn Fit.is_for(self, line: Line, font: Font, video: Video, style: Style) -> Bool {
-  (self is :blank) == is_blank(line, font, video, style)
-    and (self is :fits(_)) == fits_alone(line, font, video, style)
-    and (if self is :unfit(reason) { is_unfit(reason, line, font, video, style) })
-    and (if self is :fits(request) { is_request_for(request, line, font, video, style) })
+spec fn Fit.is_for(self, line: Line, setup: Setup) -> Bool {
+  (self is :blank) == is_blank(line, setup)
+    and (self is :fits(_)) == fits_alone(line, setup)
+    and (if self is :unfit(reason) { is_unfit(reason, line, setup) })
+    and (if self is :fits(request) { is_request_for(request, line, setup) })
 }
 
-spec fn is_true_of(
-  omission: Omission,
-  line: Line,
-  captions: [Caption],
-  font: Font,
-  video: Video,
-  style: Style,
-) -> Bool {
-  if omission.reason is not :no_room { return is_unfit(omission.reason, line, font, video, style) }
-  area = usable_blocks(video, style.margin)
+spec fn is_true_of(omission: Omission, line: Line, captions: [Caption], setup: Setup) -> Bool {
+  if omission.reason is not :no_room { return is_unfit(omission.reason, line, setup) }
+  area = setup.area()
   any request: Request {
-    is_request_for(request, line, font, video, style)
-      and is_crowded_out(omission.line, request, captions, area, (style.gap + 1) / 2)
+    is_request_for(request, line, setup)
+      and is_crowded_out(omission.line, request, captions, area, (setup.style.gap + 1) / 2)
   }
 }
 
 // For this reason, the line couldn't be shown even if it were the only one.
-spec fn is_unfit(reason: Reason, line: Line, font: Font, video: Video, style: Style) -> Bool {
-  area = usable_blocks(video, style.margin)
+spec fn is_unfit(reason: Reason, line: Line, setup: Setup) -> Bool {
+  area = setup.area()
   match reason {
     :right_to_left(letter) => is_first_right_to_left(letter, line.text)
     _ if not is_left_to_right(line.text) => false
     :no_room => false
-    :no_frames => every frame: Int { not line.is_on(frame, video.rate) }
-    :missing_glyph(character) => is_missing(character, line.text, font)
-      and typeset(line.text, font, text_width(video, style)) fails missing
+    :no_frames => every frame: Int { not line.is_on(frame, setup.video.rate) }
+    :missing_glyph(character) => is_missing(character, line.text, setup.font)
+      and typeset(line.text, setup.font, setup.text_width()) fails missing
       and missing.character == character
-    :too_large => typeset(line.text, font, text_width(video, style)) returns box
-      and (box.width * style.scale + 2 * style.outline > 2 * (area.right - area.left)
-        or box.height * style.scale + 2 * style.outline > 2 * (area.bottom - area.top))
+    :too_large => typeset(line.text, setup.font, setup.text_width()) returns box
+      and (box.width * setup.style.scale + 2 * setup.style.outline > 2 * (area.right - area.left)
+        or box.height * setup.style.scale + 2 * setup.style.outline > 2 * (area.bottom - area.top))
   }
 }
 
@@ -398,13 +339,7 @@ spec fn Caption.could_take(self, spot: Rect, earlier: [Caption], area: Rect, gap
 
 // If the earlier captions have gone when this one appears, it's centered and at its own margin, as
 // nearly as whole blocks allow.
-spec fn is_at_margin_if_alone(
-  at: Int,
-  captions: [Caption],
-  lines: [Line],
-  video: Video,
-  style: Style,
-) -> Bool {
+spec fn is_at_margin_if_alone(at: Int, captions: [Caption], lines: [Line], setup: Setup) -> Bool {
   opaque
 
   require 0 <= at < captions.size
@@ -414,10 +349,11 @@ spec fn is_at_margin_if_alone(
   distance = if lines.get(line)?.is_top == true {
     2 * blocks.top
   } else {
-    video.height - 2 * blocks.bottom
+    setup.video.height - 2 * blocks.bottom
   }
 
-  distance - style.margin is 0 | 1 and (video.width - 2 * blocks.right) - 2 * blocks.left is -1..=3
+  distance - setup.style.margin is 0 | 1
+    and (setup.video.width - 2 * blocks.right) - 2 * blocks.left is -1..=3
 }
 
 spec fn have_different_lines(captions: [Caption]) -> Bool {
@@ -595,60 +531,29 @@ fn Screen.add(edit self, line: Size, request: Request, lines: [Line]) -> Bool {
   true
 }
 
-// The whole blocks that are inside the margins. Large margins leave a negative width or height.
-fn usable_blocks(video: Video, margin: Length) -> Rect {
-  claim 2 * result.left - margin is 0 | 1, video.width - 2 * result.right - margin is 0 | 1
-  claim 2 * result.top - margin is 0 | 1, video.height - 2 * result.bottom - margin is 0 | 1
-
-  Rect {
-    left: margin.ceil_div(2),
-    top: margin.ceil_div(2),
-    right: (video.width - margin).floor_div(2),
-    bottom: (video.height - margin).floor_div(2),
-  }
-}
-
-// The width that text wraps at, in the font's pixels.
-pub fn text_width(video: Video, style: Style) -> Int {
-  spec room = 2 * ((video.width - style.margin).floor_div(2) - (style.margin + 1) / 2)
-
-  claim every width in 1..65_536 {
-    (width <= result) == (width * style.scale + 2 * style.outline <= room)
-  }
-
-  area = usable_blocks(video, style.margin)
-  (2 * (area.right - area.left) - 2 * style.outline) / style.scale
-}
-
 // If the line fits, this adds what it draws to `characters`.
-fn measure_line(
-  line: Line,
-  font: Font,
-  video: Video,
-  style: Style,
-  edit characters: Set<Char>,
-) -> Fit {
+fn measure_line(line: Line, setup: Setup, edit characters: Set<Char>) -> Fit {
   claim every character in old characters { characters.has(character) }
-  claim if result is :fits(_) { draws_only(line.text, characters, font, video, style) }
-  claim result.is_for(line, font, video, style)
+  claim if result is :fits(_) { draws_only(line.text, characters, setup) }
+  claim result.is_for(line, setup)
   claim if result is :fits(request) {
-    request.frames == video.rate.frames_between(line.start, line.end)
+    request.frames == setup.video.rate.frames_between(line.start, line.end)
   }
 
   // This reason comes first, so that nobody looks for a font that wouldn't help.
   if first_right_to_left(line.text) is some(letter) { return :unfit(:right_to_left(letter)) }
 
-  area = usable_blocks(video, style.margin)
+  area = setup.area()
   (max_width, max_height) = (2 * (area.right - area.left), 2 * (area.bottom - area.top))
-  box = typeset(line.text, font, text_width(video, style)) catch missing {
+  box = typeset(line.text, setup.font, setup.text_width()) catch missing {
     return :unfit(:missing_glyph(missing.character))
   }
 
-  if box.is_blank(font) { return :blank }
-  frames = video.rate.frames_between(line.start, line.end)
+  if box.is_blank(setup.font) { return :blank }
+  frames = setup.video.rate.frames_between(line.start, line.end)
   if frames.is_empty() { return :unfit(:no_frames) }
 
-  (width, height) = (outlined_size(box.width, style), outlined_size(box.height, style))
+  (width, height) = (outlined_size(box.width, setup.style), outlined_size(box.height, setup.style))
   if width > max_width or height > max_height { return :unfit(:too_large) }
   for mark in box.marks { characters.add(mark.character) }
   :fits(Request {

@@ -12,7 +12,7 @@ pub spec data Scene { captions: List<Caption>, lines: List<Line>, stencils: Sten
 
 // This goes by the line's own times.
 pub spec fn Scene.is_on(self, caption: Caption) -> Bool {
-  @lines.get(caption.line) is some(line) and line.is_on(@frame, @stencils.video.rate)
+  @lines.get(caption.line) is some(line) and line.is_on(@frame, @stencils.setup.video.rate)
 }
 
 // The caption with this index is on the frame, and the byte is in its place.
@@ -65,7 +65,8 @@ pub proof fn keeps_picture_out(
   picture: u8,
   other: u8,
 ) {
-  require scene.stencils.style.outline > 0, scene.block(index, grid, at).most_solid_letter() == 255
+  require scene.stencils.setup.style.outline > 0,
+    scene.block(index, grid, at).most_solid_letter() == 255
   claim scene.painted(index, grid, at, picture) == scene.painted(index, grid, at, other)
 
   if scene.captions.get(index) is some(caption) and scene.lines.get(caption.line) is some(line) {

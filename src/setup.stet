@@ -1,7 +1,9 @@
 // What the caller chooses for a whole recording.
 
 import ./color { Color, ColorSpace }
+import ./font { Font }
 import ./mask { Length }
+import ./placement { Rect }
 import ./schedule { FrameRate }
 
 // A width or a height, in pixels.
@@ -16,4 +18,34 @@ pub data Style {
   outline_color: Color = Color { red: 0, green: 0, blue: 0 },
   margin: Length = 16,  // the least distance from a caption to the edge of the picture
   gap: Length = 8,      // the least distance between two captions
+}
+
+// What every line is measured, placed and drawn with.
+pub data Setup { font: Font, video: Video, style: Style }
+
+// The whole blocks that are inside the margins. Large margins leave a negative width or height.
+pub fn Setup.area(self) -> Rect {
+  claim 2 * result.left - @style.margin is 0 | 1
+  claim 2 * result.top - @style.margin is 0 | 1
+  claim @video.width - 2 * result.right - @style.margin is 0 | 1
+  claim @video.height - 2 * result.bottom - @style.margin is 0 | 1
+
+  Rect {
+    left: @style.margin.ceil_div(2),
+    top: @style.margin.ceil_div(2),
+    right: (@video.width - @style.margin).floor_div(2),
+    bottom: (@video.height - @style.margin).floor_div(2),
+  }
+}
+
+// The width that text wraps at, in the font's pixels.
+pub fn Setup.text_width(self) -> Int {
+  spec room = 2 * ((@video.width - @style.margin).floor_div(2) - (@style.margin + 1) / 2)
+
+  claim every width in 1..65_536 {
+    (width <= result) == (width * @style.scale + 2 * @style.outline <= room)
+  }
+
+  area = @area()
+  (2 * (area.right - area.left) - 2 * @style.outline) / @style.scale
 }

@@ -10,16 +10,14 @@ spec fn are_rivals(index: Int, other: Int, lines: [Line]) -> Bool {
 }
 
 // A rival is on one of the line's frames, and each would be shown alone and without a name.
-spec fn shares_color(index: Int, lines: [Line], font: Font, video: Video, style: Style) -> Bool {
+spec fn shares_color(index: Int, lines: [Line], setup: Setup) -> Bool {
   opaque
 
-  lines.get(index) is some(line)
-    and fits_alone(line, font, video, style)
-    and any at, other in lines {
-      are_rivals(index, at, lines) and fits_alone(other, font, video, style) and any frame: Int {
-        line.is_on(frame, video.rate) and other.is_on(frame, video.rate)
-      }
+  lines.get(index) is some(line) and fits_alone(line, setup) and any at, other in lines {
+    are_rivals(index, at, lines) and fits_alone(other, setup) and any frame: Int {
+      line.is_on(frame, setup.video.rate) and other.is_on(frame, setup.video.rate)
     }
+  }
 }
 
 // A line's frames, or their mirror image in time.

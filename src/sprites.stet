@@ -42,7 +42,7 @@ pub type Sprites {
 spec fn can_draw_all(captions: [Caption], lines: [Line], stencils: Stencils) -> Bool {
   every caption in captions {
     lines.get(caption.line) is some(line)
-      and caption.is_for(line, stencils.font, stencils.video, stencils.style)
+      and caption.is_for(line, stencils.setup)
       and stencils.can_draw(line.text, caption.blocks)
   }
 }
@@ -113,7 +113,7 @@ pub fn Sprites.paint_planar(
 ) {
   spec scene = (old self).scene(frame)
 
-  proved require strides.hold(@stencils.video.width, 1)
+  proved require strides.hold(@stencils.setup.video.width, 1)
   claim scene.is_painted(y, old y, grid_of(:y, strides))
   claim scene.is_painted(u, old u, grid_of(:u, strides))
   claim scene.is_painted(v, old v, grid_of(:v, strides))
@@ -146,7 +146,7 @@ pub fn Sprites.paint_semiplanar(
 ) {
   spec scene = (old self).scene(frame)
 
-  proved require strides.hold(@stencils.video.width, 2)
+  proved require strides.hold(@stencils.setup.video.width, 2)
   claim scene.is_painted(y, old y, grid_of(:y, strides))
   claim scene.is_painted(uv, old uv, grid_of(:uv, strides))
   claim @has_same_plan(old self)

@@ -46,18 +46,18 @@ proof fn fills_band(stencils: Stencils, marks: [Mark], place: Rect, band: Band, 
 }
 
 proof fn outlines_all_neighbors(stencils: Stencils, marks: [Mark], x: Int, y: Int) {
-  require stencils.style.outline > 0
+  require stencils.setup.style.outline > 0
   claim every across in -1..2, down in -1..2 {
     stencils.cover(marks, x, y).letters
       <= stencils.cover(marks, x + across, y + down).outlined
       <= 255
   } by {
     if marks.last() is some(last) and stencils.stamps.get(last.character) is some(stamp) {
-      spec scale = stencils.style.scale
+      spec scale = stencils.setup.style.scale
       outlines_all_neighbors(stencils, marks[..marks.size - 1], x, y)
       outlines_neighbors(
         stamp,
-        stencils.style.outline,
+        stencils.setup.style.outline,
         x - last.x * scale,
         y - last.y * scale,
         across,
@@ -76,7 +76,7 @@ pub proof fn solid_letters_hide_picture(
 ) {
   spec block = stencils.block(marks, place, across, down)
 
-  require stencils.style.outline > 0
+  require stencils.setup.style.outline > 0
 
   claim if block.most_solid_letter() == 255 { block.hides_picture() }
 

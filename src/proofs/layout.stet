@@ -11,25 +11,16 @@ spec fn Draft.has_side_of(self, line: Line) -> Bool {
   @request.is_top == line.is_top and if @named is :fits(request) { request.is_top == line.is_top }
 }
 
-spec fn Draft.is_for(self, line: Line, font: Font, video: Video, style: Style) -> Bool {
+spec fn Draft.is_for(self, line: Line, setup: Setup) -> Bool {
   @has_frames()
-    and @request.frames == video.rate.frames_between(line.start, line.end)
-    and Fit.fits(@request).is_for(line, font, video, style)
-    and @named.is_for(worded(line, true), font, video, style)
+    and @request.frames == setup.video.rate.frames_between(line.start, line.end)
+    and Fit.fits(@request).is_for(line, setup)
+    and @named.is_for(worded(line, true), setup)
 }
 
-spec fn Draft.is_drawn_by(
-  self,
-  characters: Set<Char>,
-  line: Line,
-  font: Font,
-  video: Video,
-  style: Style,
-) -> Bool {
-  draws_only(line.text, characters, font, video, style)
-    and if @named is :fits(_) {
-      draws_only(worded(line, true).text, characters, font, video, style)
-    }
+spec fn Draft.is_drawn_by(self, characters: Set<Char>, line: Line, setup: Setup) -> Bool {
+  draws_only(line.text, characters, setup)
+    and if @named is :fits(_) { draws_only(worded(line, true).text, characters, setup) }
 }
 
 spec fn are_booked(captions: [Caption], bookings: [Booking]) -> Bool {
@@ -77,22 +68,16 @@ proof fn best_is_in_order(captions: [Caption], lines: [Line], area: Rect, gap: I
 }
 
 // With nothing in the way, the place in the middle of the margin is free, and none is better.
-proof fn best_is_at_margin(
-  at: Int,
-  captions: [Caption],
-  lines: [Line],
-  video: Video,
-  style: Style,
-) {
-  spec area = usable_blocks(video, style.margin)
+proof fn best_is_at_margin(at: Int, captions: [Caption], lines: [Line], setup: Setup) {
+  spec area = setup.area()
 
   require 0 <= at < captions.size, captions[at].blocks.is_inside(area)
   require captions[at].blocks.left <= captions[at].blocks.right
   require captions[at].blocks.top <= captions[at].blocks.bottom
   require every caption in captions { not caption.frames.is_empty() }
-  require have_best_places(captions, lines, area, (style.gap + 1) / 2)
+  require have_best_places(captions, lines, area, (setup.style.gap + 1) / 2)
 
-  claim is_at_margin_if_alone(at, captions, lines, video, style)
+  claim is_at_margin_if_alone(at, captions, lines, setup)
 
   spec blocks = captions[at].blocks
   spec (width, height) = (blocks.right - blocks.left, blocks.bottom - blocks.top)
@@ -104,7 +89,7 @@ proof fn best_is_at_margin(
   }
 
   spec spot = Rect { left, top, right: left + width, bottom: top + height }
-  prove has_best_place(captions[at], captions[..at], lines, area, (style.gap + 1) / 2)
+  prove has_best_place(captions[at], captions[..at], lines, area, (setup.style.gap + 1) / 2)
   prove spot.is_inside(area)
 }
 

@@ -42,24 +42,24 @@ proof fn drafts_show_sharing(
   sharing: Set<Int>,
   drafts: [Draft],
   lines: [Line],
-  font: Font,
-  video: Video,
-  style: Style,
+  setup: Setup,
 ) {
   require are_all_that_share(sharing, drafts, lines)
   require every at, line in lines {
-    fits_alone(line, font, video, style) == drafts.any(draft => draft.line == at)
+    fits_alone(line, setup) == drafts.any(draft => draft.line == at)
   }
 
   require every draft in drafts {
-    draft.line < lines.size and has_frames(lines[draft.line], draft.request.frames, video.rate)
+    draft.line < lines.size
+      and has_frames(lines[draft.line], draft.request.frames, setup.video.rate)
   }
 
-  claim sharing.has(index) == shares_color(index, lines, font, video, style)
+  claim sharing.has(index) == shares_color(index, lines, setup)
 
   prove every draft in drafts, other in drafts {
     frame = max(draft.request.frames.first, other.request.frames.first)
     overlap(draft.request.frames, other.request.frames)
-      == (lines[draft.line].is_on(frame, video.rate) and lines[other.line].is_on(frame, video.rate))
+      == (lines[draft.line].is_on(frame, setup.video.rate)
+        and lines[other.line].is_on(frame, setup.video.rate))
   }
 }
