@@ -15,6 +15,7 @@ import ./src/font
 import ./src/layout { with_name }
 import ./src/line
 import ./src/mask
+import ./src/measuring { is_blank }
 import ./src/placement { Rect }
 import ./src/planes { Grid }
 import ./src/schedule
@@ -161,7 +162,7 @@ pub fn plan_lossy(
   claim every index, line in planned.lines {
     result.0.caption_of_line.get(index) is some(some(_))
       or result.1.any(omission => omission.line == index)
-      or layout.is_blank(line, planned.stencils.setup)
+      or is_blank(line, planned.stencils.setup)
   }
 
   // A caption is typeset again when it appears, and gets the same answer from the same font.

@@ -7,9 +7,9 @@ part proofs/drawing
 
 import ./blend { Ink }
 import ./color { Color, Yuv, to_yuv }
-import ./layout { has_size }
 import ./cover { Block, Cover }
 import ./mask { Length }
+import ./measuring { has_size }
 import ./placement { Rect }
 import ./planes { Inks }
 import ./setup { Setup, Video }

@@ -3,20 +3,17 @@
 part cue_order, naming, sharing, proofs/layout, proofs/naming, proofs/sharing
 
 import ./color { Color }
-import ./direction { first_right_to_left, is_first_right_to_left, is_left_to_right }
+import ./direction { is_left_to_right }
 import ./line { Line, Omission, Reason }
 import ./mask { Length }
+import ./measuring { Fit, draws_only, fits_alone, is_blank, is_unfit, measure_line }
 import ./placement { Booking, Rect, Request, Stage, is_as_good, never_meet, stay_apart, suits }
-import ./schedule { FrameRate, Frames }
-import ./setup { Setup, Style }
-import ./typeset { TextBox, is_missing, typeset }
+import ./schedule { Frames }
+import ./setup { Setup }
 
 fn report(index: Size, reason: Reason, lines: [Line]) -> Omission {
   Omission { line: index, reason, file_line: lines[index].file_line }
 }
-
-// What would become of a line if it were the only one.
-type Fit = blank | unfit(Reason) | fits(Request)
 
 // A line that would fit by itself without its name. `named` is how it would fit with it.
 data Draft { line: Size, request: Request, named: Fit }
@@ -199,83 +196,23 @@ pub spec fn Layout.worded(self, index: Int, lines: [Line]) -> Line {
   worded(lines[index], @named.has(index))
 }
 
-pub spec fn is_blank(line: Line, setup: Setup) -> Bool {
-  is_left_to_right(line.text)
-    and typeset(line.text, setup.font, setup.text_width()) returns box
-    and box.has_no_ink(setup.font)
-}
-
-// The text and its outline take so many blocks.
-pub spec fn has_size(text: Str, width: Int, height: Int, setup: Setup) -> Bool {
-  width >= 0
-    and height >= 0
-    and typeset(text, setup.font, setup.text_width()) returns box
-    and 2 * width - (box.width * setup.style.scale + 2 * setup.style.outline) is 0 | 1
-    and 2 * height - (box.height * setup.style.scale + 2 * setup.style.outline) is 0 | 1
-}
-
-pub spec fn draws_only(text: Str, characters: Set<Char>, setup: Setup) -> Bool {
-  typeset(text, setup.font, setup.text_width()) returns box and every mark in box.marks {
-    characters.has(mark.character) and setup.font.glyphs.has(mark.character)
-  }
-}
-
-spec fn has_frames(line: Line, frames: Frames, rate: FrameRate) -> Bool {
-  not frames.is_empty() and every frame: Int { frames.has(frame) == line.is_on(frame, rate) }
-}
-
 pub spec fn Caption.is_for(self, line: Line, setup: Setup) -> Bool {
   is_left_to_right(line.text)
-    and has_frames(line, @frames, setup.video.rate)
-    and has_size(line.text, @blocks.right - @blocks.left, @blocks.bottom - @blocks.top, setup)
-}
-
-spec fn is_request_for(request: Request, line: Line, setup: Setup) -> Bool {
-  area = setup.area()
-  is_left_to_right(line.text)
-    and has_frames(line, request.frames, setup.video.rate)
-    and request.is_top == line.is_top
-    and request.width <= area.right - area.left
-    and request.height <= area.bottom - area.top
-    and has_size(line.text, request.width, request.height, setup)
-}
-
-spec fn fits_alone(line: Line, setup: Setup) -> Bool {
-  opaque
-
-  not is_blank(line, setup) and every reason: Reason { not is_unfit(reason, line, setup) }
-}
-
-spec fn Fit.is_for(self, line: Line, setup: Setup) -> Bool {
-  (self is :blank) == is_blank(line, setup)
-    and (self is :fits(_)) == fits_alone(line, setup)
-    and (if self is :unfit(reason) { is_unfit(reason, line, setup) })
-    and (if self is :fits(request) { is_request_for(request, line, setup) })
+    and measuring.has_frames(line, @frames, setup.video.rate)
+    and measuring.has_size(
+      line.text,
+      @blocks.right - @blocks.left,
+      @blocks.bottom - @blocks.top,
+      setup,
+    )
 }
 
 spec fn is_true_of(omission: Omission, line: Line, captions: [Caption], setup: Setup) -> Bool {
   if omission.reason is not :no_room { return is_unfit(omission.reason, line, setup) }
   area = setup.area()
   any request: Request {
-    is_request_for(request, line, setup)
+    measuring.is_request_for(request, line, setup)
       and is_crowded_out(omission.line, request, captions, area, (setup.style.gap + 1) / 2)
-  }
-}
-
-// For this reason, the line couldn't be shown even if it were the only one.
-spec fn is_unfit(reason: Reason, line: Line, setup: Setup) -> Bool {
-  area = setup.area()
-  match reason {
-    :right_to_left(letter) => is_first_right_to_left(letter, line.text)
-    _ if not is_left_to_right(line.text) => false
-    :no_room => false
-    :no_frames => every frame: Int { not line.is_on(frame, setup.video.rate) }
-    :missing_glyph(character) => is_missing(character, line.text, setup.font)
-      and typeset(line.text, setup.font, setup.text_width()) fails missing
-      and missing.character == character
-    :too_large => typeset(line.text, setup.font, setup.text_width()) returns box
-      and (box.width * setup.style.scale + 2 * setup.style.outline > 2 * (area.right - area.left)
-        or box.height * setup.style.scale + 2 * setup.style.outline > 2 * (area.bottom - area.top))
   }
 }
 
@@ -529,41 +466,4 @@ fn Screen.add(edit self, line: Size, request: Request, lines: [Line]) -> Bool {
   @legend.add(added, lines)
   @captions.push(added)
   true
-}
-
-// If the line fits, this adds what it draws to `characters`.
-fn measure_line(line: Line, setup: Setup, edit characters: Set<Char>) -> Fit {
-  claim every character in old characters { characters.has(character) }
-  claim if result is :fits(_) { draws_only(line.text, characters, setup) }
-  claim result.is_for(line, setup)
-  claim if result is :fits(request) {
-    request.frames == setup.video.rate.frames_between(line.start, line.end)
-  }
-
-  // This reason comes first, so that nobody looks for a font that wouldn't help.
-  if first_right_to_left(line.text) is some(letter) { return :unfit(:right_to_left(letter)) }
-
-  area = setup.area()
-  (max_width, max_height) = (2 * (area.right - area.left), 2 * (area.bottom - area.top))
-  box = typeset(line.text, setup.font, setup.text_width()) catch missing {
-    return :unfit(:missing_glyph(missing.character))
-  }
-
-  if box.is_blank(setup.font) { return :blank }
-  frames = setup.video.rate.frames_between(line.start, line.end)
-  if frames.is_empty() { return :unfit(:no_frames) }
-
-  (width, height) = (outlined_size(box.width, setup.style), outlined_size(box.height, setup.style))
-  if width > max_width or height > max_height { return :unfit(:too_large) }
-  for mark in box.marks { characters.add(mark.character) }
-  :fits(Request {
-    frames,
-    width: Int((width + 1) / 2),
-    height: Int((height + 1) / 2),
-    is_top: line.is_top,
-  })
-}
-
-fn outlined_size(font_pixels: Int, style: Style) -> i128 {
-  i128(font_pixels) * style.scale + 2 * style.outline
 }

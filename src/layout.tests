@@ -1,5 +1,6 @@
 import ./font { Glyph, small_font }
 import ./mask { Mask }
+import ./schedule { FrameRate }
 import ./setup { Style, Video }
 
 const video = Video { width: 24, height: 17, rate: FrameRate { frames: 10 } }

@@ -51,7 +51,7 @@ proof fn drafts_show_sharing(
 
   require every draft in drafts {
     draft.line < lines.size
-      and has_frames(lines[draft.line], draft.request.frames, setup.video.rate)
+      and measuring.has_frames(lines[draft.line], draft.request.frames, setup.video.rate)
   }
 
   claim sharing.has(index) == shares_color(index, lines, setup)
