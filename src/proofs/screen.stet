@@ -1,0 +1,99 @@
+// What a draft becomes, and what holds while the drafts are placed.
+
+part of layout
+
+spec fn Draft.became(self, caption: Caption, is_named: Bool, area: Rect) -> Bool {
+  caption.line == @line
+    and @fit(is_named) is :fits(request)
+    and caption.frames == request.frames
+    and suits(caption.blocks, request, area)
+}
+
+spec fn Draft.was_refused(
+  self,
+  omission: Omission,
+  is_named: Bool,
+  captions: [Caption],
+  area: Rect,
+  gap: Int,
+) -> Bool {
+  omission.line == @line and match @fit(is_named) {
+    :blank => false
+    :unfit(reason) => omission.reason == reason
+    :fits(request) =>
+      omission.reason is :no_room and is_crowded_out(@line, request, captions, area, gap)
+  }
+}
+
+spec fn Draft.is_due(self, captions: [Caption], sharing: Set<Int>, lines: [Line]) -> Bool {
+  is_name_due(@line, @request.frames.first, captions, sharing, lines)
+}
+
+// `longer` has the same captions, and perhaps one that was placed after all these drafts.
+proof fn changes_no_earlier_answer(
+  drafts: [Draft],
+  captions: [Caption],
+  longer: [Caption],
+  sharing: Set<Int>,
+  lines: [Line],
+  area: Rect,
+  gap: Int,
+) {
+  require longer == captions
+    or (longer.last() is some(later)
+      and longer == captions + [later]
+      and drafts.all(draft => (draft.request.frames.first, draft.line) <= later.turn()))
+  claim every draft in drafts {
+    draft.is_due(longer, sharing, lines) == draft.is_due(captions, sharing, lines)
+  }
+
+  claim every line: Int, request: Request {
+    if is_crowded_out(line, request, captions, area, gap) {
+      is_crowded_out(line, request, longer, area, gap)
+    }
+  }
+}
+
+spec fn are_booked(captions: [Caption], bookings: [Booking]) -> Bool {
+  bookings.size == captions.size and every index, caption in captions {
+    bookings[index] == Booking { frames: caption.frames, spot: caption.blocks }
+  }
+}
+
+spec fn Screen.is_consistent(self, lines: [Line]) -> Bool {
+  opaque
+
+  are_booked(@captions, @stage.bookings)
+    and (every caption in @captions { caption.line < lines.size })
+    and @legend.sums_up(@captions, lines, @stage.now)
+    and keep_gap(@captions, @stage.gap)
+    and have_best_places(@captions, lines, @stage.area, @stage.gap)
+    and every i in 0..@captions.size, j in 0..i { @captions[j].turn() < @captions[i].turn() }
+}
+
+// Everything so far comes before the line with this first frame and index.
+spec fn Screen.is_before(self, first: Int, index: Int) -> Bool {
+  @stage.now <= first and every caption in @captions { caption.turn() < (first, index) }
+}
+
+proof fn gap_keeps_apart(captions: [Caption], gap: Int) {
+  require gap >= 0, keep_gap(captions, gap)
+  claim are_apart(captions)
+}
+
+proof fn one_more_best_place(
+  captions: [Caption],
+  added: Caption,
+  lines: [Line],
+  area: Rect,
+  gap: Int,
+) {
+  require have_best_places(captions, lines, area, gap),
+    has_best_place(added, captions, lines, area, gap)
+  claim have_best_places(captions + [added], lines, area, gap)
+}
+
+proof fn best_is_in_order(captions: [Caption], lines: [Line], area: Rect, gap: Int) {
+  require have_best_places(captions, lines, area, gap)
+  claim cues_read_downward(captions, lines, area, gap)
+}

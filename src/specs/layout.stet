@@ -1,0 +1,126 @@
+// Says, for claims, where captions have to be, and when a report is true. The rules for names, for
+// sharing a color and for a cue's order are in those subjects' own files.
+
+part of layout
+
+// The line with this index, with its name if that was due.
+pub spec fn Layout.worded(self, index: Int, lines: [Line]) -> Line {
+  require 0 <= index < lines.size
+
+  worded(lines[index], @named.has(index))
+}
+
+pub spec fn Caption.is_for(self, line: Line, setup: Setup) -> Bool {
+  is_left_to_right(line.text)
+    and measuring.has_frames(line, @frames, setup.video.rate)
+    and measuring.has_size(
+      line.text,
+      @blocks.right - @blocks.left,
+      @blocks.bottom - @blocks.top,
+      setup,
+    )
+}
+
+spec fn is_true_of(omission: Omission, line: Line, captions: [Caption], setup: Setup) -> Bool {
+  if omission.reason is not :no_room { return is_unfit(omission.reason, line, setup) }
+  area = setup.area()
+  any request: Request {
+    measuring.is_request_for(request, line, setup)
+      and is_crowded_out(omission.line, request, captions, area, (setup.style.gap + 1) / 2)
+  }
+}
+
+// Every place of the right size in the area is too close to a caption that has the right of way:
+// one that starts sooner, or starts on the same frame and was given first.
+spec fn is_crowded_out(
+  line: Int,
+  request: Request,
+  captions: [Caption],
+  area: Rect,
+  gap: Int,
+) -> Bool {
+  opaque
+
+  every spot: Rect {
+    if suits(spot, request, area) {
+      any caption in captions {
+        not stay_apart(request.frames, spot, caption.frames, caption.blocks, gap)
+          and (caption.frames.first, caption.line) <= (request.frames.first, line)
+      }
+    }
+  }
+}
+
+spec fn have_different_lines(captions: [Caption]) -> Bool {
+  every i in 0..captions.size, j in 0..i { captions[i].line != captions[j].line }
+}
+
+// No block belongs to two captions on the same frame.
+pub spec fn are_apart(captions: [Caption]) -> Bool {
+  every i in 0..captions.size, j in 0..i {
+    never_meet(captions[i].frames, captions[i].blocks, captions[j].frames, captions[j].blocks)
+  }
+}
+
+// Captions on the same frame are at least `gap` blocks from one another.
+spec fn keep_gap(captions: [Caption], gap: Int) -> Bool {
+  every i in 0..captions.size, j in 0..i {
+    stay_apart(captions[i].frames, captions[i].blocks, captions[j].frames, captions[j].blocks, gap)
+  }
+}
+
+// Each caption has the best place for its kind of line, of those that the earlier ones leave free.
+// A place that keeps its cue in order beats any that doesn't.
+spec fn have_best_places(captions: [Caption], lines: [Line], area: Rect, gap: Int) -> Bool {
+  opaque
+
+  every at, caption in captions { has_best_place(caption, captions[..at], lines, area, gap) }
+}
+
+spec fn has_best_place(
+  caption: Caption,
+  earlier: [Caption],
+  lines: [Line],
+  area: Rect,
+  gap: Int,
+) -> Bool {
+  opaque
+
+  lines.get(caption.line) is some(line) and every spot: Rect {
+    if caption.could_take(spot, earlier, area, gap) {
+      keeps_order = is_in_order(caption.blocks, line, caption.frames.first, earlier, lines, area)
+      if keeps_order == is_in_order(spot, line, caption.frames.first, earlier, lines, area) {
+        is_as_good(caption.blocks, spot.left, spot.bottom, area, line.is_top)
+      } else {
+        keeps_order
+      }
+    }
+  }
+}
+
+// The spot has the caption's size, and the earlier captions leave it free.
+spec fn Caption.could_take(self, spot: Rect, earlier: [Caption], area: Rect, gap: Int) -> Bool {
+  spot.right - spot.left == @blocks.right - @blocks.left
+    and spot.bottom - spot.top == @blocks.bottom - @blocks.top
+    and spot.is_inside(area)
+    and every other in earlier { stay_apart(@frames, spot, other.frames, other.blocks, gap) }
+}
+
+// If the earlier captions have gone when this one appears, it's centered and at its own margin, as
+// nearly as whole blocks allow.
+spec fn is_at_margin_if_alone(at: Int, captions: [Caption], lines: [Line], setup: Setup) -> Bool {
+  opaque
+
+  require 0 <= at < captions.size
+
+  Caption { line, frames, blocks } = captions[at]
+  if captions[..at].any(earlier => earlier.frames.end > frames.first) { return true }
+  distance = if lines.get(line)?.is_top == true {
+    2 * blocks.top
+  } else {
+    setup.video.height - 2 * blocks.bottom
+  }
+
+  distance - setup.style.margin is 0 | 1
+    and (setup.video.width - 2 * blocks.right) - 2 * blocks.left is -1..=3
+}
