@@ -151,8 +151,9 @@ pub fn lay_out(lines: [Line], setup: Setup) -> Layout {
     drafts_show_sharing(index, sharing, drafts, lines, setup)
   }
 
-  (captions, named) =
-    place_drafts(drafts, sharing, lines, area, setup.style.gap.ceil_div(2), edit omissions)
+  Arrangement { captions, omissions: refused, named } =
+    take place_drafts(drafts, sharing, lines, area, setup.style.gap.ceil_div(2))
+  omissions.append(refused)
   prove every omission in unfit { not named.has(omission.line) }
   prove every omission in omissions {
     omission.line < lines.size

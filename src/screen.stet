@@ -2,54 +2,35 @@
 
 part of layout
 
-// Returns the drafts that can be shown, and the lines whose names were due. It adds the drafts that
-// can't be shown to `omissions`.
+// What became of the drafts. `named` has the lines whose names were due, whether or not they were
+// then shown.
+data Arrangement { captions: List<Caption>, omissions: List<Omission>, named: Set<Int> }
+
 fn place_drafts(
   drafts: [Draft],
   sharing: Set<Int>,
   lines: [Line],
   area: Rect,
   gap: Length,
-  edit omissions: List<Omission>,
-) -> (List<Caption>, Set<Int>) {
+) -> Arrangement {
+  spec captions = result.captions
+
   proved require drafts.is_sorted_by(draft => (draft.request.frames.first, draft.line))
   proved require every draft in drafts { draft.line < lines.size and draft.has_frames() }
   proved require every draft in drafts { draft.has_side_of(lines[draft.line]) }
-  proved require every i in 0..drafts.size, j in 0..i { drafts[i].line != drafts[j].line }
+  proved require drafts.all_distinct(draft => draft.line)
   proved require are_all_that_share(sharing, drafts, lines)
-  claim every line in result.1 { drafts.any(draft => draft.line == line) }
-  claim every draft in drafts {
-    result.1.has(draft.line) == draft.is_due(result.0, sharing, lines)
-  }
+  claim result.settles(drafts, sharing, lines, area, gap)
+  claim every at in 0..captions.size { can_tell_who_speaks(at, captions, result.named, lines) }
+  claim every caption in captions { cannot_be_mistaken(caption, captions, result.named, lines) }
+  claim captions.is_sorted_by(caption => caption.frames.first)
+  claim are_apart(captions), keep_gap(captions, gap), have_best_places(captions, lines, area, gap)
+  claim cues_read_downward(captions, lines, area, gap)
+  claim every caption in captions { caption.blocks.is_inside(area) }
 
-  claim every at in 0..result.0.size { can_tell_who_speaks(at, result.0, result.1, lines) }
-  claim every caption in result.0 { cannot_be_mistaken(caption, result.0, result.1, lines) }
-  claim result.0.is_sorted_by(caption => caption.frames.first)
-  claim are_apart(result.0), keep_gap(result.0, gap), have_best_places(result.0, lines, area, gap)
-  claim cues_read_downward(result.0, lines, area, gap)
-  claim every caption in result.0 { caption.blocks.is_inside(area) }
-  claim every line: Int {
-    is_wanted =
-      drafts.any(draft => draft.line == line and draft.fit(result.1.has(line)) is not :blank)
-    result.0.count(caption => caption.line == line)
-        + omissions.count(omission => omission.line == line)
-      == (old omissions).count(omission => omission.line == line) + if is_wanted { 1 } else { 0 }
-  }
-
-  claim every caption in result.0 {
-    any draft in drafts { draft.became(caption, result.1.has(caption.line), area) }
-  }
-
-  claim every omission in omissions {
-    (old omissions).has(omission) or any draft in drafts {
-      draft.was_refused(omission, result.1.has(omission.line), result.0, area, gap)
-        and omission.file_line == lines[draft.line].file_line
-    }
-  }
-
-  var screen = Screen { stage: Stage(area, gap) }, named = Set<Int>()
+  var screen = Screen { stage: Stage(area, gap) }, omissions = List<Omission>(), named = Set<Int>()
   for index, draft in drafts {
-    spec captions = screen.captions
+    spec so_far = screen.captions
 
     invariant screen.stage.area == area, screen.stage.gap == gap, screen.is_consistent(lines)
 
@@ -59,30 +40,13 @@ fn place_drafts(
     }
 
     // Each draft that's done has had its answer.
-    invariant every each in named { drafts[..index].any(done => done.line == each) }
-    invariant every j in 0..index {
-      named.has(drafts[j].line) == drafts[j].is_due(captions, sharing, lines)
-    }
-
-    invariant every caption in captions {
-      any j in 0..index { drafts[j].became(caption, named.has(caption.line), area) }
-    }
-
-    invariant every omission in omissions {
-      (old omissions).has(omission) or any j in 0..index {
-        drafts[j].was_refused(omission, named.has(omission.line), captions, area, gap)
-          and omission.file_line == lines[drafts[j].line].file_line
-      }
-    }
-
-    invariant every i: Int {
-      is_wanted = any j in 0..index {
-        drafts[j].line == i and drafts[j].fit(named.has(i)) is not :blank
-      }
-
-      captions.count(caption => caption.line == i) + omissions.count(omission => omission.line == i)
-        == (old omissions).count(omission => omission.line == i) + if is_wanted { 1 } else { 0 }
-    }
+    invariant Arrangement { captions: so_far, omissions, named }.settles(
+      drafts[..index],
+      sharing,
+      lines,
+      area,
+      gap,
+    )
 
     line = draft.line
     is_named = screen.needs_name(line, draft.request.frames.first, sharing, lines)
@@ -98,7 +62,7 @@ fn place_drafts(
     // A new caption can't change why an earlier line was named or refused.
     proof changes_no_earlier_answer(
       drafts[..index + 1],
-      captions,
+      so_far,
       screen.captions,
       sharing,
       lines,
@@ -107,19 +71,12 @@ fn place_drafts(
     )
   }
 
-  prove are_named_by_rule(screen.captions, named, sharing, lines)
-  prove every at in 0..screen.captions.size {
-    can_tell_who_speaks(at, screen.captions, named, lines)
-  } by {
-    was_introduced(at, screen.captions, named, sharing, lines)
-  }
-
-  proof none_is_mistaken(screen.captions, named, sharing, lines)
+  proof names_tell_who_speaks(screen.captions, named, sharing, lines)
   proof best_is_in_order(screen.captions, lines, area, gap)
 
   // Without this step, the search is too long for a project that imports the package.
   proof gap_keeps_apart(screen.captions, gap)
-  (screen.captions, named)
+  Arrangement { captions: screen.captions, omissions, named }
 }
 
 // The captions that have been placed so far.

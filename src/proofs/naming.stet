@@ -48,9 +48,17 @@ spec fn are_named_by_rule(
     }
 }
 
-proof fn none_is_mistaken(captions: [Caption], named: Set<Int>, sharing: Set<Int>, lines: [Line]) {
+proof fn names_tell_who_speaks(
+  captions: [Caption],
+  named: Set<Int>,
+  sharing: Set<Int>,
+  lines: [Line],
+) {
   require are_named_by_rule(captions, named, sharing, lines)
   claim every caption in captions { cannot_be_mistaken(caption, captions, named, lines) }
+  claim every at in 0..captions.size { can_tell_who_speaks(at, captions, named, lines) } by {
+    was_introduced(at, captions, named, sharing, lines)
+  }
 }
 
 // The caption before this one in its color is the same speaker's, and so on back to a named one.

@@ -2,6 +2,37 @@
 
 part of layout
 
+// Each draft is named by the rule, and is then shown or reported once, unless its name makes it
+// blank. Nothing else is named, shown or reported.
+spec fn Arrangement.settles(
+  self,
+  drafts: [Draft],
+  sharing: Set<Int>,
+  lines: [Line],
+  area: Rect,
+  gap: Int,
+) -> Bool {
+  (every line in @named { drafts.any(draft => draft.line == line) })
+    and (every draft in drafts {
+      @named.has(draft.line) == draft.is_due(@captions, sharing, lines)
+    })
+    and (every caption in @captions {
+      any draft in drafts { draft.became(caption, @named.has(caption.line), area) }
+    })
+    and (every omission in @omissions {
+      cites_its_line(omission, lines) and any draft in drafts {
+        draft.was_refused(omission, @named.has(omission.line), @captions, area, gap)
+      }
+    })
+    and every line: Int {
+      is_wanted =
+        drafts.any(draft => draft.line == line and draft.fit(@named.has(line)) is not :blank)
+      @captions.count(caption => caption.line == line)
+          + @omissions.count(omission => omission.line == line)
+        == if is_wanted { 1 } else { 0 }
+    }
+}
+
 spec fn Draft.became(self, caption: Caption, is_named: Bool, area: Rect) -> Bool {
   caption.line == @line
     and @fit(is_named) is :fits(request)

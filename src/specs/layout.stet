@@ -21,6 +21,11 @@ pub spec fn Caption.is_for(self, line: Line, setup: Setup) -> Bool {
     )
 }
 
+// The report is about one of these lines, and gives that line's number in the file.
+spec fn cites_its_line(omission: Omission, lines: [Line]) -> Bool {
+  omission.line < lines.size and omission.file_line == lines[omission.line].file_line
+}
+
 spec fn is_true_of(omission: Omission, line: Line, captions: [Caption], setup: Setup) -> Bool {
   if omission.reason is not :no_room { return is_unfit(omission.reason, line, setup) }
   area = setup.area()
