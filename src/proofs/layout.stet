@@ -2,25 +2,54 @@
 
 part of layout
 
-spec fn Draft.has_frames(self) -> Bool {
-  not @request.frames.is_empty()
-    and if @named is :fits(request) { request.frames == @request.frames }
-}
+// A line either has a draft, which has been settled, or else is blank or was reported at the start.
+proof fn every_line_is_settled(
+  drafted: Drafted,
+  placed: Arrangement,
+  sharing: Set<Int>,
+  lines: [Line],
+  setup: Setup,
+) {
+  spec drafts = drafted.drafts
+  spec (captions, named) = (placed.captions, placed.named)
 
-spec fn Draft.has_side_of(self, line: Line) -> Bool {
-  @request.is_top == line.is_top and if @named is :fits(request) { request.is_top == line.is_top }
-}
+  require drafted.covers(lines.size, lines, setup)
+  require placed.settles(drafts, sharing, lines, setup.area(), (setup.style.gap + 1) / 2)
 
-spec fn Draft.is_for(self, line: Line, setup: Setup) -> Bool {
-  @has_frames()
-    and @request.frames == setup.video.rate.frames_between(line.start, line.end)
-    and Fit.fits(@request).is_for(line, setup)
-    and @named.is_for(worded(line, true), setup)
-}
+  claim every omission in drafted.omissions + placed.omissions {
+    cites_its_line(omission, lines)
+      and is_true_of(
+        omission,
+        worded(lines[omission.line], named.has(omission.line)),
+        captions,
+        setup,
+      )
+  }
 
-spec fn Draft.is_drawn_by(self, characters: Set<Char>, line: Line, setup: Setup) -> Bool {
-  draws_only(line.text, characters, setup)
-    and if @named is :fits(_) { draws_only(worded(line, true).text, characters, setup) }
+  claim every i in 0..lines.size {
+    captions.count(caption => caption.line == i)
+        + (drafted.omissions + placed.omissions).count(omission => omission.line == i)
+      == if is_blank(worded(lines[i], named.has(i)), setup) { 0 } else { 1 }
+  }
+
+  prove every omission in drafted.omissions, draft in drafts { draft.line != omission.line }
+  prove every omission in drafted.omissions { not named.has(omission.line) }
+  prove every i in 0..lines.size {
+    if drafts.any(draft => draft.line == i) {
+      drafted.omissions.count(omission => omission.line == i) == 0
+        and drafts.any(each => each.line == i and each.fit(named.has(i)) is not :blank)
+          == not is_blank(worded(lines[i], named.has(i)), setup)
+    }
+  }
+
+  prove every i in 0..lines.size {
+    if drafts.all(draft => draft.line != i) {
+      not named.has(i)
+        and drafts.count(draft => draft.line == i) == 0
+        and drafted.omissions.count(omission => omission.line == i)
+          == if is_blank(lines[i], setup) { 0 } else { 1 }
+    }
+  }
 }
 
 // With nothing in the way, the place in the middle of the margin is free, and none is better.
@@ -49,38 +78,21 @@ proof fn best_is_at_margin(at: Int, captions: [Caption], lines: [Line], setup: S
   prove spot.is_inside(area)
 }
 
-proof fn counted_once(captions: [Caption], line_count: Int) {
-  require every caption in captions { caption.line < line_count }
-  require every line in 0..line_count { captions.count(caption => caption.line == line) <= 1 }
-  claim have_different_lines(captions)
+// If no line is counted twice, no two items have the same line.
+proof fn counted_once<T: Exact>(items: [T], line_of: fn(T) -> Size, line_count: Int) {
+  require every item in items { line_of(item) < line_count }
+  require every line in 0..line_count { items.count(item => line_of(item) == line) <= 1 }
+  claim items.all_distinct(line_of)
 
-  if captions.last() is some(last) {
-    spec others = captions[..captions.size - 1]
+  if items.last() is some(last) {
+    spec others = items[..items.size - 1]
 
     prove every line in 0..line_count {
-      if last.line == line {
-        every other in others { other.line != line }
+      if line_of(last) == line {
+        every other in others { line_of(other) != line }
       }
     }
 
-    counted_once(others, line_count)
-  }
-}
-
-proof fn drafted_once(drafts: [Draft], line_count: Int) {
-  require every draft in drafts { draft.line < line_count }
-  require every line in 0..line_count { drafts.count(draft => draft.line == line) <= 1 }
-  claim every i in 0..drafts.size, j in 0..i { drafts[i].line != drafts[j].line }
-
-  if drafts.last() is some(last) {
-    spec others = drafts[..drafts.size - 1]
-
-    prove every line in 0..line_count {
-      if last.line == line {
-        every other in others { other.line != line }
-      }
-    }
-
-    drafted_once(others, line_count)
+    counted_once(others, line_of, line_count)
   }
 }

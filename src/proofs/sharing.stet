@@ -37,24 +37,14 @@ spec fn are_all_that_share(sharing: Set<Int>, drafts: [Draft], lines: [Line]) ->
 }
 
 // The drafts are just the lines that would be shown alone, and have those lines' frames.
-proof fn drafts_show_sharing(
-  index: Int,
-  sharing: Set<Int>,
-  drafts: [Draft],
-  lines: [Line],
-  setup: Setup,
-) {
-  require are_all_that_share(sharing, drafts, lines)
-  require every at, line in lines {
-    fits_alone(line, setup) == drafts.any(draft => draft.line == at)
-  }
-
+proof fn drafts_show_sharing(sharing: Set<Int>, drafts: [Draft], lines: [Line], setup: Setup) {
+  require are_all_that_share(sharing, drafts, lines), are_those_that_fit(drafts, lines, setup)
   require every draft in drafts {
     draft.line < lines.size
       and measuring.has_frames(lines[draft.line], draft.request.frames, setup.video.rate)
   }
 
-  claim sharing.has(index) == shares_color(index, lines, setup)
+  claim every index in 0..lines.size { sharing.has(index) == shares_color(index, lines, setup) }
 
   prove every draft in drafts, other in drafts {
     frame = max(draft.request.frames.first, other.request.frames.first)

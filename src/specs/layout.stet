@@ -10,6 +10,33 @@ pub spec fn Layout.worded(self, index: Int, lines: [Line]) -> Line {
   worded(lines[index], @named.has(index))
 }
 
+// `sharing` has just the lines that share their color, and `named` those whose names are due.
+spec fn Layout.names_by_rule(self, lines: [Line], setup: Setup) -> Bool {
+  (every index in 0..lines.size { @sharing.has(index) == shares_color(index, lines, setup) })
+    and every index, line in lines {
+      first = setup.video.rate.frames_between(line.start, line.end).first
+      @named.has(index)
+        == (fits_alone(line, setup) and is_name_due(index, first, @captions, @sharing, lines))
+    }
+}
+
+// A blank line is neither shown nor reported. Any other is one or the other, once.
+spec fn Layout.accounts_for(self, lines: [Line], setup: Setup) -> Bool {
+  every index in 0..lines.size {
+    @captions.count(caption => caption.line == index)
+        + @omissions.count(omission => omission.line == index)
+      == if is_blank(@worded(index, lines), setup) { 0 } else { 1 }
+  }
+}
+
+spec fn Caption.is_inside_margins(self, setup: Setup) -> Bool {
+  Setup { video, style, .. } = setup
+  style.margin <= 2 * @blocks.left
+    and 2 * @blocks.right <= video.width - style.margin
+    and style.margin <= 2 * @blocks.top
+    and 2 * @blocks.bottom <= video.height - style.margin
+}
+
 pub spec fn Caption.is_for(self, line: Line, setup: Setup) -> Bool {
   is_left_to_right(line.text)
     and measuring.has_frames(line, @frames, setup.video.rate)
@@ -54,10 +81,6 @@ spec fn is_crowded_out(
       }
     }
   }
-}
-
-spec fn have_different_lines(captions: [Caption]) -> Bool {
-  every i in 0..captions.size, j in 0..i { captions[i].line != captions[j].line }
 }
 
 // No block belongs to two captions on the same frame.
