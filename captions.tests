@@ -1,24 +1,17 @@
 import random
 import ./src/font { small_font }
 import ./src/mask { drawn }
+import ./tests/helpers { painted, tight, yellow }
 
 const video = Video { width: 12, height: 8, rate: FrameRate { frames: 10 } }
-const style = Style { outline: 1, margin: 0, gap: 0 }
-const yellow = Color { red: 255, green: 255, blue: 0 }
 const backdrop: u8 = 100
-
-fn painted(edit track: Track, number: Size) -> List<u8> {
-  var frame = List.filled(track.frame_size(), backdrop)
-  track.paint_i420(number, edit frame)
-  frame
-}
 
 test "brightness is blended by the pixel, and color by the block" {
   var track =
-    plan([Line { start: 0s, end: 1s, text: "ab", color: yellow }], small_font(), video, style)
+    plan([Line { start: 0s, end: 1s, text: "ab", color: yellow }], small_font(), video, tight)
   expect track.position(0) == Position { left: 2, top: 2, width: 8, height: 6 }
 
-  frame = painted(edit track, 0)
+  frame = painted(edit track, 0, backdrop)
   names = Map.of_pairs([(backdrop, "."), (16, "o"), (219, "#")])
   expect frame[..96].chunks(12).map(row => row.map(y => names.get(y) else "?").join("")) == [
     "............",
@@ -41,18 +34,18 @@ test "brightness is blended by the pixel, and color by the block" {
 }
 
 test "a caption is on the frames in its range, in whatever order they're painted" {
-  var track = plan([Line { start: 250ms, end: 500ms, text: "a" }], small_font(), video, style)
+  var track = plan([Line { start: 250ms, end: 500ms, text: "a" }], small_font(), video, tight)
   for number in [0, 1, 2, 3, 4, 5, 6, 4, 2, 3, 1_000_000, 3] {
-    expect painted(edit track, number).any(byte => byte != backdrop) == (number is 3 | 4)
+    expect painted(edit track, number, backdrop).any(byte => byte != backdrop) == (number is 3 | 4)
   }
 }
 
 test "a line that doesn't fit fails the plan, unless the caller accepts losses" {
   lines = ["ab", "ba", "z", ""].map(text => Line { start: 0s, end: 1s, text })
   lost = [Omission { line: 1, reason: :no_room }, Omission { line: 2, reason: :missing_glyph('z') }]
-  expect plan(lines, small_font(), video, style) fails Omitted { omissions: lost }
+  expect plan(lines, small_font(), video, tight) fails Omitted { omissions: lost }
 
-  (track, omissions) = plan_lossy(lines, small_font(), video, style)
+  (track, omissions) = plan_lossy(lines, small_font(), video, tight)
   expect omissions == lost
   expect track.position(0) is not none and track.position(each(-1, 1, 2, 3, 4)) is none
 }
@@ -64,8 +57,8 @@ test "a line is shown if the font has its characters, though not what NFC makes 
   }
 
   lines = [Line { start: 0s, end: 1s, text: each("a\u{301}", "\u{2126}") }]
-  var track = plan(lines, typeface, video, style)
-  expect painted(edit track, 0).any(byte => byte != backdrop)
+  var track = plan(lines, typeface, video, tight)
+  expect painted(edit track, 0, backdrop).any(byte => byte != backdrop)
 }
 
 // Four right-to-left letters, two of which NFC changes, and then characters that aren't such
@@ -95,7 +88,7 @@ test "a line is reported for its first right-to-left letter, whatever else is wr
     text: picks.map(pick => "{mixed_scripts[pick]}").join(""),
   })
 
-  (track, omissions) = plan_lossy(lines, typeface, video, style)
+  (track, omissions) = plan_lossy(lines, typeface, video, tight)
   for index, picks in texts {
     report = omissions.filter(each => each.line == index).map(each => "{each}").join("")
     if picks.first_where(pick => pick < 4) is some(pick) {
@@ -109,7 +102,7 @@ test "a line is reported for its first right-to-left letter, whatever else is wr
 }
 
 test "a frame of the wrong size is refused, and left alone" {
-  var track = plan([Line { start: 0s, end: 1s, text: "a" }], small_font(), video, style)
+  var track = plan([Line { start: 0s, end: 1s, text: "a" }], small_font(), video, tight)
   size = each(0, 143, 145)
   var frame = List.filled(size, backdrop)
   expect track.paint_i420(0, edit frame) fails :frame_size(144, size)
@@ -118,13 +111,13 @@ test "a frame of the wrong size is refused, and left alone" {
 }
 
 test "a plane that can't hold its rows is refused" {
-  var track = plan([Line { start: 0s, end: 1s, text: "a" }], small_font(), video, style)
+  var track = plan([Line { start: 0s, end: 1s, text: "a" }], small_font(), video, tight)
   var y = [backdrop; 96], u = [backdrop; 24], v = [backdrop; 24], uv = [backdrop; 48]
-  tight = Strides { brightness: 12, color: 6 }
-  expect track.paint_planar(0, edit y[1..], edit u, edit v, tight) fails :short_plane(:y)
-  expect track.paint_planar(0, edit y, edit u[1..], edit v, tight) fails :short_plane(:u)
-  expect track.paint_planar(0, edit y, edit u, edit v[1..], tight) fails :short_plane(:v)
-  expect track.paint_semiplanar(0, edit y, edit uv, tight) fails :short_stride(:uv)
+  packed = Strides { brightness: 12, color: 6 }
+  expect track.paint_planar(0, edit y[1..], edit u, edit v, packed) fails :short_plane(:y)
+  expect track.paint_planar(0, edit y, edit u[1..], edit v, packed) fails :short_plane(:u)
+  expect track.paint_planar(0, edit y, edit u, edit v[1..], packed) fails :short_plane(:v)
+  expect track.paint_semiplanar(0, edit y, edit uv, packed) fails :short_stride(:uv)
 
   vast = Strides { brightness: 12, color: 1 << 56 }
   expect track.paint_semiplanar(0, edit y, edit uv, vast) fails :short_plane(:uv)
@@ -135,7 +128,7 @@ test "a plane with one row can have any stride" {
   dot = Glyph { advance: 2, left: 0, bottom: 0, shape: drawn(["##", "##"]) }
   typeface = Font { ascent: 2, descent: 0, glyphs: Map.of_pairs([('a', dot)]) }
   lines = [Line { start: 0s, end: 1s, text: "a", color: yellow }]
-  var track = plan(lines, typeface, Video { ..video, height: 2 }, Style { ..style, outline: 0 })
+  var track = plan(lines, typeface, Video { ..video, height: 2 }, Style { ..tight, outline: 0 })
   var y = [backdrop; 24], uv = [backdrop; 12]
   track.paint_semiplanar(0, edit y, edit uv, Strides { brightness: 12, color: 1 << 56 })
   expect uv[3..7] == [backdrop, 16, 138, backdrop]
@@ -143,14 +136,14 @@ test "a plane with one row can have any stride" {
 
 test "a caption follows the planes when their strides or their format change" {
   lines = [Line { start: 0s, end: 1s, text: "ab", color: yellow }]
-  var track = plan(lines, small_font(), video, style)
+  var track = plan(lines, small_font(), video, tight)
   for (brightness, color, is_planar) in [
     (12, 12, true),
     (12, 12, false),
     (13, 12, false),
     (13, 14, false),
   ] {
-    var fresh = plan(lines, small_font(), video, style)
+    var fresh = plan(lines, small_font(), video, tight)
     strides = Strides { brightness, color }
     expect painted_planes(edit track, strides, is_planar)
       == painted_planes(edit fresh, strides, is_planar)
@@ -185,7 +178,7 @@ test "every format gets the same picture, and padding is left alone" (seed: u32)
     Line { start: 0s, end: 1s, text: "fg" },
   ]
   var track = plan(lines, small_font(), wide, Style {
-    ..style,
+    ..tight,
     outline_color: Color { red: 0, green: 0, blue: 90 },
   })
 
@@ -235,9 +228,9 @@ test "a font with odd measurements still paints only inside its captions" (seed:
   typeface = Font { ascent: rng.below(9) - 4, descent: rng.below(9) - 4, glyphs }
   wide = Video { ..video, width: 1 + rng.below(50), height: 1 + rng.below(70) }
   line = Line { start: 0s, end: 1s, text: "ab\u{301}a b\nbba" }
-  var track = plan_lossy([line], typeface, wide, Style { ..style, scale: 1 + rng.below(2) }).0
+  var track = plan_lossy([line], typeface, wide, Style { ..tight, scale: 1 + rng.below(2) }).0
   place = track.position(0) else Position { left: 0, top: 0, width: 0, height: 0 }
-  for at, sample in painted(edit track, 0)[..wide.width * wide.height] {
+  for at, sample in painted(edit track, 0, backdrop)[..wide.width * wide.height] {
     (x, y) = (at % wide.width - place.left, at / wide.width - place.top)
     expect sample == backdrop or (0 <= x < place.width and 0 <= y < place.height)
   }

@@ -3,11 +3,10 @@
 
 import captions { Color, Font, FrameRate, Line, Position, Style, Video }
 import random
+import ./helpers { demo_font, painted }
 import ./lettering { Lettering, line_ends, other_spaces, set_slowly }
 import ./scenes { any_font, any_text, any_width, noise }
 import ../src/font { small_font }
-
-const font_file: [u8] = embed "../demo/rehearsal-32.bdf"
 
 // A color, with its published BT.709 values.
 data Paint { color: Color, yuv: [F64; 3] }
@@ -232,9 +231,7 @@ fn variations(text: Str, font: Font, video: Video, style: Style) -> List<List<u8
   [(0, 0), (0, 255), (1, 0)].map(((paint, backdrop)) => {
     line = Line { start: 0s, end: 1s, text, color: paints[paint].color }
     var track = captions.plan([line], font, video, style)
-    var frame = List.filled(track.frame_size(), u8(backdrop))
-    track.paint_i420(0, edit frame)
-    frame
+    painted(edit track, 0, u8(backdrop))
   })
 }
 
@@ -284,5 +281,5 @@ test "the solid parts of any gray letters have clean edges" (seed: u32) {
 
 test "the demo's font has clean edges" {
   style = Style { outline: each(1, 2), margin: 0 }
-  expect_clean_edges("Wé’ll go…", captions.read_bdf(font_file), style)
+  expect_clean_edges("Wé’ll go…", demo_font(), style)
 }

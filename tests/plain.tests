@@ -3,12 +3,12 @@
 
 import captions { Color, ColorSpace, Font, FrameRate, Glyph, Line, Position, Strides, Style, Video }
 import random
+import ./helpers { demo_font }
 import ./scenes { any_font, any_text, any_width, noise }
 import ../src/color { to_yuv }
 import ../src/mask { Mask }
 import ../src/typeset { typeset }
 
-const font_file: [u8] = embed "../demo/rehearsal-32.bdf"
 const rate = FrameRate { frames: 1 }
 
 data Scene { lines: List<Line>, font: Font, video: Video, style: Style }
@@ -153,7 +153,7 @@ test "a quarrel in the demo's font is painted as the plain painter paints it" {
   ].map(text => Line { start: 0s, end: 1s, text, color: any_color(edit rng) })
   scene = Scene {
     lines,
-    font: captions.read_bdf(font_file),
+    font: demo_font(),
     video: Video { width: 1920, height: 280, rate },
     style: Style { scale: 2, outline: 4 },
   }

@@ -1,32 +1,7 @@
 // Plans and paints everyday lines in the demo's font.
 
-import captions { Font, FrameRate, Line, Position, Video }
-
-const font_file: [u8] = embed "../demo/rehearsal-32.bdf"
-pub const hd = Video { width: 1280, height: 720, rate: FrameRate { frames: 25 } }
-
-pub fn demo_font() -> Font { captions.read_bdf(font_file) }
-
-fn said(text: Str) -> Line { Line { start: 0s, end: 1s, text } }
-
-pub fn at(left: Int, top: Int, width: Int, height: Int) -> Position {
-  Position { left, top, width, height }
-}
-
-fn place_of(text: Str, video: Video = hd) -> Position? {
-  captions.plan([said(text)], demo_font(), video).position(0)
-}
-
-pub fn reports(lines: [Line], font: Font = demo_font()) -> List<Text> {
-  captions.plan_lossy(lines, font, hd).1.map(omission => "{omission}")
-}
-
-fn painted(text: Str, font: Font = demo_font()) -> List<u8> {
-  var track = captions.plan([said(text)], font, hd)
-  var frame = List.filled(track.frame_size(), u8(128))
-  track.paint_i420(0, edit frame)
-  frame
-}
+import captions { Font, Line, Video }
+import ./helpers { at, demo_font, demo_font_file, hd, picture_of, place_of, reports, said }
 
 test "a line with Hebrew is reported and takes no room, whether or not the font has its letters" {
   var font = demo_font()
@@ -51,7 +26,7 @@ test "a direction mark is ignored" { expect place_of("Yes.\u{200f}") == at(602, 
 
 // The demo's font, with this on its SIZE line (line 4) and a BITS_PER_PIXEL property (line 7).
 fn font_with_depth(size: Str, bits_per_pixel: Int) -> Font {
-  file = font_file.replace("SIZE 32 72 72 2", "SIZE {size}")
+  file = demo_font_file.replace("SIZE 32 72 72 2", "SIZE {size}")
   captions.read_bdf(
     file.replace("STARTPROPERTIES 4", "STARTPROPERTIES 5\nBITS_PER_PIXEL {bits_per_pixel}")
   )
@@ -59,7 +34,7 @@ fn font_with_depth(size: Str, bits_per_pixel: Int) -> Font {
 
 test "a gray font looks the same if a property gives its depth" {
   font = font_with_depth(each("32 72 72", "32 72 72 2"), 2)
-  expect painted("I said I'd try!", font) == painted("I said I'd try!")
+  expect picture_of("I said I'd try!", font) == picture_of("I said I'd try!")
 }
 
 test "a font is refused if its depths disagree, or if one is impossible" {
@@ -70,7 +45,7 @@ test "a font is refused if its depths disagree, or if one is impossible" {
 // The demo's font, with this name (line 3), registry (line 9) and encoding.
 fn font_in_set(registry: Str, encoding: Str, name: Str = "Rehearsal-32") -> Font {
   captions.read_bdf(
-    font_file
+    demo_font_file
       .replace(`REGISTRY "ISO10646"`, "REGISTRY \"{registry}\"")
       .replace(`ENCODING "1"`, "ENCODING \"{encoding}\"")
       .replace("Rehearsal-32", name)
@@ -83,7 +58,7 @@ const no_e_acute = "lines[0] can't be shown: the font has no U+00E9"
 
 test "a font whose character set is empty goes by its name, or is taken for Unicode" {
   font = each(font_in_set("", ""), font_in_set("", "", full_name("ISO10646-1")))
-  expect captions.plan([said("café")], font, hd).position(0) == at(602, 664, 74, 40)
+  expect place_of("café", font) == at(602, 664, 74, 40)
   expect reports([said("café")], font_in_set("", "", full_name("KOI8-R"))) == [no_e_acute]
 }
 
@@ -103,30 +78,29 @@ test "a font whose set agrees with ASCII gives just that much" {
   (registry, encoding) =
     each(("koi8", "r"), ("ISO8859", "15"), ("Microsoft", "CP1252"), ("ISO646.1991", "IRV"))
   font = font_in_set(registry, encoding)
-  expect captions.plan([said("Yes.")], font, hd).position(0) == at(602, 664, 74, 40)
+  expect place_of("Yes.", font) == at(602, 664, 74, 40)
   expect reports([said("café")], font) == [no_e_acute]
 }
 
 test "a Latin-1 font's codes above 255 are taken for Unicode" {
-  expect captions.plan([said("Don\u{2019}t\u{2026}")], font_in_set("ISO8859", "1"), hd).position(0)
-    == at(578, 664, 124, 40)
+  expect place_of("Don\u{2019}t\u{2026}", font_in_set("ISO8859", "1")) == at(578, 664, 124, 40)
 }
 
 // The demo's font, with this one property in place of the two that give its character set.
 fn font_with_only(property: Str) -> Font {
   both = "CHARSET_REGISTRY \"ISO10646\"\nCHARSET_ENCODING \"1\""
-  captions.read_bdf(font_file.replace(both, property))
+  captions.read_bdf(demo_font_file.replace(both, property))
 }
 
 test "a registry may give both parts of a character set" {
   font = font_with_only(`CHARSET_REGISTRY "KOI8-R"`)
-  expect captions.plan([said("Yes.")], font, hd).position(0) == at(602, 664, 74, 40)
+  expect place_of("Yes.", font) == at(602, 664, 74, 40)
   expect reports([said("café")], font) == [no_e_acute]
 }
 
 test "an encoding with no registry names no character set" {
   font = font_with_only(`CHARSET_ENCODING "5"`)
-  expect captions.plan([said("café")], font, hd).position(0) == at(602, 664, 74, 40)
+  expect place_of("café", font) == at(602, 664, 74, 40)
 }
 
 test "every kind of line end starts a row" {
@@ -136,7 +110,7 @@ test "every kind of line end starts a row" {
 
 test "a space that the font lacks is as wide as its ordinary one" {
   expect place_of("Mr.\u{a0}Smith") == at(558, 664, 164, 40)
-  expect painted("Mr.\u{a0}Smith") == painted("Mr. Smith")
+  expect picture_of("Mr.\u{a0}Smith") == picture_of("Mr. Smith")
   expect place_of("Quoi\u{202f}?") == at(586, 664, 106, 40)
   expect place_of("Yes.\u{3000}No.") == at(570, 664, 140, 40)
 }
@@ -145,8 +119,8 @@ test "a no-break space by itself is blank" { expect place_of("\u{a0}") is none }
 
 test "a row doesn't wrap at a no-break space" {
   narrow = Video { ..hd, width: 240, height: 360 }
-  expect place_of("Ask Mr. Smith", narrow) == at(56, 268, 126, 76)
-  expect place_of("Ask Mr.\u{a0}Smith", narrow) == at(38, 268, 164, 76)
+  expect place_of("Ask Mr. Smith", video: narrow) == at(56, 268, 126, 76)
+  expect place_of("Ask Mr.\u{a0}Smith", video: narrow) == at(38, 268, 164, 76)
 }
 
 test "a line with a no-break space is still reported for a missing letter" {

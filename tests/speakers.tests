@@ -1,21 +1,12 @@
 // Checks which lines are shown with their speakers' names.
 
-import captions { Color, Font, FrameRate, Glyph, Line, Mask, Omission, Style, Track, Video }
+import captions { Font, FrameRate, Glyph, Line, Mask, Omission, Video }
 import random
-import ./rehearsal { at, demo_font, hd, reports }
+import ./helpers { at, demo_font, gray, hd, painted, reports, tight, white, with_colon, yellow }
 import ../src/font { small_font }
-
-pub const white = Color { red: 255, green: 255, blue: 255 }
-pub const yellow = Color { red: 255, green: 255, blue: 0 }
 
 fn says(speaker: Str, text: Str, start: Duration = 0s, end: Duration = 1s) -> Line {
   Line { start, end, text, color: yellow, speaker }
-}
-
-pub fn painted(edit track: Track, number: Size) -> List<u8> {
-  var frame = List.filled(track.frame_size(), u8(128))
-  track.paint_i420(number, edit frame)
-  frame
 }
 
 test "a name is repeated while someone else's caption shows in the same color, and once after" {
@@ -54,7 +45,7 @@ test "a name is never dropped to fit, and a blank or reported line introduces no
     strip,
   ) succeeds
   expect List.filled_by(5, index => track.shows_name(index)) == [false, false, false, true, false]
-  expect track.position(2) is none and painted(edit track, 60).all(byte => byte == 128)
+  expect track.position(2) is none and painted(edit track, 60).all(byte => byte == gray)
   expect track.position(3) == at(80, 16, 158, 40) and track.position(4) == at(130, 16, 60, 40)
 }
 
@@ -88,8 +79,6 @@ test "a line that has no ink once it's named is blank, as the same text would be
   expect captions.plan([says("\u{2126}", "e\u{301}")], font, hd).position(0) is none
 }
 
-const tight = Style { outline: 1, margin: 0, gap: 0 }
-
 fn is_last_shown(lines: [Line], font: Font, video: Video) -> Bool {
   captions.plan_lossy(lines, font, video, tight).0.position(lines.size - 1) is not none
 }
@@ -122,8 +111,8 @@ fn named_by_hand(lines: [Line], font: Font, video: Video) -> List<Line> {
 }
 
 test "speakers' lines are planned and painted as if their names were typed in" (seed: u32) {
-  var rng = random.new(seed), lines = List<Line>(), font = small_font()
-  font.glyphs[':'] = copy try font.glyphs.get('g')
+  var rng = random.new(seed), lines = List<Line>()
+  font = with_colon(small_font(), 'g')
   speakers: List<Text?> = [none, "f", "f", "f", "s", "s", "s ", "", "z", "\u{5d0}", "s".repeat(30)]
   for _ in 0..14 {
     start = rng.below(7) * 1s

@@ -1,25 +1,10 @@
 // Reads subtitle files, and plans their lines in the demo's font.
 
-import captions { Cast, Color, FrameRate, Line, Position, Video, read_subtitles }
+import captions { Cast, Color, FrameRate, Line, Video, read_subtitles }
 import random
-import ./rehearsal { at, demo_font, hd, reports }
-import ./speakers { painted, white, yellow }
+import ./helpers { at, demo_font, hd, one_by_one, painted, reports, shown, timed, with_colon }
+import ./helpers { cyan, gray, green, pink, red, white, yellow }
 import ../src/font { small_font }
-
-const red = Color { red: 255, green: 0, blue: 0 }
-const cyan = Color { red: 0, green: 255, blue: 255 }
-const green = Color { red: 0, green: 255, blue: 0 }
-const pink = Color { red: 255, green: 160, blue: 255 }
-
-// Returns each line's text as it's shown, with its color and its place.
-fn shown(lines: [Line], video: Video = hd) -> List<(Text, Color, Position)> {
-  track = captions.plan(lines, demo_font(), video)
-  List.filled_by(lines.size, index => {
-    Line { text, color, speaker, .. } = lines[index]
-    prefix: Text = if track.shows_name(index) and speaker is some(name) { "{name}: " } else { "" }
-    (prefix + text, color, track.position(index) else panic("no line is blank"))
-  })
-}
 
 test "an SRT file's tags are dropped, and its cues are on their own frames" {
   file = """
@@ -40,7 +25,7 @@ test "an SRT file's tags are dropped, and its cues are on their own frames" {
 
   var track = captions.plan(lines, demo_font(), hd)
   for number in [24, 25, 62, 63, 89_999, 90_000, 90_024, 90_025] {
-    expect painted(edit track, number).any(byte => byte != 128)
+    expect painted(edit track, number).any(byte => byte != gray)
       == (number is 25..=62 | 90_000..=90_024)
   }
 }
@@ -93,16 +78,6 @@ test "a name and a colon only start a speaker's line if the name is in the cast"
 
   expect shown(read_subtitles(file))
     == [("- NORA: Listen:\nACT TWO: now.\n- No.", white, at(512, 592, 254, 112))]
-}
-
-// The times are in seconds.
-fn timed(start: Int, end: Int, text: Str) -> Text {
-  "00:{start.zero_pad(2)},000 --> 00:{end.zero_pad(2)},000\n{text}\n\n"
-}
-
-// Each cue lasts a second.
-fn one_by_one(cues: [Text]) -> Text {
-  List.filled_by(cues.size, index => timed(index, index + 1, cues[index])).join("")
 }
 
 fn in_turn(voices: [Str]) -> Text { one_by_one(voices.map(name => "<v {name}>Yes.")) }
@@ -225,7 +200,7 @@ test "a time that was rounded up is a frame late" {
 
   var track = planned
   for number in [25, 26, 49, 50] {
-    expect painted(edit track, number).any(byte => byte != 128) == (number is 26 | 49)
+    expect painted(edit track, number).any(byte => byte != gray) == (number is 26 | 49)
   }
 }
 
@@ -351,8 +326,8 @@ test "a cue's lines needn't be next to each other in the list, or have the very 
 }
 
 test "with room to spare, every cue reads downward, whatever has come and gone" (seed: u32) {
-  var rng = random.new(seed), file = "", font = small_font()
-  font.glyphs[':'] = copy try font.glyphs.get('g')
+  var rng = random.new(seed), file = ""
+  font = with_colon(small_font(), 'g')
   for _ in 0..10 {
     // Each cue's speakers are written in alphabetical order.
     var cue: Text = ["", `{\an8}`][rng.below(2)]

@@ -2,9 +2,8 @@
 
 import captions { FrameRate, Line, Position, Style, Video }
 import random
-import ./rehearsal { at, demo_font, hd }
+import ./helpers { at, demo_font, gray, hd, painted, with_colon, yellow }
 import ./scenes { any_font, any_text, any_width }
-import ./speakers { painted, yellow }
 
 const yes = Line { start: 0s, end: 1s, text: "Yes." }
 const top_yes = Line { ..yes, is_top: true }
@@ -20,7 +19,7 @@ fn moved_up(frame: [u8], distance: Int, video: Video) -> List<u8> {
   var moved = List<u8>()
   for (width, height, rows) in [(video.width, video.height, distance), blocks, blocks] {
     moved.extend(frame[moved.size + rows * width..moved.size + height * width])
-    moved.grow_by(rows * width, 128)
+    moved.grow_by(rows * width, gray)
   }
 
   moved
@@ -32,7 +31,7 @@ test "a top line paints what an ordinary one does, but at the top" {
   var high = captions.plan([top_yes], demo_font(), hd), low = captions.plan([yes], demo_font(), hd)
   for number in [0, 24, 25] {
     frame = painted(edit high, number)
-    expect frame.any(byte => byte != 128) == (number < 25)
+    expect frame.any(byte => byte != gray) == (number < 25)
     expect frame == moved_up(painted(edit low, number), 648, hd)
   }
 }
@@ -58,8 +57,8 @@ test "a top line goes below another, or beside whatever fills the middle" {
 }
 
 test "alone, any top line is the same caption as at the bottom, only moved up" (seed: u32) {
-  var rng = random.new(seed), font = any_font(edit rng)
-  font.glyphs[':'] = copy try font.glyphs.get('c')
+  var rng = random.new(seed)
+  font = with_colon(any_font(edit rng), 'c')
   rate = FrameRate { frames: 1 }
   video = Video { width: any_width(edit rng), height: 1 + rng.below(90), rate }
   style = Style { scale: 1 + rng.below(2), outline: rng.below(4), margin: rng.below(6) }
