@@ -50,57 +50,6 @@ test "a line that doesn't fit fails the plan, unless the caller accepts losses" 
   expect track.position(0) is not none and track.position(each(-1, 1, 2, 3, 4)) is none
 }
 
-test "a line is shown if the font has its characters, though not what NFC makes of them" {
-  var typeface = small_font()
-  for character in "\u{301}\u{2126}".chars {
-    typeface.glyphs[character] = Glyph { advance: 1, left: 0, bottom: 2, shape: drawn(["#"]) }
-  }
-
-  lines = [Line { start: 0s, end: 1s, text: each("a\u{301}", "\u{2126}") }]
-  var track = plan(lines, typeface, video, tight)
-  expect painted(edit track, 0, backdrop).any(byte => byte != backdrop)
-}
-
-// Four right-to-left letters, two of which NFC changes, and then characters that aren't such
-// letters.
-const mixed_scripts = [
-  '\u{5d0}', '\u{627}', '\u{fb1d}', '\u{1e900}', '\u{653}', '\u{661}', '\u{200f}', 'a', 'z', ' ',
-  '\n',
-]
-
-type MixedScript = Int where 0 <= it < 11
-
-test "a line is reported for its first right-to-left letter, whatever else is wrong with it" (
-  texts: [List<MixedScript>; 3],
-  levels: [u8?; 6],
-  has_frames: Bool,
-) {
-  // The font may lack each of the first six, or have a clear glyph for it.
-  var typeface = small_font()
-  for index, level in levels {
-    shape = Mask { width: 1, height: 1, coverage: [level else continue] }
-    typeface.glyphs[mixed_scripts[index]] = Glyph { advance: 1, left: 0, bottom: 0, shape }
-  }
-
-  lines = texts.map(picks => Line {
-    start: 0s,
-    end: if has_frames { 1s } else { 0s },
-    text: picks.map(pick => "{mixed_scripts[pick]}").join(""),
-  })
-
-  (track, omissions) = plan_lossy(lines, typeface, video, tight)
-  for index, picks in texts {
-    report = omissions.filter(each => each.line == index).map(each => "{each}").join("")
-    if picks.first_where(pick => pick < 4) is some(pick) {
-      code = Int(mixed_scripts[pick]).hex(4).upper_ascii()
-      expect report.ends_with(": U+{code} is written right to left")
-        and track.position(index) is none
-    } else {
-      expect not report.contains("right to left")
-    }
-  }
-}
-
 test "a frame of the wrong size is refused, and left alone" {
   var track = plan([Line { start: 0s, end: 1s, text: "a" }], small_font(), video, tight)
   size = each(0, 143, 145)

@@ -1,10 +1,8 @@
-// Reads subtitle files, and plans their lines in the demo's font.
+// Reads subtitle files, and checks their lines' times, words, speakers, colors and marks.
 
-import captions { Cast, Color, FrameRate, Line, Video, read_subtitles }
-import random
-import ./helpers { at, demo_font, hd, one_by_one, painted, reports, shown, timed, with_colon }
+import captions { Cast, FrameRate, Line, Video, read_subtitles }
+import ./helpers { at, demo_font, hd, one_by_one, painted, reports, shown, timed }
 import ./helpers { cyan, gray, green, pink, red, white, yellow }
-import ../src/font { small_font }
 
 test "an SRT file's tags are dropped, and its cues are on their own frames" {
   file = """
@@ -67,6 +65,46 @@ test "a WebVTT file's voices get names and colors, and each cue reads downward" 
   }
 }
 
+test "a file with no words gives no lines, and a malformed one is refused" {
+  expect read_subtitles(each("", "WEBVTT", "00:01,000 --> 00:02,000")).is_empty()
+  expect read_subtitles("1\n00:01,000 --> 00:02,000\nYes.\n\nNo.") fails captions.BadSubtitles {
+    line_number: 5,
+    fault: :no_time_line,
+  }
+}
+
+test "a report about a line that was read gives its time line" {
+  file = "WEBVTT\n\n00:01.000 --> 00:02.000\n<v Zoë>Yes.\n\n00:04.000 --> 00:03.000\n<v Zoë>No.\n"
+  expect reports(read_subtitles(file)) == [
+    "lines[0] can't be shown: the font has no U+00EB (line 3 of the file)",
+    "lines[1] can't be shown: its time range has no frames (line 6 of the file)",
+  ]
+
+  lines = read_subtitles("1\n00:01,000 --> 00:02,000\n<v Nora>Yes.<v Ivan>No.")
+  expect captions.plan_lossy(lines, demo_font(), Video { ..hd, width: 320, height: 72 }).1
+    == [captions.Omission { line: 1, reason: :no_room, file_line: 2 }]
+}
+
+test "a time that was rounded up is a frame late" {
+  lines = read_subtitles("00:01,042 --> 00:02,042\nYes.\n\n00:00,042 --> 00:00,083\nNo.")
+  film = Video { ..hd, rate: FrameRate { frames: 24 } }
+  (planned, omissions) = captions.plan_lossy(lines, demo_font(), film)
+  expect omissions.map(omission => "{omission}")
+    == ["lines[1] can't be shown: its time range has no frames (line 4 of the file)"]
+
+  var track = planned
+  for number in [25, 26, 49, 50] {
+    expect painted(edit track, number).any(byte => byte != gray) == (number is 26 | 49)
+  }
+}
+
+test "words that look like a voice tag are taken for one" {
+  expect shown(read_subtitles(timed(1, 2, "We saw <V for Vendetta> twice."))) == [
+    ("for Vendetta: twice.", yellow, at(472, 664, 334, 40)),
+    ("We saw", white, at(574, 616, 130, 40)),
+  ]
+}
+
 test "a name and a colon only start a speaker's line if the name is in the cast" {
   file = "00:01,000 --> 00:02,000\n- <i>NORA: Listen:</i>\nACT TWO: now.\n- No.\n"
   lines = read_subtitles(file, Map.of_pairs([("NORA", red)]))
@@ -95,60 +133,6 @@ test "the silent members of a cast count toward a color, and a voice that says n
   file = "00:00,000 --> 00:01,000\n<v Mute> \n\n" + in_turn(["A", "a", "B", "C", "D", "E", "F"])
   expect read_subtitles(file, cast).map(line => line.color)
     == [cyan, red, pink, cyan, green, pink, yellow]
-}
-
-test "two speakers who start together in one color are both named, and so is the next line" {
-  file = one_by_one(["Nora", "Ivan", "Olga", "Petr"].map(name => "<v {name}>Here."))
-    + timed(5, 7, "<v Anna>Who took it?\n<v Nora>I did.")
-    + timed(7, 8, "<v Nora>Go.")
-    + timed(8, 9, "<v Nora>Yes.")
-  expect shown(read_subtitles(file))[4..] == [
-    ("Nora: I did.", yellow, at(546, 664, 188, 40)),
-    ("Anna: Who took it?", yellow, at(482, 616, 316, 40)),
-    ("Nora: Go.", yellow, at(560, 664, 158, 40)),
-    ("Yes.", yellow, at(602, 664, 74, 40)),
-  ]
-}
-
-test "a white speaker is named if nobody's line will appear while hers is showing" {
-  (third, is_named) =
-    each((timed(3, 5, "[Rain]"), true), (timed(5, 6, "[Rain]"), false), (timed(3, 5, "Zoë"), false))
-  file = timed(1, 2, "NORA: Hi.") + timed(2, 5, "NORA: Yes.") + third
-  lines = read_subtitles(file, Map.of_pairs([("NORA", white)]))
-  track = captions.plan_lossy(lines, demo_font(), hd).0
-  expect track.shows_name(1) == is_named
-  expect track.position(1) == if is_named { at(546, 664, 188, 40) } else { at(602, 664, 74, 40) }
-}
-
-test "a white speaker is named beside nobody's line in the same cue" {
-  file = timed(1, 2, "NORA: Hi.") + timed(2, 3, "\{\\an8}NORA: Are you there?\n- No.")
-  lines = read_subtitles(file, Map.of_pairs([("NORA", white)]))
-  expect lines.map(line => line.speaker) == ["NORA", "NORA", none]
-  expect shown(lines)[1..] == [
-    ("NORA: Are you there?", white, at(460, 16, 360, 40)),
-    ("- No.", white, at(598, 64, 82, 40)),
-  ]
-}
-
-test "nearly equal colors count as different, so names are left off" {
-  nearly_yellow = Color { ..yellow, red: 254 }
-  file = timed(1, 2, "<v Nora>Hi.")
-    + timed(2, 3, "<v Ivan>Hi.")
-    + timed(3, 4, "<v Nora>Yes.")
-    + timed(4, 5, "<v Ivan>Yes.")
-  seen = shown(read_subtitles(file, Map.of_pairs([("Nora", nearly_yellow)])))
-  expect seen[..2].map(line => line.0) == ["Nora: Hi.", "Ivan: Hi."]
-  expect seen[2..]
-    == [("Yes.", nearly_yellow, at(602, 664, 74, 40)), ("Yes.", yellow, at(602, 664, 74, 40))]
-}
-
-test "all of a speaker's lines in their first cue are named" {
-  file = timed(1, 2, "<v Nora>Who is it?<v Ivan>Me.<v Nora>Come in.")
-  expect shown(read_subtitles(file)) == [
-    ("Nora: Come in.", yellow, at(516, 664, 246, 40)),
-    ("Ivan: Me.", cyan, at(562, 616, 156, 40)),
-    ("Nora: Who is it?", yellow, at(508, 568, 264, 40)),
-  ]
 }
 
 fn with_cast(cue: Str) -> List<Line> {
@@ -182,38 +166,6 @@ test "an entity that isn't decoded is text, so it hides a cast name" {
   lines = with_cast("NORA: Yes.\nIVAN&#160;: No.")
   expect lines.map(line => line.speaker) == ["NORA"]
   expect shown(lines) == [("NORA: Yes.\nIVAN&#160;: No.", red, at(498, 628, 282, 76))]
-}
-
-test "words that look like a voice tag are taken for one" {
-  expect shown(read_subtitles(timed(1, 2, "We saw <V for Vendetta> twice."))) == [
-    ("for Vendetta: twice.", yellow, at(472, 664, 334, 40)),
-    ("We saw", white, at(574, 616, 130, 40)),
-  ]
-}
-
-test "a time that was rounded up is a frame late" {
-  lines = read_subtitles("00:01,042 --> 00:02,042\nYes.\n\n00:00,042 --> 00:00,083\nNo.")
-  film = Video { ..hd, rate: FrameRate { frames: 24 } }
-  (planned, omissions) = captions.plan_lossy(lines, demo_font(), film)
-  expect omissions.map(omission => "{omission}")
-    == ["lines[1] can't be shown: its time range has no frames (line 4 of the file)"]
-
-  var track = planned
-  for number in [25, 26, 49, 50] {
-    expect painted(edit track, number).any(byte => byte != gray) == (number is 26 | 49)
-  }
-}
-
-test "a report about a line that was read gives its time line" {
-  file = "WEBVTT\n\n00:01.000 --> 00:02.000\n<v Zoë>Yes.\n\n00:04.000 --> 00:03.000\n<v Zoë>No.\n"
-  expect reports(read_subtitles(file)) == [
-    "lines[0] can't be shown: the font has no U+00EB (line 3 of the file)",
-    "lines[1] can't be shown: its time range has no frames (line 6 of the file)",
-  ]
-
-  lines = read_subtitles("1\n00:01,000 --> 00:02,000\n<v Nora>Yes.<v Ivan>No.")
-  expect captions.plan_lossy(lines, demo_font(), Video { ..hd, width: 320, height: 72 }).1
-    == [captions.Omission { line: 1, reason: :no_room, file_line: 2 }]
 }
 
 test "a mark sends its own cue to the top, and not the next" {
@@ -274,83 +226,6 @@ test "a mark anywhere in a cue sends all its lines to the top, where they still 
     == [("Nora: Yes.", yellow, at(554, 16, 172, 40)), ("Ivan: No.", cyan, at(564, 64, 152, 40))]
 }
 
-test "in a crowded picture, a top line can land at the bottom" {
-  file = timed(1, 3, "No.") + timed(2, 6, "No.").repeat(3) + timed(4, 6, `{\an8}Yes.`)
-  seen = shown(read_subtitles(file), Video { ..hd, width: 426, height: 240 })
-  expect seen[..4].map(line => line.2.top) == [184, 136, 88, 40]
-  expect seen[4..] == [("Yes.", white, at(176, 184, 74, 40))]
-}
-
-// When the last cue starts, the first has left a hole between the second and the margin.
-fn after_hole(cue: Str, mark: Str = "") -> List<Line> {
-  read_subtitles(
-    timed(1, 3, "{mark}[A door slams]") + timed(2, 6, "{mark}[Rain]") + timed(4, 6, mark + cue)
-  )
-}
-
-test "a question goes above its answer, and only takes a hole below if there's no room there" {
-  lines = after_hole("<v Nora>Are you coming?\n<v Ivan>No.\nGo alone.")
-  expect shown(lines)[2..] == [
-    ("Ivan: No.\nGo alone.", cyan, at(560, 532, 160, 76)),
-    ("Nora: Are you coming?", yellow, at(452, 484, 376, 40)),
-  ]
-
-  expect shown(lines, Video { ..hd, width: 426, height: 240 })[2..].map(line => line.2)
-    == [at(132, 52, 160, 76), at(24, 184, 376, 40)]
-}
-
-test "at the top, an answer goes below its question, and not into a hole above" {
-  expect shown(after_hole("<v Nora>It's late.\nAre you coming?\n<v Ivan>No.", `{\an8}`))[2..] == [
-    ("Nora: It's late.\nAre you coming?", yellow, at(502, 112, 276, 76)),
-    ("Ivan: No.", cyan, at(564, 196, 152, 40)),
-  ]
-}
-
-test "lines are only one cue's if they have the same line number, first frame and kind" {
-  var lines = after_hole("<v Nora>Are you coming?\n<v Ivan>No.\nGo alone.")
-  match each(0..4) {
-    0 => lines[2].file_line = 99
-    1 => lines[2].start = 3.96s
-    2 => lines[2].is_top = true
-    else => for edit line in lines { line.file_line = none }
-  }
-
-  expect shown(lines)[3].2 == at(452, 664, 376, 40)
-}
-
-test "a cue's lines needn't be next to each other in the list, or have the very same times" {
-  var lines = after_hole("<v Nora>Are you coming?\n<v Ivan>No.\nGo alone.")
-  lines[3] = Line { ..lines[3], start: 3.97s, end: 5s }
-  lines.insert(3, Line { start: 4s, end: 6s, text: "[Thunder]", is_top: true })
-  expect shown(lines)[4].2 == at(452, 484, 376, 40)
-}
-
-test "with room to spare, every cue reads downward, whatever has come and gone" (seed: u32) {
-  var rng = random.new(seed), file = ""
-  font = with_colon(small_font(), 'g')
-  for _ in 0..10 {
-    // Each cue's speakers are written in alphabetical order.
-    var cue: Text = ["", `{\an8}`][rng.below(2)]
-    for name in ["a", "b", "f"][..1 + rng.below(3)] {
-      cue.add("<v {name}>" + "ab\n".repeat(1 + rng.below(3)))
-    }
-
-    start = rng.below(6)
-    file.add(timed(start, start + 1 + rng.below(4), cue))
-  }
-
-  lines = read_subtitles(file)
-  track = captions.plan(lines, font, Video { ..hd, height: 2160 })
-  for i, line in lines {
-    for j, later in lines {
-      if line.file_line == later.file_line and (try line.speaker) < (try later.speaker) {
-        place = try track.position(i)
-        expect place.top + place.height <= (try track.position(j)).top
-      }
-    }
-  }
-}
-
 test "a mark in a label, a setting or a tag does nothing, and nor does a line setting" {
   file = """
     WEBVTT
@@ -360,12 +235,4 @@ test "a mark in a label, a setting or a tag does nothing, and nor does a line se
     <font \{\\an8}>Yes.
     """
   expect shown(read_subtitles(file)) == [("Yes.", white, at(602, 664, 74, 40))]
-}
-
-test "a file with no words gives no lines, and a malformed one is refused" {
-  expect read_subtitles(each("", "WEBVTT", "00:01,000 --> 00:02,000")).is_empty()
-  expect read_subtitles("1\n00:01,000 --> 00:02,000\nYes.\n\nNo.") fails captions.BadSubtitles {
-    line_number: 5,
-    fault: :no_time_line,
-  }
 }

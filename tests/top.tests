@@ -1,8 +1,8 @@
-// Checks where handmade top lines go, and that they're otherwise like any other line.
+// Checks where top lines go, and that they're otherwise like any other line.
 
-import captions { FrameRate, Line, Position, Style, Video }
+import captions { FrameRate, Line, Position, Style, Video, read_subtitles }
 import random
-import ./helpers { at, demo_font, gray, hd, painted, with_colon, yellow }
+import ./helpers { at, demo_font, gray, hd, painted, shown, timed, white, with_colon, yellow }
 import ./scenes { any_font, any_text, any_width }
 
 const yes = Line { start: 0s, end: 1s, text: "Yes." }
@@ -54,6 +54,13 @@ test "a top line goes below another, or beside whatever fills the middle" {
   expect places([top_yes, top_yes]) == [at(602, 16, 74, 40), at(602, 64, 74, 40)]
   expect places([yes, top_yes], Video { ..hd, height: 80 })
     == [at(602, 24, 74, 40), at(520, 16, 74, 40)]
+}
+
+test "in a crowded picture, a top line can land at the bottom" {
+  file = timed(1, 3, "No.") + timed(2, 6, "No.").repeat(3) + timed(4, 6, `{\an8}Yes.`)
+  seen = shown(read_subtitles(file), Video { ..hd, width: 426, height: 240 })
+  expect seen[..4].map(line => line.2.top) == [184, 136, 88, 40]
+  expect seen[4..] == [("Yes.", white, at(176, 184, 74, 40))]
 }
 
 test "alone, any top line is the same caption as at the bottom, only moved up" (seed: u32) {

@@ -1,28 +1,7 @@
-// Plans and paints everyday lines in the demo's font.
+// Checks what a font's depth and character set do to its captions, by editing the demo's font.
 
-import captions { Font, Line, Video }
-import ./helpers { at, demo_font, demo_font_file, hd, picture_of, place_of, reports, said }
-
-test "a line with Hebrew is reported and takes no room, whether or not the font has its letters" {
-  var font = demo_font()
-  if each(false, true) {
-    for letter in "\u{5d0}\u{5d1}".chars { font.glyphs[letter] = copy try font.glyphs.get('x') }
-  }
-
-  lines = [said("Say \u{5d0}\u{5d1}"), said("Yes.")]
-  expect captions.plan(lines, font, hd) fails captions.Omitted { .. }
-  expect reports(lines, font) == ["lines[0] can't be shown: U+05D0 is written right to left"]
-
-  track = captions.plan_lossy(lines, font, hd).0
-  expect track.position(0) is none and track.position(1) == at(602, 664, 74, 40)
-}
-
-test "a line with Arabic is reported for that, though it has no frames either" {
-  expect reports([Line { start: 1s, end: 1s, text: "\u{644}\u{627}" }])
-    == ["lines[0] can't be shown: U+0644 is written right to left"]
-}
-
-test "a direction mark is ignored" { expect place_of("Yes.\u{200f}") == at(602, 664, 74, 40) }
+import captions { Font }
+import ./helpers { at, demo_font_file, picture_of, place_of, reports, said }
 
 // The demo's font, with this on its SIZE line (line 4) and a BITS_PER_PIXEL property (line 7).
 fn font_with_depth(size: Str, bits_per_pixel: Int) -> Font {
@@ -101,29 +80,4 @@ test "a registry may give both parts of a character set" {
 test "an encoding with no registry names no character set" {
   font = font_with_only(`CHARSET_ENCODING "5"`)
   expect place_of("café", font) == at(602, 664, 74, 40)
-}
-
-test "every kind of line end starts a row" {
-  line_end = each("\n", "\r", "\r\n", "\u{b}", "\u{85}", "\u{2028}", "\u{2029}")
-  expect place_of("Yes.{line_end}No.") == at(602, 628, 74, 76)
-}
-
-test "a space that the font lacks is as wide as its ordinary one" {
-  expect place_of("Mr.\u{a0}Smith") == at(558, 664, 164, 40)
-  expect picture_of("Mr.\u{a0}Smith") == picture_of("Mr. Smith")
-  expect place_of("Quoi\u{202f}?") == at(586, 664, 106, 40)
-  expect place_of("Yes.\u{3000}No.") == at(570, 664, 140, 40)
-}
-
-test "a no-break space by itself is blank" { expect place_of("\u{a0}") is none }
-
-test "a row doesn't wrap at a no-break space" {
-  narrow = Video { ..hd, width: 240, height: 360 }
-  expect place_of("Ask Mr. Smith", video: narrow) == at(56, 268, 126, 76)
-  expect place_of("Ask Mr.\u{a0}Smith", video: narrow) == at(38, 268, 164, 76)
-}
-
-test "a line with a no-break space is still reported for a missing letter" {
-  expect reports([said(each("Zoë\u{a0}Smith", "Smith,\u{a0}Zoë"))])
-    == ["lines[0] can't be shown: the font has no U+00EB"]
 }

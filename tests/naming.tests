@@ -1,8 +1,11 @@
 // Checks which lines are shown with their speakers' names.
 
-import captions { Font, FrameRate, Glyph, Line, Mask, Omission, Video }
+import captions { Color, Font, FrameRate, Glyph, Line, Mask, Omission, Video, read_subtitles }
 import random
-import ./helpers { at, demo_font, gray, hd, painted, reports, tight, white, with_colon, yellow }
+import ./helpers {
+  at, demo_font, hd, one_by_one, painted, reports, shown, tight, timed, with_colon,
+}
+import ./helpers { cyan, gray, white, yellow }
 import ../src/font { small_font }
 
 fn says(speaker: Str, text: Str, start: Duration = 0s, end: Duration = 1s) -> Line {
@@ -25,6 +28,60 @@ test "a name is repeated while someone else's caption shows in the same color, a
   expect track.position(2) == at(564, 616, 152, 40) and track.position(3) == track.position(2)
   expect track.position(4) == at(564, 664, 152, 40) and track.position(5) == at(610, 664, 60, 40)
   expect not track.shows_name(-1) and not track.shows_name(6)
+}
+
+test "two speakers who start together in one color are both named, and so is the next line" {
+  file = one_by_one(["Nora", "Ivan", "Olga", "Petr"].map(name => "<v {name}>Here."))
+    + timed(5, 7, "<v Anna>Who took it?\n<v Nora>I did.")
+    + timed(7, 8, "<v Nora>Go.")
+    + timed(8, 9, "<v Nora>Yes.")
+  expect shown(read_subtitles(file))[4..] == [
+    ("Nora: I did.", yellow, at(546, 664, 188, 40)),
+    ("Anna: Who took it?", yellow, at(482, 616, 316, 40)),
+    ("Nora: Go.", yellow, at(560, 664, 158, 40)),
+    ("Yes.", yellow, at(602, 664, 74, 40)),
+  ]
+}
+
+test "a white speaker is named if nobody's line will appear while hers is showing" {
+  (third, is_named) =
+    each((timed(3, 5, "[Rain]"), true), (timed(5, 6, "[Rain]"), false), (timed(3, 5, "Zoë"), false))
+  file = timed(1, 2, "NORA: Hi.") + timed(2, 5, "NORA: Yes.") + third
+  lines = read_subtitles(file, Map.of_pairs([("NORA", white)]))
+  track = captions.plan_lossy(lines, demo_font(), hd).0
+  expect track.shows_name(1) == is_named
+  expect track.position(1) == if is_named { at(546, 664, 188, 40) } else { at(602, 664, 74, 40) }
+}
+
+test "a white speaker is named beside nobody's line in the same cue" {
+  file = timed(1, 2, "NORA: Hi.") + timed(2, 3, "\{\\an8}NORA: Are you there?\n- No.")
+  lines = read_subtitles(file, Map.of_pairs([("NORA", white)]))
+  expect lines.map(line => line.speaker) == ["NORA", "NORA", none]
+  expect shown(lines)[1..] == [
+    ("NORA: Are you there?", white, at(460, 16, 360, 40)),
+    ("- No.", white, at(598, 64, 82, 40)),
+  ]
+}
+
+test "nearly equal colors count as different, so names are left off" {
+  nearly_yellow = Color { ..yellow, red: 254 }
+  file = timed(1, 2, "<v Nora>Hi.")
+    + timed(2, 3, "<v Ivan>Hi.")
+    + timed(3, 4, "<v Nora>Yes.")
+    + timed(4, 5, "<v Ivan>Yes.")
+  seen = shown(read_subtitles(file, Map.of_pairs([("Nora", nearly_yellow)])))
+  expect seen[..2].map(line => line.0) == ["Nora: Hi.", "Ivan: Hi."]
+  expect seen[2..]
+    == [("Yes.", nearly_yellow, at(602, 664, 74, 40)), ("Yes.", yellow, at(602, 664, 74, 40))]
+}
+
+test "all of a speaker's lines in their first cue are named" {
+  file = timed(1, 2, "<v Nora>Who is it?<v Ivan>Me.<v Nora>Come in.")
+  expect shown(read_subtitles(file)) == [
+    ("Nora: Come in.", yellow, at(516, 664, 246, 40)),
+    ("Ivan: Me.", cyan, at(562, 616, 156, 40)),
+    ("Nora: Who is it?", yellow, at(508, 568, 264, 40)),
+  ]
 }
 
 test "a name is never dropped to fit, and a blank or reported line introduces nobody" {
