@@ -134,63 +134,6 @@ test "a font is refused at the first line whose depth is impossible, or differs 
   }
 }
 
-test "no glyph from another character set is taken for a Unicode one" {
-  latin_1 = sample.replace("ISO10646", "iso8859")
-  expect read_bdf(latin_1).glyphs.keys() == [' ', 'é']
-  expect read_bdf(latin_1.replace(`"1"`, `"5"`)).glyphs.keys() == [' ']
-  expect read_bdf(sample.replace("ISO10646", "KOI8")).glyphs.keys() == [' ']
-}
-
-test "a Russian font that only says so in its name has no é" {
-  name = "FONT -cronyx-fixed-medium-r-normal--8-80-75-75-c-80-koi8-r"
-  russian = sample.replace("FONT sample", name).replace("CHARSET_", "COMMENT ")
-  expect read_bdf(russian).glyphs.keys() == [' ']
-}
-
-// Each character set's registry and encoding, and whether the reader knows its code 233 for é.
-const character_sets = [
-  ("ISO10646", "1", true),
-  ("Unicode", "0", true),
-  ("iso8859", "1", true),
-  ("ISO8859", "5", false),
-  ("ISO8859", "11", false),
-  ("KOI8", "1", false),
-  ("Microsoft", "CP1251", false),
-]
-
-test "a character set counts wherever the font names it, and its properties have the last word" {
-  (registry, encoding, has_e_acute) = each(character_sets)
-  (ending, has_properties) = each(
-    ("{registry}-{encoding}", false),
-    ("{registry}-{encoding} ", false),
-    ("{registry}-{encoding}", true),
-    ("ISO10646-1", true),
-    ("KOI8-R", true),
-  )
-  name = "-Misc-{each("Fixed", "New Century")}-Medium-R-Normal--8-80-75-75-C-80-{ending}"
-  var file = sample.replace(`"ISO10646"`, "\"{registry}\"").replace(`"1"`, "\"{encoding}\"")
-  if not has_properties { file = file.replace("CHARSET_", "COMMENT ") }
-
-  // Some fonts repeat their name as a property.
-  if each(false, true) {
-    file = file.replace("ENDPROPERTIES", "FONT \"{name}\"\nENDPROPERTIES")
-  }
-
-  font = read_bdf(file.replace("FONT sample", "FONT {name}"))
-  expect font.glyphs.has(' ') and font.glyphs.has('é') == has_e_acute
-}
-
-test "a font that names no character set is taken for Unicode" {
-  name = each(
-    "sample",
-    "Sans-Bold-8",
-    "-Misc-Fixed-Medium-R-Normal--8-80-75-75-C-80--",
-    "-Misc-Fixed-Medium-R-Normal--8-80-75-75-C-80- - ",
-  )
-  file = sample.replace("FONT sample", "FONT {name}").replace("CHARSET_", "COMMENT ")
-  expect read_bdf(file).glyphs.keys() == [' ', 'é']
-}
-
 // Its name is on line 3, and its registry on line 9.
 fn in_set(name_ending: Str, registry_line: Str, encoding_line: Str) -> Text {
   sample
@@ -199,40 +142,33 @@ fn in_set(name_ending: Str, registry_line: Str, encoding_line: Str) -> Text {
     .replace(`CHARSET_ENCODING "1"`, encoding_line)
 }
 
-// Returns a property's line in the usual form, and in any other. An empty one is usually left out.
-fn spellings(keyword: Str, value: Str) -> (Text, Text) {
-  (before, after) = each(("", ""), (`"`, `"`), (`"  `, `"`), ("\t\"", " \" "))
-  usual: Text = if value.is_empty() { "" } else { "{keyword} \"{value}\"" }
-  (usual, "{keyword} {before}{value}{after}")
-}
-
-test "quotes and spaces never change a character set, and a part with nothing else is absent" {
-  ending = each("-", "ISO10646-1", "ISO8859-1", "KOI8-R")
-  registry = spellings("CHARSET_REGISTRY", each("", "ISO10646", "ISO8859", "KOI8"))
-  encoding = spellings("CHARSET_ENCODING", each("", "1", "5"))
-  expect read_bdf(in_set(ending, registry.1, encoding.1))
-    == read_bdf(in_set(ending, registry.0, encoding.0))
-}
-
 const registries = """
   ISO10646 Unicode ISO8859 KOI8 ASCII ISO646.1991 Microsoft
   JISX0201.1976 ISO646.1983 Adobe IBM GB2312.1980 ISO88591 KOI7 ISO1064
   """
-const encodings = "0 1 2 15 R IRV DE CP1249 CP1250 CP1254 CP1258 CP1259 CP12500 CP932 Symbol"
+const encodings = """
+  0 1 2 5 11 15 R IRV DE Symbol
+  CP1249 CP1250 CP1251 CP1254 CP1258 CP1259 CP12500 CP932
+  """
+
+// Tries every registry with every encoding.
+fn each_set() -> (Text, Text) {
+  (each(registries.words().list()), each(encodings.words().list()))
+}
 
 // Returns the characters that the sample has in this set, or none if the set isn't known.
 table known_in(registry: Str, encoding: Str) -> Str? {
-  "ISO10646" or "Unicode" | _                                => " é"
-  "ISO8859"               | "1"                              => " é"
-  "ISO8859" or "KOI8"     | _                                => " "
-  "ASCII"                 | "0"                              => " "
-  "ISO646.1991"           | "IRV"                            => " "
-  "Microsoft"             | "CP1250" or "CP1254" or "CP1258" => " "
-  _                       | _                                => none
+  "ISO10646" or "Unicode" | _     => " é"
+  "ISO8859"               | "1"   => " é"
+  "ISO8859" or "KOI8"     | _     => " "
+  "ASCII"                 | "0"   => " "
+  "ISO646.1991"           | "IRV" => " "
+  "Microsoft"             | "CP1250" or "CP1251" or "CP1254" or "CP1258" => " "
+  _                       | _     => none
 }
 
 test "a glyph is only taken for a character that its set is known to give it" {
-  (registry, encoding) = (each(registries.words().list()), each(encodings.words().list()))
+  (registry, encoding) = each_set()
   usual = "{registry}-{encoding}"
   set = each(usual, usual.lower_ascii(), usual.upper_ascii())
   (first, second) = set.cut('-')
@@ -249,6 +185,57 @@ test "a glyph is only taken for a character that its set is known to give it" {
     expect read_bdf(file) fails BadFont { .. }
     _ = read_bdf(file) catch e { expect e.line_number == line_number and "{e}".contains(set) }
   }
+}
+
+test "a character set counts wherever the font names it, and its properties have the last word" {
+  (registry, encoding) = each_set()
+  characters = known_in(registry, encoding) else return
+  start = "-Misc-{each("Fixed", "New Century")}-Medium-R-Normal--8-80-75-75-C-80"
+  (name, has_properties) = each(
+    ("{start}-{registry}-{encoding}", false),
+    ("{start}-{registry}-{encoding} ", false),
+    ("{start}-{registry}-{encoding}", true),
+    ("{start}-ISO10646-1", true),
+    ("{start}-KOI8-R", true),
+    ("sample", true),
+  )
+  var file = sample.replace(`"ISO10646"`, "\"{registry}\"").replace(`"1"`, "\"{encoding}\"")
+  if not has_properties { file = file.replace("CHARSET_", "COMMENT ") }
+
+  // Some fonts repeat their name as a property.
+  if each(false, true) {
+    file = file.replace("ENDPROPERTIES", "FONT \"{name}\"\nENDPROPERTIES")
+  }
+
+  file = file.replace("FONT sample", "FONT {name}")
+  if each(false, true) { file = file.replace(registry, registry.lower_ascii()) }
+  expect read_bdf(file).glyphs.keys() == characters.char_list()
+}
+
+test "a font that names no character set is taken for Unicode" {
+  name = each(
+    "sample",
+    "Sans-Bold-8",
+    "-Misc-Fixed-Medium-R-Normal--8-80-75-75-C-80--",
+    "-Misc-Fixed-Medium-R-Normal--8-80-75-75-C-80- - ",
+  )
+  file = sample.replace("FONT sample", "FONT {name}").replace("CHARSET_", "COMMENT ")
+  expect read_bdf(file).glyphs.keys() == [' ', 'é']
+}
+
+// Returns a property's line in the usual form, and in any other. An empty one is usually left out.
+fn spellings(keyword: Str, value: Str) -> (Text, Text) {
+  (before, after) = each(("", ""), (`"`, `"`), (`"  `, `"`), ("\t\"", " \" "))
+  usual: Text = if value.is_empty() { "" } else { "{keyword} \"{value}\"" }
+  (usual, "{keyword} {before}{value}{after}")
+}
+
+test "quotes and spaces never change a character set, and a part with nothing else is absent" {
+  ending = each("-", "ISO10646-1", "ISO8859-1", "KOI8-R")
+  registry = spellings("CHARSET_REGISTRY", each("", "ISO10646", "ISO8859", "KOI8"))
+  encoding = spellings("CHARSET_ENCODING", each("", "1", "5"))
+  expect read_bdf(in_set(ending, registry.1, encoding.1))
+    == read_bdf(in_set(ending, registry.0, encoding.0))
 }
 
 fn complaint(original: Str, replacement: Str) -> Text {
