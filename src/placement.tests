@@ -91,7 +91,7 @@ test "a caption takes the best of all the free places, and is refused if there's
   var picture = Stage(area, gap), places = List<Rect?>()
   for i, wanted in requests {
     edge: Int? = if has_edges and rng.below(3) > 0 { rng.below(14) } else { none }
-    places.push(picture.place(wanted, edge))
+    places.push(picture.place(Request { ..wanted, cue_edge: edge }))
 
     var free = List<Rect>()
     for top in area.top..=area.bottom - wanted.height {

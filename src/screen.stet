@@ -99,15 +99,19 @@ fn Screen.add(edit self, line: Size, request: Request, lines: [Line]) -> Bool {
     @captions == old @captions and is_crowded_out(line, request, @captions, @stage.area, @stage.gap)
   }
 
-  edge = cue_edge(lines[line], request.frames.first, @captions, lines)
+  ordered = Request {
+    ..request,
+    cue_edge: cue_edge(lines[line], request.frames.first, @captions, lines),
+  }
+
   prove every spot: Rect {
     if suits(spot, request, @stage.area) {
-      request.is_past(edge, spot.left, spot.bottom, @stage.area)
+      ordered.keeps_cue_order(spot, @stage.area)
         == is_in_order(spot, lines[line], request.frames.first, @captions, lines, @stage.area)
     }
   }
 
-  blocks = @stage.place(request, edge) else return false
+  blocks = @stage.place(ordered) else return false
   added = Caption { line, frames: request.frames, blocks }
   prove has_best_place(added, @captions, lines, @stage.area, @stage.gap)
   proof one_more_best_place(@captions, added, lines, @stage.area, @stage.gap)

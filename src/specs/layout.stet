@@ -118,7 +118,7 @@ spec fn has_best_place(
     if caption.could_take(spot, earlier, area, gap) {
       keeps_order = is_in_order(caption.blocks, line, caption.frames.first, earlier, lines, area)
       if keeps_order == is_in_order(spot, line, caption.frames.first, earlier, lines, area) {
-        is_as_good(caption.blocks, spot.left, spot.bottom, area, line.is_top)
+        is_as_good(caption.blocks, spot, area, line.is_top)
       } else {
         keeps_order
       }
