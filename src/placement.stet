@@ -9,16 +9,13 @@ import ./schedule { Frames }
 // The right and bottom edges are just outside the rectangle.
 pub data Rect { left: Int, top: Int, right: Int, bottom: Int }
 
+// The time and the room that a caption takes.
+pub data Footprint { frames: Frames, width: Length, height: Length }
+
 // What a caption asks for. `cue_edge` is how far its cue's earlier captions reach from their
 // margin: their highest top, or for a top line their lowest bottom. To be read in order, this
 // caption has to go past that.
-pub data Request {
-  frames: Frames,
-  width: Length,
-  height: Length,
-  is_top: Bool = false,
-  cue_edge: Int? = none,
-}
+pub data Request { footprint: Footprint, is_top: Bool = false, cue_edge: Int? = none }
 
 pub fn Rect.is_inside(self, area: Rect) -> Bool {
   area.left <= @left and @right <= area.right and area.top <= @top and @bottom <= area.bottom
@@ -67,31 +64,34 @@ pub fn Stage.new(area: Rect, gap: Length) -> Stage { Stage { area, gap } }
 
 // Gives out the best free place, or returns none if there's no room.
 pub fn Stage.place(edit self, request: Request) -> Rect? {
-  proved require @now <= request.frames.first, not request.frames.is_empty()
-  claim @area == old @area, @gap == old @gap, @now == request.frames.first
+  spec footprint = request.footprint
+
+  proved require @now <= footprint.frames.first, not footprint.frames.is_empty()
+  claim @area == old @area, @gap == old @gap, @now == footprint.frames.first
   claim if result is some(spot) {
-    (old self).is_available(spot, request)
-      and @bookings == old @bookings + [Booking { frames: request.frames, spot }]
+    (old self).is_available(spot, footprint)
+      and @bookings == old @bookings + [Booking { frames: footprint.frames, spot }]
   } else {
     @bookings == old @bookings
   }
 
   // If any place is out of the way of the earlier captions, the request gets one that's as good.
   claim every spot: Rect {
-    if (old self).is_available(spot, request) {
+    if (old self).is_available(spot, footprint) {
       result is some(chosen) and request.prefers(chosen, spot, @area)
     }
   }
 
-  @now = request.frames.first
-  @showing.retain(occupant => occupant.end > request.frames.first)
+  frames = request.footprint.frames
+  @now = frames.first
+  @showing.retain(occupant => occupant.end > frames.first)
   search = Search { request, occupants: @showing, area: @area, gap: @gap }
   prove every spot: Rect {
-    if (old self).is_available(spot, request) { search.is_open(spot) }
+    if (old self).is_available(spot, footprint) { search.is_open(spot) }
   }
 
   found = try search.find_best()
-  @showing.push(Occupant { spot: found, end: request.frames.end })
-  @bookings = proof_only(@bookings + [Booking { frames: request.frames, spot: found }])
+  @showing.push(Occupant { spot: found, end: frames.end })
+  @bookings = proof_only(@bookings + [Booking { frames, spot: found }])
   found
 }

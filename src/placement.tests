@@ -3,7 +3,7 @@ import random
 const stage = Rect { left: 1, top: 1, right: 13, bottom: 9 }
 
 fn request(first: Int, end: Int, width: Length, height: Length) -> Request {
-  Request { frames: Frames { first, end }, width, height }
+  Request { footprint: Footprint { frames: Frames { first, end }, width, height } }
 }
 
 fn top_request(first: Int, end: Int, width: Length, height: Length) -> Request {
@@ -93,15 +93,16 @@ test "a caption takes the best of all the free places, and is refused if there's
     edge: Int? = if has_edges and rng.below(3) > 0 { rng.below(14) } else { none }
     places.push(picture.place(Request { ..wanted, cue_edge: edge }))
 
+    Footprint { frames, width, height } = wanted.footprint
     var free = List<Rect>()
-    for top in area.top..=area.bottom - wanted.height {
-      for left in area.left..=area.right - wanted.width {
-        free.push(Rect { left, top, right: left + wanted.width, bottom: top + wanted.height })
+    for top in area.top..=area.bottom - height {
+      for left in area.left..=area.right - width {
+        free.push(Rect { left, top, right: left + width, bottom: top + height })
       }
     }
 
     for j in 0..i {
-      if places[j] is some(taken) and requests[j].frames.end > wanted.frames.first {
+      if places[j] is some(taken) and requests[j].footprint.frames.end > frames.first {
         free.retain(spot => not is_too_close(spot, taken, gap))
       }
     }

@@ -15,9 +15,8 @@ fn place_drafts(
 ) -> Arrangement {
   spec captions = result.captions
 
-  proved require drafts.is_sorted_by(draft => (draft.request.frames.first, draft.line))
+  proved require drafts.is_sorted_by(draft => (draft.footprint.frames.first, draft.line))
   proved require every draft in drafts { draft.line < lines.size and draft.has_frames() }
-  proved require every draft in drafts { draft.has_side_of(lines[draft.line]) }
   proved require drafts.all_distinct(draft => draft.line)
   proved require are_all_that_share(sharing, drafts, lines)
   claim result.settles(drafts, sharing, lines, area, gap)
@@ -36,7 +35,7 @@ fn place_drafts(
 
     // The captions so far have the right of way over the drafts that are left.
     invariant if drafts.get(index) is some(next) {
-      screen.is_before(next.request.frames.first, next.line)
+      screen.is_before(next.footprint.frames.first, next.line)
     }
 
     // Each draft that's done has had its answer.
@@ -49,12 +48,12 @@ fn place_drafts(
     )
 
     line = draft.line
-    is_named = screen.needs_name(line, draft.request.frames.first, sharing, lines)
+    is_named = screen.needs_name(line, draft.footprint.frames.first, sharing, lines)
     if is_named { named.add(line) }
     match draft.fit(is_named) {
       :blank => {}
       :unfit(reason) => omissions.push(report(line, reason, lines))
-      :fits(request) => if not screen.add(line, request, lines) {
+      :fits(footprint) => if not screen.add(line, footprint, lines) {
         omissions.push(report(line, :no_room, lines))
       }
     }
@@ -83,36 +82,37 @@ fn place_drafts(
 data Screen { stage: Stage, legend: Legend = Legend {}, captions: List<Caption> = [] }
 
 // Returns false if there's no room.
-fn Screen.add(edit self, line: Size, request: Request, lines: [Line]) -> Bool {
-  proved require line < lines.size, not request.frames.is_empty()
-  proved require request.is_top == lines[line].is_top
-  proved require @is_consistent(lines), @is_before(request.frames.first, line)
-  claim @is_consistent(lines), @is_before(request.frames.first, line + 1)
+fn Screen.add(edit self, line: Size, footprint: Footprint, lines: [Line]) -> Bool {
+  proved require line < lines.size, not footprint.frames.is_empty()
+  proved require @is_consistent(lines), @is_before(footprint.frames.first, line)
+  claim @is_consistent(lines), @is_before(footprint.frames.first, line + 1)
   claim @stage.area == old @stage.area, @stage.gap == old @stage.gap
   claim if result {
     @captions.last() is some(caption)
       and @captions == old @captions + [caption]
       and caption.line == line
-      and caption.frames == request.frames
-      and suits(caption.blocks, request, @stage.area)
+      and caption.frames == footprint.frames
+      and suits(caption.blocks, footprint, @stage.area)
   } else {
-    @captions == old @captions and is_crowded_out(line, request, @captions, @stage.area, @stage.gap)
+    @captions == old @captions
+      and is_crowded_out(line, footprint, @captions, @stage.area, @stage.gap)
   }
 
-  ordered = Request {
-    ..request,
-    cue_edge: cue_edge(lines[line], request.frames.first, @captions, lines),
+  request = Request {
+    footprint,
+    is_top: lines[line].is_top,
+    cue_edge: cue_edge(lines[line], footprint.frames.first, @captions, lines),
   }
 
   prove every spot: Rect {
-    if suits(spot, request, @stage.area) {
-      ordered.keeps_cue_order(spot, @stage.area)
-        == is_in_order(spot, lines[line], request.frames.first, @captions, lines, @stage.area)
+    if suits(spot, footprint, @stage.area) {
+      request.keeps_cue_order(spot, @stage.area)
+        == is_in_order(spot, lines[line], footprint.frames.first, @captions, lines, @stage.area)
     }
   }
 
-  blocks = @stage.place(ordered) else return false
-  added = Caption { line, frames: request.frames, blocks }
+  blocks = @stage.place(request) else return false
+  added = Caption { line, frames: footprint.frames, blocks }
   prove has_best_place(added, @captions, lines, @stage.area, @stage.gap)
   proof one_more_best_place(@captions, added, lines, @stage.area, @stage.gap)
   @legend.add(added, lines)

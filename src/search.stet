@@ -71,8 +71,8 @@ fn Search.find_off_center(self) -> Rect? {
 
 // Returns the nearest free place that's level with this centered one, which is itself taken.
 fn Search.find_beside(self, centered: Rect) -> Rect? {
-  proved require centered.right - centered.left == @request.width
-  proved require centered.bottom - centered.top == @request.height
+  proved require centered.right - centered.left == @request.footprint.width
+  proved require centered.bottom - centered.top == @request.footprint.height
   proved require centered.is_centered_in(@area), not @is_open(centered)
   claim if result is some(found) { @is_open(found) and found.top == centered.top }
   claim every spot: Rect {
@@ -82,7 +82,7 @@ fn Search.find_beside(self, centered: Rect) -> Rect? {
   }
 
   // Any free place can slide toward the middle until a neighbor stops it.
-  width = @request.width
+  width = @request.footprint.width
   neighbors = @occupants.filter(each => not centered.is_above_or_below(each.spot, @gap))
   var lefts = neighbors.flat_map(each => [each.spot.left - @gap - width, each.spot.right + @gap])
   lefts.sort_by(left => ((left - centered.left).abs(), left))
@@ -124,10 +124,10 @@ fn Search.area_past(self, y: Int) -> Rect {
 }
 
 // The left side of any place in the middle column.
-fn Search.middle(self) -> Int { (@area.left + @area.right - @request.width) / 2 }
+fn Search.middle(self) -> Int { (@area.left + @area.right - @request.footprint.width) / 2 }
 
 fn Search.place_at(self, left: Int, depth: Int) -> Rect {
-  Request { width, height, .. } = @request
+  Footprint { width, height, .. } = @request.footprint
   top = if @request.is_top { @area.top + depth } else { @area.bottom - depth - height }
   Rect { left, top, right: left + width, bottom: top + height }
 }

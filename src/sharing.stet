@@ -24,14 +24,14 @@ spec fn shares_color(index: Int, lines: [Line], setup: Setup) -> Bool {
 data Span { line: Size, first: Int, end: Int }
 
 fn lines_sharing_color(drafts: [Draft], lines: [Line]) -> Set<Int> {
-  proved require drafts.is_sorted_by(draft => (draft.request.frames.first, draft.line))
+  proved require drafts.is_sorted_by(draft => (draft.footprint.frames.first, draft.line))
   proved require every draft in drafts { draft.line < lines.size and draft.has_frames() }
   claim are_all_that_share(result, drafts, lines)
 
   forward = drafts.map(draft => Span {
     line: draft.line,
-    first: draft.request.frames.first,
-    end: draft.request.frames.end,
+    first: draft.footprint.frames.first,
+    end: draft.footprint.frames.end,
   })
 
   // When time runs backward, a line that was interrupted is the one that interrupts.

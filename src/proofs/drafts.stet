@@ -29,18 +29,14 @@ spec fn are_those_that_fit(drafts: [Draft], lines: [Line], setup: Setup) -> Bool
 
 spec fn Draft.is_for(self, line: Line, setup: Setup) -> Bool {
   @has_frames()
-    and @request.frames == setup.video.rate.frames_between(line.start, line.end)
-    and Fit.fits(@request).is_for(line, setup)
+    and @footprint.frames == setup.video.rate.frames_between(line.start, line.end)
+    and Fit.fits(@footprint).is_for(line, setup)
     and @named.is_for(worded(line, true), setup)
 }
 
 spec fn Draft.has_frames(self) -> Bool {
-  not @request.frames.is_empty()
-    and if @named is :fits(request) { request.frames == @request.frames }
-}
-
-spec fn Draft.has_side_of(self, line: Line) -> Bool {
-  @request.is_top == line.is_top and if @named is :fits(request) { request.is_top == line.is_top }
+  not @footprint.frames.is_empty()
+    and if @named is :fits(footprint) { footprint.frames == @footprint.frames }
 }
 
 spec fn Draft.is_drawn_by(self, characters: Set<Char>, line: Line, setup: Setup) -> Bool {

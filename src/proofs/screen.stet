@@ -35,9 +35,9 @@ spec fn Arrangement.settles(
 
 spec fn Draft.became(self, caption: Caption, is_named: Bool, area: Rect) -> Bool {
   caption.line == @line
-    and @fit(is_named) is :fits(request)
-    and caption.frames == request.frames
-    and suits(caption.blocks, request, area)
+    and @fit(is_named) is :fits(footprint)
+    and caption.frames == footprint.frames
+    and suits(caption.blocks, footprint, area)
 }
 
 spec fn Draft.was_refused(
@@ -51,13 +51,13 @@ spec fn Draft.was_refused(
   omission.line == @line and match @fit(is_named) {
     :blank => false
     :unfit(reason) => omission.reason == reason
-    :fits(request) =>
-      omission.reason is :no_room and is_crowded_out(@line, request, captions, area, gap)
+    :fits(footprint) =>
+      omission.reason is :no_room and is_crowded_out(@line, footprint, captions, area, gap)
   }
 }
 
 spec fn Draft.is_due(self, captions: [Caption], sharing: Set<Int>, lines: [Line]) -> Bool {
-  is_name_due(@line, @request.frames.first, captions, sharing, lines)
+  is_name_due(@line, @footprint.frames.first, captions, sharing, lines)
 }
 
 // `longer` has the same captions, and perhaps one that was placed after all these drafts.
@@ -73,14 +73,14 @@ proof fn changes_no_earlier_answer(
   require longer == captions
     or (longer.last() is some(later)
       and longer == captions + [later]
-      and drafts.all(draft => (draft.request.frames.first, draft.line) <= later.turn()))
+      and drafts.all(draft => (draft.footprint.frames.first, draft.line) <= later.turn()))
   claim every draft in drafts {
     draft.is_due(longer, sharing, lines) == draft.is_due(captions, sharing, lines)
   }
 
-  claim every line: Int, request: Request {
-    if is_crowded_out(line, request, captions, area, gap) {
-      is_crowded_out(line, request, longer, area, gap)
+  claim every line: Int, footprint: Footprint {
+    if is_crowded_out(line, footprint, captions, area, gap) {
+      is_crowded_out(line, footprint, longer, area, gap)
     }
   }
 }

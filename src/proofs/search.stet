@@ -4,7 +4,7 @@ part of placement
 
 // The spot suits the request, and no occupant is too close to it.
 spec fn Search.is_open(self, spot: Rect) -> Bool {
-  suits(spot, @request, @area) and every each in @occupants {
+  suits(spot, @request.footprint, @area) and every each in @occupants {
     not (@are_level(spot, each.spot)
       and each.spot.left - @gap < spot.right
       and spot.left < each.spot.right + @gap)
@@ -75,7 +75,7 @@ proof fn comes_to_rest(search: Search, depths: [Int]) {
 // Slides a free place toward a centered one that's taken, until an occupant stops it.
 spec fn Search.slid(self, spot: Rect, centered: Rect) -> Rect {
   require @is_open(spot), spot.top == centered.top
-  require suits(centered, @request, @area), not @is_open(centered)
+  require suits(centered, @request.footprint, @area), not @is_open(centered)
   decreases max(spot.left - centered.left, centered.left - spot.left)
   claim @is_open(result), @is_beside_occupant(result), result.top == spot.top
   claim min(spot.left, centered.left) <= result.left <= max(spot.left, centered.left)
@@ -87,8 +87,8 @@ spec fn Search.slid(self, spot: Rect, centered: Rect) -> Rect {
 
 // Between any free place on this level and the middle, there's a free one at one of these lefts.
 proof fn stops_beside(search: Search, centered: Rect, lefts: [Int]) {
-  require centered.right - centered.left == search.request.width
-  require centered.bottom - centered.top == search.request.height
+  require centered.right - centered.left == search.request.footprint.width
+  require centered.bottom - centered.top == search.request.footprint.height
   require centered.is_centered_in(search.area), not search.is_open(centered)
   require every spot: Rect {
     if search.is_open(spot) and spot.top == centered.top and search.is_beside_occupant(spot) {

@@ -31,7 +31,7 @@ spec fn are_all_that_share(sharing: Set<Int>, drafts: [Draft], lines: [Line]) ->
     sharing.has(line) == any draft in drafts, other in drafts {
       draft.line == line
         and are_rivals(line, other.line, lines)
-        and overlap(draft.request.frames, other.request.frames)
+        and overlap(draft.footprint.frames, other.footprint.frames)
     }
   }
 }
@@ -41,14 +41,14 @@ proof fn drafts_show_sharing(sharing: Set<Int>, drafts: [Draft], lines: [Line], 
   require are_all_that_share(sharing, drafts, lines), are_those_that_fit(drafts, lines, setup)
   require every draft in drafts {
     draft.line < lines.size
-      and measuring.has_frames(lines[draft.line], draft.request.frames, setup.video.rate)
+      and measuring.has_frames(lines[draft.line], draft.footprint.frames, setup.video.rate)
   }
 
   claim every index in 0..lines.size { sharing.has(index) == shares_color(index, lines, setup) }
 
   prove every draft in drafts, other in drafts {
-    frame = max(draft.request.frames.first, other.request.frames.first)
-    overlap(draft.request.frames, other.request.frames)
+    frame = max(draft.footprint.frames.first, other.footprint.frames.first)
+    overlap(draft.footprint.frames, other.footprint.frames)
       == (lines[draft.line].is_on(frame, setup.video.rate)
         and lines[other.line].is_on(frame, setup.video.rate))
   }

@@ -56,9 +56,9 @@ spec fn cites_its_line(omission: Omission, lines: [Line]) -> Bool {
 spec fn is_true_of(omission: Omission, line: Line, captions: [Caption], setup: Setup) -> Bool {
   if omission.reason is not :no_room { return is_unfit(omission.reason, line, setup) }
   area = setup.area()
-  any request: Request {
-    measuring.is_request_for(request, line, setup)
-      and is_crowded_out(omission.line, request, captions, area, (setup.style.gap + 1) / 2)
+  any footprint: Footprint {
+    measuring.is_footprint_for(footprint, line, setup)
+      and is_crowded_out(omission.line, footprint, captions, area, (setup.style.gap + 1) / 2)
   }
 }
 
@@ -66,7 +66,7 @@ spec fn is_true_of(omission: Omission, line: Line, captions: [Caption], setup: S
 // one that starts sooner, or starts on the same frame and was given first.
 spec fn is_crowded_out(
   line: Int,
-  request: Request,
+  footprint: Footprint,
   captions: [Caption],
   area: Rect,
   gap: Int,
@@ -74,10 +74,10 @@ spec fn is_crowded_out(
   opaque
 
   every spot: Rect {
-    if suits(spot, request, area) {
+    if suits(spot, footprint, area) {
       any caption in captions {
-        not stay_apart(request.frames, spot, caption.frames, caption.blocks, gap)
-          and (caption.frames.first, caption.line) <= (request.frames.first, line)
+        not stay_apart(footprint.frames, spot, caption.frames, caption.blocks, gap)
+          and (caption.frames.first, caption.line) <= (footprint.frames.first, line)
       }
     }
   }

@@ -6,7 +6,7 @@ pub spec fn Fit.is_for(self, line: Line, setup: Setup) -> Bool {
   (self is :blank) == is_blank(line, setup)
     and (self is :fits(_)) == fits_alone(line, setup)
     and (if self is :unfit(reason) { is_unfit(reason, line, setup) })
-    and (if self is :fits(request) { is_request_for(request, line, setup) })
+    and (if self is :fits(footprint) { is_footprint_for(footprint, line, setup) })
 }
 
 pub spec fn is_blank(line: Line, setup: Setup) -> Bool {
@@ -38,14 +38,13 @@ pub spec fn is_unfit(reason: Reason, line: Line, setup: Setup) -> Bool {
   }
 }
 
-pub spec fn is_request_for(request: Request, line: Line, setup: Setup) -> Bool {
+pub spec fn is_footprint_for(footprint: Footprint, line: Line, setup: Setup) -> Bool {
   area = setup.area()
   is_left_to_right(line.text)
-    and has_frames(line, request.frames, setup.video.rate)
-    and request.is_top == line.is_top
-    and request.width <= area.right - area.left
-    and request.height <= area.bottom - area.top
-    and has_size(line.text, request.width, request.height, setup)
+    and has_frames(line, footprint.frames, setup.video.rate)
+    and footprint.width <= area.right - area.left
+    and footprint.height <= area.bottom - area.top
+    and has_size(line.text, footprint.width, footprint.height, setup)
 }
 
 pub spec fn has_frames(line: Line, frames: Frames, rate: FrameRate) -> Bool {

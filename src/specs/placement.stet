@@ -8,9 +8,9 @@ pub spec fn Rect.is_centered_in(self, area: Rect) -> Bool {
   @left == (area.left + area.right - (@right - @left)) / 2
 }
 
-pub spec fn suits(spot: Rect, request: Request, area: Rect) -> Bool {
-  spot.right - spot.left == request.width
-    and spot.bottom - spot.top == request.height
+pub spec fn suits(spot: Rect, footprint: Footprint, area: Rect) -> Bool {
+  spot.right - spot.left == footprint.width
+    and spot.bottom - spot.top == footprint.height
     and area.left <= spot.left
     and spot.right <= area.right
     and area.top <= spot.top
@@ -38,10 +38,10 @@ pub spec fn never_meet(frames: Frames, spot: Rect, other_frames: Frames, other_s
   }
 }
 
-// The spot suits the request, and is out of the way of the places so far.
-pub spec fn Stage.is_available(self, spot: Rect, request: Request) -> Bool {
-  suits(spot, request, @area) and every booking in @bookings {
-    stay_apart(request.frames, spot, booking.frames, booking.spot, @gap)
+// The spot suits the footprint, and is out of the way of the places so far.
+pub spec fn Stage.is_available(self, spot: Rect, footprint: Footprint) -> Bool {
+  suits(spot, footprint, @area) and every booking in @bookings {
+    stay_apart(footprint.frames, spot, booking.frames, booking.spot, @gap)
   }
 }
 
