@@ -22,41 +22,39 @@ data Header {
   known_codes: KnownCodes = :all_codes,
 }
 
-// Both parts are as they're written. `line_number` says where the registry is.
-data CharacterSet { registry: Text = "ISO10646", encoding: Text = "", line_number: Int = 0 }
+// The two parts of a character set, such as ISO8859 and 1, as they're written. A font may leave out
+// either, and one with no registry names no set.
+data CharacterSet { registry: Registry? = none, encoding: Text? = none }
 
-fn CharacterSet.name(self) -> Text {
-  if @encoding.is_empty() { @registry } else { "{@registry}-{@encoding}" }
+data Registry { name: Text, line_number: Int }
+
+fn CharacterSet.completed_by(self, other: CharacterSet) -> CharacterSet {
+  CharacterSet { registry: @registry else other.registry, encoding: @encoding else other.encoding }
 }
 
 // Which of a character set's codes mean what they do in Unicode.
 type KnownCodes = all_codes | ascii
 
-// Any other set is refused, since even a code below 128 might be drawn for the wrong character.
+// A font that names no set is taken for Unicode. A set that isn't listed here is refused, since
+// even a code below 128 might be drawn for the wrong character.
 fn CharacterSet.known_codes(self) -> KnownCodes fails BadFont {
-  name = @name().upper_ascii()
-  (registry, encoding) = name.cut('-')
-  match (registry, encoding else "") {
+  registry = @registry else return :all_codes
+
+  // Some fonts give both parts as their registry, as in "KOI8-R". So a set goes by its whole name,
+  // wherever the font divided it.
+  name = registry.name + (@encoding.map(encoding => "-{encoding}") else "")
+  capitals = name.upper_ascii()
+  (family, member) = capitals.cut('-')
+  match (family, member else "") {
     ("ISO10646" | "UNICODE", _) | ("ISO8859", "1") => :all_codes
     ("ISO8859" | "KOI8", _) | ("ASCII", "0") | ("ISO646.1991", "IRV") => :ascii
     ("MICROSOFT", page) if page.strip_prefix("CP125")?.bytes is some(['0'..='8']) => :ascii
     else => fail BadFont {
-      line_number: @line_number,
-      expected: "a character set that's known to agree with ASCII, and not {@name()}",
+      line_number: registry.line_number,
+      expected: "a character set that's known to agree with ASCII, and not {name}",
     }
   }
 }
-
-// A font's full name has 14 fields, each after a hyphen. The last two are its character set.
-fn Reader.character_set(self) -> CharacterSet? {
-  fields = @line.split('-').list()
-  if fields.size != 15 or bare(fields[13]).is_empty() { return none }
-  CharacterSet { registry: bare(fields[13]), encoding: bare(fields[14]), line_number: @line_number }
-}
-
-const wrapping = ascii_set("\" \t")
-
-fn bare(value: Str) -> Str { value.trim_chars(wrapping) }
 
 // `line` is the one that was read last.
 type Reader { lines: List<Str>, line: Str = "", line_number: Size = 0 }
@@ -95,17 +93,14 @@ fn Header.character(self, code: Int) -> Char? {
 }
 
 fn Reader.read_header(edit self) -> Header {
-  var header = Header {}
-  var named = CharacterSet {}
-  var registry: (Text, Int)? = none
-  var encoding: Text? = none
+  var header = Header {}, in_name = CharacterSet {}, in_properties = CharacterSet {}
   loop {
     decreases @lines.size - @line_number
 
     match @next_keyword("CHARS") {
       "SIZE" => if @word(4) is not none { header.depth = @depth(@number(4), header.depth) }
       "BITS_PER_PIXEL" => {
-        bits = bare(@word(1) else "").to_int() else fail @expected("a whole number")
+        bits = unwrapped(@word(1) else "")?.to_int() else fail @expected("a whole number")
         header.depth = @depth(bits, header.depth)
       }
       "FONTBOUNDINGBOX" => {
@@ -116,12 +111,13 @@ fn Reader.read_header(edit self) -> Header {
       "FONT_ASCENT" => header.ascent = @offset(1)
       "FONT_DESCENT" => header.descent = @offset(1)
       "DWIDTH" => header.advance = @length(1)
-      "FONT" => if @character_set() is some(set) { named = set }
-      "CHARSET_REGISTRY" => if @text_property() is some(value) { registry = (value, @line_number) }
-      "CHARSET_ENCODING" => encoding = @text_property() else encoding
+      "FONT" => if @set_in_name() is some(set) { in_name = set }
+      "CHARSET_REGISTRY" => if @text_property() is some(name) {
+        in_properties.registry = Registry { name, line_number: @line_number }
+      }
+      "CHARSET_ENCODING" => if @text_property() is some(name) { in_properties.encoding = name }
       "CHARS" => {
-        (value, line_number) = registry else (named.registry, named.line_number)
-        set = CharacterSet { registry: value, encoding: encoding else named.encoding, line_number }
+        set = in_properties.completed_by(in_name)
         return Header { ..header, known_codes: set.known_codes() }
       }
       else => {}
@@ -202,11 +198,27 @@ fn Reader.next_keyword(edit self, wanted: Str) -> Str {
 
 fn Reader.word(self, position: Int) -> Str? { @line.words().get(position) }
 
+// A font's full name has 14 fields, each after a hyphen. The last two are its character set.
+// Returns none if the name is of another kind, or has no registry.
+fn Reader.set_in_name(self) -> CharacterSet? {
+  fields = @line.split('-').list()
+  if fields.size != 15 { return none }
+  registry = Registry { name: try unwrapped(fields[13]), line_number: @line_number }
+  CharacterSet { registry, encoding: unwrapped(fields[14]) }
+}
+
 // The value may have spaces in it. Returns none if it has nothing else.
 fn Reader.text_property(self) -> Text? {
   quoted = try @line.words_n(2).get(1)
-  value = bare(quoted.trim_start_chars(wrapping).cut('"').0)
-  if value.is_empty() { none } else { value }
+  unwrapped(quoted.trim_start_chars(wrapping).cut('"').0)
+}
+
+const wrapping = ascii_set("\" \t")
+
+// Drops the quotes and spaces around a value. Returns none if that leaves nothing.
+fn unwrapped(value: Str) -> Text? {
+  inside = value.trim_chars(wrapping)
+  if inside.is_empty() { none } else { inside }
 }
 
 fn Reader.number(self, position: Int) -> Int {
