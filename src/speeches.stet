@@ -8,75 +8,98 @@ import ./typeset { is_kind_of_space }
 // The speakers whose colors the caller chooses, by name.
 pub type Cast = Map<Text, Color>
 
-pub data Speech { speaker: Text? = none, text: Text = "", is_top: Bool = false }
+// What a cue's text comes to. The speeches are in the order that they're written.
+pub data CueContent { speeches: List<Speech>, is_top: Bool }
+
+// What one speaker, or nobody, says in a cue. The text is ready to show, and isn't empty.
+pub data Speech { speaker: Text? = none, text: Text }
+
+pub fn content_of(rows: [Text], cast: Cast) -> CueContent {
+  text = rows.join("\n")
+  found = tokens(text)
+
+  // Cast names only count in a cue that has no voice tags, each of which starts another passage.
+  passages = split_by_voices(found)
+  utterances = if passages is [only] {
+    split_by_cast(decoded(only.written), cast)
+  } else {
+    passages.map(passage => passage.utterance())
+  }
+
+  CueContent {
+    speeches: utterances.filter_map(utterance => utterance.speech()),
+    is_top: found.any(token => token is :top_mark),
+  }
+}
+
+// The text from one voice tag to the next. Its entities haven't been decoded yet.
+data Passage { voice: Voice = :untagged, written: Text = "" }
+
+fn Passage.utterance(self) -> Utterance {
+  Utterance { speaker: @voice.speaker(), words: decoded(@written) }
+}
+
+// A tag with no name is nobody's, as untagged text is. But a </v> only ends a passage that a tag
+// began, so the two are kept apart.
+type Voice = untagged | tagged(name: Str)
+
+fn Voice.speaker(self) -> Text? {
+  :tagged(written) = self else return none
+  name = written.trim_chars(padding)
+  if name.is_empty() { none } else { decoded(name) }
+}
+
+// A speaker's words once they're decoded. They still have their padding, and may have nothing else.
+data Utterance { speaker: Text? = none, words: Text = "" }
+
+fn Utterance.speech(self) -> Speech? {
+  text = @words.trim_chars(padding)
+  if text.is_empty() { none } else { Speech { speaker: @speaker, text } }
+}
 
 const padding = ascii_set(" \t\n")
 
-// Returns them in the order that they're written, without any that are empty.
-pub fn speeches_in(rows: [Text], cast: Cast) -> List<Speech> {
-  text = rows.join("\n")
-  cue = tokens(text)
-  is_top = cue.any(token => token is :top_mark)
-  voiced = split_by_voices(cue)
-    .map(speech => Speech { speaker: voice_name(speech.speaker), text: decoded(speech.text) })
-
-  // Each voice tag starts another speech, so a cue with just one has no voice tags.
-  speeches = if voiced is [only] { split_by_cast(only.text, cast) } else { voiced }
-  speeches
-    .map(speech => Speech {
-      speaker: speech.speaker,
-      text: speech.text.trim_chars(padding),
-      is_top,
-    })
-    .filter(speech => not speech.text.is_empty())
-}
-
-// The first speech is whatever comes before the first voice tag.
-fn split_by_voices(cue: [Token]) -> List<Speech> {
-  var speeches = List<Speech>(), current = Speech {}
-  for token in cue {
+// The first passage is whatever comes before the first voice tag.
+fn split_by_voices(found: [Token]) -> List<Passage> {
+  var passages = List<Passage>(), current = Passage {}
+  for token in found {
     match token {
-      :text(words) => current.text.add(words)
-      :voice(name) => speeches.push(replace(edit current, Speech { speaker: name }))
-      :end_of_voice if current.speaker is not none =>
-        speeches.push(replace(edit current, Speech {}))
+      :text(words) => current.written.add(words)
+      :voice(name) => passages.push(replace(edit current, Passage { voice: :tagged(name) }))
+      :end_of_voice if current.voice is :tagged(_) =>
+        passages.push(replace(edit current, Passage {}))
       :end_of_voice | :ignored | :top_mark => {}
     }
   }
 
-  speeches.push(current)
-  speeches
+  passages.push(current)
+  passages
 }
 
-fn voice_name(written: Text?) -> Text? {
-  name = (try written).trim_chars(padding)
-  if name.is_empty() { none } else { decoded(name) }
-}
-
-fn split_by_cast(text: Str, cast: Cast) -> List<Speech> {
-  var speeches = List<Speech>(), current = Speech {}
+fn split_by_cast(text: Str, cast: Cast) -> List<Utterance> {
+  var utterances = List<Utterance>(), current = Utterance {}
   for row in text.split('\n') {
     if opened_by(row, cast) is some(next) {
-      speeches.push(replace(edit current, next))
+      utterances.push(replace(edit current, next))
     } else if current.speaker is not none and after_dash(row) is not none {
-      speeches.push(replace(edit current, Speech { text: row }))
+      utterances.push(replace(edit current, Utterance { words: row }))
     } else {
-      current.text.add("\n{row}")
+      current.words.add("\n{row}")
     }
   }
 
-  speeches.push(current)
-  speeches
+  utterances.push(current)
+  utterances
 }
 
-fn opened_by(row: Str, cast: Cast) -> Speech? {
+fn opened_by(row: Str, cast: Cast) -> Utterance? {
   if not row.has(':') { return none }  // This saves trying each name on most rows.
   opened_by_name(row, cast) else opened_by_name(try after_dash(row), cast)
 }
 
 // Reads a row that begins with a cast name and a colon, each perhaps after blanks. If two names
 // fit, the longer wins.
-fn opened_by_name(row: Str, cast: Cast) -> Speech? {
+fn opened_by_name(row: Str, cast: Cast) -> Utterance? {
   (indent, rest) = split_indent(row)
   fits = cast.filter_map((name, _) => {
     // Any blanks that the name itself begins with have to match too.
@@ -86,8 +109,8 @@ fn opened_by_name(row: Str, cast: Cast) -> Speech? {
     (name, try split_indent(after_name).1.strip_prefix(":"))
   })
 
-  (speaker, text) = try fits.max_by(((name, _)) => name.size)
-  Speech { speaker, text }
+  (speaker, words) = try fits.max_by(((name, _)) => name.size)
+  Utterance { speaker, words }
 }
 
 // Returns none unless the row begins with a hyphen, an en dash or an em dash, perhaps after blanks.

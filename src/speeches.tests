@@ -5,7 +5,7 @@ const red = Color { red: 255, green: 0, blue: 0 }
 // Writes each speech as "speaker=text", or as just its text.
 fn split(cue: Str) -> Text {
   cast: Cast = Map.of_pairs([("NORA", red), ("R&D", red), ("NORA: aside", red)])
-  speeches = speeches_in(cue.split('\n').map(row => "{row}"), cast)
+  speeches = content_of(cue.split('\n').map(row => "{row}"), cast).speeches
   speeches.map(speech => (speech.speaker.map(name => "{name}=") else "") + speech.text).join("|")
 }
 
@@ -34,7 +34,7 @@ test "spaces and a dash don't hide a cast name, and the longer of two still wins
   expect split("a\n NORA: b\n-5 degrees") == "a|NORA=b|-5 degrees"
 
   longer = each("A ", " A", "-A")
-  expect speeches_in(["{longer}: a"], Map.of_pairs([("A", red), (longer, red)]))
+  expect content_of(["{longer}: a"], Map.of_pairs([("A", red), (longer, red)])).speeches
     == [Speech { speaker: longer, text: "a" }]
 }
 
@@ -80,7 +80,7 @@ test "each row goes to its own speaker, however it's spaced and dashed" (seed: u
     }
   }
 
-  expect speeches_in(rows, Map.of(names, name => ("{name}", red))) == expected
+  expect content_of(rows, Map.of(names, name => ("{name}", red))).speeches == expected
 }
 
 const scraps = [

@@ -3,7 +3,7 @@
 import ./color { Color, white }
 import ./cues { BadSubtitles, Cue, lines_of, read_cues }
 import ./line { Line }
-import ./speeches { Cast, Speech, speeches_in }
+import ./speeches { Cast, Speech, content_of }
 
 pub fn read_subtitles(file: [u8], cast: Cast) -> List<Line> fails BadSubtitles {
   claim terminates
@@ -17,7 +17,7 @@ pub fn read_subtitles(file: [u8], cast: Cast) -> List<Line> fails BadSubtitles {
       and (every line in result {
         any cue in found { is_from(line, cue, cast) }
       })
-      and result.size == found.sum(cue => speeches_in(cue.rows, cast).size)
+      and result.size == found.sum(cue => content_of(cue.rows, cast).speeches.size)
       and every cue in found { is_said_in_full(cue, result, cast) }
   }
 
@@ -27,9 +27,10 @@ pub fn read_subtitles(file: [u8], cast: Cast) -> List<Line> fails BadSubtitles {
     invariant every earlier in script[..index] { is_said_in_full(earlier, lines, cast) }
 
     var spoken = List<Line>()
-    said = speeches_in(cue.rows, cast)
-    for done, speech in said {
-      invariant spoken.size == done, every i, line in spoken { says(line, said[i], cue) }
+    content = content_of(cue.rows, cast)
+    for done, speech in content.speeches {
+      invariant spoken.size == done
+      invariant every i, line in spoken { says(line, content.speeches[i], cue, content.is_top) }
 
       spoken.push(Line {
         start: cue.start,
@@ -38,36 +39,43 @@ pub fn read_subtitles(file: [u8], cast: Cast) -> List<Line> fails BadSubtitles {
         color: if speech.speaker is some(name) { palette.color_for(name) } else { white },
         speaker: speech.speaker,
         file_line: cue.line_number,
-        is_top: speech.is_top,
+        is_top: content.is_top,
       })
     }
 
     // A cue has to read downward. Top lines stack that way, but others stack upward, so the last of
     // those has to be placed first.
-    lines.append(if said.any(speech => speech.is_top) { spoken } else { spoken.reversed() })
+    lines.append(if content.is_top { spoken } else { spoken.reversed() })
   }
 
   lines
 }
 
-spec fn says(line: Line, speech: Speech, cue: Cue) -> Bool {
+spec fn says(line: Line, speech: Speech, cue: Cue, is_top: Bool) -> Bool {
   line.text == speech.text
     and line.speaker == speech.speaker
-    and line.is_top == speech.is_top
+    and line.is_top == is_top
     and line.start == cue.start
     and line.end == cue.end
     and line.file_line == cue.line_number
 }
 
 spec fn is_from(line: Line, cue: Cue, cast: Cast) -> Bool {
-  speeches_in(cue.rows, cast) returns _
-    and any speech in speeches_in(cue.rows, cast) { says(line, speech, cue) }
+  if content_of(cue.rows, cast) returns content {
+    return any speech in content.speeches { says(line, speech, cue, content.is_top) }
+  }
+
+  false
 }
 
 spec fn is_said_in_full(cue: Cue, lines: [Line], cast: Cast) -> Bool {
-  speeches_in(cue.rows, cast) returns _ and every speech in speeches_in(cue.rows, cast) {
-    any line in lines { says(line, speech, cue) }
+  if content_of(cue.rows, cast) returns content {
+    return every speech in content.speeches {
+      any line in lines { says(line, speech, cue, content.is_top) }
+    }
   }
+
+  false
 }
 
 // Yellow, cyan, green and pink, for speakers outside the cast.
