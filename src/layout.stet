@@ -7,9 +7,13 @@ import ./color { Color }
 import ./direction { is_left_to_right }
 import ./line { Line, Omission, Reason }
 import ./mask { Length }
-import ./measuring { Fit, draws_only, fits_alone, is_blank, is_unfit, measure_line }
-import ./placement { Booking, Footprint, Rect, Request, Stage }
-import ./placement { is_as_good, never_meet, stay_apart, suits }
+import ./measuring {
+  Fit, are_frames_of, draws_only, fits_alone, has_size, is_blank, is_footprint_for, is_unfit,
+  measure_line,
+}
+import ./placement {
+  Booking, Footprint, Rect, Request, Stage, is_as_good, never_meet, stay_apart, suits,
+}
 import ./schedule { Frames }
 import ./setup { Setup }
 

@@ -16,7 +16,7 @@ fn place_drafts(
   spec captions = result.captions
 
   proved require drafts.is_sorted_by(draft => (draft.footprint.frames.first, draft.line))
-  proved require every draft in drafts { draft.line < lines.size and draft.has_frames() }
+  proved require every draft in drafts { draft.line < lines.size and draft.is_timed() }
   proved require drafts.all_distinct(draft => draft.line)
   proved require are_all_that_share(sharing, drafts, lines)
   claim result.settles(drafts, sharing, lines, area, gap)

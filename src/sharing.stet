@@ -21,54 +21,56 @@ spec fn shares_color(index: Int, lines: [Line], setup: Setup) -> Bool {
 }
 
 // A line's frames, or their mirror image in time.
-data Span { line: Size, first: Int, end: Int }
+data Period { line: Size, first: Int, end: Int }
 
 fn lines_sharing_color(drafts: [Draft], lines: [Line]) -> Set<Int> {
   proved require drafts.is_sorted_by(draft => (draft.footprint.frames.first, draft.line))
-  proved require every draft in drafts { draft.line < lines.size and draft.has_frames() }
+  proved require every draft in drafts { draft.line < lines.size and draft.is_timed() }
   claim are_all_that_share(result, drafts, lines)
 
-  forward = drafts.map(draft => Span {
+  forward = drafts.map(draft => Period {
     line: draft.line,
     first: draft.footprint.frames.first,
     end: draft.footprint.frames.end,
   })
 
   // When time runs backward, a line that was interrupted is the one that interrupts.
-  backward = forward.reversed().map(span => Span { ..span, first: -span.end, end: -span.first })
+  backward =
+    forward.reversed().map(period => Period { ..period, first: -period.end, end: -period.first })
   interruptions(forward, lines).union(interruptions(backward, lines))
 }
 
-// Of the spans so far in one color, the one that ends last, and when the last of its rivals ends.
-data LastToEnd { span: Span, rivals_end: Int = Int.min_value() }
+// Of the periods so far in one color, the one that ends last, and when the last of its rivals ends.
+data LastToEnd { period: Period, rivals_end: Int = Int.min_value() }
 
 // Returns the lines that start before the end of a rival that's earlier in the list.
-fn interruptions(spans: [Span], lines: [Line]) -> Set<Int> {
-  proved require every span in spans { span.line < lines.size }
+fn interruptions(periods: [Period], lines: [Line]) -> Set<Int> {
+  proved require every period in periods { period.line < lines.size }
   claim every line: Int {
-    result.has(line)
-      == any at, span in spans { span.line == line and span.interrupts(spans[..at], lines) }
+    result.has(line) == any at, period in periods {
+      period.line == line and period.interrupts(periods[..at], lines)
+    }
   }
 
   var found = Set<Int>(), by_color = Map<Color, LastToEnd>()
-  for index, span in spans {
-    invariant are_last_to_end(by_color, spans[..index], lines)
+  for index, period in periods {
+    invariant are_last_to_end(by_color, periods[..index], lines)
 
-    // Each span that's done has had its answer.
+    // Each period that's done has had its answer.
     invariant every line: Int {
       found.has(line) == any at in 0..index {
-        spans[at].line == line and spans[at].interrupts(spans[..at], lines)
+        periods[at].line == line and periods[at].interrupts(periods[..at], lines)
       }
     }
 
-    edit last = by_color.get_or_insert(lines[span.line].color, LastToEnd { span })
-    is_rival = lines[span.line].speaker != lines[last.span.line].speaker
-    rivals_end = if is_rival { last.span.end } else { last.rivals_end }
-    if span.first < rivals_end { found.add(span.line) }
-    if span.end > last.span.end {
-      last = LastToEnd { span, rivals_end }
+    edit last = by_color.get_or_insert(lines[period.line].color, LastToEnd { period })
+    is_rival = lines[period.line].speaker != lines[last.period.line].speaker
+    rivals_end = if is_rival { last.period.end } else { last.rivals_end }
+    if period.first < rivals_end { found.add(period.line) }
+    if period.end > last.period.end {
+      last = LastToEnd { period, rivals_end }
     } else if is_rival {
-      last.rivals_end = max(last.rivals_end, span.end)
+      last.rivals_end = max(last.rivals_end, period.end)
     }
   }
 

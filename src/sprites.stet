@@ -14,8 +14,8 @@ import ./scene { Scene }
 import ./tiles { Strides, Tiles, grid_of }
 import ./typeset
 
-// What a caption says is the part of the script from the end of the cue before.
-data Cue { end: Size, color: Color }
+// A caption's color, and where its text ends in the script. It starts where the one before ends.
+data Entry { end: Size, color: Color }
 
 // `showing` has the tiles for `frame`, by their indexes in `captions`. The first `started`
 // captions have begun by then, and needn't be looked at again unless time goes backward.
@@ -24,13 +24,13 @@ pub type Sprites {
   pub readonly showing: Map<Int, Tiles> = Map(),
   frame: Size = 0,
   started: Size = 0,
-  cues: List<Cue>,
+  entries: List<Entry>,
   script: Text,
   pub readonly stencils: Stencils,
   pub readonly lines: ProofOnly<List<Line>>,
 }
   claim are_apart(@captions), can_draw_all(@captions, @lines, @stencils)
-  claim @cues.size == @captions.size, are_cues_for(@cues, @script, @captions, @lines)
+  claim @entries.size == @captions.size, are_entries_for(@entries, @script, @captions, @lines)
   claim @captions.is_sorted_by(caption => caption.frames.first)
   claim @started <= @captions.size
   claim every index, _ in @showing { 0 <= index < @captions.size }
@@ -59,16 +59,21 @@ spec fn are_tiles_of(
     and stencils.has_drawn(tiles, line.text, line.color, caption.blocks)
 }
 
-// Each cue has the text and the color of its caption's line.
-spec fn are_cues_for(cues: [Cue], script: [u8], captions: [Caption], lines: [Line]) -> Bool {
-  every index, cue in cues {
-    start = if index == 0 { 0 } else { cues[index - 1].end }
+// Each entry has the text and the color of its caption's line.
+spec fn are_entries_for(
+  entries: [Entry],
+  script: [u8],
+  captions: [Caption],
+  lines: [Line],
+) -> Bool {
+  every index, entry in entries {
+    start = if index == 0 { 0 } else { entries[index - 1].end }
     captions.get(index) is some(caption)
       and lines.get(caption.line) is some(line)
-      and start <= cue.end <= script.size
-      and script.is_boundary(cue.end)
-      and script[start..cue.end] == line.text
-      and cue.color == line.color
+      and start <= entry.end <= script.size
+      and script.is_boundary(entry.end)
+      and script[start..entry.end] == line.text
+      and entry.color == line.color
   }
 }
 
@@ -81,17 +86,17 @@ pub fn Sprites.new(
   proved require are_apart(captions), can_draw_all(captions, lines, stencils)
   claim result.captions == captions, result.lines == lines, identical(result.stencils, stencils)
 
-  var cues = List<Cue>(), script = ""
-  cues.reserve(captions.size)
+  var entries = List<Entry>(), script = ""
+  entries.reserve(captions.size)
   script.reserve(captions.sum(caption => lines[caption.line].text.size))
   for index, caption in captions {
-    invariant script.size == if index == 0 { 0 } else { cues[index - 1].end }
+    invariant script.size == if index == 0 { 0 } else { entries[index - 1].end }
 
     script.add(lines[caption.line].text)
-    cues.push(Cue { end: script.size, color: lines[caption.line].color })
+    entries.push(Entry { end: script.size, color: lines[caption.line].color })
   }
 
-  Sprites { captions, cues, script, stencils, lines: proof_only(lines) }
+  Sprites { captions, entries, script, stencils, lines: proof_only(lines) }
 }
 
 pub spec fn Sprites.scene(self, frame: Size) -> Scene {
@@ -198,7 +203,7 @@ fn Sprites.draw(self, index: Size) -> Tiles {
     typeset.Extent.followed_by,
   ]
 
-  start = if index == 0 { 0 } else { @cues[index - 1].end }
-  Cue { end, color } = @cues[index]
+  start = if index == 0 { 0 } else { @entries[index - 1].end }
+  Entry { end, color } = @entries[index]
   @stencils.draw(@script[start..end], color, @captions[index].blocks)
 }

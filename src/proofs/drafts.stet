@@ -28,13 +28,14 @@ spec fn are_those_that_fit(drafts: [Draft], lines: [Line], setup: Setup) -> Bool
 }
 
 spec fn Draft.is_for(self, line: Line, setup: Setup) -> Bool {
-  @has_frames()
+  @is_timed()
     and @footprint.frames == setup.video.rate.frames_between(line.start, line.end)
     and Fit.fits(@footprint).is_for(line, setup)
     and @named.is_for(worded(line, true), setup)
 }
 
-spec fn Draft.has_frames(self) -> Bool {
+// It has at least one frame, and the same ones with its name as without.
+spec fn Draft.is_timed(self) -> Bool {
   not @footprint.frames.is_empty()
     and if @named is :fits(footprint) { footprint.frames == @footprint.frames }
 }

@@ -8,12 +8,13 @@ spec fn Legend.sums_up(self, captions: [Caption], lines: [Line], now: Int) -> Bo
 
   (every caption in captions { caption.frames.first <= now }) and every color: Color, first: Int {
     if first >= now {
-      is_answer(@last_before(color, first), color, first, captions, lines)
+      is_last_in_color(@last_before(color, first), color, first, captions, lines)
     }
   }
 }
 
-spec fn is_answer(
+// `found` is the last caption in this color to begin before `first`, or none if there isn't one.
+spec fn is_last_in_color(
   found: Caption?,
   color: Color,
   first: Int,

@@ -2,22 +2,22 @@
 
 part of layout
 
-spec fn Span.interrupts(self, earlier: [Span], lines: [Line]) -> Bool {
+spec fn Period.interrupts(self, earlier: [Period], lines: [Line]) -> Bool {
   any other in earlier { are_rivals(@line, other.line, lines) and @first < other.end }
 }
 
-spec fn are_last_to_end(by_color: Map<Color, LastToEnd>, spans: [Span], lines: [Line]) -> Bool {
-  (every span in spans {
-    color_of(span.line, lines) is some(color)
+spec fn are_last_to_end(by_color: Map<Color, LastToEnd>, periods: [Period], lines: [Line]) -> Bool {
+  (every period in periods {
+    color_of(period.line, lines) is some(color)
       and by_color.get(color) is some(last)
-      and span.end <= last.span.end
-      and if are_rivals(span.line, last.span.line, lines) { span.end <= last.rivals_end }
+      and period.end <= last.period.end
+      and if are_rivals(period.line, last.period.line, lines) { period.end <= last.rivals_end }
   })
     and every color, last in by_color {
-      spans.has(last.span)
-        and color_of(last.span.line, lines) == color
-        and (last.rivals_end == Int.min_value() or any span in spans {
-          are_rivals(span.line, last.span.line, lines) and span.end == last.rivals_end
+      periods.has(last.period)
+        and color_of(last.period.line, lines) == color
+        and (last.rivals_end == Int.min_value() or any period in periods {
+          are_rivals(period.line, last.period.line, lines) and period.end == last.rivals_end
         })
     }
 }
@@ -41,7 +41,7 @@ proof fn drafts_show_sharing(sharing: Set<Int>, drafts: [Draft], lines: [Line], 
   require are_all_that_share(sharing, drafts, lines), are_those_that_fit(drafts, lines, setup)
   require every draft in drafts {
     draft.line < lines.size
-      and measuring.has_frames(lines[draft.line], draft.footprint.frames, setup.video.rate)
+      and are_frames_of(draft.footprint.frames, lines[draft.line], setup.video.rate)
   }
 
   claim every index in 0..lines.size { sharing.has(index) == shares_color(index, lines, setup) }

@@ -39,13 +39,8 @@ spec fn Caption.is_inside_margins(self, setup: Setup) -> Bool {
 
 pub spec fn Caption.is_for(self, line: Line, setup: Setup) -> Bool {
   is_left_to_right(line.text)
-    and measuring.has_frames(line, @frames, setup.video.rate)
-    and measuring.has_size(
-      line.text,
-      @blocks.right - @blocks.left,
-      @blocks.bottom - @blocks.top,
-      setup,
-    )
+    and are_frames_of(@frames, line, setup.video.rate)
+    and has_size(line.text, @blocks.right - @blocks.left, @blocks.bottom - @blocks.top, setup)
 }
 
 // The report is about one of these lines, and gives that line's number in the file.
@@ -57,7 +52,7 @@ spec fn is_true_of(omission: Omission, line: Line, captions: [Caption], setup: S
   if omission.reason is not :no_room { return is_unfit(omission.reason, line, setup) }
   area = setup.area()
   any footprint: Footprint {
-    measuring.is_footprint_for(footprint, line, setup)
+    is_footprint_for(footprint, line, setup)
       and is_crowded_out(omission.line, footprint, captions, area, (setup.style.gap + 1) / 2)
   }
 }

@@ -41,13 +41,14 @@ pub spec fn is_unfit(reason: Reason, line: Line, setup: Setup) -> Bool {
 pub spec fn is_footprint_for(footprint: Footprint, line: Line, setup: Setup) -> Bool {
   area = setup.area()
   is_left_to_right(line.text)
-    and has_frames(line, footprint.frames, setup.video.rate)
+    and are_frames_of(footprint.frames, line, setup.video.rate)
     and footprint.width <= area.right - area.left
     and footprint.height <= area.bottom - area.top
     and has_size(line.text, footprint.width, footprint.height, setup)
 }
 
-pub spec fn has_frames(line: Line, frames: Frames, rate: FrameRate) -> Bool {
+// They're just the frames in the line's time range, and there's at least one.
+pub spec fn are_frames_of(frames: Frames, line: Line, rate: FrameRate) -> Bool {
   not frames.is_empty() and every frame: Int { frames.has(frame) == line.is_on(frame, rate) }
 }
 
