@@ -23,8 +23,9 @@ import ./src/setup { Setup }
 import ./src/speeches
 import ./src/sprites { Sprites }
 import ./src/subtitles
+import ./src/tidying { can_set, is_kind_of_space }
 import ./src/tiles { grid_of }
-import ./src/typeset { is_enough_for, is_kind_of_space, is_part_of, trimmed }
+import ./src/trimming { is_enough_for, is_missing_from_both, is_part_of, trimmed }
 
 pub type BadFont = bdf.BadFont
 pub type BadSubtitles = cues.BadSubtitles
@@ -178,10 +179,10 @@ pub fn plan_lossy(
   })
 
   prove every omission in omissions {
-    if omission.reason is :missing_glyph(character) { not typeset.can_set(character, typeface) }
+    if omission.reason is :missing_glyph(character) { not can_set(character, typeface) }
   } by {
     if omission.reason is :missing_glyph(character) {
-      typeset.is_missing_from_both(character, worded[omission.line].text, setup.font, typeface)
+      is_missing_from_both(character, worded[omission.line].text, setup.font, typeface)
     }
   }
 

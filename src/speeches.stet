@@ -3,7 +3,7 @@
 import unicode
 import ./color { Color }
 import ./markup { Token, decoded, tokens }
-import ./typeset { is_kind_of_space }
+import ./tidying { is_kind_of_space }
 
 // The speakers whose colors the caller chooses, by name.
 pub type Cast = Map<Text, Color>

@@ -5,6 +5,7 @@ part proofs/typeset
 
 import unicode
 import ./font { Font, Glyph }
+import ./tidying { can_set, is_between_words, is_kind_of_space, visible_text }
 
 // A glyph that has a shape, with the position of its shape's top left corner.
 pub data Mark { character: Char, x: Int, y: Int }
@@ -156,118 +157,6 @@ fn reach_of(text: Str, font: Font) -> Reach {
 
   reach
 }
-
-pub spec fn is_part_of(kept: Font, font: Font) -> Bool {
-  kept.ascent == font.ascent
-    and kept.descent == font.descent
-    and every character, glyph in kept.glyphs { font.glyphs.get(character) == glyph }
-}
-
-// The text has the same characters in both fonts, and they lack the same ones.
-pub spec fn is_enough_for(text: Str, kept: Font, font: Font) -> Bool {
-  opaque
-
-  visible_text(text, font) returns _
-    and (if visible_text(text, kept) returns again { again == visible_text(text, font) })
-    and kept.glyphs.has(' ') == font.glyphs.has(' ')
-    and every character in visible_text(text, font).chars {
-      kept.glyphs.has(character) == font.glyphs.has(character)
-    }
-}
-
-// Returns a font with just the glyphs that these texts need.
-pub fn trimmed(font: Font, texts: [Str]) -> Font {
-  claim is_part_of(result, font), every text in texts { is_enough_for(text, result, font) }
-
-  var characters = Set.of([' '])
-  for index, text in texts {
-    invariant characters.has(' '), every i in 0..index { visible_text(texts[i], font) returns _ }
-    invariant every i in 0..index {
-      every character in visible_text(texts[i], font).chars { characters.has(character) }
-    }
-
-    characters.extend(visible_text(text, font).char_list())
-  }
-
-  var needed = Font { ascent: font.ascent, descent: font.descent, glyphs: Map() }
-  for character in characters {
-    invariant every done in characters {
-      needed.glyphs.has(done) or _rest.has(done) or not font.glyphs.has(done)
-    }
-
-    if font.glyphs.get(character) is some(glyph) { needed.glyphs[character] = glyph }
-  }
-
-  prove is_part_of(needed, font)
-  prove every text in texts {
-    every character in visible_text(text, font).chars {
-      needed.glyphs.has(character) == font.glyphs.has(character)
-    }
-  }
-
-  prove every text in texts { is_enough_for(text, needed, font) } by {
-    is_joined_alike(text, needed, font)
-  }
-
-  needed
-}
-
-// Cleans the text, and joins its accents to their letters unless the font suits it better as it's
-// written.
-pub fn visible_text(text: Str, font: Font) -> Text {
-  written = cleaned(text)
-  joined = unicode.nfc(written)
-  if joined != written and suits_better(written.char_list(), joined.char_list(), font) {
-    return written
-  }
-
-  joined
-}
-
-// Drops what's never drawn, such as a byte order mark, and makes every line end a line feed.
-fn cleaned(text: Str) -> Text {
-  var kept = ""
-  for character in text.chars {
-    if is_line_end(character) {
-      kept.push('\n')
-    } else if not unicode.is_default_ignorable(character) {
-      kept.push_char(character)
-    }
-  }
-
-  kept
-}
-
-// NFC turns an en quad into an en space, so one form of a text can need fewer stand-ins than
-// another.
-fn suits_better(form: [Char], other: [Char], font: Font) -> Bool {
-  can_set_all(form, font)
-    and (not can_set_all(other, font) or count_lacking(form, font) < count_lacking(other, font))
-}
-
-fn can_set_all(characters: [Char], font: Font) -> Bool {
-  characters.all(character => is_between_words(character) or can_set(character, font))
-}
-
-fn count_lacking(characters: [Char], font: Font) -> Int {
-  characters.count(character => not is_between_words(character) and not font.glyphs.has(character))
-}
-
-// A clear glyph stands in for a space that the font lacks, if it has the ordinary one.
-pub fn can_set(character: Char, font: Font) -> Bool {
-  font.glyphs.has(character) or (is_kind_of_space(character) and font.glyphs.has(' '))
-}
-
-// CR LF counts twice, which does no harm, since empty rows are dropped.
-fn is_line_end(character: Char) -> Bool {
-  character is '\n' | '\r' | '\u{b}' | '\u{85}' | '\u{2028}' | '\u{2029}'
-}
-
-// These are the characters that `words` splits at.
-fn is_between_words(character: Char) -> Bool { character is ' ' | '\t' | '\n' | '\u{c}' | '\r' }
-
-// It's the ordinary space or another kind, such as a no-break or an ideographic one.
-pub fn is_kind_of_space(character: Char) -> Bool { unicode.category(character) is :space_separator }
 
 pub fn has_shape(glyph: Glyph) -> Bool { not glyph.shape.coverage.is_empty() }
 

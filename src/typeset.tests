@@ -1,6 +1,6 @@
 import ./font { small_font }
 import ./mask { Mask, drawn }
-import ../tests/lettering { other_spaces }
+import ./trimming { trimmed }
 
 fn picture(text: Str, max_width: Int) -> Mask {
   font = small_font()
@@ -131,13 +131,6 @@ test "text is set with its accents joined, or else as written, if the font has e
     } else {
       expect typeset(text, used, 99) fails MissingGlyph { .. }
     }
-  }
-}
-
-test "the kinds of space are Unicode's seventeen, and nothing else" {
-  for code in 0..0x11_0000 {
-    character = Char.of(u32(code)) else continue
-    expect is_kind_of_space(character) == (character == ' ' or other_spaces.has(character))
   }
 }
 
