@@ -17,14 +17,16 @@ fn Search.find_best(self) -> Rect? {
 
   if @request.cue_edge is some(y) {
     past_cue = Search { ..self, area: @area_past(y) }
-    if past_cue.find_centered() is some(found) { return found }
+    if past_cue.find_centered(past_cue.depths()) is some(found) { return found }
   }
 
-  @find_centered() else @find_off_center()
+  depths = @depths()
+  @find_centered(depths) else @find_off_center(depths)
 }
 
 // Returns the free place in the middle column that has the least depth.
-fn Search.find_centered(self) -> Rect? {
+fn Search.find_centered(self, depths: [Int]) -> Rect? {
+  proved require @is_covered_by(depths)
   claim if result is some(found) { @is_open(found) and found.is_centered_in(@area) }
   claim every spot: Rect {
     if @is_open(spot) and spot.is_centered_in(@area) {
@@ -32,8 +34,7 @@ fn Search.find_centered(self) -> Rect? {
     }
   }
 
-  (middle, depths) = (@middle(), @depths())
-  proof comes_to_rest(self, depths)
+  middle = @middle()
   for index, depth in depths {
     invariant every spot: Rect {
       if @is_open(spot) and spot.left == middle { @rests_among(spot, depths[index..]) }
@@ -47,7 +48,8 @@ fn Search.find_centered(self) -> Rect? {
 }
 
 // The middle column is full. Returns a free place of the least depth, as near to the middle as any.
-fn Search.find_off_center(self) -> Rect? {
+fn Search.find_off_center(self, depths: [Int]) -> Rect? {
+  proved require @is_covered_by(depths)
   proved require every spot: Rect { not (@is_open(spot) and spot.is_centered_in(@area)) }
   claim if result is some(found) { @is_open(found) }
   claim every spot: Rect {
@@ -56,14 +58,13 @@ fn Search.find_off_center(self) -> Rect? {
     }
   }
 
-  depths = @depths()
-  proof comes_to_rest(self, depths)
+  middle = @middle()
   for index, depth in depths {
     invariant every spot: Rect {
       if @is_open(spot) { @rests_among(spot, depths[index..]) }
     }
 
-    if @find_beside(@place_at(@middle(), depth)) is some(found) { return found }
+    if @find_beside(@place_at(middle, depth)) is some(found) { return found }
   }
 
   none
@@ -102,10 +103,13 @@ fn Search.find_beside(self, centered: Rect) -> Rect? {
 // Any free place can slide toward its margin until that or an occupant stops it. So it's enough to
 // try these depths, which are in order.
 fn Search.depths(self) -> List<Int> {
+  claim @is_covered_by(result)
+
   var depths = @occupants.map(each => @depth_past(each.spot) + @gap)
   depths.push(0)
   depths.sort()
   depths.dedup()
+  proof comes_to_rest(self, depths)
   depths
 }
 

@@ -60,6 +60,13 @@ spec fn Search.rests_among(self, spot: Rect, depths: [Int]) -> Bool {
   }
 }
 
+// The depths are in order, and every free place can come to rest at one of them.
+spec fn Search.is_covered_by(self, depths: [Int]) -> Bool {
+  depths.is_sorted() and every spot: Rect {
+    if @is_open(spot) { @rests_among(spot, depths) }
+  }
+}
+
 proof fn comes_to_rest(search: Search, depths: [Int]) {
   require every spot: Rect {
     if search.is_at_rest(spot) { depths.has(search.depth_of(spot)) }
