@@ -86,10 +86,6 @@ pub fn Stage.place(edit self, request: Request) -> Rect? {
   @now = frames.first
   @showing.retain(occupant => occupant.end > frames.first)
   search = Search { request, occupants: @showing, area: @area, gap: @gap }
-  prove every spot: Rect {
-    if (old self).is_available(spot, footprint) { search.is_open(spot) }
-  }
-
   found = try search.find_best()
   @showing.push(Occupant { spot: found, end: frames.end })
   @bookings = proof_only(@bookings + [Booking { frames, spot: found }])

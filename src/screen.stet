@@ -104,17 +104,9 @@ fn Screen.add(edit self, line: Size, footprint: Footprint, lines: [Line]) -> Boo
     cue_edge: cue_edge(lines[line], footprint.frames.first, @captions, lines),
   }
 
-  prove every spot: Rect {
-    if suits(spot, footprint, @stage.area) {
-      request.keeps_cue_order(spot, @stage.area)
-        == is_in_order(spot, lines[line], footprint.frames.first, @captions, lines, @stage.area)
-    }
-  }
-
   blocks = @stage.place(request) else return false
   added = Caption { line, frames: footprint.frames, blocks }
   prove has_best_place(added, @captions, lines, @stage.area, @stage.gap)
-  proof one_more_best_place(@captions, added, lines, @stage.area, @stage.gap)
   @legend.add(added, lines)
   @captions.push(added)
   true

@@ -36,6 +36,7 @@ fn Search.find_centered(self, depths: [Int]) -> Rect? {
 
   middle = @middle()
   for index, depth in depths {
+    // Whatever is free in the middle column comes to rest at a depth that's still to be tried.
     invariant every spot: Rect {
       if @is_open(spot) and spot.left == middle { @rests_among(spot, depths[index..]) }
     }

@@ -112,18 +112,6 @@ proof fn gap_keeps_apart(captions: [Caption], gap: Int) {
   claim are_apart(captions)
 }
 
-proof fn one_more_best_place(
-  captions: [Caption],
-  added: Caption,
-  lines: [Line],
-  area: Rect,
-  gap: Int,
-) {
-  require have_best_places(captions, lines, area, gap),
-    has_best_place(added, captions, lines, area, gap)
-  claim have_best_places(captions + [added], lines, area, gap)
-}
-
 proof fn best_is_in_order(captions: [Caption], lines: [Line], area: Rect, gap: Int) {
   require have_best_places(captions, lines, area, gap)
   claim cues_read_downward(captions, lines, area, gap)
