@@ -25,6 +25,8 @@ fn draft_lines(lines: [Line], setup: Setup) -> Drafted {
   var drafts = List<Draft>(), omissions = List<Omission>(), characters = Set<Char>()
   for index, line in lines {
     invariant Drafted { drafts, omissions, characters }.covers(index, lines, setup)
+
+    // As part of `covers`, this makes the prover's search too long.
     invariant every draft in drafts { draft.is_drawn_by(characters, lines[draft.line], setup) }
 
     match measure_line(line, setup, edit characters) {

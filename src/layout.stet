@@ -23,7 +23,7 @@ pub data Caption { line: Size, frames: Frames, blocks: Rect }
 // The captions are in order of time, and the omissions in the order of the lines. A line with
 // nothing to draw is in neither. `characters` has all those that the captions draw. `named` has the
 // lines whose names were due, whether or not they were then shown, and `sharing` has those that
-// share their color.
+// share their color, which only claims need.
 pub data Layout {
   captions: List<Caption>,
   omissions: List<Omission>,

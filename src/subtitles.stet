@@ -60,6 +60,7 @@ spec fn says(line: Line, speech: Speech, cue: Cue, is_top: Bool) -> Bool {
     and line.file_line == cue.line_number
 }
 
+// This and the next have to say that `content_of` returns, since a spec function can't assume that.
 spec fn is_from(line: Line, cue: Cue, cast: Cast) -> Bool {
   if content_of(cue.rows, cast) returns content {
     return any speech in content.speeches { says(line, speech, cue, content.is_top) }
