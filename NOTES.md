@@ -56,11 +56,11 @@ These are the ones that neither SPEC.md nor README.md gives.
 - A name that's due goes before the text, with a colon and a space. In README.md's rule for that, the last of several captions that began together is the last to be placed.
 - A line counts toward sharing a color if it would be shown alone and without a name, even if it starts later or is then reported.
 - A line that's blank without its name, or couldn't be shown even alone, is blank or reported as if it had no speaker. Otherwise a name that's due is part of the text for every rule, and is never dropped to make it fit.
-- Names match exactly. Those in the cast and in handmade lines aren't trimmed or decoded.
+- Names in the cast and in handmade lines aren't trimmed or decoded.
 
 ### Subtitle files
 - A file is UTF-8, perhaps with a byte order mark. Its lines end in LF, CR LF or CR. Blank lines, even with spaces or tabs, separate blocks.
-- A cue is a block with an optional label line, a time line `start --> end`, and any rows of text. Spaces and tabs around the times are optional, but one has to come before any settings, which are ignored.
+- A cue is a block with an optional label line, a time line `start --> end`, and any rows of text. Spaces and tabs around the times are optional, but one has to come before any settings.
 - A time is `h:mm:ss,ttt` or `mm:ss,ttt`, with a comma or a period. Hours have one to four digits, and the other parts just the digits shown. Minutes and seconds are below 60.
 - If the file begins WEBVTT, that block is skipped, and so are those whose first word is NOTE, STYLE or REGION.
 - A file is refused, at the first line at fault, for bad UTF-8, a bad time line, `-->` anywhere else, or any other block. That includes the lines of a skipped block. A block with no `-->` in its first two lines is at fault from its first.
@@ -72,6 +72,6 @@ These are the ones that neither SPEC.md nor README.md gives.
 - That dash is a hyphen (U+002D), an en dash or an em dash. Spaces of any kind (category Zs), tabs, U+200E and U+200F may come at the row's start, after its dash and before the colon.
 - Each other stretch of text is a white line with no speaker.
 - Spaces, tabs and line ends are trimmed from names and lines. Empty lines are left out, and don't count as speaking.
-- Lines have their cue's times. Cues keep the file's order, but one cue's lines come last first, unless they're top lines. That's the order in which they stack.
+- Cues keep the file's order, but one cue's lines come last first, unless they're top lines. That's the order in which they stack.
 - Speakers outside the cast, in the order that they first speak in the file, each take whichever of these the fewest speakers have, counting the whole cast: yellow (255, 255, 0), cyan (0, 255, 255), green (0, 255, 0), pink (255, 160, 255). The first wins a tie.
 - A report about a line that was read also says "line N of the file", giving its time line, counted from 1.

@@ -146,7 +146,7 @@ fn is_sharing_with(line: Line, other: Line) -> Bool {
     and max(line.start, other.start) < min(line.end, other.end)
 }
 
-// Types the names in by hand, as NOTES.md says to, and only ever plans lines that have no speakers.
+// Types the names in by hand, as README.md says to, and only plans lines that have no speakers.
 // There has to be a frame at each line's start.
 fn named_by_hand(lines: [Line], font: Font, video: Video) -> List<Line> {
   var typed = lines.map(line => Line { ..line, speaker: none }), placed = List<Int>()
